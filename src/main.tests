@@ -1,0 +1,91 @@
+// These tests run the real main on a simulated network, disk and clock.
+import tasks
+import server/scenarios { power_loss, send_sigterm, set_disk_fault, start, wait, write_bytes }
+
+with scenarios
+
+const employer_code = "a-long-and-random-test-code"
+
+// Runs `scene` with the employer signed in on the connection "me".
+fn with_server(scene: fn()) {
+  scenarios.run(
+    main,
+    settings: ["--listen", "127.0.0.1:8090", "EMPLOYER_CODE={employer_code}"],
+    () => {
+      sign_in("me")
+      scene()
+    },
+  )
+}
+
+// Sends a line on the named connection, which stays open, and returns the reply.
+fn send(connection: Str, line: Str) -> Text {
+  write_bytes(connection, "{line}\n", 10s).bytes().utf8_lossy().trim_end()
+}
+
+fn say(line: Str) -> Text { send("me", line) }
+
+fn sign_in(connection: Str, code: Str = employer_code) {
+  expect send(connection, "login {code}").contains("\nOK Welcome")
+}
+
+// Types each line as the employer, and expects it to be accepted.
+fn enter(lines: [Str]) {
+  for line in lines { expect not say(line).starts_with("ERR") }
+}
+
+fn restart() {
+  power_loss()
+  scenarios.close("me")
+  start(["--listen", "127.0.0.1:8090"])
+  sign_in("me")
+}
+
+test "a stranger is turned away, and their later lines aren't run" {
+  with_server(() => {
+    first_line = each("login wrong", "login", "team", "", "login {employer_code} x")
+    reply = write_bytes("stranger", "{first_line}\nassistant Eve\n", 1s)
+    expect reply.bytes().utf8_lossy().lines()[1].starts_with("ERR ")
+    expect reply.is_closed()
+    expect say("team") == "OK 0 assistants."
+  })
+}
+
+test "a slip of the keyboard doesn't end the employer's session, and nor does a long pause" {
+  with_server(() => {
+    expect say("taem") == "ERR There's no command \"taem\". Type help for the list."
+    expect say("x".repeat(5_000)) == "ERR A line has at most 2000 bytes."
+    expect say("") == ""
+    expect write_bytes("me", "TE", 1s).bytes() == ""
+    wait(1h)
+    expect say("AM\r") == "OK 0 assistants."
+    expect write_bytes("me", "quit\n", 1s).is_closed()
+  })
+}
+
+test "the team survives a power failure" {
+  with_server(() => {
+    enter(["assistant Ann", "assistant Bo", "assistant ANN"])
+    before = say("team")
+    expect before.ends_with("OK 2 assistants.")
+    restart()
+    expect say("team") == before
+  })
+}
+
+test "a change that can't be saved is reported, and isn't shown later" {
+  with_server(() => {
+    set_disk_fault(:full)
+    expect say("assistant Ann").starts_with("ERR That ")
+    expect say("team") == "OK 0 assistants."
+  })
+}
+
+test "a shutdown doesn't wait for an idle client" {
+  with_server(() => {
+    since = scenarios.checkpoint()
+    send_sigterm()
+    expect since.exit_codes() == [0]
+    expect scenarios.checkpoint().at - since.at < 1000
+  })
+}

@@ -1,0 +1,8 @@
+// What a command answers: any number of indented lines, and then one that starts with OK or ERR.
+pub data Reply { lines: List<Text> = [], summary: Text }
+
+pub fn Reply.text(self) -> Text { "{@lines.map(line => "  {line}\n").join("")}OK {@summary}\n" }
+
+pub fn error_text(message: Str) -> Text { "ERR {message}\n" }
+
+expect Reply { lines: ["OK?"], summary: "Done." }.text() == "  OK?\nOK Done.\n"
