@@ -1,0 +1,34 @@
+import ./refusal { Refusal }
+
+test "every time reads back as it's written" {
+  for minute in 0..=day_length { expect parse_time(time_text(minute)) == minute }
+}
+
+test "every length reads back as it's written" {
+  for minutes in 0..=day_length { expect parse_length(length_text(minutes)) == minutes }
+}
+
+test "a span can run past midnight, up to the end of the day" {
+  expect parse_span("7-9:30").text() == "07:00-09:30"
+  expect parse_span("22:00-24:00").text() == "22:00-00:00+1"
+  expect parse_span("22:00-01:30").size() == 210
+  expect parse_span("04:00-04:00").size() == day_length
+}
+
+test "a span that's backward, empty or malformed is refused" {
+  text = each("9-8", "9-9", "22-07", "7", "7-", "7:5-9", "7:60-9", "7-25", "7-9+1", "-7-9", "+7-9")
+  expect parse_span(text) fails Refusal { .. }
+}
+
+test "a length needs its unit, and fits in a day" {
+  expect parse_length("1H30") == 90 and parse_length("90m") == 90
+  text = each("30", "h", "m", "1h60", "1hm", "-5m", "1.5h", "24h1", "99999999999999999999h")
+  expect parse_length(text) fails Refusal { .. }
+}
+
+test "merging keeps the same minutes, in spans that don't touch" (spans: List<Span>, at: Minute) {
+  merged = merge(spans)
+  expect merged.any(span => span.from <= at < span.to)
+    == spans.any(span => span.from <= at < span.to)
+  for i in 1..merged.size { expect merged[i - 1].to < merged[i].from }
+}
