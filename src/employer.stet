@@ -10,7 +10,7 @@ pub fn respond(request: Request) -> Reply {
   match request {
     :help => Reply { lines: protocol.help, summary: "Those are the commands." }
     :team(command) => change(state => team_commands.run(edit state, command))
-    :list_team => team_commands.list(database.state())
+    :list_team(on) => team_commands.list(database.state(), on)
   }
 }
 

@@ -89,3 +89,27 @@ test "a shutdown doesn't wait for an idle client" {
     expect scenarios.checkpoint().at - since.at < 1000
   })
 }
+
+// ## The team
+
+test "an assistant's terms and hours can be changed one at a time" {
+  with_server(() => {
+    enter(["assistant Ann skills Hoist minimum 2h", "assistant ann travel 15m"])
+    enter(["available ann mon-fri 12-15 7-12 18-01", "available ann wed none"])
+    expect say("team").lines()[0]
+      == "  Ann: skills hoist, minimum 2h, travel 15m, longest 12h. "
+        + "Available mon-tue 07:00-15:00 18:00-01:00+1, thu-fri 07:00-15:00 18:00-01:00+1."
+    expect say("assistant Bo minimum soon").starts_with("ERR")
+    expect say("leaver Bo") == "ERR Nobody on the team is called Bo."
+    expect say("leaver ann") == "OK Ann has left the team."
+  })
+}
+
+test "the hours for one date take the place of the usual ones" {
+  with_server(() => {
+    enter(["assistant Ann", "available Ann mon 7-12"])
+    expect say("available Ann 2027-01-11 none") == "OK Ann: Not available on 2027-01-11."
+    expect say("team 2027-01-18").contains("Available 2027-01-18 07:00-12:00.")
+    expect say("available Ann 2027-01-11 usual") == "OK Ann: Available 2027-01-11 07:00-12:00."
+  })
+}

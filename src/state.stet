@@ -1,15 +1,22 @@
 // The saved data. Each change runs on a draft, which is discarded if the change is refused.
+import time
 import server/saved_state
 import server/store
 import ./refusal { because }
-import ./team { Assistant, AssistantId }
+import ./team { Assistant, AssistantId, Hours }
 import ./words { is_same_name, Name }
 
 const max_assistants = 16
+const max_special_hours = 100_000
+
+// An assistant's hours on one date, in place of their usual ones.
+data SpecialHours { hours: Hours }
 
 pub type State {
   assistants: store.Table<AssistantId, Assistant> = store.Table(max_rows: max_assistants),
   assistants_added: Int = 0,
+  special_hours: store.Table<(AssistantId, time.Date), SpecialHours> =
+    store.Table(max_rows: max_special_hours),
 }
 
 pub State is store.Tables
@@ -37,4 +44,33 @@ pub fn State.add_assistant(edit self, name: Name) -> Assistant {
   assistant = Assistant { id: AssistantId(@assistants_added), name }
   @assistants.insert(assistant.id, assistant)
   assistant
+}
+
+pub fn State.assistant(self, name: Str) -> Assistant {
+  @find_assistant(name) else fail because("Nobody on the team is called {name}.")
+}
+
+pub fn State.update_assistant(edit self, assistant: Assistant) {
+  @assistants.put(assistant.id, assistant)
+}
+
+pub fn State.remove_assistant(edit self, id: AssistantId) {
+  @assistants.remove(id)
+  for key in @special_hours.all().under(id).keys() { @special_hours.remove(key) }
+}
+
+// With none, the assistant goes back to their usual hours on that date.
+pub fn State.set_special_hours(edit self, id: AssistantId, date: time.Date, hours: Hours?) {
+  @special_hours.remove((id, date))
+  if hours is some(given) {
+    if @special_hours.size() >= max_special_hours {
+      fail because("Too many dates have special hours.")
+    }
+
+    @special_hours.insert((id, date), SpecialHours { hours: given })
+  }
+}
+
+pub fn State.hours_on(self, assistant: Assistant, date: time.Date) -> Hours {
+  @special_hours.get((assistant.id, date))?.hours else assistant.usual_hours[team.weekday_of(date)]
 }

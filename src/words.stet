@@ -43,6 +43,13 @@ pub fn Words.need(edit self, what: Str) -> Text { @next() else fail because("Exp
 
 pub fn Words.name(edit self, what: Str) -> Name { parse_name(@need(what)) }
 
+// Returns every word that's left.
+pub fn Words.remaining(edit self) -> List<Text> {
+  var found = List<Text>()
+  while @next() is some(word) { found.push(word) }
+  found
+}
+
 pub fn Words.finish(self) {
   if not @rest.is_empty() { fail because("Didn't expect \"{@rest}\".") }
 }
