@@ -16,6 +16,8 @@ pub fn Span.size(self) -> Length { @to - @from }
 
 pub fn Span.contains(self, other: Span) -> Bool { @from <= other.from and other.to <= @to }
 
+pub fn Span.overlaps(self, other: Span) -> Bool { @from < other.to and other.from < @to }
+
 // Returns the same minutes as the fewest spans, in order.
 pub fn merge(spans: [Span]) -> List<Span> {
   var merged = List<Span>()
@@ -46,6 +48,11 @@ pub fn length_text(minutes: Int) -> Text {
 
   if minutes < 60 { return "{minutes}m" }
   if minutes % 60 == 0 { "{minutes / 60}h" } else { "{minutes / 60}h{(minutes % 60).zero_pad(2)}m" }
+}
+
+pub fn date_text(date: time.Date) -> Text {
+  names = ["Monday", "Tuesday", "Wednesday", "Thursday", "Friday", "Saturday", "Sunday"]
+  "{names[date.weekday() - 1]} {date}"
 }
 
 // ## Reading

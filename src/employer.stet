@@ -1,17 +1,37 @@
 // The employer's console. A change is answered once it's on disk.
+import time
 import server/rules
+import ./day_commands
 import ./protocol { Request }
-import ./refusal { Refusal }
+import ./refusal { because, Refusal }
 import ./reply { Reply }
 import ./state { database, State }
 import ./team_commands
 
-pub fn respond(request: Request) -> Reply {
+// What one connection is working on.
+pub type Session { chosen_date: time.Date? = none }
+
+pub fn Session.new() -> Session { Session {} }
+
+pub fn Session.respond(edit self, request: Request) -> Reply {
   match request {
     :help => Reply { lines: protocol.help, summary: "Those are the commands." }
     :team(command) => change(state => team_commands.run(edit state, command))
     :list_team(on) => team_commands.list(database.state(), on)
+    :choose_day(date) => {
+      @chosen_date = date
+      day_commands.show(database.state(), date)
+    }
+    :show_day => day_commands.show(database.state(), @date())
+    :day(command) => {
+      date = @date()
+      change(state => day_commands.run(edit state, date, command))
+    }
   }
+}
+
+fn Session.date(self) -> time.Date {
+  @chosen_date else fail because("Choose a day first, as in day 2027-01-11.")
 }
 
 fn change(apply: pure fn(edit State) -> Reply fails Refusal uses nothing) -> Reply {

@@ -113,3 +113,46 @@ test "the hours for one date take the place of the usual ones" {
     expect say("available Ann 2027-01-11 usual") == "OK Ann: Available 2027-01-11 07:00-12:00."
   })
 }
+
+// ## Describing a day
+
+test "activities are added, changed, removed and copied" {
+  with_server(() => {
+    expect say("add wash fixed 7-8") == "ERR Choose a day first, as in day 2027-01-11."
+    enter(["day 2027-01-11", "add swim fixed 10-11 travel 20m place Leisure Centre, door B"])
+    enter(["add wash fixed 7-8", "add nap fixed 14-15", "change WASH helpers 2 needs Hoist"])
+    enter(["remove nap", "day 2027-01-12"])
+    expect say("copy 2027-01-11").lines() == [
+      "  07:00-08:00 wash: fixed, 2 helpers, needs hoist",
+      "  10:00-11:00 swim: fixed, 1 helper, travel 20m/20m, place Leisure Centre, door B",
+      "OK Tuesday 2027-01-12 has 2 activities.",
+    ]
+  })
+}
+
+test "a new activity never pushes out one that's already there" {
+  with_server(() => {
+    enter(["day 2027-01-11", "add tea fixed 9-10", "day 2027-01-12", "add wash fixed 7-8"])
+    before = say("day")
+    expect say("add call fixed 7:30-9") == "ERR call clashes with wash, which takes up 07:00-08:00."
+    for line in ["add Wash fixed 9-10", "copy 2027-01-11", "change wash helpers 3"] {
+      expect say(line).starts_with("ERR")
+    }
+
+    expect say("day") == before
+  })
+}
+
+test "when two connections add clashing activities at once, just one is accepted" {
+  with_server(() => {
+    for name in ["a", "b"] {
+      sign_in(name)
+      _ = send(name, "day 2027-01-11")
+    }
+
+    replies =
+      simulate(only: [], () => tasks.map(["a", "b"], name => send(name, "add {name} fixed 7-8")))
+    expect replies.count(reply => reply.starts_with("ERR")) == 1
+    expect say("day 2027-01-11").ends_with("has 1 activity.")
+  })
+}

@@ -1,12 +1,19 @@
 // Parses the employer's commands.
 import time
 import unicode
-import ./clock { Length }
+import ./activity { Helpers }
+import ./clock { Length, Span }
 import ./refusal { because }
 import ./team { Hours, Weekday }
 import ./words { Name, Words }
 
-pub type Request = help | team(TeamCommand) | list_team(on: time.Date?)
+pub type Request =
+  | help
+  | team(TeamCommand)
+  | list_team(on: time.Date?)
+  | choose_day(time.Date)
+  | show_day
+  | day(DayCommand)
 
 pub type TeamCommand =
   | set_terms(name: Name, terms: List<Term>)
@@ -16,12 +23,36 @@ pub type TeamCommand =
 
 pub type Term = skills(List<Name>) | minimum(Length) | travel(Length) | longest(Length)
 
+pub type DayCommand =
+  | add(name: Name, details: List<Detail>)
+  | change(name: Name, details: List<Detail>)
+  | remove(name: Name)
+  | copy_from(time.Date)
+
+pub type Detail =
+  | fixed(Span)
+  | helpers(Helpers)
+  | skill(Name?)
+  | travel(there: Length, back: Length)
+  | background(Bool)
+  | place(Text?)
+
 pub const help: List<Text> = [
   "assistant NAME [skills A,B|none] [minimum 1h] [travel 15m] [longest 12h]: add or change an assistant",
   "available NAME mon-fri,sun 07:00-12:00 18:00-23:00|none: set their usual hours",
   "available NAME DATE 07:00-12:00|none|usual: set their hours on one date",
   "leaver NAME: take an assistant off the team",
   "team [DATE]: list the assistants",
+  "day [DATE]: choose a day to work on, and show it",
+  "add NAME fixed 07:00-07:30 [DETAILS]: add an activity that never moves",
+  "  helpers 0|1|2: how many assistants it needs, which is 1 unless you say",
+  "  needs SKILL|none: what each of them has to be able to do",
+  "  travel 20m|20m/10m: your journeys there and back, with the helpers",
+  "  background|foreground: whether other activities may take place inside it",
+  "  place TEXT|none: where it is, which takes the rest of the line",
+  "change NAME DETAILS: change an activity's time or details",
+  "remove NAME: remove an activity",
+  "copy DATE: start from another day's activities",
   "quit: leave",
 ]
 
@@ -32,6 +63,11 @@ pub fn parse(verb: Str, take words: Words) -> Request {
     "available" => :team(parse_available(edit words))
     "leaver" => :team(:remove(words.name("the assistant's name")))
     "team" => :list_team(optional_date(edit words))
+    "day" => if optional_date(edit words) is some(date) { :choose_day(date) } else { :show_day }
+    "add" => :day(:add(words.name("the activity's name"), parse_details(edit words)))
+    "change" => :day(:change(words.name("the activity's name"), parse_details(edit words)))
+    "remove" => :day(:remove(words.name("the activity's name")))
+    "copy" => :day(:copy_from(clock.parse_date(words.need("the date to copy from"))))
     else => fail because("There's no command \"{verb}\". Type help for the list.")
   }
 
@@ -106,3 +142,45 @@ fn parse_hours(given: [Text]) -> Hours {
 
 expect parse_weekdays("fri-mon,wed") == [4, 5, 6, 0, 2]
 expect parse_skills("Hoist,driving,hoist") == ["hoist", "driving"]
+
+// ## Activities
+
+fn parse_details(edit words: Words) -> List<Detail> {
+  var details = List<Detail>()
+  while words.keyword() is some(keyword) { details.push(parse_detail(keyword, edit words)) }
+  details
+}
+
+fn parse_detail(keyword: Str, edit words: Words) -> Detail {
+  match keyword {
+    "fixed" => :fixed(clock.parse_span(words.need("times such as 07:00-07:30")))
+    "helpers" => {
+      count = words.need("the number of helpers").to_int().map(number => Helpers.of(number))
+      some(some(helpers)) = count else fail because("An activity has 0, 1 or 2 helpers.")
+      :helpers(helpers)
+    }
+    "needs" => {
+      skill = unicode.name_key(words.need("a skill"))
+      if skill.has(',') { fail because("An activity needs one skill at most.") }
+      :skill(optional_name(skill))
+    }
+    "travel" => {
+      lengths = words.need("a length after \"travel\"")
+      (there, back) = lengths.cut('/')
+      :travel(clock.parse_length(there), clock.parse_length(back else there))
+    }
+    "background" => :background(true)
+    "foreground" => :background(false)
+    "place" => {
+      place = words.text("the place")
+      :place(if is_none(place) { none } else { place })
+    }
+    else => fail because("\"{keyword}\" isn't a detail of an activity. Type help for the list.")
+  }
+}
+
+fn is_none(word: Str) -> Bool { word.equals_no_case_ascii("none") }
+
+fn optional_name(word: Str) -> Name? {
+  if is_none(word) { none } else { words.parse_name(word) }
+}

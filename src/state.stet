@@ -2,11 +2,13 @@
 import time
 import server/saved_state
 import server/store
+import ./day { Day }
 import ./refusal { because }
 import ./team { Assistant, AssistantId, Hours }
 import ./words { is_same_name, Name }
 
 const max_assistants = 16
+const max_days = 4_000
 const max_special_hours = 100_000
 
 // An assistant's hours on one date, in place of their usual ones.
@@ -17,6 +19,7 @@ pub type State {
   assistants_added: Int = 0,
   special_hours: store.Table<(AssistantId, time.Date), SpecialHours> =
     store.Table(max_rows: max_special_hours),
+  days: store.Table<time.Date, Day> = store.Table(max_rows: max_days),
 }
 
 pub State is store.Tables
@@ -73,4 +76,16 @@ pub fn State.set_special_hours(edit self, id: AssistantId, date: time.Date, hour
 
 pub fn State.hours_on(self, assistant: Assistant, date: time.Date) -> Hours {
   @special_hours.get((assistant.id, date))?.hours else assistant.usual_hours[team.weekday_of(date)]
+}
+
+// ## Days
+
+pub fn State.day(self, date: time.Date) -> Day { @days.get(date) else Day.empty() }
+
+pub fn State.set_day(edit self, date: time.Date, day: Day) {
+  if not @days.has(date) and @days.size() >= max_days {
+    fail because("There's only room for {max_days} days.")
+  }
+
+  @days.put(date, day)
 }

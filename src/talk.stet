@@ -42,6 +42,7 @@ fn sign_in(socket: net.Conn, line: [u8], tokens: config.Tokens) {
 }
 
 fn answer_lines(edit connection: listener.Connection) {
+  var session = employer.Session()
   loop {
     connection.mark_idle()  // A shutdown doesn't wait for a connection that is between requests.
     line = connection.read_line(max_line_size) catch :too_long {
@@ -50,7 +51,7 @@ fn answer_lines(edit connection: listener.Connection) {
       continue
     }
 
-    answer = respond(line) catch e {
+    answer = respond(edit session, line) catch e {
       Answer.text(match e {
         Refusal(refusal) => error_text(refusal.message)
         error.Error(failure) => describe_failure(failure)
@@ -67,11 +68,11 @@ fn answer_lines(edit connection: listener.Connection) {
 
 type Answer = text(Text) | silence | goodbye
 
-fn respond(line: [u8]) -> Answer {
+fn respond(edit session: employer.Session, line: [u8]) -> Answer {
   var words = Words(line)
   verb = words.keyword() else return :silence
   if verb == "quit" { return :goodbye }
-  :text(employer.respond(protocol.parse(verb, words)).text())
+  :text(session.respond(protocol.parse(verb, words)).text())
 }
 
 fn describe_failure(failure: error.Error) -> Text {

@@ -43,6 +43,12 @@ pub fn Words.need(edit self, what: Str) -> Text { @next() else fail because("Exp
 
 pub fn Words.name(edit self, what: Str) -> Name { parse_name(@need(what)) }
 
+// Returns the rest of the line, which can't be empty.
+pub fn Words.text(edit self, what: Str) -> Text {
+  if @rest.is_empty() { fail because("Expected {what}.") }
+  replace(edit @rest, "")
+}
+
 // Returns every word that's left.
 pub fn Words.remaining(edit self) -> List<Text> {
   var found = List<Text>()
