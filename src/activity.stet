@@ -7,7 +7,9 @@ pub type Helpers = Int where 0 <= it <= 2
 
 pub data Activity {
   name: Name,
-  wish: Span,  // When the employer asked for it.
+  wish: Span,            // When the employer asked for it.
+  window: Span? = none,  // It may move anywhere inside this. With none, it is fixed.
+  after: Name? = none,   // Another activity, which has to be over before this one begins.
   helpers: Helpers = 1,
   skill: Name? = none,       // What each helper has to be able to do.
   travel_there: Length = 0,  // The helpers come along on both journeys.
@@ -16,15 +18,33 @@ pub data Activity {
   place: Text? = none,
 }
 
+pub fn Activity.is_movable(self) -> Bool { @window is not none }
+
+// The earliest that it may start, and the latest that it may end.
+pub fn Activity.limits(self) -> Span { @window else @wish }
+
+pub fn Activity.follows(self, other: Activity) -> Bool {
+  @after is some(name) and name == other.name
+}
+
 // Whether the activity may take place at that time, with its journeys inside the day.
 pub fn Activity.allows(self, span: Span) -> Bool {
-  span == @wish and @travel_there <= span.from and span.to + @travel_back <= day_length
+  @limits().contains(span)
+    and span.size() == @wish.size()
+    and @travel_there <= span.from
+    and span.to + @travel_back <= day_length
 }
 
 // An activity at a time that it allows.
 pub type Slot { pub readonly activity: Activity, pub readonly span: Span }
   // **Fixed activities.** A fixed activity is at exactly the time that was asked for.
-  claim @span == @activity.wish
+  claim if @activity.window is none { @span == @activity.wish }
+  // **Movable activities.** One that may move keeps its length, and stays inside its window.
+  claim if @activity.window is some(window) {
+    window.from <= @span.from
+      and @span.to <= window.to
+      and @span.to - @span.from == @activity.wish.to - @activity.wish.from
+  }
   claim @activity.travel_there <= @span.from and @span.to + @activity.travel_back <= day_length
 
 pub Slot is store.Row
@@ -44,6 +64,8 @@ pub fn Slot.with_travel(self) -> Span {
   Span { from: @span.from - @activity.travel_there, to: @span.to + @activity.travel_back }
 }
 
+pub fn Slot.minutes_moved(self) -> Int { (@span.from - @activity.wish.from).abs() }
+
 // Whether `inner` takes place inside this background activity, and not on its journeys.
 fn Slot.hosts(self, inner: Slot) -> Bool {
   @activity.is_background
@@ -51,6 +73,11 @@ fn Slot.hosts(self, inner: Slot) -> Bool {
     and @span.contains(inner.with_travel())
 }
 
+pub fn Slot.is_too_early_for(self, other: Slot) -> Bool {
+  @span.from < other.span.to and @activity.follows(other.activity)
+}
+
 pub fn Slot.clashes_with(self, other: Slot) -> Bool {
+  if @is_too_early_for(other) or other.is_too_early_for(self) { return true }
   @with_travel().overlaps(other.with_travel()) and not @hosts(other) and not other.hosts(self)
 }

@@ -12,6 +12,10 @@ pub type Length = Int where 0 <= it <= day_length  // In minutes.
 // `to` is the first minute that isn't included.
 pub data Span { from: Minute, to: Minute } where from < to
 
+pub fn span_of(from: Int, to: Int) -> Span? {
+  if 0 <= from < to <= day_length { Span { from, to } } else { none }
+}
+
 pub fn Span.size(self) -> Length { @to - @from }
 
 pub fn Span.contains(self, other: Span) -> Bool { @from <= other.from and other.to <= @to }

@@ -1,7 +1,9 @@
 // The day that the employer wants: each of its activities, at a time that clashes with no other.
 import server/store
 import ./activity { Activity, Slot }
-import ./refusal { because }
+import ./clock { Span }
+import ./refusal { because, Refusal }
+import ./room
 import ./words { is_same_name }
 
 pub const max_activities = 48
@@ -24,7 +26,7 @@ pub fn Day.find(self, name: Str) -> Size? {
   @slots.find_where(slot => is_same_name(slot.activity.name, name))
 }
 
-// Gives each activity its time, or else says why they don't all fit.
+// Gives each activity a time at or near its wish, or else says why they don't all fit.
 pub fn arrange(activities: [Activity]) -> Day {
   // **Nothing is dropped.** The day has every activity that was entered.
   claim if succeeds { result.holds(activities) }
@@ -33,21 +35,104 @@ pub fn arrange(activities: [Activity]) -> Day {
     fail because("A day has at most {max_activities} activities.")
   }
 
+  for activity in activities { check_details(activity, activities) }
+
+  as_wished(activities) catch _ {
+    fixed = as_wished(activities.filter(activity => not activity.is_movable()))
+    times = room.find_times(activities, fixed.slots) else fail because(
+      "No way was found to fit all of the movable activities in. Try a wider window."
+    )
+    at_times(activities, times).settled()
+  }
+}
+
+fn check_details(activity: Activity, all: [Activity]) {
+  if activity.is_background and activity.is_movable() {
+    fail because("{activity.name} is a background activity, so it has to be fixed.")
+  }
+
+  if activity.after is some(name)
+      and (name == activity.name or not all.any(other => other.name == name)) {
+    fail because(
+      "{activity.name} has to come after {name}, so the day needs another activity of that name."
+    )
+  }
+}
+
+fn as_wished(activities: [Activity]) -> Day {
+  claim if succeeds { result.holds(activities) }
+
+  at_times(activities, activities.map(activity => activity.wish))
+}
+
+fn at_times(activities: [Activity], times: [Span]) -> Day {
+  require times.size == activities.size
+  claim if succeeds { result.holds(activities) }
+
   var slots = List<Slot>()
   for i, activity in activities {
     invariant slots.size == i and every j, slot in slots { slot.activity == activities[j] }
 
-    slot = activity.at(activity.wish) else fail because(
+    slot = activity.at(times[i]) else fail because(
       "The travel for {activity.name} goes outside the day, which runs from 04:00 to 04:00."
     )
     if slots.first_where(other => other.clashes_with(slot)) is some(other) {
-      fail because(
-        "{activity.name} clashes with {other.activity.name}, which takes up {other.with_travel().text()}."
-      )
+      fail clash(slot, other)
     }
 
     slots.push(slot)
   }
 
   Day { slots }
+}
+
+fn clash(slot: Slot, other: Slot) -> Refusal {
+  (name, other_name) = (slot.activity.name, other.activity.name)
+  if slot.is_too_early_for(other) { return because("{name} has to come after {other_name}.") }
+  if other.is_too_early_for(slot) { return because("{other_name} has to come after {name}.") }
+  because("{name} clashes with {other_name}, which takes up {other.with_travel().text()}.")
+}
+
+// ## Moving activities
+
+// Returns times that one activity could move to, while the others stay where they are.
+pub fn Day.free_slots(self, index: Size, more_starts: [Int] = []) -> List<Slot> {
+  others = @slots[..index] + @slots[index + 1..]
+  room.free_slots(@slots[index].activity, others, more_starts)
+}
+
+// Returns the day with one activity at another time, or none if it can't be there.
+pub fn Day.moved(self, index: Size, span: Span) -> Day? {
+  claim if result is some(day) { day.holds(@activities()) }
+
+  slot = try @slots[index].activity.at(span)
+  for i, other in @slots {
+    if i != index and other.clashes_with(slot) { return none }
+  }
+
+  var slots = copy @slots
+  slots[index] = slot
+  Day { slots }
+}
+
+pub fn Day.minutes_moved(self) -> Int { @slots.sum(slot => slot.minutes_moved()) }
+
+// Moves activities toward their wishes, one at a time, until none can get any closer.
+fn Day.settled(self) -> Day {
+  claim result.holds(@activities())
+
+  var day = copy self
+  loop {
+    invariant day.holds(@activities())
+
+    before = day.minutes_moved()
+    for index in 0..day.slots.size {
+      invariant day.holds(@activities())
+
+      nearest = day.free_slots(index).min_by(slot => slot.minutes_moved()) else continue
+      day = day.moved(index, nearest.span) else panic("a free slot clashes with nothing")
+    }
+
+    if day.minutes_moved() >= before { return day }
+  }
 }

@@ -1,4 +1,3 @@
-import ./refusal { Refusal }
 import ./samples { day_of }
 
 test "activities may touch, but not overlap, and travel counts" {
@@ -19,5 +18,64 @@ test "an activity may be inside a background one, but not across its edge or on 
 test "travel has to be inside the day" {
   expect day_of([each("a fixed 4:10-5 travel 11m", "a fixed 2-3:50 travel 11m")]) fails Refusal {
     ..,
+  }
+}
+
+fn times_of(lines: [Str]) -> List<Text> { day_of(lines).slots.map(slot => slot.span.text()) }
+
+test "a movable activity is as near to its preferred time as the fixed ones allow" {
+  lunch = "lunch movable 12-15 30m prefer 13:10"
+  expect times_of([lunch]) == ["13:10-13:40"]
+  expect times_of([lunch, "call fixed 13-13:30"]) == ["13:30-14:00", "13:00-13:30"]
+  expect times_of([lunch, "call fixed 13-14:45"]) == ["12:30-13:00", "13:00-14:45"]
+  expect day_of([lunch, "call fixed 12:15-14:45"]) fails Refusal { .. }
+}
+
+test "movable activities are fitted in when only one order works" {
+  lines = ["a movable 7-10 1h", "b movable 7-10 1h30", "c fixed 8:30-9"]
+  expect times_of(lines) == ["09:00-10:00", "07:00-08:30", "08:30-09:00"]
+}
+
+test "an activity stays after the one that it follows" {
+  lines = ["dress movable 7-9 20m after wash", "wash movable 7-9 30m prefer 8"]
+  expect times_of(lines) == ["07:30-07:50", "07:00-07:30"]
+  expect day_of(["a movable 7-9 5m after b", "b movable 7-9 5m after a"]) fails Refusal { .. }
+  expect day_of(["a fixed 7-8 after b", "b fixed 8-9"]) fails Refusal { .. }
+}
+
+type Step = Int where 0 <= it <= 5
+data Sketch { from: Step, slack: Step, length: Step, has_travel: Bool }
+
+// Tries every start for each sketch in turn. `busy` has the minutes that are taken.
+fn can_fit(sketches: [Sketch], busy: [Int]) -> Bool {
+  [sketch, ..] = sketches else return true
+  for shift in 0..=sketch.slack {
+    travel = if sketch.has_travel { 1 } else { 0 }
+    minutes = List.filled_by(sketch.length + 1 + travel, i => 3 * sketch.from + shift - travel + i)
+    if not minutes.any(minute => busy.has(minute)) and can_fit(sketches[1..], busy + minutes) {
+      return true
+    }
+  }
+
+  false
+}
+
+test "a small day is accepted exactly when some arrangement fits" (sketches: [Sketch; 4]) {
+  activities = List.filled_by(4, i => {
+    sketch = sketches[i]
+    from = 60 + 3 * sketch.from
+    wish = Span { from, to: from + sketch.length + 1 }
+    Activity {
+      name: "a{i}",
+      wish,
+      window: if sketch.slack > 0 { Span { from, to: wish.to + sketch.slack } } else { none },
+      travel_there: if sketch.has_travel { 1 } else { 0 },
+    }
+  })
+
+  if can_fit(sketches, []) {
+    expect arrange(activities).activities() == activities
+  } else {
+    expect arrange(activities) fails Refusal { .. }
   }
 }

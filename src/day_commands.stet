@@ -1,7 +1,7 @@
 // The commands that describe a day.
 import time
 import ./activity { Activity, Slot }
-import ./clock { length_text }
+import ./clock { length_text, Length, Minute, Span, time_text }
 import ./day { Day }
 import ./protocol { DayCommand, Detail }
 import ./refusal { because }
@@ -34,6 +34,13 @@ pub fn run(edit state: State, date: time.Date, command: DayCommand) -> Reply {
     }
   }
 
+  // An "after" may have been typed in another case than the name was.
+  for edit activity in activities {
+    if activity.after is some(name) and before.find(name) is some(index) {
+      activity.after = before.slots[index].activity.name
+    }
+  }
+
   state.set_day(date, day.arrange(activities))
   show(state, date)
 }
@@ -43,16 +50,39 @@ fn position(day: Day, name: Str) -> Size {
 }
 
 pub fn new_activity(name: Name, details: [Detail]) -> Activity {
-  [:fixed(wish), ..] =
-    details else fail because("After the name, give its time, as in fixed 07:00-07:30.")
+  wish = match details.first() {
+    some(:fixed(span)) | some(:movable(span, _)) => span
+    else => fail because("After the name, give its time, as in fixed 7-7:30 or movable 12-14 30m.")
+  }
+
   var activity = Activity { name, wish }
   for detail in details { apply(edit activity, detail) }
   activity
 }
 
+fn span_inside(window: Span, start: Minute, length: Length) -> Span? {
+  span = try clock.span_of(start, start + length)
+  if window.contains(span) { span } else { none }
+}
+
 fn apply(edit activity: Activity, detail: Detail) {
   match detail {
-    :fixed(span) => activity.wish = span
+    :fixed(span) => {
+      activity.wish = span
+      activity.window = none
+    }
+    :movable(window, length) => {
+      activity.wish = span_inside(window, activity.wish.from, length)
+        else span_inside(window, window.from, length)
+        else fail because("The length has to be at least 1m, and to fit in {window.text()}.")
+      activity.window = window
+    }
+    :prefer(start) => {
+      window = activity.window else fail because("Only a movable activity has a preferred time.")
+      activity.wish = span_inside(window, start, activity.wish.size())
+        else fail because("At that time, {activity.name} wouldn't be inside {window.text()}.")
+    }
+    :after(name) => activity.after = name
     :helpers(count) => activity.helpers = count
     :skill(skill) => activity.skill = skill
     :travel(there, back) => {
@@ -74,7 +104,12 @@ pub fn show(state: State, date: time.Date) -> Reply {
 
 fn slot_text(slot: Slot) -> Text {
   activity = slot.activity
-  var parts: List<Text> = ["fixed", activity.helpers.with_noun("helper", "helpers")]
+  var parts: List<Text> = [
+    if activity.window is some(window) { "movable {window.text()}" } else { "fixed" },
+  ]
+  if slot.span != activity.wish { parts.push("prefer {time_text(activity.wish.from)}") }
+  if activity.after is some(name) { parts.push("after {name}") }
+  parts.push(activity.helpers.with_noun("helper", "helpers"))
   if activity.skill is some(skill) { parts.push("needs {skill}") }
   if slot.with_travel() != slot.span {
     parts.push("travel {length_text(activity.travel_there)}/{length_text(activity.travel_back)}")

@@ -143,6 +143,23 @@ test "a new activity never pushes out one that's already there" {
   })
 }
 
+test "a movable activity makes way for a fixed one, and goes back when that's removed" {
+  with_server(() => {
+    enter(["day 2027-01-11", "add wash fixed 7-8", "add lunch movable 12-14 30m after WASH"])
+    expect say("add call fixed 12-13").lines()[2]
+      == "  13:00-13:30 lunch: movable 12:00-14:00, prefer 12:00, after wash, 1 helper"
+    expect say("remove call").lines()[1].starts_with("  12:00-12:30 lunch")
+    for line in [
+      "remove wash",
+      "change wash prefer 7",
+      "change lunch prefer 13:45",
+      "change lunch background",
+    ] {
+      expect say(line).starts_with("ERR")
+    }
+  })
+}
+
 test "when two connections add clashing activities at once, just one is accepted" {
   with_server(() => {
     for name in ["a", "b"] {

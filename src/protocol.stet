@@ -2,7 +2,7 @@
 import time
 import unicode
 import ./activity { Helpers }
-import ./clock { Length, Span }
+import ./clock { Length, Minute, Span }
 import ./refusal { because }
 import ./team { Hours, Weekday }
 import ./words { Name, Words }
@@ -31,6 +31,9 @@ pub type DayCommand =
 
 pub type Detail =
   | fixed(Span)
+  | movable(window: Span, length: Length)
+  | prefer(Minute)
+  | after(Name?)
   | helpers(Helpers)
   | skill(Name?)
   | travel(there: Length, back: Length)
@@ -45,6 +48,9 @@ pub const help: List<Text> = [
   "team [DATE]: list the assistants",
   "day [DATE]: choose a day to work on, and show it",
   "add NAME fixed 07:00-07:30 [DETAILS]: add an activity that never moves",
+  "add NAME movable 12:00-14:00 30m [DETAILS]: add one that may move inside a window",
+  "  prefer 12:30: when you'd like a movable activity to start",
+  "  after NAME|none: another activity that has to be over first",
   "  helpers 0|1|2: how many assistants it needs, which is 1 unless you say",
   "  needs SKILL|none: what each of them has to be able to do",
   "  travel 20m|20m/10m: your journeys there and back, with the helpers",
@@ -154,6 +160,12 @@ fn parse_details(edit words: Words) -> List<Detail> {
 fn parse_detail(keyword: Str, edit words: Words) -> Detail {
   match keyword {
     "fixed" => :fixed(clock.parse_span(words.need("times such as 07:00-07:30")))
+    "movable" => {
+      window = clock.parse_span(words.need("a window such as 12:00-14:00"))
+      :movable(window, clock.parse_length(words.need("a length after the window")))
+    }
+    "prefer" => :prefer(clock.parse_time(words.need("a time after \"prefer\"")))
+    "after" => :after(optional_name(words.need("another activity's name")))
     "helpers" => {
       count = words.need("the number of helpers").to_int().map(number => Helpers.of(number))
       some(some(helpers)) = count else fail because("An activity has 0, 1 or 2 helpers.")
