@@ -36,6 +36,21 @@ pub fn merge(spans: [Span]) -> List<Span> {
   merged
 }
 
+// Returns the stretches of `whole` that none of `covers` overlaps, in order.
+pub fn gaps_in(whole: Span, covers: [Span]) -> List<Span> {
+  var gaps: List<Span> = [whole]
+  for cover in covers { gaps = gaps.flat_map(gap => gap.without(cover)) }
+  gaps
+}
+
+fn Span.without(self, cover: Span) -> List<Span> {
+  if not @overlaps(cover) { return [self] }
+  var parts = List<Span>()
+  if @from < cover.from { parts.push(Span { from: @from, to: cover.from }) }
+  if cover.to < @to { parts.push(Span { from: cover.to, to: @to }) }
+  parts
+}
+
 // ## Writing
 
 // "+1" marks a time after midnight.

@@ -32,3 +32,13 @@ test "merging keeps the same minutes, in spans that don't touch" (spans: List<Sp
     == spans.any(span => span.from <= at < span.to)
   for i in 1..merged.size { expect merged[i - 1].to < merged[i].from }
 }
+
+test "the gaps are the minutes that nothing covers" (whole: Span, covers: List<Span>) {
+  gaps = gaps_in(whole, covers)
+  for at in 0..day_length {
+    is_bare = whole.from <= at < whole.to and not covers.any(span => span.from <= at < span.to)
+    expect gaps.any(span => span.from <= at < span.to) == is_bare
+  }
+
+  for i in 1..gaps.size { expect gaps[i - 1].to < gaps[i].from }
+}

@@ -1,8 +1,12 @@
 // Short ways for tests to describe a day, in the words that the employer would type.
 import ./activity { Activity }
+import ./clock
 import ./day { Day }
 import ./day_commands
 import ./protocol
+import ./shift { Worker }
+import ./team { AssistantId, Terms }
+import ./team_commands
 import ./words { Words }
 
 // Reads what would follow "add".
@@ -12,3 +16,17 @@ pub fn activity_of(line: Str) -> Activity {
 }
 
 pub fn day_of(lines: [Str]) -> Day { day.arrange(lines.map(line => activity_of(line))) }
+
+// Reads what would follow "assistant", and a list of hours.
+pub fn worker_of(id: Int, line: Str, hours: Str) -> Worker {
+  :team(:set_terms(name, given)) =
+    protocol.parse("assistant", Words(line)) else panic("assistant gives a :set_terms")
+  var terms = Terms {}
+  for term in given { team_commands.apply(edit terms, term) }
+  Worker {
+    id: AssistantId(id),
+    name,
+    terms,
+    hours: hours.words().map(span => clock.parse_span(span)),
+  }
+}

@@ -33,7 +33,7 @@ pub fn run(edit state: State, command: TeamCommand) -> Reply {
   }
 }
 
-fn apply(edit terms: Terms, term: Term) {
+pub fn apply(edit terms: Terms, term: Term) {
   match term {
     :skills(skills) => terms.skills = skills
     :minimum(length) => terms.minimum = length

@@ -1,0 +1,64 @@
+// One assistant's shift: what it's paid, and whether they can work it.
+import ./activity { Activity }
+import ./clock { Length, Span }
+import ./team { AssistantId, Hours, Terms }
+import ./words { Name }
+
+const shortest_break = 60
+
+// An assistant, with their hours on the date that's being planned.
+pub data Worker { id: AssistantId, name: Name, terms: Terms, hours: Hours }
+
+pub fn Worker.can_work(self, span: Span) -> Bool {
+  span.size() <= @terms.longest and @hours.any(hours => hours.contains(span))
+}
+
+pub fn Worker.can_help_with(self, activity: Activity) -> Bool {
+  skill = activity.skill else return true
+  @terms.skills.has(skill)
+}
+
+// Between two shifts, they need a rest, and the time to get home and back.
+pub fn Worker.break_length(self) -> Int { max(shortest_break, 2 * @terms.travel) }
+
+// Help with one activity, which is known by its position in the day's slots.
+pub data Duty { slot: Size, span: Span }
+
+// The name and the pay terms are copies, so a later change to the team doesn't alter what it cost.
+pub data Shift {
+  assistant: AssistantId,
+  name: Name,
+  span: Span,
+  minimum: Length,
+  travel: Length,
+  duties: List<Duty>,
+} where duties.all(duty => span.from <= duty.span.from and duty.span.to <= span.to)
+
+pub fn Worker.shift(self, span: Span, duties: List<Duty>) -> Shift {
+  Shift {
+    assistant: @id,
+    name: @name,
+    span,
+    minimum: @terms.minimum,
+    travel: @terms.travel,
+    duties,
+  }
+}
+
+pub fn pay_for(span: Span, minimum: Length, travel: Length) -> Int {
+  max(span.size(), minimum) + 2 * travel
+}
+
+pub fn Shift.paid_minutes(self) -> Int {
+  // **Pay.** Apart from both journeys, nobody is paid for less than they work or than their
+  // minimum.
+  claim result - 2 * @travel >= @span.to - @span.from and result - 2 * @travel >= @minimum
+  claim result - 2 * @travel == @span.to - @span.from or result - 2 * @travel == @minimum
+
+  pay_for(@span, @minimum, @travel)
+}
+
+// Whether one duty of this shift is to help with that slot for all of `span`.
+pub fn Shift.helps_throughout(self, slot: Size, span: Span) -> Bool {
+  @duties.any(duty => duty.slot == slot and duty.span.contains(span))
+}
