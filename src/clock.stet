@@ -38,16 +38,55 @@ pub fn merge(spans: [Span]) -> List<Span> {
 
 // Returns the stretches of `whole` that none of `covers` overlaps, in order.
 pub fn gaps_in(whole: Span, covers: [Span]) -> List<Span> {
+  // Each gap is really uncovered, and any uncovered stretch is inside a single gap.
+  claim every gap in result { is_bare(gap, whole, covers) }
+  claim every stretch: Span {
+    if is_bare(stretch, whole, covers) {
+      any gap in result { gap.contains(stretch) }
+    }
+  }
+
   var gaps: List<Span> = [whole]
-  for cover in covers { gaps = gaps.flat_map(gap => gap.without(cover)) }
+  for i, cover in covers {
+    invariant every gap in gaps { is_bare(gap, whole, covers[..i]) }
+    invariant every stretch: Span {
+      if is_bare(stretch, whole, covers[..i]) {
+        any gap in gaps { gap.contains(stretch) }
+      }
+    }
+
+    gaps = cut_out(gaps, cover)
+  }
+
   gaps
 }
 
-fn Span.without(self, cover: Span) -> List<Span> {
-  if not @overlaps(cover) { return [self] }
+pub spec fn is_bare(stretch: Span, whole: Span, covers: [Span]) -> Bool {
+  whole.contains(stretch) and every cover in covers { not cover.overlaps(stretch) }
+}
+
+fn cut_out(spans: [Span], cover: Span) -> List<Span> {
+  claim every part in result {
+    not cover.overlaps(part) and any span in spans { span.contains(part) }
+  }
+
+  claim every stretch: Span {
+    if not cover.overlaps(stretch) and any span in spans { span.contains(stretch) } {
+      any part in result { part.contains(stretch) }
+    }
+  }
+
   var parts = List<Span>()
-  if @from < cover.from { parts.push(Span { from: @from, to: cover.from }) }
-  if cover.to < @to { parts.push(Span { from: cover.to, to: @to }) }
+  for span in spans {
+    if span.from < cover.from {
+      parts.push(Span { from: span.from, to: min(span.to, cover.from) })
+    }
+
+    if cover.to < span.to {
+      parts.push(Span { from: max(span.from, cover.to), to: span.to })
+    }
+  }
+
   parts
 }
 

@@ -67,6 +67,16 @@ pub fn Plan.uncovered(self, index: Size) -> List<Span> {
   // **Two helpers.** Such a task is covered exactly when two different people stay for all of it.
   claim if @day.slots[index].activity.helpers == 2 { result.is_empty() == @has_both(index) }
 
+  // **One helper.** Every minute of such a task has someone on duty for it, or else is reported.
+  claim if @day.slots[index].activity.helpers == 1 {
+    every minute: Span {
+      if minute.size() == 1 and @day.slots[index].with_travel().contains(minute) {
+        result.any(span => span.contains(minute))
+          != @shifts.any(shift => shift.helps_throughout(index, minute))
+      }
+    }
+  }
+
   slot = @day.slots[index]
   whole = slot.with_travel()
   match slot.activity.helpers {
