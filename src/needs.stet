@@ -1,0 +1,58 @@
+// Breaks a day into the places that assistants have to fill.
+import ./activity { Slot }
+import ./clock { day_length, Span }
+import ./day { Day }
+import ./shift { Worker }
+
+const handover_step = 30
+
+// A task for two has a `first` seat and a `second`.
+pub type SeatKind = only | first | second
+
+// A place for one assistant, who stays for all of `span`.
+pub data Seat {
+  slot: Size,
+  span: Span,
+  kind: SeatKind,
+  penalty: Int,  // How bad it is to leave it empty.
+}
+
+// Returns the seats in order of their starts. A `second` comes straight after its `first`.
+pub fn seats(day: Day, crew: [Worker]) -> List<Seat> {
+  var found = List<Seat>()
+  for index, slot in day.slots {
+    whole = slot.with_travel()
+
+    // A task that can't be done at all is worse than any number of missing minutes.
+    undone = day_length + whole.size()
+    match slot.activity.helpers {
+      0 => {}
+      1 if slot.activity.is_background => {
+        for span in pieces(slot, day, crew) {
+          found.push(Seat { slot: index, span, kind: :only, penalty: span.size() })
+        }
+      }
+      1 => found.push(Seat { slot: index, span: whole, kind: :only, penalty: undone })
+      else => {
+        found.push(Seat { slot: index, span: whole, kind: :first, penalty: whole.size() })
+        found.push(Seat { slot: index, span: whole, kind: :second, penalty: undone })
+      }
+    }
+  }
+
+  found.sorted_by(seat => seat.span.from)
+}
+
+// Cuts a background activity wherever it could be worth handing over, though not on a journey.
+fn pieces(slot: Slot, day: Day, crew: [Worker]) -> List<Span> {
+  var cuts: List<Int> = List.filled_by(day_length / handover_step, i => i * handover_step)
+  for span in day.slots.map(each => each.with_travel()) + crew.flat_map(worker => worker.hours) {
+    cuts.extend([span.from, span.to])
+  }
+
+  cuts.retain(cut => slot.span.from < cut < slot.span.to)
+  cuts.extend([slot.with_travel().from, slot.span.from, slot.span.to, slot.with_travel().to])
+  cuts.sort()
+  cuts.dedup()
+  List.filled_by(cuts.size - 1, i => Span { from: cuts[i], to: cuts[i + 1] })
+}

@@ -1,0 +1,186 @@
+// Chooses who works when, for activities whose times are settled. It's a beam search: it fills the
+// day's seats in order of time, and after each one keeps only the best drafts.
+import ./clock { Span }
+import ./day { Day }
+import ./needs { Seat }
+import ./shift { Duty, pay_for, Shift, Worker }
+
+// Lower is better, and each field only breaks the ties in those before it.
+pub data Score {
+  missing: Int = 0,  // The penalties for help that isn't given.
+  cost: Int = 0,     // Paid minutes, and the goal's charge for each shift.
+  shifts: Int = 0,
+  worked: Int = 0,  // Minutes on shift.
+}
+
+pub Score is Ordered
+
+pub data Goal {
+  width: Int,             // How many drafts are kept. More is slower, and misses less.
+  shift_charge: Int = 0,  // How many paid minutes it's worth to have one shift fewer.
+}
+
+// `effort` counts the moves that were considered, so that callers can budget their time.
+pub data Staffing { shifts: List<Shift>, score: Score, effort: Int }
+
+pub fn staff(day: Day, crew: [Worker], goal: Goal) -> Staffing {
+  var search = Search { crew, goal }
+  var drafts: List<Draft> = [Draft { latest: crew.map(_ => none) }]
+  for seat in needs.seats(day, crew) { drafts = search.fill(drafts, seat, day) }
+
+  best = drafts.min_by(draft => draft.score) else panic("a seat can always be left empty")
+  Staffing { shifts: search.shifts_of(best), score: best.score, effort: search.effort }
+}
+
+// Shifts for the day so far.
+data Draft {
+  latest: List<Span?>,    // Each worker's latest shift, which may still get longer.
+  partner: Size? = none,  // Who took the `first` seat, until the `second` is filled.
+  score: Score = Score {},
+  last_step: Size? = none,
+}
+
+// Starts a shift, or makes the worker's latest one longer. `shift` is what it then spans.
+data Booking { worker: Size, shift: Span, is_new: Bool, duty: Duty? }
+
+// One way to go on from a draft. Most are never built into drafts, which would take longer.
+data Move { draft: Size, booking: Booking?, score: Score }
+
+// Drafts share their history, as a chain of steps.
+data Step { booking: Booking, previous: Size? }
+
+type Search { crew: [Worker], goal: Goal, steps: List<Step> = [], effort: Int = 0 }
+
+fn Search.fill(edit self, drafts: [Draft], seat: Seat, day: Day) -> List<Draft> {
+  able = @crew.map(worker => worker.can_help_with(day.slots[seat.slot].activity))
+  duty = Duty { slot: seat.slot, span: seat.span }
+  var moves = List<Move>()
+  for index, draft in drafts {
+    empty_score = Score { ..draft.score, missing: draft.score.missing + seat.penalty }
+    moves.push(Move { draft: index, booking: none, score: empty_score })
+    if seat.kind is :second and draft.partner is none { continue }
+
+    for worker in 0..@crew.size {
+      if not able[worker] or draft.partner == worker { continue }
+      for booking in [@lengthen(draft, worker, seat.span.to), @start(draft, worker, seat.span)] {
+        if booking is some(found) { moves.push(@move(index, draft, Booking { ..found, duty })) }
+      }
+    }
+  }
+
+  @keep_best(drafts, moves, seat.span.from, seat.kind is :first)
+}
+
+fn Search.lengthen(self, draft: Draft, worker: Size, until: Int) -> Booking? {
+  latest = try draft.latest[worker]
+  shift = Span { from: latest.from, to: max(latest.to, until) }
+  if @crew[worker].can_work(shift) {
+    Booking { worker, shift, is_new: false, duty: none }
+  } else {
+    none
+  }
+}
+
+fn Search.start(self, draft: Draft, worker: Size, shift: Span) -> Booking? {
+  if shift.from < @rested_at(draft, worker) or not @crew[worker].can_work(shift) { return none }
+  Booking { worker, shift, is_new: true, duty: none }
+}
+
+fn Search.rested_at(self, draft: Draft, worker: Size) -> Int {
+  latest = draft.latest[worker] else return 0
+  latest.to + @crew[worker].break_length()
+}
+
+fn Search.move(self, index: Size, draft: Draft, booking: Booking) -> Move {
+  terms = @crew[booking.worker].terms
+  var score = draft.score
+  score.cost += pay_for(booking.shift, terms.minimum, terms.travel)
+  score.worked += booking.shift.size()
+  if not booking.is_new and draft.latest[booking.worker] is some(before) {
+    score.cost -= pay_for(before, terms.minimum, terms.travel)
+    score.worked -= before.size()
+  } else {
+    score.cost += @goal.shift_charge
+    score.shifts += 1
+  }
+
+  Move { draft: index, booking, score }
+}
+
+// Makes the best moves, leaving out any whose future is the same as a better one's.
+fn Search.keep_best(
+  edit self,
+  drafts: [Draft],
+  take moves: List<Move>,
+  now: Int,
+  awaits_partner: Bool,
+) -> List<Draft> {
+  @effort += moves.size
+  moves.sort_by(move => move.score)
+  var kept = List<Draft>(), seen = Set<List<Int>>()
+  for move in moves {
+    var draft = Draft { ..drafts[move.draft], partner: none, score: move.score }
+    if move.booking is some(booking) {
+      draft.latest[booking.worker] = booking.shift
+      if awaits_partner { draft.partner = booking.worker }
+    }
+
+    if not seen.add(@outlook(draft, now)) { continue }
+    if move.booking is some(booking) {
+      @steps.push(Step { booking, previous: draft.last_step })
+      draft.last_step = @steps.size - 1
+    }
+
+    kept.push(draft)
+    if kept.size == @goal.width { break }
+  }
+
+  kept
+}
+
+// All that can still matter about a draft. A shift stops mattering once its worker has rested, and
+// starting another would cost less than keeping them on.
+fn Search.outlook(self, draft: Draft, now: Int) -> List<Int> {
+  var outlook: List<Int> = [draft.partner else -1]
+  for index, worker in @crew {
+    latest = draft.latest[index] else continue
+    paid_until = max(latest.to, latest.from + worker.terms.minimum)
+    if now <= paid_until + worker.terms.minimum + worker.break_length() + @goal.shift_charge {
+      outlook.extend([index, latest.from, latest.to])
+    }
+  }
+
+  outlook
+}
+
+fn Search.shifts_of(self, draft: Draft) -> List<Shift> {
+  var bookings = List<Booking>(), at = draft.last_step
+  while at is some(index) {
+    bookings.push(@steps[index].booking)
+    at = @steps[index].previous
+  }
+
+  var shifts = List<Shift>()
+  for booking in bookings.reversed() {
+    worker = @crew[booking.worker]
+    if booking.is_new { shifts.push(worker.shift(booking.shift, [])) }
+    edit shift = shifts.last_where(each => each.assistant == worker.id)
+      else panic("a shift is started before it's lengthened")
+    shift.span = booking.shift
+    if booking.duty is some(duty) { shift.duties = with_duty(shift.duties, duty) }
+  }
+
+  shifts.sorted_by(shift => shift.span.from)
+}
+
+// Joins the pieces of a background activity back together.
+fn with_duty(take duties: List<Duty>, duty: Duty) -> List<Duty> {
+  if edit duties.last_where(each => each.slot == duty.slot and each.span.to == duty.span.from)
+      is some(last) {
+    last.span.to = duty.span.to
+  } else {
+    duties.push(duty)
+  }
+
+  duties
+}

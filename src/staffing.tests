@@ -1,0 +1,138 @@
+import ./activity { Activity }
+import ./day
+import ./plan { Plan }
+import ./samples { day_of, worker_of }
+import ./team { AssistantId, Terms }
+
+fn plan_of(day: Day, crew: [Worker]) -> Plan {
+  Plan(day, crew, staff(day, crew, Goal { width: 300 }).shifts)
+}
+
+fn shifts_for(lines: [Str], crew: [Worker]) -> List<Text> {
+  plan_of(day_of(lines), crew).shifts.map(shift => "{shift.name} {shift.span.text()}")
+}
+
+test "tasks are joined when waiting costs less than coming back" {
+  lines = ["wash fixed 7-8", "lunch fixed 10-10:30"]
+  expect shifts_for(lines, [worker_of(1, "Ann", "7-22")]) == ["Ann 07:00-08:00", "Ann 10:00-10:30"]
+  ann = worker_of(1, each("Ann minimum 2h", "Ann travel 45m"), "7-22")
+  expect shifts_for(lines, [ann]) == ["Ann 07:00-10:30"]
+}
+
+test "a second assistant comes just for the two-person task" {
+  crew = [
+    worker_of(1, "Ann skills hoist minimum 3h", "7-22"),
+    worker_of(2, "Bo skills hoist", "7-22"),
+  ]
+  expect shifts_for(
+    ["work fixed 9-13 background", "lift fixed 11-11:15 helpers 2 needs hoist"],
+    crew,
+  ) == ["Ann 09:00-13:00", "Bo 11:00-11:15"]
+}
+
+test "a long activity is handed over at the task that needs both" {
+  crew = [worker_of(1, "Ann longest 6h", "7-16"), worker_of(2, "Bo longest 6h", "11-22")]
+  lines = ["work fixed 9-18 background travel 20m", "lift fixed 13:05-13:20 helpers 2"]
+  expect shifts_for(lines, crew) == ["Ann 08:40-13:20", "Bo 13:05-18:20"]
+  expect plan_of(day_of(lines), crew).shifts.map(shift => shift.duties.size) == [2, 2]
+}
+
+test "a cheaper assistant isn't used for help that they can't give" {
+  crew = [worker_of(1, "Ann", "7-22"), worker_of(2, "Bo skills driving minimum 4h", "7-22")]
+  expect shifts_for(["shop fixed 9-10 needs driving"], crew) == ["Bo 09:00-10:00"]
+  expect shifts_for(["swim fixed 9-10 needs swimming"], crew) == []
+}
+
+// ## A slow model, which tries every way to share out the tasks and to split them into shifts
+
+type Small = Int where 0 <= it <= 4
+data Task { wait: Small, length: Small, is_for_two: Bool, is_skilled: Bool }
+
+data Person {
+  minimum: Small,
+  travel: Small,
+  longest: Small,
+  late: Small,
+  early: Small,
+  is_skilled: Bool,
+}
+
+// The least that one person can be paid for these tasks, or none if they can't do them.
+fn least_pay(worker: Worker, tasks: [Span]) -> Int? {
+  if tasks.is_empty() { return 0 }
+  terms = worker.terms
+  var pays = List<Int>()
+  for count in 1..=tasks.size {
+    (from, to) = (tasks[0].from, tasks[count - 1].to)
+    if from < worker.hours[0].from or to > worker.hours[0].to or to - from > terms.longest {
+      continue
+    }
+
+    if tasks.get(count) is some(next) and next.from - to < max(60, 2 * terms.travel) { continue }
+    rest = least_pay(worker, tasks[count..]) else continue
+    pays.push(max(to - from, terms.minimum) + 2 * terms.travel + rest)
+  }
+
+  pays.min()
+}
+
+// Returns the fewest uncovered tasks, then missing minutes, and then paid minutes.
+fn best_outcome(activities: [Activity], crew: [Worker], given: [List<Span>]) -> (Int, Int, Int)? {
+  [activity, ..] = activities else {
+    var paid = 0
+    for i, worker in crew { paid += try least_pay(worker, given[i]) }
+    return (0, 0, paid)
+  }
+
+  var outcomes = List<(Int, Int, Int)>()
+  for chosen in 0..8 {
+    people = [0, 1, 2].filter(i => ((chosen >> i) & 1) == 1)
+    short = activity.helpers - people.size
+    if short < 0
+        or (activity.skill is not none and people.any(i => crew[i].terms.skills.is_empty())) {
+      continue
+    }
+
+    var next = copy given
+    for i in people { next[i].push(activity.wish) }
+    (tasks, minutes, paid) = best_outcome(activities[1..], crew, next) else continue
+    outcomes.push((tasks + min(short, 1), minutes + short * activity.wish.size(), paid))
+  }
+
+  outcomes.min()
+}
+
+test "on a small day, nothing covers more or costs less" (tasks: [Task; 4], people: [Person; 3]) {
+  var activities = List<Activity>(), now = 120
+  for i, task in tasks {
+    wish = Span { from: now + 35 * task.wait, to: now + 35 * task.wait + 10 + 20 * task.length }
+    skill: Text? = if task.is_skilled { "hoist" } else { none }
+    activities.push(Activity {
+      name: "a{i}",
+      wish,
+      helpers: if task.is_for_two { 2 } else { 1 },
+      skill,
+    })
+
+    now = wish.to
+  }
+
+  crew = List.filled_by(3, i => Worker {
+    id: AssistantId(i),
+    name: "p{i}",
+    terms: Terms {
+      skills: if people[i].is_skilled { ["hoist"] } else { [] },
+      minimum: 45 * people[i].minimum,
+      travel: 12 * people[i].travel,
+      longest: 500 - 100 * people[i].longest,
+    },
+    hours: [Span { from: 60 * people[i].late, to: 1100 - 200 * people[i].early }],
+  })
+
+  plan = plan_of(day.arrange(activities), crew)
+  uncovered = [0, 1, 2, 3].count(i => not plan.uncovered(i).is_empty())
+  wanted = activities.sum(activity => activity.helpers * activity.wish.size())
+  given = plan.shifts.sum(shift => shift.duties.sum(duty => duty.span.size()))
+  expect (uncovered, wanted - given, plan.paid_minutes())
+    == best_outcome(activities, crew, [[], [], []])
+}
