@@ -22,6 +22,16 @@ pub spec fn Day.holds(self, activities: [Activity]) -> Bool {
   @slots.size == activities.size and every i, slot in @slots { slot.activity == activities[i] }
 }
 
+// Returns the position of each slot, in order of time.
+pub fn Day.in_order(self) -> List<Size> {
+  claim every index in 0..@slots.size { result.has(index) }
+  claim every index in result { index < @slots.size }
+
+  List<Size>
+    .filled_by(@slots.size, index => index)
+    .sorted_by(index => (@slots[index].span.from, -@slots[index].span.to))
+}
+
 pub fn Day.find(self, name: Str) -> Size? {
   @slots.find_where(slot => is_same_name(slot.activity.name, name))
 }

@@ -95,10 +95,11 @@ fn apply(edit activity: Activity, detail: Detail) {
 }
 
 pub fn show(state: State, date: time.Date) -> Reply {
-  slots = state.day(date).slots.sorted_by(slot => slot.with_travel().from)
+  day = state.day(date)
+  lines = day.in_order().map(index => slot_text(day.slots[index]))
   Reply {
-    lines: slots.map(slot => slot_text(slot)),
-    summary: "{clock.date_text(date)} has {slots.size.with_noun("activity", "activities")}.",
+    lines,
+    summary: "{clock.date_text(date)} has {day.slots.size.with_noun("activity", "activities")}.",
   }
 }
 

@@ -1,15 +1,17 @@
 // The employer's console. A change is answered once it's on disk.
+import cores
 import time
 import server/rules
 import ./day_commands
 import ./protocol { Request }
 import ./refusal { because, Refusal }
 import ./reply { Reply }
+import ./review { Review }
 import ./state { database, State }
 import ./team_commands
 
 // What one connection is working on.
-pub type Session { chosen_date: time.Date? = none }
+pub type Session { chosen_date: time.Date? = none, review: Review? = none }
 
 pub fn Session.new() -> Session { Session {} }
 
@@ -20,6 +22,7 @@ pub fn Session.respond(edit self, request: Request) -> Reply {
     :list_team(on) => team_commands.list(database.state(), on)
     :choose_day(date) => {
       @chosen_date = date
+      @review = none
       day_commands.show(database.state(), date)
     }
     :show_day => day_commands.show(database.state(), @date())
@@ -27,8 +30,19 @@ pub fn Session.respond(edit self, request: Request) -> Reply {
       date = @date()
       change(state => day_commands.run(edit state, date, command))
     }
+    :review => {
+      date = @date()
+      inputs = database.state().inputs(date)
+      review = cores.compute(() => Review(date, inputs))
+        else fail because("The server is busy. Try again later.")
+      @review = review
+      review.compare()
+    }
+    :show_option(number) => @current_review().show(database.state(), number)
   }
 }
+
+fn Session.current_review(self) -> Review { @review else fail because("Type review first.") }
 
 fn Session.date(self) -> time.Date {
   @chosen_date else fail because("Choose a day first, as in day 2027-01-11.")

@@ -173,3 +173,58 @@ test "when two connections add clashing activities at once, just one is accepted
     expect say("day 2027-01-11").ends_with("has 1 activity.")
   })
 }
+
+// ## Reviewing
+
+// Ann and Bo can both use the hoist, and the day begins with a task that needs them both.
+fn enter_monday() {
+  enter([
+    "assistant Ann skills hoist minimum 2h travel 15m",
+    "assistant Bo skills hoist",
+    "available Ann mon-sun 7-15",
+    "available Bo mon-sun 7-9",
+    "day 2027-01-11",
+    "add hoist fixed 7:30-7:45 helpers 2 needs hoist",
+    "add wash fixed 7:45-8:30",
+    "add swim fixed 10-11 travel 20m place Leisure Centre",
+  ])
+}
+
+test "a review shows who does what, and what each shift is paid" {
+  with_server(() => {
+    enter_monday()
+    expect say("option 1") == "ERR Type review first."
+    enter(["review"])
+    expect say("option 1").lines() == [
+      "  07:30-07:45 hoist: Ann and Bo",
+      "  07:45-08:30 wash: Ann",
+      "  10:00-11:00 swim: Ann 09:40-11:20",
+      "  Shift 07:30-11:20 Ann: paid 4h20m (30m travel)",
+      "  Shift 07:30-07:45 Bo: paid 1h (1h minimum)",
+      "OK Option 1, your times: 2 shifts, 5h20m paid. All covered.",
+    ]
+    for number in [0, 2, Int.min_value()] { expect say("option {number}").starts_with("ERR") }
+  })
+}
+
+test "a task for two is shown as uncovered if the second helper would have to leave early" {
+  with_server(() => {
+    enter_monday()
+    enter(["review", "available Bo mon 7-7:44"])
+    expect say("option 1").starts_with("ERR Something has changed")
+    expect say("review").contains("UNCOVERED: hoist.")
+    expect say("option 1").lines()[0]
+      == "  UNCOVERED 07:30-07:45 hoist: needs two helpers with the skill hoist for 07:30-07:45, and has Ann"
+  })
+}
+
+test "an option with fewer shifts is offered when it costs a little more" {
+  with_server(() => {
+    enter(["assistant Ann", "available Ann mon 7-15", "day 2027-01-11"])
+    enter(["add wash fixed 7-8", "add tea fixed 9:30-10:30"])
+    expect say("review").lines()[..2] == [
+      "  Option 1, your times: 2 shifts, 2h paid. All covered.",
+      "  Option 2, your times, with fewer shifts: 1 shift, 3h30m paid. All covered.",
+    ]
+  })
+}

@@ -81,7 +81,7 @@ pub fn Plan.uncovered(self, index: Size) -> List<Span> {
   whole = slot.with_travel()
   match slot.activity.helpers {
     0 => []
-    1 => clock.gaps_in(whole, @shifts.flat_map(shift => duty_times(shift, index)))
+    1 => clock.gaps_in(whole, @shifts.flat_map(shift => shift.duty_times(index)))
     else => if @has_pair(index, whole) { [] } else { [whole] }
   }
 }
@@ -93,8 +93,4 @@ fn Plan.has_pair(self, index: Size, whole: Span) -> Bool {
         second => second.assistant != first.assistant and second.helps_throughout(index, whole)
       )
   })
-}
-
-pub fn duty_times(shift: Shift, index: Size) -> List<Span> {
-  shift.duties.filter(duty => duty.slot == index).map(duty => duty.span)
 }

@@ -14,6 +14,8 @@ pub type Request =
   | choose_day(time.Date)
   | show_day
   | day(DayCommand)
+  | review
+  | show_option(Int)
 
 pub type TeamCommand =
   | set_terms(name: Name, terms: List<Term>)
@@ -59,6 +61,8 @@ pub const help: List<Text> = [
   "change NAME DETAILS: change an activity's time or details",
   "remove NAME: remove an activity",
   "copy DATE: start from another day's activities",
+  "review: work out the day's shifts, and compare the options",
+  "option N: show one of them in full",
   "quit: leave",
 ]
 
@@ -74,6 +78,8 @@ pub fn parse(verb: Str, take words: Words) -> Request {
     "change" => :day(:change(words.name("the activity's name"), parse_details(edit words)))
     "remove" => :day(:remove(words.name("the activity's name")))
     "copy" => :day(:copy_from(clock.parse_date(words.need("the date to copy from"))))
+    "review" => :review
+    "option" => :show_option(words.number("the option's number"))
     else => fail because("There's no command \"{verb}\". Type help for the list.")
   }
 
@@ -167,9 +173,8 @@ fn parse_detail(keyword: Str, edit words: Words) -> Detail {
     "prefer" => :prefer(clock.parse_time(words.need("a time after \"prefer\"")))
     "after" => :after(optional_name(words.need("another activity's name")))
     "helpers" => {
-      count = words.need("the number of helpers").to_int().map(number => Helpers.of(number))
-      some(some(helpers)) = count else fail because("An activity has 0, 1 or 2 helpers.")
-      :helpers(helpers)
+      count = words.number("the number of helpers")
+      :helpers(Helpers.of(count) else fail because("An activity has 0, 1 or 2 helpers."))
     }
     "needs" => {
       skill = unicode.name_key(words.need("a skill"))

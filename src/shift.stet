@@ -62,3 +62,7 @@ pub fn Shift.paid_minutes(self) -> Int {
 pub fn Shift.helps_throughout(self, slot: Size, span: Span) -> Bool {
   @duties.any(duty => duty.slot == slot and duty.span.contains(span))
 }
+
+pub fn Shift.duty_times(self, slot: Size) -> List<Span> {
+  @duties.filter(duty => duty.slot == slot).map(duty => duty.span)
+}

@@ -170,7 +170,7 @@ fn Search.shifts_of(self, draft: Draft) -> List<Shift> {
     if booking.duty is some(duty) { shift.duties = with_duty(shift.duties, duty) }
   }
 
-  shifts.sorted_by(shift => shift.span.from)
+  shifts.sorted_by(shift => (shift.span.from, -shift.span.to))
 }
 
 // Joins the pieces of a background activity back together.

@@ -3,7 +3,9 @@ import time
 import server/saved_state
 import server/store
 import ./day { Day }
+import ./options { Inputs }
 import ./refusal { because }
+import ./shift { Worker }
 import ./team { Assistant, AssistantId, Hours }
 import ./words { is_same_name, Name }
 
@@ -88,4 +90,15 @@ pub fn State.set_day(edit self, date: time.Date, day: Day) {
   }
 
   @days.put(date, day)
+}
+
+pub fn State.inputs(self, date: time.Date) -> Inputs {
+  crew = @team().map(assistant => Worker {
+    id: assistant.id,
+    name: assistant.name,
+    terms: assistant.terms,
+    hours: @hours_on(assistant, date),
+  })
+
+  Inputs { day: @day(date), crew }
 }

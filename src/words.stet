@@ -43,6 +43,10 @@ pub fn Words.need(edit self, what: Str) -> Text { @next() else fail because("Exp
 
 pub fn Words.name(edit self, what: Str) -> Name { parse_name(@need(what)) }
 
+pub fn Words.number(edit self, what: Str) -> Int {
+  @need(what).to_int() else fail because("Expected {what}.")
+}
+
 // Returns the rest of the line, which can't be empty.
 pub fn Words.text(edit self, what: Str) -> Text {
   if @rest.is_empty() { fail because("Expected {what}.") }

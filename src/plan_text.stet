@@ -1,0 +1,76 @@
+// A plan in words, for the employer. Each line stands by itself, so that it suits a screen reader.
+import ./clock { length_text, Span }
+import ./plan { Plan }
+import ./shift { Shift }
+
+// Returns a line for each activity, and then one for each shift.
+pub fn lines(plan: Plan) -> List<Text> {
+  claim every index in 0..plan.day.slots.size { result.has(activity_line(plan, index)) }
+
+  plan.day.in_order().map(index => activity_line(plan, index))
+    + plan.shifts.map(shift => shift_line(shift))
+}
+
+fn activity_line(plan: Plan, index: Size) -> Text {
+  require index < plan.day.slots.size
+
+  // **Clearly shown.** An activity that lacks a helper says so before anything else.
+  claim if not plan.uncovered(index).is_empty() { result.starts_with("UNCOVERED ") }
+
+  missing = plan.uncovered(index)
+  if missing.is_empty() { return "{heading(plan, index)}: {helpers_text(plan, index)}" }
+  "UNCOVERED {heading(plan, index)}: {missing_text(plan, index, missing)}"
+}
+
+fn heading(plan: Plan, index: Size) -> Text {
+  slot = plan.day.slots[index]
+  moved = if slot.span == slot.activity.wish {
+    ""
+  } else {
+    " (moved from {clock.time_text(slot.activity.wish.from)})"
+  }
+
+  "{slot.span.text()} {slot.activity.name}{moved}"
+}
+
+fn helpers_text(plan: Plan, index: Size) -> Text {
+  slot = plan.day.slots[index]
+  if slot.activity.helpers == 0 { return "no help needed" }
+  var helpers = List<Text>()
+  for shift in plan.shifts {
+    for span in shift.duty_times(index) {
+      helpers.push(if span == slot.span { "{shift.name}" } else { "{shift.name} {span.text()}" })
+    }
+  }
+
+  if helpers.is_empty() { "nobody" } else { helpers.join(" and ") }
+}
+
+fn missing_text(plan: Plan, index: Size, missing: [Span]) -> Text {
+  activity = plan.day.slots[index].activity
+  who = if activity.helpers == 2 { "two helpers" } else { "a helper" }
+  skill = if activity.skill is some(name) { " with the skill {name}" } else { "" }
+  times = missing.map(span => span.text()).join(" and ")
+  "needs {who}{skill} for {times}, and has {helpers_text(plan, index)}"
+}
+
+fn shift_line(shift: Shift) -> Text {
+  var reasons = List<Text>()
+  if shift.span.size() < shift.minimum { reasons.push("{length_text(shift.minimum)} minimum") }
+  if shift.travel > 0 { reasons.push("{length_text(2 * shift.travel)} travel") }
+  note = if reasons.is_empty() { "" } else { " ({reasons.join(", ")})" }
+  "Shift {shift.span.text()} {shift.name}: paid {length_text(shift.paid_minutes())}{note}"
+}
+
+// Names each thing that's uncovered.
+pub fn shortfalls(plan: Plan) -> List<Text> {
+  plan.day.in_order()
+    .filter(index => not plan.uncovered(index).is_empty())
+    .map(index => "{plan.day.slots[index].activity.name}")
+}
+
+pub fn summary(plan: Plan) -> Text {
+  missing = shortfalls(plan)
+  cover = if missing.is_empty() { "All covered" } else { "UNCOVERED: {missing.join(", ")}" }
+  "{plan.shifts.size.with_noun("shift", "shifts")}, {length_text(plan.paid_minutes())} paid. {cover}."
+}
