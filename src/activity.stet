@@ -15,6 +15,7 @@ pub data Activity {
   travel_there: Length = 0,  // The helpers come along on both journeys.
   travel_back: Length = 0,
   is_background: Bool = false,  // As work or sleep is. Other activities may take place inside it.
+  gap: Length? = none,  // The longest that the employer may then be left alone (see gaps.stet).
   place: Text? = none,
 }
 

@@ -89,6 +89,7 @@ fn apply(edit activity: Activity, detail: Detail) {
       activity.travel_there = there
       activity.travel_back = back
     }
+    :gap(gap) => activity.gap = gap
     :background(is_background) => activity.is_background = is_background
     :place(place) => activity.place = place
   }
@@ -116,6 +117,7 @@ fn slot_text(slot: Slot) -> Text {
     parts.push("travel {length_text(activity.travel_there)}/{length_text(activity.travel_back)}")
   }
 
+  if activity.gap is some(gap) { parts.push("gap {length_text(gap)}") }
   if activity.is_background { parts.push("background") }
   if activity.place is some(place) { parts.push("place {place}") }
   "{slot.span.text()} {activity.name}: {parts.join(", ")}"

@@ -1,8 +1,9 @@
 // A day with its shifts. What's uncovered is worked out here from the shifts themselves, so the
 // search that made them can't hide anything.
 import server/store
-import ./clock { Span }
+import ./clock { Length, Span }
 import ./day { Day }
+import ./gaps
 import ./shift { Shift, Worker }
 
 pub type Plan { pub readonly day: Day, pub readonly shifts: List<Shift> }
@@ -93,4 +94,14 @@ fn Plan.has_pair(self, index: Size, whole: Span) -> Bool {
         second => second.assistant != first.assistant and second.helps_throughout(index, whole)
       )
   })
+}
+
+// A time for which the employer would be alone, when they accept no more than `limit`.
+pub data LongGap { span: Span, limit: Length }
+
+pub fn Plan.long_gaps(self) -> List<LongGap> {
+  present = @shifts.map(shift => shift.span)
+  gaps.watches(@day)
+    .flat_map(watch => watch.breaches(present).map(span => LongGap { span, limit: watch.limit }))
+    .sorted_by(gap => gap.span.from)
 }

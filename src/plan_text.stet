@@ -1,13 +1,14 @@
 // A plan in words, for the employer. Each line stands by itself, so that it suits a screen reader.
 import ./clock { length_text, Span }
-import ./plan { Plan }
+import ./plan { LongGap, Plan }
 import ./shift { Shift }
 
-// Returns a line for each activity, and then one for each shift.
+// Returns a line for each activity, each gap that's too long, and each shift.
 pub fn lines(plan: Plan) -> List<Text> {
   claim every index in 0..plan.day.slots.size { result.has(activity_line(plan, index)) }
 
   plan.day.in_order().map(index => activity_line(plan, index))
+    + plan.long_gaps().map(gap => gap_line(gap))
     + plan.shifts.map(shift => shift_line(shift))
 }
 
@@ -54,6 +55,10 @@ fn missing_text(plan: Plan, index: Size, missing: [Span]) -> Text {
   "needs {who}{skill} for {times}, and has {helpers_text(plan, index)}"
 }
 
+fn gap_line(gap: LongGap) -> Text {
+  "UNCOVERED {gap.span.text()}: you'd be alone for more than {length_text(gap.limit)}"
+}
+
 fn shift_line(shift: Shift) -> Text {
   var reasons = List<Text>()
   if shift.span.size() < shift.minimum { reasons.push("{length_text(shift.minimum)} minimum") }
@@ -65,8 +70,9 @@ fn shift_line(shift: Shift) -> Text {
 // Names each thing that's uncovered.
 pub fn shortfalls(plan: Plan) -> List<Text> {
   plan.day.in_order()
-    .filter(index => not plan.uncovered(index).is_empty())
-    .map(index => "{plan.day.slots[index].activity.name}")
+      .filter(index => not plan.uncovered(index).is_empty())
+      .map(index => "{plan.day.slots[index].activity.name}")
+    + plan.long_gaps().map(gap => "alone {gap.span.text()}")
 }
 
 pub fn summary(plan: Plan) -> Text {

@@ -39,6 +39,7 @@ pub type Detail =
   | helpers(Helpers)
   | skill(Name?)
   | travel(there: Length, back: Length)
+  | gap(Length?)
   | background(Bool)
   | place(Text?)
 
@@ -56,6 +57,7 @@ pub const help: List<Text> = [
   "  helpers 0|1|2: how many assistants it needs, which is 1 unless you say",
   "  needs SKILL|none: what each of them has to be able to do",
   "  travel 20m|20m/10m: your journeys there and back, with the helpers",
+  "  gap 2h|none: the longest you may be alone, from its start until your next activity with a helper",
   "  background|foreground: whether other activities may take place inside it",
   "  place TEXT|none: where it is, which takes the rest of the line",
   "change NAME DETAILS: change an activity's time or details",
@@ -185,6 +187,10 @@ fn parse_detail(keyword: Str, edit words: Words) -> Detail {
       lengths = words.need("a length after \"travel\"")
       (there, back) = lengths.cut('/')
       :travel(clock.parse_length(there), clock.parse_length(back else there))
+    }
+    "gap" => {
+      length = words.need("a length after \"gap\"")
+      :gap(if is_none(length) { none } else { clock.parse_length(length) })
     }
     "background" => :background(true)
     "foreground" => :background(false)

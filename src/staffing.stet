@@ -1,9 +1,12 @@
 // Chooses who works when, for activities whose times are settled. It's a beam search: it fills the
 // day's seats in order of time, and after each one keeps only the best drafts.
-import ./clock { Span }
+import ./clock { day_length, Span }
 import ./day { Day }
+import ./gaps { Deadline, Watch }
 import ./needs { Seat }
 import ./shift { Duty, pay_for, Shift, Worker }
+
+const visit_length = 10  // A visit that's made just to break up a gap lasts at least this long.
 
 // Lower is better, and each field only breaks the ties in those before it.
 pub data Score {
@@ -24,10 +27,14 @@ pub data Goal {
 pub data Staffing { shifts: List<Shift>, score: Score, effort: Int }
 
 pub fn staff(day: Day, crew: [Worker], goal: Goal) -> Staffing {
-  var search = Search { crew, goal }
+  var search = Search { crew, goal, watches: gaps.watches(day) }
   var drafts: List<Draft> = [Draft { latest: crew.map(_ => none) }]
-  for seat in needs.seats(day, crew) { drafts = search.fill(drafts, seat, day) }
+  for seat in needs.seats(day, crew) {
+    if seat.kind is not :second { drafts = search.keep_company(drafts, seat.span.from) }
+    drafts = search.fill(drafts, seat, day)
+  }
 
+  drafts = search.keep_company(drafts, day_length)
   best = drafts.min_by(draft => draft.score) else panic("a seat can always be left empty")
   Staffing { shifts: search.shifts_of(best), score: best.score, effort: search.effort }
 }
@@ -36,6 +43,7 @@ pub fn staff(day: Day, crew: [Worker], goal: Goal) -> Staffing {
 data Draft {
   latest: List<Span?>,    // Each worker's latest shift, which may still get longer.
   partner: Size? = none,  // Who took the `first` seat, until the `second` is filled.
+  alone_from: Int = 0,    // When the last assistant leaves, or a gap that was given up on ends.
   score: Score = Score {},
   last_step: Size? = none,
 }
@@ -44,20 +52,27 @@ data Draft {
 data Booking { worker: Size, shift: Span, is_new: Bool, duty: Duty? }
 
 // One way to go on from a draft. Most are never built into drafts, which would take longer.
-data Move { draft: Size, booking: Booking?, score: Score }
+data Move { draft: Size, booking: Booking?, alone_from: Int, score: Score }
 
 // Drafts share their history, as a chain of steps.
 data Step { booking: Booking, previous: Size? }
 
-type Search { crew: [Worker], goal: Goal, steps: List<Step> = [], effort: Int = 0 }
+type Search {
+  crew: [Worker],
+  goal: Goal,
+  watches: List<Watch>,
+  steps: List<Step> = [],
+  effort: Int = 0,
+}
+
+// ## Seats
 
 fn Search.fill(edit self, drafts: [Draft], seat: Seat, day: Day) -> List<Draft> {
   able = @crew.map(worker => worker.can_help_with(day.slots[seat.slot].activity))
   duty = Duty { slot: seat.slot, span: seat.span }
   var moves = List<Move>()
   for index, draft in drafts {
-    empty_score = Score { ..draft.score, missing: draft.score.missing + seat.penalty }
-    moves.push(Move { draft: index, booking: none, score: empty_score })
+    moves.push(no_booking(index, draft).penalized(seat.penalty))
     if seat.kind is :second and draft.partner is none { continue }
 
     for worker in 0..@crew.size {
@@ -104,8 +119,97 @@ fn Search.move(self, index: Size, draft: Draft, booking: Booking) -> Move {
     score.shifts += 1
   }
 
-  Move { draft: index, booking, score }
+  Move { draft: index, booking, alone_from: max(draft.alone_from, booking.shift.to), score }
 }
+
+fn no_booking(index: Size, draft: Draft) -> Move {
+  Move { draft: index, booking: none, alone_from: draft.alone_from, score: draft.score }
+}
+
+fn Move.penalized(take self, penalty: Int) -> Move {
+  @score.missing += penalty
+  self
+}
+
+// ## Gaps
+
+// Adds to the drafts until none has a gap that's too long before `until`, or has given up on it.
+fn Search.keep_company(edit self, take drafts: List<Draft>, until: Int) -> List<Draft> {
+  var done = List<Draft>()
+  while not drafts.is_empty() {
+    var moves = List<Move>()
+    for index, draft in drafts {
+      match gaps.first_deadline(@watches, draft.alone_from, until) {
+        some(deadline) => moves.append(@moves_to_meet(deadline, index, draft))
+        none => done.push(draft)
+      }
+    }
+
+    // Moves that finish the job cost more so far than those that don't, so they compete apart.
+    var finished = List<Move>(), unfinished = List<Move>()
+    for move in moves {
+      is_finished = gaps.first_deadline(@watches, move.alone_from, until) is none
+      if is_finished { finished.push(move) } else { unfinished.push(move) }
+    }
+
+    done.append(@keep_best(drafts, finished, until))
+    drafts = @keep_best(drafts, unfinished, until)
+  }
+
+  done.sort_by(draft => draft.score)
+  done.truncate(@goal.width)
+  done
+}
+
+// Someone can stay on, or someone can visit. Each minute that they'd be late is a penalty.
+fn Search.moves_to_meet(self, deadline: Deadline, index: Size, draft: Draft) -> List<Move> {
+  given_up = no_booking(index, draft).penalized(deadline.end - deadline.due)
+  var moves: List<Move> = [Move { ..given_up, alone_from: deadline.end }]
+  alone_from = deadline.due - deadline.limit
+  for worker in 0..@crew.size {
+    for time in @times_to_leave(deadline, draft, worker) {
+      if time > alone_from and @lengthen(draft, worker, time) is some(booking) {
+        moves.push(@move(index, draft, booking))
+      }
+    }
+
+    for hours in @crew[worker].hours {
+      from =
+        max(min(deadline.due, hours.to - visit_length), max(hours.from, @rested_at(draft, worker)))
+      visit = clock.span_of(from, from + visit_length) else continue
+      if from < deadline.end
+          and visit.to > alone_from
+          and @start(draft, worker, visit) is some(booking) {
+        moves.push(@move(index, draft, booking).penalized(max(from - deadline.due, 0)))
+      }
+    }
+  }
+
+  moves
+}
+
+// A worker might stay until no visit is needed, until their minimum is used up, or until someone
+// else could make the next visit. None is later than they can stay.
+fn Search.times_to_leave(self, deadline: Deadline, draft: Draft, worker: Size) -> List<Int> {
+  latest = draft.latest[worker] else return []
+  Worker { terms, hours, .. } = @crew[worker]
+  shift_hours = hours.first_where(span => span.contains(latest))
+    else panic("a shift is inside its worker's hours")
+  last = min(deadline.end - deadline.limit, min(shift_hours.to, latest.from + terms.longest))
+  var times: List<Int> = [last]
+  if latest.from + terms.minimum < last { times.push(latest.from + terms.minimum) }
+  for other in @crew {
+    for span in other.hours {
+      if deadline.due < span.from < last + deadline.limit {
+        times.push_unique(span.from - deadline.limit)
+      }
+    }
+  }
+
+  times
+}
+
+// ## Keeping the best
 
 // Makes the best moves, leaving out any whose future is the same as a better one's.
 fn Search.keep_best(
@@ -113,13 +217,19 @@ fn Search.keep_best(
   drafts: [Draft],
   take moves: List<Move>,
   now: Int,
-  awaits_partner: Bool,
+  awaits_partner: Bool = false,
 ) -> List<Draft> {
   @effort += moves.size
   moves.sort_by(move => move.score)
   var kept = List<Draft>(), seen = Set<List<Int>>()
   for move in moves {
-    var draft = Draft { ..drafts[move.draft], partner: none, score: move.score }
+    var draft = Draft {
+      ..drafts[move.draft],
+      partner: none,
+      alone_from: move.alone_from,
+      score: move.score,
+    }
+
     if move.booking is some(booking) {
       draft.latest[booking.worker] = booking.shift
       if awaits_partner { draft.partner = booking.worker }
@@ -141,11 +251,12 @@ fn Search.keep_best(
 // All that can still matter about a draft. A shift stops mattering once its worker has rested, and
 // starting another would cost less than keeping them on.
 fn Search.outlook(self, draft: Draft, now: Int) -> List<Int> {
-  var outlook: List<Int> = [draft.partner else -1]
+  var outlook: List<Int> = [draft.partner else -1, draft.alone_from]
   for index, worker in @crew {
     latest = draft.latest[index] else continue
     paid_until = max(latest.to, latest.from + worker.terms.minimum)
-    if now <= paid_until + worker.terms.minimum + worker.break_length() + @goal.shift_charge {
+    if min(now, draft.alone_from)
+        <= paid_until + worker.terms.minimum + worker.break_length() + @goal.shift_charge {
       outlook.extend([index, latest.from, latest.to])
     }
   }

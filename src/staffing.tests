@@ -43,6 +43,67 @@ test "a cheaper assistant isn't used for help that they can't give" {
   expect shifts_for(["swim fixed 9-10 needs swimming"], crew) == []
 }
 
+// ## Gaps
+
+test "an assistant comes early or stays on, whichever their minimum already pays for" {
+  ann = worker_of(1, "Ann", "7-22")
+  expect shifts_for(["wash fixed 7-8 gap 3h", "lunch fixed 11:20-12"], [ann])
+    == ["Ann 07:00-08:00", "Ann 11:00-12:00"]
+  expect shifts_for(["wash fixed 7:30-8 gap 3h", "lunch fixed 11:20-12:20"], [ann])
+    == ["Ann 07:30-08:20", "Ann 11:20-12:20"]
+}
+
+test "a long gap is broken up by a visit, which uses its paid minimum" {
+  lines = ["wash fixed 7-8 gap 3h", "tea fixed 15-16"]
+  expect shifts_for(lines, [worker_of(1, "Ann", "7-22")])
+    == ["Ann 07:00-08:00", "Ann 11:00-12:00", "Ann 15:00-16:00"]
+}
+
+test "with a gap of 0, one assistant stays until another takes over" {
+  crew = [worker_of(1, "Ann", "7-12"), worker_of(2, "Bo", "12-22")]
+  expect shifts_for(["wash fixed 7-8 gap 0", "tea fixed 15-16"], crew)
+    == ["Ann 07:00-12:00", "Bo 12:00-16:00"]
+}
+
+test "an activity without a helper doesn't end a gap, and a gap that can't be closed is reported" {
+  lines = ["wash fixed 7-8 gap 2h", "read fixed 9-10 helpers 0", "tea fixed 15-16"]
+  plan = plan_of(day_of(lines), [worker_of(1, "Ann", "7-9 13-22")])
+  expect plan.long_gaps().map(gap => gap.span.text()) == ["09:00-13:00"]
+}
+
+test "a gap applies during a background activity, and after it" {
+  plan = plan_of(day_of(["rest fixed 13-17 helpers 0 background gap 1h", "tea fixed 19-20"]), [])
+  expect plan.long_gaps().map(gap => gap.span.text()) == ["13:00-19:00"]
+}
+
+test "if someone is available at every time, no gap is too long" (
+  tasks: [Task; 3],
+  gaps: [Small; 3],
+  people: [Person; 2],
+) {
+  var activities = activities_of(tasks)
+  for i, gap in gaps { activities[i].gap = 25 * gap }
+
+  var crew = crew_of(people)
+  for edit worker in crew { worker.terms.longest = day_length }
+  crew[0].hours = [Span { from: 0, to: 300 }, Span { from: 900, to: day_length }]
+  crew[1].hours = [Span { from: 300, to: 900 }]
+
+  shifts = staff(day.arrange(activities), crew, Goal { width: 20 }).shifts
+  var alone = 0
+  for minute in activities[2].wish.from..day_length {
+    alone = if shifts.any(shift => shift.span.from <= minute < shift.span.to) {
+      0
+    } else {
+      alone + 1
+    }
+
+    expect alone <= 25 * gaps[2]
+  }
+
+  expect Plan(day.arrange(activities), crew, shifts).long_gaps() == []
+}
+
 // ## A slow model, which tries every way to share out the tasks and to split them into shifts
 
 type Small = Int where 0 <= it <= 4
@@ -55,6 +116,38 @@ data Person {
   late: Small,
   early: Small,
   is_skilled: Bool,
+}
+
+fn activities_of(tasks: [Task]) -> List<Activity> {
+  var activities = List<Activity>(), now = 120
+  for i, task in tasks {
+    wish = Span { from: now + 35 * task.wait, to: now + 35 * task.wait + 10 + 20 * task.length }
+    skill: Text? = if task.is_skilled { "hoist" } else { none }
+    activities.push(Activity {
+      name: "a{i}",
+      wish,
+      helpers: if task.is_for_two { 2 } else { 1 },
+      skill,
+    })
+
+    now = wish.to
+  }
+
+  activities
+}
+
+fn crew_of(people: [Person]) -> List<Worker> {
+  List.filled_by(people.size, i => Worker {
+    id: AssistantId(i),
+    name: "p{i}",
+    terms: Terms {
+      skills: if people[i].is_skilled { ["hoist"] } else { [] },
+      minimum: 45 * people[i].minimum,
+      travel: 12 * people[i].travel,
+      longest: 500 - 100 * people[i].longest,
+    },
+    hours: [Span { from: 60 * people[i].late, to: 1100 - 200 * people[i].early }],
+  })
 }
 
 // The least that one person can be paid for these tasks, or none if they can't do them.
@@ -103,32 +196,7 @@ fn best_outcome(activities: [Activity], crew: [Worker], given: [List<Span>]) -> 
 }
 
 test "on a small day, nothing covers more or costs less" (tasks: [Task; 4], people: [Person; 3]) {
-  var activities = List<Activity>(), now = 120
-  for i, task in tasks {
-    wish = Span { from: now + 35 * task.wait, to: now + 35 * task.wait + 10 + 20 * task.length }
-    skill: Text? = if task.is_skilled { "hoist" } else { none }
-    activities.push(Activity {
-      name: "a{i}",
-      wish,
-      helpers: if task.is_for_two { 2 } else { 1 },
-      skill,
-    })
-
-    now = wish.to
-  }
-
-  crew = List.filled_by(3, i => Worker {
-    id: AssistantId(i),
-    name: "p{i}",
-    terms: Terms {
-      skills: if people[i].is_skilled { ["hoist"] } else { [] },
-      minimum: 45 * people[i].minimum,
-      travel: 12 * people[i].travel,
-      longest: 500 - 100 * people[i].longest,
-    },
-    hours: [Span { from: 60 * people[i].late, to: 1100 - 200 * people[i].early }],
-  })
-
+  (activities, crew) = (activities_of(tasks), crew_of(people))
   plan = plan_of(day.arrange(activities), crew)
   uncovered = [0, 1, 2, 3].count(i => not plan.uncovered(i).is_empty())
   wanted = activities.sum(activity => activity.helpers * activity.wish.size())
