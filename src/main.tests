@@ -228,3 +228,13 @@ test "an option with fewer shifts is offered when it costs a little more" {
     ]
   })
 }
+
+test "the option that saves hours says what it moves" {
+  with_server(() => {
+    enter_monday()
+    enter(["add post movable 8-15 30m prefer 14"])
+    expect say("review").lines()[1]
+      == "  Option 2, with activities moved: 2 shifts, 5h20m paid. All covered. Moves post to 09:10."
+    expect say("option 2").lines()[2] == "  09:10-09:40 post (moved from 14:00): Ann"
+  })
+}

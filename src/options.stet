@@ -1,5 +1,6 @@
 // The plans that the employer chooses among.
 import ./day { Day }
+import ./moving
 import ./plan { Plan }
 import ./shift { Worker }
 import ./staffing { Goal }
@@ -12,6 +13,7 @@ pub data Inputs { day: Day, crew: List<Worker> }
 
 pub table Aim  | label: Str {
   own_times    | "your times"
+  moved        | "with activities moved"
   fewer_shifts | "your times, with fewer shifts"
 }
 
@@ -23,15 +25,21 @@ pub fn options_for(inputs: Inputs) -> List<Option> {
   claim not result.is_empty()
   claim every option in result { option.plan.day.holds(inputs.day.activities()) }
 
-  own_times = staffing.staff(inputs.day, inputs.crew, Goal { width: full_width })
-  var options: List<Option> = [
-    Option { aim: :own_times, plan: Plan(inputs.day, inputs.crew, own_times.shifts) },
-  ]
+  Inputs { day, crew } = inputs
+  own = staffing.staff(day, crew, Goal { width: full_width })
+  var options: List<Option> = [Option { aim: :own_times, plan: Plan(day, crew, own.shifts) }]
 
-  calmer = staffing.staff(inputs.day, inputs.crew, Goal { width: full_width, shift_charge })
-  if (calmer.score.missing, calmer.score.shifts)
-      < (own_times.score.missing, own_times.score.shifts) {
-    options.push(Option { aim: :fewer_shifts, plan: Plan(inputs.day, inputs.crew, calmer.shifts) })
+  moved_day = moving.cheapest_times(day, crew)
+  if moved_day != day {
+    moved = staffing.staff(moved_day, crew, Goal { width: full_width })
+    if (moved.score.missing, moved.score.cost) < (own.score.missing, own.score.cost) {
+      options.push(Option { aim: :moved, plan: Plan(moved_day, crew, moved.shifts) })
+    }
+  }
+
+  calm = staffing.staff(day, crew, Goal { width: full_width, shift_charge })
+  if (calm.score.missing, calm.score.shifts) < (own.score.missing, own.score.shifts) {
+    options.push(Option { aim: :fewer_shifts, plan: Plan(day, crew, calm.shifts) })
   }
 
   options

@@ -36,5 +36,9 @@ fn Review.option(self, state: State, number: Int) -> Option {
 }
 
 fn option_line(number: Int, option: Option) -> Text {
-  "Option {number}, {option.aim.label}: {plan_text.summary(option.plan)}"
+  moves = option.plan.day.slots
+    .filter(slot => slot.span != slot.activity.wish)
+    .map(slot => "{slot.activity.name} to {clock.time_text(slot.span.from)}")
+  moved = if moves.is_empty() { "" } else { " Moves {moves.join(", ")}." }
+  "Option {number}, {option.aim.label}: {plan_text.summary(option.plan)}{moved}"
 }

@@ -1,0 +1,70 @@
+import ./activity { Activity }
+import ./clock { Span }
+import ./day
+import ./samples { day_of, worker_of }
+
+fn moved_plan(lines: [Str], crew: List<Worker>) -> Plan? {
+  options_for(Inputs { day: day_of(lines), crew }).first_where(option => option.aim is :moved)?.plan
+}
+
+fn times(plan: Plan?) -> List<Text> {
+  (plan else return []).day.slots.map(slot => slot.span.text())
+}
+
+test "a movable activity joins a shift, and goes no further than it has to" {
+  ann = worker_of(1, "Ann minimum 2h", "7-22")
+  plan = moved_plan(["wash fixed 8-9", "post movable 9-17 30m prefer 15"], [ann])
+  expect times(plan) == ["08:00-09:00", "09:30-10:00"]
+  expect plan?.paid_minutes() == 120
+}
+
+test "two activities move together, though moving either alone would save nothing" {
+  lines = ["cook movable 11-18 30m", "eat movable 11-18 30m after cook", "bath fixed 18-18:30"]
+  expect moved_plan(lines, [worker_of(1, "Ann minimum 2h", "7-22")])?.paid_minutes() == 120
+}
+
+test "an activity is moved to when it can be covered, even if that costs more" {
+  crew: List<Worker> = [worker_of(1, "Ann", "7-22"), worker_of(2, "Bo", "14:10-15")]
+  expect times(moved_plan(["bath movable 9-17 45m helpers 2"], crew)) == ["14:10-14:55"]
+}
+
+test "nothing is moved if that would gain nothing, or if it's fixed" {
+  ann = worker_of(1, "Ann minimum 3h", "7-22")
+  expect moved_plan(["wash fixed 8-9", "post movable 9-17 30m prefer 10"], [ann]) is none
+  expect moved_plan(["wash fixed 8-9", "post fixed 15-15:30", "late fixed 23-24"], [ann]) is none
+}
+
+type Small = Int where 0 <= it <= 4
+data Sketch { slack: Small, length: Small, gap: Small?, is_for_two: Bool, has_travel: Bool }
+
+test "in every option, each activity is where it may be and clashes with no other" (
+  sketches: [Sketch; 3],
+  minimum: Small,
+) {
+  activities = List.filled_by(3, i => {
+    sketch = sketches[i]
+    wish = Span { from: 300 + 150 * i, to: 310 + 150 * i + 20 * sketch.length }
+    reach = 60 * sketch.slack
+    Activity {
+      name: "a{i}",
+      wish,
+      window: if reach > 0 { Span { from: wish.from - reach, to: wish.to + reach } } else { none },
+      helpers: if sketch.is_for_two { 2 } else { 1 },
+      travel_back: if sketch.has_travel { 25 } else { 0 },
+      gap: sketch.gap.map(hours => 120 + 60 * hours),
+    }
+  })
+
+  crew: List<Worker> = [
+    worker_of(1, "Ann minimum {minimum}h", "7-20"),
+    worker_of(2, "Bo travel 20m", "10-13"),
+  ]
+  for option in options_for(Inputs { day: day.arrange(activities), crew }) {
+    slots = option.plan.day.slots
+    expect option.plan.day.activities() == activities
+    for i, slot in slots {
+      expect (slot.span.from - activities[i].wish.from).abs() <= 60 * sketches[i].slack
+      for other in slots[..i] { expect not other.with_travel().overlaps(slot.with_travel()) }
+    }
+  }
+}
