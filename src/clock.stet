@@ -90,6 +90,11 @@ fn cut_out(spans: [Span], cover: Span) -> List<Span> {
   parts
 }
 
+// The dates from Monday to Sunday.
+pub fn week_of(date: time.Date) -> List<time.Date> {
+  [1, 2, 3, 4, 5, 6, 7].filter_map(weekday => date.plus_days(weekday - date.weekday()))
+}
+
 // ## Writing
 
 // "+1" marks a time after midnight.

@@ -2,6 +2,8 @@
 import cores
 import time
 import server/rules
+import ./clock { date_text, length_text }
+import ./confirmed
 import ./day_commands
 import ./protocol { Request }
 import ./refusal { because, Refusal }
@@ -31,15 +33,34 @@ pub fn Session.respond(edit self, request: Request) -> Reply {
       change(state => day_commands.run(edit state, date, command))
     }
     :review => {
-      date = @date()
-      inputs = database.state().inputs(date)
-      review = cores.compute(() => Review(date, inputs))
-        else fail because("The server is busy. Try again later.")
+      review = start_review(@date())
       @review = review
       review.compare()
     }
     :show_option(number) => @current_review().show(database.state(), number)
+    :confirm(number, is_anyway) => {
+      review = @current_review()
+      change(state => review.confirm(edit state, number, is_anyway))
+    }
+    :set_funding(minutes) => change(state => {
+      state.funded = minutes
+      Reply { summary: "{length_text(minutes)} are funded each week." }
+    })
+    :show_plan => confirmed.show_plan(database.state(), @date())
+    :show_week => confirmed.show_week(database.state(), @date())
+    :erase(date) => change(state => {
+      state.erase_day(date)
+      Reply { summary: "{date_text(date)} is erased." }
+    })
   }
+}
+
+// The search runs on another thread, so that other connections aren't held up.
+fn start_review(date: time.Date) -> Review {
+  state = database.state()
+  (inputs, budget) = (state.inputs(date), state.budget(date, except: date))
+  cores.compute(() => Review(date, inputs, budget))
+    else fail because("The server is busy. Try again later.")
 }
 
 fn Session.current_review(self) -> Review { @review else fail because("Type review first.") }

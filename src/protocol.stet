@@ -3,6 +3,7 @@ import time
 import unicode
 import ./activity { Helpers }
 import ./clock { Length, Minute, Span }
+import ./funding { Funded }
 import ./refusal { because }
 import ./team { Hours, Weekday }
 import ./words { Name, Words }
@@ -16,6 +17,11 @@ pub type Request =
   | day(DayCommand)
   | review
   | show_option(Int)
+  | confirm(option: Int, is_anyway: Bool)
+  | set_funding(Funded)
+  | show_plan
+  | show_week
+  | erase(time.Date)
 
 pub type TeamCommand =
   | set_terms(name: Name, terms: List<Term>)
@@ -63,8 +69,13 @@ pub const help: List<Text> = [
   "change NAME DETAILS: change an activity's time or details",
   "remove NAME: remove an activity",
   "copy DATE: start from another day's activities",
+  "funding 42h: set the hours that are funded each week",
   "review: work out the day's shifts, and compare the options",
   "option N: show one of them in full",
+  "confirm N [anyway]: choose one, even if it's uncovered or over the funding",
+  "plan: show the day's confirmed plan",
+  "week: compare its week's confirmed plans with the funding",
+  "erase DATE: delete all that's kept about a day",
   "quit: leave",
 ]
 
@@ -82,6 +93,11 @@ pub fn parse(verb: Str, take words: Words) -> Request {
     "copy" => :day(:copy_from(clock.parse_date(words.need("the date to copy from"))))
     "review" => :review
     "option" => :show_option(words.number("the option's number"))
+    "confirm" => :confirm(words.number("the option's number"), words.skip("anyway"))
+    "funding" => :set_funding(parse_funded(words.need("the hours for a week, such as 42h")))
+    "plan" => :show_plan
+    "week" => :show_week
+    "erase" => :erase(clock.parse_date(words.need("the date to erase")))
     else => fail because("There's no command \"{verb}\". Type help for the list.")
   }
 
@@ -93,6 +109,15 @@ fn optional_date(edit words: Words) -> time.Date? { clock.parse_date(try words.n
 
 fn length_after(keyword: Str, edit words: Words) -> Length {
   clock.parse_length(words.need("a length after \"{keyword}\""))
+}
+
+fn parse_funded(text: Str) -> Funded {
+  if clock.read_minutes(text.lower_ascii()) is some(minutes)
+      and Funded.of(minutes) is some(funded) {
+    return funded
+  }
+
+  fail because("\"{text}\" isn't a number of hours such as 42h or 37h30.")
 }
 
 // ## The team

@@ -1,33 +1,48 @@
 // Review mode: the options for one day, which a connection keeps while the employer compares them.
 import time
-import ./clock
+import ./clock { date_text }
+import ./funding { Budget }
 import ./options { Inputs, Option }
 import ./plan_text
 import ./refusal { because }
 import ./reply { Reply }
 import ./state { State }
 
-pub type Review { date: time.Date, inputs: Inputs, options: List<Option> }
+pub type Review { date: time.Date, inputs: Inputs, budget: Budget, options: List<Option> }
 
-// This can take a few seconds.
-pub fn Review.new(date: time.Date, inputs: Inputs) -> Review {
-  Review { date, inputs, options: options.options_for(inputs) }
+// This can take a few seconds. `budget` leaves out any plan that this one would replace.
+pub fn Review.new(date: time.Date, inputs: Inputs, budget: Budget) -> Review {
+  Review { date, inputs, budget, options: options.options_for(inputs) }
 }
 
 pub fn Review.compare(self) -> Reply {
   Reply {
-    lines: List.filled_by(@options.size, i => option_line(i + 1, @options[i])),
-    summary: "Reviewing {clock.date_text(@date)}. Type option 1 to see one.",
+    lines: List.filled_by(@options.size, i => @option_line(i + 1, @options[i])),
+    summary: "Reviewing {date_text(@date)}. Type option 1 to see it, or confirm 1 to choose it.",
   }
 }
 
 pub fn Review.show(self, state: State, number: Int) -> Reply {
   option = @option(state, number)
-  Reply { lines: plan_text.lines(option.plan), summary: option_line(number, option) }
+  Reply { lines: plan_text.lines(option.plan), summary: @option_line(number, option) }
+}
+
+// The employer has the last word, but has to say "anyway" to accept a plan that falls short.
+pub fn Review.confirm(self, edit state: State, number: Int, is_anyway: Bool) -> Reply {
+  option = @option(state, number)
+  line = @option_line(number, option)
+  is_sound = plan_text.shortfalls(option.plan).is_empty()
+    and not @budget.is_exceeded_by(option.plan.paid_minutes())
+  if not (is_sound or is_anyway) {
+    fail because("{line} To accept that, type confirm {number} anyway.")
+  }
+
+  state.set_plan(@date, option.plan)
+  Reply { lines: [line], summary: "{date_text(@date)} is confirmed." }
 }
 
 fn Review.option(self, state: State, number: Int) -> Option {
-  if state.inputs(@date) != @inputs {
+  if state.inputs(@date) != @inputs or state.budget(@date, except: @date) != @budget {
     fail because("Something has changed since this review. Type review again.")
   }
 
@@ -35,10 +50,12 @@ fn Review.option(self, state: State, number: Int) -> Option {
   @options[number - 1]
 }
 
-fn option_line(number: Int, option: Option) -> Text {
-  moves = option.plan.day.slots
+fn Review.option_line(self, number: Int, option: Option) -> Text {
+  plan = option.plan
+  moves = plan.day.slots
     .filter(slot => slot.span != slot.activity.wish)
     .map(slot => "{slot.activity.name} to {clock.time_text(slot.span.from)}")
   moved = if moves.is_empty() { "" } else { " Moves {moves.join(", ")}." }
-  "Option {number}, {option.aim.label}: {plan_text.summary(option.plan)}{moved}"
+  funding = @budget.text_after(plan.paid_minutes())
+  "Option {number}, {option.aim.label}: {plan_text.summary(plan)}{moved} {funding}"
 }

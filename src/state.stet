@@ -2,8 +2,11 @@
 import time
 import server/saved_state
 import server/store
+import ./clock
 import ./day { Day }
+import ./funding { Budget, Funded }
 import ./options { Inputs }
+import ./plan { Plan }
 import ./refusal { because }
 import ./shift { Worker }
 import ./team { Assistant, AssistantId, Hours }
@@ -22,12 +25,22 @@ pub type State {
   special_hours: store.Table<(AssistantId, time.Date), SpecialHours> =
     store.Table(max_rows: max_special_hours),
   days: store.Table<time.Date, Day> = store.Table(max_rows: max_days),
+  plans: store.Table<time.Date, Plan> = store.Table(max_rows: max_days),  // As they were confirmed.
+  pub funded: Funded? = none,
 }
 
 pub State is store.Tables
 
 pub State is saved_state.Stored {
-  fn rules(_before: State, _after: State, edit _tx: saved_state.Tx) {}
+  // This runs after every change, and nothing is saved if a rule is broken.
+  fn rules(before: State, after: State, edit tx: saved_state.Tx) {
+    is_whole = after.plans.all_changes(before.plans, (date, _, plan) => {
+      confirmed = plan else return true
+      confirmed.day.activities() == after.day(date).activities()
+    })
+
+    tx.guard_rule("a plan is only confirmed with exactly its day's activities", is_whole)
+  }
 }
 
 pub const database = saved_state.Database<State>.new()
@@ -86,10 +99,16 @@ pub fn State.day(self, date: time.Date) -> Day { @days.get(date) else Day.empty(
 
 pub fn State.set_day(edit self, date: time.Date, day: Day) {
   if not @days.has(date) and @days.size() >= max_days {
-    fail because("There's only room for {max_days} days.")
+    fail because("There's only room for {max_days} days. Erase an old one first.")
   }
 
   @days.put(date, day)
+}
+
+pub fn State.erase_day(edit self, date: time.Date) {
+  @days.remove(date)
+  @plans.remove(date)
+  for assistant in @team() { @special_hours.remove((assistant.id, date)) }
 }
 
 pub fn State.inputs(self, date: time.Date) -> Inputs {
@@ -101,4 +120,20 @@ pub fn State.inputs(self, date: time.Date) -> Inputs {
   })
 
   Inputs { day: @day(date), crew }
+}
+
+// ## Confirmed plans
+
+pub fn State.plan(self, date: time.Date) -> Plan? { @plans.get(date) }
+
+pub fn State.set_plan(edit self, date: time.Date, plan: Plan) {
+  // Even an empty day gets a row, so that the limit on days covers plans too.
+  @set_day(date, @day(date))
+  @plans.put(date, plan)
+}
+
+// Counts the confirmed plans of the week that `date` is in.
+pub fn State.budget(self, date: time.Date, except: time.Date?) -> Budget {
+  plans = clock.week_of(date).filter(each => each != except).filter_map(each => @plans.get(each))
+  Budget { funded: @funded, used: plans.sum(plan => plan.paid_minutes()) }
 }

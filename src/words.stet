@@ -38,6 +38,11 @@ pub fn Words.next(edit self) -> Text? {
 // Returns the next word in lower case, for comparing with the console's own words.
 pub fn Words.keyword(edit self) -> Text? { (try @next()).lower_ascii() }
 
+// Reads the next word if it's this keyword, and returns whether it was.
+pub fn Words.skip(edit self, keyword: Str) -> Bool {
+  @rest.cut(' ').0.equals_no_case_ascii(keyword) and @next() is not none
+}
+
 // `what` describes the word, in case it's missing.
 pub fn Words.need(edit self, what: Str) -> Text { @next() else fail because("Expected {what}.") }
 
