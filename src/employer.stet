@@ -5,6 +5,7 @@ import server/rules
 import ./clock { date_text, length_text }
 import ./confirmed
 import ./day_commands
+import ./note_commands
 import ./protocol { Request }
 import ./refusal { because, Refusal }
 import ./reply { Reply }
@@ -32,6 +33,11 @@ pub fn Session.respond(edit self, request: Request) -> Reply {
       date = @date()
       change(state => day_commands.run(edit state, date, command))
     }
+    :note(command) => {
+      date = @date()
+      change(state => note_commands.run(edit state, date, command))
+    }
+    :list_notes => note_commands.list(database.state(), @date())
     :review => {
       review = start_review(@date())
       @review = review

@@ -327,3 +327,21 @@ test "whatever fails, a plan is saved whole or not at all, and a confirmed one i
     expect was_saved or (plan.ends_with("hasn't been confirmed.") and not reply.contains("OK "))
   })
 }
+
+// ## Notes
+
+test "a note is private until it's shared, and a mistyped name shares it with nobody" {
+  with_server(() => {
+    enter_monday()
+    enter(["note Ask about Bo's timekeeping", "note Key safe: 4821", "note Old", "unnote 3"])
+    expect say("share 2 Ann Cy") == "ERR Nobody on the team is called Cy."
+    expect say("notes").lines()[1] == "  Note 2, private: Key safe: 4821"
+    expect say("share 2 bo ann") == "OK Note 2, shared with Ann and Bo: Key safe: 4821"
+    expect say("unshare 2 Ann") == "OK Note 2, shared with Bo: Key safe: 4821"
+    expect say("note New").starts_with("OK Note 4 is private.")
+    expect say("share 3 Ann") == "ERR This day has no note 3."
+
+    enter(["erase 2027-01-11"])
+    expect say("notes") == "OK 0 notes."
+  })
+}

@@ -15,6 +15,8 @@ pub type Request =
   | choose_day(time.Date)
   | show_day
   | day(DayCommand)
+  | note(NoteCommand)
+  | list_notes
   | review
   | show_option(Int)
   | confirm(option: Int, is_anyway: Bool)
@@ -49,6 +51,12 @@ pub type Detail =
   | background(Bool)
   | place(Text?)
 
+pub type NoteCommand =
+  | add(Text)
+  | share(number: Int, names: List<Text>)
+  | unshare(number: Int, names: List<Text>)
+  | delete(number: Int)
+
 pub const help: List<Text> = [
   "assistant NAME [skills A,B|none] [minimum 1h] [travel 15m] [longest 12h]: add or change an assistant",
   "available NAME mon-fri,sun 07:00-12:00 18:00-23:00|none: set their usual hours",
@@ -69,6 +77,11 @@ pub const help: List<Text> = [
   "change NAME DETAILS: change an activity's time or details",
   "remove NAME: remove an activity",
   "copy DATE: start from another day's activities",
+  "note TEXT: write a private note for the day",
+  "share N NAME...: put note N in those assistants' briefings",
+  "unshare N NAME...: take it out of them",
+  "unnote N: delete a note",
+  "notes: list the day's notes, and who can read each",
   "funding 42h: set the hours that are funded each week",
   "review: work out the day's shifts, and compare the options",
   "option N: show one of them in full",
@@ -91,6 +104,11 @@ pub fn parse(verb: Str, take words: Words) -> Request {
     "change" => :day(:change(words.name("the activity's name"), parse_details(edit words)))
     "remove" => :day(:remove(words.name("the activity's name")))
     "copy" => :day(:copy_from(clock.parse_date(words.need("the date to copy from"))))
+    "note" => :note(:add(words.text("the note")))
+    "share" => :note(:share(words.number("the note's number"), parse_names(edit words)))
+    "unshare" => :note(:unshare(words.number("the note's number"), parse_names(edit words)))
+    "unnote" => :note(:delete(words.number("the note's number")))
+    "notes" => :list_notes
     "review" => :review
     "option" => :show_option(words.number("the option's number"))
     "confirm" => :confirm(words.number("the option's number"), words.skip("anyway"))
@@ -109,6 +127,11 @@ fn optional_date(edit words: Words) -> time.Date? { clock.parse_date(try words.n
 
 fn length_after(keyword: Str, edit words: Words) -> Length {
   clock.parse_length(words.need("a length after \"{keyword}\""))
+}
+
+fn parse_names(edit words: Words) -> List<Text> {
+  first = words.need("an assistant's name")
+  [first] + words.remaining()
 }
 
 fn parse_funded(text: Str) -> Funded {

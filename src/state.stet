@@ -5,6 +5,7 @@ import server/store
 import ./clock
 import ./day { Day }
 import ./funding { Budget, Funded }
+import ./notes { Notes }
 import ./options { Inputs }
 import ./plan { Plan }
 import ./refusal { because }
@@ -26,6 +27,7 @@ pub type State {
     store.Table(max_rows: max_special_hours),
   days: store.Table<time.Date, Day> = store.Table(max_rows: max_days),
   plans: store.Table<time.Date, Plan> = store.Table(max_rows: max_days),  // As they were confirmed.
+  day_notes: store.Table<time.Date, Notes> = store.Table(max_rows: max_days),
   pub funded: Funded? = none,
 }
 
@@ -105,9 +107,22 @@ pub fn State.set_day(edit self, date: time.Date, day: Day) {
   @days.put(date, day)
 }
 
+// Gives even an empty day a row, so that the limit on days covers their plans and notes too.
+fn State.keep_day(edit self, date: time.Date) {
+  if not @days.has(date) { @set_day(date, Day.empty()) }
+}
+
+pub fn State.notes(self, date: time.Date) -> Notes { @day_notes.get(date) else Notes {} }
+
+pub fn State.set_notes(edit self, date: time.Date, notes: Notes) {
+  @keep_day(date)
+  @day_notes.put(date, notes)
+}
+
 pub fn State.erase_day(edit self, date: time.Date) {
   @days.remove(date)
   @plans.remove(date)
+  @day_notes.remove(date)
   for assistant in @team() { @special_hours.remove((assistant.id, date)) }
 }
 
@@ -127,8 +142,7 @@ pub fn State.inputs(self, date: time.Date) -> Inputs {
 pub fn State.plan(self, date: time.Date) -> Plan? { @plans.get(date) }
 
 pub fn State.set_plan(edit self, date: time.Date, plan: Plan) {
-  // Even an empty day gets a row, so that the limit on days covers plans too.
-  @set_day(date, @day(date))
+  @keep_day(date)
   @plans.put(date, plan)
 }
 
