@@ -1,5 +1,6 @@
 // Shows the plans that have been confirmed.
 import time
+import ./briefing_text
 import ./clock { date_text, length_text }
 import ./plan_text
 import ./refusal { because }
@@ -17,6 +18,11 @@ pub fn show_week(state: State, date: time.Date) -> Reply {
     lines: clock.week_of(date).map(each => plan_line(state, each)),
     summary: "{length_text(budget.used)} paid in all. {budget.text_after(0)}",
   }
+}
+
+pub fn show_briefing(state: State, date: time.Date, name: Str) -> Reply {
+  assistant = state.assistant(name)
+  briefing_text.reply(assistant.name, date, state.briefing(assistant.id, date))
 }
 
 fn plan_line(state: State, date: time.Date) -> Text {

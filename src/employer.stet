@@ -54,6 +54,7 @@ pub fn Session.respond(edit self, request: Request) -> Reply {
     })
     :show_plan => confirmed.show_plan(database.state(), @date())
     :show_week => confirmed.show_week(database.state(), @date())
+    :show_briefing(name) => confirmed.show_briefing(database.state(), @date(), name)
     :erase(date) => change(state => {
       state.erase_day(date)
       Reply { summary: "{date_text(date)} is erased." }

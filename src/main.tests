@@ -345,3 +345,69 @@ test "a note is private until it's shared, and a mistyped name shares it with no
     expect say("notes") == "OK 0 notes."
   })
 }
+
+// ## Briefings
+
+// Confirms the Monday, with a private note, one for Ann and one for both.
+fn confirm_monday() {
+  enter_monday()
+  enter(["note Ask about Bo's timekeeping", "note Locker 12", "note Use the blue sling"])
+  enter(["share 2 Ann", "share 3 Ann Bo", "review"])
+  expect say("briefing Bo") == "OK Nothing is confirmed for Bo on Monday 2027-01-11."
+  expect say("confirm 1").lines()[1..3] == ["  Ann has a briefing.", "  Bo has a briefing."]
+}
+
+const briefing_for_bo = """
+    Shift 07:30-07:45, paid 1h
+      07:30-07:45 hoist, with a second assistant, needs hoist
+    Note: Use the blue sling
+  OK Briefing for Bo, Monday 2027-01-11.
+  """
+
+test "each briefing has just that assistant's duties and notes" {
+  with_server(() => {
+    confirm_monday()
+    expect say("briefing Bo") == briefing_for_bo
+    expect say("briefing Ann").lines() == [
+      "  Shift 07:30-11:20, paid 4h20m",
+      "    07:30-07:45 hoist, with a second assistant, needs hoist",
+      "    07:45-08:30 wash",
+      "    09:40-11:20 swim, travel together 09:40-10:00 and 11:00-11:20, at Leisure Centre",
+      "  Note: Locker 12",
+      "  Note: Use the blue sling",
+      "OK Briefing for Ann, Monday 2027-01-11.",
+    ]
+
+    enter(["unshare 2 Ann"])
+    expect not say("briefing Ann").contains("Locker")
+  })
+}
+
+test "an assistant is warned if they'd be alone on a task for two" {
+  with_server(() => {
+    enter_monday()
+    enter(["leaver Bo", "review", "confirm 1 anyway"])
+    expect say("briefing Ann").lines()[1]
+      == "    UNCOVERED 07:30-07:45 hoist, needs hoist: this needs two, and no second assistant is booked"
+  })
+}
+
+test "confirming again says whose briefing has changed" {
+  with_server(() => {
+    confirm_monday()
+    enter(["change hoist helpers 1", "review"])
+    expect say("option 2").contains("1 shift,")
+    expect say("confirm 2").lines()[1..3] == [
+      "  Ann has a changed briefing: let them know.",
+      "  Bo no longer has a shift: let them know.",
+    ]
+  })
+}
+
+test "a new assistant inherits nothing from a leaver of the same name" {
+  with_server(() => {
+    confirm_monday()
+    enter(["leaver Bo", "assistant Bo"])
+    expect say("briefing Bo") == "OK Nothing is confirmed for Bo on Monday 2027-01-11."
+  })
+}

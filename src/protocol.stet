@@ -23,6 +23,7 @@ pub type Request =
   | set_funding(Funded)
   | show_plan
   | show_week
+  | show_briefing(Name)
   | erase(time.Date)
 
 pub type TeamCommand =
@@ -88,6 +89,7 @@ pub const help: List<Text> = [
   "confirm N [anyway]: choose one, even if it's uncovered or over the funding",
   "plan: show the day's confirmed plan",
   "week: compare its week's confirmed plans with the funding",
+  "briefing NAME: show exactly what that assistant sees for the day",
   "erase DATE: delete all that's kept about a day",
   "quit: leave",
 ]
@@ -115,6 +117,7 @@ pub fn parse(verb: Str, take words: Words) -> Request {
     "funding" => :set_funding(parse_funded(words.need("the hours for a week, such as 42h")))
     "plan" => :show_plan
     "week" => :show_week
+    "briefing" => :show_briefing(words.name("the assistant's name"))
     "erase" => :erase(clock.parse_date(words.need("the date to erase")))
     else => fail because("There's no command \"{verb}\". Type help for the list.")
   }

@@ -1,5 +1,6 @@
 // Review mode: the options for one day, which a connection keeps while the employer compares them.
 import time
+import ./briefing { Briefing }
 import ./clock { date_text }
 import ./funding { Budget }
 import ./options { Inputs, Option }
@@ -37,8 +38,29 @@ pub fn Review.confirm(self, edit state: State, number: Int, is_anyway: Bool) -> 
     fail because("{line} To accept that, type confirm {number} anyway.")
   }
 
+  team = state.team()
+  earlier = team.map(assistant => state.briefing(assistant.id, @date))
   state.set_plan(@date, option.plan)
-  Reply { lines: [line], summary: "{date_text(@date)} is confirmed." }
+
+  var lines: List<Text> = [line]
+  for i, assistant in team {
+    if news(earlier[i], state.briefing(assistant.id, @date)) is some(text) {
+      lines.push("{assistant.name} {text}.")
+    }
+  }
+
+  Reply { lines, summary: "{date_text(@date)} is confirmed." }
+}
+
+// What the employer should pass on to an assistant, who isn't sent anything by the server.
+fn news(before: Briefing, after: Briefing) -> Str? {
+  if before == after { return none }
+  if before.is_empty() { return "has a briefing" }
+  if after.shifts.is_empty() {
+    "no longer has a shift: let them know"
+  } else {
+    "has a changed briefing: let them know"
+  }
 }
 
 fn Review.option(self, state: State, number: Int) -> Option {

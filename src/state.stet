@@ -2,6 +2,7 @@
 import time
 import server/saved_state
 import server/store
+import ./briefing { Briefing }
 import ./clock
 import ./day { Day }
 import ./funding { Budget, Funded }
@@ -144,6 +145,12 @@ pub fn State.plan(self, date: time.Date) -> Plan? { @plans.get(date) }
 pub fn State.set_plan(edit self, date: time.Date, plan: Plan) {
   @keep_day(date)
   @plans.put(date, plan)
+}
+
+// Notes are read afresh each time, so one that's unshared leaves the briefing at once.
+pub fn State.briefing(self, reader: AssistantId, date: time.Date) -> Briefing {
+  plan = @plan(date) else return Briefing.empty()
+  briefing.for_assistant(reader, plan, @notes(date).all)
 }
 
 // Counts the confirmed plans of the week that `date` is in.
