@@ -90,6 +90,9 @@ fn cut_out(spans: [Span], cover: Span) -> List<Span> {
   parts
 }
 
+// The server doesn't know the employer's time zone. Any day before this one is over in all of them.
+pub fn first_open_date(now: Moment) -> time.Date { time.date(now - 24h) }
+
 // The dates from Monday to Sunday.
 pub fn week_of(date: time.Date) -> List<time.Date> {
   [1, 2, 3, 4, 5, 6, 7].filter_map(weekday => date.plus_days(weekday - date.weekday()))

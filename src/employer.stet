@@ -3,6 +3,7 @@ import cores
 import time
 import server/rules
 import ./clock { date_text, length_text }
+import ./codes
 import ./confirmed
 import ./day_commands
 import ./note_commands
@@ -22,6 +23,10 @@ pub fn Session.respond(edit self, request: Request) -> Reply {
   match request {
     :help => Reply { lines: protocol.help, summary: "Those are the commands." }
     :team(command) => change(state => team_commands.run(edit state, command))
+    :invite(name) => {
+      code = codes.new_code()
+      change(state => team_commands.invite(edit state, name, code))
+    }
     :list_team(on) => team_commands.list(database.state(), on)
     :choose_day(date) => {
       @chosen_date = date

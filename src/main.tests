@@ -1,6 +1,7 @@
 // These tests run the real main on a simulated network, disk and clock.
 import tasks
 import server/scenarios { power_loss, send_sigterm, set_disk_fault, start, wait, write_bytes }
+import ./clock
 
 with scenarios
 
@@ -12,10 +13,15 @@ fn with_server(scene: fn()) {
     main,
     settings: ["--listen", "127.0.0.1:8090", "EMPLOYER_CODE={employer_code}"],
     () => {
+      set_today("2027-01-09")
       sign_in("me")
       scene()
     },
   )
+}
+
+fn set_today(date: Str) {
+  scenarios.move_clock(clock.parse_date(date).start_of_day() + 12h - Clock.now())
 }
 
 // Sends a line on the named connection, which stays open, and returns the reply.
@@ -409,5 +415,60 @@ test "a new assistant inherits nothing from a leaver of the same name" {
     confirm_monday()
     enter(["leaver Bo", "assistant Bo"])
     expect say("briefing Bo") == "OK Nothing is confirmed for Bo on Monday 2027-01-11."
+  })
+}
+
+// ## An assistant's console
+
+fn invite(name: Str) -> Text {
+  say("invite {name}").cut_last(' ').1 else panic("a reply has spaces")
+}
+
+test "an assistant reads their own briefing, even after a restart" {
+  with_server(() => {
+    confirm_monday()
+    code = invite("Bo")
+    restart()
+    sign_in("bo", code)
+    expect send("bo", "briefing").lines()
+      == ["  Monday 2027-01-11", "OK 1 briefing. To read one, add its date."]
+    expect send("bo", "briefing 2027-01-11") == briefing_for_bo
+
+    set_today("2027-01-13")
+    expect send("bo", "briefing").starts_with("OK 0 briefings.")
+  })
+}
+
+test "an assistant can't use any of the employer's commands" {
+  with_server(() => {
+    confirm_monday()
+    sign_in("bo", invite("Bo"))
+    lines = [
+      "briefing Ann",
+      "briefing 2027-01-11 Ann",
+      "day 2027-01-11",
+      "plan",
+      "notes",
+      "team",
+      "week",
+      "review",
+      "share 1 Bo",
+      "invite Ann",
+      "erase 2027-01-11",
+      "login {employer_code}",
+    ]
+    for line in lines { expect send("bo", line).starts_with("ERR ") }
+    expect send("bo", "briefing 2027-01-11") == briefing_for_bo
+  })
+}
+
+test "a code that's withdrawn stops working, even on an open connection" {
+  with_server(() => {
+    confirm_monday()
+    code = invite("Bo")
+    sign_in("bo", code)
+    enter([each("invite Bo", "leaver Bo")])
+    expect send("bo", "briefing 2027-01-11") == "ERR Your code no longer works."
+    expect send("again", "login {code}").ends_with("ERR That code isn't right.")
   })
 }

@@ -11,6 +11,7 @@ import ./words { Name, Words }
 pub type Request =
   | help
   | team(TeamCommand)
+  | invite(Name)
   | list_team(on: time.Date?)
   | choose_day(time.Date)
   | show_day
@@ -62,6 +63,7 @@ pub const help: List<Text> = [
   "assistant NAME [skills A,B|none] [minimum 1h] [travel 15m] [longest 12h]: add or change an assistant",
   "available NAME mon-fri,sun 07:00-12:00 18:00-23:00|none: set their usual hours",
   "available NAME DATE 07:00-12:00|none|usual: set their hours on one date",
+  "invite NAME: make a code for them to read their briefings with, in place of any old one",
   "leaver NAME: take an assistant off the team",
   "team [DATE]: list the assistants",
   "day [DATE]: choose a day to work on, and show it",
@@ -99,6 +101,7 @@ pub fn parse(verb: Str, take words: Words) -> Request {
     "help" => :help
     "assistant" => :team(:set_terms(words.name("the assistant's name"), parse_terms(edit words)))
     "available" => :team(parse_available(edit words))
+    "invite" => :invite(words.name("the assistant's name"))
     "leaver" => :team(:remove(words.name("the assistant's name")))
     "team" => :list_team(optional_date(edit words))
     "day" => if optional_date(edit words) is some(date) { :choose_day(date) } else { :show_day }

@@ -4,6 +4,7 @@ import server/saved_state
 import server/store
 import ./briefing { Briefing }
 import ./clock
+import ./codes { CodeHash }
 import ./day { Day }
 import ./funding { Budget, Funded }
 import ./notes { Notes }
@@ -69,6 +70,10 @@ pub fn State.add_assistant(edit self, name: Name) -> Assistant {
 
 pub fn State.assistant(self, name: Str) -> Assistant {
   @find_assistant(name) else fail because("Nobody on the team is called {name}.")
+}
+
+pub fn State.assistant_with(self, code: CodeHash) -> Assistant? {
+  @team().first_where(assistant => assistant.code == code)
 }
 
 pub fn State.update_assistant(edit self, assistant: Assistant) {
@@ -141,6 +146,10 @@ pub fn State.inputs(self, date: time.Date) -> Inputs {
 // ## Confirmed plans
 
 pub fn State.plan(self, date: time.Date) -> Plan? { @plans.get(date) }
+
+pub fn State.confirmed_dates(self, from: time.Date) -> List<time.Date> {
+  @plans.all().from(from).keys()
+}
 
 pub fn State.set_plan(edit self, date: time.Date, plan: Plan) {
   @keep_day(date)

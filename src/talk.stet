@@ -4,10 +4,13 @@ import net
 import server/auth_throttle
 import server/config
 import server/listener
+import ./assistant
+import ./codes { CodeHash }
 import ./employer
 import ./protocol
 import ./refusal { because, Refusal }
 import ./reply { error_text, Reply }
+import ./state { database }
 import ./words { Words }
 
 const max_line_size = 2_000
@@ -17,32 +20,40 @@ const signed_in_timeout = 2h
 
 pub const options: listener.Options = listener.Options { idle_timeout: 5m, shutdown_timeout: 4s }
 
+type Caller = employer(employer.Session) | assistant(CodeHash)
+
 pub fn handle_connection(edit connection: listener.Connection, tokens: config.Tokens) {
   connection.send("OK Shifts Around My Day. Type login and your code.\n")
   connection.mark_idle()
   line = connection.read_line(max_line_size)
 
   // The caller may be speaking another protocol, so a bad first line closes the connection.
-  sign_in(connection.socket, line, tokens) catch e { return connection.send(error_text(e.message)) }
+  caller = sign_in(connection.socket, line, tokens) catch e {
+    return connection.send(error_text(e.message))
+  }
+
   connection.idle_timeout = signed_in_timeout
   connection.send("OK Welcome. Type help for the commands.\n")
-  answer_lines(edit connection)
+  answer_lines(edit connection, caller)
 }
 
-fn sign_in(socket: net.Conn, line: [u8], tokens: config.Tokens) {
+fn sign_in(socket: net.Conn, line: [u8], tokens: config.Tokens) -> Caller {
   var words = Words(line)
   if words.keyword() != "login" { fail because("Begin with login and your code.") }
   code = words.need("your code")
   words.finish()
+
+  // An assistant's code is too long to guess, so it needs no throttle.
+  hash = codes.hash(code)
+  if database.state().assistant_with(hash) is not none { return :assistant(hash) }
   match auth_throttle.verify_token_text(socket, code, tokens) {
-    :valid(_) => {}
+    :valid(_) => :employer(employer.Session())
     :invalid => fail because("That code isn't right.")
     :try_later => fail because("There have been too many wrong codes. Try again later.")
   }
 }
 
-fn answer_lines(edit connection: listener.Connection) {
-  var session = employer.Session()
+fn answer_lines(edit connection: listener.Connection, take caller: Caller) {
   loop {
     connection.mark_idle()  // A shutdown doesn't wait for a connection that is between requests.
     line = connection.read_line(max_line_size) catch :too_long {
@@ -51,7 +62,7 @@ fn answer_lines(edit connection: listener.Connection) {
       continue
     }
 
-    answer = respond(edit session, line) catch e {
+    answer = respond(edit caller, line) catch e {
       Answer.text(match e {
         Refusal(refusal) => error_text(refusal.message)
         error.Error(failure) => describe_failure(failure)
@@ -68,11 +79,16 @@ fn answer_lines(edit connection: listener.Connection) {
 
 type Answer = text(Text) | silence | goodbye
 
-fn respond(edit session: employer.Session, line: [u8]) -> Answer {
+fn respond(edit caller: Caller, line: [u8]) -> Answer {
   var words = Words(line)
   verb = words.keyword() else return :silence
   if verb == "quit" { return :goodbye }
-  :text(session.respond(protocol.parse(verb, words)).text())
+  reply = match edit caller {
+    :employer(session) => session.respond(protocol.parse(verb, words))
+    :assistant(code) => assistant.respond(code, verb, words)
+  }
+
+  :text(reply.text())
 }
 
 fn describe_failure(failure: error.Error) -> Text {

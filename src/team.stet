@@ -1,6 +1,7 @@
 // The assistants: what they can help with, when they can work, and how their shifts are paid.
 import time
 import ./clock { Length, Span }
+import ./codes { CodeHash }
 import ./words { Name }
 
 // An id is never used again, so a new assistant can't inherit anything from one of the same name.
@@ -19,6 +20,7 @@ pub type Hours = List<Span>
 pub data Assistant {
   id: AssistantId,
   name: Name,
+  code: CodeHash? = none,
   terms: Terms = Terms {},
   usual_hours: [Hours; 7] = [[], [], [], [], [], [], []],  // From Monday to Sunday.
 }

@@ -1,6 +1,7 @@
 // The commands about assistants.
 import time
 import ./clock { length_text }
+import ./codes
 import ./protocol { TeamCommand, Term }
 import ./reply { Reply }
 import ./state { State }
@@ -40,6 +41,12 @@ pub fn apply(edit terms: Terms, term: Term) {
     :travel(length) => terms.travel = length
     :longest(length) => terms.longest = length
   }
+}
+
+pub fn invite(edit state: State, name: Str, code: Str) -> Reply {
+  assistant = state.assistant(name)
+  state.update_assistant(Assistant { ..assistant, code: codes.hash(code) })
+  Reply { summary: "This won't be shown again. {assistant.name} signs in with: login {code}" }
 }
 
 // Lists the assistants with their hours on a date, or else with their usual hours.
