@@ -16,6 +16,7 @@ const help: List<Text> = [
 // The code is looked up for each command, since it may have been withdrawn since they signed in.
 pub fn respond(code: CodeHash, verb: Str, take words: Words) -> Reply {
   state = database.state()
+  now = Clock.now()
   reader = state.assistant_with(code) else fail because("Your code no longer works.")
   if verb == "help" {
     return Reply { lines: help, summary: "Those are the commands." }
@@ -26,11 +27,11 @@ pub fn respond(code: CodeHash, verb: Str, take words: Words) -> Reply {
   if words.next() is some(word) {
     date = clock.parse_date(word)
     words.finish()
-    return briefing_text.reply(reader.name, date, state.briefing(reader.id, date))
+    return briefing_text.reply(reader.name, date, state.briefing(reader.id, date, now))
   }
 
-  lines = state.confirmed_dates(from: clock.first_open_date(Clock.now()))
-    .filter(date => not state.briefing(reader.id, date).is_empty())
+  lines = state.confirmed_dates(from: clock.first_open_date(now))
+    .filter(date => not state.briefing(reader.id, date, now).is_empty())
     .map(date => date_text(date))
   Reply {
     lines,

@@ -1,33 +1,61 @@
-// Shows the plans that have been confirmed.
+// Shows the plans that have been confirmed, as they stand now.
 import time
 import ./briefing_text
 import ./clock { date_text, length_text }
+import ./plan { Plan }
 import ./plan_text
 import ./refusal { because }
 import ./reply { Reply }
 import ./state { State }
 
-pub fn show_plan(state: State, date: time.Date) -> Reply {
-  plan = state.plan(date) else fail because("{date_text(date)} hasn't been confirmed.")
-  Reply { lines: plan_text.lines(plan), summary: plan_line(state, date) }
+pub fn show_plan(state: State, date: time.Date, now: Moment) -> Reply {
+  (some(confirmed), some(current)) = (state.confirmed_plan(date), state.current_plan(date, now))
+    else fail because("{date_text(date)} hasn't been confirmed.")
+  Reply {
+    lines: plan_text.lines(current) + withdrawn_lines(confirmed, current),
+    summary: plan_line(state, date, now),
+  }
 }
 
-pub fn show_week(state: State, date: time.Date) -> Reply {
+fn withdrawn_lines(confirmed: Plan, current: Plan) -> List<Text> {
+  confirmed.shifts
+    .filter(
+      shift => not current.shifts.any(
+        kept => (kept.assistant, kept.span) == (shift.assistant, shift.span)
+      )
+    )
+    .map(
+      shift => "WITHDRAWN shift {shift.span.text()} {shift.name}: still counted against the funding"
+    )
+}
+
+pub fn show_week(state: State, date: time.Date, now: Moment) -> Reply {
   budget = state.budget(date, except: none)
   Reply {
-    lines: clock.week_of(date).map(each => plan_line(state, each)),
+    lines: clock.week_of(date).map(each => plan_line(state, each, now)),
     summary: "{length_text(budget.used)} paid in all. {budget.text_after(0)}",
   }
 }
 
-pub fn show_briefing(state: State, date: time.Date, name: Str) -> Reply {
+pub fn show_briefing(state: State, date: time.Date, name: Str, now: Moment) -> Reply {
   assistant = state.assistant(name)
-  briefing_text.reply(assistant.name, date, state.briefing(assistant.id, date))
+  briefing_text.reply(assistant.name, date, state.briefing(assistant.id, date, now))
 }
 
-fn plan_line(state: State, date: time.Date) -> Text {
-  plan = state.plan(date) else return "{date_text(date)}: not confirmed."
-  is_current = plan.day.activities() == state.day(date).activities()
-  warning = if is_current { "" } else { " CHANGED since: review and confirm it again." }
+// Returns a line for each coming day whose plan no longer works as it was confirmed.
+pub fn warnings(state: State, now: Moment) -> List<Text> {
+  state.confirmed_dates(from: clock.first_open_date(now))
+    .filter(date => is_upset(state, date, now))
+    .map(date => plan_line(state, date, now))
+}
+
+fn is_upset(state: State, date: time.Date, now: Moment) -> Bool {
+  state.current_plan(date, now)?.shifts != state.confirmed_plan(date)?.shifts
+}
+
+fn plan_line(state: State, date: time.Date, now: Moment) -> Text {
+  plan = state.current_plan(date, now) else return "{date_text(date)}: not confirmed."
+  has_changed = plan.day.activities() != state.day(date).activities() or is_upset(state, date, now)
+  warning = if has_changed { " CHANGED since: review and confirm it again." } else { "" }
   "{date_text(date)}: {plan_text.summary(plan)}{warning}"
 }

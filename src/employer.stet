@@ -20,9 +20,10 @@ pub type Session { chosen_date: time.Date? = none, review: Review? = none }
 pub fn Session.new() -> Session { Session {} }
 
 pub fn Session.respond(edit self, request: Request) -> Reply {
+  now = Clock.now()
   match request {
     :help => Reply { lines: protocol.help, summary: "Those are the commands." }
-    :team(command) => change(state => team_commands.run(edit state, command))
+    :team(command) => with_warnings(change(state => team_commands.run(edit state, command)), now)
     :invite(name) => {
       code = codes.new_code()
       change(state => team_commands.invite(edit state, name, code))
@@ -51,20 +52,25 @@ pub fn Session.respond(edit self, request: Request) -> Reply {
     :show_option(number) => @current_review().show(database.state(), number)
     :confirm(number, is_anyway) => {
       review = @current_review()
-      change(state => review.confirm(edit state, number, is_anyway))
+      change(state => review.confirm(edit state, number, is_anyway, now))
     }
     :set_funding(minutes) => change(state => {
       state.funded = minutes
       Reply { summary: "{length_text(minutes)} are funded each week." }
     })
-    :show_plan => confirmed.show_plan(database.state(), @date())
-    :show_week => confirmed.show_week(database.state(), @date())
-    :show_briefing(name) => confirmed.show_briefing(database.state(), @date(), name)
+    :show_plan => confirmed.show_plan(database.state(), @date(), now)
+    :show_week => confirmed.show_week(database.state(), @date(), now)
+    :show_briefing(name) => confirmed.show_briefing(database.state(), @date(), name, now)
     :erase(date) => change(state => {
       state.erase_day(date)
       Reply { summary: "{date_text(date)} is erased." }
     })
   }
+}
+
+// For the reply to a change that may have upset a confirmed plan.
+fn with_warnings(reply: Reply, now: Moment) -> Reply {
+  Reply { ..reply, lines: reply.lines + confirmed.warnings(database.state(), now) }
 }
 
 // The search runs on another thread, so that other connections aren't held up.

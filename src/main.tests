@@ -472,3 +472,46 @@ test "a code that's withdrawn stops working, even on an open connection" {
     expect send("again", "login {code}").ends_with("ERR That code isn't right.")
   })
 }
+
+// ## Changes after a plan is confirmed
+
+test "if one of two helpers drops out, the employer and the other helper are both told" {
+  with_server(() => {
+    confirm_monday()
+    reply = say(
+      each(
+        "available Bo 2027-01-11 none",
+        "available Bo mon 7:31-9",
+        "leaver Bo",
+        "assistant Bo skills none",
+      )
+    )
+    expect reply.starts_with("  Monday 2027-01-11: ")
+      and reply.contains("UNCOVERED: hoist. CHANGED")
+    expect say("plan").starts_with("  UNCOVERED 07:30-07:45 hoist")
+    expect say("briefing Ann").contains("no second assistant is booked")
+    expect say("week").contains("OK 5h20m paid in all.")
+  })
+}
+
+test "a withdrawn shift comes back if the assistant is available after all" {
+  with_server(() => {
+    confirm_monday()
+    enter(["available Bo 2027-01-11 none"])
+    expect say("plan").contains("  WITHDRAWN shift 07:30-07:45 Bo")
+    expect not say("briefing Bo").contains("Shift")
+    expect say("available Bo 2027-01-11 usual").starts_with("OK")
+    expect say("briefing Bo") == briefing_for_bo
+  })
+}
+
+test "a change to the team doesn't rewrite a day that's over" {
+  with_server(() => {
+    confirm_monday()
+    before = say("plan")
+    set_today("2027-01-13")
+    enter(["assistant Ann minimum 8h"])
+    expect say("leaver Bo") == "OK Bo has left the team."
+    expect say("plan") == before
+  })
+}

@@ -34,6 +34,28 @@ fn is_workable(day: Day, crew: [Worker], shifts: [Shift]) -> Bool {
   true
 }
 
+// What's left of the plan now that the team is `crew`. A shift goes if its assistant has left or is
+// no longer available for all of it, and a duty goes if they no longer have its skill.
+pub fn Plan.with_crew(self, crew: [Worker]) -> Plan {
+  claim result.day == @day
+  claim every shift in result.shifts {
+    any worker in crew {
+      worker.id == shift.assistant and any hours in worker.hours { hours.contains(shift.span) }
+    }
+  }
+
+  shifts = @shifts.filter_map(shift => {
+    worker =
+      try crew.first_where(each => each.id == shift.assistant and each.is_available(shift.span))
+    Shift {
+      ..shift,
+      duties: shift.duties.filter(duty => worker.can_help_with(@day.slots[duty.slot].activity)),
+    }
+  })
+
+  Plan { ..self, shifts }
+}
+
 pub fn Plan.paid_minutes(self) -> Int {
   claim result
     == @shifts.sum(shift => max(shift.span.to - shift.span.from, shift.minimum) + 2 * shift.travel)

@@ -29,7 +29,7 @@ pub fn Review.show(self, state: State, number: Int) -> Reply {
 }
 
 // The employer has the last word, but has to say "anyway" to accept a plan that falls short.
-pub fn Review.confirm(self, edit state: State, number: Int, is_anyway: Bool) -> Reply {
+pub fn Review.confirm(self, edit state: State, number: Int, is_anyway: Bool, now: Moment) -> Reply {
   option = @option(state, number)
   line = @option_line(number, option)
   is_sound = plan_text.shortfalls(option.plan).is_empty()
@@ -39,12 +39,12 @@ pub fn Review.confirm(self, edit state: State, number: Int, is_anyway: Bool) -> 
   }
 
   team = state.team()
-  earlier = team.map(assistant => state.briefing(assistant.id, @date))
+  earlier = team.map(assistant => state.briefing(assistant.id, @date, now))
   state.set_plan(@date, option.plan)
 
   var lines: List<Text> = [line]
   for i, assistant in team {
-    if news(earlier[i], state.briefing(assistant.id, @date)) is some(text) {
+    if news(earlier[i], state.briefing(assistant.id, @date, now)) is some(text) {
       lines.push("{assistant.name} {text}.")
     }
   }

@@ -9,8 +9,10 @@ const shortest_break = 60
 // An assistant, with their hours on the date that's being planned.
 pub data Worker { id: AssistantId, name: Name, terms: Terms, hours: Hours }
 
+pub fn Worker.is_available(self, span: Span) -> Bool { @hours.any(hours => hours.contains(span)) }
+
 pub fn Worker.can_work(self, span: Span) -> Bool {
-  span.size() <= @terms.longest and @hours.any(hours => hours.contains(span))
+  span.size() <= @terms.longest and @is_available(span)
 }
 
 pub fn Worker.can_help_with(self, activity: Activity) -> Bool {

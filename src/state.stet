@@ -132,20 +132,28 @@ pub fn State.erase_day(edit self, date: time.Date) {
   for assistant in @team() { @special_hours.remove((assistant.id, date)) }
 }
 
-pub fn State.inputs(self, date: time.Date) -> Inputs {
-  crew = @team().map(assistant => Worker {
+fn State.crew(self, date: time.Date) -> List<Worker> {
+  @team().map(assistant => Worker {
     id: assistant.id,
     name: assistant.name,
     terms: assistant.terms,
     hours: @hours_on(assistant, date),
   })
+}
 
-  Inputs { day: @day(date), crew }
+pub fn State.inputs(self, date: time.Date) -> Inputs {
+  Inputs { day: @day(date), crew: @crew(date) }
 }
 
 // ## Confirmed plans
 
-pub fn State.plan(self, date: time.Date) -> Plan? { @plans.get(date) }
+pub fn State.confirmed_plan(self, date: time.Date) -> Plan? { @plans.get(date) }
+
+// The confirmed plan, without what the team can no longer do. A day that's over stays as it was.
+pub fn State.current_plan(self, date: time.Date, now: Moment) -> Plan? {
+  plan = try @plans.get(date)
+  if date < clock.first_open_date(now) { plan } else { plan.with_crew(@crew(date)) }
+}
 
 pub fn State.confirmed_dates(self, from: time.Date) -> List<time.Date> {
   @plans.all().from(from).keys()
@@ -157,8 +165,8 @@ pub fn State.set_plan(edit self, date: time.Date, plan: Plan) {
 }
 
 // Notes are read afresh each time, so one that's unshared leaves the briefing at once.
-pub fn State.briefing(self, reader: AssistantId, date: time.Date) -> Briefing {
-  plan = @plan(date) else return Briefing.empty()
+pub fn State.briefing(self, reader: AssistantId, date: time.Date, now: Moment) -> Briefing {
+  plan = @current_plan(date, now) else return Briefing.empty()
   briefing.for_assistant(reader, plan, @notes(date).all)
 }
 
