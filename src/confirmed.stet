@@ -50,7 +50,10 @@ pub fn warnings(state: State, now: Moment) -> List<Text> {
 }
 
 fn is_upset(state: State, date: time.Date, now: Moment) -> Bool {
-  state.current_plan(date, now)?.shifts != state.confirmed_plan(date)?.shifts
+  confirmed = state.confirmed_plan(date) else return false
+  current = state.current_plan(date, now) else return false
+  accepted_gaps = confirmed.long_gaps()
+  current.shifts != confirmed.shifts or current.long_gaps().any(gap => not accepted_gaps.has(gap))
 }
 
 fn plan_line(state: State, date: time.Date, now: Moment) -> Text {

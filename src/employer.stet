@@ -45,14 +45,14 @@ pub fn Session.respond(edit self, request: Request) -> Reply {
     }
     :list_notes => note_commands.list(database.state(), @date())
     :review => {
-      review = start_review(@date())
+      review = start_review(@date(), now)
       @review = review
       review.compare()
     }
-    :show_option(number) => @current_review().show(database.state(), number)
+    :show_option(number) => @current_review().show(database.state(), number, now)
     :confirm(number, is_anyway) => {
       review = @current_review()
-      change(state => review.confirm(edit state, number, is_anyway, now))
+      with_warnings(change(state => review.confirm(edit state, number, is_anyway, now)), now)
     }
     :set_funding(minutes) => change(state => {
       state.funded = minutes
@@ -74,9 +74,9 @@ fn with_warnings(reply: Reply, now: Moment) -> Reply {
 }
 
 // The search runs on another thread, so that other connections aren't held up.
-fn start_review(date: time.Date) -> Review {
+fn start_review(date: time.Date, now: Moment) -> Review {
   state = database.state()
-  (inputs, budget) = (state.inputs(date), state.budget(date, except: date))
+  (inputs, budget) = (state.inputs(date, now), state.budget(date, except: date))
   cores.compute(() => Review(date, inputs, budget))
     else fail because("The server is busy. Try again later.")
 }

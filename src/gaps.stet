@@ -1,43 +1,72 @@
 // The longest acceptable gaps: when the employer mustn't be left alone for long.
-import ./activity { Slot }
-import ./clock { day_length, Length, Span }
+import ./clock { day_length, Length, Minute, Span }
 import ./day { Day }
 
-// During `span`, the employer is never to be alone for more than `limit` at a stretch.
-pub data Watch { span: Span, limit: Length }
+// During `span`, the employer is never to be alone for more than `limit` at a stretch. They've
+// already been alone for `head_start` when it begins.
+pub data Watch { span: Span, limit: Length, head_start: Length = 0 }
+
+// A gap that runs on from the day before. Someone is needed by `due`, and then every `limit`.
+pub data Overnight { due: Minute, limit: Length } where due <= limit
 
 // An activity's gap applies from its start until the next one that needs a helper.
-pub fn watches(day: Day) -> List<Watch> {
-  day.slots.filter_map(slot => {
+pub fn watches(day: Day, overnight: Overnight?) -> List<Watch> {
+  var found = day.slots.filter_map(slot => {
     limit = try slot.activity.gap
-    Watch { span: Span { from: slot.with_travel().from, to: next_help(day, slot) }, limit }
+    Span { from, to } = slot.with_travel()
+    Watch { span: Span { from, to: next_help(day, to) }, limit }
   })
+
+  if overnight is some(night) and clock.span_of(0, next_help(day, 0)) is some(span) {
+    found.push(Watch { span, limit: night.limit, head_start: night.limit - night.due })
+  }
+
+  found
 }
 
-// When help is next needed once `slot` is over, or else the end of the day.
-fn next_help(day: Day, slot: Slot) -> Int {
-  end = slot.with_travel().to
+// When help is next needed from `now` on, or else the end of the day.
+fn next_help(day: Day, now: Minute) -> Minute {
   day.slots
-      .filter(other => other.activity.helpers > 0 and other.with_travel().to > end)
-      .map(other => max(other.with_travel().from, end))
+      .filter(slot => slot.activity.helpers > 0 and slot.with_travel().to > now)
+      .map(slot => max(slot.with_travel().from, now))
       .min()
     else day_length
+}
+
+// How long the employer may be alone if they're left at `from`.
+fn Watch.limit_from(self, from: Int) -> Int {
+  if from <= @span.from { @limit - @head_start } else { @limit }
+}
+
+// When someone is next needed, if the employer is left at `from`.
+fn Watch.due_from(self, from: Int) -> Int { max(from, @span.from) + @limit_from(from) }
+
+pub spec fn Watch.is_breached_by(self, stretch: Span, present: [Span]) -> Bool {
+  earlier = if stretch.from == @span.from { @head_start } else { 0 }
+  clock.is_bare(stretch, @span, present) and earlier + stretch.to - stretch.from > @limit
 }
 
 // Returns the stretches in which nobody is `present` for longer than the watch allows.
 pub fn Watch.breaches(self, present: [Span]) -> List<Span> {
   // **Gaps.** Any such stretch is reported, and nothing else is.
   claim every stretch: Span {
-    if clock.is_bare(stretch, @span, present) and stretch.size() > @limit {
+    if @is_breached_by(stretch, present) {
       any breach in result { breach.contains(stretch) }
     }
   }
 
-  claim every breach in result {
-    clock.is_bare(breach, @span, present) and breach.size() > @limit
-  }
+  claim every breach in result { @is_breached_by(breach, present) }
 
-  clock.gaps_in(@span, present).filter(gap => gap.size() > @limit)
+  clock.gaps_in(@span, present).filter(gap => gap.size() > @limit_from(gap.from))
+}
+
+// What the next day inherits, if the last assistant leaves at `left_at`.
+pub fn overnight_after(watches: [Watch], left_at: Minute) -> Overnight? {
+  open = watches.filter(watch => watch.span.to == day_length)
+  due = try open.map(watch => watch.due_from(left_at) - day_length).min()
+
+  // Someone who is overdue already is needed as soon as the day begins.
+  Overnight { due: max(due, 0), limit: try open.map(watch => watch.limit).min() }
 }
 
 // Someone is needed by `due`, and then every `limit` minutes until `end`.
@@ -47,7 +76,7 @@ pub data Deadline { due: Int, end: Int, limit: Length }
 pub fn first_deadline(watches: [Watch], from: Int, to: Int) -> Deadline? {
   var first: Deadline? = none
   for watch in watches {
-    due = max(from, watch.span.from) + watch.limit
+    due = watch.due_from(from)
     end = min(to, watch.span.to)
     if due < min(end, first?.due else end) { first = Deadline { due, end, limit: watch.limit } }
   }

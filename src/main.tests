@@ -515,3 +515,35 @@ test "a change to the team doesn't rewrite a day that's over" {
     expect say("plan") == before
   })
 }
+
+// ## Nights
+
+// On Monday the employer is left at 22:30 for at most 8 hours, and on Tuesday gets up at 08:00.
+fn enter_night() {
+  enter(["assistant Ann", "available Ann mon-sun 6-23"])
+  enter(["day 2027-01-11", "add bed fixed 22-22:30 gap 8h", "day 2027-01-12", "add up fixed 8-9"])
+}
+
+test "a gap that begins at bedtime is kept by the next day's plan" {
+  with_server(() => {
+    enter_night()
+    enter(["day 2027-01-11", "review"])
+    expect say("confirm 1").contains("The next day's plan has to bring someone by 06:30.")
+    enter(["day 2027-01-12", "review"])
+    expect say("option 1").lines()[1].starts_with("  Shift 06:30-")
+
+    enter(["available Ann tue 6:31-23"])
+    expect say("review").contains("UNCOVERED: alone 04:00-06:31.")
+  })
+}
+
+test "if the morning was confirmed first, confirming the night warns about it" {
+  with_server(() => {
+    enter_night()
+    enter(["review", "confirm 1", "day 2027-01-11", "review"])
+    expect say("confirm 1")
+      .contains("Tuesday 2027-01-12: 1 shift, 1h paid. UNCOVERED: alone 04:00-08:00. CHANGED")
+    enter(["day 2027-01-12", "review"])
+    expect not say("confirm 1").contains("CHANGED")
+  })
+}

@@ -1,6 +1,7 @@
 // Searches for the times at which a day's movable activities need the fewest paid hours.
 import random
 import ./day { Day }
+import ./gaps { Overnight }
 import ./shift { Worker }
 import ./staffing { Goal, Score }
 
@@ -9,20 +10,20 @@ const tries_per_activity = 150
 const max_effort = 3_000_000  // For each half of the search. It's about a second's work.
 
 // The same day and crew always give the same answer.
-pub fn cheapest_times(day: Day, crew: [Worker]) -> Day {
+pub fn cheapest_times(day: Day, crew: [Worker], overnight: Overnight?) -> Day {
   claim result.holds(day.activities())
 
-  var search = Search { crew }
+  var search = Search { crew, overnight }
   cheapest = search.wander(day)
   search.effort = 0
   search.move_back(cheapest)
 }
 
-type Search { crew: [Worker], effort: Int = 0 }
+type Search { crew: [Worker], overnight: Overnight?, effort: Int = 0 }
 
 // Idle time is left out, since it's no reason to move anything if it costs nothing.
 fn Search.score(edit self, day: Day) -> Score {
-  staffed = staffing.staff(day, @crew, quick_goal)
+  staffed = staffing.staff(day, @crew, quick_goal, @overnight)
   @effort += staffed.effort
   Score { ..staffed.score, worked: 0 }
 }
@@ -89,6 +90,7 @@ fn Search.useful_starts(self, day: Day, index: Size) -> List<Int> {
   lead = activity.travel_there
   rest = activity.wish.size() + activity.travel_back
   var starts = List.filled_by(48, i => 30 * i)
+  if @overnight is some(night) { starts.push(night.due + lead) }
   for worker in @crew {
     for hours in worker.hours { starts.extend([hours.from + lead, hours.to - rest]) }
   }

@@ -1,5 +1,6 @@
 // The plans that the employer chooses among.
 import ./day { Day }
+import ./gaps { Overnight }
 import ./moving
 import ./plan { Plan }
 import ./shift { Worker }
@@ -9,7 +10,7 @@ const full_width = 400
 const shift_charge = 120  // The paid minutes that "fewer shifts" will spend to save one.
 
 // All that the options for a date depend on.
-pub data Inputs { day: Day, crew: List<Worker> }
+pub data Inputs { day: Day, crew: List<Worker>, overnight: Overnight? = none }
 
 pub table Aim  | label: Str {
   own_times    | "your times"
@@ -25,21 +26,23 @@ pub fn options_for(inputs: Inputs) -> List<Option> {
   claim not result.is_empty()
   claim every option in result { option.plan.day.holds(inputs.day.activities()) }
 
-  Inputs { day, crew } = inputs
-  own = staffing.staff(day, crew, Goal { width: full_width })
-  var options: List<Option> = [Option { aim: :own_times, plan: Plan(day, crew, own.shifts) }]
+  Inputs { day, crew, overnight } = inputs
+  own = staffing.staff(day, crew, Goal { width: full_width }, overnight)
+  var options: List<Option> = [
+    Option { aim: :own_times, plan: Plan(day, crew, own.shifts, overnight) },
+  ]
 
-  moved_day = moving.cheapest_times(day, crew)
+  moved_day = moving.cheapest_times(day, crew, overnight)
   if moved_day != day {
-    moved = staffing.staff(moved_day, crew, Goal { width: full_width })
+    moved = staffing.staff(moved_day, crew, Goal { width: full_width }, overnight)
     if (moved.score.missing, moved.score.cost) < (own.score.missing, own.score.cost) {
-      options.push(Option { aim: :moved, plan: Plan(moved_day, crew, moved.shifts) })
+      options.push(Option { aim: :moved, plan: Plan(moved_day, crew, moved.shifts, overnight) })
     }
   }
 
-  calm = staffing.staff(day, crew, Goal { width: full_width, shift_charge })
+  calm = staffing.staff(day, crew, Goal { width: full_width, shift_charge }, overnight)
   if (calm.score.missing, calm.score.shifts) < (own.score.missing, own.score.shifts) {
-    options.push(Option { aim: :fewer_shifts, plan: Plan(day, crew, calm.shifts) })
+    options.push(Option { aim: :fewer_shifts, plan: Plan(day, crew, calm.shifts, overnight) })
   }
 
   options

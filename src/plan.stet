@@ -3,17 +3,26 @@
 import server/store
 import ./clock { Length, Span }
 import ./day { Day }
-import ./gaps
+import ./gaps { Overnight }
 import ./shift { Shift, Worker }
 
-pub type Plan { pub readonly day: Day, pub readonly shifts: List<Shift> }
+pub type Plan {
+  pub readonly day: Day,
+  pub readonly shifts: List<Shift>,
+  overnight: Overnight? = none,
+}
 
 pub Plan is store.Row
 
-pub fn Plan.new(day: Day, crew: [Worker], shifts: List<Shift>) -> Plan {
+pub fn Plan.new(
+  day: Day,
+  crew: [Worker],
+  shifts: List<Shift>,
+  overnight: Overnight? = none,
+) -> Plan {
   require is_workable(day, crew, shifts)
 
-  Plan { day, shifts }
+  Plan { day, shifts, overnight }
 }
 
 // Whether everyone can work their shifts, has a break between them, and can do their duties.
@@ -55,6 +64,8 @@ pub fn Plan.with_crew(self, crew: [Worker]) -> Plan {
 
   Plan { ..self, shifts }
 }
+
+pub fn Plan.with_overnight(self, overnight: Overnight?) -> Plan { Plan { ..self, overnight } }
 
 pub fn Plan.paid_minutes(self) -> Int {
   claim result
@@ -123,7 +134,13 @@ pub data LongGap { span: Span, limit: Length }
 
 pub fn Plan.long_gaps(self) -> List<LongGap> {
   present = @shifts.map(shift => shift.span)
-  gaps.watches(@day)
+  gaps.watches(@day, @overnight)
     .flat_map(watch => watch.breaches(present).map(span => LongGap { span, limit: watch.limit }))
     .sorted_by(gap => gap.span.from)
+}
+
+// The gap that's still running when the day ends, if any.
+pub fn Plan.overnight_after(self) -> Overnight? {
+  left_at = @shifts.map(shift => shift.span.to).max() else 0
+  gaps.overnight_after(gaps.watches(@day, @overnight), left_at)
 }

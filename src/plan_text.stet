@@ -78,5 +78,10 @@ pub fn shortfalls(plan: Plan) -> List<Text> {
 pub fn summary(plan: Plan) -> Text {
   missing = shortfalls(plan)
   cover = if missing.is_empty() { "All covered" } else { "UNCOVERED: {missing.join(", ")}" }
-  "{plan.shifts.size.with_noun("shift", "shifts")}, {length_text(plan.paid_minutes())} paid. {cover}."
+  tomorrow = match plan.overnight_after() {
+    some(night) => " The next day's plan has to bring someone by {clock.time_text(night.due)}."
+    none => ""
+  }
+
+  "{plan.shifts.size.with_noun("shift", "shifts")}, {length_text(plan.paid_minutes())} paid. {cover}.{tomorrow}"
 }

@@ -23,14 +23,14 @@ pub fn Review.compare(self) -> Reply {
   }
 }
 
-pub fn Review.show(self, state: State, number: Int) -> Reply {
-  option = @option(state, number)
+pub fn Review.show(self, state: State, number: Int, now: Moment) -> Reply {
+  option = @option(state, number, now)
   Reply { lines: plan_text.lines(option.plan), summary: @option_line(number, option) }
 }
 
 // The employer has the last word, but has to say "anyway" to accept a plan that falls short.
 pub fn Review.confirm(self, edit state: State, number: Int, is_anyway: Bool, now: Moment) -> Reply {
-  option = @option(state, number)
+  option = @option(state, number, now)
   line = @option_line(number, option)
   is_sound = plan_text.shortfalls(option.plan).is_empty()
     and not @budget.is_exceeded_by(option.plan.paid_minutes())
@@ -63,8 +63,8 @@ fn news(before: Briefing, after: Briefing) -> Str? {
   }
 }
 
-fn Review.option(self, state: State, number: Int) -> Option {
-  if state.inputs(@date) != @inputs or state.budget(@date, except: @date) != @budget {
+fn Review.option(self, state: State, number: Int, now: Moment) -> Option {
+  if state.inputs(@date, now) != @inputs or state.budget(@date, except: @date) != @budget {
     fail because("Something has changed since this review. Type review again.")
   }
 

@@ -2,7 +2,7 @@
 // day's seats in order of time, and after each one keeps only the best drafts.
 import ./clock { day_length, Span }
 import ./day { Day }
-import ./gaps { Deadline, Watch }
+import ./gaps { Deadline, Overnight, Watch }
 import ./needs { Seat }
 import ./shift { Duty, pay_for, Shift, Worker }
 
@@ -26,8 +26,8 @@ pub data Goal {
 // `effort` counts the moves that were considered, so that callers can budget their time.
 pub data Staffing { shifts: List<Shift>, score: Score, effort: Int }
 
-pub fn staff(day: Day, crew: [Worker], goal: Goal) -> Staffing {
-  var search = Search { crew, goal, watches: gaps.watches(day) }
+pub fn staff(day: Day, crew: [Worker], goal: Goal, overnight: Overnight? = none) -> Staffing {
+  var search = Search { crew, goal, watches: gaps.watches(day, overnight) }
   var drafts: List<Draft> = [Draft { latest: crew.map(_ => none) }]
   for seat in needs.seats(day, crew) {
     if seat.kind is not :second { drafts = search.keep_company(drafts, seat.span.from) }

@@ -7,6 +7,7 @@ import ./clock
 import ./codes { CodeHash }
 import ./day { Day }
 import ./funding { Budget, Funded }
+import ./gaps { Overnight }
 import ./notes { Notes }
 import ./options { Inputs }
 import ./plan { Plan }
@@ -141,18 +142,27 @@ fn State.crew(self, date: time.Date) -> List<Worker> {
   })
 }
 
-pub fn State.inputs(self, date: time.Date) -> Inputs {
-  Inputs { day: @day(date), crew: @crew(date) }
+pub fn State.inputs(self, date: time.Date, now: Moment) -> Inputs {
+  Inputs { day: @day(date), crew: @crew(date), overnight: @overnight_before(date, now) }
 }
 
 // ## Confirmed plans
 
 pub fn State.confirmed_plan(self, date: time.Date) -> Plan? { @plans.get(date) }
 
-// The confirmed plan, without what the team can no longer do. A day that's over stays as it was.
+// The confirmed plan, given the team and the day before as they are now.
 pub fn State.current_plan(self, date: time.Date, now: Moment) -> Plan? {
+  (try @staffed_plan(date, now)).with_overnight(@overnight_before(date, now))
+}
+
+// The confirmed plan, without what the team can no longer do. A day that's over keeps its shifts.
+fn State.staffed_plan(self, date: time.Date, now: Moment) -> Plan? {
   plan = try @plans.get(date)
   if date < clock.first_open_date(now) { plan } else { plan.with_crew(@crew(date)) }
+}
+
+fn State.overnight_before(self, date: time.Date, now: Moment) -> Overnight? {
+  (try @staffed_plan(try date.plus_days(-1), now)).overnight_after()
 }
 
 pub fn State.confirmed_dates(self, from: time.Date) -> List<time.Date> {
