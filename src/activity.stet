@@ -10,6 +10,7 @@ pub data Activity {
   wish: Span,            // When the employer asked for it.
   window: Span? = none,  // It may move anywhere inside this. With none, it is fixed.
   after: Name? = none,   // Another activity, which has to be over before this one begins.
+  during: Name? = none,  // A background activity, which this one takes place inside.
   helpers: Helpers = 1,
   skill: Name? = none,       // What each helper has to be able to do.
   travel_there: Length = 0,  // The helpers come along on both journeys.
@@ -26,6 +27,10 @@ pub fn Activity.limits(self) -> Span { @window else @wish }
 
 pub fn Activity.follows(self, other: Activity) -> Bool {
   @after is some(name) and name == other.name
+}
+
+pub fn Activity.is_during(self, other: Activity) -> Bool {
+  @during is some(name) and name == other.name
 }
 
 // Whether the activity may take place at that time, with its journeys inside the day.
@@ -67,18 +72,15 @@ pub fn Slot.with_travel(self) -> Span {
 
 pub fn Slot.minutes_moved(self) -> Int { (@span.from - @activity.wish.from).abs() }
 
-// Whether `inner` takes place inside this background activity, and not on its journeys.
-fn Slot.hosts(self, inner: Slot) -> Bool {
-  @activity.is_background
-    and not inner.activity.is_background
-    and @span.contains(inner.with_travel())
-}
-
 pub fn Slot.is_too_early_for(self, other: Slot) -> Bool {
   @span.from < other.span.to and @activity.follows(other.activity)
 }
 
 pub fn Slot.clashes_with(self, other: Slot) -> Bool {
   if @is_too_early_for(other) or other.is_too_early_for(self) { return true }
-  @with_travel().overlaps(other.with_travel()) and not @hosts(other) and not other.hosts(self)
+
+  // An inner activity has to be inside its background one, and not on that one's journeys.
+  if @activity.is_during(other.activity) { return not other.span.contains(@with_travel()) }
+  if other.activity.is_during(@activity) { return not @span.contains(other.with_travel()) }
+  @with_travel().overlaps(other.with_travel())
 }

@@ -55,7 +55,7 @@ spec fn shows_duty(task: Task, duty: Duty, plan: Plan) -> Bool {
   slot = plan.day.slots.get(duty.slot) else return false
   activity = slot.activity
   (task.name, task.span, task.skill, task.place)
-      == (activity.name, duty.span, activity.skill, activity.place)
+      == (activity.name, duty.span, activity.skill, plan.day.place_of(activity))
     and (task.partner is :not_needed) == (activity.helpers != 2)
     and (task.partner is :booked) == (activity.helpers == 2 and plan.has_both(duty.slot))
 }
@@ -88,7 +88,7 @@ fn task_for(duty: Duty, plan: Plan) -> Task {
     span: duty.span,
     journeys: clock.gaps_in(duty.span, [slot.span]),
     skill: activity.skill,
-    place: activity.place,
+    place: plan.day.place_of(activity),
     partner,
   }
 }

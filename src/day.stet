@@ -36,6 +36,11 @@ pub fn Day.find(self, name: Str) -> Size? {
   @slots.find_where(slot => is_same_name(slot.activity.name, name))
 }
 
+// An activity with no place of its own is wherever the one that it's during is.
+pub fn Day.place_of(self, activity: Activity) -> Text? {
+  activity.place else @slots.first_where(slot => activity.is_during(slot.activity))?.activity.place
+}
+
 // Gives each activity a time at or near its wish, or else says why they don't all fit.
 pub fn arrange(activities: [Activity]) -> Day {
   // **Nothing is dropped.** The day has every activity that was entered.
@@ -61,10 +66,15 @@ fn check_details(activity: Activity, all: [Activity]) {
     fail because("{activity.name} is a background activity, so it has to be fixed.")
   }
 
-  if activity.after is some(name)
-      and (name == activity.name or not all.any(other => other.name == name)) {
+  others = all.filter(other => other.name != activity.name)
+  if activity.after is some(name) and not others.any(other => activity.follows(other)) {
+    fail because("{activity.name} is after {name}, so the day needs another activity of that name.")
+  }
+
+  if activity.during is some(name)
+      and not others.any(other => activity.is_during(other) and other.is_background) {
     fail because(
-      "{activity.name} has to come after {name}, so the day needs another activity of that name."
+      "{activity.name} is during {name}, so the day needs a background activity of that name."
     )
   }
 }
@@ -100,6 +110,14 @@ fn clash(slot: Slot, other: Slot) -> Refusal {
   (name, other_name) = (slot.activity.name, other.activity.name)
   if slot.is_too_early_for(other) { return because("{name} has to come after {other_name}.") }
   if other.is_too_early_for(slot) { return because("{other_name} has to come after {name}.") }
+  if slot.activity.is_during(other.activity) {
+    return because("{name} has to be inside {other_name}.")
+  }
+
+  if other.activity.is_during(slot.activity) {
+    return because("{other_name} has to be inside {name}.")
+  }
+
   because("{name} clashes with {other_name}, which takes up {other.with_travel().text()}.")
 }
 

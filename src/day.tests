@@ -9,10 +9,19 @@ test "activities may touch, but not overlap, and travel counts" {
 
 test "an activity may be inside a background one, but not across its edge or on its journey" {
   work = "work fixed 9-17 background travel 30m"
-  expect day_of([work, "hoist fixed 9-9:10"]).slots.size == 2
-  expect day_of(["hoist fixed 16:50-17", work]).slots.size == 2
-  other = each("a fixed 8:40-8:50", "a fixed 16:50-17:40", "a fixed 10-11 background")
-  expect day_of([work, other]) fails Refusal { .. }
+  expect day_of([work, "hoist fixed 9-9:10 during work"]).slots.size == 2
+  expect day_of(["hoist fixed 16:50-17 during work", work]).slots.size == 2
+  times = each("8:40-8:50", "16:50-17:40", "19-20")
+  expect day_of([work, "a fixed {times} during work"]) fails Refusal { .. }
+  expect day_of([work, "a fixed 10-11 background"]) fails Refusal { .. }
+}
+
+test "only an activity that's during a background one is put inside it" {
+  work = "work fixed 9-17 background travel 30m"
+  expect times_of([work, "shower movable 7-12 30m prefer 10"])[1] == "08:00-08:30"
+  expect times_of([work, "break movable 7-12 30m during work"])[1] == "09:00-09:30"
+  expect day_of([work, "a fixed 10-11"]) fails Refusal { .. }
+  expect day_of(["work fixed 9-17", "a fixed 10-11 during work"]) fails Refusal { .. }
 }
 
 test "travel has to be inside the day" {

@@ -34,15 +34,18 @@ pub fn run(edit state: State, date: time.Date, command: DayCommand) -> Reply {
     }
   }
 
-  // An "after" may have been typed in another case than the name was.
   for edit activity in activities {
-    if activity.after is some(name) and before.find(name) is some(index) {
-      activity.after = before.slots[index].activity.name
-    }
+    activity.after = activity.after.map(name => as_first_typed(name, before))
+    activity.during = activity.during.map(name => as_first_typed(name, before))
   }
 
   state.set_day(date, day.arrange(activities))
   show(state, date)
+}
+
+// A reference to an activity may be in another case than its name is.
+fn as_first_typed(name: Name, day: Day) -> Name {
+  if day.find(name) is some(index) { day.slots[index].activity.name } else { name }
 }
 
 fn position(day: Day, name: Str) -> Size {
@@ -83,6 +86,7 @@ fn apply(edit activity: Activity, detail: Detail) {
         else fail because("At that time, {activity.name} wouldn't be inside {window.text()}.")
     }
     :after(name) => activity.after = name
+    :during(name) => activity.during = name
     :helpers(count) => activity.helpers = count
     :skill(skill) => activity.skill = skill
     :travel(there, back) => {
@@ -111,6 +115,7 @@ fn slot_text(slot: Slot) -> Text {
   ]
   if slot.span != activity.wish { parts.push("prefer {time_text(activity.wish.from)}") }
   if activity.after is some(name) { parts.push("after {name}") }
+  if activity.during is some(name) { parts.push("during {name}") }
   parts.push(activity.helpers.with_noun("helper", "helpers"))
   if activity.skill is some(skill) { parts.push("needs {skill}") }
   if slot.with_travel() != slot.span {

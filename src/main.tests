@@ -389,6 +389,19 @@ test "each briefing has just that assistant's duties and notes" {
   })
 }
 
+test "a second helper is told where to come, and nothing else about the outing" {
+  with_server(() => {
+    enter(["assistant Ann", "assistant Bo", "available Ann mon 9-17", "available Bo mon 12-12:15"])
+    enter(["day 2027-01-11", "add therapy fixed 10-15 background place Oak House"])
+    enter(["add lift fixed 12-12:15 helpers 2 during Therapy", "review", "confirm 1"])
+    expect say("briefing Bo").lines() == [
+      "  Shift 12:00-12:15, paid 1h",
+      "    12:00-12:15 lift, with a second assistant, at Oak House",
+      "OK Briefing for Bo, Monday 2027-01-11.",
+    ]
+  })
+}
+
 test "an assistant is warned if they'd be alone on a task for two" {
   with_server(() => {
     enter_monday()

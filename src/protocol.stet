@@ -46,6 +46,7 @@ pub type Detail =
   | movable(window: Span, length: Length)
   | prefer(Minute)
   | after(Name?)
+  | during(Name?)
   | helpers(Helpers)
   | skill(Name?)
   | travel(there: Length, back: Length)
@@ -75,7 +76,8 @@ pub const help: List<Text> = [
   "  needs SKILL|none: what each of them has to be able to do",
   "  travel 20m|20m/10m: your journeys there and back, with the helpers",
   "  gap 2h|none: the longest you may be alone, from its start until your next activity with a helper",
-  "  background|foreground: whether other activities may take place inside it",
+  "  background|foreground: whether it may contain other activities, and change hands",
+  "  during NAME|none: the background activity that it takes place inside",
   "  place TEXT|none: where it is, which takes the rest of the line",
   "change NAME DETAILS: change an activity's time or details",
   "remove NAME: remove an activity",
@@ -228,6 +230,7 @@ fn parse_detail(keyword: Str, edit words: Words) -> Detail {
     }
     "prefer" => :prefer(clock.parse_time(words.need("a time after \"prefer\"")))
     "after" => :after(optional_name(words.need("another activity's name")))
+    "during" => :during(optional_name(words.need("a background activity's name")))
     "helpers" => {
       count = words.number("the number of helpers")
       :helpers(Helpers.of(count) else fail because("An activity has 0, 1 or 2 helpers."))

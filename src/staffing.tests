@@ -25,14 +25,14 @@ test "a second assistant comes just for the two-person task" {
     worker_of(2, "Bo skills hoist", "7-22"),
   ]
   expect shifts_for(
-    ["work fixed 9-13 background", "lift fixed 11-11:15 helpers 2 needs hoist"],
+    ["work fixed 9-13 background", "lift fixed 11-11:15 during work helpers 2 needs hoist"],
     crew,
   ) == ["Ann 09:00-13:00", "Bo 11:00-11:15"]
 }
 
 test "a long activity is handed over at the task that needs both" {
   crew = [worker_of(1, "Ann longest 6h", "7-16"), worker_of(2, "Bo longest 6h", "11-22")]
-  lines = ["work fixed 9-18 background travel 20m", "lift fixed 13:05-13:20 helpers 2"]
+  lines = ["work fixed 9-18 background travel 20m", "lift fixed 13:05-13:20 during work helpers 2"]
   expect shifts_for(lines, crew) == ["Ann 08:40-13:20", "Bo 13:05-18:20"]
   expect plan_of(day_of(lines), crew).shifts.map(shift => shift.duties.size) == [2, 2]
 }
