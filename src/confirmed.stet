@@ -53,7 +53,8 @@ fn is_upset(state: State, date: time.Date, now: Moment) -> Bool {
   confirmed = state.confirmed_plan(date) else return false
   current = state.current_plan(date, now) else return false
   accepted_gaps = confirmed.long_gaps()
-  current.shifts != confirmed.shifts or current.long_gaps().any(gap => not accepted_gaps.has(gap))
+  current.shifts != confirmed.shifts
+    or current.long_gaps().any(gap => not accepted_gaps.any(accepted => accepted.contains(gap)))
 }
 
 fn plan_line(state: State, date: time.Date, now: Moment) -> Text {

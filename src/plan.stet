@@ -1,7 +1,7 @@
 // A day with its shifts. What's uncovered is worked out here from the shifts themselves, so the
 // search that made them can't hide anything.
 import server/store
-import ./clock { Length, Span }
+import ./clock { Span }
 import ./day { Day }
 import ./gaps { Overnight }
 import ./shift { Shift, Worker }
@@ -129,14 +129,10 @@ fn Plan.has_pair(self, index: Size, whole: Span) -> Bool {
   })
 }
 
-// A time for which the employer would be alone, when they accept no more than `limit`.
-pub data LongGap { span: Span, limit: Length }
-
-pub fn Plan.long_gaps(self) -> List<LongGap> {
+// Returns the times at which the employer would be alone for longer than they accept.
+pub fn Plan.long_gaps(self) -> List<Span> {
   present = @shifts.map(shift => shift.span)
-  gaps.watches(@day, @overnight)
-    .flat_map(watch => watch.breaches(present).map(span => LongGap { span, limit: watch.limit }))
-    .sorted_by(gap => gap.span.from)
+  clock.merge(gaps.watches(@day, @overnight).flat_map(watch => watch.breaches(present)))
 }
 
 // The gap that's still running when the day ends, if any.

@@ -58,3 +58,12 @@ test "shifts that someone couldn't work are rejected" {
   expect not is_workable(day, [ann], [helping(ann, "8-9", "8-9")])
   expect not is_workable(day, [], on_hand(ann, "7-8"))
 }
+
+test "a stretch that breaks two activities' gaps is reported once" {
+  day = day_of([
+    "read fixed 9-10 helpers 0 gap 2h",
+    "nap fixed 10-11 helpers 0 gap 1h",
+    "tea fixed 15-16",
+  ])
+  expect Plan { day, shifts: [] }.long_gaps() == [parse_span("9-15")]
+}

@@ -1,6 +1,6 @@
 // A plan in words, for the employer. Each line stands by itself, so that it suits a screen reader.
 import ./clock { length_text, Span }
-import ./plan { LongGap, Plan }
+import ./plan { Plan }
 import ./shift { Shift }
 
 // Returns a line for each activity, each gap that's too long, and each shift.
@@ -55,8 +55,8 @@ fn missing_text(plan: Plan, index: Size, missing: [Span]) -> Text {
   "needs {who}{skill} for {times}, and has {helpers_text(plan, index)}"
 }
 
-fn gap_line(gap: LongGap) -> Text {
-  "UNCOVERED {gap.span.text()}: you'd be alone for more than {length_text(gap.limit)}"
+fn gap_line(gap: Span) -> Text {
+  "UNCOVERED {gap.text()}: you'd be alone for longer than you accept"
 }
 
 fn shift_line(shift: Shift) -> Text {
@@ -72,7 +72,7 @@ pub fn shortfalls(plan: Plan) -> List<Text> {
   plan.day.in_order()
       .filter(index => not plan.uncovered(index).is_empty())
       .map(index => "{plan.day.slots[index].activity.name}")
-    + plan.long_gaps().map(gap => "alone {gap.span.text()}")
+    + plan.long_gaps().map(gap => "alone {gap.text()}")
 }
 
 pub fn summary(plan: Plan) -> Text {

@@ -68,12 +68,12 @@ test "with a gap of 0, one assistant stays until another takes over" {
 test "an activity without a helper doesn't end a gap, and a gap that can't be closed is reported" {
   lines = ["wash fixed 7-8 gap 2h", "read fixed 9-10 helpers 0", "tea fixed 15-16"]
   plan = plan_of(day_of(lines), [worker_of(1, "Ann", "7-9 13-22")])
-  expect plan.long_gaps().map(gap => gap.span.text()) == ["09:00-13:00"]
+  expect plan.long_gaps().map(gap => gap.text()) == ["09:00-13:00"]
 }
 
 test "a gap applies during a background activity, and after it" {
   plan = plan_of(day_of(["rest fixed 13-17 helpers 0 background gap 1h", "tea fixed 19-20"]), [])
-  expect plan.long_gaps().map(gap => gap.span.text()) == ["13:00-19:00"]
+  expect plan.long_gaps().map(gap => gap.text()) == ["13:00-19:00"]
 }
 
 test "if someone is available at every time, no gap is too long" (
