@@ -106,6 +106,7 @@ test "an assistant's terms and hours can be changed one at a time" {
       == "  Ann: skills hoist, minimum 2h, travel 15m, longest 12h. "
         + "Available mon-tue 07:00-15:00 18:00-01:00+1, thu-fri 07:00-15:00 18:00-01:00+1."
     expect say("assistant Bo minimum soon").starts_with("ERR")
+    expect say("available Ann mon{" 7-8".repeat(13)}").starts_with("ERR")
     expect say("leaver Bo") == "ERR Nobody on the team is called Bo."
     expect say("leaver ann") == "OK Ann has left the team."
   })

@@ -4,7 +4,7 @@ import ./gaps { Overnight }
 import ./moving
 import ./plan { Plan }
 import ./shift { Worker }
-import ./staffing { Goal }
+import ./staffing { Goal, Staffing }
 
 const full_width = 400
 const shift_charge = 120  // The paid minutes that "fewer shifts" will spend to save one.
@@ -27,7 +27,8 @@ pub fn options_for(inputs: Inputs) -> List<Option> {
   claim every option in result { option.plan.day.holds(inputs.day.activities()) }
 
   Inputs { day, crew, overnight } = inputs
-  own = staffing.staff(day, crew, Goal { width: full_width }, overnight)
+  calm = staffing.staff(day, crew, Goal { width: full_width, shift_charge }, overnight)
+  own = cheaper_of(staffing.staff(day, crew, Goal { width: full_width }, overnight), calm)
   var options: List<Option> = [
     Option { aim: :own_times, plan: Plan(day, crew, own.shifts, overnight) },
   ]
@@ -35,15 +36,24 @@ pub fn options_for(inputs: Inputs) -> List<Option> {
   moved_day = moving.cheapest_times(day, crew, overnight)
   if moved_day != day {
     moved = staffing.staff(moved_day, crew, Goal { width: full_width }, overnight)
-    if (moved.score.missing, moved.score.cost) < (own.score.missing, own.score.cost) {
+    if standing(moved) < standing(own) {
       options.push(Option { aim: :moved, plan: Plan(moved_day, crew, moved.shifts, overnight) })
     }
   }
 
-  calm = staffing.staff(day, crew, Goal { width: full_width, shift_charge }, overnight)
   if (calm.score.missing, calm.score.shifts) < (own.score.missing, own.score.shifts) {
     options.push(Option { aim: :fewer_shifts, plan: Plan(day, crew, calm.shifts, overnight) })
   }
 
   options
+}
+
+// Cover comes before paid hours.
+fn standing(staffed: Staffing) -> (Int, Int) {
+  (staffed.score.missing, staffed.shifts.sum(shift => shift.paid_minutes()))
+}
+
+// Neither search is exhaustive, so the one for fewer shifts can turn out to be the cheaper.
+fn cheaper_of(first: Staffing, second: Staffing) -> Staffing {
+  if standing(second) < standing(first) { second } else { first }
 }

@@ -8,6 +8,8 @@ import ./refusal { because }
 import ./team { Hours, Weekday }
 import ./words { Name, Words }
 
+const max_spans_per_day = 12
+
 pub type Request =
   | help
   | team(TeamCommand)
@@ -207,6 +209,10 @@ fn parse_weekday(word: Str) -> Weekday {
 
 fn parse_hours(given: [Text]) -> Hours {
   if given.is_empty() { fail because("Expected hours such as 07:00-12:00, or none.") }
+  if given.size > max_spans_per_day {
+    fail because("A day's hours have at most {max_spans_per_day} ranges.")
+  }
+
   if given == ["none"] { [] } else { clock.merge(given.map(word => clock.parse_span(word))) }
 }
 

@@ -8,6 +8,11 @@ import ./shift { Duty, pay_for, Shift, Worker }
 
 const visit_length = 10  // A visit that's made just to break up a gap lasts at least this long.
 
+// A day with many short gaps can take minutes at full width. So after about a second's work, the
+// search keeps only a few drafts.
+const hurry_after_effort = 2_000_000
+const hurried_width = 4
+
 // Lower is better, and each field only breaks the ties in those before it.
 pub data Score {
   missing: Int = 0,  // The penalties for help that isn't given.
@@ -157,7 +162,7 @@ fn Search.keep_company(edit self, take drafts: List<Draft>, until: Int) -> List<
   }
 
   done.sort_by(draft => draft.score)
-  done.truncate(@goal.width)
+  done.truncate(@width())
   done
 }
 
@@ -211,6 +216,10 @@ fn Search.times_to_leave(self, deadline: Deadline, draft: Draft, worker: Size) -
 
 // ## Keeping the best
 
+fn Search.width(self) -> Int {
+  if @effort > hurry_after_effort { hurried_width } else { @goal.width }
+}
+
 // Makes the best moves, leaving out any whose future is the same as a better one's.
 fn Search.keep_best(
   edit self,
@@ -242,7 +251,7 @@ fn Search.keep_best(
     }
 
     kept.push(draft)
-    if kept.size == @goal.width { break }
+    if kept.size == @width() { break }
   }
 
   kept
