@@ -286,8 +286,8 @@ fn Search.shifts_of(self, draft: Draft) -> List<Shift> {
     if booking.is_new { shifts.push(worker.shift(booking.shift, [])) }
     edit shift = shifts.last_where(each => each.assistant == worker.id)
       else panic("a shift is started before it's lengthened")
-    shift.span = booking.shift
-    if booking.duty is some(duty) { shift.duties = with_duty(shift.duties, duty) }
+    duties = if booking.duty is some(duty) { with_duty(shift.duties, duty) } else { shift.duties }
+    shift = worker.shift(booking.shift, duties)
   }
 
   shifts.sorted_by(shift => (shift.span.from, -shift.span.to))

@@ -204,3 +204,37 @@ test "on a small day, nothing covers more or costs less" (tasks: [Task; 4], peop
   expect (uncovered, wanted - given, plan.paid_minutes())
     == best_outcome(activities, crew, [[], [], []])
 }
+
+// ## Days with everything in them
+
+// Getting up, an outing with a task for two inside it, a meal and bed, each with or without a gap.
+fn busy_day(gaps: [Small; 4], extra: Small) -> Day {
+  gap = gaps.map(hours => if hours == 0 { "none" } else { "{hours}h" })
+  day_of([
+    "up fixed 7:30-7:45 helpers 2 needs hoist gap {gap[0]}",
+    "out fixed 10-{13 + extra} background travel 25m gap {gap[1]}",
+    "lift fixed 12:10-12:25 during out helpers 2 needs hoist",
+    "rest fixed 18-19 helpers 0 gap {gap[2]}",
+    "meal fixed 20-20:40 gap {gap[3]}",
+    "bed fixed 23-23:30 needs hoist",
+  ])
+}
+
+test "the search and the plan agree on whether a busy day is covered, and on its cost" (
+  gaps: [Small; 4],
+  extra: Small,
+  people: [Person; 4],
+  due: Small,
+) {
+  day = busy_day(gaps, extra)
+  var crew = crew_of(people)
+  for edit worker in crew { worker.hours[0].to += 300 }
+
+  night = Overnight { due: 60 * due, limit: 240 }
+  staffed = staff(day, crew, Goal { width: 30 }, night)
+  plan = Plan(day, crew, staffed.shifts, night)
+  is_covered =
+    plan.long_gaps().is_empty() and day.in_order().all(index => plan.uncovered(index).is_empty())
+  expect is_covered == (staffed.score.missing == 0)
+  expect plan.paid_minutes() == staffed.score.cost
+}
