@@ -1,0 +1,125 @@
+#!/usr/bin/env python3
+"""Runs the built server on the largest day that its limits allow, and then kills and restarts it.
+
+The test runner sets PROGRAM and PORT, and starts this in an empty folder.
+"""
+import os
+import socket
+import subprocess
+import threading
+import time
+
+PORT = int(os.environ["PORT"])
+EMPLOYER_CODE = "a-long-and-random-test-code"
+DATE = "2027-01-11"
+TEAM = [f"helper{i:02}" for i in range(16)]
+
+
+def start_server():
+    server = subprocess.Popen(
+        [os.environ["PROGRAM"], "--listen", f"127.0.0.1:{PORT}"],
+        env={**os.environ, "EMPLOYER_CODE": EMPLOYER_CODE, "DATA": "data"},
+        stdout=subprocess.PIPE,
+    )
+    assert server.stdout.readline().startswith(b"listening")
+    return server
+
+
+class Console:
+    def __init__(self, code):
+        self.socket = socket.create_connection(("127.0.0.1", PORT), timeout=50)
+        self.reader = self.socket.makefile(encoding="utf-8")
+        self.reader.readline()
+        self.accept(f"login {code}")
+
+    def send(self, line):
+        self.socket.sendall(f"{line}\n".encode())
+        reply = [self.reader.readline()]
+        while reply[-1].startswith("  "):
+            reply.append(self.reader.readline())
+        return reply
+
+    def accept(self, line):
+        reply = self.send(line)
+        assert reply[-1].startswith("OK "), (line, reply)
+        return reply
+
+    def refuse(self, line):
+        assert self.send(line)[-1].startswith("ERR "), line
+
+
+def clock(minute):
+    return f"{(minute // 60 + 4) % 24:02}:{minute % 60:02}"
+
+
+def enter_largest_day(employer):
+    for i, name in enumerate(TEAM):
+        employer.accept(f"assistant {name} minimum {i * 10}m travel {i}m longest {2 + i % 5}h")
+        hours = [f"{clock(at)}-{clock(min(at + 110, 1440))}" for at in range(i * 7, 1440, 120)]
+        employer.accept(f"available {name} mon {' '.join(hours)}")
+    employer.refuse("assistant extra")
+
+    employer.accept(f"day {DATE}")
+    for i in range(48):
+        timing = f"movable 04:00-04:00 {10 + i % 9}m prefer 12"
+        if i < 8:
+            timing = f"fixed {clock(i * 170)}-{clock(i * 170 + 15)}"
+        employer.accept(f"add task{i} {timing} helpers 2 gap {i % 4 * 5}m")
+    employer.refuse("add extra movable 04:00-04:00 1m")
+
+    for i in range(50):
+        reader = TEAM[i % len(TEAM)]
+        employer.accept(f"note for-{reader} {'x' * 1900}")
+        employer.accept(f"share {i + 1} {reader}")
+    employer.refuse("note extra")
+
+
+def review_while_serving_others(employer):
+    """Returns the number of options, having checked that the search doesn't hold anyone up."""
+    replies = []
+    review = threading.Thread(target=lambda: replies.append(employer.accept("review")))
+    other = Console(EMPLOYER_CODE)
+    began = time.monotonic()
+    review.start()
+    answered = 0
+    while review.is_alive():
+        other.accept("team")
+        answered += 1
+        time.sleep(0.01)
+    print(f"the review took {time.monotonic() - began:.1f} s")
+    assert answered >= 5, answered
+    return len(replies[0]) - 1
+
+
+def check_option(employer, number):
+    lines = [line.strip().removeprefix("UNCOVERED ") for line in employer.accept(f"option {number}")]
+    assert sum(" task" in line for line in lines[:-1]) == 48
+    for i in range(8):
+        heading = f"{clock(i * 170)}-{clock(i * 170 + 15)} task{i}:"
+        assert any(line.replace("+1", "").startswith(heading) for line in lines), heading
+
+
+server = start_server()
+try:
+    employer = Console(EMPLOYER_CODE)
+    enter_largest_day(employer)
+    option_count = review_while_serving_others(employer)
+    for number in range(1, option_count + 1):
+        check_option(employer, number)
+    employer.accept(f"confirm {option_count} anyway")
+    codes = {name: employer.accept(f"invite {name}")[-1].split()[-1] for name in TEAM}
+    briefings = {name: employer.accept(f"briefing {name}") for name in TEAM}
+
+    server.kill()
+    server.wait()
+    server = start_server()
+    consoles = {name: Console(code) for name, code in codes.items()}
+    for name, console in consoles.items():
+        briefing = console.accept(f"briefing {DATE}")
+        assert briefing == briefings[name]
+        assert [other for other in TEAM if other in "".join(briefing)] == [name]
+
+    server.terminate()
+    assert server.wait(10) == 0
+finally:
+    server.kill()
