@@ -286,7 +286,8 @@ fn Search.shifts_of(self, draft: Draft) -> List<Shift> {
     if booking.is_new { shifts.push(worker.shift(booking.shift, [])) }
     edit shift = shifts.last_where(each => each.assistant == worker.id)
       else panic("a shift is started before it's lengthened")
-    duties = if booking.duty is some(duty) { with_duty(shift.duties, duty) } else { shift.duties }
+    var duties = copy shift.duties
+    if booking.duty is some(duty) { add_duty(edit duties, duty) }
     shift = worker.shift(booking.shift, duties)
   }
 
@@ -294,13 +295,11 @@ fn Search.shifts_of(self, draft: Draft) -> List<Shift> {
 }
 
 // Joins the pieces of a background activity back together.
-fn with_duty(take duties: List<Duty>, duty: Duty) -> List<Duty> {
+fn add_duty(edit duties: List<Duty>, duty: Duty) {
   if edit duties.last_where(each => each.slot == duty.slot and each.span.to == duty.span.from)
       is some(last) {
     last.span.to = duty.span.to
   } else {
     duties.push(duty)
   }
-
-  duties
 }
