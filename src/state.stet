@@ -50,6 +50,8 @@ pub State is saved_state.Stored {
 
 pub const database = saved_state.Database<State>.new()
 
+pub fn State.new() -> State { State {} }
+
 // ## The team
 
 pub fn State.team(self) -> List<Assistant> { @assistants.all().values() }
