@@ -17,3 +17,52 @@
 5. Nobody is booked when they can't work, in two shifts at once, or for help that they can't give.
 6. The hours that I compare with my funding include every minimum paid length and all paid travel.
 7. What I confirm is exactly what I reviewed, and once confirmed it isn't lost.
+
+## Other rules
+
+### Days
+- An activity that clashes, or that there's no room for, is refused when it's entered.
+- A movable activity prefers the start of its window, unless it says otherwise. It gives way to the
+  others even in option 1, and every move from the preferred time is shown.
+- An activity can't be removed while another is `after` or `during` it.
+- `copy` fills an empty day with another's activities, and never with its notes.
+- Times are as the wall clock shows them, so a shift over a change of the clocks is counted an hour
+  too long or too short.
+- An activity or a range of hours that crosses 04:00 is entered in two parts, one on each day. Its
+  shifts are then planned and paid separately, with no break required between them.
+
+### Shifts
+- A new assistant has a 1h minimum, no paid travel, a 12h longest shift and no hours.
+- Between two shifts in a day, an assistant has at least an hour, and time to travel home and back.
+- Only a one-person background activity changes hands, and never on a journey.
+- An assistant who is helping with a background activity can also help with one that's inside it.
+- Cover comes before cost. If only one of two helpers can be found, that one is still booked, and
+  their briefing says that the second is missing.
+- A gap is kept by someone staying on, or by a visit of at least 10 minutes.
+- A gap that's still running at 04:00 goes on into the next day, once its own day is confirmed.
+
+### Reviews and confirmed plans
+- An option with moved activities is offered only if it covers more, or as much for fewer hours. One
+  with fewer shifts spends up to 2h more for each that it saves.
+- A review can't be used once the day, the team, the night before or the week's funding has changed.
+- A plan that's uncovered or over the funding needs `confirm N anyway`.
+- Changing a day's activities leaves its confirmed plan in force, marked CHANGED, until it's confirmed
+  again.
+- If an assistant leaves, or loses hours or a skill that a confirmed plan needs, the plan and the
+  briefings show that work as uncovered at once, and the reply names the days. A withdrawn shift still
+  counts against the funding until the day is confirmed again.
+- A day before yesterday (in UTC) is over, and keeps the shifts that it was confirmed with.
+- `funding` applies to every week, past ones too.
+
+### Briefings and access
+- A briefing exists only once its day is confirmed, and never names another assistant. The server
+  sends nothing by itself, so the employer tells an assistant when theirs has changed.
+- Sharing and unsharing a note take effect at once.
+- A new `invite`, or `leaver`, stops the old code, even on an open connection.
+- What's erased may stay in the data folder's files for up to a day.
+- A wrong first line closes the connection. So do 5 minutes of silence before signing in, or 2 hours
+  after.
+
+### Sizes
+- There's room for 16 assistants and 4,000 days. A day has up to 48 activities, 50 notes and 12 ranges
+  of hours for each assistant. A line has up to 2,000 bytes, and a name 60.
