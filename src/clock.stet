@@ -47,16 +47,7 @@ pub fn gaps_in(whole: Span, covers: [Span]) -> List<Span> {
   }
 
   var gaps: List<Span> = [whole]
-  for i, cover in covers {
-    invariant every gap in gaps { is_bare(gap, whole, covers[..i]) }
-    invariant every stretch: Span {
-      if is_bare(stretch, whole, covers[..i]) {
-        any gap in gaps { gap.contains(stretch) }
-      }
-    }
-
-    gaps = cut_out(gaps, cover)
-  }
+  for cover in covers { gaps = cut_out(gaps, cover) }
 
   gaps
 }

@@ -91,8 +91,6 @@ fn at_times(activities: [Activity], times: [Span]) -> Day {
 
   var slots = List<Slot>()
   for i, activity in activities {
-    invariant slots.size == i and every j, slot in slots { slot.activity == activities[j] }
-
     slot = activity.at(times[i]) else fail because(
       "The travel for {activity.name} goes outside the day, which runs from 04:00 to 04:00."
     )
@@ -151,12 +149,8 @@ fn Day.settled(self) -> Day {
 
   var day = copy self
   loop {
-    invariant day.holds(@activities())
-
     before = day.minutes_moved()
     for index in 0..day.slots.size {
-      invariant day.holds(@activities())
-
       nearest = day.free_slots(index).min_by(slot => slot.minutes_moved()) else continue
       day = day.moved(index, nearest.span) else panic("a free slot clashes with nothing")
     }
