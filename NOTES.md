@@ -48,9 +48,10 @@
 - A plan that's uncovered or over the funding needs `confirm N anyway`.
 - Changing a day's activities leaves its confirmed plan in force, marked CHANGED, until it's confirmed
   again.
-- If an assistant leaves, or loses hours or a skill that a confirmed plan needs, the plan and the
-  briefings show that work as uncovered at once, and the reply names the days. A withdrawn shift still
-  counts against the funding until the day is confirmed again.
+- If an assistant leaves, or a change to their hours, skills, longest shift or travel rules out
+  confirmed work, the plan and the briefings show that work as uncovered at once, and the reply names
+  the days. A shift is withdrawn whole, and of two that are now too close together, the later one goes.
+  A withdrawn shift still counts against the funding until the day is confirmed again.
 - A day before yesterday (in UTC) is over, and keeps the shifts that it was confirmed with.
 - `funding` applies to every week, past ones too.
 

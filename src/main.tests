@@ -508,6 +508,33 @@ test "if one of two helpers drops out, the employer and the other helper are bot
   })
 }
 
+test "a confirmed shift is withdrawn once it's longer than the assistant's longest" {
+  with_server(() => {
+    enter(["assistant Ann", "available Ann mon 7-15", "day 2027-01-11", "add wash fixed 9-10"])
+    enter(["review", "confirm 1"])
+    expect say("assistant Ann longest 1h").starts_with("OK")
+    expect say("assistant Ann longest 30m").lines()[0]
+      == "  Monday 2027-01-11: 0 shifts, 0m paid. UNCOVERED: wash. CHANGED since: review and confirm it again."
+    expect say("plan").lines()[..2] == [
+      "  UNCOVERED 09:00-10:00 wash: needs a helper for 09:00-10:00, and has nobody",
+      "  WITHDRAWN shift 09:00-10:00 Ann: still counted against the funding",
+    ]
+    expect say("briefing Ann") == "OK Nothing is confirmed for Ann on Monday 2027-01-11."
+  })
+}
+
+test "a confirmed shift is withdrawn once there's no time to get home and back before it" {
+  with_server(() => {
+    enter(["assistant Ann", "available Ann mon 7-15", "day 2027-01-11"])
+    enter(["add wash fixed 7-8", "add tea fixed 9:30-10:30", "review", "confirm 1"])
+    expect say("assistant Ann travel 45m").starts_with("OK")
+    expect say("assistant Ann travel 46m").contains("1 shift, 1h paid. UNCOVERED: tea. CHANGED")
+
+    // Without the first shift, she can work the second after all.
+    expect say("available Ann mon 8-15").contains("1 shift, 1h paid. UNCOVERED: wash. CHANGED")
+  })
+}
+
 test "a withdrawn shift comes back if the assistant is available after all" {
   with_server(() => {
     confirm_monday()

@@ -4,7 +4,7 @@ import server/store
 import ./clock { Span }
 import ./day { Day }
 import ./gaps { Overnight }
-import ./shift { Shift, Worker }
+import ./shift { Duty, Shift, Worker }
 
 pub type Plan {
   pub readonly day: Day,
@@ -21,48 +21,103 @@ pub fn Plan.new(
   overnight: Overnight? = none,
 ) -> Plan {
   require is_workable(day, crew, shifts)
+  claim result.suits(crew)
 
   Plan { day, shifts, overnight }
 }
 
+// ## What the team can do
+
 // Whether everyone can work their shifts, has a break between them, and can do their duties.
+pub spec fn Plan.suits(self, crew: [Worker]) -> Bool {
+  every i, shift in @shifts { may_book(@day, crew, shift, @shifts[..i]) }
+}
+
+spec fn may_book(day: Day, crew: [Worker], shift: Shift, earlier: [Shift]) -> Bool {
+  worker = crew.first_where(each => each.id == shift.assistant) else return false
+  is_free(worker, shift.span, earlier) and every duty in shift.duties { may_do(day, worker, duty) }
+}
+
+// Whether the time is inside their hours, isn't too long, and comes an hour or more after their
+// earlier shifts, with time to get home and back.
+spec fn is_free(worker: Worker, span: Span, earlier: [Shift]) -> Bool {
+  span.to - span.from <= worker.terms.longest
+    and (any hours in worker.hours { hours.from <= span.from and span.to <= hours.to })
+    and every other in earlier {
+      if other.assistant == worker.id {
+        other.span.to + 60 <= span.from and other.span.to + 2 * worker.terms.travel <= span.from
+      }
+    }
+}
+
+spec fn may_do(day: Day, worker: Worker, duty: Duty) -> Bool {
+  slot = day.slots.get(duty.slot) else return false
+  if slot.activity.skill is some(skill) { worker.terms.skills.has(skill) } else { true }
+}
+
 fn is_workable(day: Day, crew: [Worker], shifts: [Shift]) -> Bool {
+  claim result == every i, shift in shifts { may_book(day, crew, shift, shifts[..i]) }
+
   for i, shift in shifts {
     worker = crew.first_where(each => each.id == shift.assistant) else return false
-    is_rested = shifts[..i].all(earlier => {
-      earlier.assistant != worker.id or earlier.span.to + worker.break_length() <= shift.span.from
-    })
-
-    is_able = shift.duties.all(duty => {
-      day.slots.get(duty.slot) is some(slot) and worker.can_help_with(slot.activity)
-    })
-
-    if not (worker.can_work(shift.span) and is_rested and is_able) { return false }
+    is_able = shift.duties.all(duty => can_do(day, worker, duty))
+    if not (can_start(worker, shift.span, shifts[..i]) and is_able) { return false }
   }
 
   true
 }
 
-// What's left of the plan now that the team is `crew`. A shift goes if its assistant has left or is
-// no longer available for all of it, and a duty goes if they no longer have its skill.
+fn can_start(worker: Worker, span: Span, earlier: [Shift]) -> Bool {
+  claim result == is_free(worker, span, earlier)
+
+  worker.can_work(span) and earlier.all(other => {
+    other.assistant != worker.id or other.span.to + worker.break_length() <= span.from
+  })
+}
+
+fn can_do(day: Day, worker: Worker, duty: Duty) -> Bool {
+  claim result == may_do(day, worker, duty)
+
+  day.slots.get(duty.slot) is some(slot) and worker.can_help_with(slot.activity)
+}
+
+// What's left of the plan now that the team is `crew`. A shift goes if its assistant has left or
+// can no longer work it, and a duty goes if they no longer have its skill.
 pub fn Plan.with_crew(self, crew: [Worker]) -> Plan {
-  claim result.day == @day
-  claim every shift in result.shifts {
-    any worker in crew {
-      worker.id == shift.assistant and any hours in worker.hours { hours.contains(shift.span) }
+  claim result.day == @day and result.overnight == @overnight
+
+  // **Still workable.** What's left meets all that a new plan has to.
+  claim result.suits(crew)
+
+  // **Nothing else goes.** Every shift and duty that can still be done is kept as it was.
+  claim result.shifts == still_booked(@day, crew, @shifts)
+  claim if @suits(crew) { result == self }
+
+  var shifts = List<Shift>()
+  for i, shift in @shifts {
+    invariant shifts == still_booked(@day, crew, @shifts[..i])
+    invariant every k, kept in shifts { may_book(@day, crew, kept, shifts[..k]) }
+    invariant if @suits(crew) { shifts == @shifts[..i] }
+
+    worker = crew.first_where(each => each.id == shift.assistant) else continue
+    if can_start(worker, shift.span, shifts) {
+      shifts.push(Shift {
+        ..shift,
+        duties: shift.duties.filter(duty => can_do(@day, worker, duty)),
+      })
     }
   }
 
-  shifts = @shifts.filter_map(shift => {
-    worker =
-      try crew.first_where(each => each.id == shift.assistant and each.is_available(shift.span))
-    Shift {
-      ..shift,
-      duties: shift.duties.filter(duty => worker.can_help_with(@day.slots[duty.slot].activity)),
-    }
-  })
-
   Plan { ..self, shifts }
+}
+
+// Of two shifts that are now too close together, the earlier one is kept.
+spec fn still_booked(day: Day, crew: [Worker], shifts: [Shift]) -> [Shift] {
+  shift = shifts.last() else return []
+  earlier = still_booked(day, crew, shifts[..shifts.size - 1])
+  worker = crew.first_where(each => each.id == shift.assistant) else return earlier
+  if not is_free(worker, shift.span, earlier) { return earlier }
+  earlier + [Shift { ..shift, duties: shift.duties.filter(duty => may_do(day, worker, duty)) }]
 }
 
 pub fn Plan.with_overnight(self, overnight: Overnight?) -> Plan { Plan { ..self, overnight } }

@@ -135,7 +135,19 @@ pub fn State.erase_day(edit self, date: time.Date) {
   for assistant in @team() { @special_hours.remove((assistant.id, date)) }
 }
 
-fn State.crew(self, date: time.Date) -> List<Worker> {
+pub fn State.crew(self, date: time.Date) -> List<Worker> {
+  // It's the whole team, each with their present terms and their hours on that date.
+  claim result.size == @assistants.entries().size
+  claim every i, worker in result {
+    assistant = @assistants.entries()[i].1
+    hours = match @special_hours.row((assistant.id, date)) {
+      some(special) => special.hours
+      none => assistant.usual_hours[date.weekday() - 1]
+    }
+
+    worker.id == assistant.id and worker.terms == assistant.terms and worker.hours == hours
+  }
+
   @team().map(assistant => Worker {
     id: assistant.id,
     name: assistant.name,
@@ -154,6 +166,19 @@ pub fn State.confirmed_plan(self, date: time.Date) -> Plan? { @plans.get(date) }
 
 // The confirmed plan, given the team and the day before as they are now.
 pub fn State.current_plan(self, date: time.Date, now: Moment) -> Plan? {
+  claim (result is none) == (@plans.row(date) is none)
+
+  // **Today's team.** A coming day only books people for what they can do now, and a day that's
+  // over isn't rewritten.
+  claim if result is some(plan) and @plans.row(date) is some(confirmed) {
+    plan.day == confirmed.day
+      and if date < clock.first_open_date(now) {
+        plan.shifts == confirmed.shifts
+      } else {
+        plan.suits(@crew(date)) and plan.shifts == confirmed.with_crew(@crew(date)).shifts
+      }
+  }
+
   (try @staffed_plan(date, now)).with_overnight(@overnight_before(date, now))
 }
 
