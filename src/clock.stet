@@ -24,8 +24,27 @@ pub fn Span.overlaps(self, other: Span) -> Bool { @from < other.to and other.fro
 
 // Returns the same minutes as the fewest spans, in order.
 pub fn merge(spans: [Span]) -> List<Span> {
+  claim every span in spans {
+    any whole in result { whole.contains(span) }
+  }
+
+  claim every minute: Minute { has_minute(result, minute) == has_minute(spans, minute) }
+
   var merged = List<Span>()
-  for span in spans.sorted_by(each => each.from) {
+  sorted = spans.sorted_by(each => each.from)
+  for at, span in sorted {
+    invariant every whole in merged {
+      every later in sorted[at..] { whole.from <= later.from }
+    }
+
+    invariant every done in sorted[..at] {
+      any whole in merged { whole.contains(done) }
+    }
+
+    invariant every minute: Minute {
+      if has_minute(merged, minute) { has_minute(spans, minute) }
+    }
+
     if edit merged.last() is some(last) and span.from <= last.to {
       last.to = max(last.to, span.to)
     } else {
@@ -34,6 +53,10 @@ pub fn merge(spans: [Span]) -> List<Span> {
   }
 
   merged
+}
+
+pub spec fn has_minute(spans: [Span], minute: Int) -> Bool {
+  any span in spans { span.from <= minute < span.to }
 }
 
 // Returns the stretches of `whole` that none of `covers` overlaps, in order.

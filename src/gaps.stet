@@ -2,6 +2,33 @@
 import ./clock { day_length, Length, Minute, Span }
 import ./day { Day }
 
+// ## The rule
+
+// Whether the employer may not be alone for all of `stretch`, given the gap from the night before.
+pub spec fn is_too_long(day: Day, overnight: Overnight?, stretch: Span) -> Bool {
+  if overnight is some(night) and is_before_help(day, 0, stretch.to) {
+    if stretch.to - stretch.from > if stretch.from == 0 { night.due } else { night.limit } {
+      return true
+    }
+  }
+
+  any slot in day.slots {
+    slot.activity.gap is some(limit)
+      and stretch.to - stretch.from > limit
+      and slot.with_travel().from <= stretch.from
+      and is_before_help(day, slot.with_travel().to, stretch.to)
+  }
+}
+
+// Whether no activity needs a helper between these two times.
+pub spec fn is_before_help(day: Day, from: Int, to: Int) -> Bool {
+  to <= from or every slot in day.slots {
+    slot.activity.helpers == 0 or slot.with_travel().to <= from or to <= slot.with_travel().from
+  }
+}
+
+// ## Finding the stretches that break it
+
 // During `span`, the employer is never to be alone for more than `limit` at a stretch. They've
 // already been alone for `head_start` when it begins.
 pub data Watch { span: Span, limit: Length, head_start: Length = 0 }
@@ -11,6 +38,10 @@ pub data Overnight { due: Minute, limit: Length } where due <= limit
 
 // An activity's gap applies from its start until the next one that needs a helper.
 pub fn watches(day: Day, overnight: Overnight?) -> List<Watch> {
+  claim every stretch: Span {
+    is_too_long(day, overnight, stretch) == any watch in result { watch.forbids(stretch) }
+  }
+
   var found = day.slots.filter_map(slot => {
     limit = try slot.activity.gap
     Span { from, to } = slot.with_travel()
@@ -26,6 +57,9 @@ pub fn watches(day: Day, overnight: Overnight?) -> List<Watch> {
 
 // When help is next needed from `now` on, or else the end of the day.
 fn next_help(day: Day, now: Minute) -> Minute {
+  claim result >= now
+  claim every until: Minute { (until <= result) == is_before_help(day, now, until) }
+
   day.slots
       .filter(slot => slot.activity.helpers > 0 and slot.with_travel().to > now)
       .map(slot => max(slot.with_travel().from, now))
@@ -41,9 +75,13 @@ fn Watch.limit_from(self, from: Int) -> Int {
 // When someone is next needed, if the employer is left at `from`.
 fn Watch.due_from(self, from: Int) -> Int { max(from, @span.from) + @limit_from(from) }
 
-pub spec fn Watch.is_breached_by(self, stretch: Span, present: [Span]) -> Bool {
+pub spec fn Watch.forbids(self, stretch: Span) -> Bool {
   earlier = if stretch.from == @span.from { @head_start } else { 0 }
-  clock.is_bare(stretch, @span, present) and earlier + stretch.to - stretch.from > @limit
+  @span.contains(stretch) and earlier + stretch.to - stretch.from > @limit
+}
+
+pub spec fn Watch.is_breached_by(self, stretch: Span, present: [Span]) -> Bool {
+  @forbids(stretch) and clock.is_bare(stretch, @span, present)
 }
 
 // Returns the stretches in which nobody is `present` for longer than the watch allows.

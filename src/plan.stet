@@ -1,7 +1,7 @@
 // A day with its shifts. What's uncovered is worked out here from the shifts themselves, so the
 // search that made them can't hide anything.
 import server/store
-import ./clock { Span }
+import ./clock { Minute, Span }
 import ./day { Day }
 import ./gaps { Overnight }
 import ./shift { Duty, Shift, Worker }
@@ -184,8 +184,35 @@ fn Plan.has_pair(self, index: Size, whole: Span) -> Bool {
   })
 }
 
+// ## Time alone
+
+pub spec fn Plan.is_alone(self, stretch: Span) -> Bool {
+  every shift in @shifts {
+    shift.span.to <= stretch.from or stretch.to <= shift.span.from
+  }
+}
+
+pub spec fn Plan.is_alone_too_long(self, stretch: Span) -> Bool {
+  @is_alone(stretch) and gaps.is_too_long(@day, @overnight, stretch)
+}
+
 // Returns the times at which the employer would be alone for longer than they accept.
 pub fn Plan.long_gaps(self) -> List<Span> {
+  // **Time alone.** Every such stretch is reported, and no minute that isn't part of one.
+  claim every stretch: Span {
+    if @is_alone_too_long(stretch) {
+      any gap in result { gap.contains(stretch) }
+    }
+  }
+
+  claim every minute: Minute {
+    if clock.has_minute(result, minute) {
+      any stretch: Span {
+        @is_alone_too_long(stretch) and stretch.from <= minute < stretch.to
+      }
+    }
+  }
+
   present = @shifts.map(shift => shift.span)
   clock.merge(gaps.watches(@day, @overnight).flat_map(watch => watch.breaches(present)))
 }

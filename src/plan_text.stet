@@ -6,6 +6,7 @@ import ./shift { Shift }
 // Returns a line for each activity, each gap that's too long, and each shift.
 pub fn lines(plan: Plan) -> List<Text> {
   claim every index in 0..plan.day.slots.size { result.has(activity_line(plan, index)) }
+  claim every gap in plan.long_gaps() { result.has(gap_line(gap)) }
 
   plan.day.in_order().map(index => activity_line(plan, index))
     + plan.long_gaps().map(gap => gap_line(gap))
@@ -56,6 +57,8 @@ fn missing_text(plan: Plan, index: Size, missing: [Span]) -> Text {
 }
 
 fn gap_line(gap: Span) -> Text {
+  claim result.starts_with("UNCOVERED {gap.text()}")
+
   "UNCOVERED {gap.text()}: you'd be alone for longer than you accept"
 }
 
