@@ -1,4 +1,5 @@
 // The longest acceptable gaps: when the employer mustn't be left alone for long.
+import ./activity { Slot }
 import ./clock { day_length, Length, Minute, Span }
 import ./day { Day }
 
@@ -27,6 +28,25 @@ pub spec fn is_before_help(day: Day, from: Int, to: Int) -> Bool {
   }
 }
 
+// Whether a gap is still running when the day ends, and by itself would hand on `night`.
+pub spec fn hands_on(day: Day, overnight: Overnight?, left_at: Int, night: Overnight) -> Bool {
+  (overnight is some(earlier) and night_hands_on(day, earlier, left_at, night))
+    or any slot in day.slots { slot_hands_on(day, slot, left_at, night) }
+}
+
+pub spec fn slot_hands_on(day: Day, slot: Slot, left_at: Int, night: Overnight) -> Bool {
+  slot.activity.gap == night.limit
+    and is_before_help(day, slot.with_travel().to, day_length)
+    and night.due == max(max(slot.with_travel().from, left_at) + night.limit - day_length, 0)
+}
+
+pub spec fn night_hands_on(day: Day, earlier: Overnight, left_at: Int, night: Overnight) -> Bool {
+  due = if left_at == 0 { earlier.due } else { left_at + earlier.limit }
+  night.limit == earlier.limit
+    and is_before_help(day, 0, day_length)
+    and night.due == max(due - day_length, 0)
+}
+
 // ## Finding the stretches that break it
 
 // During `span`, the employer is never to be alone for more than `limit` at a stretch. They've
@@ -42,17 +62,41 @@ pub fn watches(day: Day, overnight: Overnight?) -> List<Watch> {
     is_too_long(day, overnight, stretch) == any watch in result { watch.forbids(stretch) }
   }
 
-  var found = day.slots.filter_map(slot => {
-    limit = try slot.activity.gap
-    Span { from, to } = slot.with_travel()
-    Watch { span: Span { from, to: next_help(day, to) }, limit }
-  })
-
-  if overnight is some(night) and clock.span_of(0, next_help(day, 0)) is some(span) {
-    found.push(Watch { span, limit: night.limit, head_start: night.limit - night.due })
+  claim every left_at: Minute {
+    every night: Overnight {
+      hands_on(day, overnight, left_at, night)
+        == any watch in result { watch.carried_over(left_at) == night }
+    }
   }
 
+  var found = day.slots.filter_map(slot => slot_watch(day, slot))
+  if overnight is some(night) and night_watch(day, night) is some(watch) { found.push(watch) }
   found
+}
+
+fn slot_watch(day: Day, slot: Slot) -> Watch? {
+  claim every left_at: Minute {
+    every night: Overnight {
+      slot_hands_on(day, slot, left_at, night)
+        == (result is some(watch) and watch.carried_over(left_at) == night)
+    }
+  }
+
+  limit = try slot.activity.gap
+  Span { from, to } = slot.with_travel()
+  Watch { span: Span { from, to: next_help(day, to) }, limit }
+}
+
+fn night_watch(day: Day, earlier: Overnight) -> Watch? {
+  claim every left_at: Minute {
+    every night: Overnight {
+      night_hands_on(day, earlier, left_at, night)
+        == (result is some(watch) and watch.carried_over(left_at) == night)
+    }
+  }
+
+  span = try clock.span_of(0, next_help(day, 0))
+  Watch { span, limit: earlier.limit, head_start: earlier.limit - earlier.due }
 }
 
 // When help is next needed from `now` on, or else the end of the day.
@@ -99,12 +143,34 @@ pub fn Watch.breaches(self, present: [Span]) -> List<Span> {
 }
 
 // What the next day inherits, if the last assistant leaves at `left_at`.
-pub fn overnight_after(watches: [Watch], left_at: Minute) -> Overnight? {
-  open = watches.filter(watch => watch.span.to == day_length)
-  due = try open.map(watch => watch.due_from(left_at) - day_length).min()
+pub fn overnight_after(day: Day, overnight: Overnight?, left_at: Minute) -> Overnight? {
+  // **Nights.** It's as strict as each gap that's still running, and no stricter than they are.
+  claim every night: Overnight {
+    if hands_on(day, overnight, left_at, night) {
+      result is some(next) and next.due <= night.due and next.limit <= night.limit
+    }
+  }
 
-  // Someone who is overdue already is needed as soon as the day begins.
-  Overnight { due: max(due, 0), limit: try open.map(watch => watch.limit).min() }
+  claim if result is some(next) {
+    (any night: Overnight {
+      hands_on(day, overnight, left_at, night) and night.due == next.due
+    })
+      and any night: Overnight {
+        hands_on(day, overnight, left_at, night) and night.limit == next.limit
+      }
+  }
+
+  nights = watches(day, overnight).filter_map(watch => watch.carried_over(left_at))
+  prove every night in nights { hands_on(day, overnight, left_at, night) }
+  soonest = try nights.min_by(night => night.due)
+  strictest = try nights.min_by(night => night.limit)
+  Overnight { due: soonest.due, limit: strictest.limit }
+}
+
+// Someone who is overdue already is needed as soon as the next day begins.
+fn Watch.carried_over(self, left_at: Minute) -> Overnight? {
+  if @span.to < day_length { return none }
+  Overnight { due: max(@due_from(left_at) - day_length, 0), limit: @limit }
 }
 
 // Someone is needed by `due`, and then every `limit` minutes until `end`.

@@ -1,7 +1,8 @@
 // A day with its shifts. What's uncovered is worked out here from the shifts themselves, so the
 // search that made them can't hide anything.
 import server/store
-import ./clock { Minute, Span }
+import ./activity { Slot }
+import ./clock { day_length, Minute, Span }
 import ./day { Day }
 import ./gaps { Overnight }
 import ./shift { Duty, Shift, Worker }
@@ -219,6 +220,34 @@ pub fn Plan.long_gaps(self) -> List<Span> {
 
 // The gap that's still running when the day ends, if any.
 pub fn Plan.overnight_after(self) -> Overnight? {
-  left_at = @shifts.map(shift => shift.span.to).max() else 0
-  gaps.overnight_after(gaps.watches(@day, @overnight), left_at)
+  gaps.overnight_after(@day, @overnight, @left_at())
+}
+
+// When the last assistant leaves, or 0 if nobody comes.
+fn Plan.left_at(self) -> Minute {
+  claim every shift in @shifts { shift.span.to <= result }
+  claim result == 0 or any shift in @shifts { shift.span.to == result }
+
+  @shifts.map(shift => shift.span.to).max() else 0
+}
+
+// **Through the night.** If the employer is alone from one evening into the next morning, for
+// longer than an activity's gap and before any help is due, the second day's plan reports it.
+pub proof fn long_night_is_reported(
+  first: Plan,
+  second: Plan,
+  bed: Slot,
+  evening: Span,
+  morning: Span,
+) {
+  require first.day.slots.has(bed), bed.with_travel().from <= evening.from
+  require evening.to == day_length, first.is_alone(evening)
+  require morning.from == 0, second.is_alone(morning)
+  require gaps.is_before_help(first.day, bed.with_travel().to, day_length)
+  require gaps.is_before_help(second.day, 0, morning.to)
+  require bed.activity.gap is some(limit) and evening.size() + morning.size() > limit
+
+  claim any gap in second.with_overnight(first.overnight_after()).long_gaps() {
+    gap.contains(morning)
+  }
 }
