@@ -39,7 +39,8 @@
 - Cover comes before cost. If only one of two helpers can be found, that one is still booked, and
   their briefing says that the second is missing.
 - A gap is kept by someone staying on, or by a visit of at least 10 minutes.
-- A gap that's still running at 04:00 goes on into the next day, once its own day is confirmed.
+- A gap that's still running at 04:00 goes on into the next day, once its own day is confirmed. It
+  goes on through any confirmed days that have no activity with a helper.
 
 ### Reviews and confirmed plans
 - An option with moved activities is offered only if it covers more, or as much for fewer hours. One

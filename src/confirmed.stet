@@ -13,7 +13,7 @@ pub fn show_plan(state: State, date: time.Date, now: Moment) -> Reply {
     else fail because("{date_text(date)} hasn't been confirmed.")
   Reply {
     lines: plan_text.lines(current) + withdrawn_lines(confirmed, current),
-    summary: plan_line(state, date, now),
+    summary: plan_line(state, date, current),
   }
 }
 
@@ -32,7 +32,7 @@ fn withdrawn_lines(confirmed: Plan, current: Plan) -> List<Text> {
 pub fn show_week(state: State, date: time.Date, now: Moment) -> Reply {
   budget = state.budget(date, except: none)
   Reply {
-    lines: clock.week_of(date).map(each => plan_line(state, each, now)),
+    lines: clock.week_of(date).map(each => day_line(state, each, now)),
     summary: "{length_text(budget.used)} paid in all. {budget.text_after(0)}",
   }
 }
@@ -44,22 +44,28 @@ pub fn show_briefing(state: State, date: time.Date, name: Str, now: Moment) -> R
 
 // Returns a line for each coming day whose plan no longer works as it was confirmed.
 pub fn warnings(state: State, now: Moment) -> List<Text> {
-  state.confirmed_dates(from: clock.first_open_date(now))
-    .filter(date => is_upset(state, date, now))
-    .map(date => plan_line(state, date, now))
+  var lines = List<Text>()
+  state.each_coming_plan(now, (date, plan) => {
+    if is_upset(state, date, plan) { lines.push(plan_line(state, date, plan)) }
+  })
+
+  lines
 }
 
-fn is_upset(state: State, date: time.Date, now: Moment) -> Bool {
+fn is_upset(state: State, date: time.Date, current: Plan) -> Bool {
   confirmed = state.confirmed_plan(date) else return false
-  current = state.current_plan(date, now) else return false
   accepted_gaps = confirmed.long_gaps()
   current.shifts != confirmed.shifts
     or current.long_gaps().any(gap => not accepted_gaps.any(accepted => accepted.contains(gap)))
 }
 
-fn plan_line(state: State, date: time.Date, now: Moment) -> Text {
+fn day_line(state: State, date: time.Date, now: Moment) -> Text {
   plan = state.current_plan(date, now) else return "{date_text(date)}: not confirmed."
-  has_changed = plan.day.activities() != state.day(date).activities() or is_upset(state, date, now)
+  plan_line(state, date, plan)
+}
+
+fn plan_line(state: State, date: time.Date, plan: Plan) -> Text {
+  has_changed = plan.day.activities() != state.day(date).activities() or is_upset(state, date, plan)
   warning = if has_changed { " CHANGED since: review and confirm it again." } else { "" }
   "{date_text(date)}: {plan_text.summary(plan)}{warning}"
 }

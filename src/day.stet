@@ -17,6 +17,8 @@ pub fn Day.empty() -> Day { Day {} }
 
 pub fn Day.activities(self) -> List<Activity> { @slots.map(slot => slot.activity) }
 
+pub fn Day.needs_help(self) -> Bool { @slots.any(slot => slot.activity.helpers > 0) }
+
 // Whether the day has exactly these activities.
 pub spec fn Day.holds(self, activities: [Activity]) -> Bool {
   @slots.size == activities.size and every i, slot in @slots { slot.activity == activities[i] }

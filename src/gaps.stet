@@ -144,6 +144,8 @@ pub fn Watch.breaches(self, present: [Span]) -> List<Span> {
 
 // What the next day inherits, if the last assistant leaves at `left_at`.
 pub fn overnight_after(day: Day, overnight: Overnight?, left_at: Minute) -> Overnight? {
+  claim never panics
+
   // **Nights.** It's as strict as each gap that's still running, and no stricter than they are.
   claim every night: Overnight {
     if hands_on(day, overnight, left_at, night) {

@@ -588,3 +588,28 @@ test "if the morning was confirmed first, confirming the night warns about it" {
     expect not say("confirm 1").contains("CHANGED")
   })
 }
+
+// Ann can only call in briefly, every six hours, and Tuesday has no activities at all.
+test "a gap goes on through a day without help, whichever day was confirmed last" {
+  with_server(() => {
+    enter(["assistant Ann", "available Ann mon 22-23", "available Ann wed 9-23"])
+    enter(["available Ann tue 4:30-4:40 10:30-10:40 16:30-16:40 22:30-22:40"])
+    enter(["day 2027-01-11", "add bed fixed 22-22:30 gap 11h", "review", "confirm 1"])
+    enter(["day 2027-01-12", "review", "confirm 1"])
+    enter(["day 2027-01-13", "add up fixed 9-10", "review", "confirm 1"])
+
+    enter(["day 2027-01-11", "change bed gap 6h", "review"])
+    expect say("confirm 1").lines()[1..] == [
+      "  Wednesday 2027-01-13: 1 shift, 1h paid. UNCOVERED: alone 04:00-09:00. CHANGED since: review and confirm it again.",
+      "OK Monday 2027-01-11 is confirmed.",
+    ]
+    expect say("week")
+      .lines()[1]
+      .ends_with("All covered. The next day's plan has to bring someone by 04:40.")
+    enter(["day 2027-01-13"])
+    expect say("review").contains("UNCOVERED: alone 04:00-09:00.")
+
+    enter(["erase 2027-01-11"])
+    expect say("review").contains("All covered.")
+  })
+}

@@ -220,6 +220,8 @@ pub fn Plan.long_gaps(self) -> List<Span> {
 
 // The gap that's still running when the day ends, if any.
 pub fn Plan.overnight_after(self) -> Overnight? {
+  claim never panics
+
   gaps.overnight_after(@day, @overnight, @left_at())
 }
 
@@ -249,5 +251,18 @@ pub proof fn long_night_is_reported(
 
   claim any gap in second.with_overnight(first.overnight_after()).long_gaps() {
     gap.contains(morning)
+  }
+}
+
+pub proof fn Plan.help_ends_the_night(self, night: Overnight?) {
+  claim if @day.needs_help() {
+    @with_overnight(night).overnight_after() == @with_overnight(none).overnight_after()
+  }
+
+  if @day.needs_help() {
+    prove not gaps.is_before_help(@day, 0, day_length)
+    prove every next: Overnight {
+      gaps.hands_on(@day, night, @left_at(), next) == gaps.hands_on(@day, none, @left_at(), next)
+    }
   }
 }

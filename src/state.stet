@@ -157,6 +157,8 @@ pub fn State.crew(self, date: time.Date) -> List<Worker> {
 }
 
 pub fn State.inputs(self, date: time.Date, now: Moment) -> Inputs {
+  claim result.overnight == @night_before(date, now)
+
   Inputs { day: @day(date), crew: @crew(date), overnight: @overnight_before(date, now) }
 }
 
@@ -179,7 +181,15 @@ pub fn State.current_plan(self, date: time.Date, now: Moment) -> Plan? {
       }
   }
 
-  (try @staffed_plan(date, now)).with_overnight(@overnight_before(date, now))
+  claim if result is some(plan) { plan == plan.with_overnight(@night_before(date, now)) }
+
+  @plan_after(@overnight_before(date, now), date, now)
+}
+
+fn State.plan_after(self, overnight: Overnight?, date: time.Date, now: Moment) -> Plan? {
+  proved require overnight == @night_before(date, now)
+
+  (try @staffed_plan(date, now)).with_overnight(overnight)
 }
 
 // The confirmed plan, without what the team can no longer do. A day that's over keeps its shifts.
@@ -188,8 +198,48 @@ fn State.staffed_plan(self, date: time.Date, now: Moment) -> Plan? {
   if date < clock.first_open_date(now) { plan } else { plan.with_crew(@crew(date)) }
 }
 
+// **Night after night.** A day starts from what the day before hands on, as that day stands now.
+// That only depends on the night before it if it has no activity with help (`help_ends_the_night`).
+pub spec fn State.night_before(self, date: time.Date, now: Moment) -> Overnight? {
+  decreases time.epoch_day(date) + 719_528  // The days since the calendar began.
+
+  previous = try date.plus_days(-1)
+  proof time.date_round_trip_from_day(time.epoch_day(date) - 1)
+  plan = try @staffed_plan(previous, now)
+  if plan.day.needs_help() { return plan.with_overnight(none).overnight_after() }
+  plan.with_overnight(@night_before(previous, now)).overnight_after()
+}
+
+// allow(may-not-terminate): each call is for an earlier confirmed day.
 fn State.overnight_before(self, date: time.Date, now: Moment) -> Overnight? {
-  (try @staffed_plan(try date.plus_days(-1), now)).overnight_after()
+  claim result == @night_before(date, now)
+
+  previous = try date.plus_days(-1)
+  plan = try @staffed_plan(previous, now)
+  inherited = if plan.day.needs_help() { none } else { @overnight_before(previous, now) }
+  plan.with_overnight(inherited).overnight_after()
+}
+
+// Visits the current plan of each coming day. Passing each night on saves looking back for it.
+pub fn State.each_coming_plan(self, now: Moment, visit: fn(time.Date, Plan)) {
+  var last: (time.Date, Overnight?)? = none
+  for date in @confirmed_dates(from: clock.first_open_date(now)) {
+    invariant if last is some((previous, night)) {
+      every next: time.Date {
+        if next.plus_days(-1) == previous { night == @night_before(next, now) }
+      }
+    }
+
+    overnight = match last {
+      some((previous, night)) if date.plus_days(-1) == previous => night
+      else => @overnight_before(date, now)
+    }
+
+    plan = @plan_after(overnight, date, now) else panic("a confirmed date has a plan")
+    visit(date, plan)
+    proof plan.help_ends_the_night(overnight)
+    last = (date, plan.overnight_after())
+  }
 }
 
 pub fn State.confirmed_dates(self, from: time.Date) -> List<time.Date> {
@@ -203,7 +253,7 @@ pub fn State.set_plan(edit self, date: time.Date, plan: Plan) {
 
 // Notes are read afresh each time, so one that's unshared leaves the briefing at once.
 pub fn State.briefing(self, reader: AssistantId, date: time.Date, now: Moment) -> Briefing {
-  plan = @current_plan(date, now) else return Briefing.empty()
+  plan = @staffed_plan(date, now) else return Briefing.empty()
   briefing.for_assistant(reader, plan, @notes(date).all)
 }
 

@@ -17,3 +17,19 @@ test "a plan that drops or moves a fixed activity can't be saved" {
   expect not may_confirm(["wash fixed 7-8"])
   expect not may_confirm(["wash fixed 7-8", "tea fixed 8-9"])
 }
+
+test "a gap runs on through as many days without help as there's room for" {
+  first = clock.parse_date("2027-01-11")
+  dates = first.through(first.plus_days(max_days - 1) else panic("it's before the year 9999"))
+  var state = State {}
+  state.set_plan(first, Plan(day_of(["bed fixed 22-22:30 gap 8h"]), [], []))
+  for date in dates[1..] { state.set_plan(date, Plan(Day.empty(), [], [])) }
+
+  now = first.start_of_day()
+  overdue = Overnight { due: 0, limit: 480 }
+  expect state.inputs(dates[max_days - 1], now).overnight == overdue
+
+  var count = 0
+  state.each_coming_plan(now, (_, plan) => if plan.overnight_after() == overdue { count += 1 })
+  expect count == max_days - 1
+}
