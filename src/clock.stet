@@ -5,6 +5,7 @@ import ./refusal { because }
 
 pub const day_length = 24 * 60
 const day_start = 4 * 60
+const last_date = time.Date { year: 9999, month: 12, day: 31 }
 
 pub type Minute = Int where 0 <= it <= day_length  // Counted from the start of the day.
 pub type Length = Int where 0 <= it <= day_length  // In minutes.
@@ -109,8 +110,19 @@ pub fn first_open_date(now: Moment) -> time.Date { time.date(now - 24h) }
 
 // The dates from Monday to Sunday.
 pub fn week_of(date: time.Date) -> List<time.Date> {
-  [1, 2, 3, 4, 5, 6, 7].filter_map(weekday => date.plus_days(weekday - date.weekday()))
+  claim every other: time.Date { result.has(other) == (monday_of(other) == monday_of(date)) }
+  claim every i in 1..result.size { time.epoch_day(result[i - 1]) < time.epoch_day(result[i]) }
+
+  sunday = date.plus_days(7 - date.weekday()) else last_date
+  proof time.date_round_trip_from_day(monday_of(date) + 6)
+  prove every other: time.Date { -719_528 <= time.epoch_day(other) <= 2_932_896 } by {
+    time.epoch_day_round_trip(other)
+  }
+
+  date.monday().through(sunday)
 }
+
+pub spec fn monday_of(date: time.Date) -> Int { time.epoch_day(date) - (date.weekday() - 1) }
 
 // ## Writing
 

@@ -42,3 +42,13 @@ test "the gaps are the minutes that nothing covers" (whole: Span, covers: List<S
 
   for i in 1..gaps.size { expect gaps[i - 1].to < gaps[i].from }
 }
+
+fn week_text(date: Str) -> Text { week_of(parse_date(date)).map(day => "{day.day}").join(" ") }
+
+test week_text {
+  "2026-12-28" => "28 29 30 31 1 2 3"
+  "2027-01-03" => "28 29 30 31 1 2 3"
+  "2028-02-29" => "28 29 1 2 3 4 5"
+  "0000-01-01" => "1 2"
+  "9999-12-31" => "27 28 29 30 31"
+}

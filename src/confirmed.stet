@@ -30,6 +30,9 @@ fn withdrawn_lines(confirmed: Plan, current: Plan) -> List<Text> {
 }
 
 pub fn show_week(state: State, date: time.Date, now: Moment) -> Reply {
+  spec week = state.budget(date, except: none)
+  claim result.summary == "{length_text(week.used)} paid in all. {week.text_after(0)}"
+
   budget = state.budget(date, except: none)
   Reply {
     lines: clock.week_of(date).map(each => day_line(state, each, now)),

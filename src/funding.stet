@@ -16,6 +16,13 @@ pub fn Budget.is_exceeded_by(self, paid: Int) -> Bool {
 }
 
 pub fn Budget.text_after(self, paid: Int) -> Text {
+  claim match @funded {
+    none => result == "No funded hours are set."
+    some(funded) if @used + paid > funded =>
+      result == "OVER the week's funding by {length_text(@used + paid - funded)}."
+    some(funded) => result == "Leaves {length_text(funded - @used - paid)} of the week's funding."
+  }
+
   left = @left_after(paid) else return "No funded hours are set."
   if left < 0 { return "OVER the week's funding by {length_text(-left)}." }
   "Leaves {length_text(left)} of the week's funding."

@@ -25,7 +25,9 @@ pub fn options_for(inputs: Inputs) -> List<Option> {
   // **Every option.** However many hours it would save, no option drops or alters an activity.
   claim not result.is_empty()
   claim every option in result { option.plan.day.holds(inputs.day.activities()) }
-  claim every option in result { option.plan.suits(inputs.crew) }
+  claim every option in result {
+    option.plan.suits(inputs.crew) and option.plan.pays(inputs.crew)
+  }
 
   Inputs { day, crew, overnight } = inputs
   calm = staffing.staff(day, crew, Goal { width: full_width, shift_charge }, overnight)

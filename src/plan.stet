@@ -21,8 +21,8 @@ pub fn Plan.new(
   shifts: List<Shift>,
   overnight: Overnight? = none,
 ) -> Plan {
-  require is_workable(day, crew, shifts)
-  claim result.suits(crew)
+  require is_workable(day, crew, shifts), shifts.all(shift => has_terms_of(crew, shift))
+  claim result.suits(crew) and result.pays(crew)
 
   Plan { day, shifts, overnight }
 }
@@ -122,6 +122,22 @@ spec fn still_booked(day: Day, crew: [Worker], shifts: [Shift]) -> [Shift] {
 }
 
 pub fn Plan.with_overnight(self, overnight: Overnight?) -> Plan { Plan { ..self, overnight } }
+
+// ## Pay
+
+// Whether each shift is paid by its own assistant's minimum and travel.
+pub spec fn Plan.pays(self, crew: [Worker]) -> Bool {
+  every shift in @shifts {
+    crew.first_where(each => each.id == shift.assistant) is some(worker)
+      and shift.minimum == worker.terms.minimum
+      and shift.travel == worker.terms.travel
+  }
+}
+
+fn has_terms_of(crew: [Worker], shift: Shift) -> Bool {
+  terms = crew.first_where(each => each.id == shift.assistant)?.terms else return false
+  (shift.minimum, shift.travel) == (terms.minimum, terms.travel)
+}
 
 pub fn Plan.paid_minutes(self) -> Int {
   claim result

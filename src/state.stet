@@ -259,6 +259,22 @@ pub fn State.briefing(self, reader: AssistantId, date: time.Date, now: Moment) -
 
 // Counts the confirmed plans of the week that `date` is in.
 pub fn State.budget(self, date: time.Date, except: time.Date?) -> Budget {
-  plans = clock.week_of(date).filter(each => each != except).filter_map(each => @plans.get(each))
-  Budget { funded: @funded, used: plans.sum(plan => plan.paid_minutes()) }
+  // **A week's hours.** Each of its days counts once, with every shift that was confirmed for it.
+  claim result.funded == @funded
+  claim result.used
+    == clock.week_of(date).sum(each => if each == except { 0 } else { @paid_on(each) })
+
+  used = clock.week_of(date).sum(each => if each == except { 0 } else { @paid_minutes(each) })
+  Budget { funded: @funded, used }
+}
+
+fn State.paid_minutes(self, date: time.Date) -> Int {
+  claim result == @paid_on(date)
+
+  @plans.get(date)?.paid_minutes() else 0
+}
+
+pub spec fn State.paid_on(self, date: time.Date) -> Int {
+  plan = @plans.row(date) else return 0
+  plan.shifts.sum(shift => max(shift.span.to - shift.span.from, shift.minimum) + 2 * shift.travel)
 }
