@@ -9,6 +9,12 @@ import ./reply { Reply }
 import ./state { State }
 
 pub fn show_plan(state: State, date: time.Date, now: Moment) -> Reply {
+  claim succeeds == (state.current_plan(date, now) is not none)
+  claim if succeeds and state.current_plan(date, now) is some(plan) {
+    result.summary == plan_line(state, date, plan)
+      and plan_text.lines(plan).is_prefix_of(result.lines)
+  }
+
   (some(confirmed), some(current)) = (state.confirmed_plan(date), state.current_plan(date, now))
     else fail because("{date_text(date)} hasn't been confirmed.")
   Reply {
@@ -32,6 +38,12 @@ fn withdrawn_lines(confirmed: Plan, current: Plan) -> List<Text> {
 pub fn show_week(state: State, date: time.Date, now: Moment) -> Reply {
   spec week = state.budget(date, except: none)
   claim result.summary == "{length_text(week.used)} paid in all. {week.text_after(0)}"
+  claim result.lines.size == clock.week_of(date).size
+  claim every i, each in clock.week_of(date) {
+    if state.current_plan(each, now) is some(plan) {
+      result.lines[i] == plan_line(state, each, plan)
+    }
+  }
 
   budget = state.budget(date, except: none)
   Reply {
@@ -68,6 +80,8 @@ fn day_line(state: State, date: time.Date, now: Moment) -> Text {
 }
 
 fn plan_line(state: State, date: time.Date, plan: Plan) -> Text {
+  claim result.starts_with("{date_text(date)}: {plan_text.summary(plan)}")
+
   has_changed = plan.day.activities() != state.day(date).activities() or is_upset(state, date, plan)
   warning = if has_changed { " CHANGED since: review and confirm it again." } else { "" }
   "{date_text(date)}: {plan_text.summary(plan)}{warning}"

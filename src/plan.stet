@@ -166,6 +166,26 @@ pub spec fn Plan.has_both(self, index: Size) -> Bool {
   }
 }
 
+// Whether an activity has all the help that it needs, on its journeys too.
+pub spec fn Plan.has_help(self, index: Size) -> Bool {
+  slot = @day.slots.get(index) else return false
+  match slot.activity.helpers {
+    0 => true
+    1 => every minute: Span {
+      if minute.size() == 1 and slot.with_travel().contains(minute) {
+        @shifts.any(shift => shift.helps_throughout(index, minute))
+      }
+    }
+    else => @has_both(index)
+  }
+}
+
+// What "All covered" means: each activity has its help, and the employer is never alone too long.
+pub spec fn Plan.is_covered(self) -> Bool {
+  (every index in 0..@day.slots.size { @has_help(index) })
+    and every stretch: Span { not @is_alone_too_long(stretch) }
+}
+
 // Returns the times at which an activity lacks a helper.
 pub fn Plan.uncovered(self, index: Size) -> List<Span> {
   require index < @day.slots.size
@@ -183,11 +203,21 @@ pub fn Plan.uncovered(self, index: Size) -> List<Span> {
     }
   }
 
+  claim result.is_empty() == @has_help(index)
+
   slot = @day.slots[index]
   whole = slot.with_travel()
   match slot.activity.helpers {
     0 => []
-    1 => clock.gaps_in(whole, @shifts.flat_map(shift => shift.duty_times(index)))
+    1 => {
+      missing = clock.gaps_in(whole, @shifts.flat_map(shift => shift.duty_times(index)))
+      prove if missing.first() is some(gap) {
+        minute = Span { from: gap.from, to: gap.from + 1 }
+        whole.contains(minute) and not @shifts.any(shift => shift.helps_throughout(index, minute))
+      }
+
+      missing
+    }
     else => if @has_pair(index, whole) { [] } else { [whole] }
   }
 }
@@ -229,6 +259,8 @@ pub fn Plan.long_gaps(self) -> List<Span> {
       }
     }
   }
+
+  claim result.is_empty() == every stretch: Span { not @is_alone_too_long(stretch) }
 
   present = @shifts.map(shift => shift.span)
   clock.merge(gaps.watches(@day, @overnight).flat_map(watch => watch.breaches(present)))

@@ -72,6 +72,11 @@ fn shift_line(shift: Shift) -> Text {
 
 // Names each thing that's uncovered.
 pub fn shortfalls(plan: Plan) -> List<Text> {
+  claim result.is_empty() == plan.is_covered()
+  claim every index, slot in plan.day.slots {
+    plan.has_help(index) or result.has(slot.activity.name)
+  }
+
   plan.day.in_order()
       .filter(index => not plan.uncovered(index).is_empty())
       .map(index => "{plan.day.slots[index].activity.name}")
@@ -79,12 +84,25 @@ pub fn shortfalls(plan: Plan) -> List<Text> {
 }
 
 pub fn summary(plan: Plan) -> Text {
-  missing = shortfalls(plan)
-  cover = if missing.is_empty() { "All covered" } else { "UNCOVERED: {missing.join(", ")}" }
-  tomorrow = match plan.overnight_after() {
-    some(night) => " The next day's plan has to bring someone by {clock.time_text(night.due)}."
-    none => ""
+  // **All covered.** It says so exactly when it's true, and otherwise says UNCOVERED in its place.
+  claim if plan.is_covered() {
+    result.starts_with("{cost_text(plan)} All covered.")
+  } else {
+    result.starts_with("{cost_text(plan)} UNCOVERED: ")
   }
 
-  "{plan.shifts.size.with_noun("shift", "shifts")}, {length_text(plan.paid_minutes())} paid. {cover}.{tomorrow}"
+  missing = shortfalls(plan)
+  cover = if missing.is_empty() { "All covered." } else { "UNCOVERED: {missing.join(", ")}." }
+  "{cost_text(plan)} {cover}{tomorrow_text(plan)}"
+}
+
+pub fn cost_text(plan: Plan) -> Text {
+  claim result.ends_with(", {length_text(plan.paid_minutes())} paid.")
+
+  "{plan.shifts.size.with_noun("shift", "shifts")}, {length_text(plan.paid_minutes())} paid."
+}
+
+fn tomorrow_text(plan: Plan) -> Text {
+  night = plan.overnight_after() else return ""
+  " The next day's plan has to bring someone by {clock.time_text(night.due)}."
 }

@@ -17,6 +17,9 @@ pub fn Review.new(date: time.Date, inputs: Inputs, budget: Budget) -> Review {
 }
 
 pub fn Review.compare(self) -> Reply {
+  claim result.lines.size == @options.size
+  claim every i, option in @options { result.lines[i] == @option_line(i + 1, option) }
+
   Reply {
     lines: List.filled_by(@options.size, i => @option_line(i + 1, @options[i])),
     summary: "Reviewing {date_text(@date)}. Type option 1 to see it, or confirm 1 to choose it.",
@@ -24,6 +27,12 @@ pub fn Review.compare(self) -> Reply {
 }
 
 pub fn Review.show(self, state: State, number: Int, now: Moment) -> Reply {
+  claim if succeeds {
+    @options.get(number - 1) is some(option)
+      and result.lines == plan_text.lines(option.plan)
+      and result.summary == @option_line(number, option)
+  }
+
   option = @option(state, number, now)
   Reply { lines: plan_text.lines(option.plan), summary: @option_line(number, option) }
 }
@@ -73,6 +82,9 @@ fn Review.option(self, state: State, number: Int, now: Moment) -> Option {
 }
 
 fn Review.option_line(self, number: Int, option: Option) -> Text {
+  claim result.starts_with("Option {number}, {option.aim.label}: {plan_text.summary(option.plan)}")
+  claim result.ends_with(@budget.text_after(option.plan.paid_minutes()))
+
   plan = option.plan
   moves = plan.day.slots
     .filter(slot => slot.span != slot.activity.wish)
