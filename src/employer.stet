@@ -20,6 +20,8 @@ pub type Session { chosen_date: time.Date? = none, review: Review? = none }
 pub fn Session.new() -> Session { Session {} }
 
 pub fn Session.respond(edit self, request: Request) -> Reply {
+  claim before Review.confirm(_, _, number, is_anyway, _) { request == :confirm(number, is_anyway) }
+
   now = Clock.now()
   match request {
     :help => Reply { lines: protocol.help, summary: "Those are the commands." }

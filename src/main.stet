@@ -9,8 +9,12 @@ import tasks
 import server/config
 import server/listener
 import server/saved_state
+import ./review
 import ./state { database }
 import ./talk
+
+// Every plan that's saved meets the claims of Review.confirm.
+claim never uses state.State.set_plan except [review.Review.confirm]
 
 data Options is cli.Cli {
   listen: net.Address,  // where the employer and the assistants connect

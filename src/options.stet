@@ -12,6 +12,15 @@ const shift_charge = 120  // The paid minutes that "fewer shifts" will spend to 
 // All that the options for a date depend on.
 pub data Inputs { day: Day, crew: List<Worker>, overnight: Overnight? = none }
 
+// Whether the plan has exactly the day's activities, books and pays the crew by their terms, and
+// starts from that night.
+pub spec fn Inputs.is_met_by(self, plan: Plan) -> Bool {
+  plan.day.holds(@day.activities())
+    and plan.suits(@crew)
+    and plan.pays(@crew)
+    and plan == plan.with_overnight(@overnight)
+}
+
 pub table Aim  | label: Str {
   own_times    | "your times"
   moved        | "with activities moved"
@@ -24,10 +33,7 @@ pub data Option { aim: Aim, plan: Plan }
 pub fn options_for(inputs: Inputs) -> List<Option> {
   // **Every option.** However many hours it would save, no option drops or alters an activity.
   claim not result.is_empty()
-  claim every option in result { option.plan.day.holds(inputs.day.activities()) }
-  claim every option in result {
-    option.plan.suits(inputs.crew) and option.plan.pays(inputs.crew)
-  }
+  claim every option in result { inputs.is_met_by(option.plan) }
 
   Inputs { day, crew, overnight } = inputs
   calm = staffing.staff(day, crew, Goal { width: full_width, shift_charge }, overnight)

@@ -10,6 +10,7 @@ import ./reply { Reply }
 import ./state { State }
 
 pub type Review { date: time.Date, inputs: Inputs, budget: Budget, options: List<Option> }
+  claim every option in @options { @inputs.is_met_by(option.plan) }
 
 // This can take a few seconds. `budget` leaves out any plan that this one would replace.
 pub fn Review.new(date: time.Date, inputs: Inputs, budget: Budget) -> Review {
@@ -29,6 +30,7 @@ pub fn Review.compare(self) -> Reply {
 pub fn Review.show(self, state: State, number: Int, now: Moment) -> Reply {
   claim if succeeds {
     @options.get(number - 1) is some(option)
+      and state.inputs(@date, now).is_met_by(option.plan)
       and result.lines == plan_text.lines(option.plan)
       and result.summary == @option_line(number, option)
   }
@@ -39,6 +41,35 @@ pub fn Review.show(self, state: State, number: Int, now: Moment) -> Reply {
 
 // The employer has the last word, but has to say "anyway" to accept a plan that falls short.
 pub fn Review.confirm(self, edit state: State, number: Int, is_anyway: Bool, now: Moment) -> Reply {
+  spec before = old state
+  spec others = before.budget(@date, except: @date)
+
+  // **What was reviewed.** That plan is saved, and only if it's for the day, the team and the night
+  // before as they are now.
+  claim if succeeds {
+    @options.get(number - 1) is some(option)
+      and state.confirmed_plan(@date) == option.plan
+      and before.inputs(@date, now).is_met_by(option.plan)
+  }
+
+  // **Only on purpose.** Without "anyway", it's all covered, and the week is within its funding.
+  claim if succeeds and not is_anyway {
+    state.confirmed_plan(@date) is some(plan) and plan.is_covered()
+  }
+
+  claim if succeeds and not is_anyway and state.funded is some(funded) {
+    state.paid_in_week(@date, except: none) <= funded
+  }
+
+  // **Not refused for nothing.**
+  claim if @options.get(number - 1) is some(option)
+      and @is_current(before, now)
+      and before.has_room_for(@date) {
+    succeeds
+      == (is_anyway
+        or (option.plan.is_covered() and not others.is_exceeded_by(option.plan.paid_minutes())))
+  }
+
   option = @option(state, number, now)
   line = @option_line(number, option)
   is_sound = plan_text.shortfalls(option.plan).is_empty()
@@ -72,8 +103,12 @@ fn news(before: Briefing, after: Briefing) -> Str? {
   }
 }
 
+fn Review.is_current(self, state: State, now: Moment) -> Bool {
+  state.inputs(@date, now) == @inputs and state.budget(@date, except: @date) == @budget
+}
+
 fn Review.option(self, state: State, number: Int, now: Moment) -> Option {
-  if state.inputs(@date, now) != @inputs or state.budget(@date, except: @date) != @budget {
+  if not @is_current(state, now) {
     fail because("Something has changed since this review. Type review again.")
   }
 

@@ -108,8 +108,12 @@ pub fn State.hours_on(self, assistant: Assistant, date: time.Date) -> Hours {
 
 pub fn State.day(self, date: time.Date) -> Day { @days.get(date) else Day.empty() }
 
+pub fn State.has_room_for(self, date: time.Date) -> Bool {
+  @days.has(date) or @days.size() < max_days
+}
+
 pub fn State.set_day(edit self, date: time.Date, day: Day) {
-  if not @days.has(date) and @days.size() >= max_days {
+  if not @has_room_for(date) {
     fail because("There's only room for {max_days} days. Erase an old one first.")
   }
 
@@ -157,6 +161,7 @@ pub fn State.crew(self, date: time.Date) -> List<Worker> {
 }
 
 pub fn State.inputs(self, date: time.Date, now: Moment) -> Inputs {
+  claim result.day == @day(date) and result.crew == @crew(date)
   claim result.overnight == @night_before(date, now)
 
   Inputs { day: @day(date), crew: @crew(date), overnight: @overnight_before(date, now) }
@@ -247,8 +252,35 @@ pub fn State.confirmed_dates(self, from: time.Date) -> List<time.Date> {
 }
 
 pub fn State.set_plan(edit self, date: time.Date, plan: Plan) {
+  claim succeeds == (old self).has_room_for(date)
+  claim if succeeds {
+    @plans.row(date) == plan and @plans.differs_only_at(old @plans, date)
+  }
+
+  // It takes the place of any earlier plan in the week's hours.
+  claim if succeeds {
+    @paid_in_week(date, none) == (old self).paid_in_week(date, date) + @paid_on(date)
+  }
+
   @keep_day(date)
   @plans.put(date, plan)
+  proof one_day_differs(old self, self, clock.week_of(date), date)
+}
+
+proof fn one_day_differs(before: State, after: State, dates: [time.Date], date: time.Date) {
+  require every each in dates { each == date or after.paid_on(each) == before.paid_on(each) }
+  require every i in 1..dates.size { time.epoch_day(dates[i - 1]) < time.epoch_day(dates[i]) }
+
+  claim dates.sum(each => after.paid_on(each))
+    == dates.sum(each => if each == date { 0 } else { before.paid_on(each) })
+      + if dates.has(date) { after.paid_on(date) } else { 0 }
+  claim every each in dates {
+    time.epoch_day(each) <= time.epoch_day(dates[dates.size - 1])
+  }
+
+  if dates.size > 0 {
+    one_day_differs(before, after, dates[..dates.size - 1], date)
+  }
 }
 
 // Notes are read afresh each time, so one that's unshared leaves the briefing at once.
@@ -259,10 +291,7 @@ pub fn State.briefing(self, reader: AssistantId, date: time.Date, now: Moment) -
 
 // Counts the confirmed plans of the week that `date` is in.
 pub fn State.budget(self, date: time.Date, except: time.Date?) -> Budget {
-  // **A week's hours.** Each of its days counts once, with every shift that was confirmed for it.
-  claim result.funded == @funded
-  claim result.used
-    == clock.week_of(date).sum(each => if each == except { 0 } else { @paid_on(each) })
+  claim result.funded == @funded and result.used == @paid_in_week(date, except)
 
   used = clock.week_of(date).sum(each => if each == except { 0 } else { @paid_minutes(each) })
   Budget { funded: @funded, used }
@@ -272,6 +301,11 @@ fn State.paid_minutes(self, date: time.Date) -> Int {
   claim result == @paid_on(date)
 
   @plans.get(date)?.paid_minutes() else 0
+}
+
+// **A week's hours.** Each of its days counts once, with every shift that was confirmed for it.
+pub spec fn State.paid_in_week(self, date: time.Date, except: time.Date?) -> Int {
+  clock.week_of(date).sum(each => if each == except { 0 } else { @paid_on(each) })
 }
 
 pub spec fn State.paid_on(self, date: time.Date) -> Int {
