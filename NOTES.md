@@ -7,6 +7,9 @@
   on which its helpers come along, and an assistant's paid travel to and from each shift.
 - **Over what period are hours funded?** One figure for each week, Monday to Sunday.
 - **How many employers share a server?** One.
+- **Should assistants see a change to a day before it's confirmed again?** They don't, since it may only
+  be a draft. So if a confirmed task comes to need two, the employer is shown that it's uncovered, but
+  its helper's briefing stays as it was.
 
 ## Rules that must always hold
 1. My fixed activities are never dropped or moved, whatever that would save.
@@ -48,7 +51,9 @@
 - A review can't be used once the day, the team, the night before or the week's funding has changed.
 - A plan that's uncovered or over the funding needs `confirm N anyway`.
 - Changing a day's activities leaves its confirmed plan in force, marked CHANGED, until it's confirmed
-  again.
+  again. Meanwhile `plan` and `week` also show as uncovered whatever the changed day needs and the
+  confirmed duties don't give. For that, movable activities keep their confirmed times, or if those no
+  longer fit together, all take the times that `day` shows.
 - If an assistant leaves, or a change to their hours, skills, longest shift or travel rules out
   confirmed work, the plan and the briefings show that work as uncovered at once, and the reply names
   the days. A shift is withdrawn whole, and of two that are now too close together, the later one goes.

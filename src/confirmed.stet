@@ -15,12 +15,31 @@ pub fn show_plan(state: State, date: time.Date, now: Moment) -> Reply {
       and plan_text.lines(plan).is_prefix_of(result.lines)
   }
 
+  claim if succeeds
+      and state.current_plan(date, now) is some(plan)
+      and for_changed_day(state, date, plan) is some(changed) {
+    every line in plan_text.uncovered_lines(changed) { result.lines.has(line) }
+  }
+
   (some(confirmed), some(current)) = (state.confirmed_plan(date), state.current_plan(date, now))
     else fail because("{date_text(date)} hasn't been confirmed.")
-  Reply {
-    lines: plan_text.lines(current) + withdrawn_lines(confirmed, current),
-    summary: plan_line(state, date, current),
+  var lines = plan_text.lines(current) + withdrawn_lines(confirmed, current)
+  if for_changed_day(state, date, current) is some(changed) {
+    lines.append(plan_text.uncovered_lines(changed).filter(line => not lines.has(line)))
   }
+
+  Reply { lines, summary: plan_line(state, date, current) }
+}
+
+// The plan's shifts set against the day's activities, if those have changed since it was confirmed.
+fn for_changed_day(state: State, date: time.Date, plan: Plan) -> Plan? {
+  // **The day as it is now.** Whichever plan is judged has exactly its present activities.
+  claim (result else plan).day.holds(state.day(date).activities())
+  claim if result is some(changed) { changed == plan.for_day(state.day(date), state.crew(date)) }
+
+  wanted = state.day(date)
+  if plan.day.activities() == wanted.activities() { return none }
+  plan.for_day(wanted, state.crew(date))
 }
 
 fn withdrawn_lines(confirmed: Plan, current: Plan) -> List<Text> {
@@ -80,9 +99,12 @@ fn day_line(state: State, date: time.Date, now: Moment) -> Text {
 }
 
 fn plan_line(state: State, date: time.Date, plan: Plan) -> Text {
-  claim result.starts_with("{date_text(date)}: {plan_text.summary(plan)}")
+  claim result.starts_with(
+    "{date_text(date)}: {plan_text.summary(plan, for_changed_day(state, date, plan))}"
+  )
 
-  has_changed = plan.day.activities() != state.day(date).activities() or is_upset(state, date, plan)
+  changed = for_changed_day(state, date, plan)
+  has_changed = changed is not none or is_upset(state, date, plan)
   warning = if has_changed { " CHANGED since: review and confirm it again." } else { "" }
-  "{date_text(date)}: {plan_text.summary(plan)}{warning}"
+  "{date_text(date)}: {plan_text.summary(plan, changed)}{warning}"
 }

@@ -143,6 +143,20 @@ pub fn Day.moved(self, index: Size, span: Span) -> Day? {
   Day { slots }
 }
 
+// Returns the day with its activities at the times that they have in `other`, where they may still
+// be then. If those times don't all fit together, the day keeps its own.
+pub fn Day.at_times_of(self, other: Day) -> Day {
+  claim result.holds(@activities())
+
+  times = @slots.map(slot => {
+    index = other.find(slot.activity.name) else return slot.span
+    span = other.slots[index].span
+    if slot.activity.allows(span) { span } else { slot.span }
+  })
+
+  at_times(@activities(), times) catch _ { self }
+}
+
 pub fn Day.minutes_moved(self) -> Int { @slots.sum(slot => slot.minutes_moved()) }
 
 // Moves activities toward their wishes, one at a time, until none can get any closer.

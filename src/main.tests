@@ -557,6 +557,64 @@ test "a change to the team doesn't rewrite a day that's over" {
   })
 }
 
+test "a task that comes to need two after it's confirmed is shown as uncovered" {
+  with_server(() => {
+    enter(["assistant Ann", "available Ann mon 7-15", "day 2027-01-11", "add wash fixed 8-9"])
+    enter(["review", "confirm 1", "change wash helpers 2"])
+    summary = "Monday 2027-01-11: 1 shift, 1h paid. UNCOVERED: wash. CHANGED since: review and confirm it again."
+    expect say("plan").lines() == [
+      "  08:00-09:00 wash: Ann",
+      "  Shift 08:00-09:00 Ann: paid 1h",
+      "  UNCOVERED 08:00-09:00 wash: needs two helpers for 08:00-09:00, and has Ann",
+      "OK {summary}",
+    ]
+    expect say("week").lines()[0] == "  {summary}"
+
+    enter(["change wash helpers 1"])
+    expect say("plan").ends_with("All covered.")
+  })
+}
+
+test "a changed day is only called covered if the confirmed shifts still cover it" {
+  with_server(() => {
+    enter_monday()
+
+    // It moves post to 09:10.
+    enter(["add post movable 8-15 30m prefer 14", "review", "confirm 2"])
+    (line, cover) = each(
+      ("change swim place The Lido", "All covered"),
+      ("change wash needs hoist", "All covered"),
+      ("change wash fixed 8-8:30", "All covered"),
+      ("change hoist helpers 1", "All covered"),
+      ("remove hoist", "All covered"),
+      ("add read fixed 16-17 helpers 0", "All covered"),
+      ("change wash needs driving", "UNCOVERED: wash"),
+      ("change wash fixed 7:45-8:31", "UNCOVERED: wash"),
+      ("change swim travel 20m/21m", "UNCOVERED: swim"),
+      ("change swim gap 2h", "UNCOVERED: alone 11:20-04:00+1"),
+      ("change post movable 12-15 30m", "UNCOVERED: post"),
+      ("add tea fixed 8:30-9", "UNCOVERED: tea"),
+      ("add call fixed 9-9:30 helpers 0", "UNCOVERED: post"),
+    )
+    briefing = say("briefing Ann")
+    enter([line])
+    plan = say("plan")
+    expect plan.contains("OK Monday 2027-01-11: 2 shifts, 5h20m paid. {cover}. ")
+    expect plan.ends_with("CHANGED since: review and confirm it again.")
+    expect plan.count("\n  UNCOVERED ") == if cover == "All covered" { 0 } else { 1 }
+    expect say("briefing Ann") == briefing
+  })
+}
+
+test "what was uncovered before a day changed is still shown just once" {
+  with_server(() => {
+    enter_monday()
+    enter(["leaver Bo", "review", "confirm 1 anyway", "add tea fixed 14-15"])
+    expect say("plan").count("UNCOVERED 07:30-07:45 hoist") == 1
+    expect say("plan").contains("UNCOVERED: hoist, tea. CHANGED")
+  })
+}
+
 // ## Nights
 
 // On Monday the employer is left at 22:30 for at most 8 hours, and on Tuesday gets up at 08:00.

@@ -13,6 +13,17 @@ pub fn lines(plan: Plan) -> List<Text> {
     + plan.shifts.map(shift => shift_line(shift))
 }
 
+// Returns just the lines that say what's uncovered.
+pub fn uncovered_lines(plan: Plan) -> List<Text> {
+  claim every index in 0..plan.day.slots.size {
+    plan.has_help(index) or result.has(activity_line(plan, index))
+  }
+
+  claim every gap in plan.long_gaps() { result.has(gap_line(gap)) }
+
+  lines(plan).filter(line => line.starts_with("UNCOVERED "))
+}
+
 fn activity_line(plan: Plan, index: Size) -> Text {
   require index < plan.day.slots.size
 
@@ -83,15 +94,20 @@ pub fn shortfalls(plan: Plan) -> List<Text> {
     + plan.long_gaps().map(gap => "alone {gap.text()}")
 }
 
-pub fn summary(plan: Plan) -> Text {
+// `changed` is the same shifts for the day as it's wanted now, if that's no longer the plan's day.
+pub fn summary(plan: Plan, changed: Plan? = none) -> Text {
   // **All covered.** It says so exactly when it's true, and otherwise says UNCOVERED in its place.
-  claim if plan.is_covered() {
+  claim if plan.is_covered() and (changed else plan).is_covered() {
     result.starts_with("{cost_text(plan)} All covered.")
   } else {
     result.starts_with("{cost_text(plan)} UNCOVERED: ")
   }
 
-  missing = shortfalls(plan)
+  var missing = shortfalls(plan)
+  if changed is some(wanted) {
+    missing.append(shortfalls(wanted).filter(name => not missing.has(name)))
+  }
+
   cover = if missing.is_empty() { "All covered." } else { "UNCOVERED: {missing.join(", ")}." }
   "{cost_text(plan)} {cover}{tomorrow_text(plan)}"
 }
