@@ -46,6 +46,7 @@ pub fn for_assistant(reader: AssistantId, plan: Plan, notes: [Note]) -> Briefing
 
 spec fn shows_shift(shown: OwnShift, shift: Shift, plan: Plan) -> Bool {
   shown.span == shift.span
+    and shown.paid_minutes == max(shift.span.to - shift.span.from, shift.minimum) + 2 * shift.travel
     and shown.tasks.size == shift.duties.size
     and every i, duty in shift.duties { shows_duty(shown.tasks[i], duty, plan) }
 }
@@ -58,6 +59,14 @@ spec fn shows_duty(task: Task, duty: Duty, plan: Plan) -> Bool {
       == (activity.name, duty.span, activity.skill, plan.day.place_of(activity))
     and (task.partner is :not_needed) == (activity.helpers != 2)
     and (task.partner is :booked) == (activity.helpers == 2 and plan.has_both(duty.slot))
+    and task.journeys == journeys_of(duty.span, slot.span)
+}
+
+// The parts of a duty that come before its activity starts, and after it ends.
+spec fn journeys_of(duty: Span, activity: Span) -> [Span] {
+  there = clock.span_of(duty.from, min(duty.to, activity.from))
+  back = clock.span_of(max(duty.from, activity.to), duty.to)
+  (if there is some(span) { [span] } else { [] }) + if back is some(span) { [span] } else { [] }
 }
 
 fn own_shift(shift: Shift, plan: Plan) -> OwnShift {

@@ -40,6 +40,11 @@ pub fn Day.find(self, name: Str) -> Size? {
 
 // An activity with no place of its own is wherever the one that it's during is.
 pub fn Day.place_of(self, activity: Activity) -> Text? {
+  claim if activity.place is not none or activity.during is none { result == activity.place }
+  claim result == activity.place or any slot in @slots {
+    activity.during == slot.activity.name and result == slot.activity.place
+  }
+
   activity.place else @slots.first_where(slot => activity.is_during(slot.activity))?.activity.place
 }
 
