@@ -1,10 +1,11 @@
 // An assistant's console, which can only read their own briefings.
+import time
 import ./briefing_text
 import ./clock { date_text }
 import ./codes { CodeHash }
 import ./refusal { because }
 import ./reply { Reply }
-import ./state { database }
+import ./state { database, State }
 import ./words { Words }
 
 const help: List<Text> = [
@@ -13,10 +14,13 @@ const help: List<Text> = [
   "quit: leave",
 ]
 
+// Put any new logic in `answer`, which privacy.stet's proof covers.
+pub fn respond(code: CodeHash, verb: Str, words: Words) -> Reply {
+  answer(database.state(), Clock.now(), code, verb, words)
+}
+
 // The code is looked up for each command, since it may have been withdrawn since they signed in.
-pub fn respond(code: CodeHash, verb: Str, take words: Words) -> Reply {
-  state = database.state()
-  now = Clock.now()
+pub fn answer(state: State, now: Moment, code: CodeHash, verb: Str, take words: Words) -> Reply {
   reader = state.assistant_with(code) else fail because("Your code no longer works.")
   if verb == "help" {
     return Reply { lines: help, summary: "Those are the commands." }
@@ -30,11 +34,12 @@ pub fn respond(code: CodeHash, verb: Str, take words: Words) -> Reply {
     return briefing_text.reply(reader.name, date, state.briefing(reader.id, date, now))
   }
 
-  lines = state.confirmed_dates(from: clock.first_open_date(now))
-    .filter(date => not state.briefing(reader.id, date, now).is_empty())
-    .map(date => date_text(date))
+  dates_reply(state.briefing_dates(reader.id, now))
+}
+
+fn dates_reply(dates: [time.Date]) -> Reply {
   Reply {
-    lines,
-    summary: "{lines.size.with_noun("briefing", "briefings")}. To read one, add its date.",
+    lines: dates.map(date => date_text(date)),
+    summary: "{dates.size.with_noun("briefing", "briefings")}. To read one, add its date.",
   }
 }

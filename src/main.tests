@@ -476,6 +476,54 @@ test "an assistant can't use any of the employer's commands" {
   })
 }
 
+// Everything that Bo is sent when he signs in afresh, and tries each kind of line.
+fn all_sent_to_bo(code: Str) -> List<Text> {
+  lines = [
+    "login {code}",
+    "help",
+    "briefing",
+    "briefing 2027-01-11",
+    "briefing 2027-01-12",
+    "briefing 2027-01-13",
+    "briefing 2027-01-11 swim",
+    "briefing swim",
+    "briefing Ann",
+    "notes",
+    "plan",
+    "quit",
+  ]
+  replies = lines.map(line => send("bo", line))
+  scenarios.close("bo")
+  replies
+}
+
+test "nothing that an assistant is sent depends on what's kept from them" {
+  with_server(() => {
+    confirm_monday()
+    code = invite("Bo")
+    before = all_sent_to_bo(code)
+    expect before[3] == briefing_for_bo
+
+    secret = each(
+      "unnote 1; note Ask about Bo's driving",
+      "unnote 2; note Locker 14; share 4 Ann",
+      "note Key safe: 4821; share 4 Bo; unshare 4 Bo",
+      "unshare 3 Ann",
+      "remove swim; add clinic fixed 10-11 travel 20m place Oak House; review; confirm 1",
+      "remove swim; remove wash; review; confirm 1",
+      "add clinic fixed 12-13 needs hoist; review; confirm 1",
+      "change hoist place Oak House",
+      "day 2027-01-12; copy 2027-01-11; note Away; review",
+      "day 2027-01-12; add clinic fixed 12-13; note Away; share 1 Ann; review; confirm 1",
+      "day 2027-01-13; add clinic fixed 20-21 gap 1h; review; confirm 1 anyway",
+      "leaver Ann; assistant Cy skills hoist minimum 2h; available Cy mon 7-15; review; confirm 1",
+      "funding 1h; assistant Ann minimum 4h; invite Ann",
+    )
+    enter(secret.split(';').list())
+    expect all_sent_to_bo(code) == before
+  })
+}
+
 test "a code that's withdrawn stops working, even on an open connection" {
   with_server(() => {
     confirm_monday()

@@ -52,7 +52,7 @@ spec fn is_free(worker: Worker, span: Span, earlier: [Shift]) -> Bool {
     }
 }
 
-spec fn may_do(day: Day, worker: Worker, duty: Duty) -> Bool {
+pub spec fn may_do(day: Day, worker: Worker, duty: Duty) -> Bool {
   slot = day.slots.get(duty.slot) else return false
   if slot.activity.skill is some(skill) { worker.terms.skills.has(skill) } else { true }
 }
@@ -114,7 +114,13 @@ pub fn Plan.with_crew(self, crew: [Worker]) -> Plan {
 }
 
 // Of two shifts that are now too close together, the earlier one is kept.
-spec fn still_booked(day: Day, crew: [Worker], shifts: [Shift]) -> [Shift] {
+pub spec fn still_booked(day: Day, crew: [Worker], shifts: [Shift]) -> [Shift] {
+  claim every kept in result {
+    any shift in shifts {
+      shift.assistant == kept.assistant and every duty in kept.duties { shift.duties.has(duty) }
+    }
+  }
+
   shift = shifts.last() else return []
   earlier = still_booked(day, crew, shifts[..shifts.size - 1])
   worker = crew.first_where(each => each.id == shift.assistant) else return earlier

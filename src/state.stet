@@ -1,4 +1,6 @@
 // The saved data. Each change runs on a draft, which is discarded if the change is refused.
+part privacy
+
 import time
 import server/saved_state
 import server/store
@@ -76,6 +78,8 @@ pub fn State.assistant(self, name: Str) -> Assistant {
 }
 
 pub fn State.assistant_with(self, code: CodeHash) -> Assistant? {
+  claim if result is some(assistant) { assistant.code == code }
+
   @team().first_where(assistant => assistant.code == code)
 }
 
@@ -248,7 +252,13 @@ pub fn State.each_coming_plan(self, now: Moment, visit: fn(time.Date, Plan)) {
 }
 
 pub fn State.confirmed_dates(self, from: time.Date) -> List<time.Date> {
-  @plans.all().from(from).keys()
+  claim every date: time.Date {
+    result.has(date) == (@plans.row(date) is not none and date >= from)
+  }
+
+  claim every i in 1..result.size { result[i - 1] < result[i] }
+
+  @plans.all().keys().filter(date => date >= from)
 }
 
 pub fn State.set_plan(edit self, date: time.Date, plan: Plan) {
@@ -287,6 +297,16 @@ proof fn one_day_differs(before: State, after: State, dates: [time.Date], date: 
 pub fn State.briefing(self, reader: AssistantId, date: time.Date, now: Moment) -> Briefing {
   plan = @staffed_plan(date, now) else return Briefing.empty()
   briefing.for_assistant(reader, plan, @notes(date).all)
+}
+
+// The coming days on which they have something to read.
+pub fn State.briefing_dates(self, reader: AssistantId, now: Moment) -> List<time.Date> {
+  spec coming = @confirmed_dates(from: clock.first_open_date(now))
+  claim every date in coming { @briefing(reader, date, now) returns _ }
+  claim result == coming.filter(date => not @briefing(reader, date, now).is_empty())
+
+  @confirmed_dates(from: clock.first_open_date(now))
+    .filter(date => not @briefing(reader, date, now).is_empty())
 }
 
 // Counts the confirmed plans of the week that `date` is in.
