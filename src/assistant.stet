@@ -1,5 +1,6 @@
 // An assistant's console, which can only read their own briefings.
 import time
+import server/saved_state
 import ./briefing_text
 import ./clock { date_text }
 import ./codes { CodeHash }
@@ -16,6 +17,12 @@ const help: List<Text> = [
 
 // Put any new logic in `answer`, which privacy.stet's proof covers.
 pub fn respond(code: CodeHash, verb: Str, words: Words) -> Reply {
+  claim if succeeds {
+    last answer(_, _, used, _, _) returned reply and used == code and reply == result
+  }
+
+  claim never uses saved_state.Database.change
+
   answer(database.state(), Clock.now(), code, verb, words)
 }
 

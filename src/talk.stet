@@ -38,6 +38,11 @@ pub fn handle_connection(edit connection: listener.Connection, tokens: config.To
 }
 
 fn sign_in(socket: net.Conn, line: [u8], tokens: config.Tokens) -> Caller {
+  // **Signing in.** Only the employer's code opens the employer's console.
+  claim if succeeds and result is :employer(_) {
+    auth_throttle.verify_token_text returned :valid(_)
+  }
+
   var words = Words(line)
   if words.keyword() != "login" { fail because("Begin with login and your code.") }
   code = words.need("your code")
@@ -80,6 +85,16 @@ fn answer_lines(edit connection: listener.Connection, take caller: Caller) {
 type Answer = text(Text) | silence | goodbye
 
 fn respond(edit caller: Caller, line: [u8]) -> Answer {
+  // An assistant stays who they are, and gets only what their own console answers.
+  claim if old caller is :assistant(code) {
+    caller is :assistant(same) and same == code and employer.Session.respond never called
+  }
+
+  claim before assistant.respond(code, _, _) { old caller is :assistant(own) and own == code }
+  claim if succeeds and old caller is :assistant(_) and result is :text(text) {
+    last assistant.respond returned reply and text == reply.text()
+  }
+
   var words = Words(line)
   verb = words.keyword() else return :silence
   if verb == "quit" { return :goodbye }
