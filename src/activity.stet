@@ -79,8 +79,14 @@ pub fn Slot.is_too_early_for(self, other: Slot) -> Bool {
 pub fn Slot.clashes_with(self, other: Slot) -> Bool {
   if @is_too_early_for(other) or other.is_too_early_for(self) { return true }
 
-  // An inner activity has to be inside its background one, and not on that one's journeys.
-  if @activity.is_during(other.activity) { return not other.span.contains(@with_travel()) }
-  if other.activity.is_during(@activity) { return not @span.contains(other.with_travel()) }
+  if @activity.is_during(other.activity) or other.activity.is_during(@activity) {
+    return @sticks_out_of(other) or other.sticks_out_of(self)
+  }
+
   @with_travel().overlaps(other.with_travel())
+}
+
+// An inner activity has to be inside its background one, and not on that one's journeys.
+pub fn Slot.sticks_out_of(self, other: Slot) -> Bool {
+  @activity.is_during(other.activity) and not other.span.contains(@with_travel())
 }

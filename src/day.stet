@@ -24,6 +24,29 @@ pub spec fn Day.holds(self, activities: [Activity]) -> Bool {
   @slots.size == activities.size and every i, slot in @slots { slot.activity == activities[i] }
 }
 
+// Whether each activity comes after any that it follows, is inside any that it's during, and
+// overlaps no other.
+pub spec fn fit_together(slots: [Slot]) -> Bool {
+  every i, slot in slots {
+    every k, other in slots { i == k or fits_with(slot, other) }
+  }
+}
+
+pub spec fn fits_with(slot: Slot, other: Slot) -> Bool {
+  (own, others) = (slot.with_travel(), other.with_travel())
+  if slot.activity.after == other.activity.name and slot.span.from < other.span.to { return false }
+  if slot.activity.during == other.activity.name {
+    return other.span.from <= own.from and own.to <= other.span.to
+  }
+
+  other.activity.during == slot.activity.name or own.to <= others.from or others.to <= own.from
+}
+
+// Whether the day is `earlier` with at most its times changed, and with no new clash.
+pub spec fn Day.rearranges(self, earlier: Day) -> Bool {
+  @holds(earlier.activities()) and if fit_together(earlier.slots) { fit_together(@slots) }
+}
+
 // Returns the position of each slot, in order of time.
 pub fn Day.in_order(self) -> List<Size> {
   claim every index in 0..@slots.size { result.has(index) }
@@ -52,6 +75,9 @@ pub fn Day.place_of(self, activity: Activity) -> Text? {
 pub fn arrange(activities: [Activity]) -> Day {
   // **Nothing is dropped.** The day has every activity that was entered.
   claim if succeeds { result.holds(activities) }
+
+  // **No clashes.**
+  claim if succeeds { fit_together(result.slots) }
 
   if activities.size > max_activities {
     fail because("A day has at most {max_activities} activities.")
@@ -87,14 +113,14 @@ fn check_details(activity: Activity, all: [Activity]) {
 }
 
 fn as_wished(activities: [Activity]) -> Day {
-  claim if succeeds { result.holds(activities) }
+  claim if succeeds { result.holds(activities) and fit_together(result.slots) }
 
   at_times(activities, activities.map(activity => activity.wish))
 }
 
 fn at_times(activities: [Activity], times: [Span]) -> Day {
   require times.size == activities.size
-  claim if succeeds { result.holds(activities) }
+  claim if succeeds { result.holds(activities) and fit_together(result.slots) }
 
   var slots = List<Slot>()
   for i, activity in activities {
@@ -115,13 +141,9 @@ fn clash(slot: Slot, other: Slot) -> Refusal {
   (name, other_name) = (slot.activity.name, other.activity.name)
   if slot.is_too_early_for(other) { return because("{name} has to come after {other_name}.") }
   if other.is_too_early_for(slot) { return because("{other_name} has to come after {name}.") }
-  if slot.activity.is_during(other.activity) {
-    return because("{name} has to be inside {other_name}.")
-  }
+  if slot.sticks_out_of(other) { return because("{name} has to be inside {other_name}.") }
 
-  if other.activity.is_during(slot.activity) {
-    return because("{other_name} has to be inside {name}.")
-  }
+  if other.sticks_out_of(slot) { return because("{other_name} has to be inside {name}.") }
 
   because("{name} clashes with {other_name}, which takes up {other.with_travel().text()}.")
 }
@@ -136,7 +158,7 @@ pub fn Day.free_slots(self, index: Size, more_starts: [Int] = []) -> List<Slot> 
 
 // Returns the day with one activity at another time, or none if it can't be there.
 pub fn Day.moved(self, index: Size, span: Span) -> Day? {
-  claim if result is some(day) { day.holds(@activities()) }
+  claim if result is some(day) { day.rearranges(self) }
 
   slot = try @slots[index].activity.at(span)
   for i, other in @slots {
@@ -151,7 +173,7 @@ pub fn Day.moved(self, index: Size, span: Span) -> Day? {
 // Returns the day with its activities at the times that they have in `other`, where they may still
 // be then. If those times don't all fit together, the day keeps its own.
 pub fn Day.at_times_of(self, other: Day) -> Day {
-  claim result.holds(@activities())
+  claim result.rearranges(self)
 
   times = @slots.map(slot => {
     index = other.find(slot.activity.name) else return slot.span
@@ -166,7 +188,7 @@ pub fn Day.minutes_moved(self) -> Int { @slots.sum(slot => slot.minutes_moved())
 
 // Moves activities toward their wishes, one at a time, until none can get any closer.
 fn Day.settled(self) -> Day {
-  claim result.holds(@activities())
+  claim result.rearranges(self)
 
   var day = copy self
   loop {

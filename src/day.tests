@@ -24,6 +24,12 @@ test "only an activity that's during a background one is put inside it" {
   expect day_of(["work fixed 9-17", "a fixed 10-11 during work"]) fails Refusal { .. }
 }
 
+test "an activity has to be inside the one that it's during, even if that one is during it" {
+  (short, long) = ("a fixed 10-11 background during b", "b fixed 9-17 background during a")
+  expect day_of([short, long]) fails Refusal { .. }
+  expect day_of([long, short]) fails Refusal { .. }
+}
+
 test "travel has to be inside the day" {
   expect day_of([each("a fixed 4:10-5 travel 11m", "a fixed 2-3:50 travel 11m")]) fails Refusal {
     ..,

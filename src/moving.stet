@@ -11,7 +11,7 @@ const max_effort = 3_000_000  // For each half of the search. It's about a secon
 
 // The same day and crew always give the same answer.
 pub fn cheapest_times(day: Day, crew: [Worker], overnight: Overnight?) -> Day {
-  claim result.holds(day.activities())
+  claim result.rearranges(day)
 
   var search = Search { crew, overnight }
   cheapest = search.wander(day)
@@ -31,12 +31,12 @@ fn Search.score(edit self, day: Day) -> Score {
 // Moves one activity at a time, at random, and keeps each move that does no harm. A saving often
 // comes only once several have moved.
 fn Search.wander(edit self, start: Day) -> Day {
-  claim result.holds(start.activities())
+  claim result.rearranges(start)
 
   movable = start.in_order().filter(index => start.slots[index].activity.is_movable())
   var rng = random.new(1), day = copy start, best = copy start, best_score = @score(start)
   for _ in 0..tries_per_activity * movable.size {
-    invariant day.holds(start.activities()) and best.holds(start.activities())
+    invariant day.rearranges(start) and best.rearranges(start)
 
     if @effort > max_effort { break }
     index = movable[rng.below(movable.size)]
@@ -54,20 +54,20 @@ fn Search.wander(edit self, start: Day) -> Day {
 
 // Moves each activity as far back toward its wish as it can go at no cost.
 fn Search.move_back(edit self, start: Day) -> Day {
-  claim result.holds(start.activities())
+  claim result.rearranges(start)
 
   var day = copy start, best_score = @score(start)
   loop {
-    invariant day.holds(start.activities())
+    invariant day.rearranges(start)
 
     before = day.minutes_moved()
     for index in 0..day.slots.size {
-      invariant day.holds(start.activities())
+      invariant day.rearranges(start)
 
       nearer = day.free_slots(index, @useful_starts(day, index))
         .filter(slot => slot.minutes_moved() < day.slots[index].minutes_moved())
       for slot in nearer.sorted_by(each => each.minutes_moved()) {
-        invariant day.holds(start.activities())
+        invariant day.rearranges(start)
 
         if @effort > max_effort { return day }
         moved = day.moved(index, slot.span) else panic("a free slot clashes with nothing")

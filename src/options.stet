@@ -15,7 +15,7 @@ pub data Inputs { day: Day, crew: List<Worker>, overnight: Overnight? = none }
 // Whether the plan has exactly the day's activities, books and pays the crew by their terms, and
 // starts from that night.
 pub spec fn Inputs.is_met_by(self, plan: Plan) -> Bool {
-  plan.day.holds(@day.activities())
+  plan.day.rearranges(@day)
     and plan.suits(@crew)
     and plan.pays(@crew)
     and plan == plan.with_overnight(@overnight)
