@@ -1,11 +1,35 @@
 // The commands about a day's notes.
 import time
-import ./notes { Note }
+import ./notes { Note, Notes }
 import ./protocol { NoteCommand }
 import ./reply { Reply }
 import ./state { State }
+import ./team { AssistantId }
 
 pub fn run(edit state: State, date: time.Date, command: NoteCommand) -> Reply {
+  // **Shared on purpose.** A note only gets a reader from a `share` of that note that names them.
+  claim if succeeds {
+    every note in state.notes(date).all {
+      every reader in note.readers {
+        could_read((old state).notes(date), note, reader)
+          or (command is :share(number, names)
+            and number == note.number
+            and any name in names { (old state).find_assistant(name)?.id == reader })
+      }
+    }
+  }
+
+  // **Unshared.** Nobody that an `unshare` names can still read that note.
+  claim if succeeds
+      and command is :unshare(number, names)
+      and state.notes(date).all.first_where(each => each.number == number) is some(note) {
+    every name in names {
+      if (old state).find_assistant(name) returns some(assistant) {
+        not note.readers.has(assistant.id)
+      }
+    }
+  }
+
   var notes = state.notes(date)
   summary = match command {
     :add(text) => {
@@ -31,6 +55,12 @@ pub fn run(edit state: State, date: time.Date, command: NoteCommand) -> Reply {
 
   state.set_notes(date, notes)
   Reply { summary }
+}
+
+spec fn could_read(notes: Notes, note: Note, reader: AssistantId) -> Bool {
+  any earlier in notes.all {
+    earlier.number == note.number and earlier.text == note.text and earlier.readers.has(reader)
+  }
 }
 
 pub fn list(state: State, date: time.Date) -> Reply {

@@ -47,6 +47,13 @@ pub State is saved_state.Stored {
     })
 
     tx.guard_rule("a plan is only confirmed with exactly its day's activities", is_whole)
+
+    is_kept = after.plans.all_changes(
+      before.plans,
+      (date, _, plan) => plan is not none or not after.days.has(date),
+    )
+    kept_plans = tx.keeps_rule("a confirmed plan only goes when its whole day is erased", is_kept)
+    proved require kept_plans
   }
 }
 

@@ -18,6 +18,18 @@ test "a plan that drops or moves a fixed activity can't be saved" {
   expect not may_confirm(["wash fixed 7-8", "tea fixed 8-9"])
 }
 
+test "a confirmed plan can be erased with its day, but not by itself" {
+  date = clock.parse_date("2027-01-11")
+  var before = State {}
+  before.set_plan(date, Plan(Day.empty(), [], []))
+
+  is_erased = each(true, false)
+  var after = copy before, tx = saved_state.fake_tx("", Moment.epoch())
+  if is_erased { after.erase_day(date) } else { after.plans.remove(date) }
+  saved_state.run_rules(before, after, edit tx)
+  expect (tx.broken_rule is none) == is_erased
+}
+
 test "a gap runs on through as many days without help as there's room for" {
   first = clock.parse_date("2027-01-11")
   dates = first.through(first.plus_days(max_days - 1) else panic("it's before the year 9999"))
