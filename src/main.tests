@@ -663,6 +663,98 @@ test "what was uncovered before a day changed is still shown just once" {
   })
 }
 
+// ## A plain model of one task, and two assistants whose circumstances keep changing
+
+type Person = ann | bo
+type Trait = has_hours | has_stamina | has_skill
+type Step = toggle(Person, Trait) | toggle_helpers | toggle_need | confirm | crash
+type Steps = List<Step> where it.size <= 12
+
+data Need { helpers: Int = 1, is_skilled: Bool = false }
+
+data Helper {
+  has_hours: Bool = true,
+  has_stamina: Bool = true,
+  has_skill: Bool = true,
+  is_booked: Bool = false,
+}
+
+fn Helper.can_meet(self, need: Need) -> Bool {
+  @has_hours and @has_stamina and (@has_skill or not need.is_skilled)
+}
+
+// Changes one thing about the helper, and returns the line that tells the server so.
+fn Helper.toggle(edit self, name: Str, changed: Trait) -> Text {
+  match changed {
+    :has_hours => {
+      @has_hours = not @has_hours
+      "available {name} mon {if @has_hours { "8-9" } else { "8-8:59" }}"
+    }
+    :has_stamina => {
+      @has_stamina = not @has_stamina
+      "assistant {name} longest {if @has_stamina { "1h" } else { "59m" }}"
+    }
+    :has_skill => {
+      @has_skill = not @has_skill
+      "assistant {name} skills {if @has_skill { "hoist" } else { "none" }}"
+    }
+  }
+}
+
+fn is_briefed(person: Person) -> Bool { say("briefing {person.name}").contains("08:00-09:00 wash") }
+
+test "whatever changes, the plan is called covered exactly when enough people can do it" (
+  steps: Steps,
+) {
+  with_server(() => {
+    for person in Person.all {
+      enter(["assistant {person.name} skills hoist", "available {person.name} mon 8-9"])
+    }
+
+    enter(["day 2027-01-11", "add wash fixed 8-9"])
+
+    var team = [Helper {}, Helper {}], wanted = Need {}, confirmed = Need {}
+    for step in [Step.confirm] + steps {
+      match step {
+        :toggle(person, changed) => enter([team[Int(person)].toggle(person.name, changed)])
+        :toggle_helpers => {
+          wanted.helpers = 3 - wanted.helpers
+          enter(["change wash helpers {wanted.helpers}"])
+        }
+        :toggle_need => {
+          wanted.is_skilled = not wanted.is_skilled
+          enter(["change wash needs {if wanted.is_skilled { "hoist" } else { "none" }}"])
+        }
+        :confirm => {
+          able = team.count(helper => helper.can_meet(wanted))
+          enter(["review"])
+          expect say("confirm 1").ends_with("is confirmed.") == (able >= wanted.helpers)
+          if able < wanted.helpers { enter(["confirm 1 anyway"]) }
+          confirmed = wanted
+          for person in Person.all { team[Int(person)].is_booked = is_briefed(person) }
+          expect team.count(helper => helper.is_booked) == min(able, wanted.helpers)
+        }
+        :crash => {
+          restart()
+          enter(["day 2027-01-11"])
+        }
+      }
+
+      on_duty = team.map(helper => helper.is_booked and helper.can_meet(confirmed))
+      expect Person.all.map(person => is_briefed(person)) == on_duty
+
+      is_covered = [confirmed, wanted].all(
+        need => [0, 1].count(i => on_duty[i] and team[i].can_meet(need)) >= need.helpers
+      )
+      plan = say("plan")
+      expect plan.contains("All covered.") == is_covered
+      expect plan.lines().any(line => line.starts_with("  UNCOVERED 08:00-09:00 wash"))
+        != is_covered
+      expect say("week").contains("All covered.") == is_covered
+    }
+  })
+}
+
 // ## Nights
 
 // On Monday the employer is left at 22:30 for at most 8 hours, and on Tuesday gets up at 08:00.
