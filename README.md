@@ -65,25 +65,65 @@ in with it and types `briefing 2027-01-11`:
 A day runs from 04:00 to 04:00, and `01:00+1` is after midnight. NOTES.md has the finer rules.
 
 ## What's proved
+The proofs are about commands that finish, once they've been read. They take the store's word for
+what it holds.
+
+**Activities**
 - Every option has every activity of the day. A fixed one is at exactly its time, and a movable one
-  keeps its length inside its window.
+  keeps its length inside its window. No two clash, in a day that's accepted or in an option for it.
+
+**Cover**
 - A two-person task counts as covered exactly when two different assistants are on shift and on duty
   for all of it, travel included. Each minute of a one-person task has someone on duty or is
   reported. An activity that lacks help gets a line in the plan that starts with `UNCOVERED`.
-- Given the times at which a gap applies, every stretch alone that's too long is found. Working out
-  those times, and showing the stretches, is only tested.
-- A briefing is made of exactly that assistant's shifts and duties, and the notes shared with them,
-  and it marks a two-person task that has no second helper. Who is signed in, the briefing's wording,
-  and a place that comes from a background activity are only tested.
-- A plan's paid hours include each shift's minimum and both journeys. Adding up a week is only tested.
+- So does every stretch alone that's longer than a gap allows, and no other time is reported as one.
+  A gap that's still running at 04:00 is handed on to the next day with its limit and the time by which
+  someone is due, and a night that's too long is reported there. Only confirmed plans hand one on.
+- `review`, `option`, `plan` and `week` say "All covered" exactly when every activity has its help and
+  no gap is too long. Otherwise they say "UNCOVERED" in its place.
+- If a day has changed since it was confirmed, "All covered" also needs the confirmed duties to cover
+  its activities as they are now, and `plan` has an `UNCOVERED` line for each that they don't. That
+  every duty which still helps is counted is only tested. Briefings, and the gap that's handed on, stay
+  with the day as it was confirmed.
+
+**Confirming**
+- `confirm` saves exactly the plan that was reviewed, and only if it has the day's present activities,
+  and suits the team, their pay and the night before as they are now.
+- Without `anyway`, it refuses a plan that isn't all covered or that takes the week over its funding.
+  It accepts any other that's up to date, if there's room for the day.
+- No command removes a confirmed plan unless its day is erased too.
+- However the team changes, a coming day's plan books nobody outside their hours, for longer than their
+  longest shift, without a break, or for a skill that they lack. It keeps every shift and duty that
+  can still be done. The `WITHDRAWN` and `CHANGED` marks, and the warnings in a reply, are only tested.
+
+**Hours**
+- A plan's paid hours include each shift's minimum and both journeys. A week's are the sum of its
+  confirmed plans from Monday to Sunday, each counted once, and what's shown as left or over is the
+  difference from the funding. Writing minutes as `1h30m` is only tested.
+
+**Briefings**
+- A briefing is made of exactly that assistant's shifts, with their paid time, their duties, with
+  their journeys, and the notes shared with them. It marks a two-person task that has no second helper.
+  Its wording is only tested.
+- A note only gains a reader from a `share` that names them, and `unshare` takes them off it.
+- Every reply to a signed-in assistant, their list of dates and their refusals too, is the same
+  whatever the notes that aren't shared with them say, whatever the activities that they have no part in
+  are called, and whatever the funding and any unconfirmed changes to a day are. The same goes for those
+  activities' places, except that a duty with no place of its own shows that of the activity that it's
+  during. This compares plans with the same team and the same shifts, so it leaves out what someone
+  might guess from their own hours, or from how long a reply takes. That another assistant is never
+  named is only tested.
+- Signing in only opens the employer's console if the employer's code was accepted. An assistant's
+  commands only reach their own console, which changes nothing. Making and checking codes is only tested.
 
 ## What's checked as it runs
-No day has two activities that clash. No plan books someone outside their hours, for longer than
-their longest shift, without a break, or for a skill that they lack. No plan is saved unless it has
-exactly its day's activities.
+The search for shifts isn't proved, so each plan that it proposes is checked before it's offered. It
+can't book someone outside their hours, for longer than their longest shift, without a break, or for a
+skill that they lack, or pay them by other terms than their own. No plan is saved unless it has exactly
+its day's activities.
 
 ## What's only tested
-Everything else, including reading commands, sign-in, refusing a review that's out of date, and that
+Everything else, including reading commands and applying them to the team and the day, and that
 confirmed plans survive crashes and disk faults. The searches aren't exhaustive. On small days without
 gaps, the shifts match the best that trying every assignment finds. On others, a cheaper or
 better-covered plan may exist.
