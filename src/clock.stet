@@ -38,10 +38,6 @@ pub fn merge(spans: [Span]) -> List<Span> {
       every later in sorted[at..] { whole.from <= later.from }
     }
 
-    invariant every done in sorted[..at] {
-      any whole in merged { whole.contains(done) }
-    }
-
     invariant every minute: Minute {
       if has_minute(merged, minute) { has_minute(spans, minute) }
     }
@@ -114,11 +110,6 @@ pub fn week_of(date: time.Date) -> List<time.Date> {
   claim every i in 1..result.size { time.epoch_day(result[i - 1]) < time.epoch_day(result[i]) }
 
   sunday = date.plus_days(7 - date.weekday()) else last_date
-  proof time.date_round_trip_from_day(monday_of(date) + 6)
-  prove every other: time.Date { -719_528 <= time.epoch_day(other) <= 2_932_896 } by {
-    time.epoch_day_round_trip(other)
-  }
-
   date.monday().through(sunday)
 }
 

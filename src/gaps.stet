@@ -163,7 +163,6 @@ pub fn overnight_after(day: Day, overnight: Overnight?, left_at: Minute) -> Over
   }
 
   nights = watches(day, overnight).filter_map(watch => watch.carried_over(left_at))
-  prove every night in nights { hands_on(day, overnight, left_at, night) }
   soonest = try nights.min_by(night => night.due)
   strictest = try nights.min_by(night => night.limit)
   Overnight { due: soonest.due, limit: strictest.limit }

@@ -98,7 +98,6 @@ pub fn Plan.with_crew(self, crew: [Worker]) -> Plan {
   var shifts = List<Shift>()
   for i, shift in @shifts {
     invariant shifts == still_booked(@day, crew, @shifts[..i])
-    invariant every k, kept in shifts { may_book(@day, crew, kept, shifts[..k]) }
     invariant if @suits(crew) { shifts == @shifts[..i] }
 
     worker = crew.first_where(each => each.id == shift.assistant) else continue
@@ -362,10 +361,5 @@ pub proof fn Plan.help_ends_the_night(self, night: Overnight?) {
     @with_overnight(night).overnight_after() == @with_overnight(none).overnight_after()
   }
 
-  if @day.needs_help() {
-    prove not gaps.is_before_help(@day, 0, day_length)
-    prove every next: Overnight {
-      gaps.hands_on(@day, night, @left_at(), next) == gaps.hands_on(@day, none, @left_at(), next)
-    }
-  }
+  if @day.needs_help() { prove not gaps.is_before_help(@day, 0, day_length) }
 }

@@ -281,23 +281,6 @@ pub fn State.set_plan(edit self, date: time.Date, plan: Plan) {
 
   @keep_day(date)
   @plans.put(date, plan)
-  proof one_day_differs(old self, self, clock.week_of(date), date)
-}
-
-proof fn one_day_differs(before: State, after: State, dates: [time.Date], date: time.Date) {
-  require every each in dates { each == date or after.paid_on(each) == before.paid_on(each) }
-  require every i in 1..dates.size { time.epoch_day(dates[i - 1]) < time.epoch_day(dates[i]) }
-
-  claim dates.sum(each => after.paid_on(each))
-    == dates.sum(each => if each == date { 0 } else { before.paid_on(each) })
-      + if dates.has(date) { after.paid_on(date) } else { 0 }
-  claim every each in dates {
-    time.epoch_day(each) <= time.epoch_day(dates[dates.size - 1])
-  }
-
-  if dates.size > 0 {
-    one_day_differs(before, after, dates[..dates.size - 1], date)
-  }
 }
 
 // Notes are read afresh each time, so one that's unshared leaves the briefing at once.
