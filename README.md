@@ -76,9 +76,9 @@ what it holds.
 - A two-person task counts as covered exactly when two different assistants are on shift and on duty
   for all of it, travel included. Each minute of a one-person task has someone on duty or is
   reported. An activity that lacks help gets a line in the plan that starts with `UNCOVERED`.
-- So does every stretch alone that's longer than a gap allows, and no other time is reported as one.
-  A gap that's still running at 04:00 is handed on to the next day with its limit and the time by which
-  someone is due, and a night that's too long is reported there. Only confirmed plans hand one on.
+- So does every stretch alone that's longer than a gap allows. A gap that's still running at 04:00
+  is handed on to the next day with its limit and the time by which someone is due, and a night that's
+  too long is reported there. Only confirmed plans hand one on.
 - `review`, `option`, `plan` and `week` say "All covered" exactly when every activity has its help and
   no gap is too long. Otherwise they say "UNCOVERED" in its place.
 - If a day has changed since it was confirmed, "All covered" also needs the confirmed duties to cover
@@ -123,7 +123,7 @@ skill that they lack, or pay them by other terms than their own. No plan is save
 its day's activities.
 
 ## What's only tested
-Everything else, including reading commands and applying them to the team and the day, and that
-confirmed plans survive crashes and disk faults. The searches aren't exhaustive. On small days without
-gaps, the shifts match the best that trying every assignment finds. On others, a cheaper or
-better-covered plan may exist.
+Everything else, including reading commands, giving each the chosen day and its saved data, applying
+changes to the team and the day, which days count as over, and that confirmed plans survive crashes
+and disk faults. The searches aren't exhaustive. On small days without gaps, the shifts match the best
+that trying every assignment finds. On others, a cheaper or better-covered plan may exist.

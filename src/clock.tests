@@ -52,3 +52,9 @@ test week_text {
   "0000-01-01" => "1 2"
   "9999-12-31" => "27 28 29 30 31"
 }
+
+test "yesterday is still open, right up to midnight in UTC" {
+  midnight = parse_date("2027-01-13").start_of_day()
+  expect first_open_date(midnight - 1ms) == parse_date("2027-01-11")
+  expect first_open_date(midnight) == parse_date("2027-01-12")
+}

@@ -9,12 +9,16 @@ import tasks
 import server/config
 import server/listener
 import server/saved_state
+import ./note_commands
 import ./review
 import ./state { database }
 import ./talk
 
 // Every plan that's saved meets the claims of Review.confirm.
 claim never uses state.State.set_plan except [review.Review.confirm]
+
+// And every change to who may read a note meets those of note_commands.run.
+claim never uses state.State.set_notes except [note_commands.run]
 
 data Options is cli.Cli {
   listen: net.Address,  // where the employer and the assistants connect

@@ -61,9 +61,10 @@ pub fn Review.confirm(self, edit state: State, number: Int, is_anyway: Bool, now
     state.paid_in_week(@date, except: none) <= funded
   }
 
-  // **Not refused for nothing.**
+  // **Not refused for nothing.** Any other option that's up to date is accepted.
   claim if @options.get(number - 1) is some(option)
-      and @is_current(before, now)
+      and before.inputs(@date, now) == @inputs
+      and others == @budget
       and before.has_room_for(@date) {
     succeeds
       == (is_anyway

@@ -120,6 +120,8 @@ pub fn State.hours_on(self, assistant: Assistant, date: time.Date) -> Hours {
 pub fn State.day(self, date: time.Date) -> Day { @days.get(date) else Day.empty() }
 
 pub fn State.has_room_for(self, date: time.Date) -> Bool {
+  claim result == (@days.row(date) is not none or @days.entries().size < 4_000)
+
   @days.has(date) or @days.size() < max_days
 }
 
@@ -285,6 +287,11 @@ pub fn State.set_plan(edit self, date: time.Date, plan: Plan) {
 
 // Notes are read afresh each time, so one that's unshared leaves the briefing at once.
 pub fn State.briefing(self, reader: AssistantId, date: time.Date, now: Moment) -> Briefing {
+  claim match @staffed_plan(date, now) {
+    some(plan) => result == briefing.for_assistant(reader, plan, @day_notes.row(date)?.all else [])
+    none => result.shifts.is_empty() and result.notes.is_empty()
+  }
+
   plan = @staffed_plan(date, now) else return Briefing.empty()
   briefing.for_assistant(reader, plan, @notes(date).all)
 }
