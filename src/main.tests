@@ -121,6 +121,14 @@ test "the hours for one date take the place of the usual ones" {
   })
 }
 
+test "starting a day afresh doesn't book someone on their day off" {
+  with_server(() => {
+    enter(["assistant Ann", "available Ann mon 7-12", "available Ann 2027-01-11 none"])
+    enter(["day 2027-01-11", "add tea fixed 9-10", "erase 2027-01-11", "add wash fixed 8-9"])
+    expect say("review").contains("0 shifts, 0m paid. UNCOVERED: wash.")
+  })
+}
+
 // ## Describing a day
 
 test "activities are added, changed, removed and copied" {
