@@ -129,6 +129,23 @@ test "starting a day afresh doesn't book someone on their day off" {
   })
 }
 
+test "only a command about the team changes when someone can work on a coming day" {
+  with_server(() => {
+    confirm_monday()
+    enter(["available Ann 2027-01-11 8-12", "available Bo 2027-01-12 none"])
+    set_today(each("2027-01-09", "2027-01-12"))
+    before = [say("team 2027-01-11"), say("team 2027-01-12")]
+
+    lines = "add tea fixed 14-15; change tea helpers 2; remove wash; note Hi; share 1 Bo; "
+      + "unshare 1 Bo; unnote 1; funding 1h; invite Bo; review; confirm 1 anyway; "
+      + "day 2027-01-12; copy 2027-01-11; erase 2027-01-11; erase 2027-01-12"
+    for line in lines.split(';') {
+      enter([line])
+      expect [say("team 2027-01-11"), say("team 2027-01-12")] == before
+    }
+  })
+}
+
 // ## Describing a day
 
 test "activities are added, changed, removed and copied" {
