@@ -29,6 +29,7 @@
   others even in option 1, and every move from the preferred time is shown.
 - An activity can't be removed while another is `after` or `during` it.
 - `copy` fills an empty day with another's activities, and never with its notes.
+- `erase` keeps the hours that were set for that date, such as a day off, unless the day is over.
 - Times are as the wall clock shows them, so a shift over a change of the clocks is counted an hour
   too long or too short.
 - An activity or a range of hours that crosses 04:00 is entered in two parts, one on each day. Its

@@ -64,7 +64,7 @@ pub fn Session.respond(edit self, request: Request) -> Reply {
     :show_week => confirmed.show_week(database.state(), @date(), now)
     :show_briefing(name) => confirmed.show_briefing(database.state(), @date(), name, now)
     :erase(date) => change(state => {
-      state.erase_day(date)
+      state.erase_day(date, now)
       Reply { summary: "{date_text(date)} is erased." }
     })
   }

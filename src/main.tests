@@ -146,6 +146,13 @@ test "only a command about the team changes when someone can work on a coming da
   })
 }
 
+test "erasing a day that's over forgets the hours that were set for it" {
+  with_server(() => {
+    enter(["assistant Ann", "available Ann 2027-01-07 7-12", "erase 2027-01-07"])
+    expect say("team 2027-01-07").contains("Not available on 2027-01-07.")
+  })
+}
+
 // ## Describing a day
 
 test "activities are added, changed, removed and copied" {

@@ -96,7 +96,7 @@ pub const help: List<Text> = [
   "plan: show the day's confirmed plan",
   "week: compare its week's confirmed plans with the funding",
   "briefing NAME: show exactly what that assistant sees for the day",
-  "erase DATE: delete all that's kept about a day",
+  "erase DATE: delete a day's activities, notes and plan, and once it's over, the hours set for that date",
   "quit: leave",
 ]
 

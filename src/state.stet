@@ -145,11 +145,14 @@ pub fn State.set_notes(edit self, date: time.Date, notes: Notes) {
   @day_notes.put(date, notes)
 }
 
-pub fn State.erase_day(edit self, date: time.Date) {
+// A coming day may be planned afresh, so it keeps the hours that people can work on it.
+pub fn State.erase_day(edit self, date: time.Date, now: Moment) {
   @days.remove(date)
   @plans.remove(date)
   @day_notes.remove(date)
-  for assistant in @team() { @special_hours.remove((assistant.id, date)) }
+  if date < clock.first_open_date(now) {
+    for assistant in @team() { @special_hours.remove((assistant.id, date)) }
+  }
 }
 
 pub fn State.crew(self, date: time.Date) -> List<Worker> {

@@ -25,7 +25,7 @@ test "a confirmed plan can be erased with its day, but not by itself" {
 
   is_erased = each(true, false)
   var after = copy before, tx = saved_state.fake_tx("", Moment.epoch())
-  if is_erased { after.erase_day(date) } else { after.plans.remove(date) }
+  if is_erased { after.erase_day(date, tx.now) } else { after.plans.remove(date) }
   saved_state.run_rules(before, after, edit tx)
   expect (tx.broken_rule is none) == is_erased
 }
