@@ -1,9 +1,11 @@
 #!/usr/bin/env python3
 """Runs the built server on the largest day that its limits allow, and then kills and restarts it.
+Last, an assistant takes every connection that there's room for.
 
 The test runner sets PROGRAM and PORT, and starts this in an empty folder.
 """
 import os
+import resource
 import socket
 import subprocess
 import threading
@@ -20,16 +22,23 @@ def start_server():
         [os.environ["PROGRAM"], "--listen", f"127.0.0.1:{PORT}"],
         env={**os.environ, "EMPLOYER_CODE": EMPLOYER_CODE, "DATA": "data"},
         stdout=subprocess.PIPE,
+        # With this few files, there's only room for about 100 connections.
+        preexec_fn=lambda: resource.setrlimit(resource.RLIMIT_NOFILE, (256, 256)),
     )
     assert server.stdout.readline().startswith(b"listening")
     return server
+
+
+class ServerFull(Exception):
+    pass
 
 
 class Console:
     def __init__(self, code):
         self.socket = socket.create_connection(("127.0.0.1", PORT), timeout=50)
         self.reader = self.socket.makefile(encoding="utf-8")
-        self.reader.readline()
+        if "is full" in self.reader.readline():
+            raise ServerFull()
         self.accept(f"login {code}")
 
     def send(self, line):
@@ -99,6 +108,18 @@ def check_option(employer, number):
         assert any(line.replace("+1", "").startswith(heading) for line in lines), heading
 
 
+def sign_in_while_full(assistant_code):
+    held = []
+    try:
+        while len(held) < 256:
+            held.append(Console(assistant_code))
+    except ServerFull:
+        pass
+
+    time.sleep(6)  # A connection counts as idle after 5 s.
+    Console(EMPLOYER_CODE).accept("team")
+
+
 server = start_server()
 try:
     employer = Console(EMPLOYER_CODE)
@@ -118,6 +139,10 @@ try:
         briefing = console.accept(f"briefing {DATE}")
         assert briefing == briefings[name]
         assert [other for other in TEAM if other in "".join(briefing)] == [name]
+
+    employer = Console(EMPLOYER_CODE)
+    sign_in_while_full(codes[TEAM[0]])
+    employer.accept("team")  # However slowly the employer types, they keep their place.
 
     server.terminate()
     assert server.wait(10) == 0
