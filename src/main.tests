@@ -567,6 +567,17 @@ test "a code that's withdrawn stops working, even on an open connection" {
   })
 }
 
+test "once a code is withdrawn, no line keeps its connection open" {
+  with_server(() => {
+    enter(["assistant Bo"])
+    sign_in("bo", invite("Bo"))
+    line = each("briefing", "help", "plan", "", "\u{1b}", "x".repeat(5_000))
+    expect not write_bytes("bo", "{line}\n", 1s).is_closed()
+    enter([each("invite Bo", "leaver Bo")])
+    expect write_bytes("bo", "{line}\n", 1s).is_closed()
+  })
+}
+
 // ## Changes after a plan is confirmed
 
 test "if one of two helpers drops out, the employer and the other helper are both told" {
