@@ -66,7 +66,8 @@
 - A briefing exists only once its day is confirmed, and never names another assistant. The server
   sends nothing by itself, so the employer tells an assistant when theirs has changed.
 - Sharing and unsharing a note take effect at once.
-- A new `invite`, or `leaver`, stops the old code, even on an open connection.
+- A new `invite`, or `leaver`, stops the old code, and closes a connection that uses it at its next line.
+- When the server is full, an assistant's idle connection is closed to make room for a new caller.
 - What's erased may stay in the data folder's files for up to a day.
 - A wrong first line closes the connection. So do 5 minutes of silence before signing in, or 2 hours
   after.

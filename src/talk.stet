@@ -22,6 +22,13 @@ pub const options: listener.Options = listener.Options { idle_timeout: 5m, shutd
 
 type Caller = employer(employer.Session) | assistant(CodeHash)
 
+fn Caller.has_access(self) -> Bool {
+  match self {
+    :employer(_) => true
+    :assistant(code) => database.state().assistant_with(code) is not none
+  }
+}
+
 pub fn handle_connection(edit connection: listener.Connection, tokens: config.Tokens) {
   connection.send("OK Shifts Around My Day. Type login and your code.\n")
   connection.mark_idle()
@@ -31,6 +38,9 @@ pub fn handle_connection(edit connection: listener.Connection, tokens: config.To
   caller = sign_in(connection.socket, line, tokens) catch e {
     return connection.send(error_text(e.message))
   }
+
+  // Otherwise an assistant's open connections could leave no room for the employer.
+  if caller is :assistant(_) { connection.evict_when_full = :any_idle }
 
   connection.idle_timeout = signed_in_timeout
   connection.send("OK Welcome. Type help for the commands.\n")
@@ -59,7 +69,7 @@ fn sign_in(socket: net.Conn, line: [u8], tokens: config.Tokens) -> Caller {
 }
 
 fn answer_lines(edit connection: listener.Connection, take caller: Caller) {
-  loop {
+  while caller.has_access() {
     connection.mark_idle()  // A shutdown doesn't wait for a connection that is between requests.
     line = connection.read_line(max_line_size) catch :too_long {
       connection.skip_line()
