@@ -51,6 +51,12 @@ test "movable activities are fitted in when only one order works" {
   expect times_of(lines) == ["09:00-10:00", "07:00-08:30", "08:30-09:00"]
 }
 
+test "a clash at lunch doesn't move the morning's activities" {
+  morning = ["eat movable 7-9 1h prefer 8", "wash movable 7-9 1h"]
+  expect times_of(morning + ["lunch movable 12-14 30m", "call fixed 12-13"])
+    == ["08:00-09:00", "07:00-08:00", "13:00-13:30", "12:00-13:00"]
+}
+
 test "an activity stays after the one that it follows" {
   lines = ["dress movable 7-9 20m after wash", "wash movable 7-9 30m prefer 8"]
   expect times_of(lines) == ["07:30-07:50", "07:00-07:30"]
