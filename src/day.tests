@@ -67,13 +67,14 @@ test "an activity stays after the one that it follows" {
 type Step = Int where 0 <= it <= 5
 data Sketch { from: Step, slack: Step, length: Step, has_travel: Bool }
 
-// Tries every start for each sketch in turn. `busy` has the minutes that are taken.
-fn can_fit(sketches: [Sketch], busy: [Int]) -> Bool {
-  [sketch, ..] = sketches else return true
-  for shift in 0..=sketch.slack {
-    travel = if sketch.has_travel { 1 } else { 0 }
-    minutes = List.filled_by(sketch.length + 1 + travel, i => 3 * sketch.from + shift - travel + i)
-    if not minutes.any(minute => busy.has(minute)) and can_fit(sketches[1..], busy + minutes) {
+// Tries every start for each activity in turn. `busy` has the minutes that are taken.
+fn can_fit(activities: [Activity], busy: [Int]) -> Bool {
+  [activity, ..] = activities else return true
+  (window, length) = (activity.window else activity.wish, activity.wish.size())
+  for start in window.from..=window.to - length {
+    travel = activity.travel_there
+    minutes = List.filled_by(length + travel, i => start - travel + i)
+    if not minutes.any(minute => busy.has(minute)) and can_fit(activities[1..], busy + minutes) {
       return true
     }
   }
@@ -94,9 +95,31 @@ test "a small day is accepted exactly when some arrangement fits" (sketches: [Sk
     }
   })
 
-  if can_fit(sketches, []) {
+  if can_fit(activities, []) {
     expect arrange(activities).activities() == activities
   } else {
     expect arrange(activities) fails Refusal { .. }
+  }
+}
+
+data Wish { at: Step, length: Step, earlier: Step, later: Step }
+
+test "an activity only loses its preferred time to those that keep theirs" (wishes: [Wish; 4]) {
+  activities = List.filled_by(4, i => {
+    Wish { at, length, earlier, later } = wishes[i]
+    wish = Span { from: 60 + 2 * at, to: 61 + 2 * at + length / 2 }
+    window = Span { from: wish.from - 2 * earlier, to: wish.to + 2 * later }
+    Activity { name: "a{i}", wish, window }
+  })
+
+  if not can_fit(activities, []) { return }
+  slots = arrange(activities).slots
+  for moved in slots.filter(slot => slot.span != slot.activity.wish) {
+    pinned = slots.map(slot => {
+      is_pinned = slot == moved or slot.span == slot.activity.wish
+      if is_pinned { Activity { ..slot.activity, window: none } } else { slot.activity }
+    })
+
+    expect not can_fit(pinned, [])
   }
 }
