@@ -25,8 +25,9 @@
 
 ### Days
 - An activity that clashes, or that there's no room for, is refused when it's entered.
-- A movable activity prefers the start of its window, unless it says otherwise. It gives way to the
-  others even in option 1, and every move from the preferred time is shown.
+- A movable activity prefers the start of its window, unless it says otherwise. Even in option 1, it
+  gives way to fixed ones and to those entered before it, and moves if the rest wouldn't otherwise fit.
+  Every move from the preferred time is shown.
 - An activity can't be removed while another is `after` or `during` it.
 - `copy` fills an empty day with another's activities, and never with its notes.
 - `erase` keeps the hours that were set for that date, such as a day off, unless the day is over.

@@ -59,7 +59,7 @@ test "a clash at lunch doesn't move the morning's activities" {
 
 test "an activity stays after the one that it follows" {
   lines = ["dress movable 7-9 20m after wash", "wash movable 7-9 30m prefer 8"]
-  expect times_of(lines) == ["07:30-07:50", "07:00-07:30"]
+  expect times_of(lines) == ["08:30-08:50", "08:00-08:30"]
   expect day_of(["a movable 7-9 5m after b", "b movable 7-9 5m after a"]) fails Refusal { .. }
   expect day_of(["a fixed 7-8 after b", "b fixed 8-9"]) fails Refusal { .. }
 }
