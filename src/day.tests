@@ -64,6 +64,12 @@ test "an activity stays after the one that it follows" {
   expect day_of(["a fixed 7-8 after b", "b fixed 8-9"]) fails Refusal { .. }
 }
 
+test "a day with hours to spare has room to cook before eating" {
+  errands = List.filled_by(8, i => "errand{i} movable 7-22 30m")
+  lines = errands + ["cook movable 7-22 2h", "eat movable 10-10:30 30m after cook"]
+  expect day_of(lines.map(line => line[..])).slots.size == 10
+}
+
 type Step = Int where 0 <= it <= 5
 data Sketch { from: Step, slack: Step, length: Step, has_travel: Bool }
 
