@@ -129,3 +129,30 @@ test "an activity only loses its preferred time to those that keep theirs" (wish
     expect not can_fit(pinned, [])
   }
 }
+
+// The routine fits end to end. Each part but the last may be held there only by the one after it.
+test "errands that can be at any time never crowd out a routine" (
+  errands: [Step; 24],
+  routine: [(Step, Bool); 3],
+  start: Step,
+) {
+  whole = Span { from: 0, to: clock.day_length }
+  var activities = List.filled_by(24, i => Activity {
+    name: "errand{i}",
+    wish: Span { from: 0, to: 7 + 5 * errands[i] },
+    window: whole,
+  })
+
+  var from = 20 * start
+  window = Span { from, to: from + routine.sum(((length, _)) => 30 + 15 * length) }
+  for i, (length, is_loose) in routine {
+    wish = Span { from, to: from + 30 + 15 * length }
+    var part = Activity { name: "part{i}", wish, window }
+    if i > 0 { part.after = "part{i - 1}" }
+    if is_loose and i < 2 { part.window = whole }
+    activities.push(part)
+    from = wish.to
+  }
+
+  expect arrange(activities).activities() == activities
+}
