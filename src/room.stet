@@ -32,34 +32,66 @@ pub fn free_slots(activity: Activity, others: [Slot], more_starts: [Int] = []) -
 // Returns a time for each activity, given the slots of the fixed ones. In the order that they were
 // entered, each gets the time that it prefers if the rest still fit.
 pub fn find_times(activities: [Activity], fixed: [Slot]) -> List<Span>? {
-  var kept = copy fixed
-  var waiting = List.filled_by(activities.size, i => i).filter(i => activities[i].is_movable())
-  var times = try fit(activities, kept, waiting, max_tries)
-  for index in copy waiting {
-    wished = activities[index].at(activities[index].wish) else continue
-    if kept.any(other => other.clashes_with(wished)) { continue }
-    others = waiting.filter(other => other != index)
-    if times[index] != wished.span {
-      times = fit(activities, kept + [wished], others, max_tries_per_wish) else continue
-    }
+  var times = try fit(activities, fixed, max_tries)
+  var pinned = copy activities, placed = copy fixed
+  for index, activity in activities {
+    wished = activity.at(activity.wish) else continue
+    if not activity.is_movable() or placed.any(other => other.clashes_with(wished)) { continue }
 
-    kept.push(wished)
-    waiting = others
+    pinned[index].window = none
+    placed.push(wished)
+    if times[index] == activity.wish { continue }
+    if fit(pinned, placed, max_tries_per_wish) is some(better) {
+      times = better
+    } else {
+      pinned[index].window = activity.window
+      _ = placed.pop()
+    }
   }
 
   times
 }
 
-// Fits the `waiting` activities around the others, which are `placed` at the times they prefer.
-fn fit(activities: [Activity], placed: [Slot], waiting: [Int], tries_left: Int) -> List<Span>? {
+fn fit(activities: [Activity], fixed: [Slot], tries_left: Int) -> List<Span>? {
+  movable = List.filled_by(activities.size, i => i).filter(i => activities[i].is_movable())
+  if fit_urgent_first(activities, fixed, movable) is some(times) { return times }
+
   var search = Search {
     activities,
     times: activities.map(activity => activity.wish),
-    placed: copy placed,
+    placed: copy fixed,
     tries_left,
   }
 
-  if search.place_from(0, waiting) { search.times } else { none }
+  if search.place_from(0, movable) { search.times } else { none }
+}
+
+// One pass that never goes back, so it suits a day with time to spare, however much is in it.
+fn fit_urgent_first(activities: [Activity], fixed: [Slot], movable: [Int]) -> List<Span>? {
+  ends = latest_ends(activities)
+  var times = activities.map(activity => activity.wish), placed = copy fixed
+  for index in movable.sorted_by(each => ends[each]) {
+    slot = try free_slots(activities[index], placed).first()
+    times[index] = slot.span
+    placed.push(slot)
+  }
+
+  times
+}
+
+// When each activity has to be over, to leave time for those that come after it.
+fn latest_ends(activities: [Activity]) -> List<Int> {
+  var ends = activities.map(activity => Int(activity.limits().to))
+  for last in 0..activities.size {
+    var later = last
+    for _ in activities {  // A chain of `after`s may be a circle.
+      earlier = activities.find_where(other => activities[later].follows(other)) else break
+      ends[earlier] = min(ends[earlier], ends[later] - activities[later].wish.size())
+      later = earlier
+    }
+  }
+
+  ends
 }
 
 type Search { activities: [Activity], times: List<Span>, placed: List<Slot>, tries_left: Int }
