@@ -37,6 +37,12 @@ test "a long activity is handed over at the task that needs both" {
   expect plan_of(day_of(lines), crew).shifts.map(shift => shift.duties.size) == [2, 2]
 }
 
+test "nobody hands over on the way to something inside a background activity" {
+  crew = [worker_of(1, "Ann", "9-11:45"), worker_of(2, "Bo", "11:45-17")]
+  lines = ["work fixed 9-17 background", "bank fixed 12-13 travel 30m helpers 0 during work"]
+  expect plan_of(day_of(lines), crew).uncovered(0).map(span => span.text()) == ["11:30-12:00"]
+}
+
 test "a cheaper assistant isn't used for help that they can't give" {
   crew = [worker_of(1, "Ann", "7-22"), worker_of(2, "Bo skills driving minimum 4h", "7-22")]
   expect shifts_for(["shop fixed 9-10 needs driving"], crew) == ["Bo 09:00-10:00"]
