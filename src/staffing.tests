@@ -1,4 +1,5 @@
 import ./activity { Activity }
+import ./clock
 import ./day
 import ./plan { Plan }
 import ./samples { day_of, worker_of }
@@ -209,6 +210,27 @@ test "on a small day, nothing covers more or costs less" (tasks: [Task; 4], peop
   given = plan.shifts.sum(shift => shift.duties.sum(duty => duty.span.size()))
   expect (uncovered, wanted - given, plan.paid_minutes())
     == best_outcome(activities, crew, [[], [], []])
+}
+
+// ## Handing over
+
+test "whoever helps on a journey is there for all of it" (
+  travel: [Small; 4],
+  handover: u8,
+  needs_help: Bool,
+) {
+  day = day_of([
+    "work fixed 9-11 background travel {9 * travel[0]}m/{9 * travel[1]}m",
+    "bank fixed 9:50-10:10 during work travel {9 * travel[2]}m/{9 * travel[3]}m helpers {if needs_help { 1 } else { 0 }}",
+  ])
+  time = clock.time_text(240 + Int(handover))
+  crew = [worker_of(1, "Ann", "7-{time}"), worker_of(2, "Bo", "{time}-14")]
+  duties = plan_of(day, crew).shifts.flat_map(shift => shift.duties)
+  for journey in day.slots.flat_map(slot => clock.gaps_in(slot.with_travel(), [slot.span])) {
+    for duty in duties {
+      expect duty.span.contains(journey) or not duty.span.overlaps(journey)
+    }
+  }
 }
 
 // ## Days with everything in them
