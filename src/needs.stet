@@ -46,12 +46,17 @@ pub fn seats(day: Day, crew: [Worker]) -> List<Seat> {
 // Cuts a background activity wherever it could be worth handing over, though not on a journey.
 fn pieces(slot: Slot, day: Day, crew: [Worker]) -> List<Span> {
   var cuts: List<Int> = List.filled_by(day_length / handover_step, i => i * handover_step)
-  for span in day.slots.map(each => each.with_travel()) + crew.flat_map(worker => worker.hours) {
+  journeys = day.slots.flat_map(each => clock.gaps_in(each.with_travel(), [each.span]))
+  for span in day.slots.map(each => each.span) + journeys + crew.flat_map(worker => worker.hours) {
     cuts.extend([span.from, span.to])
   }
 
-  cuts.retain(cut => slot.span.from < cut < slot.span.to)
-  cuts.extend([slot.with_travel().from, slot.span.from, slot.span.to, slot.with_travel().to])
+  whole = slot.with_travel()
+  cuts.retain(cut => {
+    whole.from < cut < whole.to and not journeys.any(journey => journey.from < cut < journey.to)
+  })
+
+  cuts.extend([whole.from, whole.to])
   cuts.sort()
   cuts.dedup()
   List.filled_by(cuts.size - 1, i => Span { from: cuts[i], to: cuts[i + 1] })
