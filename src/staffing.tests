@@ -38,6 +38,12 @@ test "a long activity is handed over at the task that needs both" {
   expect plan_of(day_of(lines), crew).shifts.map(shift => shift.duties.size) == [2, 2]
 }
 
+test "a long activity is handed over when someone's longest shift runs out" {
+  crew = [worker_of(1, "Ann longest 4h", "9-14"), worker_of(2, "Bo longest 4h", "13-18")]
+  expect shifts_for(["work fixed 9:15-17:15 background"], crew)
+    == ["Ann 09:15-13:15", "Bo 13:15-17:15"]
+}
+
 test "nobody hands over on the way to something inside a background activity" {
   crew = [worker_of(1, "Ann", "9-11:45"), worker_of(2, "Bo", "11:45-17")]
   lines = ["work fixed 9-17 background", "bank fixed 12-13 travel 30m helpers 0 during work"]
