@@ -239,6 +239,28 @@ test "whoever helps on a journey is there for all of it" (
   }
 }
 
+test "if one handover can cover a long activity, it's covered for no more than that costs" (
+  people: [Person; 2],
+  start: u8,
+  length: u8,
+) {
+  crew = crew_of(people)
+  wish = Span { from: Int(start), to: Int(start) + 60 + 2 * Int(length) }
+  var pays = List<Int>()
+  for cut in wish.from + 1..wish.to {
+    for first in 0..2 {
+      early = least_pay(crew[first], [Span { ..wish, to: cut }]) else continue
+      late = least_pay(crew[1 - first], [Span { ..wish, from: cut }]) else continue
+      pays.push(early + late)
+    }
+  }
+
+  least = pays.min() else return
+  plan = plan_of(day.arrange([Activity { name: "work", wish, is_background: true }]), crew)
+  expect plan.uncovered(0) == []
+  expect plan.paid_minutes() <= least
+}
+
 // ## Days with everything in them
 
 // Getting up, an outing with a task for two inside it, a meal and bed, each with or without a gap.
