@@ -51,7 +51,14 @@ fn pieces(slot: Slot, day: Day, crew: [Worker]) -> List<Span> {
     cuts.extend([span.from, span.to])
   }
 
+  // The first or the last helper may stay for just their minimum, or for as long as they can.
   whole = slot.with_travel()
+  for worker in crew {
+    for length in [worker.terms.minimum, worker.terms.longest] {
+      cuts.extend([whole.from + length, whole.to - length])
+    }
+  }
+
   cuts.retain(cut => {
     whole.from < cut < whole.to and not journeys.any(journey => journey.from < cut < journey.to)
   })
