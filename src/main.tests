@@ -830,6 +830,18 @@ test "if the morning was confirmed first, confirming the night warns about it" {
   })
 }
 
+test "shortening a confirmed night's gap shows that the morning is too late" {
+  with_server(() => {
+    enter_night()
+    enter(["day 2027-01-11", "change bed gap 10h", "review", "confirm 1"])
+    enter(["day 2027-01-12", "review", "confirm 1", "day 2027-01-11", "change bed gap 6h"])
+    expect say("week").lines()[..2] == [
+      "  Monday 2027-01-11: 1 shift, 1h paid. All covered. The next day's plan has to bring someone by 04:30. CHANGED since: review and confirm it again.",
+      "  Tuesday 2027-01-12: 1 shift, 1h paid. UNCOVERED: alone 04:00-08:00. An earlier day has CHANGED: confirm that again first.",
+    ]
+  })
+}
+
 // Ann can only call in briefly, every six hours, and Tuesday has no activities at all.
 test "a gap goes on through a day without help, whichever day was confirmed last" {
   with_server(() => {
