@@ -866,3 +866,25 @@ test "a gap goes on through a day without help, whichever day was confirmed last
     expect say("review").contains("All covered.")
   })
 }
+
+// Bed is at 22:00 on Monday, nobody comes on the days between, and then help is at 08:00.
+test "however an evening changes, the week is covered exactly when its night is short enough" {
+  with_server(() => {
+    enter(["assistant Ann", "available Ann mon-sun 8-23", "day 2027-01-11"])
+    enter(["add bed fixed 22-23", "review", "confirm 1"])
+    days_between = each(0, 1)
+    if days_between == 1 { enter(["day 2027-01-12", "review", "confirm 1"]) }
+    enter(["day 2027-01-{12 + days_between}", "add up fixed 8-9", "review", "confirm 1"])
+
+    (line, alone) = each(
+      ("change bed", 9 * 60),
+      ("change bed fixed 22-22:30", 9 * 60),
+      ("add read fixed 1-2 helpers 0", 7 * 60),
+    )
+    gap = alone - each(0, 1)
+    enter(["day 2027-01-11", "{line} gap {gap}m", "day 2027-01-{12 + days_between}"])
+    is_too_long = alone + 24 * 60 * days_between > gap
+    expect say("plan").contains("  UNCOVERED 04:00-08:00") == is_too_long
+    expect say("week").lines()[1 + days_between].contains("All covered.") != is_too_long
+  })
+}
