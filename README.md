@@ -82,9 +82,10 @@ what it holds.
 - `review`, `option`, `plan` and `week` say "All covered" exactly when every activity has its help and
   no gap is too long. Otherwise they say "UNCOVERED" in its place.
 - If a day has changed since it was confirmed, "All covered" also needs the confirmed duties to cover
-  its activities as they are now, and `plan` has an `UNCOVERED` line for each that they don't. That
-  every duty which still helps is counted is only tested. Briefings, and the gap that's handed on, stay
-  with the day as it was confirmed.
+  its activities as they are now, and `plan` has an `UNCOVERED` line for each that they don't. In `plan`
+  and `week`, the days after it also have to keep the gap that it would now hand on. That every duty
+  which still helps is counted is only tested. Briefings, and the next day's review, stay with the day
+  as it was confirmed.
 
 **Confirming**
 - `confirm` saves exactly the plan that was reviewed, and only if it has the day's present activities,

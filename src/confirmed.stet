@@ -10,36 +10,22 @@ import ./state { State }
 
 pub fn show_plan(state: State, date: time.Date, now: Moment) -> Reply {
   claim succeeds == (state.current_plan(date, now) is not none)
-  claim if succeeds and state.current_plan(date, now) is some(plan) {
-    result.summary == plan_line(state, date, plan)
-      and plan_text.lines(plan).is_prefix_of(result.lines)
-  }
-
   claim if succeeds
-      and state.current_plan(date, now) is some(plan)
-      and for_changed_day(state, date, plan) is some(changed) {
-    every line in plan_text.uncovered_lines(changed) { result.lines.has(line) }
+      and state.current_plan(date, now) is some(current)
+      and state.wanted_plan(date, now) is some(wanted) {
+    result.summary == plan_line(state, date, current, wanted)
+      and plan_text.lines(current).is_prefix_of(result.lines)
+      and every line in plan_text.uncovered_lines(wanted) { result.lines.has(line) }
   }
 
-  (some(confirmed), some(current)) = (state.confirmed_plan(date), state.current_plan(date, now))
-    else fail because("{date_text(date)} hasn't been confirmed.")
+  (some(confirmed), some(current), some(wanted)) = (
+    state.confirmed_plan(date),
+    state.current_plan(date, now),
+    state.wanted_plan(date, now),
+  ) else fail because("{date_text(date)} hasn't been confirmed.")
   var lines = plan_text.lines(current) + withdrawn_lines(confirmed, current)
-  if for_changed_day(state, date, current) is some(changed) {
-    lines.append(plan_text.uncovered_lines(changed).filter(line => not lines.has(line)))
-  }
-
-  Reply { lines, summary: plan_line(state, date, current) }
-}
-
-// The plan's shifts set against the day's activities, if those have changed since it was confirmed.
-fn for_changed_day(state: State, date: time.Date, plan: Plan) -> Plan? {
-  // **The day as it is now.** Whichever plan is judged has exactly its present activities.
-  claim (result else plan).day.holds(state.day(date).activities())
-  claim if result is some(changed) { changed == plan.for_day(state.day(date), state.crew(date)) }
-
-  wanted = state.day(date)
-  if plan.day.activities() == wanted.activities() { return none }
-  plan.for_day(wanted, state.crew(date))
+  lines.append(plan_text.uncovered_lines(wanted).filter(line => not lines.has(line)))
+  Reply { lines, summary: plan_line(state, date, current, wanted) }
 }
 
 fn withdrawn_lines(confirmed: Plan, current: Plan) -> List<Text> {
@@ -59,8 +45,9 @@ pub fn show_week(state: State, date: time.Date, now: Moment) -> Reply {
   claim result.summary == "{length_text(week.used)} paid in all. {week.text_after(0)}"
   claim result.lines.size == clock.week_of(date).size
   claim every i, each in clock.week_of(date) {
-    if state.current_plan(each, now) is some(plan) {
-      result.lines[i] == plan_line(state, each, plan)
+    if state.current_plan(each, now) is some(current)
+        and state.wanted_plan(each, now) is some(wanted) {
+      result.lines[i] == plan_line(state, each, current, wanted)
     }
   }
 
@@ -79,8 +66,8 @@ pub fn show_briefing(state: State, date: time.Date, name: Str, now: Moment) -> R
 // Returns a line for each coming day whose plan no longer works as it was confirmed.
 pub fn warnings(state: State, now: Moment) -> List<Text> {
   var lines = List<Text>()
-  state.each_coming_plan(now, (date, plan) => {
-    if is_upset(state, date, plan) { lines.push(plan_line(state, date, plan)) }
+  state.each_coming_plan(now, (date, current, wanted) => {
+    if is_upset(state, date, current) { lines.push(plan_line(state, date, current, wanted)) }
   })
 
   lines
@@ -94,17 +81,22 @@ fn is_upset(state: State, date: time.Date, current: Plan) -> Bool {
 }
 
 fn day_line(state: State, date: time.Date, now: Moment) -> Text {
-  plan = state.current_plan(date, now) else return "{date_text(date)}: not confirmed."
-  plan_line(state, date, plan)
+  (some(current), some(wanted)) = (state.current_plan(date, now), state.wanted_plan(date, now))
+    else return "{date_text(date)}: not confirmed."
+  plan_line(state, date, current, wanted)
 }
 
-fn plan_line(state: State, date: time.Date, plan: Plan) -> Text {
-  claim result.starts_with(
-    "{date_text(date)}: {plan_text.summary(plan, for_changed_day(state, date, plan))}"
-  )
+fn plan_line(state: State, date: time.Date, current: Plan, wanted: Plan) -> Text {
+  claim result.starts_with("{date_text(date)}: {plan_text.summary(current, wanted)}")
 
-  changed = for_changed_day(state, date, plan)
-  has_changed = changed is not none or is_upset(state, date, plan)
-  warning = if has_changed { " CHANGED since: review and confirm it again." } else { "" }
-  "{date_text(date)}: {plan_text.summary(plan, changed)}{warning}"
+  is_edited = current.day.activities() != wanted.day.activities()
+  warning = if is_edited or is_upset(state, date, current) {
+    " CHANGED since: review and confirm it again."
+  } else if current.long_gaps() != wanted.long_gaps() {
+    " An earlier day has CHANGED: confirm that again first."
+  } else {
+    ""
+  }
+
+  "{date_text(date)}: {plan_text.summary(current, wanted)}{warning}"
 }

@@ -94,7 +94,7 @@ pub fn shortfalls(plan: Plan) -> List<Text> {
     + plan.long_gaps().map(gap => "alone {gap.text()}")
 }
 
-// `changed` is the same shifts for the day as it's wanted now, if that's no longer the plan's day.
+// `changed` is the same shifts, set against any changes that haven't been confirmed.
 pub fn summary(plan: Plan, changed: Plan? = none) -> Text {
   // **All covered.** It says so exactly when it's true, and otherwise says UNCOVERED in its place.
   claim if plan.is_covered() and (changed else plan).is_covered() {
@@ -109,7 +109,7 @@ pub fn summary(plan: Plan, changed: Plan? = none) -> Text {
   }
 
   cover = if missing.is_empty() { "All covered." } else { "UNCOVERED: {missing.join(", ")}." }
-  "{cost_text(plan)} {cover}{tomorrow_text(plan)}"
+  "{cost_text(plan)} {cover}{tomorrow_text([plan, changed else plan])}"
 }
 
 pub fn cost_text(plan: Plan) -> Text {
@@ -118,7 +118,7 @@ pub fn cost_text(plan: Plan) -> Text {
   "{plan.shifts.size.with_noun("shift", "shifts")}, {length_text(plan.paid_minutes())} paid."
 }
 
-fn tomorrow_text(plan: Plan) -> Text {
-  night = plan.overnight_after() else return ""
-  " The next day's plan has to bring someone by {clock.time_text(night.due)}."
+fn tomorrow_text(plans: [Plan]) -> Text {
+  due = plans.filter_map(plan => plan.overnight_after()?.due).min() else return ""
+  " The next day's plan has to bring someone by {clock.time_text(due)}."
 }

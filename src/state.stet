@@ -178,9 +178,9 @@ pub fn State.crew(self, date: time.Date) -> List<Worker> {
 
 pub fn State.inputs(self, date: time.Date, now: Moment) -> Inputs {
   claim result.day == @day(date) and result.crew == @crew(date)
-  claim result.overnight == @night_before(date, now)
+  claim result.overnight == @night_before(:confirmed, date, now)
 
-  Inputs { day: @day(date), crew: @crew(date), overnight: @overnight_before(date, now) }
+  Inputs { day: @day(date), crew: @crew(date), overnight: @overnight_before(:confirmed, date, now) }
 }
 
 // ## Confirmed plans
@@ -202,15 +202,54 @@ pub fn State.current_plan(self, date: time.Date, now: Moment) -> Plan? {
       }
   }
 
-  claim if result is some(plan) { plan == plan.with_overnight(@night_before(date, now)) }
+  claim if result is some(plan) {
+    plan == plan.with_overnight(@night_before(:confirmed, date, now))
+  }
 
-  @plan_after(@overnight_before(date, now), date, now)
+  @plan_after(@overnight_before(:confirmed, date, now), :confirmed, date, now)
 }
 
-fn State.plan_after(self, overnight: Overnight?, date: time.Date, now: Moment) -> Plan? {
-  proved require overnight == @night_before(date, now)
+// The same shifts, set against this day and those before it as they're wanted now.
+pub fn State.wanted_plan(self, date: time.Date, now: Moment) -> Plan? {
+  claim (result is none) == (@plans.row(date) is none)
+  claim if result is some(plan) and @staffed_plan(date, now) is some(staffed) {
+    plan == @as_wanted(staffed, date).with_overnight(@night_before(:wanted, date, now))
+  }
 
-  (try @staffed_plan(date, now)).with_overnight(overnight)
+  @plan_after(@overnight_before(:wanted, date, now), :wanted, date, now)
+}
+
+// A day's activities as they were confirmed, or with any changes since.
+pub type Version = confirmed | wanted
+
+fn State.plan_after(
+  self,
+  overnight: Overnight?,
+  version: Version,
+  date: time.Date,
+  now: Moment,
+) -> Plan? {
+  proved require overnight == @night_before(version, date, now)
+
+  (try @plan_for(version, date, now)).with_overnight(overnight)
+}
+
+fn State.plan_for(self, version: Version, date: time.Date, now: Moment) -> Plan? {
+  plan = try @staffed_plan(date, now)
+  if version is :wanted { @as_wanted(plan, date) } else { plan }
+}
+
+fn State.as_wanted(self, plan: Plan, date: time.Date) -> Plan {
+  // **The day as it is now.** The plan that's judged has exactly its present activities.
+  claim result.day.holds(@day(date).activities())
+  claim result == plan or result == plan.for_day(@day(date), @crew(date))
+
+  wanted = @day(date)
+  if plan.day.activities() == wanted.activities() {
+    plan
+  } else {
+    plan.for_day(wanted, @crew(date))
+  }
 }
 
 // The confirmed plan, without what the team can no longer do. A day that's over keeps its shifts.
@@ -221,45 +260,53 @@ fn State.staffed_plan(self, date: time.Date, now: Moment) -> Plan? {
 
 // **Night after night.** A day starts from what the day before hands on, as that day stands now.
 // That only depends on the night before it if it has no activity with help (`help_ends_the_night`).
-pub spec fn State.night_before(self, date: time.Date, now: Moment) -> Overnight? {
+pub spec fn State.night_before(self, version: Version, date: time.Date, now: Moment) -> Overnight? {
   decreases time.epoch_day(date) + 719_528  // The days since the calendar began.
 
   previous = try date.plus_days(-1)
   proof time.date_round_trip_from_day(time.epoch_day(date) - 1)
-  plan = try @staffed_plan(previous, now)
+  plan = try @plan_for(version, previous, now)
   if plan.day.needs_help() { return plan.with_overnight(none).overnight_after() }
-  plan.with_overnight(@night_before(previous, now)).overnight_after()
+  plan.with_overnight(@night_before(version, previous, now)).overnight_after()
 }
 
 // allow(may-not-terminate): each call is for an earlier confirmed day.
-fn State.overnight_before(self, date: time.Date, now: Moment) -> Overnight? {
-  claim result == @night_before(date, now)
+fn State.overnight_before(self, version: Version, date: time.Date, now: Moment) -> Overnight? {
+  claim result == @night_before(version, date, now)
 
   previous = try date.plus_days(-1)
-  plan = try @staffed_plan(previous, now)
-  inherited = if plan.day.needs_help() { none } else { @overnight_before(previous, now) }
+  plan = try @plan_for(version, previous, now)
+  inherited = if plan.day.needs_help() { none } else { @overnight_before(version, previous, now) }
   plan.with_overnight(inherited).overnight_after()
 }
 
-// Visits the current plan of each coming day. Passing each night on saves looking back for it.
-pub fn State.each_coming_plan(self, now: Moment, visit: fn(time.Date, Plan)) {
-  var last: (time.Date, Overnight?)? = none
+// Visits the current and the wanted plan of each coming day. Passing each night on saves looking
+// back for it.
+pub fn State.each_coming_plan(self, now: Moment, visit: fn(time.Date, Plan, Plan)) {
+  var last: (time.Date, Overnight?, Overnight?)? = none
   for date in @confirmed_dates(from: clock.first_open_date(now)) {
-    invariant if last is some((previous, night)) {
+    invariant if last is some((previous, confirmed, wanted)) {
       every next: time.Date {
-        if next.plus_days(-1) == previous { night == @night_before(next, now) }
+        if next.plus_days(-1) == previous {
+          confirmed == @night_before(:confirmed, next, now)
+            and wanted == @night_before(:wanted, next, now)
+        }
       }
     }
 
-    overnight = match last {
-      some((previous, night)) if date.plus_days(-1) == previous => night
-      else => @overnight_before(date, now)
+    (night, wanted_night) = match last {
+      some((previous, confirmed, wanted)) if date.plus_days(-1) == previous => (confirmed, wanted)
+      else => (@overnight_before(:confirmed, date, now), @overnight_before(:wanted, date, now))
     }
 
-    plan = @plan_after(overnight, date, now) else panic("a confirmed date has a plan")
-    visit(date, plan)
-    proof plan.help_ends_the_night(overnight)
-    last = (date, plan.overnight_after())
+    (some(current), some(wanted)) = (
+      @plan_after(night, :confirmed, date, now),
+      @plan_after(wanted_night, :wanted, date, now),
+    ) else panic("a confirmed date has a plan")
+    visit(date, current, wanted)
+    proof current.help_ends_the_night(night)
+    proof wanted.help_ends_the_night(wanted_night)
+    last = (date, current.overnight_after(), wanted.overnight_after())
   }
 }
 
