@@ -666,6 +666,18 @@ test "a task that comes to need two after it's confirmed is shown as uncovered" 
   })
 }
 
+test "the employer is told at once that a confirmed task now lacks its second helper" {
+  with_server(() => {
+    enter(["assistant Ann", "available Ann mon 7-15", "day 2027-01-11", "add wash fixed 8-9"])
+    enter(["review", "confirm 1"])
+    expect say("change wash helpers 2").lines() == [
+      "  08:00-09:00 wash: fixed, 2 helpers",
+      "  Monday 2027-01-11: 1 shift, 1h paid. UNCOVERED: wash. CHANGED since: review and confirm it again.",
+      "OK Monday 2027-01-11 has 1 activity.",
+    ]
+  })
+}
+
 test "a changed day is only called covered if the confirmed shifts still cover it" {
   with_server(() => {
     enter_monday()
