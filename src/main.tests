@@ -900,3 +900,30 @@ test "however an evening changes, the week is covered exactly when its night is 
     expect say("week").lines()[1 + days_between].contains("All covered.") != is_too_long
   })
 }
+
+test "whatever command leaves a confirmed day uncovered, its own reply says so" {
+  with_server(() => {
+    enter_night()
+    enter(["day 2027-01-11", "change bed gap 10h", "add drink fixed 22:50-23 gap 9h"])
+    enter(["review", "confirm 1", "day 2027-01-12", "review", "confirm 1", "day 2027-01-11"])
+    expect not say("week").contains("UNCOVERED")
+
+    lines = each(
+      "leaver Ann",
+      "available Ann mon 6-22:30",
+      "add tea fixed 16-17",
+      "change bed needs hoist",
+      "change drink gap 8h",
+      "change bed gap 1h; remove drink",
+      "change drink gap 8h; day 2027-01-12; review; confirm 1",
+      "assistant Ann skills hoist; change bed needs hoist; assistant Ann skills none",
+    )
+      .split(';')
+      .list()
+    enter(lines[..lines.size - 1])
+    reply = say(lines[lines.size - 1])
+    uncovered = say("week").lines().filter(line => line.contains("UNCOVERED"))
+    expect not uncovered.is_empty()
+    for line in uncovered { expect reply.lines().has(line) }
+  })
+}
