@@ -56,7 +56,7 @@
   again. Meanwhile `plan` and `week` also show as uncovered whatever the changed day needs and the
   confirmed duties don't give. For that, movable activities keep their confirmed times, or if those no
   longer fit together, all take the times that `day` shows. A morning that the changed day's gap no longer
-  allows is shown as uncovered too.
+  allows is shown as uncovered too. The change's reply warns if it leaves that day or the next uncovered.
 - If an assistant leaves, or a change to their hours, skills, longest shift or travel rules out
   confirmed work, the plan and the briefings show that work as uncovered at once, and the reply names
   the days. A shift is withdrawn whole, and of two that are now too close together, the later one goes.

@@ -67,10 +67,27 @@ pub fn show_briefing(state: State, date: time.Date, name: Str, now: Moment) -> R
 pub fn warnings(state: State, now: Moment) -> List<Text> {
   var lines = List<Text>()
   state.each_coming_plan(now, (date, current, wanted) => {
-    if is_upset(state, date, current) { lines.push(plan_line(state, date, current, wanted)) }
+    if is_upset(state, date, current) or falls_short(current, wanted) {
+      lines.push(plan_line(state, date, current, wanted))
+    }
   })
 
   lines
+}
+
+// Returns a line for an edited day, and for the morning after, if its changes leave them uncovered.
+pub fn edit_warnings(state: State, edited: time.Date, now: Moment) -> List<Text> {
+  edited.through(edited.plus_days(1) else edited).filter_map(date => {
+    (current, wanted) = (try state.current_plan(date, now), try state.wanted_plan(date, now))
+    if falls_short(current, wanted) { plan_line(state, date, current, wanted) } else { none }
+  })
+}
+
+// Whether changes that haven't been confirmed leave anything else uncovered.
+fn falls_short(current: Plan, wanted: Plan) -> Bool {
+  if wanted == current { return false }
+  known = plan_text.uncovered_lines(current)
+  plan_text.uncovered_lines(wanted).any(line => not known.has(line))
 }
 
 fn is_upset(state: State, date: time.Date, current: Plan) -> Bool {

@@ -39,7 +39,8 @@ pub fn Session.respond(edit self, request: Request) -> Reply {
     :show_day => day_commands.show(database.state(), @date())
     :day(command) => {
       date = @date()
-      change(state => day_commands.run(edit state, date, command))
+      reply = change(state => day_commands.run(edit state, date, command))
+      Reply { ..reply, lines: reply.lines + confirmed.edit_warnings(database.state(), date, now) }
     }
     :note(command) => {
       date = @date()
