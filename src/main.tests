@@ -329,6 +329,14 @@ test "a review can't be confirmed once anything behind it has changed" {
   })
 }
 
+test "a review isn't carried to another day, where confirming it would replace the wrong plan" {
+  with_server(() => {
+    enter_monday()
+    enter(["review", "day 2027-01-12"])
+    expect say("confirm 1 anyway") == "ERR Type review first."
+  })
+}
+
 test "a confirmed plan stands until the changed day is confirmed again" {
   with_server(() => {
     enter_monday()
