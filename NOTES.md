@@ -3,6 +3,19 @@
 ## Open questions about the spec
 - **What is an activity's "longest acceptable gap"?** It's taken as the longest that the employer may
   be left alone, from the start of that activity until the next one that needs a helper.
+- **Should a gap outlast an activity that has no gap of its own?** It doesn't, so moving an errand can
+  lift one. With `wash fixed 7-8 gap 3h`, post at 15:00 and tea at 17:00, option 2 moves post to 08:00,
+  leaves the employer alone from 08:10 to 17:00, and says "All covered". A gap could instead last until
+  an activity sets another, which would book more hours.
+- **Should a shift go on through 04:00?** Each day is planned by itself. So someone with a 12h longest
+  shift can be booked from 16:00 to 16:00, a night pays two minimums and four journeys, and the halves of
+  a task for two may get different pairs. Joining them would make a day's plan and pay depend on the next's.
+- **Should a day that's over show what was withdrawn?** It shows what was confirmed, so a day that someone
+  dropped out of goes back to "All covered". A true record would need withdrawals to be saved.
+- **Should a helper see the place of the activity that their duty is `during`?** They do if the duty has
+  none, so that they know where to come, even if it then travels elsewhere. That may give away a clinic.
+- **Which time zone is the employer in?** None is kept, so a shift over a change of the clocks is counted
+  an hour too long or too short.
 - **What is "travel"?** Both readings are supported: the employer's journeys to and from an activity,
   on which its helpers come along, and an assistant's paid travel to and from each shift.
 - **Over what period are hours funded?** One figure for each week, Monday to Sunday.
@@ -31,8 +44,7 @@
 - An activity can't be removed while another is `after` or `during` it.
 - `copy` fills an empty day with another's activities, and never with its notes.
 - `erase` keeps the hours that were set for that date, such as a day off, unless the day is over.
-- Times are as the wall clock shows them, so a shift over a change of the clocks is counted an hour
-  too long or too short.
+- Times are as the wall clock shows them.
 - An activity or a range of hours that crosses 04:00 is entered in two parts, one on each day. Its
   shifts are then planned and paid separately, with no break required between them.
 

@@ -62,7 +62,9 @@ in with it and types `briefing 2027-01-11`:
 | `background`, `during work` | A long fixed activity, which may change hands, and one that's inside it. |
 | `place TEXT` | Where it is, for the briefings. It takes the rest of the line. |
 
-A day runs from 04:00 to 04:00, and `01:00+1` is after midnight. NOTES.md has the finer rules.
+A day runs from 04:00 to 04:00, and `01:00+1` is after midnight. Any activity with a helper ends the
+gap before it, even an errand that an option has moved, so give a `gap` to each one that you can't be
+left for long after. NOTES.md has the finer rules.
 
 ## What's proved
 The proofs are about commands that finish, once they've been read. They take the store's word for
@@ -78,7 +80,8 @@ what it holds.
   reported. An activity that lacks help gets a line in the plan that starts with `UNCOVERED`.
 - So does every stretch alone that's longer than a gap allows. A gap that's still running at 04:00
   is handed on to the next day with its limit and the time by which someone is due, and a night that's
-  too long is reported there. Only confirmed plans hand one on.
+  too long is reported there. Only confirmed plans hand one on. The sentence that gives that time is
+  only tested.
 - `review`, `option`, `plan` and `week` say "All covered" exactly when every activity has its help and
   no gap is too long. Otherwise they say "UNCOVERED" in its place.
 - If a day has changed since it was confirmed, "All covered" also needs the confirmed duties to cover
@@ -95,7 +98,8 @@ what it holds.
 - No command removes a confirmed plan unless its day is erased too.
 - However the team changes, a coming day's plan books nobody outside their hours, for longer than their
   longest shift, without a break, or for a skill that they lack. It keeps every shift and duty that
-  can still be done. The `WITHDRAWN` and `CHANGED` marks, and the warnings in a reply, are only tested.
+  can still be done. Lengths and breaks are within one day, so shifts on either side of 04:00 aren't
+  compared. The `WITHDRAWN` and `CHANGED` marks, and the warnings in a reply, are only tested.
 
 **Hours**
 - A plan's paid hours include each shift's minimum and both journeys. A week's are the sum of its
@@ -118,13 +122,14 @@ what it holds.
   commands only reach their own console, which changes nothing. Making and checking codes is only tested.
 
 ## What's checked as it runs
-The search for shifts isn't proved, so each plan that it proposes is checked before it's offered. It
-can't book someone outside their hours, for longer than their longest shift, without a break, or for a
-skill that they lack, or pay them by other terms than their own. No plan is saved unless it has exactly
-its day's activities.
+The search for shifts isn't proved, so each plan that it proposes is checked before it's offered. Within
+its day, it can't book someone outside their hours, for longer than their longest shift, without a break,
+or for a skill that they lack, or pay them by other terms than their own. No plan is saved unless it has
+exactly its day's activities.
 
 ## What's only tested
 Everything else, including reading commands, giving each the chosen day and its saved data, applying
 changes to the team and the day, which days count as over, and that confirmed plans survive crashes
-and disk faults. The searches aren't exhaustive. On small days without gaps, the shifts match the best
-that trying every assignment finds. On others, a cheaper or better-covered plan may exist.
+and disk faults. The searches aren't exhaustive. On small days without gaps or background activities,
+the shifts match the best that trying every assignment finds. On others, a cheaper or better-covered plan
+may exist. A tightly packed day may be refused though it could fit, or have more moved than it needs.
