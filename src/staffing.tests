@@ -44,6 +44,16 @@ test "a long activity is handed over when someone's longest shift runs out" {
     == ["Ann 09:15-13:15", "Bo 13:15-17:15"]
 }
 
+test "the last helper of a long activity comes in time to use their minimum" {
+  crew = [
+    worker_of(1, "Ann minimum 2h15 longest 5h", "4-22:20"),
+    worker_of(2, "Bo minimum 0 longest 8h20", "4-15:40"),
+  ]
+  plan = plan_of(day_of(["work fixed 6:21-15:41 background"]), crew)
+  expect plan.uncovered(0) == []
+  expect plan.paid_minutes() == 560
+}
+
 test "nobody hands over on the way to something inside a background activity" {
   crew = [worker_of(1, "Ann", "9-11:45"), worker_of(2, "Bo", "11:45-17")]
   lines = ["work fixed 9-17 background", "bank fixed 12-13 travel 30m helpers 0 during work"]
