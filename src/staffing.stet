@@ -57,7 +57,13 @@ data Draft {
 data Booking { worker: Size, shift: Span, is_new: Bool, duty: Duty? }
 
 // One way to go on from a draft. Most are never built into drafts, which would take longer.
-data Move { draft: Size, booking: Booking?, alone_from: Int, score: Score }
+data Move {
+  draft: Size,
+  booking: Booking?,
+  alone_from: Int,
+  score: Score,
+  prepaid: Int = 0,  // How much of the rest of the activity the shift's minimum already pays for.
+}
 
 // Drafts share their history, as a chain of steps.
 data Step { booking: Booking, previous: Size? }
@@ -75,6 +81,7 @@ type Search {
 fn Search.fill(edit self, drafts: [Draft], seat: Seat, day: Day) -> List<Draft> {
   able = @crew.map(worker => worker.can_help_with(day.slots[seat.slot].activity))
   duty = Duty { slot: seat.slot, span: seat.span }
+  end = day.slots[seat.slot].with_travel().to
   var moves = List<Move>()
   for index, draft in drafts {
     moves.push(no_booking(index, draft).penalized(seat.penalty))
@@ -83,7 +90,10 @@ fn Search.fill(edit self, drafts: [Draft], seat: Seat, day: Day) -> List<Draft> 
     for worker in 0..@crew.size {
       if not able[worker] or draft.partner == worker { continue }
       for booking in [@lengthen(draft, worker, seat.span.to), @start(draft, worker, seat.span)] {
-        if booking is some(found) { moves.push(@move(index, draft, Booking { ..found, duty })) }
+        found = booking else continue
+        paid_until = min(found.shift.from + @crew[worker].terms.minimum, end)
+        prepaid = max(paid_until - found.shift.to, 0)
+        moves.push(Move { ..@move(index, draft, Booking { ..found, duty }), prepaid })
       }
     }
   }
@@ -229,7 +239,7 @@ fn Search.keep_best(
   awaits_partner: Bool = false,
 ) -> List<Draft> {
   @effort += moves.size
-  moves.sort_by(move => move.score)
+  moves.sort_by(move => Score { ..move.score, cost: move.score.cost - move.prepaid })
   var kept = List<Draft>(), seen = Set<List<Int>>()
   for move in moves {
     var draft = Draft {
