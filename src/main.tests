@@ -935,3 +935,58 @@ test "whatever command leaves a confirmed day uncovered, its own reply says so" 
     for line in uncovered { expect reply.lines().has(line) }
   })
 }
+
+// ## Gaps and errands
+
+fn enter_errand_day() {
+  enter(["funding 168h", "assistant Bo", "available Bo mon-sun 7-22", "day 2031-03-03"])
+  enter(["add wash fixed 7-8 gap 3h", "add post movable 8-16 10m prefer 15", "add tea fixed 17-18"])
+}
+
+// Reviews the chosen day, and returns the line for each option.
+fn review_lines() -> List<Text> {
+  say("review").lines().filter(line => line.starts_with("  Option ")).map(line => "{line}")
+}
+
+test "moving an errand doesn't lift a gap, unless the errand has a gap of its own" {
+  with_server(() => {
+    enter_errand_day()
+    options = review_lines()
+    expect options[0].contains(" 4h paid. All covered.")
+    for i, line in options {
+      expect not line.contains("Moves")
+      var left_at = clock.parse_time("8")
+      for shift in say("option {i + 1}").lines().filter(each => each.starts_with("  Shift ")) {
+        span = clock.parse_span(shift.words().list()[1])
+        expect span.from - left_at <= 3 * 60
+        left_at = span.to
+      }
+
+      expect left_at >= clock.parse_time("17")
+    }
+
+    enter(["change post gap 10h"])
+    expect say("review").contains(" 2h10m paid. All covered. Moves post to 08:00.")
+  })
+}
+
+test "a gap runs on through the day's last errand into the night" {
+  with_server(() => {
+    enter_errand_day()
+    enter(["change post gap 10h", "change post gap none", "remove tea"])
+    options = review_lines()
+    expect not options.is_empty()
+    for line in options { expect line.contains("UNCOVERED: alone 22:00-04:00+1.") }
+  })
+}
+
+test "last night's gap runs on through a day that has only an errand" {
+  with_server(() => {
+    enter(["assistant Ann", "available Ann mon-sun 7-23", "day 2027-01-11"])
+    enter(["add bed fixed 22-23 gap 20h", "review", "confirm 1"])
+    enter(["day 2027-01-12", "add post movable 7-16 1h", "review"])
+    expect say("confirm 1").contains("The next day's plan has to bring someone by 04:00.")
+    enter(["day 2027-01-13", "add up fixed 8-9"])
+    expect say("review").contains("UNCOVERED: alone 04:00-07:00.")
+  })
+}
