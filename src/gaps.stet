@@ -7,7 +7,7 @@ import ./day { Day }
 
 // Whether the employer may not be alone for all of `stretch`, given the gap from the night before.
 pub spec fn is_too_long(day: Day, overnight: Overnight?, stretch: Span) -> Bool {
-  if overnight is some(night) and is_before_help(day, 0, stretch.to) {
+  if overnight is some(night) and runs_on(day, 0, stretch.to) {
     if stretch.to - stretch.from > if stretch.from == 0 { night.due } else { night.limit } {
       return true
     }
@@ -17,14 +17,18 @@ pub spec fn is_too_long(day: Day, overnight: Overnight?, stretch: Span) -> Bool 
     slot.activity.gap is some(limit)
       and stretch.to - stretch.from > limit
       and slot.with_travel().from <= stretch.from
-      and is_before_help(day, slot.with_travel().to, stretch.to)
+      and runs_on(day, slot.with_travel().to, stretch.to)
   }
 }
 
-// Whether no activity needs a helper between these two times.
-pub spec fn is_before_help(day: Day, from: Int, to: Int) -> Bool {
+// Whether a gap runs on between these two times. Any activity in between has no helper, or is
+// movable and has no gap of its own.
+pub spec fn runs_on(day: Day, from: Int, to: Int) -> Bool {
   to <= from or every slot in day.slots {
-    slot.activity.helpers == 0 or slot.with_travel().to <= from or to <= slot.with_travel().from
+    slot.activity.helpers == 0
+      or (slot.activity.window is not none and slot.activity.gap is none)
+      or slot.with_travel().to <= from
+      or to <= slot.with_travel().from
   }
 }
 
@@ -36,15 +40,35 @@ pub spec fn hands_on(day: Day, overnight: Overnight?, left_at: Int, night: Overn
 
 pub spec fn slot_hands_on(day: Day, slot: Slot, left_at: Int, night: Overnight) -> Bool {
   slot.activity.gap == night.limit
-    and is_before_help(day, slot.with_travel().to, day_length)
+    and runs_on(day, slot.with_travel().to, day_length)
     and night.due == max(max(slot.with_travel().from, left_at) + night.limit - day_length, 0)
 }
 
 pub spec fn night_hands_on(day: Day, earlier: Overnight, left_at: Int, night: Overnight) -> Bool {
   due = if left_at == 0 { earlier.due } else { left_at + earlier.limit }
   night.limit == earlier.limit
-    and is_before_help(day, 0, day_length)
+    and runs_on(day, 0, day_length)
     and night.due == max(due - day_length, 0)
+}
+
+// **Moving lifts no gap.** Wherever the activities that have no gap of their own are moved, the
+// same stretches are too long, and the same gaps are handed on.
+pub proof fn moving_lifts_no_gap(day: Day, moved: Day, overnight: Overnight?) {
+  require moved.slots.size == day.slots.size
+  require every i, slot in day.slots {
+    moved.slots[i].activity == slot.activity
+      and if slot.activity.gap is not none { moved.slots[i].span == slot.span }
+  }
+
+  claim every stretch: Span {
+    is_too_long(moved, overnight, stretch) == is_too_long(day, overnight, stretch)
+  }
+
+  claim every left_at: Minute {
+    every night: Overnight {
+      hands_on(moved, overnight, left_at, night) == hands_on(day, overnight, left_at, night)
+    }
+  }
 }
 
 // ## Finding the stretches that break it
@@ -102,7 +126,7 @@ fn night_watch(day: Day, earlier: Overnight) -> Watch? {
 // When help is next needed from `now` on, or else the end of the day.
 fn next_help(day: Day, now: Minute) -> Minute {
   claim result >= now
-  claim every until: Minute { (until <= result) == is_before_help(day, now, until) }
+  claim every until: Minute { (until <= result) == runs_on(day, now, until) }
 
   day.slots
       .filter(slot => slot.activity.helpers > 0 and slot.with_travel().to > now)

@@ -68,3 +68,53 @@ test "in every option, each activity is where it may be and clashes with no othe
     }
   }
 }
+
+// Goes through the day a minute at a time. Nothing in it is inside another activity.
+fn is_ever_alone_too_long(plan: Plan, night: Overnight?) -> Bool {
+  var limits: List<Int> = [], alone: List<Int> = []
+  if night is some(earlier) {
+    (limits, alone) = ([earlier.limit], [earlier.limit - earlier.due])
+  }
+
+  for minute in 0..clock.day_length {
+    for slot in plan.day.slots.filter(each => each.with_travel().from == minute) {
+      Activity { helpers, window, gap, .. } = slot.activity
+      if helpers > 0 and (window is none or gap is not none) { (limits, alone) = ([], []) }
+      if gap is some(limit) {
+        limits.push(limit)
+        alone.push(0)
+      }
+    }
+
+    has_company = plan.shifts.any(shift => shift.span.from <= minute < shift.span.to)
+    for i, limit in limits {
+      alone[i] = if has_company { 0 } else { alone[i] + 1 }
+      if alone[i] > limit { return true }
+    }
+  }
+
+  false
+}
+
+data Errand { is_movable: Bool, has_helper: Bool, gap: Small? }
+
+test "whatever an option moves, it reports a gap exactly when one is too long" (
+  errands: [Errand; 3],
+  due: Small?,
+  day_off: Small,
+) {
+  lines = List.filled_by(3, i => {
+    Errand { is_movable, has_helper, gap } = errands[i]
+    start = 9 + 4 * i
+    timing = if is_movable { "movable 6-22 1h prefer {start}" } else { "fixed {start}-{start + 1}" }
+    limit = if gap is some(hours) { "{2 + 2 * hours}h" } else { "none" }
+    "a{i} {timing} helpers {if has_helper { 1 } else { 0 }} gap {limit}"
+  })
+
+  overnight = due.map(hours => Overnight { due: 60 * hours, limit: 240 })
+  crew: List<Worker> = [worker_of(1, "Ann", "6-10 {11 + 2 * day_off}-2")]
+  day = day.arrange(lines.map(line => samples.activity_of(line)))
+  for option in options_for(Inputs { day, crew, overnight }) {
+    expect option.plan.long_gaps().is_empty() != is_ever_alone_too_long(option.plan, overnight)
+  }
+}

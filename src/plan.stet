@@ -347,8 +347,8 @@ pub proof fn long_night_is_reported(
   require first.day.slots.has(bed), bed.with_travel().from <= evening.from
   require evening.to == day_length, first.is_alone(evening)
   require morning.from == 0, second.is_alone(morning)
-  require gaps.is_before_help(first.day, bed.with_travel().to, day_length)
-  require gaps.is_before_help(second.day, 0, morning.to)
+  require gaps.runs_on(first.day, bed.with_travel().to, day_length)
+  require gaps.runs_on(second.day, 0, morning.to)
   require bed.activity.gap is some(limit) and evening.size() + morning.size() > limit
 
   claim any gap in second.with_overnight(first.overnight_after()).long_gaps() {
@@ -361,5 +361,5 @@ pub proof fn Plan.help_ends_the_night(self, night: Overnight?) {
     @with_overnight(night).overnight_after() == @with_overnight(none).overnight_after()
   }
 
-  if @day.needs_help() { prove not gaps.is_before_help(@day, 0, day_length) }
+  if @day.needs_help() { prove not gaps.runs_on(@day, 0, day_length) }
 }
