@@ -1,12 +1,6 @@
 # Notes
 
 ## Open questions about the spec
-- **What is an activity's "longest acceptable gap"?** It's taken as the longest that the employer may
-  be left alone, from the start of that activity until the next one that needs a helper.
-- **Should a gap outlast an activity that has no gap of its own?** It doesn't, so moving an errand can
-  lift one. With `wash fixed 7-8 gap 3h`, post at 15:00 and tea at 17:00, option 2 moves post to 08:00,
-  leaves the employer alone from 08:10 to 17:00, and says "All covered". A gap could instead last until
-  an activity sets another, which would book more hours.
 - **Should a shift go on through 04:00?** Each day is planned by itself. So someone with a 12h longest
   shift can be booked from 16:00 to 16:00, a night pays two minimums and four journeys, and the halves of
   a task for two may get different pairs. Joining them would make a day's plan and pay depend on the next's.
@@ -33,6 +27,8 @@
 5. Nobody is booked when they can't work, in two shifts at once, or for help that they can't give.
 6. The hours that I compare with my funding include every minimum paid length and all paid travel.
 7. What I confirm is exactly what I reviewed, and once confirmed it isn't lost.
+8. Wherever an activity with no gap of its own is moved, I'm never alone for longer than a running gap
+   allows, unless that's shown as UNCOVERED.
 
 ## Other rules
 
@@ -57,7 +53,7 @@
   their briefing says that the second is missing.
 - A gap is kept by someone staying on, or by a visit of at least 10 minutes.
 - A gap that's still running at 04:00 goes on into the next day, once its own day is confirmed. It
-  goes on through any confirmed days that have no activity with a helper.
+  goes on through any confirmed days that have no activity which ends it.
 
 ### Reviews and confirmed plans
 - An option with moved activities is offered only if it covers more, or as much for fewer hours. One

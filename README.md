@@ -57,14 +57,14 @@ in with it and types `briefing 2027-01-11`:
 | `movable 9-16 30m`, `prefer 15` | It takes 30 minutes inside that window, at 15:00 if possible. |
 | `helpers 2`, `needs hoist` | How many assistants it needs (0 to 2), and a skill that each must have. |
 | `travel 20m`, `travel 20m/10m` | Your journeys there and back, on which its helpers come along. |
-| `gap 2h` | From its start until your next activity with a helper, never be alone for longer. |
+| `gap 2h` | From its start, never be alone for longer, until your next activity with a helper that is fixed or has a gap of its own. |
 | `after get-up` | That activity has to be over first. |
 | `background`, `during work` | A long fixed activity, which may change hands, and one that's inside it. |
 | `place TEXT` | Where it is, for the briefings. It takes the rest of the line. |
 
-A day runs from 04:00 to 04:00, and `01:00+1` is after midnight. Any activity with a helper ends the
-gap before it, even an errand that an option has moved, so give a `gap` to each one that you can't be
-left for long after. NOTES.md has the finer rules.
+A day runs from 04:00 to 04:00, and `01:00+1` is after midnight. A gap runs on through a movable
+activity that has no gap, wherever that is placed, and so does one that's handed on at 04:00. Time with
+any assistant restarts the count. NOTES.md has the finer rules.
 
 ## What's proved
 The proofs are about commands that finish, once they've been read. They take the store's word for
@@ -82,6 +82,7 @@ what it holds.
   is handed on to the next day with its limit and the time by which someone is due, and a night that's
   too long is reported there. Only confirmed plans hand one on. The sentence that gives that time is
   only tested.
+- Moving activities that have no gap of their own never changes how long you may be alone at any time.
 - `review`, `option`, `plan` and `week` say "All covered" exactly when every activity has its help and
   no gap is too long. Otherwise they say "UNCOVERED" in its place.
 - If a day has changed since it was confirmed, "All covered" also needs the confirmed duties to cover

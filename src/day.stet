@@ -17,7 +17,7 @@ pub fn Day.empty() -> Day { Day {} }
 
 pub fn Day.activities(self) -> List<Activity> { @slots.map(slot => slot.activity) }
 
-pub fn Day.needs_help(self) -> Bool { @slots.any(slot => slot.activity.helpers > 0) }
+pub fn Day.ends_gaps(self) -> Bool { @slots.any(slot => slot.activity.ends_gaps()) }
 
 // Whether the day has exactly these activities.
 pub spec fn Day.holds(self, activities: [Activity]) -> Bool {

@@ -80,7 +80,7 @@ pub data Watch { span: Span, limit: Length, head_start: Length = 0 }
 // A gap that runs on from the day before. Someone is needed by `due`, and then every `limit`.
 pub data Overnight { due: Minute, limit: Length } where due <= limit
 
-// An activity's gap applies from its start until the next one that needs a helper.
+// An activity's gap applies from its start until the next one that ends gaps.
 pub fn watches(day: Day, overnight: Overnight?) -> List<Watch> {
   claim every stretch: Span {
     is_too_long(day, overnight, stretch) == any watch in result { watch.forbids(stretch) }
@@ -108,7 +108,7 @@ fn slot_watch(day: Day, slot: Slot) -> Watch? {
 
   limit = try slot.activity.gap
   Span { from, to } = slot.with_travel()
-  Watch { span: Span { from, to: next_help(day, to) }, limit }
+  Watch { span: Span { from, to: gap_end(day, to) }, limit }
 }
 
 fn night_watch(day: Day, earlier: Overnight) -> Watch? {
@@ -119,17 +119,17 @@ fn night_watch(day: Day, earlier: Overnight) -> Watch? {
     }
   }
 
-  span = try clock.span_of(0, next_help(day, 0))
+  span = try clock.span_of(0, gap_end(day, 0))
   Watch { span, limit: earlier.limit, head_start: earlier.limit - earlier.due }
 }
 
-// When help is next needed from `now` on, or else the end of the day.
-fn next_help(day: Day, now: Minute) -> Minute {
+// When a gap that's running at `now` ends, or else the end of the day.
+fn gap_end(day: Day, now: Minute) -> Minute {
   claim result >= now
   claim every until: Minute { (until <= result) == runs_on(day, now, until) }
 
   day.slots
-      .filter(slot => slot.activity.helpers > 0 and slot.with_travel().to > now)
+      .filter(slot => slot.activity.ends_gaps() and slot.with_travel().to > now)
       .map(slot => max(slot.with_travel().from, now))
       .min()
     else day_length

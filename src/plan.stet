@@ -336,7 +336,8 @@ fn Plan.left_at(self) -> Minute {
 }
 
 // **Through the night.** If the employer is alone from one evening into the next morning, for
-// longer than an activity's gap and before any help is due, the second day's plan reports it.
+// longer than an activity's gap and before anything ends that gap, the second day's plan reports
+// it.
 pub proof fn long_night_is_reported(
   first: Plan,
   second: Plan,
@@ -356,10 +357,10 @@ pub proof fn long_night_is_reported(
   }
 }
 
-pub proof fn Plan.help_ends_the_night(self, night: Overnight?) {
-  claim if @day.needs_help() {
+pub proof fn Plan.forgets_the_night(self, night: Overnight?) {
+  claim if @day.ends_gaps() {
     @with_overnight(night).overnight_after() == @with_overnight(none).overnight_after()
   }
 
-  if @day.needs_help() { prove not gaps.runs_on(@day, 0, day_length) }
+  if @day.ends_gaps() { prove not gaps.runs_on(@day, 0, day_length) }
 }

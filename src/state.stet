@@ -259,14 +259,14 @@ fn State.staffed_plan(self, date: time.Date, now: Moment) -> Plan? {
 }
 
 // **Night after night.** A day starts from what the day before hands on, as that day stands now.
-// That only depends on the night before it if it has no activity with help (`help_ends_the_night`).
+// That only depends on the night before it if nothing in it ends a gap (`forgets_the_night`).
 pub spec fn State.night_before(self, version: Version, date: time.Date, now: Moment) -> Overnight? {
   decreases time.epoch_day(date) + 719_528  // The days since the calendar began.
 
   previous = try date.plus_days(-1)
   proof time.date_round_trip_from_day(time.epoch_day(date) - 1)
   plan = try @plan_for(version, previous, now)
-  if plan.day.needs_help() { return plan.with_overnight(none).overnight_after() }
+  if plan.day.ends_gaps() { return plan.with_overnight(none).overnight_after() }
   plan.with_overnight(@night_before(version, previous, now)).overnight_after()
 }
 
@@ -276,7 +276,7 @@ fn State.overnight_before(self, version: Version, date: time.Date, now: Moment) 
 
   previous = try date.plus_days(-1)
   plan = try @plan_for(version, previous, now)
-  inherited = if plan.day.needs_help() { none } else { @overnight_before(version, previous, now) }
+  inherited = if plan.day.ends_gaps() { none } else { @overnight_before(version, previous, now) }
   plan.with_overnight(inherited).overnight_after()
 }
 
@@ -304,8 +304,8 @@ pub fn State.each_coming_plan(self, now: Moment, visit: fn(time.Date, Plan, Plan
       @plan_after(wanted_night, :wanted, date, now),
     ) else panic("a confirmed date has a plan")
     visit(date, current, wanted)
-    proof current.help_ends_the_night(night)
-    proof wanted.help_ends_the_night(wanted_night)
+    proof current.forgets_the_night(night)
+    proof wanted.forgets_the_night(wanted_night)
     last = (date, current.overnight_after(), wanted.overnight_after())
   }
 }
