@@ -201,11 +201,12 @@ fn Watch.carried_over(self, left_at: Minute) -> Overnight? {
 // Someone is needed by `due`, and then every `limit` minutes until `end`.
 pub data Deadline { due: Int, end: Int, limit: Length }
 
-// Returns the first deadline that passes if the employer is alone from `from` until `to`.
-pub fn first_deadline(watches: [Watch], from: Int, to: Int) -> Deadline? {
+// Returns the first deadline that passes if the employer is alone from `from` until `to`. One that
+// passed before `given_up_until`, and whose gap is still running, falls due again then.
+pub fn first_deadline(watches: [Watch], from: Int, to: Int, given_up_until: Int) -> Deadline? {
   var first: Deadline? = none
   for watch in watches {
-    due = watch.due_from(from)
+    due = max(watch.due_from(from), given_up_until)
     end = min(to, watch.span.to)
     if due < min(end, first?.due else end) { first = Deadline { due, end, limit: watch.limit } }
   }

@@ -118,3 +118,15 @@ test "whatever an option moves, it reports a gap exactly when one is too long" (
     expect option.plan.long_gaps().is_empty() != is_ever_alone_too_long(option.plan, overnight)
   }
 }
+
+test "an errand that nobody can help with doesn't restart the count of time alone" {
+  lines = [
+    "wash fixed 7-8 gap 3h",
+    "post movable 8-16 10m prefer {each(9, 15)} needs driving",
+    "tea fixed 19-20",
+  ]
+  crew: List<Worker> = [worker_of(1, "Ann", "7-8 16-22")]
+  options = options_for(Inputs { day: day_of(lines), crew })
+  expect options[0].plan.long_gaps() == [clock.parse_span("8-16")]
+  expect not options.any(option => option.aim is :moved)
+}

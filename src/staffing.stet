@@ -46,9 +46,10 @@ pub fn staff(day: Day, crew: [Worker], goal: Goal, overnight: Overnight? = none)
 
 // Shifts for the day so far.
 data Draft {
-  latest: List<Span?>,    // Each worker's latest shift, which may still get longer.
-  partner: Size? = none,  // Who took the `first` seat, until the `second` is filled.
-  alone_from: Int = 0,    // When the last assistant leaves, or a gap that was given up on ends.
+  latest: List<Span?>,      // Each worker's latest shift, which may still get longer.
+  partner: Size? = none,    // Who took the `first` seat, until the `second` is filled.
+  alone_from: Int = 0,      // When the last assistant leaves.
+  given_up_until: Int = 0,  // Any time alone before this has had its penalty.
   score: Score = Score {},
   last_step: Size? = none,
 }
@@ -61,6 +62,7 @@ data Move {
   draft: Size,
   booking: Booking?,
   alone_from: Int,
+  given_up_until: Int,
   score: Score,
   prepaid: Int = 0,  // How much of the rest of the activity the shift's minimum already pays for.
 }
@@ -134,11 +136,18 @@ fn Search.move(self, index: Size, draft: Draft, booking: Booking) -> Move {
     score.shifts += 1
   }
 
-  Move { draft: index, booking, alone_from: max(draft.alone_from, booking.shift.to), score }
+  alone_from = max(draft.alone_from, booking.shift.to)
+  Move { ..no_booking(index, draft), booking, alone_from, score }
 }
 
 fn no_booking(index: Size, draft: Draft) -> Move {
-  Move { draft: index, booking: none, alone_from: draft.alone_from, score: draft.score }
+  Move {
+    draft: index,
+    booking: none,
+    alone_from: draft.alone_from,
+    given_up_until: draft.given_up_until,
+    score: draft.score,
+  }
 }
 
 fn Move.penalized(take self, penalty: Int) -> Move {
@@ -154,7 +163,7 @@ fn Search.keep_company(edit self, take drafts: List<Draft>, until: Int) -> List<
   while not drafts.is_empty() {
     var moves = List<Move>()
     for index, draft in drafts {
-      match gaps.first_deadline(@watches, draft.alone_from, until) {
+      match gaps.first_deadline(@watches, draft.alone_from, until, draft.given_up_until) {
         some(deadline) => moves.append(@moves_to_meet(deadline, index, draft))
         none => done.push(draft)
       }
@@ -163,7 +172,8 @@ fn Search.keep_company(edit self, take drafts: List<Draft>, until: Int) -> List<
     // Moves that finish the job cost more so far than those that don't, so they compete apart.
     var finished = List<Move>(), unfinished = List<Move>()
     for move in moves {
-      is_finished = gaps.first_deadline(@watches, move.alone_from, until) is none
+      is_finished =
+        gaps.first_deadline(@watches, move.alone_from, until, move.given_up_until) is none
       if is_finished { finished.push(move) } else { unfinished.push(move) }
     }
 
@@ -179,7 +189,7 @@ fn Search.keep_company(edit self, take drafts: List<Draft>, until: Int) -> List<
 // Someone can stay on, or someone can visit. Each minute that they'd be late is a penalty.
 fn Search.moves_to_meet(self, deadline: Deadline, index: Size, draft: Draft) -> List<Move> {
   given_up = no_booking(index, draft).penalized(deadline.end - deadline.due)
-  var moves: List<Move> = [Move { ..given_up, alone_from: deadline.end }]
+  var moves: List<Move> = [Move { ..given_up, given_up_until: deadline.end }]
   alone_from = deadline.due - deadline.limit
   for worker in 0..@crew.size {
     for time in @times_to_leave(deadline, draft, worker) {
@@ -246,6 +256,7 @@ fn Search.keep_best(
       ..drafts[move.draft],
       partner: none,
       alone_from: move.alone_from,
+      given_up_until: move.given_up_until,
       score: move.score,
     }
 
@@ -270,11 +281,13 @@ fn Search.keep_best(
 // All that can still matter about a draft. A shift stops mattering once its worker has rested, and
 // starting another would cost less than keeping them on.
 fn Search.outlook(self, draft: Draft, now: Int) -> List<Int> {
-  var outlook: List<Int> = [draft.partner else -1, draft.alone_from]
+  settled_until = max(draft.alone_from, draft.given_up_until)
+  is_overdue = draft.alone_from < settled_until
+  var outlook: List<Int> = [draft.partner else -1, settled_until, if is_overdue { 1 } else { 0 }]
   for index, worker in @crew {
     latest = draft.latest[index] else continue
     paid_until = max(latest.to, latest.from + worker.terms.minimum)
-    if min(now, draft.alone_from)
+    if min(now, settled_until)
         <= paid_until + worker.terms.minimum + worker.break_length() + @goal.shift_charge {
       outlook.extend([index, latest.from, latest.to])
     }
