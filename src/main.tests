@@ -990,3 +990,74 @@ test "last night's gap runs on through a day that has only an errand" {
     expect say("review").contains("UNCOVERED: alone 04:00-07:00.")
   })
 }
+
+// ## Shifts on either side of 04:00
+
+fn enter_night_worker() {
+  enter(["funding 168h", "assistant Ann longest 12h", "available Ann mon-sun 04:00-04:00+1"])
+}
+
+fn confirm_day(date: Str, activity: Str) {
+  enter(["day {date}", "add {activity}", "review", "confirm 1"])
+}
+
+// Checks that every option for the chosen day has this line, and no other shift than this one.
+fn expect_options(uncovered: Str, shift: Str) {
+  count = review_lines().size
+  expect count > 0
+  for number in 1..=count {
+    lines = say("option {number}").lines().map(line => "{line}")
+    expect lines[0].starts_with("  UNCOVERED ") and lines[0].contains(uncovered)
+    expect lines.filter(line => line.starts_with("  Shift ")) == ["  Shift {shift}"]
+  }
+}
+
+test "someone who works their longest shift up to 04:00 has a break before the morning" {
+  with_server(() => {
+    enter_night_worker()
+    confirm_day("2031-03-10", "evening fixed 16:00-04:00+1 background")
+    expect say("plan").contains("Shift 16:00-04:00+1 Ann: paid 12h")
+    enter(["day 2031-03-11", "add morning fixed 4-16 background"])
+    expect_options("morning: needs a helper for 04:00-05:00,", "05:00-16:00 Ann: paid 11h")
+    expect say("confirm 1").ends_with("To accept that, type confirm 1 anyway.")
+  })
+}
+
+test "if the morning was confirmed first, it's the evening before that gives way" {
+  with_server(() => {
+    enter_night_worker()
+    confirm_day("2031-03-18", "morning fixed 4-16 background")
+    enter(["day 2031-03-17", "add evening fixed 16:00-04:00+1 background"])
+    expect_options("evening: needs a helper for 03:00+1-04:00+1,", "16:00-03:00+1 Ann: paid 11h")
+    enter(["confirm 1 anyway", "day 2031-03-18"])
+    expect say("plan").ends_with("1 shift, 12h paid. All covered.")
+  })
+}
+
+// Ann works 8h on end, from 23:00 on Monday to 07:00 on Tuesday.
+fn confirm_long_night() {
+  enter_night_worker()
+  confirm_day("2031-03-24", "night fixed 23:00-04:00+1 background")
+  confirm_day("2031-03-25", "night fixed 4-7 background")
+}
+
+test "when a night becomes longer than someone's longest shift, its second part is withdrawn" {
+  with_server(() => {
+    confirm_long_night()
+    monday = "  Monday 2031-03-24: 1 shift, 5h paid. All covered."
+    expect say("week").lines()[..2]
+      == [monday, "  Tuesday 2031-03-25: 1 shift, 3h paid. All covered."]
+
+    tuesday = "  Tuesday 2031-03-25: 0 shifts, 0m paid. UNCOVERED: night. CHANGED since: review and confirm it again."
+    expect say("assistant Ann longest 7h").lines().filter(line => line.contains("2031"))
+      == [tuesday]
+    if each(false, true) {
+      restart()
+      enter(["day 2031-03-25"])
+    }
+
+    expect say("week").lines()[..2] == [monday, tuesday]
+    expect say("plan").contains("  WITHDRAWN shift 04:00-07:00 Ann")
+    expect say("briefing Ann") == "OK Nothing is confirmed for Ann on Tuesday 2031-03-25."
+  })
+}
