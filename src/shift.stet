@@ -23,6 +23,14 @@ pub fn Worker.can_help_with(self, activity: Activity) -> Bool {
 // Between two shifts, they need a rest, and the time to get home and back.
 pub fn Worker.break_length(self) -> Int { max(shortest_break, 2 * @terms.travel) }
 
+// Whether one person may work `first`, and then `second` on a day that's `days` later. Shifts that
+// meet at 04:00 count as one, and any others need an hour, and time to get home and back.
+pub spec fn may_follow(terms: Terms, first: Span, days: Int, second: Span) -> Bool {
+  rest = days * 24 * 60 + second.from - first.to
+  if rest == 0 { return first.size() + second.size() <= terms.longest }
+  rest >= 60 and rest >= 2 * terms.travel
+}
+
 // Help with one activity, which is known by its position in the day's slots.
 pub data Duty { slot: Size, span: Span }
 

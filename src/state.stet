@@ -209,6 +209,22 @@ pub fn State.current_plan(self, date: time.Date, now: Moment) -> Plan? {
   @plan_after(@overnight_before(:confirmed, date, now), :confirmed, date, now)
 }
 
+// **Across 04:00.** No coming day books someone too soon after their shift on any earlier day, or
+// for too long along with it, however the two came to be saved.
+pub proof fn State.nobody_is_overworked(self, earlier: time.Date, date: time.Date, now: Moment) {
+  require earlier < date, date >= clock.first_open_date(now)
+
+  claim if @current_plan(earlier, now) is some(first) and @current_plan(date, now) is some(second) {
+    days = time.epoch_day(date) - time.epoch_day(earlier)
+    every own in second.shifts {
+      @crew(date).first_where(each => each.id == own.assistant) is some(worker)
+        and every other in first.shifts {
+          if other.assistant == worker.id { shift.may_follow(worker.terms, other.span, days, own.span) }
+        }
+    }
+  }
+}
+
 // The same shifts, set against this day and those before it as they're wanted now.
 pub fn State.wanted_plan(self, date: time.Date, now: Moment) -> Plan? {
   claim (result is none) == (@plans.row(date) is none)
