@@ -1,9 +1,6 @@
 # Notes
 
 ## Open questions about the spec
-- **Should a shift go on through 04:00?** Each day is planned by itself. So someone with a 12h longest
-  shift can be booked from 16:00 to 16:00, a night pays two minimums and four journeys, and the halves of
-  a task for two may get different pairs. Joining them would make a day's plan and pay depend on the next's.
 - **Should a day that's over show what was withdrawn?** It shows what was confirmed, so a day that someone
   dropped out of goes back to "All covered". A true record would need withdrawals to be saved.
 - **Should a helper see the place of the activity that their duty is `during`?** They do if the duty has
@@ -29,6 +26,8 @@
 7. What I confirm is exactly what I reviewed, and once confirmed it isn't lost.
 8. Wherever an activity with no gap of its own is moved, I'm never alone for longer than a running gap
    allows, unless that's shown as UNCOVERED.
+9. No coming plan books anyone beyond their longest shift or without their break, even across 04:00,
+   whichever day I confirm first.
 
 ## Other rules
 
@@ -41,12 +40,14 @@
 - `copy` fills an empty day with another's activities, and never with its notes.
 - `erase` keeps the hours that were set for that date, such as a day off, unless the day is over.
 - Times are as the wall clock shows them.
-- An activity or a range of hours that crosses 04:00 is entered in two parts, one on each day. Its
-  shifts are then planned and paid separately, with no break required between them.
+- An activity or a range of hours that crosses 04:00 is entered in two parts, one on each day. Each
+  day is paid and briefed by itself, so a shift through 04:00 gets two minimums and four journeys.
 
 ### Shifts
 - A new assistant has a 1h minimum, no paid travel, a 12h longest shift and no hours.
-- Between two shifts in a day, an assistant has at least an hour, and time to travel home and back.
+- Between two shifts, on any days, an assistant has at least an hour, and time to travel home and back.
+  Two that meet at 04:00 need no break, and count as one against their longest shift. So a shift may be
+  stretched to 04:00, where there wouldn't be time for a break.
 - Only a one-person background activity changes hands, and never on a journey.
 - An assistant who is helping with a background activity can also help with one that's inside it.
 - Cover comes before cost. If only one of two helpers can be found, that one is still booked, and
@@ -58,7 +59,10 @@
 ### Reviews and confirmed plans
 - An option with moved activities is offered only if it covers more, or as much for fewer hours. One
   with fewer shifts spends up to 2h more for each that it saves.
-- A review can't be used once the day, the team, the night before or the week's funding has changed.
+- A review allows for the shifts that stand on the days before and after it, and not for withdrawn ones.
+  What nobody can then do is uncovered.
+- A review can't be used once the day, the team, the night before or the week's funding has changed. Nor
+  can an option that another day's shifts have since ruled out.
 - A plan that's uncovered or over the funding needs `confirm N anyway`.
 - Changing a day's activities leaves its confirmed plan in force, marked CHANGED, until it's confirmed
   again. Meanwhile `plan` and `week` also show as uncovered whatever the changed day needs and the
@@ -67,7 +71,8 @@
   allows is shown as uncovered too. The change's reply warns if it leaves that day or the next uncovered.
 - If an assistant leaves, or a change to their hours, skills, longest shift or travel rules out
   confirmed work, the plan and the briefings show that work as uncovered at once, and the reply names
-  the days. A shift is withdrawn whole, and of two that are now too close together, the later one goes.
+  the days. A shift is withdrawn whole, and of two that are now too close together, or too long
+  where they meet at 04:00, the later one goes. So it does if they were saved that way.
   A withdrawn shift still counts against the funding until the day is confirmed again.
 - A day before yesterday (in UTC) is over, and keeps the shifts that it was confirmed with.
 - `funding` applies to every week, past ones too.

@@ -64,7 +64,11 @@ in with it and types `briefing 2027-01-11`:
 
 A day runs from 04:00 to 04:00, and `01:00+1` is after midnight. A gap runs on through a movable
 activity that has no gap, wherever that is placed, and so does one that's handed on at 04:00. Time with
-any assistant restarts the count. NOTES.md has the finer rules.
+any assistant restarts the count.
+
+Each day is entered, paid and briefed by itself, but a review allows for the shifts that are confirmed
+around it. Someone's shifts that meet at 04:00 count as one against their longest shift, and any others
+need a break between them. NOTES.md has the finer rules.
 
 ## What's proved
 The proofs are about commands that finish, once they've been read. They take the store's word for
@@ -93,14 +97,14 @@ what it holds.
 
 **Confirming**
 - `confirm` saves exactly the plan that was reviewed, and only if it has the day's present activities,
-  and suits the team, their pay and the night before as they are now.
+  and suits the team, their pay, the night before and the shifts on the days around it as they are now.
 - Without `anyway`, it refuses a plan that isn't all covered or that takes the week over its funding.
   It accepts any other that's up to date, if there's room for the day.
 - No command removes a confirmed plan unless its day is erased too.
 - However the team changes, a coming day's plan books nobody outside their hours, for longer than their
-  longest shift, without a break, or for a skill that they lack. It keeps every shift and duty that
-  can still be done. Lengths and breaks are within one day, so shifts on either side of 04:00 aren't
-  compared. The `WITHDRAWN` and `CHANGED` marks, and the warnings in a reply, are only tested.
+  longest shift, without a break, or for a skill that they lack. That holds across 04:00 too, whichever
+  day was confirmed first. It keeps every shift and duty that can still be done after those before it.
+  The `WITHDRAWN` and `CHANGED` marks, and the warnings in a reply, are only tested.
 
 **Hours**
 - A plan's paid hours include each shift's minimum and both journeys. A week's are the sum of its
@@ -123,10 +127,10 @@ what it holds.
   commands only reach their own console, which changes nothing. Making and checking codes is only tested.
 
 ## What's checked as it runs
-The search for shifts isn't proved, so each plan that it proposes is checked before it's offered. Within
-its day, it can't book someone outside their hours, for longer than their longest shift, without a break,
-or for a skill that they lack, or pay them by other terms than their own. No plan is saved unless it has
-exactly its day's activities.
+The search for shifts isn't proved, so each plan that it proposes is checked before it's offered. It can't
+book someone outside their hours, for longer than their longest shift, without a break, or for a skill
+that they lack, or pay them by other terms than their own. Lengths and breaks include the shifts on the
+days around it. No plan is saved unless it has exactly its day's activities.
 
 ## What's only tested
 Everything else, including reading commands, giving each the chosen day and its saved data, applying

@@ -5,6 +5,7 @@ import ./activity { Slot }
 import ./clock { day_length, Minute, Span }
 import ./day { Day }
 import ./gaps { Overnight }
+import ./nearby { is_clear, Nearby }
 import ./shift { Duty, Shift, Worker }
 import ./words { is_same_name }
 
@@ -21,9 +22,11 @@ pub fn Plan.new(
   crew: [Worker],
   shifts: List<Shift>,
   overnight: Overnight? = none,
+  others: [Nearby] = [],
 ) -> Plan {
   require is_workable(day, crew, shifts), shifts.all(shift => has_terms_of(crew, shift))
-  claim result.suits(crew) and result.pays(crew)
+  require shifts.all(shift => nearby.allow(crew, shift, others))
+  claim result.suits(crew) and result.pays(crew) and result.is_clear_of(crew, others)
 
   Plan { day, shifts, overnight }
 }
@@ -116,7 +119,9 @@ pub fn Plan.with_crew(self, crew: [Worker]) -> Plan {
 pub spec fn still_booked(day: Day, crew: [Worker], shifts: [Shift]) -> [Shift] {
   claim every kept in result {
     any shift in shifts {
-      shift.assistant == kept.assistant and every duty in kept.duties { shift.duties.has(duty) }
+      shift.assistant == kept.assistant
+        and shift.span == kept.span
+        and every duty in kept.duties { shift.duties.has(duty) }
     }
   }
 
@@ -125,6 +130,30 @@ pub spec fn still_booked(day: Day, crew: [Worker], shifts: [Shift]) -> [Shift] {
   worker = crew.first_where(each => each.id == shift.assistant) else return earlier
   if not is_free(worker, shift.span, earlier) { return earlier }
   earlier + [Shift { ..shift, duties: shift.duties.filter(duty => may_do(day, worker, duty)) }]
+}
+
+// Whether each shift can be worked along with its assistant's shifts on other days.
+pub spec fn Plan.is_clear_of(self, crew: [Worker], others: [Nearby]) -> Bool {
+  every shift in @shifts { is_clear(crew, shift, others) }
+}
+
+pub fn Plan.clashes_with(self, crew: [Worker], others: [Nearby]) -> Bool {
+  claim result != @is_clear_of(crew, others)
+
+  @shifts.any(shift => not nearby.allow(crew, shift, others))
+}
+
+// What's left of the plan if the shifts on other days come first.
+pub fn Plan.giving_way_to(self, crew: [Worker], others: [Nearby]) -> Plan {
+  claim result.day == @day and result.overnight == @overnight
+  claim result.shifts == @shifts.filter(shift => is_clear(crew, shift, others))
+  claim if @is_clear_of(crew, others) { result == self }
+
+  Plan { ..self, shifts: @shifts.filter(shift => nearby.allow(crew, shift, others)) }
+}
+
+pub proof fn Plan.stays_clear(self, crew: [Worker], others: [Nearby]) {
+  claim if @is_clear_of(crew, others) { @with_crew(crew).is_clear_of(crew, others) }
 }
 
 pub fn Plan.with_overnight(self, overnight: Overnight?) -> Plan { Plan { ..self, overnight } }

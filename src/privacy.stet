@@ -107,12 +107,21 @@ proof fn same_dates(reader: AssistantId, a: State, b: State, now: Moment) {
   from = clock.first_open_date(now)
   same_confirmed_dates(a, b, from)
   prove every date: time.Date {
-    if a.briefing(reader, date, now) returns first
-        and b.briefing(reader, date, now) returns second {
-      first == second
-    }
+    a.has_briefing(reader, date, now) == b.has_briefing(reader, date, now)
   } by {
-    same_briefing(reader, a, b, date, now)
+    same_staffing(reader, a, b, date, now)
+  }
+
+  if a.briefing_dates(reader, now) returns first and b.briefing_dates(reader, now) returns second {
+    (left, right) = (a.confirmed_dates(from), b.confirmed_dates(from))
+    filter_same(
+      left,
+      date => a.has_briefing(reader, date, now),
+      date => b.has_briefing(reader, date, now),
+    )
+    prove first == left.filter(date => a.has_briefing(reader, date, now))
+    prove second == right.filter(date => b.has_briefing(reader, date, now))
+    prove second == left.filter(date => b.has_briefing(reader, date, now))
   }
 }
 
@@ -138,16 +147,49 @@ proof fn same_briefing(reader: AssistantId, a: State, b: State, date: time.Date,
     first == second
   }
 
-  if a.plans.row(date) is some(first) and b.plans.row(date) is some(second) {
-    if a.staffed_plan(date, now) returns some(left)
-        and b.staffed_plan(date, now) returns some(right) {
-      if date >= clock.first_open_date(now) {
-        same_withdrawals(reader, first, second, a.crew(date))
-      }
-
-      same_contents(reader, left, right, a.notes(date).all, b.notes(date).all)
-    }
+  same_staffing(reader, a, b, date, now)
+  if a.staffed_plan(date, now) is some(left) and b.staffed_plan(date, now) is some(right) {
+    same_contents(reader, left, right, a.notes(date).all, b.notes(date).all)
   }
+}
+
+proof fn same_staffing(reader: AssistantId, a: State, b: State, date: time.Date, now: Moment) {
+  require look_alike(reader, a, b)
+  decreases time.epoch_day(date) + 719_528
+
+  claim match (a.staffed_plan(date, now), b.staffed_plan(date, now)) {
+    (some(first), some(second)) => plans_look_alike(reader, first, second)
+    (none, none) => true
+    else => false
+  }
+
+  time.date_round_trip_from_day(time.epoch_day(date) - 1)
+  time.date_round_trip_from_day(time.epoch_day(date) - 2)
+  if date.plus_days(-1) is some(other) { same_staffing(reader, a, b, other, now) }
+  if date.plus_days(-2) is some(other) { same_staffing(reader, a, b, other, now) }
+  if a.plans.row(date) is some(first)
+      and b.plans.row(date) is some(second)
+      and date >= clock.first_open_date(now) {
+    crew = a.crew(date)
+    (last, second_last) = (a.standing_shifts(date, -1, now), a.standing_shifts(date, -2, now))
+    prove last == b.standing_shifts(date, -1, now)
+    prove second_last == b.standing_shifts(date, -2, now)
+    same_clashes(reader, first, second, crew, last)
+    (left, right) = (first.giving_way_to(crew, last), second.giving_way_to(crew, last))
+    same_clashes(reader, left, right, crew, second_last)
+    same_withdrawals(
+      reader,
+      left.giving_way_to(crew, second_last),
+      right.giving_way_to(crew, second_last),
+      crew,
+    )
+  }
+}
+
+proof fn same_clashes(reader: AssistantId, a: Plan, b: Plan, crew: [Worker], others: [Nearby]) {
+  require plans_look_alike(reader, a, b)
+
+  claim plans_look_alike(reader, a.giving_way_to(crew, others), b.giving_way_to(crew, others))
 }
 
 proof fn same_withdrawals(reader: AssistantId, a: Plan, b: Plan, crew: [Worker]) {

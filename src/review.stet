@@ -43,9 +43,10 @@ pub fn Review.show(self, state: State, number: Int, now: Moment) -> Reply {
 pub fn Review.confirm(self, edit state: State, number: Int, is_anyway: Bool, now: Moment) -> Reply {
   spec before = old state
   spec others = before.budget(@date, except: @date)
+  spec around = before.shifts_around(@date, now)
 
-  // **What was reviewed.** That plan is saved, and only if it's for the day, the team and the night
-  // before as they are now.
+  // **What was reviewed.** That plan is saved, and only if it's for the day, the team, the night
+  // before and the shifts on the days around it as they are now.
   claim if succeeds {
     @options.get(number - 1) is some(option)
       and state.confirmed_plan(@date) == option.plan
@@ -63,7 +64,8 @@ pub fn Review.confirm(self, edit state: State, number: Int, is_anyway: Bool, now
 
   // **Not refused for nothing.** Any other option that's up to date is accepted.
   claim if @options.get(number - 1) is some(option)
-      and before.inputs(@date, now) == @inputs
+      and before.inputs(@date, now) == Inputs { ..@inputs, others: around }
+      and option.plan.is_clear_of(@inputs.crew, around)
       and others == @budget
       and before.has_room_for(@date) {
     succeeds
@@ -104,12 +106,17 @@ fn news(before: Briefing, after: Briefing) -> Str? {
   }
 }
 
-fn Review.is_current(self, state: State, now: Moment) -> Bool {
-  state.inputs(@date, now) == @inputs and state.budget(@date, except: @date) == @budget
+// A change to the shifts on other days only matters to an option that it rules out.
+fn Review.is_current(self, state: State, number: Int, now: Moment) -> Bool {
+  inputs = state.inputs(@date, now)
+  inputs == Inputs { ..@inputs, others: inputs.others }
+    and state.budget(@date, except: @date) == @budget
+    and not (1 <= number <= @options.size
+      and @options[number - 1].plan.clashes_with(inputs.crew, inputs.others))
 }
 
 fn Review.option(self, state: State, number: Int, now: Moment) -> Option {
-  if not @is_current(state, now) {
+  if not @is_current(state, number, now) {
     fail because("Something has changed since this review. Type review again.")
   }
 

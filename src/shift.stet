@@ -1,13 +1,29 @@
 // One assistant's shift: what it's paid, and whether they can work it.
 import ./activity { Activity }
-import ./clock { Length, Span }
+import ./clock { day_length, Length, Span }
 import ./team { AssistantId, Hours, Terms }
 import ./words { Name }
 
 const shortest_break = 60
 
 // An assistant, with their hours on the date that's being planned.
-pub data Worker { id: AssistantId, name: Name, terms: Terms, hours: Hours }
+pub data Worker {
+  id: AssistantId,
+  name: Name,
+  terms: Terms,
+  hours: Hours,
+  free_from: Int = 0,  // When their break ends, after a shift on an earlier day (see nearby.stet).
+  free_until: Int = day_length,  // When it has to begin, before one on a later day.
+}
+
+// The shortest shift that has all of `span` and leaves no break that's too short. The only way to
+// work during a break is to do without it, by going on through 04:00.
+pub fn Worker.shift_around(self, span: Span) -> Span {
+  Span {
+    from: if span.from < @free_from { 0 } else { span.from },
+    to: if span.to > @free_until { day_length } else { span.to },
+  }
+}
 
 pub fn Worker.is_available(self, span: Span) -> Bool { @hours.any(hours => hours.contains(span)) }
 

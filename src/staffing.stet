@@ -105,7 +105,7 @@ fn Search.fill(edit self, drafts: [Draft], seat: Seat, day: Day) -> List<Draft> 
 
 fn Search.lengthen(self, draft: Draft, worker: Size, until: Int) -> Booking? {
   latest = try draft.latest[worker]
-  shift = Span { from: latest.from, to: max(latest.to, until) }
+  shift = @crew[worker].shift_around(Span { from: latest.from, to: max(latest.to, until) })
   if @crew[worker].can_work(shift) {
     Booking { worker, shift, is_new: false, duty: none }
   } else {
@@ -113,7 +113,8 @@ fn Search.lengthen(self, draft: Draft, worker: Size, until: Int) -> Booking? {
   }
 }
 
-fn Search.start(self, draft: Draft, worker: Size, shift: Span) -> Booking? {
+fn Search.start(self, draft: Draft, worker: Size, span: Span) -> Booking? {
+  shift = @crew[worker].shift_around(span)
   if shift.from < @rested_at(draft, worker) or not @crew[worker].can_work(shift) { return none }
   Booking { worker, shift, is_new: true, duty: none }
 }

@@ -1,5 +1,5 @@
 // The saved data. Each change runs on a draft, which is discarded if the change is refused.
-part privacy
+part privacy, roster
 
 import time
 import server/saved_state
@@ -10,6 +10,7 @@ import ./codes { CodeHash }
 import ./day { Day }
 import ./funding { Budget, Funded }
 import ./gaps { Overnight }
+import ./nearby { Distance, Nearby }
 import ./notes { Notes }
 import ./options { Inputs }
 import ./plan { Plan }
@@ -179,8 +180,26 @@ pub fn State.crew(self, date: time.Date) -> List<Worker> {
 pub fn State.inputs(self, date: time.Date, now: Moment) -> Inputs {
   claim result.day == @day(date) and result.crew == @crew(date)
   claim result.overnight == @night_before(:confirmed, date, now)
+  claim result.others == @shifts_around(date, now)
 
-  Inputs { day: @day(date), crew: @crew(date), overnight: @overnight_before(:confirmed, date, now) }
+  var roster = Roster(self, now)
+  overnight = roster.overnight_before(:confirmed, date)
+  Inputs { day: @day(date), crew: @crew(date), overnight, others: @shifts_around(date, now) }
+}
+
+// The shifts that stand on the days before and after.
+pub fn State.shifts_around(self, date: time.Date, now: Moment) -> List<Nearby> {
+  claim result
+    == @standing_shifts(date, -2, now)
+      + @standing_shifts(date, -1, now)
+      + @standing_shifts(date, 1, now)
+      + @standing_shifts(date, 2, now)
+
+  var roster = Roster(self, now)
+  roster.shifts(date, -2)
+    + roster.shifts(date, -1)
+    + roster.shifts(date, 1)
+    + roster.shifts(date, 2)
 }
 
 // ## Confirmed plans
@@ -198,7 +217,11 @@ pub fn State.current_plan(self, date: time.Date, now: Moment) -> Plan? {
       and if date < clock.first_open_date(now) {
         plan.shifts == confirmed.shifts
       } else {
-        plan.suits(@crew(date)) and plan.shifts == confirmed.with_crew(@crew(date)).shifts
+        crew = @crew(date)
+        rested = confirmed
+          .giving_way_to(crew, @standing_shifts(date, -1, now))
+          .giving_way_to(crew, @standing_shifts(date, -2, now))
+        plan.suits(crew) and plan.shifts == rested.with_crew(crew).shifts
       }
   }
 
@@ -206,7 +229,8 @@ pub fn State.current_plan(self, date: time.Date, now: Moment) -> Plan? {
     plan == plan.with_overnight(@night_before(:confirmed, date, now))
   }
 
-  @plan_after(@overnight_before(:confirmed, date, now), :confirmed, date, now)
+  var roster = Roster(self, now)
+  roster.plan_after(roster.overnight_before(:confirmed, date), :confirmed, date)
 }
 
 // **Across 04:00.** No coming day books someone too soon after their shift on any earlier day, or
@@ -219,8 +243,51 @@ pub proof fn State.nobody_is_overworked(self, earlier: time.Date, date: time.Dat
     every own in second.shifts {
       @crew(date).first_where(each => each.id == own.assistant) is some(worker)
         and every other in first.shifts {
-          if other.assistant == worker.id { shift.may_follow(worker.terms, other.span, days, own.span) }
+          if other.assistant == worker.id {
+            shift.may_follow(worker.terms, other.span, days, own.span)
+          }
         }
+    }
+  }
+
+  apart = time.epoch_day(date) - time.epoch_day(earlier)
+  time.epoch_day_round_trip(earlier)
+  time.epoch_day_is_monotonic(earlier, date)
+  prove apart >= 1
+  if apart <= 2 {
+    prove date.plus_days(-apart) == earlier
+    @is_rested(date, -apart, now)
+  }
+}
+
+proof fn State.is_rested(self, date: time.Date, days: Distance, now: Moment) {
+  require days < 0, date >= clock.first_open_date(now)
+
+  claim if @staffed_plan(date, now) is some(plan)
+      and date.plus_days(days) is some(other)
+      and @staffed_plan(other, now) is some(earlier) {
+    every own in plan.shifts {
+      @crew(date).first_where(each => each.id == own.assistant) is some(worker)
+        and every other_shift in earlier.shifts {
+          if other_shift.assistant == worker.id {
+            shift.may_follow(worker.terms, other_shift.span, -days, own.span)
+          }
+        }
+    }
+  }
+
+  crew = @crew(date)
+  others = @standing_shifts(date, days, now)
+  if @plans.row(date) is some(confirmed) {
+    first = confirmed.giving_way_to(crew, @standing_shifts(date, -1, now))
+    second = first.giving_way_to(crew, @standing_shifts(date, -2, now))
+    prove second.is_clear_of(crew, others) by { cases days == -1 }
+    second.stays_clear(crew, others)
+  }
+
+  prove if date.plus_days(days) is some(other) and @staffed_plan(other, now) is some(earlier) {
+    every given in earlier.shifts {
+      others.has(Nearby { assistant: given.assistant, days, span: given.span })
     }
   }
 }
@@ -232,25 +299,14 @@ pub fn State.wanted_plan(self, date: time.Date, now: Moment) -> Plan? {
     plan == @as_wanted(staffed, date).with_overnight(@night_before(:wanted, date, now))
   }
 
-  @plan_after(@overnight_before(:wanted, date, now), :wanted, date, now)
+  var roster = Roster(self, now)
+  roster.plan_after(roster.overnight_before(:wanted, date), :wanted, date)
 }
 
 // A day's activities as they were confirmed, or with any changes since.
 pub type Version = confirmed | wanted
 
-fn State.plan_after(
-  self,
-  overnight: Overnight?,
-  version: Version,
-  date: time.Date,
-  now: Moment,
-) -> Plan? {
-  proved require overnight == @night_before(version, date, now)
-
-  (try @plan_for(version, date, now)).with_overnight(overnight)
-}
-
-fn State.plan_for(self, version: Version, date: time.Date, now: Moment) -> Plan? {
+spec fn State.plan_for(self, version: Version, date: time.Date, now: Moment) -> Plan? {
   plan = try @staffed_plan(date, now)
   if version is :wanted { @as_wanted(plan, date) } else { plan }
 }
@@ -268,10 +324,44 @@ fn State.as_wanted(self, plan: Plan, date: time.Date) -> Plan {
   }
 }
 
-// The confirmed plan, without what the team can no longer do. A day that's over keeps its shifts.
-fn State.staffed_plan(self, date: time.Date, now: Moment) -> Plan? {
-  plan = try @plans.get(date)
-  if date < clock.first_open_date(now) { plan } else { plan.with_crew(@crew(date)) }
+// The confirmed plan, without what the team can no longer do, given the shifts that stand on the
+// days before it. A day that's over keeps its shifts.
+spec fn State.staffed_plan(self, date: time.Date, now: Moment) -> Plan? {
+  decreases time.epoch_day(date) + 719_528  // The days since the calendar began.
+
+  claim if result is some(plan) {
+    @plans.row(date) is some(confirmed) and every kept in plan.shifts {
+      any given in confirmed.shifts {
+        given.assistant == kept.assistant and given.span == kept.span
+      }
+    }
+  }
+
+  plan = try @plans.row(date)
+  if date < clock.first_open_date(now) { return plan }
+  proof time.date_round_trip_from_day(time.epoch_day(date) - 1)
+  proof time.date_round_trip_from_day(time.epoch_day(date) - 2)
+  last = if date.plus_days(-1) is some(other) { @staffed_plan(other, now) } else { none }
+  second_last = if date.plus_days(-2) is some(other) { @staffed_plan(other, now) } else { none }
+  crew = @crew(date)
+  plan
+    .giving_way_to(crew, shifts_of(-1, last))
+    .giving_way_to(crew, shifts_of(-2, second_last))
+    .with_crew(crew)
+}
+
+// The shifts that stand on the day that's `days` after `date`.
+pub spec fn State.standing_shifts(self, date: time.Date, days: Distance, now: Moment) -> [Nearby] {
+  shifts_of(
+    days,
+    if date.plus_days(days) is some(other) { @staffed_plan(other, now) } else { none },
+  )
+}
+
+fn shifts_of(days: Distance, plan: Plan?) -> List<Nearby> {
+  claim never panics
+
+  nearby.seen_from(days, (plan else return []).shifts)
 }
 
 // **Night after night.** A day starts from what the day before hands on, as that day stands now.
@@ -286,19 +376,10 @@ pub spec fn State.night_before(self, version: Version, date: time.Date, now: Mom
   plan.with_overnight(@night_before(version, previous, now)).overnight_after()
 }
 
-// allow(may-not-terminate): each call is for an earlier confirmed day.
-fn State.overnight_before(self, version: Version, date: time.Date, now: Moment) -> Overnight? {
-  claim result == @night_before(version, date, now)
-
-  previous = try date.plus_days(-1)
-  plan = try @plan_for(version, previous, now)
-  inherited = if plan.day.ends_gaps() { none } else { @overnight_before(version, previous, now) }
-  plan.with_overnight(inherited).overnight_after()
-}
-
 // Visits the current and the wanted plan of each coming day. Passing each night on saves looking
 // back for it.
 pub fn State.each_coming_plan(self, now: Moment, visit: fn(time.Date, Plan, Plan)) {
+  var roster = Roster(self, now)
   var last: (time.Date, Overnight?, Overnight?)? = none
   for date in @confirmed_dates(from: clock.first_open_date(now)) {
     invariant if last is some((previous, confirmed, wanted)) {
@@ -312,12 +393,12 @@ pub fn State.each_coming_plan(self, now: Moment, visit: fn(time.Date, Plan, Plan
 
     (night, wanted_night) = match last {
       some((previous, confirmed, wanted)) if date.plus_days(-1) == previous => (confirmed, wanted)
-      else => (@overnight_before(:confirmed, date, now), @overnight_before(:wanted, date, now))
+      else => (roster.overnight_before(:confirmed, date), roster.overnight_before(:wanted, date))
     }
 
     (some(current), some(wanted)) = (
-      @plan_after(night, :confirmed, date, now),
-      @plan_after(wanted_night, :wanted, date, now),
+      roster.plan_after(night, :confirmed, date),
+      roster.plan_after(wanted_night, :wanted, date),
     ) else panic("a confirmed date has a plan")
     visit(date, current, wanted)
     proof current.forgets_the_night(night)
@@ -358,18 +439,32 @@ pub fn State.briefing(self, reader: AssistantId, date: time.Date, now: Moment) -
     none => result.shifts.is_empty() and result.notes.is_empty()
   }
 
-  plan = @staffed_plan(date, now) else return Briefing.empty()
-  briefing.for_assistant(reader, plan, @notes(date).all)
+  claim result.is_empty() != @has_briefing(reader, date, now)
+
+  var roster = Roster(self, now)
+  roster.briefing(reader, date)
+}
+
+spec fn State.has_briefing(self, reader: AssistantId, date: time.Date, now: Moment) -> Bool {
+  plan = @staffed_plan(date, now) else return false
+  plan.shifts.any(shift => shift.assistant == reader)
+    or not shared_texts(reader, self, date).is_empty()
 }
 
 // The coming days on which they have something to read.
 pub fn State.briefing_dates(self, reader: AssistantId, now: Moment) -> List<time.Date> {
   spec coming = @confirmed_dates(from: clock.first_open_date(now))
-  claim every date in coming { @briefing(reader, date, now) returns _ }
-  claim result == coming.filter(date => not @briefing(reader, date, now).is_empty())
+  claim @confirmed_dates(from: clock.first_open_date(now)) returns _
+  claim result == coming.filter(date => @has_briefing(reader, date, now))
 
-  @confirmed_dates(from: clock.first_open_date(now))
-    .filter(date => not @briefing(reader, date, now).is_empty())
+  var roster = Roster(self, now), found = List<time.Date>()
+  for i, date in @confirmed_dates(from: clock.first_open_date(now)) {
+    invariant found == coming[..i].filter(each => @has_briefing(reader, each, now))
+
+    if not roster.briefing(reader, date).is_empty() { found.push(date) }
+  }
+
+  found
 }
 
 // Counts the confirmed plans of the week that `date` is in.

@@ -1,0 +1,76 @@
+// Works out how the confirmed plans stand at one moment. A day depends on those before it, so a
+// roster remembers the shifts that it has found, and a long run of days takes one pass.
+part of state
+
+type Roster { state: read State, now: Moment, known: Map<time.Date, Plan?> = Map() }
+  claim every date, plan in @known { plan == @state.staffed_plan(date, @now) }
+
+fn Roster.new(state: State, now: Moment) -> Roster { Roster { state, now } }
+
+// allow(may-not-terminate): it only asks about earlier confirmed days.
+fn Roster.staffed_plan(edit self, date: time.Date) -> Plan? {
+  claim result == @state.staffed_plan(date, @now)
+
+  plan = try @state.plans.get(date)
+  if date < clock.first_open_date(@now) { return plan }
+
+  // Only a shift that was confirmed can stand, so there's seldom any need to look further back.
+  crew = @state.crew(date)
+  if not (plan.clashes_with(crew, @state.confirmed_shifts(date, -1))
+      or plan.clashes_with(crew, @state.confirmed_shifts(date, -2))) {
+    return plan.with_crew(crew)
+  }
+
+  plan.giving_way_to(crew, @shifts(date, -1)).giving_way_to(crew, @shifts(date, -2)).with_crew(crew)
+}
+
+fn Roster.shifts(edit self, date: time.Date, days: Distance) -> List<Nearby> {
+  claim result == @state.standing_shifts(date, days, @now)
+
+  other = date.plus_days(days) else return []
+  if not @known.has(other) {
+    plan = @staffed_plan(other)
+    @known[other] = plan
+  }
+
+  shifts_of(days, @known[other])
+}
+
+fn State.confirmed_shifts(self, date: time.Date, days: Distance) -> List<Nearby> {
+  claim every now: Moment {
+    every other in @standing_shifts(date, days, now) { result.has(other) }
+  }
+
+  other = date.plus_days(days) else return []
+  @plans.read(other, plan => nearby.seen_from(days, plan.shifts)) else []
+}
+
+fn Roster.plan_for(edit self, version: Version, date: time.Date) -> Plan? {
+  claim result == @state.plan_for(version, date, @now)
+
+  plan = try @staffed_plan(date)
+  if version is :wanted { @state.as_wanted(plan, date) } else { plan }
+}
+
+fn Roster.plan_after(edit self, overnight: Overnight?, version: Version, date: time.Date) -> Plan? {
+  proved require overnight == @state.night_before(version, date, @now)
+
+  (try @plan_for(version, date)).with_overnight(overnight)
+}
+
+// allow(may-not-terminate): each call is for an earlier confirmed day.
+fn Roster.overnight_before(edit self, version: Version, date: time.Date) -> Overnight? {
+  claim result == @state.night_before(version, date, @now)
+
+  previous = try date.plus_days(-1)
+  plan = try @plan_for(version, previous)
+  inherited = if plan.day.ends_gaps() { none } else { @overnight_before(version, previous) }
+  plan.with_overnight(inherited).overnight_after()
+}
+
+fn Roster.briefing(edit self, reader: AssistantId, date: time.Date) -> Briefing {
+  claim result.is_empty() != @state.has_briefing(reader, date, @now)
+
+  plan = @staffed_plan(date) else return Briefing.empty()
+  briefing.for_assistant(reader, plan, @state.notes(date).all)
+}
