@@ -1061,3 +1061,49 @@ test "when a night becomes longer than someone's longest shift, its second part 
     expect say("briefing Ann") == "OK Nothing is confirmed for Ann on Tuesday 2031-03-25."
   })
 }
+
+// Sunday and Monday are in different weeks, so that neither changes the other's funding.
+fn review_monday_morning() {
+  enter_night_worker()
+  enter(["day 2031-03-10", "add morning fixed 4-16 background", "review"])
+  sign_in("other")
+  _ = send("other", "day 2031-03-09")
+}
+
+test "a review can still be confirmed unless the day before has since ruled it out" {
+  with_server(() => {
+    review_monday_morning()
+    (end, is_clear) = each(("3", true), ("3:01", false), ("4", false))
+    for line in ["add evening fixed 16-{end}", "review"] { _ = send("other", line) }
+    expect send("other", "confirm 1").ends_with("is confirmed.")
+    expect say("confirm 1 anyway").starts_with("ERR Something has changed") != is_clear
+  })
+}
+
+test "when both sides of 04:00 are confirmed at once, they can't both book the same person" {
+  with_server(() => {
+    review_monday_morning()
+    for line in ["add evening fixed 16-4", "review"] { _ = send("other", line) }
+    replies =
+      simulate(only: [], () => tasks.map(["me", "other"], name => send(name, "confirm 1 anyway")))
+    expect replies.count(reply => reply.ends_with("is confirmed.")) == 1
+  })
+}
+
+test "a day that's over keeps its part of a long night, and the morning still gives way" {
+  with_server(() => {
+    confirm_long_night()
+    set_today("2031-03-26")
+    reply = say("assistant Ann longest 4h")
+    expect reply.contains("2031-03-25: 0 shifts") and not reply.contains("2031-03-24")
+    expect say("week").lines()[0].ends_with("1 shift, 5h paid. All covered.")
+  })
+}
+
+test "a shift that's withdrawn doesn't stand in the way of the next morning" {
+  with_server(() => {
+    confirm_long_night()
+    reply = say("assistant Ann longest 4h")
+    expect reply.contains("2031-03-24: 0 shifts") and not reply.contains("2031-03-25")
+  })
+}

@@ -130,3 +130,101 @@ test "an errand that nobody can help with doesn't restart the count of time alon
   expect options[0].plan.long_gaps() == [clock.parse_span("8-16")]
   expect not options.any(option => option.aim is :moved)
 }
+
+// ## Shifts on the days around
+
+fn shifts_beside(line: Str, worker: Worker, days: nearby.Distance, span: Str) -> List<Text> {
+  other = Nearby { assistant: worker.id, days, span: clock.parse_span(span) }
+  inputs = Inputs { day: day_of([line]), crew: [worker], others: [other] }
+  options_for(inputs)[0].plan.shifts.map(shift => shift.span.text())
+}
+
+test "someone works through 04:00 if there's no time for a break" {
+  ann = worker_of(1, "Ann", "4-4")
+  expect shifts_beside("turn fixed 4:20-4:40", ann, -1, "23-4") == ["04:00-04:40"]
+  expect shifts_beside("turn fixed 4:20-4:40", ann, -1, "23-3:59") == []
+  expect shifts_beside("turn fixed 3:20-3:40", ann, 1, "4-7") == ["03:20+1-04:00+1"]
+  expect shifts_beside("turn fixed 3:20-3:40", ann, 1, "4:01-7") == []
+}
+
+test "a long activity is helped with until the very minute that a break has to begin or end" {
+  ann = worker_of(1, "Ann travel 37m", "4-4")
+  expect shifts_beside("rest fixed 4-9 background", ann, -1, "23-3:50") == ["05:04-09:00"]
+  expect shifts_beside("rest fixed 23-4 background", ann, 1, "4:10-7") == ["23:00-02:56+1"]
+}
+
+data Neighbor { rest: Small, length: Small }
+
+// Tries every shift that has the task in it, in steps of 20 minutes. `before` and `after` are
+// counted from the start of the task's day.
+fn can_anyone_do(task: Span, worker: Worker, before: (Int, Int), after: (Int, Int)) -> Bool {
+  rest = max(60, 2 * worker.terms.travel)
+  for from in 0..=task.from by 20 {
+    for to in task.to..=clock.day_length by 20 {
+      first = if from == before.1 { before.0 } else { from }
+      last = if to == after.0 { after.1 } else { to }
+      if (from == before.1 or from - before.1 >= rest)
+          and (to == after.0 or after.0 - to >= rest)
+          and last - first <= worker.terms.longest {
+        return true
+      }
+    }
+  }
+
+  false
+}
+
+test "a task near 04:00 is uncovered only if no shift at all could have it" (
+  neighbors: [Neighbor; 2],
+  distance: Small,
+  length: Small,
+  is_late: Bool,
+  travel: Small,
+  longest: Small,
+) {
+  (earlier, later) = (neighbors[0], neighbors[1])
+  before = (-20 * earlier.rest - 60 - 40 * earlier.length, -20 * earlier.rest)
+  after = (1440 + 20 * later.rest, 1440 + 20 * later.rest + 60 + 40 * later.length)
+  size = 20 + 20 * length
+  from = if is_late { 1440 - 20 * distance - size } else { 20 * distance }
+  task = Span { from, to: from + size }
+
+  ann = worker_of(1, "Ann travel {20 * travel}m longest {120 + 60 * longest}m", "4-4")
+  others: List<Nearby> = [
+    Nearby {
+      assistant: ann.id,
+      days: -1,
+      span: Span { from: before.0 + 1440, to: before.1 + 1440 },
+    },
+    Nearby { assistant: ann.id, days: 1, span: Span { from: after.0 - 1440, to: after.1 - 1440 } },
+  ]
+  inputs = Inputs { day: day.arrange([Activity { name: "turn", wish: task }]), crew: [ann], others }
+  expect options_for(inputs)[0].plan.uncovered(0).is_empty()
+    == can_anyone_do(task, ann, before, after)
+}
+
+// Each plan is checked as it's made, so a search that broke a rule would panic here.
+test "visits and handovers keep clear of any shifts on the days around" (
+  shifts: [(Small, Small, Small); 3],
+  gap: Small,
+  travel: Small,
+  longest: Small,
+) {
+  crew: List<Worker> = [
+    worker_of(1, "Ann travel {[0, 40, 130, 800, 1440][travel]}m longest {2 + 5 * longest}h", "4-4"),
+    worker_of(2, "Bo longest 4h", "4:30-10 22-4"),
+  ]
+  others = List.filled_by(3, i => {
+    (which, rest, length) = shifts[i]
+    days = [-1, 1, -1, 2, -2][which]
+    span = Span { from: 25 * rest, to: 25 * rest + 10 + 170 * length }
+    mirrored = Span { from: 1440 - span.to, to: 1440 - span.from }
+    Nearby { assistant: crew[i / 2].id, days, span: if days < 0 { mirrored } else { span } }
+  })
+
+  limit = 15 + 70 * gap
+  lines = ["rest fixed 6-8 background", "bed fixed 0:30-1 gap {limit}m"]
+  overnight = Overnight { due: limit / 2, limit }
+  inputs = Inputs { day: day_of(lines.map(line => line[..])), crew, overnight, others }
+  for option in options_for(inputs) { expect not option.plan.clashes_with(crew, others) }
+}

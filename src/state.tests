@@ -45,3 +45,23 @@ test "a gap runs on through as many days without help as there's room for" {
   state.each_coming_plan(now, (_, plan, _) => if plan.overnight_after() == overdue { count += 1 })
   expect count == max_days - 1
 }
+
+test "of as many whole days on end as there's room for, every other one is withdrawn" {
+  first = clock.parse_date("2027-01-11")
+  dates = first.through(first.plus_days(max_days - 1) else panic("it's before the year 9999"))
+  all_day = clock.parse_span("4-4")
+  var state = State {}
+  var ann = state.add_assistant("Ann")
+  ann.terms.longest = 24 * 60
+  for edit hours in ann.usual_hours { hours = [all_day] }
+  state.update_assistant(ann)
+
+  crew = state.crew(first)
+  for date in dates {
+    state.set_plan(date, Plan(Day.empty(), crew, [crew[0].shift(all_day, [])]))
+  }
+
+  now = first.start_of_day()
+  expect state.briefing(ann.id, dates[max_days - 1], now).is_empty()
+  expect state.briefing_dates(ann.id, now) == List.filled_by(max_days / 2, i => dates[2 * i])
+}
