@@ -1107,3 +1107,46 @@ test "a shift that's withdrawn doesn't stand in the way of the next morning" {
     expect reply.contains("2031-03-24: 0 shifts") and not reply.contains("2031-03-25")
   })
 }
+
+// With 45m of travel, Ann's 04:30 on Tuesday is too soon after Monday's, and so it's withdrawn. Her
+// 06:30 is too soon after that one, and only stands because it has gone.
+fn confirm_three_close_shifts() {
+  enter_night_worker()
+  confirm_day("2031-03-24", "bed fixed 2:30-3:30")
+  enter(["day 2031-03-25", "add turn fixed 4:30-5:30"])
+  confirm_day("2031-03-25", "up fixed 6:30-7:30")
+  expect say("assistant Ann travel 45m").contains("1 shift, 1h paid. UNCOVERED: turn.")
+}
+
+test "confirming a day doesn't withdraw the next day's shift by bringing another back" {
+  with_server(() => {
+    confirm_three_close_shifts()
+    before = say("week")
+    enter(["day 2031-03-24", "change bed fixed 22-23", "review"])
+    expect say("confirm 1 anyway").ends_with("Review and confirm Tuesday 2031-03-25 again first.")
+    enter(["change bed fixed 2:30-3:30"])
+    expect say("week") == before
+
+    enter(["day 2031-03-25", "review", "confirm 1 anyway"])
+    enter(["day 2031-03-24", "change bed fixed 22-23", "review", "confirm 1"])
+    enter(["day 2031-03-25"])
+    expect say("briefing Ann").contains("06:30-07:30 up")
+  })
+}
+
+test "a withdrawn morning comes back once the evening before it is shortened" {
+  with_server(() => {
+    confirm_long_night()
+    enter(["assistant Ann longest 7h", "day 2031-03-24", "change night fixed 0-4"])
+    enter(["review", "confirm 1"])
+    expect say("week").lines()[1].ends_with("1 shift, 3h paid. All covered.")
+  })
+}
+
+test "if erasing a day changes which of the next day's shifts stand, its reply says so" {
+  with_server(() => {
+    confirm_three_close_shifts()
+    expect say("erase 2031-03-23") == "OK Sunday 2031-03-23 is erased."
+    expect say("erase 2031-03-24").contains("2031-03-25: 1 shift, 1h paid. UNCOVERED: up. CHANGED")
+  })
+}
