@@ -3,6 +3,7 @@ import time
 import ./briefing { Briefing }
 import ./clock { date_text }
 import ./funding { Budget }
+import ./nearby { Nearby }
 import ./options { Inputs, Option }
 import ./plan_text
 import ./refusal { because }
@@ -62,15 +63,18 @@ pub fn Review.confirm(self, edit state: State, number: Int, is_anyway: Bool, now
     state.paid_in_week(@date, except: none) <= funded
   }
 
+  // **Other days.** Every shift that stood on the days around it still stands.
+  claim if succeeds { has_all(state.shifts_around(@date, now), around) }
+
   // **Not refused for nothing.** Any other option that's up to date is accepted.
   claim if @options.get(number - 1) is some(option)
       and before.inputs(@date, now) == Inputs { ..@inputs, others: around }
       and option.plan.is_clear_of(@inputs.crew, around)
       and others == @budget
       and before.has_room_for(@date) {
-    succeeds
-      == (is_anyway
-        or (option.plan.is_covered() and not others.is_exceeded_by(option.plan.paid_minutes())))
+    is_allowed = is_anyway
+      or (option.plan.is_covered() and not others.is_exceeded_by(option.plan.paid_minutes()))
+    succeeds == (is_allowed and has_all(state.shifts_around(@date, now), around))
   }
 
   option = @option(state, number, now)
@@ -93,6 +97,10 @@ pub fn Review.confirm(self, edit state: State, number: Int, is_anyway: Bool, now
   }
 
   Reply { lines, summary: "{date_text(@date)} is confirmed." }
+}
+
+spec fn has_all(standing: [Nearby], shifts: [Nearby]) -> Bool {
+  every shift in shifts { standing.has(shift) }
 }
 
 // What the employer should pass on to an assistant, who isn't sent anything by the server.
