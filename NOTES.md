@@ -63,6 +63,9 @@
   What nobody can then do is uncovered.
 - A review can't be used once the day, the team, the night before or the week's funding has changed. Nor
   can an option that another day's shifts have since ruled out.
+- Confirming a day never withdraws a shift on the two days before or after it. A later shift that was only
+  withdrawn for this day's sake comes back once it can. If that would push out one of those, `confirm` is
+  refused until the later day is confirmed again. `erase` goes ahead, and its reply warns.
 - A plan that's uncovered or over the funding needs `confirm N anyway`.
 - Changing a day's activities leaves its confirmed plan in force, marked CHANGED, until it's confirmed
   again. Meanwhile `plan` and `week` also show as uncovered whatever the changed day needs and the

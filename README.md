@@ -99,7 +99,7 @@ what it holds.
 - `confirm` saves exactly the plan that was reviewed, and only if it has the day's present activities,
   and suits the team, their pay, the night before and the shifts on the days around it as they are now.
 - Without `anyway`, it refuses a plan that isn't all covered or that takes the week over its funding.
-  It accepts any other that's up to date, if there's room for the day.
+  It accepts any other that's up to date, if there's room for the day and it withdraws no shift nearby.
 - No command removes a confirmed plan unless its day is erased too.
 - However the team changes, a coming day's plan books nobody outside their hours, for longer than their
   longest shift, without a break, or for a skill that they lack. That holds across 04:00 too, whichever
@@ -130,7 +130,8 @@ what it holds.
 The search for shifts isn't proved, so each plan that it proposes is checked before it's offered. It can't
 book someone outside their hours, for longer than their longest shift, without a break, or for a skill
 that they lack, or pay them by other terms than their own. Lengths and breaks include the shifts on the
-days around it. No plan is saved unless it has exactly its day's activities.
+days around it. No plan is saved unless it has exactly its day's activities, and each `confirm` checks
+that the shifts which stood on the two days before and after it still do.
 
 ## What's only tested
 Everything else, including reading commands, giving each the chosen day and its saved data, applying

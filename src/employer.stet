@@ -64,11 +64,19 @@ pub fn Session.respond(edit self, request: Request) -> Reply {
     :show_plan => confirmed.show_plan(database.state(), @date(), now)
     :show_week => confirmed.show_week(database.state(), @date(), now)
     :show_briefing(name) => confirmed.show_briefing(database.state(), @date(), name, now)
-    :erase(date) => change(state => {
-      state.erase_day(date, now)
-      Reply { summary: "{date_text(date)} is erased." }
-    })
+    :erase(date) => erase(date, now)
   }
+}
+
+// The day's shifts may have been keeping a later one withdrawn, which can push out another.
+fn erase(date: time.Date, now: Moment) -> Reply {
+  change(state => {
+    before = state.shifts_around(date, now)
+    state.erase_day(date, now)
+    is_upset = state.shifts_around(date, now) != before
+    lines = if is_upset { confirmed.warnings(state, now) } else { [] }
+    Reply { lines, summary: "{date_text(date)} is erased." }
+  })
 }
 
 // For the reply to a change that may have upset a confirmed plan.

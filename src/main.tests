@@ -1123,7 +1123,9 @@ test "confirming a day doesn't withdraw the next day's shift by bringing another
     confirm_three_close_shifts()
     before = say("week")
     enter(["day 2031-03-24", "change bed fixed 22-23", "review"])
-    expect say("confirm 1 anyway").ends_with("Review and confirm Tuesday 2031-03-25 again first.")
+    expect say("confirm 1 anyway").starts_with(
+      "ERR That would bring back a withdrawn shift in place of one on Tuesday 2031-03-25."
+    )
     enter(["change bed fixed 2:30-3:30"])
     expect say("week") == before
 

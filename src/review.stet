@@ -87,7 +87,17 @@ pub fn Review.confirm(self, edit state: State, number: Int, is_anyway: Bool, now
 
   team = state.team()
   earlier = team.map(assistant => state.briefing(assistant.id, @date, now))
+  standing = state.shifts_around(@date, now)
   state.set_plan(@date, option.plan)
+
+  // The plan is clear of them all, but it may free a withdrawn shift that isn't.
+  still_standing = state.shifts_around(@date, now)
+  if standing.first_where(shift => not still_standing.has(shift)) is some(lost) {
+    date = @date.plus_days(lost.days) else panic("a shift is on a date")
+    fail because(
+      "That would bring back a withdrawn shift in place of one on {date_text(date)}. First review and confirm the later day that has the WITHDRAWN shift."
+    )
+  }
 
   var lines: List<Text> = [line]
   for i, assistant in team {

@@ -80,10 +80,19 @@ fn confirm_day(edit state: State, day: Int, now: Moment) {
   date = date_of(day)
   others = standing(state, now).filter(stint => stint.from / day_length != day)
   review = Review(date, state.inputs(date, now), state.budget(date, except: date))
-  _ = review.confirm(edit state, 1, true, now)
+  var draft = copy state
+  _ = review.confirm(edit draft, 1, true, now) catch _ {
+    // The only reason to refuse is a later shift that's withdrawn, and might come back.
+    confirmed = [0, 1, 2, 3].flat_map(each => stints_of(state.confirmed_plan(date_of(each)), each))
+    expect confirmed.any(stint => stint.from / day_length > day and not others.has(stint))
+    return
+  }
 
+  state = draft
   booked = stints_of(review.options[0].plan, day)
-  for stint in others + booked { expect standing(state, now).has(stint) }
+  for stint in others + booked {
+    if (stint.from / day_length - day).abs() <= 2 { expect standing(state, now).has(stint) }
+  }
 }
 
 test "in whatever order days are confirmed, exactly the shifts that can be worked stand" (
