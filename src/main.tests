@@ -1152,3 +1152,36 @@ test "if erasing a day changes which of the next day's shifts stand, its reply s
     expect say("erase 2031-03-24").contains("2031-03-25: 1 shift, 1h paid. UNCOVERED: up. CHANGED")
   })
 }
+
+// ## Places
+
+test "a place doesn't swallow the details that were typed after it" {
+  with_server(() => {
+    enter(["assistant Bo skills hoist", "day 2031-04-01"])
+    for line in [
+      "add doctor fixed 10-11 place Surgery helpers 2",
+      "add swim fixed 14-15 place Pool needs hoist",
+    ] {
+      reply = say(line)
+      expect reply.starts_with("ERR ") and reply.contains("put the place last")
+    }
+
+    expect say("day") == "OK Tuesday 2031-04-01 has 0 activities."
+    enter(["add doctor fixed 10-11 helpers 2 place Surgery"])
+    enter(["add class fixed 12-13 place Special needs school"])
+    expect say("change doctor place Surgery gap 2h").starts_with("ERR ")
+    expect say("day").lines()[..2] == [
+      "  10:00-11:00 doctor: fixed, 2 helpers, place Surgery",
+      "  12:00-13:00 class: fixed, 1 helper, place Special needs school",
+    ]
+  })
+}
+
+test "a saved place stays as it is, even if it would now be refused" {
+  with_server(() => {
+    enter(["day 2031-04-01", "add class fixed 12-13 place Special needs school"])
+    enter(["assistant Bo skills school", "change class helpers 2", "day 2031-04-02"])
+    expect say("copy 2031-04-01").contains("2 helpers, place Special needs school\n")
+    expect say("change class place Special needs school").starts_with("ERR ")
+  })
+}
