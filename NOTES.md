@@ -37,6 +37,8 @@
   gives way to fixed ones and to those entered before it, and moves if the rest wouldn't otherwise fit.
   Every move from the preferred time is shown.
 - An activity can't be removed while another is `after` or `during` it.
+- A place is only checked as it's typed, in upper or lower case. One that's saved stays as it is, even
+  when its activity is changed or copied.
 - `copy` fills an empty day with another's activities, and never with its notes.
 - `erase` keeps the hours that were set for that date, such as a day off, unless the day is over.
 - Times are as the wall clock shows them.

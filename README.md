@@ -60,7 +60,11 @@ in with it and types `briefing 2027-01-11`:
 | `gap 2h` | From its start, never be alone for longer, until your next activity with a helper that is fixed or has a gap of its own. |
 | `after get-up` | That activity has to be over first. |
 | `background`, `during work` | A long fixed activity, which may change hands, and one that's inside it. |
-| `place TEXT` | Where it is, for the briefings. It takes the rest of the line. |
+| `place TEXT` | Where it is, for the briefings. It takes the rest of the line, so put it last. |
+
+A place is refused if it has the word `helpers`, `gap` or `travel` followed by a word that starts with a
+digit, or `needs` followed by a skill that someone on the team has. Any other detail that's typed after
+`place` becomes part of the place.
 
 A day runs from 04:00 to 04:00, and `01:00+1` is after midnight. A gap runs on through a movable
 activity that has no gap, wherever that is placed, and so does one that's handed on at 04:00. Time with

@@ -1,5 +1,6 @@
 // The commands that describe a day.
 import time
+import unicode
 import ./activity { Activity, Slot }
 import ./clock { length_text, Length, Minute, Span, time_text }
 import ./day { Day }
@@ -20,10 +21,12 @@ pub fn run(edit state: State, date: time.Date, command: DayCommand) -> Reply {
         )
       }
 
+      check_place(state, details)
       activities.push(new_activity(name, details))
     }
     :change(name, details) => {
       edit activity = activities[position(before, name)]
+      check_place(state, details)
       for detail in details { apply(edit activity, detail) }
     }
     :remove(name) => _ = activities.remove(position(before, name))
@@ -41,6 +44,26 @@ pub fn run(edit state: State, date: time.Date, command: DayCommand) -> Reply {
 
   state.set_day(date, day.arrange(activities))
   show(state, date)
+}
+
+// A place takes the rest of the line, so it would swallow any help that's asked for after it.
+fn check_place(state: State, details: [Detail]) {
+  some(:place(some(place))) = details.last() else return
+  skills = state.team().flat_map(assistant => assistant.terms.skills)
+  parts = place.words().list()
+  for i in 1..parts.size {
+    is_detail = match parts[i - 1].lower_ascii() {
+      "helpers" | "gap" | "travel" => parts[i][0].is_digit()
+      "needs" => skills.any(skill => skill == unicode.name_key(parts[i]))
+      else => false
+    }
+
+    if is_detail {
+      fail because(
+        "\"{parts[i - 1]} {parts[i]}\" would become part of the place, so put the place last."
+      )
+    }
+  }
 }
 
 // A reference to an activity may be in another case than its name is.

@@ -78,10 +78,12 @@ const plain_places: List<Text> = [
   "Flat 2, needs hoists",
 ]
 
+type Choices = List<u8> where it.size <= 20
+
 test "wherever the place is typed, the help that's asked for is either taken or refused" (
   is_new: Bool,
   place_choice: u8,
-  choices: List<u8>,
+  choices: Choices,
   position: u8,
 ) {
   start = if is_new { "add trip fixed 10-11" } else { "change trip" }
