@@ -1185,3 +1185,34 @@ test "a saved place stays as it is, even if it would now be refused" {
     expect say("change class place Special needs school").starts_with("ERR ")
   })
 }
+
+// ## Connections
+
+// Returns whether the code was let in. If it wasn't, it has to have been told why, and closed.
+fn is_admitted(connection: Str, code: Str) -> Bool {
+  reply = write_bytes(connection, "login {code}\n", 1s)
+  answer = reply.bytes().utf8_lossy().lines()[1]
+  if answer.starts_with("OK Welcome") { return true }
+  expect answer == "ERR Your code already has 4 connections, which is the most. Close one first."
+  expect reply.is_closed()
+  scenarios.close(connection)
+  false
+}
+
+test "an assistant's code has four connections at most, and the employer's has no limit" {
+  with_server(() => {
+    enter(["assistant Ann"])
+    code = invite("Ann")
+    for i in 0..4 { expect is_admitted("ann{i}", code) }
+    expect not is_admitted("fifth", code)
+    for i in 0..4 {
+      expect send("ann{i}", "help").ends_with("OK Those are the commands.")
+    }
+
+    expect send("ann0", "quit") == "OK Goodbye."
+    expect is_admitted("fifth", code)
+
+    for i in 0..5 { sign_in("me{i}") }
+    for i in 0..5 { expect send("me{i}", "team").ends_with("OK 1 assistant.") }
+  })
+}
