@@ -1216,3 +1216,59 @@ test "an assistant's code has four connections at most, and the employer's has n
     for i in 0..5 { expect send("me{i}", "team").ends_with("OK 1 assistant.") }
   })
 }
+
+type Visit =
+  | sign_in(Person, is_upper_case: Bool)
+  | quit(Person)
+  | hang_up(Person)
+  | time_out
+  | invite(Person)
+
+type Visits = List<Visit> where it.size <= 10
+
+test "however connections come and go, a code is let in exactly while it has fewer than four" (
+  visits: Visits,
+) {
+  with_server(() => {
+    enter(["assistant ann", "assistant bo"])
+    var codes = [invite("ann"), invite("bo")], open = [List<Text>(), List<Text>()]
+
+    // They both start with three, and end by trying for two more.
+    round = Person.all.map(person => Visit.sign_in(person, false))
+    for i, visit in round + round + round + visits + round + round {
+      match visit {
+        :sign_in(person, is_upper_case) => {
+          code = codes[Int(person)]
+          has_room = open[Int(person)].size < 4
+          expect is_admitted("c{i}", if is_upper_case { code.upper_ascii() } else { code })
+            == has_room
+          if has_room { open[Int(person)].push("c{i}") }
+        }
+        :quit(person) => if open[Int(person)].pop() is some(name) { _ = send(name, "quit") }
+        :hang_up(person) => if open[Int(person)].pop() is some(name) {
+          scenarios.close(name)
+          wait(1s)
+        }
+        :time_out => {
+          scenarios.close("me")
+          wait(2h + 1m, jumps: 2)
+          sign_in("me")
+          open = [[], []]
+        }
+        :invite(person) => {
+          codes[Int(person)] = invite(person.name)
+          open[Int(person)] = []
+        }
+      }
+    }
+  })
+}
+
+test "when six sign in with one code at once, four are let in" {
+  with_server(() => {
+    enter(["assistant Ann"])
+    code = invite("Ann")
+    replies = simulate(only: [], () => tasks.map_index(6, i => send("ann{i}", "login {code}")))
+    expect replies.count(reply => reply.contains("OK Welcome")) == 4
+  })
+}

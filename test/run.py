@@ -1,6 +1,6 @@
 #!/usr/bin/env python3
 """Runs the built server on the largest day that its limits allow, and then kills and restarts it.
-Last, an assistant takes every connection that there's room for.
+Last, the assistants take every connection that they can.
 
 The test runner sets PROGRAM and PORT, and starts this in an empty folder.
 """
@@ -33,13 +33,18 @@ class ServerFull(Exception):
     pass
 
 
+class SignInRefused(Exception):
+    pass
+
+
 class Console:
     def __init__(self, code):
         self.socket = socket.create_connection(("127.0.0.1", PORT), timeout=50)
         self.reader = self.socket.makefile(encoding="utf-8")
         if "is full" in self.reader.readline():
             raise ServerFull()
-        self.accept(f"login {code}")
+        if not self.send(f"login {code}")[-1].startswith("OK "):
+            raise SignInRefused()
 
     def send(self, line):
         self.socket.sendall(f"{line}\n".encode())
@@ -108,13 +113,29 @@ def check_option(employer, number):
         assert any(line.replace("+1", "").startswith(heading) for line in lines), heading
 
 
-def sign_in_while_full(assistant_code):
+def take_connections(code):
     held = []
     try:
         while len(held) < 256:
-            held.append(Console(assistant_code))
-    except ServerFull:
+            held.append(Console(code))
+    except (ServerFull, SignInRefused):
         pass
+    return held
+
+
+def sign_in_while_all_are_busy(codes):
+    held = [console for code in codes for console in take_connections(code)]
+    for console in held:
+        console.accept("help")
+    Console(EMPLOYER_CODE).accept("team")
+
+
+def sign_in_while_full(employer):
+    """Fills the server with connections whose codes have since been replaced."""
+    held = []
+    while more := take_connections(employer.accept(f"invite {TEAM[0]}")[-1].split()[-1]):
+        held += more
+    assert len(held) > 64, len(held)
 
     time.sleep(6)  # A connection counts as idle after 5 s.
     Console(EMPLOYER_CODE).accept("team")
@@ -141,7 +162,8 @@ try:
         assert [other for other in TEAM if other in "".join(briefing)] == [name]
 
     employer = Console(EMPLOYER_CODE)
-    sign_in_while_full(codes[TEAM[0]])
+    sign_in_while_all_are_busy(codes.values())
+    sign_in_while_full(employer)
     employer.accept("team")  # However slowly the employer types, they keep their place.
 
     server.terminate()
