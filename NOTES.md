@@ -87,6 +87,8 @@
   sends nothing by itself, so the employer tells an assistant when theirs has changed.
 - Sharing and unsharing a note take effect at once.
 - A new `invite`, or `leaver`, stops the old code, and closes a connection that uses it at its next line.
+- An assistant's code has four connections at most. A fifth sign-in is told why, and closed. One that ends
+  frees its place, and a new `invite` starts afresh. The employer's code has no limit.
 - When the server is full, an assistant's idle connection is closed to make room for a new caller.
 - What's erased may stay in the data folder's files for up to a day.
 - A wrong first line closes the connection. So do 5 minutes of silence before signing in, or 2 hours

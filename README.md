@@ -48,6 +48,8 @@ in with it and types `briefing 2027-01-11`:
         17:00-18:00 dinner
     OK Briefing for Bo, Monday 2027-01-11.
 
+An assistant's code has four connections at most, so that nobody can use one to lock you out.
+
 `help` lists every command. A reply is any number of indented lines, and then one that starts with
 `OK` or `ERR`. There are no tables or colors, so that it suits a screen reader.
 

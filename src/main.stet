@@ -9,6 +9,7 @@ import tasks
 import server/config
 import server/listener
 import server/saved_state
+import ./connections { Connections }
 import ./note_commands
 import ./review
 import ./state { database }
@@ -42,7 +43,7 @@ fn main() {
   system.private_file_modes()  // so that this machine's other users can't read what it saves
   options = cli.read<Options>("shifts")
   tokens = config.token_from_env("EMPLOYER_CODE", "employer")
-  with saved_state.Store = database.open() {
+  with saved_state.Store = database.open(), Connections = connections.Open() {
     database.upkeep().run(() => run_listener(options.listen, tokens))
   }
 }

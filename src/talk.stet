@@ -6,6 +6,7 @@ import server/config
 import server/listener
 import ./assistant
 import ./codes { CodeHash }
+import ./connections
 import ./employer
 import ./protocol
 import ./refusal { because, Refusal }
@@ -20,12 +21,12 @@ const signed_in_timeout = 2h
 
 pub const options: listener.Options = listener.Options { idle_timeout: 5m, shutdown_timeout: 4s }
 
-type Caller = employer(employer.Session) | assistant(CodeHash)
+type Caller = employer(employer.Session) | assistant(CodeHash, connections.Place)
 
 fn Caller.has_access(self) -> Bool {
   match self {
     :employer(_) => true
-    :assistant(code) => database.state().assistant_with(code) is not none
+    :assistant(code, _) => database.state().assistant_with(code) is not none
   }
 }
 
@@ -39,8 +40,9 @@ pub fn handle_connection(edit connection: listener.Connection, tokens: config.To
     return connection.send(error_text(e.message))
   }
 
-  // Otherwise an assistant's open connections could leave no room for the employer.
-  if caller is :assistant(_) { connection.evict_when_full = :any_idle }
+  // Otherwise the connections of codes that have been withdrawn could leave no room for the
+  // employer.
+  if caller is :assistant(_, _) { connection.evict_when_full = :any_idle }
 
   connection.idle_timeout = signed_in_timeout
   connection.send("OK Welcome. Type help for the commands.\n")
@@ -60,7 +62,10 @@ fn sign_in(socket: net.Conn, line: [u8], tokens: config.Tokens) -> Caller {
 
   // An assistant's code is too long to guess, so it needs no throttle.
   hash = codes.hash(code)
-  if database.state().assistant_with(hash) is not none { return :assistant(hash) }
+  if database.state().assistant_with(hash) is not none {
+    return :assistant(hash, connections.take_place(hash))
+  }
+
   match auth_throttle.verify_token_text(socket, code, tokens) {
     :valid(_) => :employer(employer.Session())
     :invalid => fail because("That code isn't right.")
@@ -96,12 +101,12 @@ type Answer = text(Text) | silence | goodbye
 
 fn respond(edit caller: Caller, line: [u8]) -> Answer {
   // An assistant stays who they are, and gets only what their own console answers.
-  claim if old caller is :assistant(code) {
-    caller is :assistant(same) and same == code and employer.Session.respond never called
+  claim if old caller is :assistant(code, _) {
+    caller is :assistant(same, _) and same == code and employer.Session.respond never called
   }
 
-  claim before assistant.respond(code, _, _) { old caller is :assistant(own) and own == code }
-  claim if succeeds and old caller is :assistant(_) and result is :text(text) {
+  claim before assistant.respond(code, _, _) { old caller is :assistant(own, _) and own == code }
+  claim if succeeds and old caller is :assistant(_, _) and result is :text(text) {
     last assistant.respond returned reply and text == reply.text()
   }
 
@@ -110,7 +115,7 @@ fn respond(edit caller: Caller, line: [u8]) -> Answer {
   if verb == "quit" { return :goodbye }
   reply = match edit caller {
     :employer(session) => session.respond(protocol.parse(verb, words))
-    :assistant(code) => assistant.respond(code, verb, words)
+    :assistant(code, _) => assistant.respond(code, verb, words)
   }
 
   :text(reply.text())

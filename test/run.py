@@ -133,8 +133,11 @@ def sign_in_while_all_are_busy(codes):
 def sign_in_while_full(employer):
     """Fills the server with connections whose codes have since been replaced."""
     held = []
-    while more := take_connections(employer.accept(f"invite {TEAM[0]}")[-1].split()[-1]):
+    for _ in range(64):
+        more = take_connections(employer.accept(f"invite {TEAM[0]}")[-1].split()[-1])
         held += more
+        if len(more) < 4:
+            break
     assert len(held) > 64, len(held)
 
     time.sleep(6)  # A connection counts as idle after 5 s.
