@@ -1,19 +1,12 @@
 # Notes
 
 ## Open questions about the spec
-- **Should a day that's over show what was withdrawn?** It shows what was confirmed, so a day that someone
-  dropped out of goes back to "All covered". A true record would need withdrawals to be saved.
-- **Should a helper see the place of the activity that their duty is `during`?** They do if the duty has
-  none, so that they know where to come, even if it then travels elsewhere. That may give away a clinic.
-- **Which time zone is the employer in?** None is kept, so a shift over a change of the clocks is counted
-  an hour too long or too short.
-- **What is "travel"?** Both readings are supported: the employer's journeys to and from an activity,
-  on which its helpers come along, and an assistant's paid travel to and from each shift.
-- **Over what period are hours funded?** One figure for each week, Monday to Sunday.
-- **How many employers share a server?** One.
-- **Should assistants see a change to a day before it's confirmed again?** They don't, since it may only
-  be a draft. So if a confirmed task comes to need two, the employer is shown that it's uncovered, but
-  its helper's briefing stays as it was.
+- **Should a shift that was withdrawn count once its day is over?** It does, since that day shows what was
+  confirmed. So a shift on the next day that relied on its absence is withdrawn until that day is over too,
+  with no warning. By then it's yesterday in UTC, but if each shift in a run clashes with the next, those
+  after it change places as well. Avoiding that would need withdrawals to be saved.
+- **What if confirming a day would bring back one of the next day's shifts in place of another?** It's
+  refused until the later day is confirmed again, since confirming never withdraws a neighbor's shift.
 
 ## Rules that must always hold
 1. My fixed activities are never dropped or moved, whatever that would save.
@@ -41,12 +34,14 @@
   when its activity is changed or copied.
 - `copy` fills an empty day with another's activities, and never with its notes.
 - `erase` keeps the hours that were set for that date, such as a day off, unless the day is over.
-- Times are as the wall clock shows them.
+- Times are as the wall clock shows them, and no time zone is kept.
 - An activity or a range of hours that crosses 04:00 is entered in two parts, one on each day. Each
   day is paid and briefed by itself, so a shift through 04:00 gets two minimums and four journeys.
 
 ### Shifts
 - A new assistant has a 1h minimum, no paid travel, a 12h longest shift and no hours.
+- There are two kinds of travel: the employer's journeys to and from an activity, on which its helpers come
+  along, and an assistant's paid travel to and from each shift.
 - Between two shifts, on any days, an assistant has at least an hour, and time to travel home and back.
   Two that meet at 04:00 need no break, and count as one against their longest shift. So a shift may be
   stretched to 04:00, where there wouldn't be time for a break.
@@ -79,12 +74,16 @@
   the days. A shift is withdrawn whole, and of two that are now too close together, or too long
   where they meet at 04:00, the later one goes. So it does if they were saved that way.
   A withdrawn shift still counts against the funding until the day is confirmed again.
-- A day before yesterday (in UTC) is over, and keeps the shifts that it was confirmed with.
-- `funding` applies to every week, past ones too.
+- A day before yesterday (in UTC) is over, and keeps the shifts that it was confirmed with, even any that
+  were withdrawn.
+- `funding` is one figure for each week, Monday to Sunday. It applies to every week, past ones too.
 
 ### Briefings and access
+- A server has one employer.
 - A briefing exists only once its day is confirmed, and never names another assistant. The server
   sends nothing by itself, so the employer tells an assistant when theirs has changed.
+- Assistants don't see a change to a day until it's confirmed again, even if their task now needs two.
+- A duty with no place shows that of the activity that it's `during`, even if it travels elsewhere.
 - Sharing and unsharing a note take effect at once.
 - A new `invite`, or `leaver`, stops the old code, and closes a connection that uses it at its next line.
 - An assistant's code has four connections at most. A fifth sign-in is told why, and closed. One that ends

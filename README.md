@@ -74,7 +74,10 @@ any assistant restarts the count.
 
 Each day is entered, paid and briefed by itself, but a review allows for the shifts that are confirmed
 around it. Someone's shifts that meet at 04:00 count as one against their longest shift, and any others
-need a break between them. NOTES.md has the finer rules.
+need a break between them.
+
+A past day shows what was confirmed, and not what was worked. A shift over a change of the clocks is an
+hour out, since no time zone is kept. NOTES.md has the finer rules.
 
 ## What's proved
 The proofs are about commands that finish, once they've been read. They take the store's word for
