@@ -121,7 +121,6 @@ proof fn same_dates(reader: AssistantId, a: State, b: State, now: Moment) {
     )
     prove first == left.filter(date => a.has_briefing(reader, date, now))
     prove second == right.filter(date => b.has_briefing(reader, date, now))
-    prove second == left.filter(date => b.has_briefing(reader, date, now))
   }
 }
 
@@ -163,8 +162,6 @@ proof fn same_staffing(reader: AssistantId, a: State, b: State, date: time.Date,
     else => false
   }
 
-  time.date_round_trip_from_day(time.epoch_day(date) - 1)
-  time.date_round_trip_from_day(time.epoch_day(date) - 2)
   if date.plus_days(-1) is some(other) { same_staffing(reader, a, b, other, now) }
   if date.plus_days(-2) is some(other) { same_staffing(reader, a, b, other, now) }
   if a.plans.row(date) is some(first)
@@ -172,11 +169,8 @@ proof fn same_staffing(reader: AssistantId, a: State, b: State, date: time.Date,
       and date >= clock.first_open_date(now) {
     crew = a.crew(date)
     (last, second_last) = (a.standing_shifts(date, -1, now), a.standing_shifts(date, -2, now))
-    prove last == b.standing_shifts(date, -1, now)
-    prove second_last == b.standing_shifts(date, -2, now)
     same_clashes(reader, first, second, crew, last)
     (left, right) = (first.giving_way_to(crew, last), second.giving_way_to(crew, last))
-    same_clashes(reader, left, right, crew, second_last)
     same_withdrawals(
       reader,
       left.giving_way_to(crew, second_last),

@@ -281,7 +281,7 @@ proof fn State.is_rested(self, date: time.Date, days: Distance, now: Moment) {
   if @plans.row(date) is some(confirmed) {
     first = confirmed.giving_way_to(crew, @standing_shifts(date, -1, now))
     second = first.giving_way_to(crew, @standing_shifts(date, -2, now))
-    prove second.is_clear_of(crew, others) by { cases days == -1 }
+    prove second.is_clear_of(crew, others)
     second.stays_clear(crew, others)
   }
 
