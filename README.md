@@ -143,8 +143,10 @@ days around it. No plan is saved unless it has exactly its day's activities, and
 that the shifts which stood on the two days before and after it still do.
 
 ## What's only tested
-Everything else, including reading commands, giving each the chosen day and its saved data, applying
-changes to the team and the day, which days count as over, and that confirmed plans survive crashes
-and disk faults. The searches aren't exhaustive. On small days without gaps or background activities,
+Everything else, including reading commands, refusing places, limiting connections, giving each command the
+chosen day and its saved data, applying changes to the team and the day, which days count as over, and that
+confirmed plans survive crashes and disk faults.
+
+The searches aren't exhaustive. On small days without gaps or background activities,
 the shifts match the best that trying every assignment finds. On others, a cheaper or better-covered plan
 may exist. A tightly packed day may be refused though it could fit, or have more moved than it needs.

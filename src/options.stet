@@ -15,7 +15,7 @@ pub data Inputs {
   day: Day,
   crew: List<Worker>,
   overnight: Overnight? = none,
-  others: List<Nearby> = [],
+  others: List<Nearby> = [],  // The shifts that stand on the days around it.
 }
 
 // Whether the plan has exactly the day's activities, books and pays the crew by their terms, allows

@@ -260,6 +260,7 @@ pub proof fn State.nobody_is_overworked(self, earlier: time.Date, date: time.Dat
   }
 }
 
+// The same, for the two days that are near enough to matter.
 proof fn State.is_rested(self, date: time.Date, days: Distance, now: Moment) {
   require days < 0, date >= clock.first_open_date(now)
 
