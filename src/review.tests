@@ -62,9 +62,9 @@ fn workable(state: State, now: Moment) -> List<Stint> {
   for day in 0..4 {
     ann = state.crew(date_of(day))[0]
     for stint in stints_of(state.confirmed_plan(date_of(day)), day) {
-      rest = if kept.last() is some(last) { stint.from - last.to } else { 9 * day_length }
-      since = if rest == 0 { began } else { stint.from }
-      is_rested = rest == 0 or rest >= max(60, 2 * ann.terms.travel)
+      since = if kept.last()?.to == stint.from { began } else { stint.from }
+      rest = max(60, 2 * ann.terms.travel)
+      is_rested = kept.all(earlier => earlier.to == stint.from or earlier.to + rest <= stint.from)
       can_work = is_rested and stint.to - since <= ann.terms.longest and not ann.hours.is_empty()
       if can_work or date_of(day) < clock.first_open_date(now) {
         kept.push(stint)
@@ -95,9 +95,7 @@ fn confirm_day(edit state: State, day: Int, now: Moment) {
   }
 }
 
-test "in whatever order days are confirmed, exactly the shifts that can be worked stand" (
-  steps: Steps,
-) {
+fn check_against_model(steps: [Step]) {
   var state = State(), now = date_of(0).start_of_day()
   run(edit state, "assistant Ann longest 24h")
   run(edit state, "available Ann mon-sun 4-4")
@@ -121,4 +119,21 @@ test "in whatever order days are confirmed, exactly the shifts that can be worke
 
     expect standing(state, now) == workable(state, now)
   }
+}
+
+test "in whatever order days are confirmed, exactly the shifts that can be worked stand" (
+  steps: Steps,
+) {
+  check_against_model(steps)
+}
+
+// The first day is over, so it keeps two shifts that are now too close together.
+test "a shift that meets another at 04:00 still needs a break after the one before that" {
+  check_against_model([
+    :wait_a_day,
+    :wait_a_day,
+    :confirm(0, 9),
+    :change_terms(7),
+    :save_apart(1, 2),
+  ])
 }
