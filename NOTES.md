@@ -1,12 +1,12 @@
 # Notes
 
 ## Open questions about the spec
-- **Should a shift that was withdrawn count once its day is over?** It does, since that day shows what was
-  confirmed. So a shift on the next day that relied on its absence is withdrawn until that day is over too,
-  with no warning. By then it's yesterday in UTC, but if each shift in a run clashes with the next, those
-  after it change places as well. Avoiding that would need withdrawals to be saved.
-- **What if confirming a day would bring back one of the next day's shifts in place of another?** It's
-  refused until the later day is confirmed again, since confirming never withdraws a neighbor's shift.
+- **Should a week need `anyway` if its Sunday night leaves next Monday's confirmed plan uncovered?** It does,
+  and its line names that Monday, since gaps have to hold with days outside the week too. Confirming
+  that Sunday by itself still only warns.
+- **When not everything can be covered, which week covers more?** The one with fewer tasks that lack a helper,
+  and then with fewer minutes shown as UNCOVERED. So scarce hours go to tasks before background activities and
+  gaps, even if more days are then UNCOVERED than planning day by day would leave.
 
 ## Rules that must always hold
 1. My fixed activities are never dropped or moved, whatever that would save.
@@ -21,6 +21,9 @@
    allows, unless that's shown as UNCOVERED.
 9. No coming plan books anyone beyond their longest shift or without their break, even across 04:00,
    whichever day I confirm first.
+10. Confirming never gives an assistant a shift in a week that it leaves over their weekly hours, whatever
+    order I confirm in.
+11. A week is confirmed exactly as I reviewed it, all of its planned days or none, even in a crash.
 
 ## Other rules
 
@@ -32,14 +35,15 @@
 - An activity can't be removed while another is `after` or `during` it.
 - A place is only checked as it's typed, in upper or lower case. One that's saved stays as it is, even
   when its activity is changed or copied.
-- `copy` fills an empty day with another's activities, and never with its notes.
+- `copy` fills an empty day with another's activities, and never with its notes. `copy week` does so for each
+  weekday that it can. If there isn't room for all of those days, it fills none.
 - `erase` keeps the hours that were set for that date, such as a day off, unless the day is over.
 - Times are as the wall clock shows them, and no time zone is kept.
 - An activity or a range of hours that crosses 04:00 is entered in two parts, one on each day. Each
   day is paid and briefed by itself, so a shift through 04:00 gets two minimums and four journeys.
 
 ### Shifts
-- A new assistant has a 1h minimum, no paid travel, a 12h longest shift and no hours.
+- A new assistant has a 1h minimum, no paid travel, a 12h longest shift, no weekly limit and no hours.
 - There are two kinds of travel: the employer's journeys to and from an activity, on which its helpers come
   along, and an assistant's paid travel to and from each shift.
 - Between two shifts, on any days, an assistant has at least an hour, and time to travel home and back.
@@ -58,8 +62,8 @@
   with fewer shifts spends up to 2h more for each that it saves.
 - A review allows for the shifts that stand on the days before and after it, and not for withdrawn ones.
   What nobody can then do is uncovered.
-- A review can't be used once the day, the team, the night before or the week's funding has changed. Nor
-  can an option that another day's shifts have since ruled out.
+- A review can't be used once the day, the team, the night before, the week's funding or what's left of
+  someone's weekly hours has changed. Nor can an option that another day's shifts have since ruled out.
 - Confirming a day never withdraws a shift on the two days before or after it. A later shift that was only
   withdrawn for this day's sake comes back once it can. If that would push out one of those, `confirm` is
   refused until the later day is confirmed again. `erase` goes ahead, and its reply warns.
@@ -75,8 +79,30 @@
   where they meet at 04:00, the later one goes. So it does if they were saved that way.
   A withdrawn shift still counts against the funding until the day is confirmed again.
 - A day before yesterday (in UTC) is over, and keeps the shifts that it was confirmed with, even any that
-  were withdrawn.
+  were withdrawn. Those count against the next day, so a shift there that relied on their absence is withdrawn
+  until its own day is over, with no warning. If each shift in a run clashes with the next, those after it
+  change places as well.
 - `funding` is one figure for each week, Monday to Sunday. It applies to every week, past ones too.
+
+### Weekly hours
+- They're counted as the funding is, with minimums, travel, withdrawn shifts and days that are over. A plan
+  that's being replaced doesn't count. Like the funding, a limit applies to every week.
+- No option gives someone a shift if their week would then be over their limit, even with `anyway`.
+- Lowering a limit withdraws nothing, and marks no day CHANGED. Whenever one is set, the reply names each
+  week that's over it and has a coming day.
+
+### Reviewing a week
+- It plans the days that aren't over, and either have activities and no plan, or are marked CHANGED. A day
+  that only says that an earlier day has CHANGED is kept.
+- Its options are of the same kinds as a day's, judged over the week. Option 1 never covers less than confirming
+  each day's option 1 in date order would, nor costs more for the same cover.
+- An option names the coming days that `week` would then show as UNCOVERED. It also names either of the two days
+  after the week, if it would leave me alone for too long at a new time there.
+- An evening only allows for the next morning if that day is planned too, or is confirmed.
+- It can't be used once other days need planning, or a planned day, its team, the night before it, a kept plan
+  or the funding has changed. Nor can an option that the days around the week have since ruled out, or whose
+  line they've changed. Choosing a day ends it, as it does a day's review.
+- Confirming a week never withdraws a shift on any other day, however much later.
 
 ### Briefings and access
 - A server has one employer.
