@@ -7,6 +7,7 @@ import ./plan_text
 import ./refusal { because }
 import ./reply { Reply }
 import ./state { State }
+import ./weekly_text
 
 pub fn show_plan(state: State, date: time.Date, now: Moment) -> Reply {
   claim succeeds == (state.current_plan(date, now) is not none)
@@ -43,7 +44,7 @@ fn withdrawn_lines(confirmed: Plan, current: Plan) -> List<Text> {
 pub fn show_week(state: State, date: time.Date, now: Moment) -> Reply {
   spec week = state.budget(date, except: none)
   claim result.summary == "{length_text(week.used)} paid in all. {week.text_after(0)}"
-  claim result.lines.size == clock.week_of(date).size
+  claim result.lines.size == clock.week_of(date).size + weekly_text.lines(state, date, now).size
   claim every i, each in clock.week_of(date) {
     if state.current_plan(each, now) is some(current)
         and state.wanted_plan(each, now) is some(wanted) {
@@ -53,7 +54,8 @@ pub fn show_week(state: State, date: time.Date, now: Moment) -> Reply {
 
   budget = state.budget(date, except: none)
   Reply {
-    lines: clock.week_of(date).map(each => day_line(state, each, now)),
+    lines: clock.week_of(date).map(each => day_line(state, each, now))
+      + weekly_text.lines(state, date, now),
     summary: "{length_text(budget.used)} paid in all. {budget.text_after(0)}",
   }
 }

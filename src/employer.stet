@@ -25,7 +25,8 @@ pub fn Session.respond(edit self, request: Request) -> Reply {
   now = Clock.now()
   match request {
     :help => Reply { lines: protocol.help, summary: "Those are the commands." }
-    :team(command) => with_warnings(change(state => team_commands.run(edit state, command)), now)
+    :team(command) =>
+      with_warnings(change(state => team_commands.run(edit state, command, now)), now)
     :invite(name) => {
       code = codes.new_code()
       change(state => team_commands.invite(edit state, name, code))

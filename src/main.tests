@@ -1272,3 +1272,55 @@ test "when six sign in with one code at once, four are let in" {
     expect replies.count(reply => reply.contains("OK Welcome")) == 4
   })
 }
+
+// ## Weekly hours
+
+// The lines that `week` has after its days, and its last line.
+fn hours_lines() -> List<Text> { say("week").lines()[7..].map(line => "{line.trim()}") }
+
+test "a weekly limit is shown, is kept through a restart, and can be taken away" {
+  with_server(() => {
+    enter(["assistant Ann WEEKLY 37h30", "assistant Ann travel 5m"])
+    restart()
+    expect say("team").contains("travel 5m, longest 12h, weekly 37h30m. ")
+    for line in ["weekly", "weekly 30", "weekly -1h"] {
+      expect say("assistant Ann {line}").starts_with("ERR")
+    }
+
+    expect not say("assistant Ann weekly None").contains("weekly")
+  })
+}
+
+test "the week's hours are shown for each assistant, and then for each leaver" {
+  with_server(() => {
+    confirm_monday()
+    enter(["assistant Cy weekly 0", "assistant Bo weekly 30m", "available Bo mon none"])
+    enter(["leaver Ann", "assistant Ann", "assistant Di", "leaver Di"])
+    expect hours_lines() == [
+      "Bo: 1h paid of 30m, including 1h WITHDRAWN. OVER by 30m.",
+      "Cy: 0m paid of 0m.",
+      "Ann: 0m paid.",
+      "Ann: 4h20m paid, including 4h20m WITHDRAWN.",
+      "OK 5h20m paid in all. No funded hours are set.",
+    ]
+
+    set_today("2027-01-13")
+    expect hours_lines()[3] == "Ann: 4h20m paid."
+  })
+}
+
+test "lowering a limit withdraws nothing, and names each week that's over it and has a coming day" {
+  with_server(() => {
+    enter(["assistant Ann", "available Ann mon-sun 7-22"])
+    for date in ["2027-01-03", "2027-01-04", "2027-01-11", "2027-01-18", "2027-01-24"] {
+      confirm_day(date, "wash fixed {if date == "2027-01-11" { "8-9" } else { "8-10" }}")
+    }
+
+    before = say("week").lines().first_items(7).join("\n")
+    expect say("assistant Ann weekly 1h").lines().filter(line => line.contains("2027")) == [
+      "  In the week of 2027-01-04, Ann has 2h paid of 1h. OVER by 1h.",
+      "  In the week of 2027-01-18, Ann has 4h paid of 1h. OVER by 3h.",
+    ]
+    expect say("week").starts_with(before)
+  })
+}

@@ -7,6 +7,7 @@ import ./day { Day }
 import ./gaps { Overnight }
 import ./nearby { is_clear, Nearby }
 import ./shift { Duty, Shift, Worker }
+import ./team { AssistantId }
 import ./words { is_same_name }
 
 pub type Plan {
@@ -227,6 +228,20 @@ pub fn Plan.paid_minutes(self) -> Int {
     == @shifts.sum(shift => max(shift.span.to - shift.span.from, shift.minimum) + 2 * shift.travel)
 
   @shifts.sum(shift => shift.paid_minutes())
+}
+
+pub fn Plan.paid_to(self, id: AssistantId) -> Int {
+  claim result == pay_of(id, @shifts)
+
+  @shifts.sum(shift => if shift.assistant == id { shift.paid_minutes() } else { 0 })
+}
+
+// What one assistant is paid for their own shifts among these, with each minimum and journey.
+pub spec fn pay_of(id: AssistantId, shifts: [Shift]) -> Int {
+  shifts.sum(shift => {
+    pay = max(shift.span.to - shift.span.from, shift.minimum) + 2 * shift.travel
+    if shift.assistant == id { pay } else { 0 }
+  })
 }
 
 // ## Missing help

@@ -35,7 +35,12 @@ pub type TeamCommand =
   | set_special_hours(name: Name, date: time.Date, hours: Hours?)
   | remove(name: Name)
 
-pub type Term = skills(List<Name>) | minimum(Length) | travel(Length) | longest(Length)
+pub type Term =
+  | skills(List<Name>)
+  | minimum(Length)
+  | travel(Length)
+  | longest(Length)
+  | weekly(Funded?)
 
 pub type DayCommand =
   | add(name: Name, details: List<Detail>)
@@ -63,7 +68,8 @@ pub type NoteCommand =
   | delete(number: Int)
 
 pub const help: List<Text> = [
-  "assistant NAME [skills A,B|none] [minimum 1h] [travel 15m] [longest 12h]: add or change an assistant",
+  "assistant NAME [skills A,B|none] [minimum 1h] [travel 15m] [longest 12h] [weekly 30h|none]: add or change an assistant",
+  "  weekly 30h|none: the most that they may be paid for from Monday to Sunday, which even anyway doesn't lift",
   "available NAME mon-fri,sun 07:00-12:00 18:00-23:00|none: set their usual hours",
   "available NAME DATE 07:00-12:00|none|usual: set their hours on one date",
   "invite NAME: make a code for them to read their briefings with, in place of any old one",
@@ -94,7 +100,7 @@ pub const help: List<Text> = [
   "option N: show one of them in full",
   "confirm N [anyway]: choose one, even if it's uncovered or over the funding",
   "plan: show the day's confirmed plan",
-  "week: compare its week's confirmed plans with the funding",
+  "week: compare its week's confirmed plans with the funding, and with each assistant's weekly hours",
   "briefing NAME: show exactly what that assistant sees for the day",
   "erase DATE: delete a day's activities, notes and plan, and once it's over, the hours set for that date",
   "quit: leave",
@@ -163,7 +169,12 @@ fn parse_terms(edit words: Words) -> List<Term> {
       "minimum" => :minimum(length_after(keyword, edit words))
       "travel" => :travel(length_after(keyword, edit words))
       "longest" => :longest(length_after(keyword, edit words))
-      else => fail because("Expected skills, minimum, travel or longest, and not \"{keyword}\".")
+      "weekly" => {
+        hours = words.need("the hours for a week, such as 30h, or none")
+        :weekly(if is_none(hours) { none } else { parse_funded(hours) })
+      }
+      else =>
+        fail because("Expected skills, minimum, travel, longest or weekly, and not \"{keyword}\".")
     })
   }
 

@@ -34,7 +34,7 @@ fn run(edit state: State, line: Str) {
   var words = Words(line)
   verb = words.need("a verb")
   :team(command) = protocol.parse(verb, words) else panic("each line is about the team")
-  _ = team_commands.run(edit state, command)
+  _ = team_commands.run(edit state, command, Moment.epoch())
 }
 
 fn set_routine(edit state: State, day: Int, routine: u8) {

@@ -491,3 +491,26 @@ pub spec fn State.paid_on(self, date: time.Date) -> Int {
   plan = @plans.row(date) else return 0
   plan.shifts.sum(shift => max(shift.span.to - shift.span.from, shift.minimum) + 2 * shift.travel)
 }
+
+// Counts one assistant's confirmed shifts in the week that `date` is in.
+pub fn State.paid_to(self, id: AssistantId, date: time.Date, except: time.Date? = none) -> Int {
+  claim result == @pay_in_week(id, date, except)
+
+  clock.week_of(date).sum(each => if each == except { 0 } else { @paid_to_on(id, each) })
+}
+
+fn State.paid_to_on(self, id: AssistantId, date: time.Date) -> Int {
+  claim result == @pay_on(id, date)
+
+  @plans.read(date, plan => plan.paid_to(id)) else 0
+}
+
+// **Someone's week.** It's counted as the funding is, so a withdrawn shift counts too.
+pub spec fn State.pay_in_week(self, id: AssistantId, date: time.Date, except: time.Date?) -> Int {
+  clock.week_of(date).sum(each => if each == except { 0 } else { @pay_on(id, each) })
+}
+
+pub spec fn State.pay_on(self, id: AssistantId, date: time.Date) -> Int {
+  confirmed = @plans.row(date) else return 0
+  plan.pay_of(id, confirmed.shifts)
+}

@@ -2,6 +2,7 @@
 import time
 import ./clock { Length, Span }
 import ./codes { CodeHash }
+import ./funding { Funded }
 import ./words { Name }
 
 // An id is never used again, so a new assistant can't inherit anything from one of the same name.
@@ -12,6 +13,7 @@ pub data Terms {
   minimum: Length = 60,     // A shorter shift is paid as if it were this long.
   travel: Length = 0,       // Paid on the way to each shift, and again on the way back.
   longest: Length = 12 * 60,
+  weekly: Funded? = none,  // The most that they may be paid for from Monday to Sunday.
 }
 
 // A span for each part of a day in which someone can work, in order and not touching.

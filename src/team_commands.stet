@@ -6,14 +6,17 @@ import ./protocol { TeamCommand, Term }
 import ./reply { Reply }
 import ./state { State }
 import ./team { Assistant, Hours, Terms }
+import ./weekly_text
 
-pub fn run(edit state: State, command: TeamCommand) -> Reply {
+pub fn run(edit state: State, command: TeamCommand, now: Moment) -> Reply {
   match command {
     :set_terms(name, terms) => {
       var assistant = state.find_assistant(name) else state.add_assistant(name)
       for term in terms { apply(edit assistant.terms, term) }
       state.update_assistant(assistant)
-      Reply { summary: "{terms_text(assistant)}. {usual_hours_text(assistant)}." }
+      sets_limit = terms.any(term => term is :weekly(_))
+      lines = if sets_limit { weekly_text.weeks_over(state, assistant, now) } else { [] }
+      Reply { lines, summary: "{terms_text(assistant)}. {usual_hours_text(assistant)}." }
     }
     :set_usual_hours(name, weekdays, hours) => {
       var assistant = state.assistant(name)
@@ -40,6 +43,7 @@ pub fn apply(edit terms: Terms, term: Term) {
     :minimum(length) => terms.minimum = length
     :travel(length) => terms.travel = length
     :longest(length) => terms.longest = length
+    :weekly(minutes) => terms.weekly = minutes
   }
 }
 
@@ -66,8 +70,9 @@ pub fn list(state: State, on: time.Date?) -> Reply {
 fn terms_text(assistant: Assistant) -> Text {
   terms = assistant.terms
   skills = if terms.skills.is_empty() { "none" } else { terms.skills.join(",") }
+  weekly = if terms.weekly is some(limit) { ", weekly {length_text(limit)}" } else { "" }
   "{assistant.name}: skills {skills}, minimum {length_text(terms.minimum)}, "
-    + "travel {length_text(terms.travel)}, longest {length_text(terms.longest)}"
+    + "travel {length_text(terms.travel)}, longest {length_text(terms.longest)}{weekly}"
 }
 
 fn hours_text(hours: Hours) -> Text { hours.map(span => span.text()).join(" ") }
