@@ -1324,3 +1324,34 @@ test "lowering a limit withdraws nothing, and names each week that's over it and
     expect say("week").starts_with(before)
   })
 }
+
+test "a day gets what the rest of the week leaves of someone's hours, in whichever order" {
+  with_server(() => {
+    enter(["assistant Ann weekly 3h travel 15m", "available Ann mon-sun 7-22"])
+    (first, second) = each(("2027-01-11", "2027-01-17"), ("2027-01-17", "2027-01-11"))
+    confirm_day(first, "wash fixed 8-9:01")
+    enter(["day {second}", "add wash fixed 8-8:10"])
+    expect say("review").contains("0 shifts, 0m paid. UNCOVERED: wash.")
+    enter(["confirm 1 anyway", "day {first}", "change wash fixed 8-9", "review", "confirm 1"])
+    enter(["day {second}", "review", "confirm 1", "review", "confirm 1"])
+    expect hours_lines()[0] == "Ann: 3h paid of 3h."
+    confirm_day("2027-01-18", "wash fixed 8-9")
+  })
+}
+
+test "a review is out of date once someone's hours have gone, even if the total is the same" {
+  with_server(() => {
+    enter([
+      "assistant Ann weekly 1h",
+      "assistant Bo",
+      "available Ann tue 7-22",
+      "available Bo mon 7-22",
+    ])
+    confirm_day("2027-01-11", "wash fixed 8-9")
+    enter(["available Ann mon 7-22", "available Bo mon none"])
+    enter(["day 2027-01-12", "add wash fixed 8-9", "review"])
+    sign_in("other")
+    for line in ["day 2027-01-11", "review", "confirm 1"] { _ = send("other", line) }
+    expect say("confirm 1 anyway").starts_with("ERR Something has changed")
+  })
+}

@@ -54,9 +54,9 @@ fn pieces(slot: Slot, day: Day, crew: [Worker]) -> List<Span> {
   // The first or the last helper may stay for just their minimum, or for as long as they can.
   whole = slot.with_travel()
   for worker in crew {
-    for length in [worker.terms.minimum, worker.terms.longest] {
-      cuts.extend([whole.from + length, whole.to - length])
-    }
+    var lengths: List<Int> = [worker.terms.minimum, worker.terms.longest]
+    if worker.allowance is some(left) { lengths.push(left - 2 * worker.terms.travel) }
+    for length in lengths { cuts.extend([whole.from + length, whole.to - length]) }
   }
 
   cuts.retain(cut => {

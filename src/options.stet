@@ -4,11 +4,12 @@ import ./gaps { Overnight }
 import ./moving
 import ./nearby { Nearby }
 import ./plan { Plan }
-import ./shift { Worker }
+import ./shift { Allowance, Worker }
 import ./staffing { Goal, Staffing }
 
 const full_width = 400
-const shift_charge = 120  // The paid minutes that "fewer shifts" will spend to save one.
+const limited_width = 100  // For the extra searches on a day when someone's weekly hours run out.
+const shift_charge = 120   // The paid minutes that "fewer shifts" will spend to save one.
 
 // All that the options for a date depend on.
 pub data Inputs {
@@ -16,15 +17,17 @@ pub data Inputs {
   crew: List<Worker>,
   overnight: Overnight? = none,
   others: List<Nearby> = [],  // The shifts that stand on the days around it.
+  allowances: List<Allowance> = [],
 }
 
 // Whether the plan has exactly the day's activities, books and pays the crew by their terms, allows
-// for the shifts on other days, and starts from that night.
+// for the shifts on other days and for weekly hours, and starts from that night.
 pub spec fn Inputs.is_met_by(self, plan: Plan) -> Bool {
   plan.day.rearranges(@day)
     and plan.suits(@crew)
     and plan.pays(@crew)
     and plan.is_clear_of(@crew, @others)
+    and plan.is_within(@allowances)
     and plan == plan.with_overnight(@overnight)
 }
 
@@ -43,14 +46,13 @@ pub fn options_for(inputs: Inputs) -> List<Option> {
   claim every option in result { inputs.is_met_by(option.plan) }
 
   Inputs { day, overnight, .. } = inputs
-  crew = inputs.crew.map(worker => nearby.narrowed(worker, inputs.others))
-  calm = staffing.staff(day, crew, Goal { width: full_width, shift_charge }, overnight)
-  own = cheaper_of(staffing.staff(day, crew, Goal { width: full_width }, overnight), calm)
+  calm = inputs.staff(day, shift_charge)
+  own = cheaper_of(inputs.staff(day), calm)
   var options: List<Option> = [Option { aim: :own_times, plan: inputs.plan(day, own) }]
 
-  moved_day = moving.cheapest_times(day, crew, overnight)
+  moved_day = moving.cheapest_times(day, inputs.workers(), overnight)
   if moved_day != day {
-    moved = staffing.staff(moved_day, crew, Goal { width: full_width }, overnight)
+    moved = inputs.staff(moved_day)
     if standing(moved) < standing(own) {
       options.push(Option { aim: :moved, plan: inputs.plan(moved_day, moved) })
     }
@@ -63,8 +65,37 @@ pub fn options_for(inputs: Inputs) -> List<Option> {
   options
 }
 
+// The crew, with just the hours and the pay that the other days leave them.
+fn Inputs.workers(self) -> List<Worker> {
+  @crew.map(worker => Worker {
+    ..nearby.narrowed(worker, @others),
+    allowance: @allowances.first_where(left => left.assistant == worker.id)?.minutes,
+  })
+}
+
+// Weekly hours are ignored at first, so that a limit which isn't reached changes nothing.
+fn Inputs.staff(self, day: Day, charge: Int = 0) -> Staffing {
+  crew = @workers()
+  unlimited = crew.map(worker => Worker { ..worker, allowance: none })
+  ideal =
+    staffing.staff(day, unlimited, Goal { width: full_width, shift_charge: charge }, @overnight)
+  if plan.fit_within(ideal.shifts, @allowances) { return ideal }
+
+  goal = Goal { width: limited_width, shift_charge: charge }
+  limited = staffing.staff(day, crew, goal, @overnight)
+  if limited.score.missing <= ideal.score.missing { return limited }
+
+  // The morning may have used up someone whom only the evening needed.
+  cheaper_of(limited, staffing.staff(day, crew.map(worker => spared(worker)), goal, @overnight))
+}
+
+// Someone whose hours are limited is then only booked for what nobody else can do.
+fn spared(worker: Worker) -> Worker {
+  Worker { ..worker, premium: if worker.allowance is none { 0 } else { 1_000 } }
+}
+
 fn Inputs.plan(self, day: Day, staffed: Staffing) -> Plan {
-  Plan(day, @crew, staffed.shifts, @overnight, @others)
+  Plan(day, @crew, staffed.shifts, @overnight, @others, @allowances)
 }
 
 // Cover comes before paid hours.

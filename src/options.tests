@@ -228,3 +228,60 @@ test "visits and handovers keep clear of any shifts on the days around" (
   inputs = Inputs { day: day_of(lines.map(line => line[..])), crew, overnight, others }
   for option in options_for(inputs) { expect not option.plan.clashes_with(crew, others) }
 }
+
+// ## Weekly hours
+
+// The first of the crew has `minutes` left that week.
+fn plan_within(minutes: Int, lines: [Str], crew: List<Worker>) -> Plan {
+  allowances: List<Allowance> = [Allowance { assistant: crew[0].id, minutes }]
+  options_for(Inputs { day: day_of(lines), crew, allowances })[0].plan
+}
+
+test "someone helps, or stays on, until the very minute that their weekly hours run out" {
+  ann = worker_of(1, "Ann travel 10m", "7-22")
+  lines = each(
+    ["work fixed 9-17 background", "x fixed 17-18 needs y"],
+    ["up fixed 9-10 gap 0", "x fixed 17-18 needs y"],
+  )
+  expect plan_within(157, lines, [ann]).shifts.map(shift => shift.span.size()) == [137]
+  expect plan_within(each(79, 0, -60), lines, [ann]).shifts == []
+}
+
+test "on a long day, limited hours are saved for the last task if nobody else can do it" {
+  crew = List.filled_by(6, i => {
+    worker_of(
+      i,
+      if i == 0 { "Ann skills driving minimum 0" } else { "p{i} minimum {50 + i}m" },
+      "4-4",
+    )
+  })
+
+  lines =
+    List.filled_by(18, i => "a{i} fixed {5 + i}-{5 + i}:10") + ["trip fixed 0-2 needs driving"]
+  expect plan_within(120, lines.map(line => line[..]), crew).uncovered(18) == []
+}
+
+// Each plan is checked as it's made, so a search that went over would panic here.
+test "visits, handovers and moves keep within weekly hours" (
+  left: [u8; 2],
+  gap: Small,
+  travel: Small,
+) {
+  crew: List<Worker> = [
+    worker_of(1, "Ann travel {7 * travel}m", "4-4"),
+    worker_of(2, "Bo minimum 20m", "6-10 20-4"),
+  ]
+  allowances =
+    List.filled_by(2, i => Allowance { assistant: crew[i].id, minutes: 2 * Int(left[i]) - 30 })
+  lines = [
+    "rest fixed 6-8 background",
+    "tea movable 20-22 20m helpers 2",
+    "bed fixed 0-1 gap {30 * gap}m",
+  ]
+  for option in options_for(Inputs { day: day_of(lines.map(line => line[..])), crew, allowances }) {
+    for allowance in allowances {
+      own = option.plan.shifts.filter(shift => shift.assistant == allowance.assistant)
+      expect own.sum(shift => shift.paid_minutes()) <= max(allowance.minutes, 0)
+    }
+  }
+}

@@ -6,7 +6,7 @@ import ./clock { day_length, Minute, Span }
 import ./day { Day }
 import ./gaps { Overnight }
 import ./nearby { is_clear, Nearby }
-import ./shift { Duty, Shift, Worker }
+import ./shift { Allowance, Duty, Shift, Worker }
 import ./team { AssistantId }
 import ./words { is_same_name }
 
@@ -24,10 +24,13 @@ pub fn Plan.new(
   shifts: List<Shift>,
   overnight: Overnight? = none,
   others: [Nearby] = [],
+  allowances: [Allowance] = [],
 ) -> Plan {
   require is_workable(day, crew, shifts), shifts.all(shift => has_terms_of(crew, shift))
   require shifts.all(shift => nearby.allow(crew, shift, others))
+  require fit_within(shifts, allowances)
   claim result.suits(crew) and result.pays(crew) and result.is_clear_of(crew, others)
+  claim result.is_within(allowances)
 
   Plan { day, shifts, overnight }
 }
@@ -230,10 +233,10 @@ pub fn Plan.paid_minutes(self) -> Int {
   @shifts.sum(shift => shift.paid_minutes())
 }
 
-pub fn Plan.paid_to(self, id: AssistantId) -> Int {
-  claim result == pay_of(id, @shifts)
+pub fn paid_to(id: AssistantId, shifts: [Shift]) -> Int {
+  claim result == pay_of(id, shifts)
 
-  @shifts.sum(shift => if shift.assistant == id { shift.paid_minutes() } else { 0 })
+  shifts.sum(shift => if shift.assistant == id { shift.paid_minutes() } else { 0 })
 }
 
 // What one assistant is paid for their own shifts among these, with each minimum and journey.
@@ -241,6 +244,22 @@ pub spec fn pay_of(id: AssistantId, shifts: [Shift]) -> Int {
   shifts.sum(shift => {
     pay = max(shift.span.to - shift.span.from, shift.minimum) + 2 * shift.travel
     if shift.assistant == id { pay } else { 0 }
+  })
+}
+
+pub fn Plan.books(self, id: AssistantId) -> Bool { @shifts.any(shift => shift.assistant == id) }
+
+// Whether nobody who has a shift is paid for more than is left of their weekly hours.
+pub spec fn Plan.is_within(self, allowances: [Allowance]) -> Bool {
+  every left in allowances {
+    if @books(left.assistant) { pay_of(left.assistant, @shifts) <= left.minutes }
+  }
+}
+
+pub fn fit_within(shifts: [Shift], allowances: [Allowance]) -> Bool {
+  allowances.all(left => {
+    shifts.all(shift => shift.assistant != left.assistant)
+      or paid_to(left.assistant, shifts) <= left.minutes
   })
 }
 

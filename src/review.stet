@@ -63,6 +63,9 @@ pub fn Review.confirm(self, edit state: State, number: Int, is_anyway: Bool, now
     state.paid_in_week(@date, except: none) <= funded
   }
 
+  // **Weekly hours.** Even with "anyway", nobody gets a shift in a week that's then over theirs.
+  claim if succeeds { state.is_within_limits(@date) }
+
   // **Other days.** Every shift that stood on the days around it still stands.
   claim if succeeds { has_all(state.shifts_around(@date, now), around) }
 

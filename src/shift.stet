@@ -14,7 +14,13 @@ pub data Worker {
   hours: Hours,
   free_from: Int = 0,  // When their break ends, after a shift on an earlier day (see nearby.stet).
   free_until: Int = day_length,  // When it has to begin, before one on a later day.
+  allowance: Int? = none,  // The most that they may be paid for on this date.
+  premium: Int = 0,  // The search counts their pay as this many percent more, to save their hours.
 }
+
+// What the rest of the week leaves of someone's weekly hours. It's negative if they're over
+// already.
+pub data Allowance { assistant: AssistantId, minutes: Int }
 
 // The shortest shift that has all of `span` and leaves no break that's too short. The only way to
 // work during a break is to do without it, by going on through 04:00.

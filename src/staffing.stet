@@ -16,7 +16,7 @@ const hurried_width = 4
 // Lower is better, and each field only breaks the ties in those before it.
 pub data Score {
   missing: Int = 0,  // The penalties for help that isn't given.
-  cost: Int = 0,     // Paid minutes, and the goal's charge for each shift.
+  cost: Int = 0,     // Paid minutes, any premiums, and the goal's charge for each shift.
   shifts: Int = 0,
   worked: Int = 0,  // Minutes on shift.
 }
@@ -32,8 +32,10 @@ pub data Goal {
 pub data Staffing { shifts: List<Shift>, score: Score, effort: Int }
 
 pub fn staff(day: Day, crew: [Worker], goal: Goal, overnight: Overnight? = none) -> Staffing {
-  var search = Search { crew, goal, watches: gaps.watches(day, overnight) }
-  var drafts: List<Draft> = [Draft { latest: crew.map(_ => none) }]
+  has_allowances = crew.any(worker => worker.allowance is not none)
+  var search = Search { crew, has_allowances, goal, watches: gaps.watches(day, overnight) }
+  paid = if has_allowances { crew.map(_ => 0) } else { [] }
+  var drafts: List<Draft> = [Draft { latest: crew.map(_ => none), paid }]
   for seat in needs.seats(day, crew) {
     if seat.kind is not :second { drafts = search.keep_company(drafts, seat.span.from) }
     drafts = search.fill(drafts, seat, day)
@@ -47,6 +49,7 @@ pub fn staff(day: Day, crew: [Worker], goal: Goal, overnight: Overnight? = none)
 // Shifts for the day so far.
 data Draft {
   latest: List<Span?>,      // Each worker's latest shift, which may still get longer.
+  paid: List<Int>,          // Each worker's pay so far. It's left empty if nobody has an allowance.
   partner: Size? = none,    // Who took the `first` seat, until the `second` is filled.
   alone_from: Int = 0,      // When the last assistant leaves.
   given_up_until: Int = 0,  // Any time alone before this has had its penalty.
@@ -72,6 +75,7 @@ data Step { booking: Booking, previous: Size? }
 
 type Search {
   crew: [Worker],
+  has_allowances: Bool,
   goal: Goal,
   watches: List<Watch>,
   steps: List<Step> = [],
@@ -106,7 +110,7 @@ fn Search.fill(edit self, drafts: [Draft], seat: Seat, day: Day) -> List<Draft> 
 fn Search.lengthen(self, draft: Draft, worker: Size, until: Int) -> Booking? {
   latest = try draft.latest[worker]
   shift = @crew[worker].shift_around(Span { from: latest.from, to: max(latest.to, until) })
-  if @crew[worker].can_work(shift) {
+  if @crew[worker].can_work(shift) and shift.size() <= @most_payable(draft, worker, latest) {
     Booking { worker, shift, is_new: false, duty: none }
   } else {
     none
@@ -116,7 +120,24 @@ fn Search.lengthen(self, draft: Draft, worker: Size, until: Int) -> Booking? {
 fn Search.start(self, draft: Draft, worker: Size, span: Span) -> Booking? {
   shift = @crew[worker].shift_around(span)
   if shift.from < @rested_at(draft, worker) or not @crew[worker].can_work(shift) { return none }
+  if shift.size() > @most_payable(draft, worker, none) { return none }
   Booking { worker, shift, is_new: true, duty: none }
+}
+
+// The longest shift that their allowance still pays for, in place of `replaced` if that's given.
+fn Search.most_payable(self, draft: Draft, worker: Size, replaced: Span?) -> Int {
+  allowance = @crew[worker].allowance else return day_length
+  left = allowance - draft.paid[worker] + @pay(worker, replaced) - 2 * @crew[worker].terms.travel
+  if left < @crew[worker].terms.minimum { 0 } else { left }
+}
+
+fn Search.pay(self, worker: Size, shift: Span?) -> Int {
+  terms = @crew[worker].terms
+  pay_for(shift else return 0, terms.minimum, terms.travel)
+}
+
+fn Search.cost(self, worker: Size, shift: Span) -> Int {
+  @pay(worker, shift) * (100 + @crew[worker].premium) / 100
 }
 
 fn Search.rested_at(self, draft: Draft, worker: Size) -> Int {
@@ -125,12 +146,11 @@ fn Search.rested_at(self, draft: Draft, worker: Size) -> Int {
 }
 
 fn Search.move(self, index: Size, draft: Draft, booking: Booking) -> Move {
-  terms = @crew[booking.worker].terms
   var score = draft.score
-  score.cost += pay_for(booking.shift, terms.minimum, terms.travel)
+  score.cost += @cost(booking.worker, booking.shift)
   score.worked += booking.shift.size()
   if not booking.is_new and draft.latest[booking.worker] is some(before) {
-    score.cost -= pay_for(before, terms.minimum, terms.travel)
+    score.cost -= @cost(booking.worker, before)
     score.worked -= before.size()
   } else {
     score.cost += @goal.shift_charge
@@ -221,7 +241,8 @@ fn Search.times_to_leave(self, deadline: Deadline, draft: Draft, worker: Size) -
   Worker { terms, hours, .. } = @crew[worker]
   shift_hours = hours.first_where(span => span.contains(latest))
     else panic("a shift is inside its worker's hours")
-  last = min(deadline.end - deadline.limit, min(shift_hours.to, latest.from + terms.longest))
+  longest = min(terms.longest, @most_payable(draft, worker, latest))
+  last = min(deadline.end - deadline.limit, min(shift_hours.to, latest.from + longest))
   var times: List<Int> = [last]
   if latest.from + terms.minimum < last { times.push(latest.from + terms.minimum) }
   for other in @crew {
@@ -251,32 +272,47 @@ fn Search.keep_best(
 ) -> List<Draft> {
   @effort += moves.size
   moves.sort_by(move => Score { ..move.score, cost: move.score.cost - move.prepaid })
-  var kept = List<Draft>(), seen = Set<List<Int>>()
-  for move in moves {
-    var draft = Draft {
-      ..drafts[move.draft],
-      partner: none,
-      alone_from: move.alone_from,
-      given_up_until: move.given_up_until,
-      score: move.score,
+  var kept = List<Draft>(), seen = Set<List<Int>>(), seen_with_pay = Set<List<Int>>()
+
+  // Drafts that differ only in whose allowance they've used are many, so they get the spare room.
+  for is_spare in [false, true] {
+    for move in moves {
+      var draft = @after(drafts[move.draft], move, awaits_partner)
+      if not is_spare and not seen.add(@outlook(draft, now)) { continue }
+      if @has_allowances and not seen_with_pay.add(@outlook(draft, now) + draft.paid) { continue }
+      if move.booking is some(booking) {
+        @steps.push(Step { booking, previous: draft.last_step })
+        draft.last_step = @steps.size - 1
+      }
+
+      kept.push(draft)
+      if kept.size == @width() { return kept }
     }
 
-    if move.booking is some(booking) {
-      draft.latest[booking.worker] = booking.shift
-      if awaits_partner { draft.partner = booking.worker }
-    }
-
-    if not seen.add(@outlook(draft, now)) { continue }
-    if move.booking is some(booking) {
-      @steps.push(Step { booking, previous: draft.last_step })
-      draft.last_step = @steps.size - 1
-    }
-
-    kept.push(draft)
-    if kept.size == @width() { break }
+    if not @has_allowances { break }
   }
 
   kept
+}
+
+fn Search.after(self, before: Draft, move: Move, awaits_partner: Bool) -> Draft {
+  var draft = Draft {
+    ..before,
+    partner: none,
+    alone_from: move.alone_from,
+    given_up_until: move.given_up_until,
+    score: move.score,
+  }
+
+  Booking { worker, shift, is_new, .. } = move.booking else return draft
+  if @crew[worker].allowance is not none {
+    replaced = if is_new { none } else { before.latest[worker] }
+    draft.paid[worker] += @pay(worker, shift) - @pay(worker, replaced)
+  }
+
+  draft.latest[worker] = shift
+  if awaits_partner { draft.partner = worker }
+  draft
 }
 
 // All that can still matter about a draft. A shift stops mattering once its worker has rested, and

@@ -196,7 +196,12 @@ fn least_pay(worker: Worker, tasks: [Span]) -> Int? {
 fn best_outcome(activities: [Activity], crew: [Worker], given: [List<Span>]) -> (Int, Int, Int)? {
   [activity, ..] = activities else {
     var paid = 0
-    for i, worker in crew { paid += try least_pay(worker, given[i]) }
+    for i, worker in crew {
+      pay = try least_pay(worker, given[i])
+      if worker.allowance is some(most) and pay > most { return none }
+      paid += pay
+    }
+
     return (0, 0, paid)
   }
 
@@ -219,7 +224,20 @@ fn best_outcome(activities: [Activity], crew: [Worker], given: [List<Span>]) -> 
 }
 
 test "on a small day, nothing covers more or costs less" (tasks: [Task; 4], people: [Person; 3]) {
-  (activities, crew) = (activities_of(tasks), crew_of(people))
+  expect_the_best(activities_of(tasks), crew_of(people))
+}
+
+test "nor does anything that keeps within everyone's weekly hours" (
+  tasks: [Task; 4],
+  people: [Person; 3],
+  allowances: [Small?; 3],
+) {
+  var crew = crew_of(people)
+  for i, allowance in allowances { crew[i].allowance = allowance.map(size => 70 * size) }
+  expect_the_best(activities_of(tasks), crew)
+}
+
+fn expect_the_best(activities: [Activity], crew: [Worker]) {
   plan = plan_of(day.arrange(activities), crew)
   uncovered = [0, 1, 2, 3].count(i => not plan.uncovered(i).is_empty())
   wanted = activities.sum(activity => activity.helpers * activity.wish.size())

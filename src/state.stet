@@ -15,7 +15,7 @@ import ./notes { Notes }
 import ./options { Inputs }
 import ./plan { Plan }
 import ./refusal { because }
-import ./shift { Worker }
+import ./shift { Allowance, Worker }
 import ./team { Assistant, AssistantId, Hours }
 import ./words { is_same_name, Name }
 
@@ -48,6 +48,9 @@ pub State is saved_state.Stored {
     })
 
     tx.guard_rule("a plan is only confirmed with exactly its day's activities", is_whole)
+
+    is_within = after.plans.all_changes(before.plans, (date, _, _) => after.keeps_limits_on(date))
+    tx.guard_rule("nobody is given a shift in a week that's over their weekly hours", is_within)
 
     is_kept = after.plans.all_changes(
       before.plans,
@@ -181,10 +184,34 @@ pub fn State.inputs(self, date: time.Date, now: Moment) -> Inputs {
   claim result.day == @day(date) and result.crew == @crew(date)
   claim result.overnight == @night_before(:confirmed, date, now)
   claim result.others == @shifts_around(date, now)
+  claim result.allowances == @allowances(date)
 
   var roster = Roster(self, now)
   overnight = roster.overnight_before(:confirmed, date)
-  Inputs { day: @day(date), crew: @crew(date), overnight, others: @shifts_around(date, now) }
+  Inputs {
+    day: @day(date),
+    crew: @crew(date),
+    overnight,
+    others: @shifts_around(date, now),
+    allowances: @allowances(date),
+  }
+}
+
+// What the week's other days leave for each assistant who has a weekly limit.
+pub fn State.allowances(self, date: time.Date) -> List<Allowance> {
+  claim every assistant in @team() {
+    if assistant.terms.weekly is some(limit) {
+      any left in result {
+        left.assistant == assistant.id
+          and left.minutes == limit - @pay_in_week(assistant.id, date, date)
+      }
+    }
+  }
+
+  @team().filter_map(assistant => Allowance {
+    assistant: assistant.id,
+    minutes: (try assistant.terms.weekly) - @paid_to(assistant.id, date, except: date),
+  })
 }
 
 // The shifts that stand on the days before and after.
@@ -502,7 +529,7 @@ pub fn State.paid_to(self, id: AssistantId, date: time.Date, except: time.Date? 
 fn State.paid_to_on(self, id: AssistantId, date: time.Date) -> Int {
   claim result == @pay_on(id, date)
 
-  @plans.read(date, plan => plan.paid_to(id)) else 0
+  @plans.read(date, confirmed => plan.paid_to(id, confirmed.shifts)) else 0
 }
 
 // **Someone's week.** It's counted as the funding is, so a withdrawn shift counts too.
@@ -513,4 +540,24 @@ pub spec fn State.pay_in_week(self, id: AssistantId, date: time.Date, except: ti
 pub spec fn State.pay_on(self, id: AssistantId, date: time.Date) -> Int {
   confirmed = @plans.row(date) else return 0
   plan.pay_of(id, confirmed.shifts)
+}
+
+// **Weekly hours.** Whether everyone who has a shift on that date is within their limit that week.
+pub spec fn State.is_within_limits(self, date: time.Date) -> Bool {
+  confirmed = @plans.row(date) else return true
+  every assistant in @team() {
+    if assistant.terms.weekly is some(limit) and confirmed.books(assistant.id) {
+      @pay_in_week(assistant.id, date, none) <= limit
+    }
+  }
+}
+
+pub fn State.keeps_limits_on(self, date: time.Date) -> Bool {
+  claim result == @is_within_limits(date)
+
+  confirmed = @plans.get(date) else return true
+  @team().all(assistant => {
+    limit = assistant.terms.weekly else return true
+    not confirmed.books(assistant.id) or @paid_to(assistant.id, date) <= limit
+  })
 }

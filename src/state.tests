@@ -18,6 +18,23 @@ test "a plan that drops or moves a fixed activity can't be saved" {
   expect not may_confirm(["wash fixed 7-8", "tea fixed 8-9"])
 }
 
+test "a shift that takes someone over their weekly hours can't be saved" {
+  (monday, sunday) = (clock.parse_date("2027-01-11"), clock.parse_date("2027-01-17"))
+  var before = State {}
+  var ann = before.add_assistant("Ann")
+  ann.usual_hours[0] = [clock.parse_span("7-22")]
+  ann.terms.weekly = each(119, 120)
+  before.update_assistant(ann)
+  crew = before.crew(monday)
+  hour = Plan(Day.empty(), crew, [crew[0].shift(clock.parse_span("8-8:10"), [])])
+  before.set_plan(sunday, hour)
+
+  var after = copy before, tx = saved_state.fake_tx("", Moment.epoch())
+  after.set_plan(monday, hour)
+  saved_state.run_rules(before, after, edit tx)
+  expect (tx.broken_rule is none) == (ann.terms.weekly == 120)
+}
+
 test "a confirmed plan can be erased with its day, but not by itself" {
   date = clock.parse_date("2027-01-11")
   var before = State {}

@@ -2,6 +2,7 @@
 import time
 import ./clock { length_text }
 import ./funding { Funded }
+import ./plan
 import ./state { State }
 import ./team { Assistant, AssistantId }
 import ./words { Name }
@@ -17,8 +18,8 @@ pub fn lines(state: State, date: time.Date, now: Moment) -> List<Text> {
     limit: assistant.terms.weekly,
   })
 
-  for plan in week.filter_map(each => state.confirmed_plan(each)) {
-    for shift in plan.shifts {
+  for confirmed in week.filter_map(each => state.confirmed_plan(each)) {
+    for shift in confirmed.shifts {
       if not payees.any(payee => payee.id == shift.assistant) {
         payees.push(Payee { id: shift.assistant, name: shift.name })
       }
@@ -28,7 +29,7 @@ pub fn lines(state: State, date: time.Date, now: Moment) -> List<Text> {
   standing = week.filter_map(each => state.current_plan(each, now))
   payees.map(payee => {
     paid = state.paid_to(payee.id, date)
-    withdrawn = paid - standing.sum(plan => plan.paid_to(payee.id))
+    withdrawn = paid - standing.sum(current => plan.paid_to(payee.id, current.shifts))
     "{payee.name}: {hours_text(paid, payee.limit, withdrawn)}"
   })
 }
