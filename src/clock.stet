@@ -138,6 +138,8 @@ pub fn date_text(date: time.Date) -> Text {
   "{names[date.weekday() - 1]} {date}"
 }
 
+pub fn dates_text(dates: [time.Date]) -> Text { dates.map(date => date_text(date)).join(", ") }
+
 // ## Reading
 
 fn small_number(digits: Str) -> Int? {

@@ -46,6 +46,34 @@ pub fn run(edit state: State, date: time.Date, command: DayCommand) -> Reply {
   show(state, date)
 }
 
+// Returns the days that it filled, and the reply.
+pub fn copy_week(
+  edit state: State,
+  date: time.Date,
+  source: time.Date,
+) -> (List<time.Date>, Reply) {
+  var filled = List<time.Date>(), left = List<time.Date>()
+  for target in clock.week_of(date) {
+    if not state.day(target).slots.is_empty() {
+      left.push(target)
+    } else if clock.week_of(source).first_where(each => each.weekday() == target.weekday())
+          is some(twin)
+        and not state.day(twin).slots.is_empty() {
+      _ = run(edit state, target, :copy_from(twin))
+      filled.push(target)
+    }
+  }
+
+  if filled.is_empty() {
+    fail because(
+      "No empty day of this week has activities to copy in the week of {source.monday()}."
+    )
+  }
+
+  lines = left.map(each => "{clock.date_text(each)} was left, since it already has activities.")
+  (filled, Reply { lines, summary: "Filled {clock.dates_text(filled)}." })
+}
+
 // A place takes the rest of the line, so it would swallow any help that's asked for after it.
 fn check_place(state: State, details: [Detail]) {
   some(:place(some(place))) = details.last() else return

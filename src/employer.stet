@@ -43,6 +43,7 @@ pub fn Session.respond(edit self, request: Request) -> Reply {
       reply = change(state => day_commands.run(edit state, date, command))
       Reply { ..reply, lines: reply.lines + confirmed.edit_warnings(database.state(), date, now) }
     }
+    :copy_week(source) => copy_week(@date(), source, now)
     :note(command) => {
       date = @date()
       change(state => note_commands.run(edit state, date, command))
@@ -67,6 +68,16 @@ pub fn Session.respond(edit self, request: Request) -> Reply {
     :show_briefing(name) => confirmed.show_briefing(database.state(), @date(), name, now)
     :erase(date) => erase(date, now)
   }
+}
+
+// An empty day may have a confirmed plan, which doesn't cover what it's filled with.
+fn copy_week(date: time.Date, source: time.Date, now: Moment) -> Reply {
+  change(state => {
+    (filled, reply) = day_commands.copy_week(edit state, date, source)
+    var warnings = filled.flat_map(each => confirmed.edit_warnings(state, each, now))
+    warnings.dedup()
+    Reply { ..reply, lines: reply.lines + warnings }
+  })
 }
 
 // The day's shifts may have been keeping a later one withdrawn, which can push out another.

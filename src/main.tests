@@ -1355,3 +1355,45 @@ test "a review is out of date once someone's hours have gone, even if the total 
     expect say("confirm 1 anyway").starts_with("ERR Something has changed")
   })
 }
+
+// ## Copying a week
+
+test "copying a week fills just the empty days, with no notes and no plans" {
+  with_server(() => {
+    confirm_monday()
+    for date in ["2027-01-12", "2027-01-17", "2027-01-19"] {
+      enter(["day {date}", "add on{date} fixed 9-10"])
+    }
+
+    expect say("copy WEEK 2027-01-13").lines() == [
+      "  Tuesday 2027-01-19 was left, since it already has activities.",
+      "OK Filled Monday 2027-01-18, Sunday 2027-01-24.",
+    ]
+    expect say("day").contains("on2027-01-19") and say("day").ends_with("has 1 activity.")
+    expect say("day 2027-01-24").contains("on2027-01-17")
+    expect say("day 2027-01-11").lines()[..3] == say("day 2027-01-18").lines()[..3]
+    expect say("notes") == "OK 0 notes." and say("week").count("not confirmed.") == 7
+    for source in ["2027-01-13", "2027-01-18", "2027-02-01", "", "soon"] {
+      expect say("copy week {source}").starts_with("ERR")
+    }
+  })
+}
+
+test "copying a week warns once about each confirmed day that it leaves uncovered" {
+  with_server(() => {
+    for date in ["2027-01-11", "2027-01-12"] { enter(["day {date}", "add wash fixed 9-10"]) }
+    for date in ["2027-01-18", "2027-01-19"] { enter(["day {date}", "review", "confirm 1"]) }
+    expect say("copy week 2027-01-11").lines()[..2] == say("week").lines()[..2]
+    expect say("week").count("UNCOVERED: wash. CHANGED") == 2
+  })
+}
+
+test "the short weeks at the ends of the calendar are copied by weekday" {
+  with_server(() => {
+    enter(["day 0000-01-01", "add sat fixed 9-10", "day 9999-12-31", "add fri fixed 9-10"])
+    expect say("copy week 0000-01-01").starts_with("ERR")
+    enter(["day 2027-01-11"])
+    expect say("copy week 0000-01-02") == "OK Filled Saturday 2027-01-16."
+    expect say("copy week 9999-12-27").ends_with("OK Filled Friday 2027-01-15.")
+  })
+}

@@ -18,6 +18,7 @@ pub type Request =
   | choose_day(time.Date)
   | show_day
   | day(DayCommand)
+  | copy_week(time.Date)
   | note(NoteCommand)
   | list_notes
   | review
@@ -90,6 +91,7 @@ pub const help: List<Text> = [
   "change NAME DETAILS: change an activity's time or details",
   "remove NAME: remove an activity",
   "copy DATE: start from another day's activities",
+  "copy week DATE: fill each empty day of this week from the same weekday of that date's week",
   "note TEXT: write a private note for the day",
   "share N NAME...: put note N in those assistants' briefings",
   "unshare N NAME...: take it out of them",
@@ -118,7 +120,11 @@ pub fn parse(verb: Str, take words: Words) -> Request {
     "add" => :day(:add(words.name("the activity's name"), parse_details(edit words)))
     "change" => :day(:change(words.name("the activity's name"), parse_details(edit words)))
     "remove" => :day(:remove(words.name("the activity's name")))
-    "copy" => :day(:copy_from(clock.parse_date(words.need("the date to copy from"))))
+    "copy" => {
+      is_week = words.skip("week")
+      source = clock.parse_date(words.need("the date to copy from"))
+      if is_week { :copy_week(source) } else { :day(:copy_from(source)) }
+    }
     "note" => :note(:add(words.text("the note")))
     "share" => :note(:share(words.number("the note's number"), parse_names(edit words)))
     "unshare" => :note(:unshare(words.number("the note's number"), parse_names(edit words)))
