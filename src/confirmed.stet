@@ -94,9 +94,12 @@ fn falls_short(current: Plan, wanted: Plan) -> Bool {
 
 fn is_upset(state: State, date: time.Date, current: Plan) -> Bool {
   confirmed = state.confirmed_plan(date) else return false
-  accepted_gaps = confirmed.long_gaps()
-  current.shifts != confirmed.shifts
-    or current.long_gaps().any(gap => not accepted_gaps.any(accepted => accepted.contains(gap)))
+  current.shifts != confirmed.shifts or current.has_gap_beyond(confirmed)
+}
+
+// Whether the day is marked CHANGED.
+pub fn is_changed(state: State, date: time.Date, current: Plan, wanted: Plan) -> Bool {
+  current.day.activities() != wanted.day.activities() or is_upset(state, date, current)
 }
 
 fn day_line(state: State, date: time.Date, now: Moment) -> Text {
@@ -108,8 +111,7 @@ fn day_line(state: State, date: time.Date, now: Moment) -> Text {
 fn plan_line(state: State, date: time.Date, current: Plan, wanted: Plan) -> Text {
   claim result.starts_with("{date_text(date)}: {plan_text.summary(current, wanted)}")
 
-  is_edited = current.day.activities() != wanted.day.activities()
-  warning = if is_edited or is_upset(state, date, current) {
+  warning = if is_changed(state, date, current, wanted) {
     " CHANGED since: review and confirm it again."
   } else if current.long_gaps() != wanted.long_gaps() {
     " An earlier day has CHANGED: confirm that again first."

@@ -13,9 +13,12 @@ import ./reply { Reply }
 import ./review { Review }
 import ./state { database, State }
 import ./team_commands
+import ./week_review { WeekReview }
 
 // What one connection is working on.
-pub type Session { chosen_date: time.Date? = none, review: Review? = none }
+pub type Session { chosen_date: time.Date? = none, review: Reviewing? = none }
+
+type Reviewing = day(Review) | week(WeekReview)
 
 pub fn Session.new() -> Session { Session {} }
 
@@ -51,12 +54,20 @@ pub fn Session.respond(edit self, request: Request) -> Reply {
     :list_notes => note_commands.list(database.state(), @date())
     :review => {
       review = start_review(@date(), now)
-      @review = review
+      @review = :day(review)
       review.compare()
     }
-    :show_option(number) => @current_review().show(database.state(), number, now)
+    :review_week => {
+      review = WeekReview(database.state(), @date(), now)
+      @review = :week(review)
+      review.compare()
+    }
+    :show_option(number) => match @current_review() {
+      :day(review) => review.show(database.state(), number, now)
+      :week(review) => review.show(database.state(), number, now)
+    }
     :confirm(number, is_anyway) => {
-      review = @current_review()
+      :day(review) = @current_review() else fail because("A week can't be confirmed yet.")
       with_warnings(change(state => review.confirm(edit state, number, is_anyway, now)), now)
     }
     :set_funding(minutes) => change(state => {
@@ -100,11 +111,10 @@ fn with_warnings(reply: Reply, now: Moment) -> Reply {
 fn start_review(date: time.Date, now: Moment) -> Review {
   state = database.state()
   (inputs, budget) = (state.inputs(date, now), state.budget(date, except: date))
-  cores.compute(() => Review(date, inputs, budget))
-    else fail because("The server is busy. Try again later.")
+  cores.compute(() => Review(date, inputs, budget)) else fail refusal.busy()
 }
 
-fn Session.current_review(self) -> Review { @review else fail because("Type review first.") }
+fn Session.current_review(self) -> Reviewing { @review else fail because("Type review first.") }
 
 fn Session.date(self) -> time.Date {
   @chosen_date else fail because("Choose a day first, as in day 2027-01-11.")

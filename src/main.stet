@@ -14,9 +14,14 @@ import ./note_commands
 import ./review
 import ./state { database }
 import ./talk
+import ./week_review
 
-// Every plan that's saved meets the claims of Review.confirm.
-claim never uses state.State.set_plan except [review.Review.confirm]
+// Every plan that's saved meets the claims of Review.confirm. The others only try plans in a draft.
+claim never uses state.State.set_plan except [
+  review.Review.confirm,
+  week_review.WeekReview.new,
+  week_review.WeekReview.show,
+]
 
 // And every change to who may read a note meets those of note_commands.run.
 claim never uses state.State.set_notes except [note_commands.run]

@@ -1397,3 +1397,71 @@ test "the short weeks at the ends of the calendar are copied by weekday" {
     expect say("copy week 9999-12-27").ends_with("OK Filled Friday 2027-01-15.")
   })
 }
+
+// ## Reviewing a week
+
+// Adds the activity to each of these days of March 2031, whose 3rd is a Monday.
+fn add_to_days(days: [Int], activity: Str) {
+  for day in days { enter(["day 2031-03-{day.zero_pad(2)}", "add {activity}"]) }
+}
+
+fn enter_ann_and_bo() {
+  enter(["funding 20h", "assistant Ann skills driving weekly 3h", "assistant Bo travel 15m"])
+  enter(["available Ann mon-sun 7-22", "available Bo mon-sun 7-22"])
+}
+
+test "a week's option shows each planned day under its date, and then everyone's hours" {
+  with_server(() => {
+    enter_ann_and_bo()
+    confirm_day("2031-03-03", "trip fixed 10-12 needs driving")
+    add_to_days([4], "shop fixed 8-9 needs driving")
+    add_to_days([6], "lift fixed 8-9 helpers 2")
+    line = "Option 1, your times: 3 shifts, 4h30m paid. UNCOVERED: Thursday 2031-03-06. Leaves 15h30m of the week's funding."
+    expect say("review week").lines() == [
+      "  {line}",
+      "OK Reviewing Tuesday 2031-03-04, Thursday 2031-03-06. Type option 1 to see it, or confirm 1 to choose it.",
+    ]
+    expect say("option 1").lines() == [
+      "  Tuesday 2031-03-04: 1 shift, 1h paid. All covered.",
+      "  08:00-09:00 shop: Ann",
+      "  Shift 08:00-09:00 Ann: paid 1h",
+      "  Thursday 2031-03-06: 1 shift, 1h30m paid. UNCOVERED: lift.",
+      "  UNCOVERED 08:00-09:00 lift: needs two helpers for 08:00-09:00, and has Bo",
+      "  Shift 08:00-09:00 Bo: paid 1h30m (30m travel)",
+      "  Ann: 3h paid of 3h.",
+      "  Bo: 1h30m paid.",
+      "OK {line}",
+    ]
+    expect say("week").count("not confirmed.") == 6
+    for number in [0, 2, Int.min_value()] { expect say("option {number}").starts_with("ERR") }
+  })
+}
+
+test "a week's review plans the coming days that have no plan or have CHANGED, and keeps the rest" {
+  with_server(() => {
+    enter_ann_and_bo()
+    for day in [4, 5, 6, 7] {
+      enter([
+        "day 2031-03-0{day}",
+        "add swim fixed 8-9 needs {if day == 6 { "none" } else { "swimming" }}",
+      ])
+      enter(["review", "confirm 1 anyway"])
+    }
+
+    expect say("review week").starts_with("ERR No coming day")
+    add_to_days([3, 4, 8], "tea fixed 16-17")
+    enter(["day 2031-03-07", "remove swim"])
+    set_today("2031-03-06")
+    reply = say("review week")
+    expect reply.contains("2 shifts, 2h paid. UNCOVERED: Wednesday 2031-03-05. Leaves")
+    expect reply.contains("OK Reviewing Friday 2031-03-07, Saturday 2031-03-08. ")
+  })
+}
+
+test "the last week of the calendar can be reviewed" {
+  with_server(() => {
+    enter_ann_and_bo()
+    enter(["day 9999-12-31", "add wash fixed 8-9"])
+    expect say("review week").contains("1 shift, 1h paid. All covered.")
+  })
+}

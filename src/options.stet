@@ -65,6 +65,12 @@ pub fn options_for(inputs: Inputs) -> List<Option> {
   options
 }
 
+// Option 1 by itself.
+pub fn first_plan(inputs: Inputs) -> Plan {
+  day = inputs.day
+  inputs.plan(day, cheaper_of(inputs.staff(day), inputs.staff(day, shift_charge)))
+}
+
 // The crew, with just the hours and the pay that the other days leave them.
 fn Inputs.workers(self) -> List<Worker> {
   @crew.map(worker => Worker {

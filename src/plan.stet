@@ -383,6 +383,12 @@ pub fn Plan.long_gaps(self) -> List<Span> {
   clock.merge(gaps.watches(@day, @overnight).flat_map(watch => watch.breaches(present)))
 }
 
+// Whether the employer would be alone for too long at a time that the other plan doesn't report.
+pub fn Plan.has_gap_beyond(self, other: Plan) -> Bool {
+  known = other.long_gaps()
+  @long_gaps().any(gap => not known.any(each => each.contains(gap)))
+}
+
 // The gap that's still running when the day ends, if any.
 pub fn Plan.overnight_after(self) -> Overnight? {
   claim never panics

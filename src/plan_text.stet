@@ -112,6 +112,13 @@ pub fn summary(plan: Plan, changed: Plan? = none) -> Text {
   "{cost_text(plan)} {cover}{tomorrow_text([plan, changed else plan])}"
 }
 
+// Names each activity that isn't at its preferred time.
+pub fn moves(plan: Plan) -> List<Text> {
+  plan.day.slots
+    .filter(slot => slot.span != slot.activity.wish)
+    .map(slot => "{slot.activity.name} to {clock.time_text(slot.span.from)}")
+}
+
 pub fn cost_text(plan: Plan) -> Text {
   claim result.ends_with(", {length_text(plan.paid_minutes())} paid.")
 

@@ -22,6 +22,7 @@ pub type Request =
   | note(NoteCommand)
   | list_notes
   | review
+  | review_week
   | show_option(Int)
   | confirm(option: Int, is_anyway: Bool)
   | set_funding(Funded)
@@ -99,6 +100,7 @@ pub const help: List<Text> = [
   "notes: list the day's notes, and who can read each",
   "funding 42h: set the hours that are funded each week",
   "review: work out the day's shifts, and compare the options",
+  "review week: do so for all of this week's coming days that have activities and no plan, or have CHANGED",
   "option N: show one of them in full",
   "confirm N [anyway]: choose one, even if it's uncovered or over the funding",
   "plan: show the day's confirmed plan",
@@ -130,7 +132,7 @@ pub fn parse(verb: Str, take words: Words) -> Request {
     "unshare" => :note(:unshare(words.number("the note's number"), parse_names(edit words)))
     "unnote" => :note(:delete(words.number("the note's number")))
     "notes" => :list_notes
-    "review" => :review
+    "review" => if words.skip("week") { :review_week } else { :review }
     "option" => :show_option(words.number("the option's number"))
     "confirm" => :confirm(words.number("the option's number"), words.skip("anyway"))
     "funding" => :set_funding(parse_funded(words.need("the hours for a week, such as 42h")))

@@ -3,3 +3,5 @@
 pub data Refusal { message: Text }
 
 pub fn because(message: Str) -> Refusal { Refusal { message } }
+
+pub fn busy() -> Refusal { because("The server is busy. Try again later.") }

@@ -150,9 +150,7 @@ fn Review.option_line(self, number: Int, option: Option) -> Text {
   claim result.ends_with(@budget.text_after(option.plan.paid_minutes()))
 
   plan = option.plan
-  moves = plan.day.slots
-    .filter(slot => slot.span != slot.activity.wish)
-    .map(slot => "{slot.activity.name} to {clock.time_text(slot.span.from)}")
+  moves = plan_text.moves(plan)
   moved = if moves.is_empty() { "" } else { " Moves {moves.join(", ")}." }
   funding = @budget.text_after(plan.paid_minutes())
   "Option {number}, {option.aim.label}: {plan_text.summary(plan)}{moved} {funding}"

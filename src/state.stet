@@ -460,6 +460,10 @@ pub fn State.set_plan(edit self, date: time.Date, plan: Plan) {
   @plans.put(date, plan)
 }
 
+pub fn State.set_plans(edit self, plans: Map<time.Date, Plan>) {
+  for date, plan in plans { @set_plan(date, plan) }
+}
+
 // Notes are read afresh each time, so one that's unshared leaves the briefing at once.
 pub fn State.briefing(self, reader: AssistantId, date: time.Date, now: Moment) -> Briefing {
   claim match @staffed_plan(date, now) {

@@ -1,0 +1,88 @@
+// A week that's being planned: its planned days, and the confirmed plans around them.
+import time
+import ./day { Day }
+import ./gaps { Overnight }
+import ./nearby { Distance }
+import ./options { Inputs }
+import ./plan { Plan }
+import ./shift { Allowance, Worker }
+
+// How many days on each side of the week can matter to it.
+pub const margin = 2
+
+// A plan for each day, if it has one, from two days before Monday until two after Sunday.
+pub type Plans = List<Plan?>
+
+pub data PlannedDay { date: time.Date, day: Day, crew: List<Worker> }
+
+// Its place in Plans.
+pub fn PlannedDay.at(self) -> Size { margin + @date.weekday() - 1 }
+
+// All that the options for a week depend on.
+pub data Week {
+  planned: List<PlannedDay>,  // In date order.
+  kept: Plans,                // As they stand, with none for a planned day.
+  overnight: Overnight?,      // What the first planned day starts from.
+} where not planned.is_empty()
+
+pub fn Week.dates(self) -> List<time.Date> { @planned.map(each => each.date) }
+
+// Whether they differ only in the shifts on the days around the week.
+pub fn Week.is_same_inside(self, other: Week) -> Bool {
+  @planned == other.planned
+    and @overnight == other.overnight
+    and inside(@kept) == inside(other.kept)
+}
+
+fn inside(plans: [Plan?]) -> [Plan?] { plans[margin..margin + 7] }
+
+// The kept plans, with these for the planned days.
+pub fn Week.filled(self, chosen: Map<time.Date, Plan>) -> Plans {
+  var plans = copy @kept
+  for planned in @planned { plans[planned.at()] = chosen.get(planned.date) }
+  plans
+}
+
+// What one day has to allow for, if the other days have these plans.
+pub fn Week.inputs(self, plans: [Plan?], planned: PlannedDay) -> Inputs {
+  at = planned.at()
+  distances: List<Distance> = [-2, -1, 1, 2]
+  others =
+    distances.flat_map(days => nearby.seen_from(days, (plans[at + days] else return []).shifts))
+  allowances = planned.crew.filter_map(worker => {
+    limit = try worker.terms.weekly
+    elsewhere = inside(plans).sum(each => paid_to(worker, each)) - paid_to(worker, plans[at])
+    Allowance { assistant: worker.id, minutes: limit - elsewhere }
+  })
+
+  Inputs {
+    day: planned.day,
+    crew: planned.crew,
+    overnight: @night_before(plans, at),
+    others,
+    allowances,
+  }
+}
+
+fn paid_to(worker: Worker, given: Plan?) -> Int {
+  if given is some(found) { plan.paid_to(worker.id, found.shifts) } else { 0 }
+}
+
+fn Week.night_before(self, plans: [Plan?], at: Size) -> Overnight? {
+  var night = @overnight
+  for earlier in plans[@planned[0].at()..at] {
+    night = earlier?.with_overnight(night).overnight_after()
+  }
+
+  night
+}
+
+// Whether the planned day's shifts leave everyone their breaks, and are within their weekly hours.
+pub fn Week.allows(self, plans: [Plan?], planned: PlannedDay) -> Bool {
+  chosen = plans[planned.at()] else return false
+  Inputs { crew, others, allowances, .. } = @inputs(plans, planned)
+  not chosen.clashes_with(crew, others) and plan.fit_within(chosen.shifts, allowances)
+}
+
+// A plan for each planned day.
+pub data WeekOption { aim: options.Aim, plans: Map<time.Date, Plan> }

@@ -1,0 +1,169 @@
+// Review mode for a whole week. Each option is described by saving it in a draft of the state, so
+// that it says just what `week` would say afterwards.
+import cores
+import time
+import server/saved_state
+import ./clock { date_text, dates_text, length_text }
+import ./confirmed
+import ./funding { Budget }
+import ./options
+import ./plan { Plan }
+import ./plan_text
+import ./refusal { because }
+import ./reply { Reply }
+import ./state { State }
+import ./week { margin, PlannedDay, Week, WeekOption }
+import ./weekly_text
+
+pub type WeekReview { date: time.Date, week: Week, offers: List<Offer> }
+
+data Offer { option: WeekOption, outcome: Outcome }
+
+// The whole week, as it would stand.
+data Outcome { shifts: Int, budget: Budget, uncovered: List<time.Date> }
+
+// This can take a few seconds. The searches run on another thread, so that other connections
+// aren't held up.
+pub fn WeekReview.new(state: State, date: time.Date, now: Moment) -> WeekReview {
+  claim never uses saved_state.Database.change
+
+  week = week_to_plan(state, date, now) else fail because(
+    "No coming day of this week needs planning. Each one is confirmed, or has no activities."
+  )
+  found = [WeekOption { aim: :own_times, plans: day_by_day(state, week.dates(), now) }]
+  offers = found.map(option => {
+    var draft = copy state
+
+    // allow(lost-edit): it's a dry run.
+    draft.set_plans(option.plans)
+    Offer { option, outcome: outcome(state, draft, date, now) }
+  })
+
+  WeekReview { date, week, offers }
+}
+
+fn week_to_plan(state: State, date: time.Date, now: Moment) -> Week? {
+  dates = clock.week_of(date).filter(each => needs_planning(state, each, now))
+  first = try dates.first()
+  kept = List.filled_by(7 + 2 * margin, i => {
+    other = try date.monday().plus_days(i - margin)
+    if dates.has(other) { none } else { state.current_plan(other, now)?.with_overnight(none) }
+  })
+
+  Week {
+    planned: dates.map(each => PlannedDay {
+      date: each,
+      day: state.day(each),
+      crew: state.crew(each),
+    }),
+    kept,
+    overnight: state.inputs(first, now).overnight,
+  }
+}
+
+fn needs_planning(state: State, date: time.Date, now: Moment) -> Bool {
+  if date < clock.first_open_date(now) { return false }
+  (some(current), some(wanted)) = (state.current_plan(date, now), state.wanted_plan(date, now))
+    else return not state.day(date).slots.is_empty()
+  confirmed.is_changed(state, date, current, wanted)
+}
+
+// What confirming each day's option 1 in date order would give.
+fn day_by_day(state: State, dates: [time.Date], now: Moment) -> Map<time.Date, Plan> {
+  var draft = copy state, plans = Map<time.Date, Plan>()
+  for date in dates {
+    inputs = draft.inputs(date, now)
+    first = cores.compute(() => options.first_plan(inputs)) else fail refusal.busy()
+
+    // allow(lost-edit): it's a dry run.
+    draft.set_plan(date, first)
+    plans[date] = first
+  }
+
+  plans
+}
+
+fn outcome(before: State, after: State, date: time.Date, now: Moment) -> Outcome {
+  dates = clock.week_of(date)
+  following = List.filled_by(margin, i => date.monday().plus_days(7 + i)).filter_map(each => each)
+  Outcome {
+    shifts: dates.sum(each => after.confirmed_plan(each)?.shifts.size else 0),
+    budget: after.budget(date, except: none),
+    uncovered: dates.filter(each => is_uncovered(after, each, now))
+      + following.filter(each => is_left_alone(before, after, each, now)),
+  }
+}
+
+fn is_uncovered(state: State, date: time.Date, now: Moment) -> Bool {
+  if date < clock.first_open_date(now) { return false }
+  (some(current), some(wanted)) =
+    (state.current_plan(date, now), state.wanted_plan(date, now)) else return false
+  not (plan_text.shortfalls(current).is_empty() and plan_text.shortfalls(wanted).is_empty())
+}
+
+// Whether a confirmed day would have a new stretch in which the employer is alone for too long.
+fn is_left_alone(before: State, after: State, date: time.Date, now: Moment) -> Bool {
+  (some(earlier), some(later)) =
+    (before.current_plan(date, now), after.current_plan(date, now)) else return false
+  later.has_gap_beyond(earlier)
+}
+
+pub fn WeekReview.compare(self) -> Reply {
+  Reply {
+    lines: List.filled_by(@offers.size, i => @offers[i].line(i + 1)),
+    summary: "Reviewing {dates_text(@week.dates())}. Type option 1 to see it, or confirm 1 to choose it.",
+  }
+}
+
+pub fn WeekReview.show(self, state: State, number: Int, now: Moment) -> Reply {
+  claim never uses saved_state.Database.change
+
+  var draft = copy state
+
+  // allow(lost-edit): it's a dry run.
+  offer = @save(edit draft, number, now)
+  var lines = List<Text>()
+  for date, _ in offer.option.plans {
+    shown = confirmed.show_plan(draft, date, now)
+    lines += [shown.summary] + shown.lines
+  }
+
+  Reply { lines: lines + weekly_text.lines(draft, @date, now), summary: offer.line(number) }
+}
+
+// Saves an option's plans in a draft of the state, and refuses unless it comes out as it was
+// reviewed.
+fn WeekReview.save(self, edit state: State, number: Int, now: Moment) -> Offer {
+  week = week_to_plan(state, @date, now) else fail out_of_date()
+  if not week.is_same_inside(@week) { fail out_of_date() }
+  if not 1 <= number <= @offers.size { fail because("There's no option {number}.") }
+  offer = @offers[number - 1]
+  plans = week.filled(offer.option.plans)
+  if not week.planned.all(planned => week.allows(plans, planned)) { fail out_of_date() }
+
+  before = copy state
+  state.set_plans(offer.option.plans)
+  is_as_reviewed = outcome(before, state, @date, now) == offer.outcome
+    and offer.option.plans.all(
+      (date, chosen) => state.current_plan(date, now) == chosen and state.keeps_limits_on(date)
+    )
+  if not is_as_reviewed { fail out_of_date() }
+  offer
+}
+
+fn out_of_date() -> refusal.Refusal {
+  because("Something has changed since this review. Type review week again.")
+}
+
+fn Offer.line(self, number: Int) -> Text {
+  Outcome { shifts, budget, uncovered } = @outcome
+  cost = "{shifts.with_noun("shift", "shifts")}, {length_text(budget.used)} paid."
+  cover = if uncovered.is_empty() { "All covered." } else { "UNCOVERED: {dates_text(uncovered)}." }
+  var moves = List<Text>()
+  for date, chosen in @option.plans {
+    moves += plan_text.moves(chosen).map(move => "{move} on {date_text(date)}")
+  }
+
+  moved = if moves.is_empty() { "" } else { " Moves {moves.join(", ")}." }
+  "Option {number}, {@option.aim.label}: {cost} {cover}{moved} {budget.text_after(0)}"
+}
