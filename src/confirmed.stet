@@ -102,7 +102,7 @@ pub fn is_changed(state: State, date: time.Date, current: Plan, wanted: Plan) ->
   current.day.activities() != wanted.day.activities() or is_upset(state, date, current)
 }
 
-fn day_line(state: State, date: time.Date, now: Moment) -> Text {
+pub fn day_line(state: State, date: time.Date, now: Moment) -> Text {
   (some(current), some(wanted)) = (state.current_plan(date, now), state.wanted_plan(date, now))
     else return "{date_text(date)}: not confirmed."
   plan_line(state, date, current, wanted)

@@ -24,6 +24,9 @@ pub fn Session.new() -> Session { Session {} }
 
 pub fn Session.respond(edit self, request: Request) -> Reply {
   claim before Review.confirm(_, _, number, is_anyway, _) { request == :confirm(number, is_anyway) }
+  claim before WeekReview.confirm(_, _, number, is_anyway, _) {
+    request == :confirm(number, is_anyway)
+  }
 
   now = Clock.now()
   match request {
@@ -67,8 +70,13 @@ pub fn Session.respond(edit self, request: Request) -> Reply {
       :week(review) => review.show(database.state(), number, now)
     }
     :confirm(number, is_anyway) => {
-      :day(review) = @current_review() else fail because("A week can't be confirmed yet.")
-      with_warnings(change(state => review.confirm(edit state, number, is_anyway, now)), now)
+      reviewing = @current_review()
+      reply = change(state => match reviewing {
+        :day(review) => review.confirm(edit state, number, is_anyway, now)
+        :week(review) => review.confirm(edit state, number, is_anyway, now)
+      })
+
+      with_warnings(reply, now)
     }
     :set_funding(minutes) => change(state => {
       state.funded = minutes

@@ -16,9 +16,11 @@ import ./state { database }
 import ./talk
 import ./week_review
 
-// Every plan that's saved meets the claims of Review.confirm. The others only try plans in a draft.
+// Every plan that's saved meets the claims of one `confirm` or the other. The rest only try plans
+// in a draft.
 claim never uses state.State.set_plan except [
   review.Review.confirm,
+  week_review.WeekReview.confirm,
   week_review.WeekReview.new,
   week_review.WeekReview.show,
 ]

@@ -1465,3 +1465,153 @@ test "the last week of the calendar can be reviewed" {
     expect say("review week").contains("1 shift, 1h paid. All covered.")
   })
 }
+
+// ## Confirming a week
+
+fn review_two_trips() {
+  enter_ann_and_bo()
+  add_to_days([17, 18], "trip fixed 10-12 needs driving")
+  expect say("review week").contains("1 shift, 2h paid. UNCOVERED: Tuesday 2031-03-18. ")
+  sign_in("other")
+}
+
+fn enter_elsewhere(lines: Str) {
+  for line in lines.split(';') { expect not send("other", line).starts_with("ERR") }
+}
+
+test "a week can't be confirmed once one of its days has changed" {
+  with_server(() => {
+    review_two_trips()
+    expect say("confirm 1").ends_with("To accept that, type confirm 1 anyway.")
+    enter_elsewhere("day 2031-03-18; change trip fixed 10-11")
+    expect say("confirm 1 anyway").starts_with("ERR Something has changed")
+    expect say("week").count("not confirmed.") == 7
+    expect say("review week").contains("2 shifts, 3h paid. All covered.")
+  })
+}
+
+test "a week's option is refused exactly when something that it relied on has changed" {
+  with_server(() => {
+    review_two_trips()
+    enter(["available Ann sun 7-4", "assistant Ann travel 30m", "change trip needs none"])
+    enter([
+      "day 2031-03-17",
+      "change trip fixed 4:30-6",
+      "available Ann mon 4-22",
+      "day 2031-03-20",
+    ])
+    enter([
+      "add tea fixed 16-17",
+      "assistant Ann weekly 150m",
+      "available Ann thu none",
+      "review",
+      "confirm 1",
+      "review week",
+    ])
+    (lines, is_current) = each(
+      ("funding 21h", false),
+      ("assistant Ann weekly 4h", false),
+      ("available Bo 2031-03-18 7-21", false),
+      ("available Bo 2031-03-20 none", false),
+      ("day 2031-03-22; add tea fixed 16-17", false),
+      ("day 2031-03-22; review; confirm 1", false),
+      ("day 2031-03-17; review; confirm 1", false),
+      ("erase 2031-03-20", false),
+      ("day 2031-03-16; add bed fixed 21-22 gap 20h; review; confirm 1", false),
+      ("day 2031-03-16; add bed fixed 3-3:31; review; confirm 1", false),
+      ("day 2031-03-16; add bed fixed 3-3:30; review; confirm 1", true),
+      ("day 2031-03-24; add tea fixed 16-17; review; confirm 1", true),
+      ("day 2031-03-17; note Hi; share 1 Ann; invite Bo; available Bo sat none", true),
+    )
+    enter_elsewhere(lines)
+    before = say("week")
+    expect say("option 1").starts_with("ERR Something has changed") != is_current
+    expect say("confirm 1 anyway").starts_with("ERR Something has changed") != is_current
+    expect (say("week") == before) != is_current
+  })
+}
+
+test "a week's review can't be confirmed once one of its days is over" {
+  with_server(() => {
+    review_two_trips()
+    set_today("2031-03-19")
+    expect say("confirm 1 anyway").starts_with("ERR Something has changed")
+  })
+}
+
+test "confirming a week says whom to tell about which days, and when a gap falls due" {
+  with_server(() => {
+    enter_ann_and_bo()
+    confirm_day("2031-03-03", "shop fixed 8-9 needs driving")
+    enter(["change shop fixed 9-10"])
+    confirm_day("2031-03-04", "shop fixed 8-9 needs driving")
+    enter(["remove shop", "available Ann wed-sun none"])
+    add_to_days([5, 7], "bed fixed 21-22 gap 9h")
+    enter(["change bed gap none", "review week"])
+    expect say("confirm 1").lines()[1..] == [
+      "  Ann has a changed briefing for Monday 2031-03-03: let them know.",
+      "  Ann no longer has a shift for Tuesday 2031-03-04: let them know.",
+      "  Bo has a briefing for Wednesday 2031-03-05, Friday 2031-03-07.",
+      "  Wednesday 2031-03-05: 1 shift, 1h30m paid. All covered. The next day's plan has to bring someone by 07:00.",
+      "OK Confirmed Monday 2031-03-03, Tuesday 2031-03-04, Wednesday 2031-03-05, Friday 2031-03-07.",
+    ]
+    expect not say("week").contains("CHANGED")
+  })
+}
+
+test "a week needs anyway if it leaves a confirmed morning uncovered, even in the next week" {
+  with_server(() => {
+    enter_ann_and_bo()
+    (evening, morning) = each((8, "Sunday 2031-03-09"), (9, "Monday 2031-03-10"))
+    confirm_day(morning.last_bytes(10), "wash fixed 8-9")
+    add_to_days([evening], "bed fixed 21-22 gap 9h")
+    expect say("review week").contains(" UNCOVERED: {morning}. ")
+    expect say("confirm 1").ends_with("To accept that, type confirm 1 anyway.")
+    expect say("confirm 1 anyway")
+      .contains("{morning}: 1 shift, 1h paid. UNCOVERED: alone 04:00-08:00. CHANGED")
+  })
+}
+
+test "confirming a week doesn't withdraw a shift in the next by bringing another back" {
+  with_server(() => {
+    enter_night_worker()
+    confirm_day("2031-03-23", "bed fixed 2:30-3:30")
+    enter(["day 2031-03-24", "add turn fixed 4:30-5:30"])
+    confirm_day("2031-03-24", "up fixed 6:30-7:30")
+    enter(["assistant Ann travel 45m", "day 2031-03-23", "change bed fixed 22-23", "review week"])
+    expect say("confirm 1 anyway").starts_with(
+      "ERR That would bring back a withdrawn shift in place of one on Monday 2031-03-24."
+    )
+    expect say("plan").contains("Shift 02:30+1-03:30+1")
+  })
+}
+
+test "when a week and one of its days are confirmed at once, they can't both spend someone's hours" {
+  with_server(() => {
+    review_two_trips()
+    enter_elsewhere("day 2031-03-18; review")
+    replies =
+      simulate(only: [], () => tasks.map(["me", "other"], name => send(name, "confirm 1 anyway")))
+    expect replies.count(reply => reply.starts_with("ERR Something has changed")) == 1
+    expect hours_lines()[0] == "Ann: 2h paid of 3h."
+  })
+}
+
+// This runs many times, with a crash, a power loss or a disk fault at each write in turn.
+test "whatever fails, all of a week's planned days are saved as reviewed, or none" {
+  with_server(() => {
+    enter_ann_and_bo()
+    add_to_days([3, 5, 9], "wash fixed 8-9")
+    enter(["review week"])
+    reviewed = say("option 1")
+      .lines()
+      .filter(line => line.starts_with("  ") and line.contains("2031"))
+      .join("\n")
+    reply = simulate(() => say("confirm 1"))
+
+    restart()
+    enter(["day 2031-03-03"])
+    saved = say("week").lines()[..7].filter(line => not line.ends_with("not confirmed.")).join("\n")
+    expect saved == reviewed or (saved == "" and not reply.contains("OK "))
+  })
+}

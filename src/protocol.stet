@@ -102,7 +102,7 @@ pub const help: List<Text> = [
   "review: work out the day's shifts, and compare the options",
   "review week: do so for all of this week's coming days that have activities and no plan, or have CHANGED",
   "option N: show one of them in full",
-  "confirm N [anyway]: choose one, even if it's uncovered or over the funding",
+  "confirm N [anyway]: choose one, even if it's uncovered or over the funding. After review week, it confirms all of the planned days",
   "plan: show the day's confirmed plan",
   "week: compare its week's confirmed plans with the funding, and with each assistant's weekly hours",
   "briefing NAME: show exactly what that assistant sees for the day",

@@ -96,20 +96,23 @@ pub fn Review.confirm(self, edit state: State, number: Int, is_anyway: Bool, now
   // The plan is clear of them all, but it may free a withdrawn shift that isn't.
   still_standing = state.shifts_around(@date, now)
   if standing.first_where(shift => not still_standing.has(shift)) is some(lost) {
-    date = @date.plus_days(lost.days) else panic("a shift is on a date")
-    fail because(
-      "That would bring back a withdrawn shift in place of one on {date_text(date)}. First review and confirm the later day that has the WITHDRAWN shift."
-    )
+    fail pushed_out(@date.plus_days(lost.days) else panic("a shift is on a date"))
   }
 
   var lines: List<Text> = [line]
   for i, assistant in team {
-    if news(earlier[i], state.briefing(assistant.id, @date, now)) is some(text) {
-      lines.push("{assistant.name} {text}.")
+    if news(earlier[i], state.briefing(assistant.id, @date, now)) is some(found) {
+      lines.push("{assistant.name} {found.what}{found.advice}.")
     }
   }
 
   Reply { lines, summary: "{date_text(@date)} is confirmed." }
+}
+
+pub fn pushed_out(date: time.Date) -> refusal.Refusal {
+  because(
+    "That would bring back a withdrawn shift in place of one on {date_text(date)}. First review and confirm the later day that has the WITHDRAWN shift."
+  )
 }
 
 spec fn has_all(standing: [Nearby], shifts: [Nearby]) -> Bool {
@@ -117,14 +120,16 @@ spec fn has_all(standing: [Nearby], shifts: [Nearby]) -> Bool {
 }
 
 // What the employer should pass on to an assistant, who isn't sent anything by the server.
-fn news(before: Briefing, after: Briefing) -> Str? {
+pub table News | what: Str                | advice: Str {
+  briefed      | "has a briefing"         | ""
+  changed      | "has a changed briefing" | ": let them know"
+  dropped      | "no longer has a shift"  | ": let them know"
+}
+
+pub fn news(before: Briefing, after: Briefing) -> News? {
   if before == after { return none }
-  if before.is_empty() { return "has a briefing" }
-  if after.shifts.is_empty() {
-    "no longer has a shift: let them know"
-  } else {
-    "has a changed briefing: let them know"
-  }
+  if before.is_empty() { return :briefed }
+  if after.shifts.is_empty() { :dropped } else { :changed }
 }
 
 // A change to the shifts on other days only matters to an option that it rules out.

@@ -36,6 +36,24 @@ fn Roster.shifts(edit self, date: time.Date, days: Distance) -> List<Nearby> {
   shifts_of(days, @known[other])
 }
 
+// Returns the first coming day, apart from the planned ones, on which a shift stood in `earlier`
+// and no longer does.
+pub fn State.first_withdrawal(
+  self,
+  earlier: State,
+  planned: Map<time.Date, Plan>,
+  now: Moment,
+) -> time.Date? {
+  var before = Roster(earlier, now), after = Roster(self, now)
+  for date in earlier.confirmed_dates(from: clock.first_open_date(now)) {
+    if planned.has(date) { continue }
+    standing = shifts_of(0, after.staffed_plan(date))
+    if shifts_of(0, before.staffed_plan(date)).any(shift => not standing.has(shift)) { return date }
+  }
+
+  none
+}
+
 fn State.confirmed_shifts(self, date: time.Date, days: Distance) -> List<Nearby> {
   claim every now: Moment {
     every other in @standing_shifts(date, days, now) { result.has(other) }

@@ -11,6 +11,7 @@ import ./plan { Plan }
 import ./plan_text
 import ./refusal { because }
 import ./reply { Reply }
+import ./review { News }
 import ./state { State }
 import ./week { margin, PlannedDay, Week, WeekOption }
 import ./weekly_text
@@ -129,6 +130,67 @@ pub fn WeekReview.show(self, state: State, number: Int, now: Moment) -> Reply {
   }
 
   Reply { lines: lines + weekly_text.lines(draft, @date, now), summary: offer.line(number) }
+}
+
+// It's one change, so all of the planned days are saved, or none.
+pub fn WeekReview.confirm(
+  self,
+  edit state: State,
+  number: Int,
+  is_anyway: Bool,
+  now: Moment,
+) -> Reply {
+  before = copy state
+  offer = @save(edit state, number, now)
+  line = offer.line(number)
+  is_sound = offer.outcome.uncovered.is_empty() and not offer.outcome.budget.is_exceeded_by(0)
+  if not (is_sound or is_anyway) {
+    fail because("{line} To accept that, type confirm {number} anyway.")
+  }
+
+  if state.first_withdrawal(before, offer.option.plans, now) is some(date) {
+    fail review.pushed_out(date)
+  }
+
+  dates = @week.dates()
+  Reply {
+    lines: [line] + news_lines(before, state, dates, now) + open_nights(state, dates, now),
+    summary: "Confirmed {dates_text(dates)}.",
+  }
+}
+
+// Says whom to tell about which days.
+fn news_lines(before: State, after: State, dates: [time.Date], now: Moment) -> List<Text> {
+  var lines = List<Text>()
+  for assistant in after.team() {
+    found = dates.map(date => {
+      (
+        date,
+        review.news(
+          before.briefing(assistant.id, date, now),
+          after.briefing(assistant.id, date, now),
+        ),
+      )
+    })
+
+    for kind in News.all {
+      days = found.filter(each => each.1 == kind).map(each => each.0)
+      if not days.is_empty() {
+        lines.push("{assistant.name} {kind.what} for {dates_text(days)}{kind.advice}.")
+      }
+    }
+  }
+
+  lines
+}
+
+// Returns the line for each day that hands a gap on to one with no plan, which says when it's due.
+fn open_nights(state: State, dates: [time.Date], now: Moment) -> List<Text> {
+  dates.filter_map(date => {
+    is_open = state.confirmed_plan(try date.plus_days(1)) is none
+      and state.confirmed_plan(date)?.overnight_after() is not none
+    if is_open { confirmed.day_line(state, date, now) } else { none }
+  })
 }
 
 // Saves an option's plans in a draft of the state, and refuses unless it comes out as it was
