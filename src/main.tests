@@ -1615,3 +1615,134 @@ test "whatever fails, all of a week's planned days are saved as reviewed, or non
     expect saved == reviewed or (saved == "" and not reply.contains("OK "))
   })
 }
+
+// ## Planning across a week
+
+// Returns option 1's line.
+fn review_week() -> Text { "{say("review week").lines()[0]}" }
+
+// Ann is the cheaper, and Friday's trip needs two of her three hours.
+fn plan_first_week() {
+  enter_ann_and_bo()
+  add_to_days([3, 4, 5, 6], "wash fixed 8-9")
+  add_to_days([7], "trip fixed 10-12 needs driving")
+  expect review_week()
+    .ends_with("5 shifts, 7h30m paid. All covered. Leaves 12h30m of the week's funding.")
+  shown = say("option 1")
+  expect (shown.count("trip: Ann"), shown.count("wash: Ann"), shown.count("wash: Bo")) == (1, 1, 3)
+  expect say("briefing Ann").starts_with("OK Nothing is confirmed")
+  reply = say("confirm 1")
+  expect reply.contains("Ann has a briefing for ") and reply.contains("Bo has a briefing for ")
+}
+
+test "someone's limited hours are saved for what only they can do" {
+  with_server(() => {
+    plan_first_week()
+    if each(false, true) { restart() }
+    enter(["day 2031-03-07"])
+    expect say("briefing Ann").contains("10:00-12:00 trip")
+    expect hours_lines()[..2] == ["Ann: 3h paid of 3h.", "Bo: 4h30m paid."]
+    expect say("week").lines()[5..7]
+      == ["  Saturday 2031-03-08: not confirmed.", "  Sunday 2031-03-09: not confirmed."]
+  })
+}
+
+fn add_shopping() {
+  plan_first_week()
+  add_to_days([8], "shop fixed 10-11 needs driving")
+  for line in review_lines() { expect line.contains("0 shifts, 0m paid. UNCOVERED: shop.") }
+  enter(["assistant Ann weekly 4h"])
+  expect say("review").contains("1 shift, 1h paid. All covered.")
+  enter(["confirm 1"])
+  expect say("assistant Ann weekly 3h").contains("week of 2031-03-03")
+}
+
+test "a week that was confirmed keeps its shifts when a limit is lowered" {
+  with_server(() => {
+    add_shopping()
+    expect hours_lines()[0] == "Ann: 4h paid of 3h. OVER by 1h."
+    expect say("week").count("All covered.") == 6 and not say("week").contains("CHANGED")
+  })
+}
+
+fn plan_second_week() {
+  add_shopping()
+  enter(["day 2031-03-03", "note Locker 12"])
+  add_to_days([11], "dentist fixed 14-15")
+  expect say("copy week 2031-03-05").lines() == [
+    "  Tuesday 2031-03-11 was left, since it already has activities.",
+    "OK Filled Monday 2031-03-10, Wednesday 2031-03-12, Thursday 2031-03-13, Friday 2031-03-14, Saturday 2031-03-15.",
+  ]
+  expect say("copy week 2031-03-05").starts_with("ERR")
+  enter(["funding 8h"])
+  expect review_week().ends_with("9h paid. All covered. OVER the week's funding by 1h.")
+  expect say("confirm 1").starts_with("ERR") and say("week").count("not confirmed.") == 7
+  enter(["confirm 1 anyway"])
+}
+
+test "a copied week that's over the funding is only confirmed on purpose" {
+  with_server(() => {
+    plan_second_week()
+    expect say("week").count("All covered.") == 6
+    enter(["day 2031-03-10"])
+    expect say("notes") == "OK 0 notes."
+  })
+}
+
+fn plans_on(days: [Int]) -> List<Text> {
+  days.map(day => {
+    enter(["day 2031-03-{day}"])
+    say("plan")
+  })
+}
+
+test "when someone drops out of one day, just that day is planned again" {
+  with_server(() => {
+    plan_second_week()
+    enter(["funding 20h", "available Bo 2031-03-12 none"])
+    expect hours_lines()[1] == "Bo: 6h paid, including 1h30m WITHDRAWN."
+    others = plans_on([10, 11, 13, 14, 15])
+    enter(["assistant Cy travel 30m", "available Cy mon-sun 7-22"])
+    reply = say("review week")
+    expect reply.contains("6 shifts, 9h30m paid. All covered.")
+    expect reply.contains("OK Reviewing Wednesday 2031-03-12. ")
+    expect say("option 1").contains("wash: Cy")
+    enter(["confirm 1"])
+    expect plans_on([10, 11, 13, 14, 15]) == others
+    expect say("review week").starts_with("ERR")
+
+    enter(["leaver Bo"])
+    expect hours_lines() == [
+      "Ann: 3h paid of 3h.",
+      "Cy: 2h paid.",
+      "Bo: 4h30m paid, including 4h30m WITHDRAWN.",
+      "OK 9h30m paid in all. Leaves 10h30m of the week's funding.",
+    ]
+  })
+}
+
+test "nights are shared out within everyone's weekly hours and longest shift" {
+  with_server(() => {
+    (weekly, longest) = (each(32, 28), each(12, 7))
+    enter(["funding 168h"])
+    for name in ["Di", "Ed"] {
+      enter(["assistant {name} weekly {weekly}h longest {longest}h"])
+      enter(["available {name} mon-sun 4-7 23:00-04:00+1"])
+    }
+
+    for day in 7..=13 {
+      enter(["day 2031-04-{day.zero_pad(2)}", "add early fixed 4-7 background"])
+      enter(["add late fixed 23:00-04:00+1 background"])
+    }
+
+    expect review_week().contains(" 56h paid. All covered.")
+    shifts = say("option 1").lines().filter(line => line.starts_with("  Shift ")).join("\n")
+    for name in ["Di", "Ed"] {
+      expect longest > 7
+        or not shifts.contains("23:00-04:00+1 {name}: paid 5h\n  Shift 04:00-07:00 {name}")
+    }
+
+    enter(["confirm 1"])
+    expect not say("week").contains("OVER") and say("week").count("All covered.") == 7
+  })
+}

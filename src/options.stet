@@ -72,7 +72,7 @@ pub fn first_plan(inputs: Inputs) -> Plan {
 }
 
 // The crew, with just the hours and the pay that the other days leave them.
-fn Inputs.workers(self) -> List<Worker> {
+pub fn Inputs.workers(self) -> List<Worker> {
   @crew.map(worker => Worker {
     ..nearby.narrowed(worker, @others),
     allowance: @allowances.first_where(left => left.assistant == worker.id)?.minutes,
@@ -100,7 +100,7 @@ fn spared(worker: Worker) -> Worker {
   Worker { ..worker, premium: if worker.allowance is none { 0 } else { 1_000 } }
 }
 
-fn Inputs.plan(self, day: Day, staffed: Staffing) -> Plan {
+pub fn Inputs.plan(self, day: Day, staffed: Staffing) -> Plan {
   Plan(day, @crew, staffed.shifts, @overnight, @others, @allowances)
 }
 

@@ -43,6 +43,26 @@ pub fn Week.filled(self, chosen: Map<time.Date, Plan>) -> Plans {
   plans
 }
 
+// Just the plans for the planned days, as they're to be saved.
+pub fn Week.chosen(self, plans: [Plan?]) -> Map<time.Date, Plan> {
+  linked = @with_nights(plans)
+  Map.of(
+    @planned,
+    planned => (planned.date, linked[planned.at()] else panic("each day has been planned")),
+  )
+}
+
+// From the first planned day on, has each plan start from the night that the one before hands on.
+pub fn Week.with_nights(self, take plans: Plans) -> Plans {
+  var night = @overnight
+  for at in @planned[0].at()..plans.size {
+    plans[at] = plans[at]?.with_overnight(night)
+    night = plans[at]?.overnight_after()
+  }
+
+  plans
+}
+
 // What one day has to allow for, if the other days have these plans.
 pub fn Week.inputs(self, plans: [Plan?], planned: PlannedDay) -> Inputs {
   at = planned.at()
@@ -83,6 +103,3 @@ pub fn Week.allows(self, plans: [Plan?], planned: PlannedDay) -> Bool {
   Inputs { crew, others, allowances, .. } = @inputs(plans, planned)
   not chosen.clashes_with(crew, others) and plan.fit_within(chosen.shifts, allowances)
 }
-
-// A plan for each planned day.
-pub data WeekOption { aim: options.Aim, plans: Map<time.Date, Plan> }

@@ -13,7 +13,8 @@ import ./refusal { because }
 import ./reply { Reply }
 import ./review { News }
 import ./state { State }
-import ./week { margin, PlannedDay, Week, WeekOption }
+import ./week { margin, PlannedDay, Week }
+import ./week_options { WeekOption }
 import ./weekly_text
 
 pub type WeekReview { date: time.Date, week: Week, offers: List<Offer> }
@@ -31,7 +32,8 @@ pub fn WeekReview.new(state: State, date: time.Date, now: Moment) -> WeekReview 
   week = week_to_plan(state, date, now) else fail because(
     "No coming day of this week needs planning. Each one is confirmed, or has no activities."
   )
-  found = [WeekOption { aim: :own_times, plans: day_by_day(state, week.dates(), now) }]
+  start = day_by_day(state, week.dates(), now)
+  found = cores.compute(() => week_options.options_for(week, start)) else fail refusal.busy()
   offers = found.map(option => {
     var draft = copy state
 
