@@ -124,7 +124,7 @@ fn night_watch(day: Day, earlier: Overnight) -> Watch? {
 }
 
 // When a gap that's running at `now` ends, or else the end of the day.
-fn gap_end(day: Day, now: Minute) -> Minute {
+pub fn gap_end(day: Day, now: Minute) -> Minute {
   claim result >= now
   claim every until: Minute { (until <= result) == runs_on(day, now, until) }
 
@@ -202,12 +202,13 @@ fn Watch.carried_over(self, left_at: Minute) -> Overnight? {
 pub data Deadline { due: Int, end: Int, limit: Length }
 
 // Returns the first deadline that passes if the employer is alone from `from` until `to`. One that
-// passed before `given_up_until`, and whose gap is still running, falls due again then.
+// passed before `given_up_until`, and whose gap is still running, falls due again then. If `to` is
+// in the next day, a gap that's running at 04:00 goes on until then.
 pub fn first_deadline(watches: [Watch], from: Int, to: Int, given_up_until: Int) -> Deadline? {
   var first: Deadline? = none
   for watch in watches {
     due = max(watch.due_from(from), given_up_until)
-    end = min(to, watch.span.to)
+    end = if watch.span.to == day_length { to } else { min(to, watch.span.to) }
     if due < min(end, first?.due else end) { first = Deadline { due, end, limit: watch.limit } }
   }
 

@@ -1746,3 +1746,48 @@ test "nights are shared out within everyone's weekly hours and longest shift" {
     expect not say("week").contains("OVER") and say("week").count("All covered.") == 7
   })
 }
+
+// Someone is due by 05:00 on the second day, unless Bo comes back after tea.
+fn enter_tea_and_wash(evening: Int) {
+  enter(["funding 168h", "assistant Bo", "available Bo mon-sun 7-23"])
+  add_to_days([evening], "tea fixed 18-19 gap 10h")
+  add_to_days([evening + 1], "wash fixed 8-9")
+}
+
+test "an evening's last visit allows for who can come the next morning" {
+  with_server(() => {
+    enter_tea_and_wash(24)
+    expect review_week().contains("3 shifts, 3h paid. All covered.")
+    expect say("option 1").contains("  Shift 22:50-23:00 Bo")
+    enter(["confirm 1"])
+    for plan in plans_on([24, 25]) {
+      expect plan.contains("All covered.") and not plan.contains("CHANGED")
+    }
+  })
+}
+
+test "so it does for a morning that's confirmed already, in this week or the next" {
+  with_server(() => {
+    evening = each(24, 23)
+    enter_tea_and_wash(evening)
+    enter(["review", "confirm 1", "day 2031-03-{evening}"])
+    expect review_week().contains(" paid. All covered.")
+    enter(["confirm 1"])
+    expect plans_on([evening + 1])[0].ends_with("1 shift, 1h paid. All covered.")
+  })
+}
+
+test "a night is shortened from both ends, but no visit is paid for that leaves it too long" {
+  with_server(() => {
+    enter_tea_and_wash(24)
+    (gap, summary) = each(
+      ("8h30", "3 shifts, 3h30m paid. All covered."),
+      ("8h", "3 shifts, 4h paid. All covered."),
+    )
+    enter(["day 2031-03-24", "change tea gap {gap}"])
+    expect review_week().contains(summary)
+
+    enter(["change tea gap 9h30", "available Bo mon 7-21"])
+    expect review_week().contains("2 shifts, 3h paid. UNCOVERED: Tuesday 2031-03-25.")
+  })
+}

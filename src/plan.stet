@@ -396,6 +396,11 @@ pub fn Plan.overnight_after(self) -> Overnight? {
   gaps.overnight_after(@day, @overnight, @left_at())
 }
 
+// How long a gap from the night before runs on with nobody there.
+pub fn Plan.alone_until(self) -> Minute {
+  min(gaps.gap_end(@day, 0), @shifts.map(shift => shift.span.from).min() else day_length)
+}
+
 // When the last assistant leaves, or 0 if nobody comes.
 fn Plan.left_at(self) -> Minute {
   claim every shift in @shifts { shift.span.to <= result }

@@ -1,6 +1,6 @@
 // Chooses who works when, for activities whose times are settled. It's a beam search: it fills the
 // day's seats in order of time, and after each one keeps only the best drafts.
-import ./clock { day_length, Span }
+import ./clock { day_length, Minute, Span }
 import ./day { Day }
 import ./gaps { Deadline, Overnight, Watch }
 import ./needs { Seat }
@@ -26,6 +26,7 @@ pub Score is Ordered
 pub data Goal {
   width: Int,             // How many drafts are kept. More is slower, and misses less.
   shift_charge: Int = 0,  // How many paid minutes it's worth to have one shift fewer.
+  morning: Minute = 0,    // How long the next day leaves the employer alone, if it has a plan.
 }
 
 // `effort` counts the moves that were considered, so that callers can budget their time.
@@ -41,7 +42,7 @@ pub fn staff(day: Day, crew: [Worker], goal: Goal, overnight: Overnight? = none)
     drafts = search.fill(drafts, seat, day)
   }
 
-  drafts = search.keep_company(drafts, day_length)
+  drafts = search.keep_company(drafts, day_length + goal.morning)
   best = drafts.min_by(draft => draft.score) else panic("a seat can always be left empty")
   Staffing { shifts: search.shifts_of(best), score: best.score, effort: search.effort }
 }
@@ -209,7 +210,9 @@ fn Search.keep_company(edit self, take drafts: List<Draft>, until: Int) -> List<
 
 // Someone can stay on, or someone can visit. Each minute that they'd be late is a penalty.
 fn Search.moves_to_meet(self, deadline: Deadline, index: Size, draft: Draft) -> List<Move> {
-  given_up = no_booking(index, draft).penalized(deadline.end - deadline.due)
+  // A morning is uncovered from 04:00 however late it falls due, so a near miss isn't worth paying
+  // for.
+  given_up = no_booking(index, draft).penalized(deadline.end - min(deadline.due, day_length))
   var moves: List<Move> = [Move { ..given_up, given_up_until: deadline.end }]
   alone_from = deadline.due - deadline.limit
   for worker in 0..@crew.size {

@@ -123,7 +123,8 @@ fn Search.replanned(
     if crew[i].allowance is not none { crew[i].premium = premium }
   }
 
-  staffed = staffing.staff(inputs.day, crew, Goal { width }, inputs.overnight)
+  morning = plans[planned.at() + 1]?.alone_until() else 0
+  staffed = staffing.staff(inputs.day, crew, Goal { width, morning }, inputs.overnight)
   @effort += staffed.effort
   inputs.plan(inputs.day, staffed)
 }
