@@ -1791,3 +1791,41 @@ test "a night is shortened from both ends, but no visit is paid for that leaves 
     expect review_week().contains("2 shifts, 3h paid. UNCOVERED: Tuesday 2031-03-25.")
   })
 }
+
+test "a week has the same kinds of option as a day, and says on which days it moves things" {
+  with_server(() => {
+    enter(["assistant Ann", "available Ann mon-sun 7-22"])
+    add_to_days([3, 4, 5], "wash fixed 7-7:30")
+    add_to_days([3, 5], "post movable 7-17 30m prefer 15")
+    add_to_days([4], "tea fixed 9:30-10")
+    expect say("review week").lines()[..3] == [
+      "  Option 1, your times: 6 shifts, 6h paid. All covered. No funded hours are set.",
+      "  Option 2, with activities moved: 4 shifts, 4h paid. All covered. Moves post to 07:30 on Monday 2031-03-03, post to 07:30 on Wednesday 2031-03-05. No funded hours are set.",
+      "  Option 3, your times, with fewer shifts: 5 shifts, 7h paid. All covered. No funded hours are set.",
+    ]
+    enter(["confirm 2"])
+    expect say("week").ends_with("OK 4h paid in all. No funded hours are set.")
+  })
+}
+
+test "a week moves nothing that gains nothing, and saves no shift with hours that nobody has" {
+  with_server(() => {
+    enter(["assistant Ann weekly 4h59", "available Ann mon-sun 7-22"])
+    add_to_days([3, 4], "wash fixed 7-8")
+    add_to_days([3], "post movable 7-17 1h prefer 9:30")
+    add_to_days([4], "tea fixed 9:30-10:30")
+    expect say("review week").count("Option ") == 1
+  })
+}
+
+test "an activity is moved to when someone can do it, even if other days have to spare their hours" {
+  with_server(() => {
+    enter_ann_and_bo()
+    add_to_days([3, 4, 5], "wash fixed 8-9")
+    add_to_days([7], "trip movable 10-18 2h needs driving")
+    enter(["available Ann fri 14-22"])
+    expect say("review week")
+      .lines()[1]
+      .contains("6h paid. All covered. Moves trip to 14:00 on Friday 2031-03-07.")
+  })
+}

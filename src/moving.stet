@@ -1,29 +1,36 @@
 // Searches for the times at which a day's movable activities need the fewest paid hours.
 import random
+import ./clock { Minute }
 import ./day { Day }
 import ./gaps { Overnight }
 import ./shift { Worker }
 import ./staffing { Goal, Score }
 
-const quick_goal = Goal { width: 16 }
+const quick_width = 16
 const tries_per_activity = 150
-const max_effort = 3_000_000  // For each half of the search. It's about a second's work.
+pub const full_effort = 3_000_000  // For each half of the search. It's about a second's work.
 
 // The same day and crew always give the same answer.
-pub fn cheapest_times(day: Day, crew: [Worker], overnight: Overnight?) -> Day {
+pub fn cheapest_times(
+  day: Day,
+  crew: [Worker],
+  overnight: Overnight?,
+  morning: Minute = 0,
+  max_effort: Int = full_effort,
+) -> Day {
   claim result.rearranges(day)
 
-  var search = Search { crew, overnight }
+  var search = Search { crew, overnight, goal: Goal { width: quick_width, morning }, max_effort }
   cheapest = search.wander(day)
   search.effort = 0
   search.move_back(cheapest)
 }
 
-type Search { crew: [Worker], overnight: Overnight?, effort: Int = 0 }
+type Search { crew: [Worker], overnight: Overnight?, goal: Goal, max_effort: Int, effort: Int = 0 }
 
 // Idle time is left out, since it's no reason to move anything if it costs nothing.
 fn Search.score(edit self, day: Day) -> Score {
-  staffed = staffing.staff(day, @crew, quick_goal, @overnight)
+  staffed = staffing.staff(day, @crew, @goal, @overnight)
   @effort += staffed.effort
   Score { ..staffed.score, worked: 0 }
 }
@@ -38,7 +45,7 @@ fn Search.wander(edit self, start: Day) -> Day {
   for _ in 0..tries_per_activity * movable.size {
     invariant day.rearranges(start) and best.rearranges(start)
 
-    if @effort > max_effort { break }
+    if @effort > @max_effort { break }
     index = movable[rng.below(movable.size)]
     slot = rng.choice(day.free_slots(index, @useful_starts(day, index))) else continue
     if slot.span == day.slots[index].span { continue }
@@ -69,7 +76,7 @@ fn Search.move_back(edit self, start: Day) -> Day {
       for slot in nearer.sorted_by(each => each.minutes_moved()) {
         invariant day.rearranges(start)
 
-        if @effort > max_effort { return day }
+        if @effort > @max_effort { return day }
         moved = day.moved(index, slot.span) else panic("a free slot clashes with nothing")
         score = @score(moved)
         if score <= best_score {

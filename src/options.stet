@@ -9,7 +9,7 @@ import ./staffing { Goal, Staffing }
 
 const full_width = 400
 const limited_width = 100  // For the extra searches on a day when someone's weekly hours run out.
-const shift_charge = 120   // The paid minutes that "fewer shifts" will spend to save one.
+pub const shift_charge = 120  // The paid minutes that "fewer shifts" will spend to save one.
 
 // All that the options for a date depend on.
 pub data Inputs {

@@ -1,5 +1,6 @@
 // A week that's being planned: its planned days, and the confirmed plans around them.
 import time
+import ./clock { Minute }
 import ./day { Day }
 import ./gaps { Overnight }
 import ./nearby { Distance }
@@ -17,6 +18,15 @@ pub data PlannedDay { date: time.Date, day: Day, crew: List<Worker> }
 
 // Its place in Plans.
 pub fn PlannedDay.at(self) -> Size { margin + @date.weekday() - 1 }
+
+pub fn PlannedDay.has_movable(self) -> Bool { @day.slots.any(slot => slot.activity.is_movable()) }
+
+pub fn PlannedDay.is_moved_in(self, plans: [Plan?]) -> Bool { plans[@at()]?.day != @day }
+
+// How long the next day leaves the employer alone after 04:00, if it has a plan.
+pub fn PlannedDay.morning_after(self, plans: [Plan?]) -> Minute {
+  plans[@at() + 1]?.alone_until() else 0
+}
 
 // All that the options for a week depend on.
 pub data Week {

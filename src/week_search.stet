@@ -1,15 +1,18 @@
 // Searches for better plans for a week. It takes a few days' plans away, makes them again in
 // another order or with some people's hours spared, and keeps the result if the week is no worse.
 import random
-import ./options
+import ./moving
+import ./options { Inputs }
 import ./plan { Plan }
+import ./plan_text
 import ./staffing { Goal }
 import ./week { PlannedDay, Plans, Week }
 
 const quick_width = 12
 const careful_width = 100
 const tries_per_day = 80  // It gives up once that many in a row have found nothing better.
-const max_effort = 4_000_000
+const first_effort = 4_000_000  // For option 1. It's about a second's work.
+const later_effort = 1_000_000  // For each option that starts from that one.
 const effort_per_slot = 30  // For judging a plan, in the units that the search for shifts counts.
 
 // The percentages that it may add to the pay of someone whose hours are limited.
@@ -19,14 +22,17 @@ const premiums = [0, 0, 0, 5, 5, 50, 200, 1_000]
 pub data Standing {
   tasks: Int = 0,    // Activities that lack a helper, apart from those that may change hands.
   minutes: Int = 0,  // Each missing helper's minutes, and the time alone that's reported.
-  cost: Int = 0,     // Paid minutes.
+  cost: Int = 0,     // Paid minutes, and any charge for each shift.
   shifts: Int = 0,
   worked: Int = 0,  // Minutes on shift.
 }
 
 pub Standing is Ordered
 
-pub fn standing(week: Week, plans: [Plan?]) -> Standing {
+// Cover comes before paid hours.
+pub fn Standing.cover_and_cost(self) -> (Int, Int, Int) { (@tasks, @minutes, @cost) }
+
+pub fn standing(week: Week, plans: [Plan?], shift_charge: Int = 0) -> Standing {
   var total = Standing {}
   for each in week.with_nights(plans).filter_map(found => found) {
     for index, slot in each.day.slots {
@@ -38,7 +44,7 @@ pub fn standing(week: Week, plans: [Plan?]) -> Standing {
     }
 
     total.minutes += each.long_gaps().sum(gap => Int(gap.size()))
-    total.cost += each.paid_minutes()
+    total.cost += each.paid_minutes() + shift_charge * each.shifts.size
     total.shifts += each.shifts.size
     total.worked += each.shifts.sum(shift => Int(shift.span.size()))
   }
@@ -46,34 +52,94 @@ pub fn standing(week: Week, plans: [Plan?]) -> Standing {
   total
 }
 
-// The result is never worse than `start`, and the same week always gives the same answer.
-pub fn improve(week: Week, start: Plans) -> Plans {
-  var search = Search { week, rng: random.new(1) }
-  var current = search.judged(search.mended(start)), best = copy current, tries = 0
-  while tries < tries_per_day * week.planned.size and search.effort < max_effort {
+// Each of these three is never worse in its own way than `start`, and the same week always gives
+// the same answer.
+pub fn cheapest(week: Week, start: Plans) -> Plans {
+  var search = Search { week }
+  search.improved(search.mended(start), first_effort).plans
+}
+
+pub fn with_fewer_shifts(week: Week, start: Plans) -> Plans {
+  var search = Search { week, shift_charge: options.shift_charge }
+  search.improved(start, later_effort).plans
+}
+
+pub fn with_moves(week: Week, start: Plans) -> Plans {
+  movable = week.planned.count(planned => planned.has_movable())
+  if movable == 0 { return start }
+
+  var search = Search { week }
+  var draft = search.judged(start)
+  for i, planned in week.planned {
+    if not planned.has_movable() { continue }
+    (search.week.planned[i], draft) = search.moved(draft, planned, moving.full_effort / movable)
+  }
+
+  // The moves may have freed hours for other days, and then some may no longer be needed.
+  draft = search.improved(draft.plans, later_effort)
+  for planned in week.planned.filter(each => each.is_moved_in(draft.plans)) {
+    trial = search.tried(draft, planned, careful_width)
+    if trial.standing.cover_and_cost() <= draft.standing.cover_and_cost() { draft = trial }
+  }
+
+  draft.plans
+}
+
+// A day is planned again with its activities at the times that it has in `week`.
+type Search { week: Week, shift_charge: Int = 0, rng: random.Rng = random.new(1), effort: Int = 0 }
+
+data Draft { plans: Plans, standing: Standing }
+
+fn Search.improved(edit self, take start: Plans, max_effort: Int) -> Draft {
+  days = copy @week.planned
+  @effort = 0
+  var current = @polished(@judged(start), days, quick_width), best = copy current, tries = 0
+  while tries < tries_per_day * days.size and @effort < max_effort {
     tries += 1
-    trial = search.rebuilt(current.plans)
+    trial = @rebuilt(current.plans)
     if trial.standing > current.standing { continue }
     if trial.standing < best.standing { (best, tries) = (trial, 0) }
     current = trial
   }
 
-  changed = week.planned.filter(planned => best.plans[planned.at()] != start[planned.at()])
-  search.polished(best, changed, careful_width).plans
+  changed = days.filter(planned => best.plans[planned.at()] != start[planned.at()])
+  @polished(best, changed, careful_width)
 }
 
-type Search { week: read Week, rng: random.Rng, effort: Int = 0 }
+// Returns the day at the times that look best, and the draft with them if they help as it stands.
+fn Search.moved(
+  edit self,
+  take draft: Draft,
+  planned: PlannedDay,
+  max_effort: Int,
+) -> (PlannedDay, Draft) {
+  inputs = @week.inputs(draft.plans, planned)
+  morning = planned.morning_after(draft.plans)
+  var moved = copy planned
+  moved.day =
+    moving.cheapest_times(planned.day, inputs.workers(), inputs.overnight, morning, max_effort)
+  better = @polished(draft, [moved], careful_width)
 
-data Draft { plans: Plans, standing: Standing }
+  // What's still uncovered might be done at another time, with hours that other days could give up.
+  if not inputs.allowances.is_empty()
+      and better.plans[planned.at()] is some(found)
+      and not plan_text.shortfalls(found).is_empty() {
+    unspent = Inputs { ..inputs, allowances: @week.inputs(@week.kept, planned).allowances }
+    moved.day =
+      moving.cheapest_times(moved.day, unspent.workers(), inputs.overnight, morning, max_effort / 2)
+  }
+
+  (moved, better)
+}
 
 fn Search.judged(edit self, take plans: Plans) -> Draft {
   @effort += effort_per_slot * plans.sum(each => each?.day.slots.size else 0)
-  Draft { standing: standing(@week, plans), plans }
+  Draft { standing: standing(@week, plans, @shift_charge), plans }
 }
 
 // Going day by day can push out a later shift for a while, and then book something in its way.
 fn Search.mended(edit self, take plans: Plans) -> Plans {
-  for planned in @week.planned {
+  for planned in copy @week.planned {
     if not @week.allows(plans, planned) {
       plans[planned.at()] = @replanned(plans, planned, careful_width)
     }
@@ -100,13 +166,17 @@ fn Search.rebuilt(edit self, take plans: Plans) -> Draft {
 // Plans each of those days again, given all of the others, and keeps whatever is better.
 fn Search.polished(edit self, take draft: Draft, days: [PlannedDay], width: Int) -> Draft {
   for planned in days {
-    var plans = copy draft.plans
-    plans[planned.at()] = @replanned(plans, planned, width)
-    trial = @judged(plans)
+    trial = @tried(draft, planned, width)
     if trial.standing < draft.standing { draft = trial }
   }
 
   draft
+}
+
+fn Search.tried(edit self, draft: Draft, planned: PlannedDay, width: Int) -> Draft {
+  var plans = copy draft.plans
+  plans[planned.at()] = @replanned(plans, planned, width)
+  @judged(plans)
 }
 
 // `added` has a premium for each of the crew, or is empty.
@@ -123,8 +193,8 @@ fn Search.replanned(
     if crew[i].allowance is not none { crew[i].premium = premium }
   }
 
-  morning = plans[planned.at() + 1]?.alone_until() else 0
-  staffed = staffing.staff(inputs.day, crew, Goal { width, morning }, inputs.overnight)
+  goal = Goal { width, shift_charge: @shift_charge, morning: planned.morning_after(plans) }
+  staffed = staffing.staff(inputs.day, crew, goal, inputs.overnight)
   @effort += staffed.effort
   inputs.plan(inputs.day, staffed)
 }
