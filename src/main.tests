@@ -1586,6 +1586,22 @@ test "confirming a week doesn't withdraw a shift in the next by bringing another
   })
 }
 
+// Going day by day, Tuesday's old shift would come back and push out Wednesday's.
+test "a week's option allows for a kept shift that only stands because another is withdrawn" {
+  with_server(() => {
+    enter_night_worker()
+    enter(["assistant Ann longest 24h"])
+    confirm_day("2031-03-24", "bed fixed 2:30-3:30")
+    confirm_day("2031-03-25", "out fixed 4:30-3:30 background")
+    confirm_day("2031-03-26", "turn fixed 4:30-5:30")
+    enter(["assistant Ann travel 45m", "day 2031-03-24", "change bed fixed 22-23"])
+    expect review_week().contains("UNCOVERED: Tuesday 2031-03-25. ")
+    enter(["confirm 1 anyway"])
+    expect plans_on([25])[0].contains("Shift 04:30-03:00+1 Ann")
+    expect plans_on([26])[0].ends_with("1 shift, 1h paid. All covered.")
+  })
+}
+
 test "when a week and one of its days are confirmed at once, they can't both spend someone's hours" {
   with_server(() => {
     review_two_trips()
