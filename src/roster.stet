@@ -44,6 +44,9 @@ pub fn State.first_withdrawal(
   planned: Map<time.Date, Plan>,
   now: Moment,
 ) -> time.Date? {
+  claim (result is none)
+    == every date: time.Date { planned.has(date) or @keeps_shifts_of(earlier, date, now) }
+
   var before = Roster(earlier, now), after = Roster(self, now)
   for date in earlier.confirmed_dates(from: clock.first_open_date(now)) {
     if planned.has(date) { continue }
@@ -52,6 +55,14 @@ pub fn State.first_withdrawal(
   }
 
   none
+}
+
+// Whether the day is over, or every shift that stood on it in `earlier` still does.
+pub spec fn State.keeps_shifts_of(self, earlier: State, date: time.Date, now: Moment) -> Bool {
+  date < clock.first_open_date(now)
+    or every shift in shifts_of(0, earlier.staffed_plan(date, now)) {
+      shifts_of(0, @staffed_plan(date, now)).has(shift)
+    }
 }
 
 fn State.confirmed_shifts(self, date: time.Date, days: Distance) -> List<Nearby> {

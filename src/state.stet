@@ -456,12 +456,27 @@ pub fn State.set_plan(edit self, date: time.Date, plan: Plan) {
     @paid_in_week(date, none) == (old self).paid_in_week(date, date) + @paid_on(date)
   }
 
+  claim if succeeds {
+    every id: AssistantId {
+      @pay_in_week(id, date, none) == (old self).pay_in_week(id, date, date) + @pay_on(id, date)
+    }
+  }
+
   @keep_day(date)
   @plans.put(date, plan)
 }
 
 pub fn State.set_plans(edit self, plans: Map<time.Date, Plan>) {
+  claim if succeeds { @has_saved(plans, old self) }
+
   for date, plan in plans { @set_plan(date, plan) }
+}
+
+// Whether those dates have exactly those plans, and every other has what it had in `earlier`.
+pub spec fn State.has_saved(self, plans: Map<time.Date, Plan>, earlier: State) -> Bool {
+  every date: time.Date {
+    @plans.row(date) == if plans.has(date) { plans.get(date) } else { earlier.plans.row(date) }
+  }
 }
 
 // Notes are read afresh each time, so one that's unshared leaves the briefing at once.

@@ -24,6 +24,21 @@ data Offer { option: WeekOption, outcome: Outcome }
 // The whole week, as it would stand.
 data Outcome { shifts: Int, budget: Budget, uncovered: List<time.Date> }
 
+// Whether it has the week's paid hours and its funding, and names just the days that lack cover.
+spec fn Outcome.describes(self, state: State, date: time.Date, now: Moment) -> Bool {
+  @budget.funded == state.funded
+    and @budget.used == state.paid_in_week(date, except: none)
+    and every each in clock.week_of(date) { @uncovered.has(each) == lacks_cover(state, each, now) }
+}
+
+// Whether it's a coming day that `week` shows as UNCOVERED.
+spec fn lacks_cover(state: State, date: time.Date, now: Moment) -> Bool {
+  date >= clock.first_open_date(now)
+    and state.current_plan(date, now) is some(current)
+    and state.wanted_plan(date, now) is some(wanted)
+    and not (current.is_covered() and wanted.is_covered())
+}
+
 // This can take a few seconds. The searches run on another thread, so that other connections
 // aren't held up.
 pub fn WeekReview.new(state: State, date: time.Date, now: Moment) -> WeekReview {
@@ -87,6 +102,8 @@ fn day_by_day(state: State, dates: [time.Date], now: Moment) -> Map<time.Date, P
 }
 
 fn outcome(before: State, after: State, date: time.Date, now: Moment) -> Outcome {
+  claim result.describes(after, date, now)
+
   dates = clock.week_of(date)
   following = List.filled_by(margin, i => date.monday().plus_days(7 + i)).filter_map(each => each)
   Outcome {
@@ -98,6 +115,8 @@ fn outcome(before: State, after: State, date: time.Date, now: Moment) -> Outcome
 }
 
 fn is_uncovered(state: State, date: time.Date, now: Moment) -> Bool {
+  claim result == lacks_cover(state, date, now)
+
   if date < clock.first_open_date(now) { return false }
   (some(current), some(wanted)) =
     (state.current_plan(date, now), state.wanted_plan(date, now)) else return false
@@ -142,6 +161,35 @@ pub fn WeekReview.confirm(
   is_anyway: Bool,
   now: Moment,
 ) -> Reply {
+  // **What was reviewed.** Every planned day gets that option's plan, and no other day's changes.
+  claim if succeeds {
+    @offers.get(number - 1) is some(offer) and state.has_saved(offer.option.plans, old state)
+  }
+
+  // **Weekly hours, and the rules for a day.** Even with "anyway", each of those plans stands
+  // whole.
+  claim if succeeds {
+    @offers.get(number - 1) is some(offer) and every date, chosen in offer.option.plans {
+      state.is_within_limits(date) and state.current_plan(date, now) == chosen
+    }
+  }
+
+  // **Only on purpose.** Without "anyway", its coming days are all covered, within the funding.
+  claim if succeeds and not is_anyway {
+    every date in clock.week_of(@date) { not lacks_cover(state, date, now) }
+  }
+
+  claim if succeeds and not is_anyway and state.funded is some(funded) {
+    state.paid_in_week(@date, except: none) <= funded
+  }
+
+  // **Other days.** Every shift that stood on any other coming day still stands.
+  claim if succeeds {
+    @offers.get(number - 1) is some(offer) and every date: time.Date {
+      offer.option.plans.has(date) or state.keeps_shifts_of(old state, date, now)
+    }
+  }
+
   before = copy state
   offer = @save(edit state, number, now)
   line = offer.line(number)
@@ -198,6 +246,15 @@ fn open_nights(state: State, dates: [time.Date], now: Moment) -> List<Text> {
 // Saves an option's plans in a draft of the state, and refuses unless it comes out as it was
 // reviewed.
 fn WeekReview.save(self, edit state: State, number: Int, now: Moment) -> Offer {
+  claim if succeeds {
+    @offers.get(number - 1) == result
+      and state.has_saved(result.option.plans, old state)
+      and result.outcome.describes(state, @date, now)
+      and every date, chosen in result.option.plans {
+        state.is_within_limits(date) and state.current_plan(date, now) == chosen
+      }
+  }
+
   week = week_to_plan(state, @date, now) else fail out_of_date()
   if not week.is_same_inside(@week) { fail out_of_date() }
   if not 1 <= number <= @offers.size { fail because("There's no option {number}.") }
