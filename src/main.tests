@@ -1845,3 +1845,17 @@ test "an activity is moved to when someone can do it, even if other days have to
       .contains("6h paid. All covered. Moves trip to 14:00 on Friday 2031-03-07.")
   })
 }
+
+test "when hours are short, every day's tasks come before any day's background help" {
+  with_server(() => {
+    weekly = each(10, 14, 30)
+    enter(["assistant Ann weekly {weekly}h", "available Ann mon-sun 7-22"])
+    add_to_days([3, 4, 5, 6, 7, 8, 9], "wash fixed 8-9")
+    add_to_days([3, 4, 5, 6, 7, 8, 9], "work fixed 9-17 background")
+    add_to_days([9], "bath fixed 19-22")
+    enter(["review week"])
+    shown = say("option 1")
+    expect (shown.count("wash: Ann"), shown.count("bath: Ann")) == (7, 1)
+    expect shown.contains("Ann: {weekly}h paid of {weekly}h.")
+  })
+}

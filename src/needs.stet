@@ -17,6 +17,11 @@ pub data Seat {
   penalty: Int,  // How bad it is to leave it empty.
 }
 
+// Whether it's for an activity that can't change hands, and so has to be done whole.
+pub fn Seat.is_task(self, day: Day) -> Bool {
+  @kind is not :only or not day.slots[@slot].activity.is_background
+}
+
 // Returns the seats in order of their starts. A `second` comes straight after its `first`.
 pub fn seats(day: Day, crew: [Worker]) -> List<Seat> {
   var found = List<Seat>()

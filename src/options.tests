@@ -285,3 +285,14 @@ test "visits, handovers and moves keep within weekly hours" (
     }
   }
 }
+
+test "gaps and background help get only the hours that a later task doesn't need" {
+  crew = List.filled_by(3, i => worker_of(i, "p{i} minimum {10 * i}m", "4-4"))
+  allowances = crew.map(worker => Allowance { assistant: worker.id, minutes: 180 })
+  day = day_of([
+    each("work fixed 5-19 background", "up fixed 5-6 gap 0"),
+    "bath fixed 20-23 helpers 2",
+  ])
+  plan = options_for(Inputs { day, crew, allowances })[0].plan
+  expect plan.uncovered(1) == [] and plan.paid_minutes() == 540
+}

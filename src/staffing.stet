@@ -4,6 +4,7 @@ import ./clock { day_length, Minute, Span }
 import ./day { Day }
 import ./gaps { Deadline, Overnight, Watch }
 import ./needs { Seat }
+import ./plan
 import ./shift { Duty, pay_for, Shift, Worker }
 
 const visit_length = 10  // A visit that's made just to break up a gap lasts at least this long.
@@ -24,24 +25,54 @@ pub data Score {
 pub Score is Ordered
 
 pub data Goal {
-  width: Int,             // How many drafts are kept. More is slower, and misses less.
+  width: Int,  // How many drafts are kept. More is slower, and misses less.
   shift_charge: Int = 0,  // How many paid minutes it's worth to have one shift fewer.
-  morning: Minute = 0,    // How long the next day leaves the employer alone, if it has a plan.
+  morning: Minute = 0,  // How long the next day leaves the employer alone, if it has a plan.
+  is_tasks_only: Bool = false,  // Whether to ignore gaps, and activities that may change hands.
 }
 
 // `effort` counts the moves that were considered, so that callers can budget their time.
 pub data Staffing { shifts: List<Shift>, score: Score, effort: Int }
 
 pub fn staff(day: Day, crew: [Worker], goal: Goal, overnight: Overnight? = none) -> Staffing {
+  first = run_search(day, crew, goal, overnight)
+  has_more_than_tasks = overnight is not none
+    or day.slots.any(slot => slot.activity.is_background or slot.activity.gap is not none)
+  if first.score.missing < day_length
+      or crew.all(worker => worker.allowance is none)
+      or goal.is_tasks_only
+      or not has_more_than_tasks {
+    return first
+  }
+
+  // Gaps and background help may have used up an allowance that a later task needed.
+  tasks = run_search(day, crew, Goal { ..goal, is_tasks_only: true }, overnight)
+  second = run_search(day, crew, goal, overnight, reserved: tasks.shifts)
+  effort = first.effort + tasks.effort + second.effort
+  Staffing { ..if second.score < first.score { second } else { first }, effort }
+}
+
+// Only tasks may use the pay that the `reserved` shifts would take, until those are over.
+fn run_search(
+  day: Day,
+  crew: [Worker],
+  goal: Goal,
+  overnight: Overnight?,
+  reserved: [Shift] = [],
+) -> Staffing {
   has_allowances = crew.any(worker => worker.allowance is not none)
-  var search = Search { crew, has_allowances, goal, watches: gaps.watches(day, overnight) }
+  watches = if goal.is_tasks_only { [] } else { gaps.watches(day, overnight) }
+  var search = Search { crew, has_allowances, goal, watches }
   paid = if has_allowances { crew.map(_ => 0) } else { [] }
   var drafts: List<Draft> = [Draft { latest: crew.map(_ => none), paid }]
-  for seat in needs.seats(day, crew) {
+  for seat in needs.seats(day, crew).filter(each => each.is_task(day) or not goal.is_tasks_only) {
+    search.held = reserved.filter(shift => shift.span.to > seat.span.from)
     if seat.kind is not :second { drafts = search.keep_company(drafts, seat.span.from) }
+    if seat.is_task(day) { search.held = [] }
     drafts = search.fill(drafts, seat, day)
   }
 
+  search.held = []
   drafts = search.keep_company(drafts, day_length + goal.morning)
   best = drafts.min_by(draft => draft.score) else panic("a seat can always be left empty")
   Staffing { shifts: search.shifts_of(best), score: best.score, effort: search.effort }
@@ -79,6 +110,7 @@ type Search {
   has_allowances: Bool,
   goal: Goal,
   watches: List<Watch>,
+  held: List<Shift> = [],  // Their pay is held back from their workers' allowances for now.
   steps: List<Step> = [],
   effort: Int = 0,
 }
@@ -128,7 +160,9 @@ fn Search.start(self, draft: Draft, worker: Size, span: Span) -> Booking? {
 // The longest shift that their allowance still pays for, in place of `replaced` if that's given.
 fn Search.most_payable(self, draft: Draft, worker: Size, replaced: Span?) -> Int {
   allowance = @crew[worker].allowance else return day_length
-  left = allowance - draft.paid[worker] + @pay(worker, replaced) - 2 * @crew[worker].terms.travel
+  held = plan.paid_to(@crew[worker].id, @held)
+  left =
+    allowance - held - draft.paid[worker] + @pay(worker, replaced) - 2 * @crew[worker].terms.travel
   if left < @crew[worker].terms.minimum { 0 } else { left }
 }
 

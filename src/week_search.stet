@@ -90,6 +90,13 @@ type Search { week: Week, shift_charge: Int = 0, rng: random.Rng = random.new(1)
 
 data Draft { plans: Plans, standing: Standing }
 
+// How to hold limited hours back for the other days that are being made again. Each of the crew has
+// a premium.
+data Sparing { premiums: List<Int>, method: Method, days_left: Int }
+
+// Whatever the last two leave over is spent once all of those days have a plan.
+type Method = first_come | equal_shares | tasks_first
+
 fn Search.improved(edit self, take start: Plans, max_effort: Int) -> Draft {
   days = copy @week.planned
   @effort = 0
@@ -156,8 +163,10 @@ fn Search.rebuilt(edit self, take plans: Plans) -> Draft {
   for planned in chosen { plans[planned.at()] = none }
 
   added = chosen[0].crew.map(_ => premiums[@rng.below(premiums.size)])
-  for planned in chosen {
-    plans[planned.at()] = @replanned(plans, planned, quick_width, added)
+  method = Method.all[@rng.below(Method.all.size)]
+  for i, planned in chosen {
+    sparing = Sparing { premiums: added, method, days_left: chosen.size - i }
+    plans[planned.at()] = @replanned(plans, planned, quick_width, sparing)
   }
 
   @polished(@judged(plans), chosen, quick_width)
@@ -179,21 +188,28 @@ fn Search.tried(edit self, draft: Draft, planned: PlannedDay, width: Int) -> Dra
   @judged(plans)
 }
 
-// `added` has a premium for each of the crew, or is empty.
 fn Search.replanned(
   edit self,
   plans: [Plan?],
   planned: PlannedDay,
   width: Int,
-  added: [Int] = [],
+  sparing: Sparing? = none,
 ) -> Plan {
   inputs = @week.inputs(plans, planned)
   var crew = inputs.workers()
-  for i, premium in added {
-    if crew[i].allowance is not none { crew[i].premium = premium }
+  for i, edit worker in crew {
+    (some(left), some(spared)) = (worker.allowance, sparing) else continue
+    worker.premium = spared.premiums[i]
+    if spared.method is :equal_shares { worker.allowance = left / spared.days_left }
   }
 
-  goal = Goal { width, shift_charge: @shift_charge, morning: planned.morning_after(plans) }
+  goal = Goal {
+    width,
+    shift_charge: @shift_charge,
+    morning: planned.morning_after(plans),
+    is_tasks_only: sparing?.method == :tasks_first and not inputs.allowances.is_empty(),
+  }
+
   staffed = staffing.staff(inputs.day, crew, goal, inputs.overnight)
   @effort += staffed.effort
   inputs.plan(inputs.day, staffed)
