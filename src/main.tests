@@ -1859,3 +1859,12 @@ test "when hours are short, every day's tasks come before any day's background h
     expect shown.contains("Ann: {weekly}h paid of {weekly}h.")
   })
 }
+
+test "a shortfall isn't spread over more days just to save a shift" {
+  with_server(() => {
+    enter(["assistant Di weekly 32h", "available Di mon-sun 4-7 23-4"])
+    add_to_days([3, 4, 5, 6, 7, 8, 9], "early fixed 4-7 background")
+    add_to_days([3, 4, 5, 6, 7, 8, 9], "late fixed 23-4 background")
+    expect review_week().contains("32h paid. UNCOVERED: ") and review_week().count("2031") == 3
+  })
+}
