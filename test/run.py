@@ -1,6 +1,6 @@
 #!/usr/bin/env python3
 """Runs the built server on the largest day that its limits allow, and then kills and restarts it.
-Last, the assistants take every connection that they can.
+Next, the assistants take every connection that they can. Last, five of them get a busy week.
 
 The test runner sets PROGRAM and PORT, and starts this in an empty folder.
 """
@@ -88,10 +88,10 @@ def enter_largest_day(employer):
     employer.refuse("note extra")
 
 
-def review_while_serving_others(employer):
+def review_while_serving_others(employer, command="review"):
     """Returns the number of options, having checked that the search doesn't hold anyone up."""
     replies = []
-    review = threading.Thread(target=lambda: replies.append(employer.accept("review")))
+    review = threading.Thread(target=lambda: replies.append(employer.accept(command)))
     other = Console(EMPLOYER_CODE)
     began = time.monotonic()
     review.start()
@@ -100,7 +100,7 @@ def review_while_serving_others(employer):
         other.accept("team")
         answered += 1
         time.sleep(0.01)
-    print(f"the review took {time.monotonic() - began:.1f} s")
+    print(f"{command} took {time.monotonic() - began:.1f} s")
     assert answered >= 5, answered
     return len(replies[0]) - 1
 
@@ -111,6 +111,29 @@ def check_option(employer, number):
     for i in range(8):
         heading = f"{clock(i * 170)}-{clock(i * 170 + 15)} task{i}:"
         assert any(line.replace("+1", "").startswith(heading) for line in lines), heading
+
+
+def plan_busy_week(employer):
+    """Five assistants, whose hours don't quite stretch to ten activities a day and their gaps."""
+    for name in TEAM[5:]:
+        employer.accept(f"leaver {name}")
+    for name in TEAM[:5]:
+        employer.accept(f"assistant {name} longest 8h weekly 15h")
+        employer.accept(f"available {name} mon-sun 4-4")
+    for day in range(3, 10):
+        employer.accept(f"day 2031-03-{day:02}")
+        for i in range(10):
+            timing = f"movable {clock(i * 140)}-{clock(i * 140 + 140)} {10 + day + i}m"
+            employer.accept(f"add task{i} {timing} helpers {1 + i % 2} gap 30m")
+
+    began = time.monotonic()
+    review_while_serving_others(employer, "review week")
+    assert time.monotonic() - began < 10
+    reviewed = employer.accept("option 1")
+    assert sum(" task" in line for line in reviewed if "2031" not in line) == 70
+    employer.accept("confirm 1 anyway")
+    week = employer.accept("week")
+    assert all(line in reviewed and "OVER by" not in line for line in week[:-1]), week
 
 
 def take_connections(code):
@@ -168,6 +191,7 @@ try:
     sign_in_while_all_are_busy(codes.values())
     sign_in_while_full(employer)
     employer.accept("team")  # However slowly the employer types, they keep their place.
+    plan_busy_week(employer)
 
     server.terminate()
     assert server.wait(10) == 0
