@@ -2,8 +2,8 @@
 
 A TCP console for a disabled person who employs assistants. You describe the day that you want, and
 it works out the shifts, allowing for minimum paid lengths, travel and brief overlaps for two-person
-tasks. You compare the options with your funded hours and confirm one, and each assistant gets a
-briefing of their own.
+tasks. You compare the options for a day or a week with your funded hours and confirm one, and each
+assistant gets a briefing of their own.
 
 ## Running it
 
@@ -79,13 +79,47 @@ need a break between them.
 A past day shows what was confirmed, and not what was worked. A shift over a change of the clocks is an
 hour out, since no time zone is kept. NOTES.md has the finer rules.
 
+## A week
+
+`assistant Ann weekly 30h` sets the most that Ann may be paid for from Monday to Sunday, counted as the
+funding is, and `weekly none` takes the limit away. No option, for a day or a week, gives her a shift
+if her week would then be over it, and `anyway` doesn't change that. Lowering a limit withdraws nothing,
+and its reply names each week that's now over it and has a coming day. After its days, `week` has a line
+for each assistant, and for each leaver with hours in it:
+
+      Ann: 3h paid of 3h.
+      Bo: 6h paid, including 1h30m WITHDRAWN.
+
+`copy week 2027-01-11` fills each empty day of the chosen day's week from the same weekday of that
+date's week, without notes or plans.
+
+`review week` plans the chosen day's week. It takes each day that isn't over, and either has activities
+and no plan, or is marked CHANGED. Other confirmed days are kept as they are.
+
+      Option 1, your times: 5 shifts, 7h30m paid. All covered. Leaves 12h30m of the week's funding.
+    OK Reviewing Thursday 2027-01-21, Friday 2027-01-22. Type option 1 to see it, or confirm 1 to choose it.
+
+The options are of the same kinds as a day's. Each line is about the whole week as it would then stand,
+and names any coming days that would be UNCOVERED, even kept ones, or the Monday or Tuesday after if
+the week would newly leave you alone too long then. Cover comes before cost across the week, so
+someone's limited hours are saved for what only they can do, and an evening's last visit allows for who
+can come the next morning.
+
+`option 1` shows each planned day under its date, and then the assistants' hours. `confirm 1` confirms
+all of the planned days or none, and says whom to tell about which. It needs `anyway` if the option is
+UNCOVERED or over the funding, and is refused if anything that the option relied on has changed.
+
+Five assistants and ten activities a day take a second or two to review, or about six if most gaps are
+only a few minutes. Other connections are answered meanwhile.
+
 ## What's proved
 The proofs are about commands that finish, once they've been read. They take the store's word for
 what it holds.
 
 **Activities**
-- Every option has every activity of the day. A fixed one is at exactly its time, and a movable one
-  keeps its length inside its window. No two clash, in a day that's accepted or in an option for it.
+- Every option for a day has every activity of the day. A fixed one is at exactly its time, and a
+  movable one keeps its length inside its window. No two clash, in a day that's accepted or in an option
+  for it.
 
 **Cover**
 - A two-person task counts as covered exactly when two different assistants are on shift and on duty
@@ -96,8 +130,8 @@ what it holds.
   too long is reported there. Only confirmed plans hand one on. The sentence that gives that time is
   only tested.
 - Moving activities that have no gap of their own never changes how long you may be alone at any time.
-- `review`, `option`, `plan` and `week` say "All covered" exactly when every activity has its help and
-  no gap is too long. Otherwise they say "UNCOVERED" in its place.
+- `plan`, `week`, and a day's `review` and `option`, say "All covered" exactly when every activity has its
+  help and no gap is too long. Otherwise they say "UNCOVERED" in its place.
 - If a day has changed since it was confirmed, "All covered" also needs the confirmed duties to cover
   its activities as they are now, and `plan` has an `UNCOVERED` line for each that they don't. In `plan`
   and `week`, the days after it also have to keep the gap that it would now hand on. That every duty
@@ -105,10 +139,17 @@ what it holds.
   as it was confirmed.
 
 **Confirming**
-- `confirm` saves exactly the plan that was reviewed, and only if it has the day's present activities,
-  and suits the team, their pay, the night before and the shifts on the days around it as they are now.
+- For a day, `confirm` saves exactly the plan that was reviewed, and only if it has the day's present
+  activities, and suits the team, their pay, the night before and the shifts on the days around it as
+  they are now.
 - Without `anyway`, it refuses a plan that isn't all covered or that takes the week over its funding.
   It accepts any other that's up to date, if there's room for the day and it withdraws no shift nearby.
+- For a week, it saves exactly the plans of the option that was reviewed, and changes no other day's.
+  Without `anyway`, every confirmed day of that week that isn't over is then all covered, and the week is
+  within its funding. Which days are planned, the wording of its options, and that an up-to-date one is
+  accepted, are only tested.
+- Even with `anyway`, no `confirm` gives someone a shift in a week that it leaves over their weekly hours.
+  Those count each minimum, journey and withdrawn shift. For a week, that's checked on every call.
 - No command removes a confirmed plan unless its day is erased too.
 - However the team changes, a coming day's plan books nobody outside their hours, for longer than their
   longest shift, without a break, or for a skill that they lack. That holds across 04:00 too, whichever
@@ -118,7 +159,8 @@ what it holds.
 **Hours**
 - A plan's paid hours include each shift's minimum and both journeys. A week's are the sum of its
   confirmed plans from Monday to Sunday, each counted once, and what's shown as left or over is the
-  difference from the funding. Writing minutes as `1h30m` is only tested.
+  difference from the funding. Writing minutes as `1h30m`, and the assistants' lines in `week`, are only
+  tested.
 
 **Briefings**
 - A briefing is made of exactly that assistant's shifts, with their paid time, their duties, with
@@ -136,17 +178,21 @@ what it holds.
   commands only reach their own console, which changes nothing. Making and checking codes is only tested.
 
 ## What's checked as it runs
-The search for shifts isn't proved, so each plan that it proposes is checked before it's offered. It can't
-book someone outside their hours, for longer than their longest shift, without a break, or for a skill
-that they lack, or pay them by other terms than their own. Lengths and breaks include the shifts on the
-days around it. No plan is saved unless it has exactly its day's activities, and each `confirm` checks
-that the shifts which stood on the two days before and after it still do.
+The search for shifts isn't proved, so each plan that it proposes is checked before it's offered. It
+can't book someone outside their hours, for longer than their longest shift, without a break, or for a
+skill that they lack, or pay them by other terms than their own or beyond their weekly hours. Lengths
+and breaks include the shifts on the days around it. No plan is saved unless it has exactly its day's
+activities and keeps within weekly hours, and each `confirm` checks that the shifts which stood on the
+two days before and after it still do. A week's checks that for every other coming day, and that each of
+its own plans stands whole and starts from the right night.
 
 ## What's only tested
-Everything else, including reading commands, refusing places, limiting connections, giving each command the
-chosen day and its saved data, applying changes to the team and the day, which days count as over, and that
-confirmed plans survive crashes and disk faults.
+Everything else, including reading commands, refusing places, limiting connections, giving each command
+the chosen day and its saved data, applying changes to the team and the day, which days count as over,
+and that confirmed plans survive crashes and disk faults, a week's all together or not at all. So are
+`copy week`, and that a week's option 1 is never worse than going day by day.
 
-The searches aren't exhaustive. On small days without gaps or background activities,
-the shifts match the best that trying every assignment finds. On others, a cheaper or better-covered plan
-may exist. A tightly packed day may be refused though it could fit, or have more moved than it needs.
+The searches aren't exhaustive. On small days without gaps, background activities or weekly hours that
+run out, the shifts match the best that trying every assignment finds. On others, and for a week, a
+cheaper or better-covered plan may exist. A tightly packed day may be refused though it could fit, or
+have more moved than it needs.
