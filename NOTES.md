@@ -1,12 +1,10 @@
 # Notes
 
 ## Open questions about the spec
-- **Should a week need `anyway` if its Sunday night leaves next Monday's confirmed plan uncovered?** It does,
-  and its line names that Monday, since gaps have to hold with days outside the week too. Confirming
-  that Sunday by itself still only warns.
-- **When not everything can be covered, which week covers more?** The one with fewer tasks that lack a helper,
-  and then with fewer minutes shown as UNCOVERED. So scarce hours go to tasks before background activities and
-  gaps, even if more days are then UNCOVERED than planning day by day would leave.
+- **If NAME has another shift that was only withdrawn for being too close to the one that I give away, should it
+  come back?** It does, as any withdrawn shift does once it can be worked, and the reply says to tell them. I read
+  "changes only who works that shift" as being about what's confirmed. If it would push out a shift that stands,
+  `give` is refused.
 
 ## Rules that must always hold
 1. My fixed activities are never dropped or moved, whatever that would save.
@@ -21,9 +19,11 @@
    allows, unless that's shown as UNCOVERED.
 9. No coming plan books anyone beyond their longest shift or without their break, even across 04:00,
    whichever day I confirm first.
-10. Confirming never gives an assistant a shift in a week that it leaves over their weekly hours, whatever
-    order I confirm in.
+10. Neither `confirm` nor `give` gives an assistant a shift in a week that it leaves over their weekly hours,
+    whatever order I do them in.
 11. A week is confirmed exactly as I reviewed it, all of its planned days or none, even in a crash.
+12. Giving a shift changes only who works that shift, and what it pays.
+13. A `give` that's answered OK survives a crash, and one that's refused changes nothing.
 
 ## Other rules
 
@@ -77,7 +77,7 @@
   confirmed work, the plan and the briefings show that work as uncovered at once, and the reply names
   the days. A shift is withdrawn whole, and of two that are now too close together, or too long
   where they meet at 04:00, the later one goes. So it does if they were saved that way.
-  A withdrawn shift still counts against the funding until the day is confirmed again.
+  A withdrawn shift still counts against the funding until it's given away, or the day is confirmed again.
 - A day before yesterday (in UTC) is over, and keeps the shifts that it was confirmed with, even any that
   were withdrawn. Those count against the next day, so a shift there that relied on their absence is withdrawn
   until its own day is over, with no warning. If each shift in a run clashes with the next, those after it
@@ -96,13 +96,29 @@
   that only says that an earlier day has CHANGED is kept.
 - Its options are of the same kinds as a day's, judged over the week. Option 1 never covers less than confirming
   each day's option 1 in date order would, nor costs more for the same cover.
+- When not everything can be covered, the week that covers more has fewer tasks that lack a helper, and then fewer
+  minutes shown as UNCOVERED. So scarce hours go to tasks before background activities and gaps, even if more days
+  are then UNCOVERED than planning day by day would leave.
 - An option names the coming days that `week` would then show as UNCOVERED. It also names either of the two days
-  after the week, if it would leave me alone for too long at a new time there.
+  after the week, if it would leave me alone for too long at a new time there, and then it needs `anyway`.
+  Confirming that Sunday by itself only warns.
 - An evening only allows for the next morning if that day is planned too, or is confirmed.
 - It can't be used once other days need planning, or a planned day, its team, the night before it, a kept plan
   or the funding has changed. Nor can an option that the days around the week have since ruled out, or whose
   line they've changed. Choosing a day ends it, as it does a day's review.
 - Confirming a week never withdraws a shift on any other day, however much later.
+
+### Giving a shift
+- Even with `anyway`, OTHER has to be able to work the whole shift, as in a review: their hours, longest shift,
+  breaks on any day and weekly hours all count. They need the skills for every duty that it was confirmed with, even
+  one that NAME can no longer do.
+- It's never joined to a shift of OTHER's own, so one that it touches on the same day is in the way. Their
+  withdrawn shifts aren't, but still count against their weekly hours.
+- Nobody else's weekly hours matter, so a shift can be given on a day when someone else is over theirs.
+- It never withdraws another shift, on any day.
+- Someone who has joined under a leaver's name is another person, and can be given that leaver's shift. If two shifts
+  have the same name and start, a WITHDRAWN one is given first.
+- Confirming the day again replaces its given shifts too, even from a review that was made before the `give`.
 
 ### Briefings and access
 - A server has one employer.
