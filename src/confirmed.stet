@@ -31,11 +31,7 @@ pub fn show_plan(state: State, date: time.Date, now: Moment) -> Reply {
 
 fn withdrawn_lines(confirmed: Plan, current: Plan) -> List<Text> {
   confirmed.shifts
-    .filter(
-      shift => not current.shifts.any(
-        kept => (kept.assistant, kept.span) == (shift.assistant, shift.span)
-      )
-    )
+    .filter(shift => not current.has_booking(shift))
     .map(
       shift => "WITHDRAWN shift {shift.span.text()} {shift.name}: still counted against the funding"
     )

@@ -6,6 +6,7 @@ import ./clock { date_text, length_text }
 import ./codes
 import ./confirmed
 import ./day_commands
+import ./giving
 import ./note_commands
 import ./protocol { Request }
 import ./refusal { because, Refusal }
@@ -77,6 +78,10 @@ pub fn Session.respond(edit self, request: Request) -> Reply {
       })
 
       with_warnings(reply, now)
+    }
+    :give(handover) => {
+      date = @date()
+      change(state => giving.give(edit state, date, handover, now))
     }
     :set_funding(minutes) => change(state => {
       state.funded = minutes

@@ -10,15 +10,17 @@ import server/config
 import server/listener
 import server/saved_state
 import ./connections { Connections }
+import ./giving
 import ./note_commands
 import ./review
 import ./state { database }
 import ./talk
 import ./week_review
 
-// Every plan that's saved meets the claims of one `confirm` or the other. The rest only try plans
+// Every plan that's saved meets the claims of a `confirm`, or of `give`. The rest only try plans
 // in a draft.
 claim never uses state.State.set_plan except [
+  giving.give,
   review.Review.confirm,
   week_review.WeekReview.confirm,
   week_review.WeekReview.new,

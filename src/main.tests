@@ -1868,3 +1868,137 @@ test "a shortfall isn't spread over more days just to save a shift" {
     expect review_week().contains("32h paid. UNCOVERED: ") and review_week().count("2031") == 3
   })
 }
+
+// ## Giving a shift
+
+// Ann has 08:00-09:00 and 10:30-12:30, and Bo has 08:00-09:00 and 18:00-19:00. Cy and Di are free.
+fn confirm_swim_day() {
+  enter([
+    "funding 6h30m",
+    "assistant Ann skills hoist",
+    "assistant Bo skills hoist",
+    "available Ann mon-sun 7-14",
+    "available Bo mon-sun 7-9 17-22",
+    "day 2031-03-03",
+    "add get-up fixed 8-9 helpers 2 needs hoist",
+    "add swim fixed 11-12 travel 30m place Leisure Centre",
+    "add dinner fixed 18-19",
+    "note Locker 12",
+    "share 1 Ann",
+    "review",
+    "confirm 1",
+    "assistant Cy skills hoist minimum 2h travel 15m",
+    "assistant Di skills hoist",
+    "available Cy mon-sun 7-22",
+    "available Di mon-sun 7-22",
+  ])
+}
+
+// Expects the line to be refused for that reason, and to change nothing.
+fn expect_refusal(line: Str, reason: Str) {
+  before = [say("plan"), say("week")]
+  expect say(line) == "ERR {reason}"
+  expect [say("plan"), say("week")] == before
+}
+
+test "a shift is given with its duties, and is paid on the new assistant's terms" {
+  with_server(() => {
+    confirm_swim_day()
+    for_ann = say("briefing Ann")
+    expect say(each("give Bo 18:00 to Cy", "GIVE bo 18 TO cy ANYWAY")).lines() == [
+      "  Shift 18:00-19:00 Cy: paid 2h30m (2h minimum, 30m travel)",
+      "  Bo has a changed briefing: let them know.",
+      "  Cy has a briefing.",
+      "  Monday 2031-03-03: 4 shifts, 6h30m paid. All covered.",
+      "OK The shift is given. Leaves 0m of the week's funding.",
+    ]
+    expect say("plan").ends_with("OK Monday 2031-03-03: 4 shifts, 6h30m paid. All covered.")
+    expect say("briefing Cy").contains("dinner") and not say("briefing Bo").contains("dinner")
+    expect say("briefing Ann") == for_ann
+    expect say("help").contains("  give NAME TIME to OTHER [anyway]: ")
+  })
+}
+
+test "when one withdrawn shift is given, the day's others stay" {
+  with_server(() => {
+    confirm_swim_day()
+    enter(["give Bo 18:00 to Cy", "available Ann 2031-03-03 none", "give Ann 8 to Di"])
+    plan = say("plan")
+    expect plan.starts_with("  08:00-09:00 get-up: Di and Bo\n  UNCOVERED 11:00-12:00 swim")
+    expect plan.contains("  WITHDRAWN shift 10:30-12:30 Ann") and plan.contains("CHANGED")
+    expect hours_lines() == [
+      "Ann: 2h paid, including 2h WITHDRAWN.",
+      "Bo: 1h paid.",
+      "Cy: 2h30m paid.",
+      "Di: 1h paid.",
+      "OK 6h30m paid in all. Leaves 0m of the week's funding.",
+    ]
+  })
+}
+
+test "a shift that was given doesn't come back, and a leaver's can be given too" {
+  with_server(() => {
+    confirm_swim_day()
+    enter(["give Bo 18:00 to Cy", "available Ann 2031-03-03 none", "give Ann 8 to Di"])
+    enter(["give Ann 10:30 to Cy anyway", "funding 4h", "give Cy 18 to Bo"])
+    enter(["available Ann 2031-03-03 usual"])
+    expect not say("plan").contains("Ann")
+    expect say("leaver Di").contains("UNCOVERED: get-up.")
+    enter(["give Di 8 to Ann"])
+    expect say("plan").ends_with("4 shifts, 5h30m paid. All covered.")
+    expect not say("week").contains("Di")
+  })
+}
+
+test "someone who joins under a leaver's name is another person" {
+  with_server(() => {
+    confirm_swim_day()
+    enter(["leaver Bo", "assistant Bo skills hoist", "available Bo mon 7-22"])
+    enter(["give Bo 18 to Bo", "give Ann 8 to Bo"])
+    expect say("briefing Bo").contains("dinner")
+
+    // Both have a shift at 08:00 now, and it's the leaver's that goes.
+    expect say("give Bo 8 to Di").contains("4 shifts, 5h paid. All covered.\n")
+    expect say("plan").starts_with("  08:00-09:00 get-up: Bo and Di")
+  })
+}
+
+test "a shift isn't given unless it's there, and goes to someone else on the team" {
+  with_server(() => {
+    confirm_swim_day()
+    enter(["leaver Di"])
+    expect_refusal(
+      "give Bo 18:30 to Cy",
+      "Bo has no shift that starts at 18:30 on Monday 2031-03-03.",
+    )
+    expect_refusal("give Bo 18 to Bo", "That shift is Bo's already.")
+    expect_refusal("give Bo 18 to Di", "Nobody on the team is called Di.")
+    expect_refusal("give Bo 18", "Expected \"to\", and then who takes the shift.")
+    expect_refusal("give Bo 18 to Cy now", "Didn't expect \"now\".")
+  })
+}
+
+test "only the employer gives a shift, and only on a coming day that's confirmed as it is" {
+  with_server(() => {
+    confirm_swim_day()
+    (line, before) = ("give Bo 18 to Cy anyway", say("plan"))
+    sign_in("bo", invite("Bo"))
+    expect send("bo", line) == "ERR You can type briefing, help or quit."
+    enter(["day 2031-03-04"])
+    expect_refusal(line, "Tuesday 2031-03-04 hasn't been confirmed.")
+    enter(["day 2031-03-03"])
+    expect say("plan") == before
+
+    enter(["change dinner fixed 18-19:30"])
+    expect_refusal(
+      line,
+      "The activities of Monday 2031-03-03 have changed since it was confirmed. Review and confirm it again.",
+    )
+
+    enter(["change dinner fixed 18-19"])
+    set_today("2031-03-04")
+    enter(["give Ann 8 to Di"])
+    set_today("2031-03-05")
+    expect_refusal(line, "Monday 2031-03-03 is over.")
+  })
+}

@@ -162,6 +162,20 @@ pub proof fn Plan.stays_clear(self, crew: [Worker], others: [Nearby]) {
 
 pub fn Plan.with_overnight(self, overnight: Overnight?) -> Plan { Plan { ..self, overnight } }
 
+// ## Giving a shift
+
+// The same plan, with that shift worked by `worker` and paid on their terms.
+pub fn Plan.handed_to(self, worker: Worker, index: Size) -> Plan {
+  var shifts = copy @shifts
+  shifts[index] = worker.shift(@shifts[index].span, @shifts[index].duties)
+  Plan { ..self, shifts }
+}
+
+// Whether it books that shift's assistant for those times, whatever their duties.
+pub fn Plan.has_booking(self, shift: Shift) -> Bool {
+  @shifts.any(own => (own.assistant, own.span) == (shift.assistant, shift.span))
+}
+
 // ## A day that has changed
 
 // The same shifts, set against the day as it's wanted now, to see what they leave uncovered.

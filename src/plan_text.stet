@@ -73,7 +73,7 @@ fn gap_line(gap: Span) -> Text {
   "UNCOVERED {gap.text()}: you'd be alone for longer than you accept"
 }
 
-fn shift_line(shift: Shift) -> Text {
+pub fn shift_line(shift: Shift) -> Text {
   var reasons = List<Text>()
   if shift.span.size() < shift.minimum { reasons.push("{length_text(shift.minimum)} minimum") }
   if shift.travel > 0 { reasons.push("{length_text(2 * shift.travel)} travel") }

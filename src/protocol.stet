@@ -25,11 +25,15 @@ pub type Request =
   | review_week
   | show_option(Int)
   | confirm(option: Int, is_anyway: Bool)
+  | give(Handover)
   | set_funding(Funded)
   | show_plan
   | show_week
   | show_briefing(Name)
   | erase(time.Date)
+
+// The shift of `name` that begins at `start` is to go to `other`.
+pub data Handover { name: Name, start: Minute, other: Name, is_anyway: Bool }
 
 pub type TeamCommand =
   | set_terms(name: Name, terms: List<Term>)
@@ -104,6 +108,7 @@ pub const help: List<Text> = [
   "option N: show one of them in full",
   "confirm N [anyway]: choose one, even if it's uncovered or over the funding. After review week, it confirms all of the planned days",
   "plan: show the day's confirmed plan",
+  "give NAME TIME to OTHER [anyway]: hand the shift that plan shows for NAME at TIME to OTHER, at once, even if it's WITHDRAWN. It needs anyway if it adds paid hours and leaves the week over the funding",
   "week: compare its week's confirmed plans with the funding, and with each assistant's weekly hours",
   "briefing NAME: show exactly what that assistant sees for the day",
   "erase DATE: delete a day's activities, notes and plan, and once it's over, the hours set for that date",
@@ -135,6 +140,7 @@ pub fn parse(verb: Str, take words: Words) -> Request {
     "review" => if words.skip("week") { :review_week } else { :review }
     "option" => :show_option(words.number("the option's number"))
     "confirm" => :confirm(words.number("the option's number"), words.skip("anyway"))
+    "give" => :give(parse_handover(edit words))
     "funding" => :set_funding(parse_funded(words.need("the hours for a week, such as 42h")))
     "plan" => :show_plan
     "week" => :show_week
@@ -156,6 +162,17 @@ fn length_after(keyword: Str, edit words: Words) -> Length {
 fn parse_names(edit words: Words) -> List<Text> {
   first = words.need("an assistant's name")
   [first] + words.remaining()
+}
+
+fn parse_handover(edit words: Words) -> Handover {
+  name = words.name("the name of the assistant who has the shift")
+  start = clock.parse_time(words.need("the time that the shift starts"))
+  if not words.skip("to") {
+    fail because("Expected \"to\", and then who takes the shift.")
+  }
+
+  other = words.name("the name of the assistant who takes the shift")
+  Handover { name, start, other, is_anyway: words.skip("anyway") }
 }
 
 fn parse_funded(text: Str) -> Funded {

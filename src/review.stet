@@ -88,8 +88,7 @@ pub fn Review.confirm(self, edit state: State, number: Int, is_anyway: Bool, now
     fail because("{line} To accept that, type confirm {number} anyway.")
   }
 
-  team = state.team()
-  earlier = team.map(assistant => state.briefing(assistant.id, @date, now))
+  earlier = copy state
   standing = state.shifts_around(@date, now)
   state.set_plan(@date, option.plan)
 
@@ -99,14 +98,10 @@ pub fn Review.confirm(self, edit state: State, number: Int, is_anyway: Bool, now
     fail pushed_out(@date.plus_days(lost.days) else panic("a shift is on a date"))
   }
 
-  var lines: List<Text> = [line]
-  for i, assistant in team {
-    if news(earlier[i], state.briefing(assistant.id, @date, now)) is some(found) {
-      lines.push("{assistant.name} {found.what}{found.advice}.")
-    }
+  Reply {
+    lines: [line] + news_lines(earlier, state, @date, now),
+    summary: "{date_text(@date)} is confirmed.",
   }
-
-  Reply { lines, summary: "{date_text(@date)} is confirmed." }
 }
 
 pub fn pushed_out(date: time.Date) -> refusal.Refusal {
@@ -130,6 +125,15 @@ pub fn news(before: Briefing, after: Briefing) -> News? {
   if before == after { return none }
   if before.is_empty() { return :briefed }
   if after.shifts.is_empty() { :dropped } else { :changed }
+}
+
+// Says whom to tell about a change to that day's plan.
+pub fn news_lines(before: State, after: State, date: time.Date, now: Moment) -> List<Text> {
+  after.team().filter_map(assistant => {
+    found =
+      try news(before.briefing(assistant.id, date, now), after.briefing(assistant.id, date, now))
+    "{assistant.name} {found.what}{found.advice}."
+  })
 }
 
 // A change to the shifts on other days only matters to an option that it rules out.
