@@ -28,11 +28,19 @@ pub fn give(edit state: State, date: time.Date, handover: Handover, now: Moment)
   changed = saved.handed_to(worker, index)
   state.set_plan(date, changed)
 
+  line = plan_text.shift_line(changed.shifts[index])
+  budget = state.budget(date, except: none)
+  adds_hours = changed.paid_minutes() > saved.paid_minutes()
+  if adds_hours and budget.is_exceeded_by(0) and not handover.is_anyway {
+    typed = "give {handover.name} {time_text(handover.start)} to {handover.other}"
+    fail because("{line}. {budget.text_after(0)} To accept that, type {typed} anyway.")
+  }
+
   Reply {
-    lines: [plan_text.shift_line(changed.shifts[index])]
+    lines: [line]
       + review.news_lines(before, state, date, now)
       + [confirmed.day_line(state, date, now)],
-    summary: "The shift is given. {state.budget(date, except: none).text_after(0)}",
+    summary: "The shift is given. {budget.text_after(0)}",
   }
 }
 

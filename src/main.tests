@@ -2002,3 +2002,47 @@ test "only the employer gives a shift, and only on a coming day that's confirmed
     expect_refusal(line, "Monday 2031-03-03 is over.")
   })
 }
+
+test "a shift that adds hours and leaves the week over the funding is only given on purpose" {
+  with_server(() => {
+    confirm_swim_day()
+    enter(["give Bo 18:00 to Cy", "available Ann 2031-03-03 none", "give Ann 8 to Di"])
+    expect_refusal(
+      "give Ann 10:30 to Cy",
+      "Shift 10:30-12:30 Cy: paid 2h30m (30m travel). OVER the week's funding by 30m. "
+        + "To accept that, type give Ann 10:30 to Cy anyway.",
+    )
+    enter(["give Ann 10:30 to Cy anyway"])
+    if each(false, true) {
+      restart()
+      enter(["day 2031-03-03"])
+    }
+
+    expect say("plan").ends_with("4 shifts, 7h paid. All covered.")
+    expect not say("plan").contains("WITHDRAWN")
+    expect say("briefing Cy").lines() == [
+      "  Shift 10:30-12:30, paid 2h30m",
+      "    10:30-12:30 swim, travel together 10:30-11:00 and 12:00-12:30, at Leisure Centre",
+      "  Shift 18:00-19:00, paid 2h30m",
+      "    18:00-19:00 dinner",
+      "OK Briefing for Cy, Monday 2031-03-03.",
+    ]
+    expect say("briefing Ann").starts_with("  Note: Locker 12\nOK ")
+    expect hours_lines().has("Ann: 0m paid.") and hours_lines().has("Cy: 5h paid.")
+  })
+}
+
+test "a shift that adds no hours needs no anyway, even in a week that's over the funding" {
+  with_server(() => {
+    confirm_swim_day()
+    enter(["give Bo 18:00 to Cy", "available Ann 2031-03-03 none", "give Ann 8 to Di"])
+    enter(["give Ann 10:30 to Cy anyway", "funding 4h"])
+    expect say("give Cy 18 to Bo")
+      .ends_with("OK The shift is given. OVER the week's funding by 1h30m.")
+    expect say("week").ends_with("OK 5h30m paid in all. OVER the week's funding by 1h30m.")
+
+    // It's the pay that was confirmed that counts, and not what Bo would be paid now.
+    enter(["assistant Bo minimum 3h", "give Bo 18 to Di"])
+    expect say("give Bo 8 to Cy").ends_with("type give Bo 08:00 to Cy anyway.")
+  })
+}
