@@ -1,14 +1,16 @@
 // Hands one confirmed shift to another assistant, with no review.
 import time
-import ./clock { date_text, time_text }
+import ./clock { date_text, length_text, Span, time_text }
 import ./confirmed
+import ./day { Day }
+import ./nearby { Nearby }
 import ./plan { Plan }
 import ./plan_text
 import ./protocol { Handover }
 import ./refusal { because }
 import ./reply { Reply }
 import ./review
-import ./shift { Shift }
+import ./shift { Shift, Worker }
 import ./state { State }
 import ./words { is_same_name }
 
@@ -26,9 +28,12 @@ pub fn give(edit state: State, date: time.Date, handover: Handover, now: Moment)
   worker = before.crew(date).first_where(each => each.id == taker.id)
     else panic("the crew is the whole team")
   changed = saved.handed_to(worker, index)
+  given = changed.shifts[index]
+  check_ability(worker, given, saved.day, date)
+  check_breaks(worker, given, current, before.shifts_around(date, now), date)
   state.set_plan(date, changed)
 
-  line = plan_text.shift_line(changed.shifts[index])
+  line = plan_text.shift_line(given)
   budget = state.budget(date, except: none)
   adds_hours = changed.paid_minutes() > saved.paid_minutes()
   if adds_hours and budget.is_exceeded_by(0) and not handover.is_anyway {
@@ -67,4 +72,55 @@ fn find_shift(saved: Plan, current: Plan, handover: Handover) -> Size? {
 
 fn is_named(shift: Shift, handover: Handover) -> Bool {
   shift.span.from == handover.start and is_same_name(shift.name, handover.name)
+}
+
+fn check_ability(worker: Worker, given: Shift, day: Day, date: time.Date) {
+  (name, times) = (worker.name, given.span.text())
+  if not worker.is_available(given.span) {
+    fail because("{name} isn't available for all of {times} on {date_text(date)}.")
+  }
+
+  if given.span.size() > worker.terms.longest {
+    fail because("{times} is longer than {longest_text(worker)}.")
+  }
+
+  for duty in given.duties {
+    activity = day.slots[duty.slot].activity
+    if activity.skill is some(skill) and not worker.can_help_with(activity) {
+      fail because("{activity.name} needs the skill {skill}, which {name} doesn't have.")
+    }
+  }
+}
+
+// Only the shifts that stand are in the way, as in a review.
+fn check_breaks(worker: Worker, given: Shift, current: Plan, around: [Nearby], date: time.Date) {
+  for own in current.shifts.filter(shift => shift.assistant == worker.id) {
+    if own.span.overlaps(given.span) {
+      fail because("{works_text(worker, own.span, date)}, and can't be in two shifts at once.")
+    }
+
+    if max(given.span.from - own.span.to, own.span.from - given.span.to) < worker.break_length() {
+      fail no_break(worker, own.span, date)
+    }
+  }
+
+  clash = around.first_where(other => not nearby.can_add(worker, given.span, [other])) else return
+  other_date = date.plus_days(clash.days) else panic("a shift is on a date")
+  if clash.rest_from(given.span) > 0 { fail no_break(worker, clash.span, other_date) }
+  fail because(
+    "{works_text(worker, clash.span, other_date)}, and the two together are longer than {longest_text(worker)}."
+  )
+}
+
+fn no_break(worker: Worker, own: Span, date: time.Date) -> refusal.Refusal {
+  rest = length_text(worker.break_length())
+  because("{works_text(worker, own, date)}, and needs a break of {rest} between shifts.")
+}
+
+fn works_text(worker: Worker, own: Span, date: time.Date) -> Text {
+  "{worker.name} works {own.text()} on {date_text(date)}"
+}
+
+fn longest_text(worker: Worker) -> Text {
+  "{worker.name}'s longest shift, {length_text(worker.terms.longest)}"
 }

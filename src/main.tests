@@ -2046,3 +2046,92 @@ test "a shift that adds no hours needs no anyway, even in a week that's over the
     expect say("give Bo 8 to Cy").ends_with("type give Bo 08:00 to Cy anyway.")
   })
 }
+
+test "even with anyway, a shift only goes to someone who can work all of it" {
+  with_server(() => {
+    confirm_swim_day()
+    (change, start, reason) = each(
+      (
+        "available Di 2031-03-03 7-12:29",
+        "10:30",
+        "Di isn't available for all of 10:30-12:30 on Monday 2031-03-03.",
+      ),
+      (
+        "assistant Di longest 1h59",
+        "10:30",
+        "10:30-12:30 is longer than Di's longest shift, 1h59m.",
+      ),
+      ("assistant Di skills driving", "8", "get-up needs the skill hoist, which Di doesn't have."),
+      (
+        "give Bo 8 to Di",
+        "8",
+        "Di works 08:00-09:00 on Monday 2031-03-03, and can't be in two shifts at once.",
+      ),
+    )
+    enter([change])
+    expect_refusal("give Ann {start} to Di anyway", reason)
+  })
+}
+
+test "a shift is given with the duties that its assistant no longer has the skill for" {
+  with_server(() => {
+    confirm_swim_day()
+    enter(["assistant Ann skills none", "assistant Cy skills none"])
+    expect_refusal("give Ann 8 to Cy", "get-up needs the skill hoist, which Cy doesn't have.")
+    expect say("give Ann 8 to Di").contains("4 shifts, 5h paid. All covered.\n")
+  })
+}
+
+test "a given shift leaves a break before or after the new assistant's own" {
+  with_server(() => {
+    confirm_swim_day()
+    (first, times, second) = each(("8", "08:00-09:00", "10:30"), ("10:30", "10:30-12:30", "8"))
+    enter(["give Ann {first} to Di", "assistant Di travel 46m"])
+    expect_refusal(
+      "give Ann {second} to Di anyway",
+      "Di works {times} on Monday 2031-03-03, and needs a break of 1h32m between shifts.",
+    )
+    enter(["assistant Di travel 45m", "give Ann {second} to Di anyway"])
+    expect not say("plan").contains("CHANGED")
+  })
+}
+
+test "so it does across 04:00, where two that meet count as one" {
+  with_server(() => {
+    confirm_long_night()
+    enter(["assistant Bo longest 7h59", "available Bo mon-sun 4-4"])
+    monday = ("2031-03-24", "23", "23:00-04:00+1 on Monday 2031-03-24")
+    tuesday = ("2031-03-25", "4", "04:00-07:00 on Tuesday 2031-03-25")
+    (first, second) = each((monday, tuesday), (tuesday, monday))
+    enter(["day {first.0}", "give Ann {first.1} to Bo", "day {second.0}"])
+    expect_refusal(
+      "give Ann {second.1} to Bo anyway",
+      "Bo works {first.2}, and the two together are longer than Bo's longest shift, 7h59m.",
+    )
+    enter(["assistant Bo longest 8h", "give Ann {second.1} to Bo"])
+    expect not say("week").contains("CHANGED")
+
+    confirm_day("2031-03-27", "bed fixed 2:30-3:30 helpers 2")
+    enter(["available Ann 2031-03-28 none", "assistant Cy", "available Cy fri 4-4"])
+    enter(["available Bo 2031-03-28 none"])
+    confirm_day("2031-03-28", "turn fixed 4:29-5")
+    enter(["available Bo 2031-03-28 usual"])
+    expect_refusal(
+      "give Cy 4:29 to Bo anyway",
+      "Bo works 02:30+1-03:30+1 on Thursday 2031-03-27, and needs a break of 1h between shifts.",
+    )
+  })
+}
+
+test "someone's withdrawn shift isn't in the way, and they're never booked twice if it comes back" {
+  with_server(() => {
+    confirm_monday()
+    enter(["available Ann 2027-01-11 7-9", "give Bo 7:30 to Ann"])
+    expect say("plan").starts_with("  UNCOVERED 07:30-07:45 hoist")
+    expect say("briefing Ann").starts_with("  Shift 07:30-07:45,")
+    expect say("available Ann 2027-01-11 usual").contains("1 shift, 4h20m paid. UNCOVERED: hoist.")
+
+    enter(["give Ann 7:30 to Bo"])
+    expect say("briefing Bo") == briefing_for_bo
+  })
+}

@@ -18,6 +18,11 @@ fn Nearby.from(self) -> Int { @days * day_length + @span.from }
 
 fn Nearby.to(self) -> Int { @days * day_length + @span.to }
 
+// The time between it and a shift on the day that's being planned.
+pub fn Nearby.rest_from(self, span: Span) -> Int {
+  if @days < 0 { span.from - @to() } else { @from() - span.to }
+}
+
 // ## The rule
 
 // Whether the shift's assistant may work it as well as each of their own that's nearby.
@@ -43,10 +48,10 @@ pub fn allow(crew: [Worker], shift: Shift, others: [Nearby]) -> Bool {
   can_add(worker, shift.span, others)
 }
 
-fn can_add(worker: Worker, span: Span, others: [Nearby]) -> Bool {
+pub fn can_add(worker: Worker, span: Span, others: [Nearby]) -> Bool {
   others.all(other => {
     if other.assistant != worker.id { return true }
-    rest = if other.days < 0 { span.from - other.to() } else { other.from() - span.to }
+    rest = other.rest_from(span)
     if rest == 0 {
       return span.size() + other.span.size() <= worker.terms.longest
     }
