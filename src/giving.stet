@@ -32,6 +32,7 @@ pub fn give(edit state: State, date: time.Date, handover: Handover, now: Moment)
   check_ability(worker, given, saved.day, date)
   check_breaks(worker, given, current, before.shifts_around(date, now), date)
   state.set_plan(date, changed)
+  check_weekly_hours(worker, state.paid_to(worker.id, date))
 
   line = plan_text.shift_line(given)
   budget = state.budget(date, except: none)
@@ -110,6 +111,14 @@ fn check_breaks(worker: Worker, given: Shift, current: Plan, around: [Nearby], d
   fail because(
     "{works_text(worker, clash.span, other_date)}, and the two together are longer than {longest_text(worker)}."
   )
+}
+
+fn check_weekly_hours(worker: Worker, paid: Int) {
+  if worker.terms.weekly is some(limit) and paid > limit {
+    fail because(
+      "That would take {worker.name} to {length_text(paid)} that week, which is over their weekly {length_text(limit)}."
+    )
+  }
 }
 
 fn no_break(worker: Worker, own: Span, date: time.Date) -> refusal.Refusal {

@@ -2135,3 +2135,28 @@ test "someone's withdrawn shift isn't in the way, and they're never booked twice
     expect say("briefing Bo") == briefing_for_bo
   })
 }
+
+test "even with anyway, a given shift keeps within weekly hours, which count withdrawn shifts" {
+  with_server(() => {
+    confirm_swim_day()
+    enter(["available Ann sun none", "available Bo sun none", "available Di sun none"])
+    enter(["funding 20h"])
+    confirm_day("2031-03-09", "tea fixed 16-17")
+    enter(["available Cy sun none", "day 2031-03-03", "assistant Cy weekly 4h59"])
+    expect_refusal(
+      "give Bo 18 to Cy anyway",
+      "That would take Cy to 5h that week, which is over their weekly 4h59m.",
+    )
+    enter(["assistant Cy weekly 5h", "give Bo 18 to Cy"])
+    expect hours_lines()[2] == "Cy: 5h paid of 5h, including 2h30m WITHDRAWN."
+  })
+}
+
+test "a shift can be given while others on that day are over their weekly hours" {
+  with_server(() => {
+    confirm_swim_day()
+    enter(["assistant Ann weekly 1h", "assistant Bo weekly 0", "give Bo 18 to Di"])
+    expect hours_lines()[..2]
+      == ["Ann: 3h paid of 1h. OVER by 2h.", "Bo: 1h paid of 0m. OVER by 1h."]
+  })
+}

@@ -49,7 +49,14 @@ pub State is saved_state.Stored {
 
     tx.guard_rule("a plan is only confirmed with exactly its day's activities", is_whole)
 
-    is_within = after.plans.all_changes(before.plans, (date, _, _) => after.keeps_limits_on(date))
+    is_within = after.plans.all_changes(before.plans, (date, earlier, plan) => {
+      confirmed = plan else return true
+      confirmed.shifts.all(shift => {
+        (earlier is some(kept) and kept.shifts.has(shift))
+          or after.keeps_limit_of(shift.assistant, date)
+      })
+    })
+
     tx.guard_rule("nobody is given a shift in a week that's over their weekly hours", is_within)
 
     is_kept = after.plans.all_changes(
@@ -579,4 +586,9 @@ pub fn State.keeps_limits_on(self, date: time.Date) -> Bool {
     limit = assistant.terms.weekly else return true
     not confirmed.books(assistant.id) or @paid_to(assistant.id, date) <= limit
   })
+}
+
+fn State.keeps_limit_of(self, id: AssistantId, date: time.Date) -> Bool {
+  limit = @assistants.get(id)?.terms.weekly else return true
+  @paid_to(id, date) <= limit
 }

@@ -35,6 +35,30 @@ test "a shift that takes someone over their weekly hours can't be saved" {
   expect (tx.broken_rule is none) == (ann.terms.weekly == 120)
 }
 
+test "someone who is over their weekly hours may keep a shift, but not gain or lengthen one" {
+  date = clock.parse_date("2027-01-11")
+  var before = State {}
+  for name in ["Ann", "Bo"] {
+    var assistant = before.add_assistant(name)
+    assistant.usual_hours[0] = [clock.parse_span("7-22")]
+    assistant.terms.weekly = if name == "Ann" { 0 } else { 60 }
+    before.update_assistant(assistant)
+  }
+
+  crew = before.crew(date)
+  kept = crew[0].shift(clock.parse_span("8-9"), [])
+  before.set_plan(date, Plan(Day.empty(), crew, [kept]))
+
+  (worker, times, is_allowed) =
+    each((1, "12-13", true), (1, "12-13:01", false), (0, "12-13", false), (0, "8-9:01", false))
+  added = crew[worker].shift(clock.parse_span(times), [])
+  shifts: List<shift.Shift> = if added.span.overlaps(kept.span) { [added] } else { [kept, added] }
+  var after = copy before, tx = saved_state.fake_tx("", Moment.epoch())
+  after.set_plan(date, Plan(Day.empty(), crew, shifts))
+  saved_state.run_rules(before, after, edit tx)
+  expect (tx.broken_rule is none) == is_allowed
+}
+
 test "a confirmed plan can be erased with its day, but not by itself" {
   date = clock.parse_date("2027-01-11")
   var before = State {}
