@@ -12,6 +12,7 @@ import ./reply { Reply }
 import ./review
 import ./shift { Shift, Worker }
 import ./state { State }
+import ./week_review
 import ./words { is_same_name }
 
 pub fn give(edit state: State, date: time.Date, handover: Handover, now: Moment) -> Reply {
@@ -20,10 +21,9 @@ pub fn give(edit state: State, date: time.Date, handover: Handover, now: Moment)
   index = find_shift(saved, current, handover) else fail because(
     "{handover.name} has no shift that starts at {time_text(handover.start)} on {date_text(date)}."
   )
+  taken = saved.shifts[index]
   taker = before.assistant(handover.other)
-  if taker.id == saved.shifts[index].assistant {
-    fail because("That shift is {taker.name}'s already.")
-  }
+  if taker.id == taken.assistant { fail because("That shift is {taker.name}'s already.") }
 
   worker = before.crew(date).first_where(each => each.id == taker.id)
     else panic("the crew is the whole team")
@@ -34,6 +34,19 @@ pub fn give(edit state: State, date: time.Date, handover: Handover, now: Moment)
   state.set_plan(date, changed)
   check_weekly_hours(worker, state.paid_to(worker.id, date))
 
+  // Without this shift, its assistant may be free for a withdrawn one, which can push out another.
+  standing = state.current_plan(date, now) else panic("the plan has been saved")
+  if not standing.shifts.has(given) { panic("a shift that can be worked stands") }
+  if current.shifts.any(
+    shift => not standing.shifts.has(shift) and not shift.is_same_booking(taken)
+  ) {
+    fail pushed_out(taken, date)
+  }
+
+  if state.first_withdrawal(before, Map.of_pairs([(date, changed)]), now) is some(later) {
+    fail pushed_out(taken, later)
+  }
+
   line = plan_text.shift_line(given)
   budget = state.budget(date, except: none)
   adds_hours = changed.paid_minutes() > saved.paid_minutes()
@@ -42,9 +55,11 @@ pub fn give(edit state: State, date: time.Date, handover: Handover, now: Moment)
     fail because("{line}. {budget.text_after(0)} To accept that, type {typed} anyway.")
   }
 
+  following = [1, 2].filter_map(days => date.plus_days(days))
   Reply {
     lines: [line]
       + review.news_lines(before, state, date, now)
+      + week_review.news_lines(before, state, following, now)
       + [confirmed.day_line(state, date, now)],
     summary: "The shift is given. {budget.text_after(0)}",
   }
@@ -119,6 +134,12 @@ fn check_weekly_hours(worker: Worker, paid: Int) {
       "That would take {worker.name} to {length_text(paid)} that week, which is over their weekly {length_text(limit)}."
     )
   }
+}
+
+fn pushed_out(taken: Shift, date: time.Date) -> refusal.Refusal {
+  because(
+    "That would bring back a withdrawn shift of {taken.name}'s in place of one on {date_text(date)}. First give the WITHDRAWN shift away, or review and confirm its day."
+  )
 }
 
 fn no_break(worker: Worker, own: Span, date: time.Date) -> refusal.Refusal {

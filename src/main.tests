@@ -2160,3 +2160,43 @@ test "a shift can be given while others on that day are over their weekly hours"
       == ["Ann: 3h paid of 1h. OVER by 2h.", "Bo: 1h paid of 0m. OVER by 1h."]
   })
 }
+
+test "giving away the first part of a long night brings the second back, and the reply says so" {
+  with_server(() => {
+    confirm_long_night()
+    enter(["assistant Ann longest 7h", "assistant Bo", "available Bo mon 4-4", "day 2031-03-24"])
+    expect say("give Ann 23 to Bo").lines()[1..4] == [
+      "  Ann no longer has a shift: let them know.",
+      "  Bo has a briefing.",
+      "  Ann has a briefing for Tuesday 2031-03-25.",
+    ]
+    expect say("week").lines()[1].ends_with("1 shift, 3h paid. All covered.")
+  })
+}
+
+fn pushed_out_on(date: Str) -> Text {
+  "That would bring back a withdrawn shift of Ann's in place of one on {date}. "
+    + "First give the WITHDRAWN shift away, or review and confirm its day."
+}
+
+test "giving a shift doesn't withdraw one on the next day by bringing another back" {
+  with_server(() => {
+    confirm_three_close_shifts()
+    enter(["assistant Bo", "available Bo mon-sun 4-4", "day 2031-03-24"])
+    expect_refusal("give Ann 2:30 to Bo anyway", pushed_out_on("Tuesday 2031-03-25"))
+    enter(["day 2031-03-25", "give Ann 4:30 to Bo", "day 2031-03-24", "give Ann 2:30 to Bo"])
+    expect not say("week").contains("CHANGED")
+  })
+}
+
+test "nor does it on the same day" {
+  with_server(() => {
+    enter_night_worker()
+    enter(["day 2031-03-24", "add wash fixed 7-8", "add tea fixed 9-10"])
+    confirm_day("2031-03-24", "lunch fixed 11-12")
+    enter(["assistant Ann travel 45m", "assistant Bo", "available Bo mon 4-4"])
+    expect_refusal("give Ann 7 to Bo anyway", pushed_out_on("Monday 2031-03-24"))
+    enter(["give Ann 11 to Bo"])
+    expect say("give Ann 7 to Bo").contains("3 shifts, 3h paid. All covered.\n")
+  })
+}

@@ -171,9 +171,8 @@ pub fn Plan.handed_to(self, worker: Worker, index: Size) -> Plan {
   Plan { ..self, shifts }
 }
 
-// Whether it books that shift's assistant for those times, whatever their duties.
 pub fn Plan.has_booking(self, shift: Shift) -> Bool {
-  @shifts.any(own => (own.assistant, own.span) == (shift.assistant, shift.span))
+  @shifts.any(own => own.is_same_booking(shift))
 }
 
 // ## A day that has changed

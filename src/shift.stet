@@ -90,6 +90,11 @@ pub fn Shift.paid_minutes(self) -> Int {
   pay_for(@span, @minimum, @travel)
 }
 
+// Whether they book the same assistant for the same times, whatever their duties.
+pub fn Shift.is_same_booking(self, other: Shift) -> Bool {
+  (@assistant, @span) == (other.assistant, other.span)
+}
+
 // Whether one duty of this shift is to help with that slot for all of `span`.
 pub fn Shift.helps_throughout(self, slot: Size, span: Span) -> Bool {
   @duties.any(duty => duty.slot == slot and duty.span.contains(span))

@@ -210,7 +210,7 @@ pub fn WeekReview.confirm(
 }
 
 // Says whom to tell about which days.
-fn news_lines(before: State, after: State, dates: [time.Date], now: Moment) -> List<Text> {
+pub fn news_lines(before: State, after: State, dates: [time.Date], now: Moment) -> List<Text> {
   var lines = List<Text>()
   for assistant in after.team() {
     found = dates.map(date => {
