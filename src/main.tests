@@ -2200,3 +2200,50 @@ test "nor does it on the same day" {
     expect say("give Ann 7 to Bo").contains("3 shifts, 3h paid. All covered.\n")
   })
 }
+
+test "a review of another day is out of date once a give has spent its hours" {
+  with_server(() => {
+    confirm_swim_day()
+    sign_in("other")
+    enter_elsewhere("day 2031-03-04; add tea fixed 12-13; {each("review", "review week")}")
+    enter(["give Bo 18 to Cy"])
+    expect send("other", "confirm 1 anyway").starts_with("ERR Something has changed")
+  })
+}
+
+test "when two gives come at once, they can't both take one shift, one person or the same hours" {
+  with_server(() => {
+    confirm_swim_day()
+    sign_in("other")
+    enter_elsewhere("day 2031-03-03")
+    (mine, theirs) = each(
+      ("give Bo 18 to Cy", "give Bo 18 to Di"),
+      ("give Ann 8 to Di", "give Bo 8 to Di"),
+      ("give Ann 8 to Cy", "give Bo 18 to Cy"),
+    )
+    lines = [("me", mine), ("other", theirs)]
+    replies = simulate(only: [], () => tasks.map(lines, ((name, line)) => send(name, line)))
+    expect replies.count(reply => reply.starts_with("ERR")) == 1
+    expect say("plan").ends_with("All covered.")
+  })
+}
+
+// This runs many times, with a crash, a power loss or a disk fault at each write in turn.
+test "whatever fails, a shift is given whole or not at all, and one that's answered OK is kept" {
+  with_server(() => {
+    confirm_swim_day()
+    before = say("plan")
+    given = before
+      .replace("dinner: Bo", "dinner: Cy")
+      .replace("18:00-19:00 Bo: paid 1h", "18:00-19:00 Cy: paid 2h30m (2h minimum, 30m travel)")
+      .replace("5h paid", "6h30m paid")
+    reply = simulate(() => say("give Bo 18 to Cy"))
+
+    restart()
+    enter(["day 2031-03-03"])
+    plan = say("plan")
+    if reply.contains("OK ") { expect plan == given }
+    if reply.contains("couldn't be saved") { expect plan == before }
+    expect plan == given or plan == before
+  })
+}
