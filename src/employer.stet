@@ -29,6 +29,8 @@ pub fn Session.respond(edit self, request: Request) -> Reply {
     request == :confirm(number, is_anyway)
   }
 
+  claim before giving.give(_, _, handover, _) { request == :give(handover) }
+
   now = Clock.now()
   match request {
     :help => Reply { lines: protocol.help, summary: "Those are the commands." }

@@ -16,6 +16,42 @@ import ./week_review
 import ./words { is_same_name }
 
 pub fn give(edit state: State, date: time.Date, handover: Handover, now: Moment) -> Reply {
+  spec earlier = old state
+
+  // **Only that shift.** It goes to OTHER, and nothing else that's saved changes.
+  claim if succeeds {
+    earlier.confirmed_plan(date) is some(saved) and any index in 0..saved.shifts.size {
+      has_given(earlier, state, date, handover, index, now)
+    }
+  }
+
+  claim if succeeds { state.differs_only_in_plan(earlier, date) }
+
+  // **Only a coming day,** whose activities are the ones that were confirmed.
+  claim if succeeds {
+    date >= clock.first_open_date(now)
+      and earlier.confirmed_plan(date) is some(saved)
+      and saved.day.holds(earlier.day(date).activities())
+  }
+
+  // **Other days.** Every shift that stood on any other coming day still stands.
+  claim if succeeds {
+    every other: time.Date { other == date or state.keeps_shifts_of(earlier, other, now) }
+  }
+
+  // **Weekly hours.** Even with "anyway", OTHER's week is then within theirs.
+  claim if succeeds
+      and earlier.find_assistant(handover.other) is some(taker)
+      and taker.terms.weekly is some(limit) {
+    state.pay_in_week(taker.id, date, none) <= limit
+  }
+
+  // **Only on purpose.** Without "anyway", the week is within its funding, or the day costs no
+  // more.
+  claim if succeeds and not handover.is_anyway and state.funded is some(funded) {
+    state.paid_in_week(date, except: none) <= funded or state.paid_on(date) <= earlier.paid_on(date)
+  }
+
   before = copy state
   (saved, current) = open_plan(before, date, now)
   index = find_shift(saved, current, handover) else fail because(
@@ -25,8 +61,7 @@ pub fn give(edit state: State, date: time.Date, handover: Handover, now: Moment)
   taker = before.assistant(handover.other)
   if taker.id == taken.assistant { fail because("That shift is {taker.name}'s already.") }
 
-  worker = before.crew(date).first_where(each => each.id == taker.id)
-    else panic("the crew is the whole team")
+  worker = before.worker(taker, date)
   changed = saved.handed_to(worker, index)
   given = changed.shifts[index]
   check_ability(worker, given, saved.day, date)
@@ -34,15 +69,12 @@ pub fn give(edit state: State, date: time.Date, handover: Handover, now: Moment)
   state.set_plan(date, changed)
   check_weekly_hours(worker, state.paid_to(worker.id, date))
 
-  // Without this shift, its assistant may be free for a withdrawn one, which can push out another.
   standing = state.current_plan(date, now) else panic("the plan has been saved")
   if not standing.shifts.has(given) { panic("a shift that can be worked stands") }
-  if current.shifts.any(
-    shift => not standing.shifts.has(shift) and not shift.is_same_booking(taken)
-  ) {
-    fail pushed_out(taken, date)
-  }
 
+  // Without this shift, its assistant may be free for a withdrawn one, which can push out another.
+  others = current.shifts.filter(shift => not shift.is_same_booking(taken))
+  if not others.all(shift => standing.shifts.has(shift)) { fail pushed_out(taken, date) }
   if state.first_withdrawal(before, Map.of_pairs([(date, changed)]), now) is some(later) {
     fail pushed_out(taken, later)
   }
@@ -55,6 +87,7 @@ pub fn give(edit state: State, date: time.Date, handover: Handover, now: Moment)
     fail because("{line}. {budget.text_after(0)} To accept that, type {typed} anyway.")
   }
 
+  prove has_given(earlier, state, date, handover, index, now)
   following = [1, 2].filter_map(days => date.plus_days(days))
   Reply {
     lines: [line]
@@ -63,6 +96,36 @@ pub fn give(edit state: State, date: time.Date, handover: Handover, now: Moment)
       + [confirmed.day_line(state, date, now)],
     summary: "The shift is given. {budget.text_after(0)}",
   }
+}
+
+// Whether the shift at `index` is the one that was named, and is now OTHER's. It has to stand
+// whole, and so does every other shift that stood on that day.
+spec fn has_given(
+  before: State,
+  after: State,
+  date: time.Date,
+  handover: Handover,
+  index: Int,
+  now: Moment,
+) -> Bool {
+  before.confirmed_plan(date) is some(saved)
+    and saved.shifts.get(index) is some(taken)
+    and taken.span.from == handover.start
+    and is_same_name(taken.name, handover.name)
+    and before.find_assistant(handover.other) is some(taker)
+    and taker.id != taken.assistant
+    and after.confirmed_plan(date) is some(changed)
+    and changed.differs_only_in_shift(saved, index)
+    and changed.shifts.get(index) is some(given)
+    and (given.span, given.duties) == (taken.span, taken.duties)
+    and (given.assistant, given.name) == (taker.id, taker.name)
+    and (given.minimum, given.travel) == (taker.terms.minimum, taker.terms.travel)
+    and before.current_plan(date, now) is some(stood)
+    and after.current_plan(date, now) is some(stands)
+    and stands.shifts.has(given)
+    and every shift in stood.shifts {
+      stands.shifts.has(shift) or (shift.assistant, shift.span) == (taken.assistant, taken.span)
+    }
 }
 
 // Returns the day's plan as it's saved and as it stands, if its shifts may be given.

@@ -171,6 +171,12 @@ pub fn Plan.handed_to(self, worker: Worker, index: Size) -> Plan {
   Plan { ..self, shifts }
 }
 
+pub spec fn Plan.differs_only_in_shift(self, earlier: Plan, index: Int) -> Bool {
+  (@day, @overnight) == (earlier.day, earlier.overnight)
+    and @shifts.size == earlier.shifts.size
+    and every i, shift in @shifts { i == index or shift == earlier.shifts[i] }
+}
+
 pub fn Plan.has_booking(self, shift: Shift) -> Bool {
   @shifts.any(own => own.is_same_booking(shift))
 }

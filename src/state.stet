@@ -179,12 +179,16 @@ pub fn State.crew(self, date: time.Date) -> List<Worker> {
     worker.id == assistant.id and worker.terms == assistant.terms and worker.hours == hours
   }
 
-  @team().map(assistant => Worker {
+  @team().map(assistant => @worker(assistant, date))
+}
+
+pub fn State.worker(self, assistant: Assistant, date: time.Date) -> Worker {
+  Worker {
     id: assistant.id,
     name: assistant.name,
     terms: assistant.terms,
     hours: @hours_on(assistant, date),
-  })
+  }
 }
 
 pub fn State.inputs(self, date: time.Date, now: Moment) -> Inputs {
@@ -455,7 +459,7 @@ pub fn State.confirmed_dates(self, from: time.Date) -> List<time.Date> {
 pub fn State.set_plan(edit self, date: time.Date, plan: Plan) {
   claim succeeds == (old self).has_room_for(date)
   claim if succeeds {
-    @plans.row(date) == plan and @plans.differs_only_at(old @plans, date)
+    @plans.row(date) == plan and @differs_only_in_plan(old self, date)
   }
 
   // It takes the place of any earlier plan in the week's hours.
@@ -484,6 +488,13 @@ pub spec fn State.has_saved(self, plans: Map<time.Date, Plan>, earlier: State) -
   every date: time.Date {
     @plans.row(date) == if plans.has(date) { plans.get(date) } else { earlier.plans.row(date) }
   }
+}
+
+// Whether everything but that date's plan is as it was in `earlier`.
+pub spec fn State.differs_only_in_plan(self, earlier: State, date: time.Date) -> Bool {
+  identical(self, State { ..earlier, plans: @plans, days: @days })
+    and @plans.differs_only_at(earlier.plans, date)
+    and every each: time.Date { @day(each) == earlier.day(each) }
 }
 
 // Notes are read afresh each time, so one that's unshared leaves the briefing at once.
