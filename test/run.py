@@ -1,6 +1,7 @@
 #!/usr/bin/env python3
-"""Runs the built server on the largest day that its limits allow, and then kills and restarts it.
-Next, the assistants take every connection that they can. Last, five of them get a busy week.
+"""Runs the built server on the largest day that its limits allow, gives its shifts away, and then
+kills and restarts it. Next, the assistants take every connection that they can. Last, five of them
+get a busy week.
 
 The test runner sets PROGRAM and PORT, and starts this in an empty folder.
 """
@@ -113,6 +114,29 @@ def check_option(employer, number):
         assert any(line.replace("+1", "").startswith(heading) for line in lines), heading
 
 
+def shifts_of(employer):
+    """Returns the times and the assistant of each shift that stands."""
+    lines = [line.split() for line in employer.accept("plan")]
+    return [(words[1], words[2].rstrip(":")) for words in lines if words[0] == "Shift"]
+
+
+def give_shifts_away(employer):
+    """Offers each shift to everyone, until somebody can take it."""
+    for name in TEAM:
+        employer.accept(f"available {name} {DATE} 4-4")
+    shifts = shifts_of(employer)
+    given = 0
+    for i, (times, name) in enumerate(shifts):
+        for other in TEAM:
+            if employer.send(f"give {name} {times.split('-')[0]} to {other}")[-1].startswith("OK "):
+                shifts[i] = (times, other)
+                given += 1
+                break
+        assert shifts_of(employer) == shifts
+    print(f"gave {given} of {len(shifts)} shifts away")
+    assert given > 0
+
+
 def plan_busy_week(employer):
     """Five assistants, whose hours don't quite stretch to ten activities a day and their gaps."""
     for name in TEAM[5:]:
@@ -175,6 +199,7 @@ try:
     for number in range(1, option_count + 1):
         check_option(employer, number)
     employer.accept(f"confirm {option_count} anyway")
+    give_shifts_away(employer)
     codes = {name: employer.accept(f"invite {name}")[-1].split()[-1] for name in TEAM}
     briefings = {name: employer.accept(f"briefing {name}") for name in TEAM}
 
