@@ -113,7 +113,8 @@
   breaks on any day and weekly hours all count. They need the skills for every duty that it was confirmed with, even
   one that NAME can no longer do.
 - It's never joined to a shift of OTHER's own, so one that it touches on the same day is in the way. Their
-  withdrawn shifts aren't, but still count against their weekly hours.
+  withdrawn shifts aren't, but still count against their weekly hours. If one of those overlaps it and isn't given
+  away, both show once the day is over.
 - Nobody else's weekly hours matter, so a shift can be given on a day when someone else is over theirs.
 - It never withdraws another shift, on any day.
 - Someone who has joined under a leaver's name is another person, and can be given that leaver's shift. If two shifts

@@ -112,6 +112,29 @@ UNCOVERED or over the funding, and is refused if anything that the option relied
 Five assistants and ten activities a day take a second or two to review, or about six if most gaps are
 only a few minutes. Other connections are answered meanwhile.
 
+## Giving a shift
+When someone agrees to take another's shift, choose its day and type `give Bo 18:00 to Cy`. That hands
+over the shift that `plan` shows for Bo at 18:00, at once and with no review. It may be a WITHDRAWN one,
+even a leaver's.
+
+      Shift 18:00-19:00 Cy: paid 2h30m (2h minimum, 30m travel)
+      Bo has a changed briefing: let them know.
+      Cy has a briefing.
+      Monday 2031-03-03: 4 shifts, 6h30m paid. All covered.
+    OK The shift is given. Leaves 0m of the week's funding.
+
+The shift keeps its times and duties, is paid on Cy's terms, and no longer counts for Bo. Notes stay
+shared as they were. The day's other WITHDRAWN shifts stay for you to give away, and once nothing else
+marks the day CHANGED, it no longer is. If Bo had a shift that was only withdrawn for being too close to
+this one, that comes back, and the reply says to tell Bo.
+
+Add `anyway` if it adds paid hours and leaves the week over the funding. Even then, it's refused, with the
+reason, if:
+- the day is over, has no plan, or has had its activities changed since it was confirmed
+- there's no such shift, or Cy has it already or isn't on the team
+- Cy couldn't work it, given their hours, skills, longest shift, other shifts, breaks or weekly hours
+- a shift of Bo's would come back in place of one that stands.
+
 ## What's proved
 The proofs are about commands that finish, once they've been read. They take the store's word for
 what it holds.
@@ -156,6 +179,15 @@ what it holds.
   day was confirmed first. It keeps every shift and duty that can still be done after those before it.
   The `WITHDRAWN` and `CHANGED` marks, and the warnings in a reply, are only tested.
 
+**Giving a shift**
+- `give` changes who works the shift that you named, and pays it on their terms. Its times and duties stay,
+  and so does everything else that's saved, notes included. It's only accepted for a day that isn't over, and
+  whose activities are those that were confirmed.
+- Even with `anyway`, it's refused if it would leave the new assistant over their weekly hours, or withdraw
+  a shift on any coming day. That the given shift then stands whole is checked on every call.
+- Without `anyway`, the week is then within its funding, or the day costs no more than it did.
+- That it's accepted whenever it may be, and the wording of its replies, are only tested.
+
 **Hours**
 - A plan's paid hours include each shift's minimum and both journeys. A week's are the sum of its
   confirmed plans from Monday to Sunday, each counted once, and what's shown as left or over is the
@@ -182,15 +214,16 @@ The search for shifts isn't proved, so each plan that it proposes is checked bef
 can't book someone outside their hours, for longer than their longest shift, without a break, or for a
 skill that they lack, or pay them by other terms than their own or beyond their weekly hours. Lengths
 and breaks include the shifts on the days around it. No plan is saved unless it has exactly its day's
-activities and keeps within weekly hours, and each `confirm` checks that the shifts which stood on the
-two days before and after it still do. A week's checks that for every other coming day, and that each of
-its own plans stands whole and starts from the right night.
+activities, and whoever it gives a new shift is within their weekly hours. Each `confirm` checks that the
+shifts which stood on the two days before and after it still do. A week's checks that for every other
+coming day, and that each of its own plans stands whole and starts from the right night.
 
 ## What's only tested
 Everything else, including reading commands, refusing places, limiting connections, giving each command
 the chosen day and its saved data, applying changes to the team and the day, which days count as over,
-and that confirmed plans survive crashes and disk faults, a week's all together or not at all. So are
-`copy week`, and that a week's option 1 is never worse than going day by day.
+and that confirmed plans and given shifts survive crashes and disk faults, a week's plans all together or
+not at all. So are `copy week`, that a refused `give` changes nothing, and that a week's option 1 is never
+worse than going day by day.
 
 The searches aren't exhaustive. On small days without gaps, background activities or weekly hours that
 run out, the shifts match the best that trying every assignment finds. On others, and for a week, a
