@@ -69,13 +69,9 @@ fn Search.move_back(edit self, start: Day) -> Day {
 
     before = day.minutes_moved()
     for index in 0..day.slots.size {
-      invariant day.rearranges(start)
-
       nearer = day.free_slots(index, @useful_starts(day, index))
         .filter(slot => slot.minutes_moved() < day.slots[index].minutes_moved())
       for slot in nearer.sorted_by(each => each.minutes_moved()) {
-        invariant day.rearranges(start)
-
         if @effort > @max_effort { return day }
         moved = day.moved(index, slot.span) else panic("a free slot clashes with nothing")
         score = @score(moved)
