@@ -136,76 +136,81 @@ reason, if:
 - a shift of Bo's would come back in place of one that stands.
 
 ## What's proved
-The proofs are about commands that finish, once they've been read. They take the store's word for
-what it holds.
+The proofs are about what a command does if it finishes. They don't cover reading what you typed, or
+keeping data on disk.
+
+A day is over once it's before yesterday, in UTC, and any other is a coming day. One that's over is
+judged by all of its confirmed shifts, so it can say "All covered" even if one was withdrawn.
 
 **Activities**
 - Every option for a day has every activity of the day. A fixed one is at exactly its time, and a
   movable one keeps its length inside its window. No two clash, in a day that's accepted or in an option
-  for it.
+  for it. For `review week`, only the fixed times, lengths and windows are proved.
 
 **Cover**
 - A two-person task counts as covered exactly when two different assistants are on shift and on duty
   for all of it, travel included. Each minute of a one-person task has someone on duty or is
   reported. An activity that lacks help gets a line in the plan that starts with `UNCOVERED`.
-- So does every stretch alone that's longer than a gap allows. A gap that's still running at 04:00
-  is handed on to the next day with its limit and the time by which someone is due, and a night that's
-  too long is reported there. Only confirmed plans hand one on. The sentence that gives that time is
-  only tested.
+- So does every stretch alone that's longer than a gap allows.
+- If a gap is still running when a confirmed day ends at 04:00, a night that's too long is reported in
+  the next day's plan. Until that day has a plan, nothing marks it UNCOVERED. You only get the sentence
+  that says when someone is due, which is only tested.
 - Moving activities that have no gap of their own never changes how long you may be alone at any time.
 - `plan`, `week`, and a day's `review` and `option`, say "All covered" exactly when every activity has its
   help and no gap is too long. Otherwise they say "UNCOVERED" in its place.
-- If a day has changed since it was confirmed, "All covered" also needs the confirmed duties to cover
-  its activities as they are now, and `plan` has an `UNCOVERED` line for each that they don't. In `plan`
-  and `week`, the days after it also have to keep the gap that it would now hand on. That every duty
-  which still helps is counted is only tested. Briefings, and the next day's review, stay with the day
-  as it was confirmed.
+- If you change a confirmed day, `plan` and `week` only say "All covered" if its confirmed duties also
+  cover the changed activities, and `plan` has an `UNCOVERED` line for each that they don't. The days
+  after it are checked against its changed gaps too. That nothing is marked UNCOVERED needlessly after
+  such a change is only tested.
+- Briefings, and the next day's `review` and `confirm`, ignore such a change until you confirm it. So that
+  review can say "All covered" for a morning that `plan` then shows as UNCOVERED.
 
 **Confirming**
 - For a day, `confirm` saves exactly the plan that was reviewed, and only if it has the day's present
   activities, and suits the team, their pay, the night before and the shifts on the days around it as
   they are now.
 - Without `anyway`, it refuses a plan that isn't all covered or that takes the week over its funding.
-  It accepts any other that's up to date, if there's room for the day and it withdraws no shift nearby.
+  That's only about this day's cover, so it may still leave the next morning uncovered. It accepts any
+  other plan that's up to date, if there's room for the day and it withdraws no shift nearby.
 - For a week, it saves exactly the plans of the option that was reviewed, and changes no other day's.
   Without `anyway`, every confirmed day of that week that isn't over is then all covered, and the week is
   within its funding. Which days are planned, the wording of its options, and that an up-to-date one is
   accepted, are only tested.
 - Even with `anyway`, no `confirm` gives someone a shift in a week that it leaves over their weekly hours.
-  Those count each minimum, journey and withdrawn shift. For a week, that's checked on every call.
+  Those count each minimum, journey and withdrawn shift. That's checked on every call.
 - No command removes a confirmed plan unless its day is erased too.
 - However the team changes, a coming day's plan books nobody outside their hours, for longer than their
   longest shift, without a break, or for a skill that they lack. That holds across 04:00 too, whichever
-  day was confirmed first. It keeps every shift and duty that can still be done after those before it.
-  The `WITHDRAWN` and `CHANGED` marks, and the warnings in a reply, are only tested.
+  day was confirmed first. Of two shifts that now clash, the earlier stays, and so does everything else
+  that can still be done. The `WITHDRAWN` and `CHANGED` marks, and the warnings in a reply, are only tested.
 
 **Giving a shift**
 - `give` changes who works the shift that you named, and pays it on their terms. Its times and duties stay,
-  and so does everything else that's saved, notes included. It's only accepted for a day that isn't over, and
-  whose activities are those that were confirmed.
+  and so does everything else that's saved, notes included, though a withdrawn shift may come back. It's only
+  accepted for a coming day whose activities are those that were confirmed.
 - Even with `anyway`, it's refused if it would leave the new assistant over their weekly hours, or withdraw
-  a shift on any coming day. That the given shift then stands whole is checked on every call.
+  a shift on any coming day. That the new assistant can work all of it is checked on every call.
 - Without `anyway`, the week is then within its funding, or the day costs no more than it did.
 - That it's accepted whenever it may be, and the wording of its replies, are only tested.
 
 **Hours**
-- A plan's paid hours include each shift's minimum and both journeys. A week's are the sum of its
-  confirmed plans from Monday to Sunday, each counted once, and what's shown as left or over is the
-  difference from the funding. Writing minutes as `1h30m`, and the assistants' lines in `week`, are only
-  tested.
+- A plan's paid hours include each shift's minimum and both journeys, as they were when the shift was
+  confirmed or given. If you change someone's minimum or travel later, their pay stays as it was, with no
+  warning, until you review and confirm that day again.
+- A week's hours are the sum of its confirmed shifts from Monday to Sunday, withdrawn ones too, and what's
+  shown as left or over is the difference from the funding. Writing minutes as `1h30m`, and the assistants'
+  lines in `week`, are only tested.
 
 **Briefings**
 - A briefing is made of exactly that assistant's shifts, with their paid time, their duties, with
   their journeys, and the notes shared with them. It marks a two-person task that has no second helper.
   Its wording is only tested.
-- A note only gains a reader from a `share` that names them, and `unshare` takes them off it.
-- Every reply to a signed-in assistant, their list of dates and their refusals too, is the same
-  whatever the notes that aren't shared with them say, whatever the activities that they have no part in
-  are called, and whatever the funding and any unconfirmed changes to a day are. The same goes for those
-  activities' places, except that a duty with no place of its own shows that of the activity that it's
-  during. This compares plans with the same team and the same shifts, so it leaves out what someone
-  might guess from their own hours, or from how long a reply takes. That another assistant is never
-  named is only tested.
+- A note only gains a reader from a `share` that names them, and `unshare` takes them off it. That a
+  newcomer never inherits a leaver's notes or shifts is only tested.
+- No reply to an assistant gives away the funding, unconfirmed changes to a day, notes that aren't shared
+  with them, or the names and places of activities that they have no part in. The exception is that a duty
+  with no place shows the place of the activity that it's during. They might still guess something from
+  their own shifts, or from how long a reply takes. That another assistant is never named is only tested.
 - Signing in only opens the employer's console if the employer's code was accepted. An assistant's
   commands only reach their own console, which changes nothing. Making and checking codes is only tested.
 
