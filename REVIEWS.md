@@ -91,3 +91,92 @@ These look deliberate, but could hurt. I saw each one, except where it says othe
    then counts as covered, and as paid to whoever dropped out. I didn't wait for a day to end to see it.
 8. **Should `review` search harder when weekly hours run out?** It may say UNCOVERED where `review week`
    covers the same day at the same times. That was 2 of the 38,000 small days.
+
+## 2027-01-09, a second review, of 5751e68
+
+Three bugs. The first is serious: a day says "All covered" while I'm alone for hours longer than my gap.
+I found no lost data, panic or leak. The code hasn't changed since the review above, so its findings stand.
+
+### What I tried
+I looked where that review didn't. All of it was on the built server.
+- Gaps together with `background`, `during` and `after`, by hand and in about 720 random five-day histories
+  that were crowded around 04:00. A separate checker went a minute at a time by README.md's words for a gap.
+  It found a hidden gap 160 times in about 7,300 reviews, always that of an activity `during` another (bug 1).
+- Input built from a known rota. All 7,480 round-the-clock days and all 682 weeks, even those with no weekly
+  hours to spare, came out "All covered". Of about 22,400 days that were known to fit, 16 were refused.
+- 4,000 confirmed days in a row, with a gap or withdrawals running through all of them. No command that I
+  then timed took a second.
+- Data saved by 28bdc21 and d3365f0, a file that can't grow, and a data folder that's linked or replaced.
+- CRLF, lines of 1,999 to 100,000 bytes, a paste followed by a half-close, and odd employer's codes.
+
+### Bugs
+The first two start on a fresh server, with `day 2031-03-03`.
+
+**1. A gap is ignored if its activity is `during` a background one that has a helper, and ends before it.**
+
+    assistant Ann
+    available Ann mon-sun 4-4
+    add work fixed 9-12 background
+    add pills fixed 11-11:15 during work gap 2h
+    add dinner fixed 19-20
+    review
+    confirm 1
+
+- Right: visits between 12:00 and 19:00, or else UNCOVERED. By README.md and `help`, a gap lasts "until your
+  next activity with a helper", and that's dinner, since work began two hours before pills. Rule 3 of NOTES.md
+  says that I'm told of any time that I'd be alone for too long.
+- Seen: `2 shifts, 4h paid. All covered.`, with nobody there from 12:00 to 19:00. It's confirmed without
+  `anyway`, and `plan` and `review week` say the same. After `change pills fixed 11:45-12`, so that the two end
+  together, a review does book visits at 14:00 and 16:10.
+
+A night is lost in the same way. With the same Ann, review and confirm these two days:
+
+    add evening fixed 18-22:30 background
+    add bed fixed 22-22:25 during evening gap 4h
+
+and on 2031-03-04, `add up fixed 10-11`. Both are "All covered", and nothing says that someone is due, though
+I'm in bed alone for 11h30m with a gap of 4h. README.md lists reporting every such stretch as proved.
+
+**2. A background activity's gap runs on past a fixed activity with a helper that's inside it.**
+
+    assistant Ann
+    available Ann mon-sun 7-23
+    add evening fixed 18-22:30 background helpers 0 gap 2h
+    add bed fixed 22-22:30 during evening gap 10h
+    review
+
+- Right: "All covered" for 2h paid, with someone due by 08:30. Bed is the next activity with a helper, so by
+  the same sentence the 2h gap ends there. Even if it should hold for all of evening, that's over at 22:30.
+  That is the answer when evening is `18-22` and bed isn't `during` it.
+- Seen: the 2h gap goes on all night. Every option is `UNCOVERED: alone 23:00-04:00+1`, and wants someone by
+  04:00. If Ann is available `4-4`, it pays for a visit at 01:00+1 instead.
+
+**3. With a space in `EMPLOYER_CODE`, the server starts but I can never sign in.** Start it with
+`EMPLOYER_CODE="correct horse battery staple"`, and type `login correct horse battery staple`.
+
+- Right: it signs me in, or else refuses to start, as it does with exit code 2 for a space at either end.
+- Seen: it starts with no warning about the code, answers `ERR Didn't expect "horse battery staple".`, and
+  closes the connection.
+
+### For the owner to decide
+These may be deliberate, but could hurt. I saw each one.
+
+1. **Should I be told when a withdrawn shift comes back?** `give` says whom to tell, but these two don't. The
+   day is "All covered" again, and relies on someone whose briefing had said `Nothing is confirmed`.
+   - With a confirmed shift, type `available Ann 2031-03-03 none`, and later `available Ann 2031-03-03 usual`.
+   - Confirm Ann for Monday 22:00-04:00+1 and Tuesday 04:00-10:00. `assistant Ann longest 8h` withdraws Tuesday's.
+     Shorten Monday's and confirm it again. The reply doesn't mention Tuesday, though she now has to be there.
+2. **Should `erase` say whom to tell, or ask first?** On a confirmed coming day it only says `is erased`. The
+   shifts are gone for good, and an assistant who has read their briefing will still come.
+3. **Should a check-in's briefing say where I am?** With `up fixed 8-9 gap 3h`, `dinner fixed 19-20` and
+   `office fixed 10-17 helpers 0 travel 45m place Town Hall`, Ann visits at 12:00 and 15:10, and it's "All
+   covered". Her briefing only says `No set tasks: check in, and be on hand`, so she'd go to an empty home.
+4. **Should an option move an activity so as to escape its own gap?** With `up fixed 8-9`, `dinner fixed 18-19`
+   and `pills movable 9-18 10m gap 2h`, option 2 moves pills to 17:50, and saves 2h50m by leaving me alone from
+   09:00 until then. The rules allow it, and the line names the move, but not that the visits have gone.
+5. **Should an activity fit inside two nested background ones?** `trip fixed 9-17 background` and
+   `work fixed 10-15 background during trip` are accepted. Lunch at 12 then can't be entered at all: `during work`
+   "clashes with trip", and `during trip` "clashes with work".
+6. **Should README.md say to stop the server before restoring its data?** When I swapped the folder for a copy
+   while it ran, the next change was answered OK, and was missing after a restart. One 12 s later was refused.
+   That's the store library's way.
