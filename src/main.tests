@@ -991,6 +991,51 @@ test "last night's gap runs on through a day that has only an errand" {
   })
 }
 
+// ## Gaps and background activities
+
+fn start_with_ann(hours: Str) {
+  enter(["day 2031-03-03", "assistant Ann", "available Ann mon-sun {hours}"])
+}
+
+// Returns the times of each shift in the day's option 1.
+fn first_option_shifts() -> List<clock.Span> {
+  say("option 1")
+    .lines()
+    .filter(line => line.starts_with("  Shift "))
+    .map(line => clock.parse_span(line.words().list()[1]))
+}
+
+test "a gap isn't ended by the activity that it's inside" {
+  with_server(() => {
+    start_with_ann("7-23")
+    enter(["add work fixed 9-12 background", "add pills fixed 11-11:15 during work gap 2h"])
+    enter(["add dinner fixed 19-20"])
+    expect review_lines()[0].contains("4 shifts, 6h paid. All covered.")
+    expect first_option_shifts().count(span => clock.parse_span("12-19").contains(span)) == 2
+
+    enter(["available Ann mon-sun 7-12 19-22"])
+    expect review_lines()[0].contains("2 shifts, 4h paid. UNCOVERED: alone 12:00-19:00.")
+    expect say("confirm 1").ends_with("To accept that, type confirm 1 anyway.")
+
+    enter(["add drink fixed 11:30-11:45 during work"])
+    expect review_lines()[0].contains("2 shifts, 4h paid. All covered.")
+  })
+}
+
+test "a bedtime gap during an evening is kept by the next day's plan" {
+  with_server(() => {
+    start_with_ann("6-23")
+    enter(["add evening fixed 18-22:30 background", "add bed fixed 22-22:25 during evening gap 8h"])
+    enter(["review"])
+    expect say("confirm 1").contains(
+      "1 shift, 4h30m paid. All covered. The next day's plan has to bring someone by 06:30."
+    )
+    enter(["day 2031-03-04", "add up fixed 10-11"])
+    expect review_lines()[0].contains("2 shifts, 2h paid. All covered.")
+    expect first_option_shifts()[0].from <= clock.parse_time("6:30")
+  })
+}
+
 // ## Shifts on either side of 04:00
 
 fn enter_night_worker() {

@@ -1,4 +1,6 @@
+import ./confirmed
 import ./samples { day_of }
+import ./shift { Duty }
 
 // Whether the rules let a plan with these activities be confirmed for a day of "wash" and "tea".
 fn may_confirm(lines: [Str]) -> Bool {
@@ -69,6 +71,30 @@ test "a confirmed plan can be erased with its day, but not by itself" {
   if is_erased { after.erase_day(date, tx.now) } else { after.plans.remove(date) }
   saved_state.run_rules(before, after, edit tx)
   expect (tx.broken_rule is none) == is_erased
+}
+
+test "a plan that was saved with a gap too long keeps its shifts, and is shown as uncovered" {
+  date = clock.parse_date("2031-03-03")
+  var state = State {}
+  var ann = state.add_assistant("Ann")
+  ann.usual_hours[0] = [clock.parse_span("7-23")]
+  state.update_assistant(ann)
+  day = day_of([
+    "work fixed 9-12 background",
+    "pills fixed 11-11:15 during work gap 2h",
+    "dinner fixed 19-20",
+  ])
+  state.set_day(date, day)
+
+  crew = state.crew(date)
+  duties = List.filled_by(3, slot => Duty { slot, span: day.slots[slot].span })
+  shifts: List<Shift> = [
+    crew[0].shift(duties[0].span, duties[..2]),
+    crew[0].shift(duties[2].span, duties[2..]),
+  ]
+  state.set_plan(date, Plan(day, crew, shifts))
+  expect confirmed.show_plan(state, date, date.start_of_day()).summary
+    == "Monday 2031-03-03: 2 shifts, 4h paid. UNCOVERED: alone 12:00-19:00."
 }
 
 test "a gap runs on through as many days without help as there's room for" {
