@@ -69,31 +69,55 @@ test "in every option, each activity is where it may be and clashes with no othe
   }
 }
 
-// Goes through the day a minute at a time. Nothing in it is inside another activity.
-fn is_ever_alone_too_long(plan: Plan, night: Overnight?) -> Bool {
-  var limits: List<Int> = [], alone: List<Int> = []
+// A gap that's running, and how long the employer has been alone during it.
+data Running { activity: Activity?, limit: Int, alone: Int = 0 }
+
+// Goes through the day a minute at a time. Returns the times that are part of a stretch that's too
+// long, and what's handed on at 04:00.
+fn model_gaps(plan: Plan, night: Overnight?) -> (List<Span>, Overnight?) {
+  var running = List<Running>(), too_long = List<Span>()
   if night is some(earlier) {
-    (limits, alone) = ([earlier.limit], [earlier.limit - earlier.due])
+    running.push(Running {
+      activity: none,
+      limit: earlier.limit,
+      alone: earlier.limit - earlier.due,
+    })
   }
 
   for minute in 0..clock.day_length {
-    for slot in plan.day.slots.filter(each => each.with_travel().from == minute) {
-      Activity { helpers, window, gap, .. } = slot.activity
-      if helpers > 0 and (window is none or gap is not none) { (limits, alone) = ([], []) }
-      if gap is some(limit) {
-        limits.push(limit)
-        alone.push(0)
+    starting = plan.day.slots.filter(slot => slot.with_travel().from == minute)
+    for slot in starting {
+      Activity { helpers, window, gap, during, .. } = slot.activity
+      if helpers > 0 and (window is none or gap is not none) {
+        running.retain(each => during is not none and during == each.activity?.name)
+      }
+    }
+
+    for slot in starting {
+      if slot.activity.gap is some(limit) {
+        running.push(Running { activity: slot.activity, limit })
       }
     }
 
     has_company = plan.shifts.any(shift => shift.span.from <= minute < shift.span.to)
-    for i, limit in limits {
-      alone[i] = if has_company { 0 } else { alone[i] + 1 }
-      if alone[i] > limit { return true }
+    for edit each in running {
+      each.alone = if has_company { 0 } else { each.alone + 1 }
+      if each.alone > each.limit {
+        too_long.push(Span { from: max(minute + 1 - each.alone, 0), to: minute + 1 })
+      }
     }
   }
 
-  false
+  handed_on = running.map(each => each.limit).min().map(limit => Overnight {
+    due: max(running.map(each => each.limit - each.alone).min() else limit, 0),
+    limit,
+  })
+
+  (clock.merge(too_long), handed_on)
+}
+
+fn expect_gaps_of_model(plan: Plan, night: Overnight?) {
+  expect (plan.long_gaps(), plan.overnight_after()) == model_gaps(plan, night)
 }
 
 data Errand { is_movable: Bool, has_helper: Bool, gap: Small? }
@@ -115,7 +139,53 @@ test "whatever an option moves, it reports a gap exactly when one is too long" (
   crew: List<Worker> = [worker_of(1, "Ann", "6-10 {11 + 2 * day_off}-2")]
   day = day.arrange(lines.map(line => samples.activity_of(line)))
   for option in options_for(Inputs { day, crew, overnight }) {
-    expect option.plan.long_gaps().is_empty() != is_ever_alone_too_long(option.plan, overnight)
+    expect_gaps_of_model(option.plan, overnight)
+  }
+}
+
+fn Errand.details(self) -> Text {
+  limit = if @gap is some(hours) { "{1 + 2 * hours}h" } else { "none" }
+  "helpers {if @has_helper { 1 } else { 0 }} gap {limit}"
+}
+
+// A background activity of four hours that begins at `start`, with two others inside it. There's
+// another activity before it, and one after it if the day has room.
+fn nested_day(errands: [Errand; 5], start: Int, inner_starts: [Small; 2], has_travel: Bool) -> Day {
+  end = start + 4
+  travel = if has_travel and end < 28 { "20m" } else { "0" }
+  var lines: List<Text> = [
+    "up fixed 7-8 {errands[0].details()}",
+    "out fixed {start % 24}-{end % 24} background travel {travel} {errands[1].details()}",
+  ]
+  for i, offset in inner_starts {
+    from = start + 2 * i + offset % 2
+    timing = if errands[2 + i].is_movable {
+      "movable {start % 24}-{end % 24} 1h prefer {from % 24}"
+    } else {
+      "fixed {from % 24}-{(from + 1) % 24}"
+    }
+
+    lines.push("in{i} {timing} during out {errands[2 + i].details()}")
+  }
+
+  if end < 20 { lines.push("tea fixed 20-21 {errands[4].details()}") }
+  day_of(lines.map(line => line[..]))
+}
+
+test "inside another activity or around one, a gap is kept, or reported just where it's too long" (
+  errands: [Errand; 5],
+  start: Small,
+  inner_starts: [Small; 2],
+  has_travel: Bool,
+  hours: Small,
+) {
+  day = nested_day(errands, [9, 12, 18, 24, 24][start], inner_starts, has_travel)
+  overnight = Overnight { due: 200, limit: 240 }
+  times = ["4-4", "7-23", "7-13 20-22", "7-8 18-4", "4-5"][hours]
+  crew: List<Worker> = [worker_of(1, "Ann longest 24h", times)]
+  for option in options_for(Inputs { day, crew, overnight }) {
+    expect_gaps_of_model(option.plan, overnight)
+    if times == "4-4" { expect option.plan.long_gaps() == [] }
   }
 }
 

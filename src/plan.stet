@@ -3,7 +3,7 @@
 import server/store
 import ./activity { Slot }
 import ./clock { day_length, Minute, Span }
-import ./day { Day }
+import ./day { Day, fit_together }
 import ./gaps { Overnight }
 import ./nearby { is_clear, Nearby }
 import ./shift { Allowance, Duty, Shift, Worker }
@@ -426,6 +426,31 @@ fn Plan.left_at(self) -> Minute {
   claim result == 0 or any shift in @shifts { shift.span.to == result }
 
   @shifts.map(shift => shift.span.to).max() else 0
+}
+
+// **No gap is lost.** Until some other activity takes place, apart from one that it's inside, an
+// activity's gap is enforced, and at 04:00 it's handed on. This doesn't rely on gaps.stet's rule.
+pub proof fn no_gap_is_lost(plan: Plan, slot: Slot, limit: Int, until: Minute) {
+  require fit_together(plan.day.slots), plan.day.slots.has(slot), slot.activity.gap == limit
+  require every other in plan.day.slots {
+    other == slot
+      or slot.activity.during == other.activity.name
+      or other.with_travel().to <= slot.with_travel().from
+      or until <= other.with_travel().from
+  }
+
+  claim every stretch: Span {
+    if slot.with_travel().from <= stretch.from
+        and stretch.to <= until
+        and stretch.size() > limit
+        and plan.is_alone(stretch) {
+      any gap in plan.long_gaps() { gap.contains(stretch) }
+    }
+  }
+
+  claim if until == day_length {
+    plan.overnight_after() is some(night) and night.limit <= limit
+  }
 }
 
 // **Through the night.** If the employer is alone from one evening into the next morning, for
