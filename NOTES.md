@@ -24,6 +24,8 @@
 11. A week is confirmed exactly as I reviewed it, all of its planned days or none, even in a crash.
 12. Giving a shift changes only who works that shift, and what it pays.
 13. A `give` that's answered OK survives a crash, and one that's refused changes nothing.
+14. Wherever an activity sits, inside another or not, I'm never alone for longer than its gap allows, unless
+    that's shown as UNCOVERED.
 
 ## Other rules
 

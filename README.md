@@ -69,8 +69,8 @@ digit, or `needs` followed by a skill that someone on the team has. Any other de
 `place` becomes part of the place.
 
 A day runs from 04:00 to 04:00, and `01:00+1` is after midnight. A gap runs on through a movable
-activity that has no gap, wherever that is placed, and so does one that's handed on at 04:00. Time with
-any assistant restarts the count.
+activity that has no gap, wherever that is placed, and so does one that's handed on at 04:00. It's never
+ended by an activity that its own is `during`. Time with any assistant restarts the count.
 
 Each day is entered, paid and briefed by itself, but a review allows for the shifts that are confirmed
 around it. Someone's shifts that meet at 04:00 count as one against their longest shift, and any others
@@ -151,7 +151,7 @@ judged by all of its confirmed shifts, so it can say "All covered" even if one w
 - A two-person task counts as covered exactly when two different assistants are on shift and on duty
   for all of it, travel included. Each minute of a one-person task has someone on duty or is
   reported. An activity that lacks help gets a line in the plan that starts with `UNCOVERED`.
-- So does every stretch alone that's longer than a gap allows.
+- So does every stretch alone that's longer than a gap allows, whether or not its activity is inside another.
 - If a gap is still running when a confirmed day ends at 04:00, a night that's too long is reported in
   the next day's plan. Until that day has a plan, nothing marks it UNCOVERED. You only get the sentence
   that says when someone is due, which is only tested.

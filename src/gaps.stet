@@ -21,13 +21,13 @@ pub spec fn is_too_long(day: Day, overnight: Overnight?, stretch: Span) -> Bool 
   }
 }
 
-// Whether a gap runs on between these two times. Any activity in between has no helper, or is
-// movable and has no gap of its own.
+// Whether a gap runs on between these two times. Any activity that begins in between has no helper,
+// or is movable and has no gap of its own.
 pub spec fn runs_on(day: Day, from: Int, to: Int) -> Bool {
-  to <= from or every slot in day.slots {
+  every slot in day.slots {
     slot.activity.helpers == 0
       or (slot.activity.window is not none and slot.activity.gap is none)
-      or slot.with_travel().to <= from
+      or slot.with_travel().from < from
       or to <= slot.with_travel().from
   }
 }
@@ -123,14 +123,15 @@ fn night_watch(day: Day, earlier: Overnight) -> Watch? {
   Watch { span, limit: earlier.limit, head_start: earlier.limit - earlier.due }
 }
 
-// When a gap that's running at `now` ends, or else the end of the day.
+// When a gap that's running at `now` ends, or else the end of the day. An activity that has already
+// begun doesn't end it, since the gap's own may be inside that one.
 pub fn gap_end(day: Day, now: Minute) -> Minute {
   claim result >= now
   claim every until: Minute { (until <= result) == runs_on(day, now, until) }
 
   day.slots
-      .filter(slot => slot.activity.ends_gaps() and slot.with_travel().to > now)
-      .map(slot => max(slot.with_travel().from, now))
+      .filter(slot => slot.activity.ends_gaps() and slot.with_travel().from >= now)
+      .map(slot => slot.with_travel().from)
       .min()
     else day_length
 }

@@ -89,7 +89,7 @@ pub const help: List<Text> = [
   "  helpers 0|1|2: how many assistants it needs, which is 1 unless you say",
   "  needs SKILL|none: what each of them has to be able to do",
   "  travel 20m|20m/10m: your journeys there and back, with the helpers",
-  "  gap 2h|none: the longest you may be alone, from its start until your next activity with a helper that is fixed or has a gap of its own",
+  "  gap 2h|none: the longest you may be alone, from its start until your next activity with a helper that is fixed or has a gap of its own. One that it's during never ends it",
   "  background|foreground: whether it may contain other activities, and change hands",
   "  during NAME|none: the background activity that it takes place inside",
   "  place TEXT|none: where it is, which takes the rest of the line",
