@@ -1036,6 +1036,33 @@ test "a bedtime gap during an evening is kept by the next day's plan" {
   })
 }
 
+test "an evening's short gap stops with it, if bed has a helper and a gap of its own" {
+  with_server(() => {
+    start_with_ann("7-23")
+    enter(["add evening fixed 18-22:30 background helpers 0 gap 2h"])
+    enter(["add bed fixed 22-22:30 during evening gap 10h"])
+    expect review_lines()[0].contains(
+      "2 shifts, 2h paid. All covered. The next day's plan has to bring someone by 08:30."
+    )
+    expect clock.parse_span("18-22").contains(first_option_shifts()[0])
+
+    enter([each("change bed gap none", "change bed helpers 0")])
+    expect review_lines()[0].contains("UNCOVERED: alone 23:00-04:00+1.")
+  })
+}
+
+test "nor is its gap handed on when the evening lasts until 04:00" {
+  with_server(() => {
+    start_with_ann("4-4")
+    enter(["add evening fixed 1-4 background helpers 0 gap 2h"])
+    enter(["add bed fixed 2:30-3 during evening gap 7h"])
+    expect review_lines()[0]
+      .contains("1 shift, 1h paid. All covered. The next day's plan has to bring someone by 10:00.")
+    enter(["day 2031-03-04", "add up fixed 10-11", "review", "confirm 1", "review week"])
+    expect say("confirm 1").contains("2 shifts, 2h paid. All covered.")
+  })
+}
+
 // ## Shifts on either side of 04:00
 
 fn enter_night_worker() {
