@@ -18,6 +18,7 @@ pub spec fn is_too_long(day: Day, overnight: Overnight?, stretch: Span) -> Bool 
       and stretch.to - stretch.from > limit
       and slot.with_travel().from <= stretch.from
       and runs_on(day, slot.with_travel().to, stretch.to)
+      and (stretch.to <= slot.with_travel().to or not is_taken_over(day, slot))
   }
 }
 
@@ -32,6 +33,18 @@ pub spec fn runs_on(day: Day, from: Int, to: Int) -> Bool {
   }
 }
 
+// Whether a background activity's gap stops at its end, since one inside it has a helper and a gap
+// that's still running then. Two that are each during the other both keep their gaps.
+pub spec fn is_taken_over(day: Day, outer: Slot) -> Bool {
+  any inner in day.slots {
+    inner.activity.during == outer.activity.name
+      and outer.activity.during != inner.activity.name
+      and inner.activity.helpers > 0
+      and inner.activity.gap is not none
+      and runs_on(day, inner.with_travel().to, outer.with_travel().to)
+  }
+}
+
 // Whether a gap is still running when the day ends, and by itself would hand on `night`.
 pub spec fn hands_on(day: Day, overnight: Overnight?, left_at: Int, night: Overnight) -> Bool {
   (overnight is some(earlier) and night_hands_on(day, earlier, left_at, night))
@@ -41,6 +54,7 @@ pub spec fn hands_on(day: Day, overnight: Overnight?, left_at: Int, night: Overn
 pub spec fn slot_hands_on(day: Day, slot: Slot, left_at: Int, night: Overnight) -> Bool {
   slot.activity.gap == night.limit
     and runs_on(day, slot.with_travel().to, day_length)
+    and not is_taken_over(day, slot)
     and night.due == max(max(slot.with_travel().from, left_at) + night.limit - day_length, 0)
 }
 

@@ -106,6 +106,15 @@ fn model_gaps(plan: Plan, night: Overnight?) -> (List<Span>, Overnight?) {
         too_long.push(Span { from: max(minute + 1 - each.alone, 0), to: minute + 1 })
       }
     }
+
+    for slot in plan.day.slots.filter(each => each.with_travel().to == minute + 1) {
+      name = slot.activity.name
+      if running.any(
+        each => each.activity is some(own) and own.during == name and own.helpers > 0
+      ) {
+        running.retain(each => each.activity?.name != name)
+      }
+    }
   }
 
   handed_on = running.map(each => each.limit).min().map(limit => Overnight {

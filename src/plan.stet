@@ -453,6 +453,14 @@ pub proof fn no_gap_is_lost(plan: Plan, slot: Slot, limit: Int, until: Minute) {
   }
 }
 
+// **All of a background activity.** Its gap is enforced until it ends, whatever is inside it.
+pub proof fn gap_holds_throughout(plan: Plan, slot: Slot, stretch: Span) {
+  require plan.day.slots.has(slot), slot.with_travel().contains(stretch), plan.is_alone(stretch)
+  require slot.activity.gap is some(limit) and stretch.size() > limit
+
+  claim any gap in plan.long_gaps() { gap.contains(stretch) }
+}
+
 // **Through the night.** If the employer is alone from one evening into the next morning, for
 // longer than an activity's gap and before anything ends that gap, the second day's plan reports
 // it.
@@ -467,6 +475,7 @@ pub proof fn long_night_is_reported(
   require evening.to == day_length, first.is_alone(evening)
   require morning.from == 0, second.is_alone(morning)
   require gaps.runs_on(first.day, bed.with_travel().to, day_length)
+  require not gaps.is_taken_over(first.day, bed)
   require gaps.runs_on(second.day, 0, morning.to)
   require bed.activity.gap is some(limit) and evening.size() + morning.size() > limit
 
