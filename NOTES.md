@@ -56,6 +56,7 @@
 - Cover comes before cost. If only one of two helpers can be found, that one is still booked, and
   their briefing says that the second is missing.
 - A gap is kept by someone staying on, or by a visit of at least 10 minutes.
+- Two background activities that are each `during` the other both keep their gaps.
 - A gap that's still running at 04:00 goes on into the next day, once its own day is confirmed. It
   goes on through any confirmed days that have no activity which ends it.
 

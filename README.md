@@ -72,6 +72,10 @@ A day runs from 04:00 to 04:00, and `01:00+1` is after midnight. A gap runs on t
 activity that has no gap, wherever that is placed, and so does one that's handed on at 04:00. It's never
 ended by an activity that its own is `during`. Time with any assistant restarts the count.
 
+A background activity's gap holds for all of that activity, journeys included. It stops at the end if one
+inside it has a helper, and a gap of its own that's still running then. So an evening's `gap 2h` gives way
+to the `gap 10h` of a bedtime during it. Otherwise it runs on like any other.
+
 Each day is entered, paid and briefed by itself, but a review allows for the shifts that are confirmed
 around it. Someone's shifts that meet at 04:00 count as one against their longest shift, and any others
 need a break between them.

@@ -89,12 +89,20 @@ pub proof fn moving_lifts_no_gap(day: Day, moved: Day, overnight: Overnight?) {
 
 // During `span`, the employer is never to be alone for more than `limit` at a stretch. They've
 // already been alone for `head_start` when it begins.
-pub data Watch { span: Span, limit: Length, head_start: Length = 0 }
+pub data Watch {
+  span: Span,
+  limit: Length,
+  head_start: Length = 0,
+  is_taken_over: Bool = false,  // If so, it stops even if `span` lasts until 04:00.
+}
+
+fn Watch.outlasts_the_day(self) -> Bool { @span.to == day_length and not @is_taken_over }
 
 // A gap that runs on from the day before. Someone is needed by `due`, and then every `limit`.
 pub data Overnight { due: Minute, limit: Length } where due <= limit
 
-// An activity's gap applies from its start until the next one that ends gaps.
+// An activity's gap applies from its start until the next one that ends gaps, or only until its own
+// end if one that's inside it takes over.
 pub fn watches(day: Day, overnight: Overnight?) -> List<Watch> {
   claim every stretch: Span {
     is_too_long(day, overnight, stretch) == any watch in result { watch.forbids(stretch) }
@@ -122,7 +130,19 @@ fn slot_watch(day: Day, slot: Slot) -> Watch? {
 
   limit = try slot.activity.gap
   Span { from, to } = slot.with_travel()
+  if day.slots.any(inner => takes_over(day, inner, slot)) {
+    return Watch { span: Span { from, to }, limit, is_taken_over: true }
+  }
+
   Watch { span: Span { from, to: gap_end(day, to) }, limit }
+}
+
+fn takes_over(day: Day, inner: Slot, outer: Slot) -> Bool {
+  inner.activity.is_during(outer.activity)
+    and not outer.activity.is_during(inner.activity)
+    and inner.activity.helpers > 0
+    and inner.activity.gap is not none
+    and gap_end(day, inner.with_travel().to) >= outer.with_travel().to
 }
 
 fn night_watch(day: Day, earlier: Overnight) -> Watch? {
@@ -209,7 +229,7 @@ pub fn overnight_after(day: Day, overnight: Overnight?, left_at: Minute) -> Over
 
 // Someone who is overdue already is needed as soon as the next day begins.
 fn Watch.carried_over(self, left_at: Minute) -> Overnight? {
-  if @span.to < day_length { return none }
+  if not @outlasts_the_day() { return none }
   Overnight { due: max(@due_from(left_at) - day_length, 0), limit: @limit }
 }
 
@@ -223,7 +243,7 @@ pub fn first_deadline(watches: [Watch], from: Int, to: Int, given_up_until: Int)
   var first: Deadline? = none
   for watch in watches {
     due = max(watch.due_from(from), given_up_until)
-    end = if watch.span.to == day_length { to } else { min(to, watch.span.to) }
+    end = if watch.outlasts_the_day() { to } else { min(to, watch.span.to) }
     if due < min(end, first?.due else end) { first = Deadline { due, end, limit: watch.limit } }
   }
 

@@ -1063,6 +1063,15 @@ test "nor is its gap handed on when the evening lasts until 04:00" {
   })
 }
 
+test "two activities that are each during the other both keep their gaps" {
+  with_server(() => {
+    start_with_ann("7-23")
+    enter(["add a fixed 20-23 background gap 2h", "add b fixed 20-23 background during a gap 9h"])
+    enter(["change a during b"])
+    expect review_lines()[0].contains("UNCOVERED: alone 23:00-04:00+1.")
+  })
+}
+
 // ## Shifts on either side of 04:00
 
 fn enter_night_worker() {

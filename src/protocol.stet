@@ -91,6 +91,7 @@ pub const help: List<Text> = [
   "  travel 20m|20m/10m: your journeys there and back, with the helpers",
   "  gap 2h|none: the longest you may be alone, from its start until your next activity with a helper that is fixed or has a gap of its own. One that it's during never ends it",
   "  background|foreground: whether it may contain other activities, and change hands",
+  "    Its gap holds for all of it, and stops at its end if one inside it has a helper, and a gap that's still running then",
   "  during NAME|none: the background activity that it takes place inside",
   "  place TEXT|none: where it is, which takes the rest of the line",
   "change NAME DETAILS: change an activity's time or details",
