@@ -2328,3 +2328,95 @@ test "whatever fails, a shift is given whole or not at all, and one that's answe
     expect plan == given or plan == before
   })
 }
+
+// ## Whom to tell
+
+// Types the line, and returns the lines of its reply that say to let someone know about a date.
+fn told_by(line: Str) -> List<Text> {
+  reply = say(line)
+  expect not reply.starts_with("ERR")
+  reply.lines()
+    .filter(each => each.contains("2031") and each.ends_with(": let them know."))
+    .map(each => "{each.trim()}")
+}
+
+const back_on_monday = "Ann has a shift or duty back on Monday 2031-03-03: let them know."
+const back_on_tuesday = "Ann has a shift or duty back on Tuesday 2031-03-04: let them know."
+const lost_on_monday = "Ann has lost a shift on Monday 2031-03-03: let them know."
+
+fn confirm_hoist_day() {
+  start_with_ann("7-23")
+  enter(["assistant Ann skills hoist", "add up fixed 8-9 needs hoist", "review", "confirm 1"])
+}
+
+test "when a withdrawn shift or duty comes back, the reply says whom to tell" {
+  with_server(() => {
+    confirm_hoist_day()
+    (withdraw, bring_back) = each(
+      ("available Ann 2031-03-03 none", "available Ann 2031-03-03 usual"),
+      ("assistant Ann skills none", "assistant Ann skills hoist"),
+    )
+    expect told_by(withdraw) == []
+    expect told_by(bring_back) == [back_on_monday]
+    expect not say(bring_back).contains("know")
+  })
+}
+
+test "erase says to tell whoever had a shift standing, if the day isn't over" {
+  with_server(() => {
+    confirm_hoist_day()
+    (today, hours, told) = each(
+      ("2031-03-04", "usual", true),
+      ("2031-03-04", "none", false),
+      ("2031-03-05", "usual", false),
+    )
+    set_today(today)
+    enter(["available Ann 2031-03-03 {hours}"])
+    expect told_by("erase 2031-03-03") == if told { [lost_on_monday] } else { [] }
+    expect say("plan").ends_with("hasn't been confirmed.")
+  })
+}
+
+// Ann's Tuesday morning is withdrawn, since it's too long along with Monday night.
+fn withdraw_tuesday_morning() {
+  start_with_ann("4-4")
+  confirm_day("2031-03-03", "night fixed 22-4")
+  confirm_day("2031-03-04", "morning fixed 4-10")
+  enter(["assistant Ann longest 8h", "day 2031-03-03"])
+}
+
+test "whichever command brings back the next day's shift says whom to tell" {
+  with_server(() => {
+    withdraw_tuesday_morning()
+    (first, line) = each(
+      ("change night fixed 22-23; review", "confirm 1"),
+      ("change night fixed 22-23; review week", "confirm 1"),
+      ("assistant Bo; available Bo mon 4-4", "give Ann 22 to Bo"),
+      ("team", "available Ann mon none"),
+      ("team", "erase 2031-03-03"),
+    )
+    enter(first.split(';').list())
+    told = told_by(line)
+    expect told.has(back_on_tuesday)
+    expect told.has(lost_on_monday) == line.starts_with("erase")
+    expect say("week").lines()[1] == "  Tuesday 2031-03-04: 1 shift, 6h paid. All covered."
+  })
+}
+
+test "so does confirming a day again, if it gives someone a duty that was withdrawn" {
+  with_server(() => {
+    confirm_hoist_day()
+    enter(["available Ann mon 9-23", "change up fixed 9-10", each("review", "review week")])
+    expect told_by("confirm 1") == [back_on_monday]
+  })
+}
+
+test "erase also says to tell someone whose later shift is pushed out by one that comes back" {
+  with_server(() => {
+    confirm_three_close_shifts()
+    expect told_by("erase 2031-03-24") == [
+      "Ann has lost a shift on Monday 2031-03-24, Tuesday 2031-03-25: let them know.",
+      "Ann has a shift or duty back on Tuesday 2031-03-25: let them know.",
+    ]
+  })
+}
