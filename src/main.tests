@@ -2420,3 +2420,141 @@ test "erase also says to tell someone whose later shift is pushed out by one tha
     ]
   })
 }
+
+// ## Four days of any commands, against what the assistants read in their briefings
+
+type Which = Int where 0 <= it < 4  // From Monday 2031-03-03.
+
+type Order =
+  | set_terms(Person, u8)
+  | set_hours(Person, Which, u8)
+  | plan_again(Which, routine: u8, is_whole_week: Bool)
+  | give(Which, shift: u8, Person)
+  | erase(Which)
+  | wait_a_day
+
+type Orders = List<Order> where it.size <= 6
+
+const rota_routines: List<Text> = [
+  "4-4",
+  "4-10",
+  "22-4",
+  "22-23",
+  "8-9 needs hoist",
+  "4-7 helpers 2",
+  "4:30-3:30 needs hoist",
+]
+
+const rota_terms: List<Text> = [
+  "longest 24h", "longest 8h", "skills hoist", "skills none", "travel 0", "travel 2h", "minimum 3h",
+]
+
+fn march(day: Int) -> Text { "2031-03-0{3 + day}" }
+
+// For each day, the withdrawn shifts, and each person's shifts and duties, such as "Shift
+// 08:00-09:00" and "08:00-09:00 task".
+data Seen { withdrawn: List<Text>, work: List<List<Text>> }
+
+fn read_days() -> List<Seen> {
+  List.filled_by(4, day => {
+    _ = send("other", "day {march(day)}")
+    Seen {
+      withdrawn: send("other", "plan").lines().filter_map(line => {
+        "Shift {(try line.strip_prefix("  WITHDRAWN shift ")).cut_text(": ").0}"
+      }),
+      work: Person.all.map(person => {
+        send("other", "briefing {person.name}")
+          .lines()
+          .filter(line => line.starts_with("  ") and not line.contains("No set tasks"))
+          .map(line => "{line.trim().trim_prefix("UNCOVERED ").cut(',').0.cut_text(": ").0}")
+      }),
+    }
+  })
+}
+
+// Types all of the order but its last line, which it returns.
+fn prepare(order: Order) -> Text {
+  match order {
+    :set_terms(person, choice) => "assistant {person.name} {rota_terms[choice % rota_terms.size]}"
+    :set_hours(person, day, choice) =>
+      "available {person.name} {march(day)} {["none", "usual", "7-23"][choice % 3]}"
+    :plan_again(day, routine, is_whole_week) => {
+      enter(["day {march(day)}"])
+      _ = say("remove task")
+      enter(["add task fixed {rota_routines[routine % rota_routines.size]}"])
+      _ = say(if is_whole_week { "review week" } else { "review" })
+      "confirm 1 anyway"
+    }
+    :give(day, choice, person) => {
+      enter(["day {march(day)}"])
+      shifts = say("plan").lines().filter_map(line => line.cut_text("hift ").1)
+      shift = shifts.filter(each => each.has('-')).get(choice % 2) else return "plan"
+      "give {shift.words().list()[1].trim_suffix(":")} {shift.cut('-').0} to {person.name} anyway"
+    }
+    :erase(day) => "erase {march(day)}"
+    :wait_a_day => "team"
+  }
+}
+
+fn says(reply: Str, person: Person, what: Str, day: Int) -> Bool {
+  reply.lines().any(line => {
+    line.starts_with("  {person.name} {what} on ")
+      and line.contains(march(day))
+      and line.ends_with(": let them know.")
+  })
+}
+
+test "whatever the command, its reply names just who has work back, or has lost it to an erase" (
+  routines: [u8; 4],
+  orders: Orders,
+) {
+  set_time_limit(120s)
+  with_server(() => {
+    sign_in("other")
+    for person in Person.all {
+      enter(["assistant {person.name} skills hoist longest 24h"])
+      enter(["available {person.name} mon-sun 4-4"])
+    }
+
+    for day in 0..4 { enter([prepare(:plan_again(day, routines[day], false))]) }
+
+    // It starts by withdrawing some of Ann's work, and ends by letting her do all of it.
+    start: List<Order> = [:set_terms(:ann, 1), :set_terms(:ann, 3)]
+    end: List<Order> = [:set_terms(:ann, 0), :set_terms(:ann, 2), :erase(1)]
+    var today = 0, before = read_days()
+    for order in start + orders + end {
+      if order is :wait_a_day {
+        today += 1
+        set_today(march(today))
+        before = read_days()
+      }
+
+      reply = say(prepare(order))
+      after = read_days()
+      for day in 0..4 {
+        is_replaced = match order {
+          :plan_again(each, _, is_whole_week) => each == day or is_whole_week
+          :give(each, _, _) => each == day
+          else => false
+        }
+
+        for person in Person.all {
+          (had, has) = (before[day].work[Int(person)], after[day].work[Int(person)])
+          gained = has.filter(work => not had.has(work))
+          is_told = says(reply, person, "has a shift or duty back", day)
+
+          // Work on a plan that has been replaced may be new, and never have been withdrawn.
+          is_back =
+            gained.any(work => not is_replaced or before[day].withdrawn.has("{work} {person.name}"))
+          expect if is_back { is_told } else { not is_told or not gained.is_empty() }
+
+          has_lost = had.any(work => work.starts_with("Shift") and not has.has(work))
+          expect says(reply, person, "has lost a shift", day)
+            == (order is :erase(_) and has_lost and day >= today - 1)
+        }
+      }
+
+      before = after
+    }
+  })
+}
