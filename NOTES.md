@@ -1,11 +1,5 @@
 # Notes
 
-## Open questions about the spec
-- **If NAME has another shift that was only withdrawn for being too close to the one that I give away, should it
-  come back?** It does, as any withdrawn shift does once it can be worked, and the reply says to tell them. I read
-  "changes only who works that shift" as being about what's confirmed. If it would push out a shift that stands,
-  `give` is refused.
-
 ## Rules that must always hold
 1. My fixed activities are never dropped or moved, whatever that would save.
 2. A movable activity is never dropped either, and stays inside the window that I gave it.
@@ -26,6 +20,7 @@
 13. A `give` that's answered OK survives a crash, and one that's refused changes nothing.
 14. Wherever an activity sits, inside another or not, I'm never alone for longer than its gap allows, unless
     that's shown as UNCOVERED.
+15. No command brings back someone's shift or duty on a coming day without telling me to let them know.
 
 ## Other rules
 
@@ -119,7 +114,9 @@
   withdrawn shifts aren't, but still count against their weekly hours. If one of those overlaps it and isn't given
   away, both show once the day is over.
 - Nobody else's weekly hours matter, so a shift can be given on a day when someone else is over theirs.
-- It never withdraws another shift, on any day.
+- If NAME has another shift that was only withdrawn for being too close to the given one, it comes back, as any
+  withdrawn shift does once it can be worked, and the reply says to tell them.
+- It never withdraws another shift, on any day, so it's refused if one that came back would push out one that stands.
 - Someone who has joined under a leaver's name is another person, and can be given that leaver's shift. If two shifts
   have the same name and start, a WITHDRAWN one is given first.
 - Confirming the day again replaces its given shifts too, even from a review that was made before the `give`.
@@ -128,6 +125,9 @@
 - A server has one employer.
 - A briefing exists only once its day is confirmed, and never names another assistant. The server
   sends nothing by itself, so the employer tells an assistant when theirs has changed.
+- When a day is confirmed again or a shift is given, someone's withdrawn work counts as coming back if they get a
+  shift at the same times, or a duty in an activity of the same name at any time.
+- `erase` also names someone whose shift on a later day is pushed out by one that it brings back.
 - Assistants don't see a change to a day until it's confirmed again, even if their task now needs two.
 - A duty with no place shows that of the activity that it's `during`, even if it travels elsewhere.
 - Sharing and unsharing a note take effect at once.

@@ -139,6 +139,17 @@ reason, if:
 - Cy couldn't work it, given their hours, skills, longest shift, other shifts, breaks or weekly hours
 - a shift of Bo's would come back in place of one that stands.
 
+## Whom to tell
+The server sends nothing by itself. A withdrawn shift or duty comes back as soon as it can be worked again,
+and its assistant may have read that nothing is confirmed. So whichever command brings one back on a coming
+day says whom to tell, and about which days:
+
+      Ann has a shift or duty back on Tuesday 2031-03-04: let them know.
+
+`erase` goes ahead without asking, and names everyone whose standing shift it removes from a coming day:
+
+      Ann has lost a shift on Monday 2031-03-03: let them know.
+
 ## What's proved
 The proofs are about what a command does if it finishes. They don't cover reading what you typed, or
 keeping data on disk.
@@ -231,8 +242,8 @@ coming day, and that each of its own plans stands whole and starts from the righ
 Everything else, including reading commands, refusing places, limiting connections, giving each command
 the chosen day and its saved data, applying changes to the team and the day, which days count as over,
 and that confirmed plans and given shifts survive crashes and disk faults, a week's plans all together or
-not at all. So are `copy week`, that a refused `give` changes nothing, and that a week's option 1 is never
-worse than going day by day.
+not at all. So are `copy week`, that a refused `give` changes nothing, whom a reply says to tell, and that a
+week's option 1 is never worse than going day by day.
 
 The searches aren't exhaustive. On small days without gaps, background activities or weekly hours that
 run out, the shifts match the best that trying every assignment finds. On others, and for a week, a

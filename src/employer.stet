@@ -14,6 +14,7 @@ import ./reply { Reply }
 import ./review { Review }
 import ./state { database, State }
 import ./team_commands
+import ./telling
 import ./week_review { WeekReview }
 
 // What one connection is working on.
@@ -35,10 +36,10 @@ pub fn Session.respond(edit self, request: Request) -> Reply {
   match request {
     :help => Reply { lines: protocol.help, summary: "Those are the commands." }
     :team(command) =>
-      with_warnings(change(state => team_commands.run(edit state, command, now)), now)
+      with_warnings(change(now, state => team_commands.run(edit state, command, now)), now)
     :invite(name) => {
       code = codes.new_code()
-      change(state => team_commands.invite(edit state, name, code))
+      change(now, state => team_commands.invite(edit state, name, code))
     }
     :list_team(on) => team_commands.list(database.state(), on)
     :choose_day(date) => {
@@ -49,13 +50,13 @@ pub fn Session.respond(edit self, request: Request) -> Reply {
     :show_day => day_commands.show(database.state(), @date())
     :day(command) => {
       date = @date()
-      reply = change(state => day_commands.run(edit state, date, command))
+      reply = change(now, state => day_commands.run(edit state, date, command))
       Reply { ..reply, lines: reply.lines + confirmed.edit_warnings(database.state(), date, now) }
     }
     :copy_week(source) => copy_week(@date(), source, now)
     :note(command) => {
       date = @date()
-      change(state => note_commands.run(edit state, date, command))
+      change(now, state => note_commands.run(edit state, date, command))
     }
     :list_notes => note_commands.list(database.state(), @date())
     :review => {
@@ -74,7 +75,7 @@ pub fn Session.respond(edit self, request: Request) -> Reply {
     }
     :confirm(number, is_anyway) => {
       reviewing = @current_review()
-      reply = change(state => match reviewing {
+      reply = change(now, state => match reviewing {
         :day(review) => review.confirm(edit state, number, is_anyway, now)
         :week(review) => review.confirm(edit state, number, is_anyway, now)
       })
@@ -83,9 +84,9 @@ pub fn Session.respond(edit self, request: Request) -> Reply {
     }
     :give(handover) => {
       date = @date()
-      change(state => giving.give(edit state, date, handover, now))
+      change(now, state => giving.give(edit state, date, handover, now))
     }
-    :set_funding(minutes) => change(state => {
+    :set_funding(minutes) => change(now, state => {
       state.funded = minutes
       Reply { summary: "{length_text(minutes)} are funded each week." }
     })
@@ -98,7 +99,7 @@ pub fn Session.respond(edit self, request: Request) -> Reply {
 
 // An empty day may have a confirmed plan, which doesn't cover what it's filled with.
 fn copy_week(date: time.Date, source: time.Date, now: Moment) -> Reply {
-  change(state => {
+  change(now, state => {
     (filled, reply) = day_commands.copy_week(edit state, date, source)
     var warnings = filled.flat_map(each => confirmed.edit_warnings(state, each, now))
     warnings.dedup()
@@ -108,11 +109,12 @@ fn copy_week(date: time.Date, source: time.Date, now: Moment) -> Reply {
 
 // The day's shifts may have been keeping a later one withdrawn, which can push out another.
 fn erase(date: time.Date, now: Moment) -> Reply {
-  change(state => {
-    before = state.shifts_around(date, now)
+  change(now, state => {
+    before = copy state
     state.erase_day(date, now)
-    is_upset = state.shifts_around(date, now) != before
-    lines = if is_upset { confirmed.warnings(state, now) } else { [] }
+    is_upset = state.shifts_around(date, now) != before.shifts_around(date, now)
+    warnings = if is_upset { confirmed.warnings(state, now) } else { [] }
+    lines = warnings + telling.lost_lines(before, state, now)
     Reply { lines, summary: "{date_text(date)} is erased." }
   })
 }
@@ -135,6 +137,11 @@ fn Session.date(self) -> time.Date {
   @chosen_date else fail because("Choose a day first, as in day 2027-01-11.")
 }
 
-fn change(apply: pure fn(edit State) -> Reply fails Refusal uses nothing) -> Reply {
-  database.change(rules.no_caller(), (state, _) => apply(edit state))
+// Every change goes through here, so whichever one brings back withdrawn work says whom to tell.
+fn change(now: Moment, apply: pure fn(edit State) -> Reply fails Refusal uses nothing) -> Reply {
+  database.change(rules.no_caller(), (state, _) => {
+    before = copy state
+    reply = apply(edit state)
+    Reply { ..reply, lines: reply.lines + telling.regained_lines(before, state, now) }
+  })
 }

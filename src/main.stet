@@ -10,6 +10,7 @@ import server/config
 import server/listener
 import server/saved_state
 import ./connections { Connections }
+import ./employer
 import ./giving
 import ./note_commands
 import ./review
@@ -29,6 +30,9 @@ claim never uses state.State.set_plan except [
 
 // And every change to who may read a note meets those of note_commands.run.
 claim never uses state.State.set_notes except [note_commands.run]
+
+// No change skips the step that says whom to tell about work that has come back.
+claim never uses saved_state.Database.change except [employer.change]
 
 data Options is cli.Cli {
   listen: net.Address,  // where the employer and the assistants connect

@@ -640,7 +640,10 @@ test "a withdrawn shift comes back if the assistant is available after all" {
     enter(["available Bo 2027-01-11 none"])
     expect say("plan").contains("  WITHDRAWN shift 07:30-07:45 Bo")
     expect not say("briefing Bo").contains("Shift")
-    expect say("available Bo 2027-01-11 usual").starts_with("OK")
+    expect say("available Bo 2027-01-11 usual").lines() == [
+      "  Bo has a shift or duty back on Monday 2027-01-11: let them know.",
+      "OK Bo: Available 2027-01-11 07:00-09:00.",
+    ]
     expect say("briefing Bo") == briefing_for_bo
   })
 }
@@ -2418,6 +2421,17 @@ test "erase also says to tell someone whose later shift is pushed out by one tha
       "Ann has lost a shift on Monday 2031-03-24, Tuesday 2031-03-25: let them know.",
       "Ann has a shift or duty back on Tuesday 2031-03-25: let them know.",
     ]
+  })
+}
+
+test "when two connections bring a shift back at once, just one is told" {
+  with_server(() => {
+    confirm_hoist_day()
+    enter(["available Ann mon none"])
+    sign_in("other")
+    lines = [("me", "available Ann mon 7-23"), ("other", "available Ann 2031-03-03 8-9")]
+    replies = simulate(only: [], () => tasks.map(lines, ((name, line)) => send(name, line)))
+    expect replies.count(reply => reply.contains(back_on_monday)) == 1
   })
 }
 

@@ -78,6 +78,7 @@ pub const help: List<Text> = [
   "  weekly 30h|none: the most that they may be paid for from Monday to Sunday, which even anyway doesn't lift",
   "available NAME mon-fri,sun 07:00-12:00 18:00-23:00|none: set their usual hours",
   "available NAME DATE 07:00-12:00|none|usual: set their hours on one date",
+  "  Whichever command brings back a withdrawn shift or duty says whom to tell, and about which days",
   "invite NAME: make a code for them to read their briefings with, in place of any old one",
   "leaver NAME: take an assistant off the team",
   "team [DATE]: list the assistants",
@@ -112,7 +113,7 @@ pub const help: List<Text> = [
   "give NAME TIME to OTHER [anyway]: hand the shift that plan shows for NAME at TIME to OTHER, at once, even if it's WITHDRAWN. It needs anyway if it adds paid hours and leaves the week over the funding",
   "week: compare its week's confirmed plans with the funding, and with each assistant's weekly hours",
   "briefing NAME: show exactly what that assistant sees for the day",
-  "erase DATE: delete a day's activities, notes and plan, and once it's over, the hours set for that date",
+  "erase DATE: delete a day's activities, notes and plan, and once it's over, the hours set for that date. It doesn't ask first, and says whom to tell about the shifts that go",
   "quit: leave",
 ]
 

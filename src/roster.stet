@@ -57,6 +57,29 @@ pub fn State.first_withdrawal(
   none
 }
 
+// Visits each coming day whose plan doesn't stand as it did in `earlier`, with what stood then and
+// what stands now. `earlier` has to be a copy from the same change.
+pub fn State.each_restaffed_day(
+  self,
+  earlier: State,
+  now: Moment,
+  visit: fn(time.Date, Plan, Plan?),
+) {
+  // Most changes touch nothing that decides which shifts stand, and needn't go through the days.
+  if @plans.all_changes(earlier.plans, (_, _, _) => false)
+      and @assistants.all_changes(earlier.assistants, (_, _, _) => false)
+      and @special_hours.all_changes(earlier.special_hours, (_, _, _) => false) {
+    return
+  }
+
+  var before = Roster(earlier, now), after = Roster(self, now)
+  for date in earlier.confirmed_dates(from: clock.first_open_date(now)) {
+    stood = before.staffed_plan(date) else panic("a confirmed date has a plan")
+    stands = after.staffed_plan(date)
+    if stands != stood { visit(date, stood, stands) }
+  }
+}
+
 // Whether the day is over, or every shift that stood on it in `earlier` still does.
 pub spec fn State.keeps_shifts_of(self, earlier: State, date: time.Date, now: Moment) -> Bool {
   date < clock.first_open_date(now)
