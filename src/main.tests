@@ -2572,3 +2572,72 @@ test "whatever the command, its reply names just who has work back, or has lost 
     }
   })
 }
+
+// ## A change of pay
+
+const changed_mark = " CHANGED since: review and confirm it again."
+
+fn confirm_two_hours() {
+  start_with_ann("7-22")
+  enter(["funding 4h", "add wash fixed 8-9", "add dinner fixed 18-19", "review", "confirm 1"])
+}
+
+test "a day is marked CHANGED while its pay is out of date, and the week shows both totals" {
+  with_server(() => {
+    confirm_two_hours()
+    (plan, week) = (say("plan"), say("week"))
+    expect say("assistant Ann minimum 30m").starts_with("OK")
+    expect (say("plan"), say("week")) == (plan, week)
+
+    expect say("assistant Ann minimum 3h travel 30m").lines()[0]
+      == "  Monday 2031-03-03: 2 shifts, 2h paid. All covered.{changed_mark}"
+    if each(false, true) {
+      restart()
+      enter(["day 2031-03-03"])
+    }
+
+    expect say("plan") == "{plan}{changed_mark}"
+    expect hours_lines() == [
+      "Ann: 2h paid.",
+      "On present terms, the week comes to 8h. OVER the week's funding by 4h.",
+      "OK 2h paid in all. Leaves 2h of the week's funding.",
+    ]
+
+    enter(["assistant Ann minimum 1h travel 0m"])
+    expect (say("plan"), say("week")) == (plan, week)
+  })
+}
+
+test "a week's review plans a day whose pay is out of date" {
+  with_server(() => {
+    confirm_two_hours()
+    enter(["assistant Ann minimum 3h travel 30m"])
+    expect review_week().ends_with("2 shifts, 8h paid. All covered. OVER the week's funding by 4h.")
+    expect say("confirm 1").ends_with("To accept that, type confirm 1 anyway.")
+    enter(["confirm 1 anyway"])
+    expect not say("week").contains("CHANGED")
+    expect hours_lines() == ["Ann: 8h paid.", "OK 8h paid in all. OVER the week's funding by 4h."]
+  })
+}
+
+test "out-of-date pay doesn't stop a give, and goes with the last shift that had it" {
+  with_server(() => {
+    confirm_two_hours()
+    enter(["assistant Ann minimum 3h", "assistant Bo", "available Bo mon 7-22"])
+    expect say("give Ann 8 to Bo").contains("2 shifts, 2h paid. All covered.{changed_mark}")
+    expect hours_lines()[2]
+      == "On present terms, the week comes to 4h. Leaves 0m of the week's funding."
+    enter(["give Ann 18 to Bo"])
+    expect not say("week").contains("CHANGED") and not say("week").contains("present terms")
+  })
+}
+
+test "a day is marked even if its changes of pay cancel out, and no funding is set" {
+  with_server(() => {
+    start_with_ann("7-22")
+    enter(["assistant Ann minimum 2h", "add wash fixed 8-9", "add out fixed 16-19"])
+    enter(["review", "confirm 1", "assistant Ann minimum 1h travel 15m"])
+    expect say("plan").ends_with("2 shifts, 5h paid. All covered.{changed_mark}")
+    expect hours_lines()[1] == "On present terms, the week comes to 5h."
+  })
+}
