@@ -9,8 +9,19 @@ import ./reply { Reply }
 import ./state { State }
 import ./weekly_text
 
+const changed_mark = " CHANGED since: review and confirm it again."
+
+// **Old pay.** Whether it's a coming day on which a standing shift isn't paid what its assistant's
+// present terms give. Such a day is always marked.
+pub spec fn has_old_pay(state: State, date: time.Date, now: Moment) -> Bool {
+  date >= clock.first_open_date(now)
+    and state.current_plan(date, now) is some(current)
+    and not current.is_paid_up_to_date(state.crew(date))
+}
+
 pub fn show_plan(state: State, date: time.Date, now: Moment) -> Reply {
   claim succeeds == (state.current_plan(date, now) is not none)
+  claim if succeeds and has_old_pay(state, date, now) { result.summary.ends_with(changed_mark) }
   claim if succeeds
       and state.current_plan(date, now) is some(current)
       and state.wanted_plan(date, now) is some(wanted) {
@@ -46,6 +57,10 @@ pub fn show_week(state: State, date: time.Date, now: Moment) -> Reply {
         and state.wanted_plan(each, now) is some(wanted) {
       result.lines[i] == plan_line(state, each, current, wanted)
     }
+  }
+
+  claim every i, each in clock.week_of(date) {
+    if has_old_pay(state, each, now) { result.lines[i].ends_with(changed_mark) }
   }
 
   budget = state.budget(date, except: none)
@@ -108,7 +123,7 @@ fn plan_line(state: State, date: time.Date, current: Plan, wanted: Plan) -> Text
   claim result.starts_with("{date_text(date)}: {plan_text.summary(current, wanted)}")
 
   warning = if is_changed(state, date, current, wanted) {
-    " CHANGED since: review and confirm it again."
+    changed_mark
   } else if current.long_gaps() != wanted.long_gaps() {
     " An earlier day has CHANGED: confirm that again first."
   } else {

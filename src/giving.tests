@@ -146,7 +146,35 @@ fn check_give(edit state: State, choice: u8, other: Person, is_anyway: Bool, now
     == workable(state, after, now).map(i => (after[i].from, after[i].shift.assistant))
 }
 
-test "a shift is given exactly when it may be, and nothing else that's confirmed changes" (
+// Checks which days `week` marks, and its total on present terms, for the Saturday and the Sunday.
+fn check_old_pay(state: State, now: Moment) {
+  stints = saved_stints(state)
+  var repaid = copy stints
+  for i in workable(state, stints, now) {
+    Stint { day, shift, .. } = stints[i]
+    if date_of(day) < clock.first_open_date(now) { continue }
+    present = state.assistant(shift.name).terms
+    repaid[i].shift = Shift { ..shift, minimum: present.minimum, travel: present.travel }
+  }
+
+  lines = confirmed.show_week(state, date_of(0), now).lines
+  var has_any = false
+  for day in 0..2 {
+    has_old_pay = List.filled_by(stints.size, i => i).any(i => {
+      stints[i].day == day and pay_in_week([repaid[i]], day) != pay_in_week([stints[i]], day)
+    })
+
+    is_withdrawn = state.current_plan(date_of(day), now) != state.confirmed_plan(date_of(day))
+    expect lines[5 + day].contains("CHANGED") == (has_old_pay or is_withdrawn)
+    has_any = has_any or has_old_pay
+  }
+
+  total = "On present terms, the week comes to {length_text(pay_in_week(repaid, 0))}"
+  expect lines.filter(line => line.contains("terms")).map(line => "{line.cut('.').0}")
+    == if has_any { [total] } else { [] }
+}
+
+test "a shift is given exactly when it may be, nothing else changes, and old pay is marked" (
   days: [u8; 3],
   steps: Steps,
 ) {
@@ -183,6 +211,8 @@ test "a shift is given exactly when it may be, and nothing else that's confirmed
       :set_funding(hours) => state.funded = Int(hours) % 16 * 60
       :wait_a_day => now += 24h
     }
+
+    check_old_pay(state, now)
   }
 
   // Last, every shift is offered to everyone.

@@ -240,6 +240,17 @@ pub spec fn Plan.pays(self, crew: [Worker]) -> Bool {
   }
 }
 
+// Whether each shift comes to what its assistant's minimum and travel would give, whatever they were.
+pub spec fn Plan.is_paid_up_to_date(self, crew: [Worker]) -> Bool {
+  every shift in @shifts {
+    if crew.first_where(each => each.id == shift.assistant) is some(worker) {
+      length = shift.span.to - shift.span.from
+      max(length, shift.minimum) + 2 * shift.travel
+        == max(length, worker.terms.minimum) + 2 * worker.terms.travel
+    }
+  }
+}
+
 fn has_terms_of(crew: [Worker], shift: Shift) -> Bool {
   terms = crew.first_where(each => each.id == shift.assistant)?.terms else return false
   (shift.minimum, shift.travel) == (terms.minimum, terms.travel)

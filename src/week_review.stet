@@ -80,6 +80,8 @@ fn week_to_plan(state: State, date: time.Date, now: Moment) -> Week? {
 }
 
 fn needs_planning(state: State, date: time.Date, now: Moment) -> Bool {
+  claim if confirmed.has_old_pay(state, date, now) { result }
+
   if date < clock.first_open_date(now) { return false }
   (some(current), some(wanted)) = (state.current_plan(date, now), state.wanted_plan(date, now))
     else return not state.day(date).slots.is_empty()
