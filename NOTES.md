@@ -21,6 +21,7 @@
 14. Wherever an activity sits, inside another or not, I'm never alone for longer than its gap allows, unless
     that's shown as UNCOVERED.
 15. No command brings back someone's shift or duty on a coming day without telling me to let them know.
+16. No coming shift stands on out-of-date pay unless its day is marked CHANGED.
 
 ## Other rules
 
@@ -76,6 +77,9 @@
   the days. A shift is withdrawn whole, and of two that are now too close together, or too long
   where they meet at 04:00, the later one goes. So it does if they were saved that way.
   A withdrawn shift still counts against the funding until it's given away, or the day is confirmed again.
+- Pay is out of date shift by shift, and by what it comes to. So new terms that give a shift the same pay mark
+  nothing, and changes that cancel out over a day still mark it. The week's total on present terms counts
+  withdrawn shifts, and days that are over, at their confirmed pay.
 - A day before yesterday (in UTC) is over, and keeps the shifts that it was confirmed with, even any that
   were withdrawn. Those count against the next day, so a shift there that relied on their absence is withdrawn
   until its own day is over, with no warning. If each shift in a run clashes with the next, those after it

@@ -116,6 +116,17 @@ UNCOVERED or over the funding, and is refused if anything that the option relied
 Five assistants and ten activities a day take a second or two to review, or about six if most gaps are
 only a few minutes. Other connections are answered meanwhile.
 
+## A change of pay
+A shift is paid by the minimum and travel that its assistant had when it was confirmed or given. While their
+present terms would give a standing shift other pay, its day is marked CHANGED, unless that day is over. The
+reply to the change names those days, and `review week` plans them. Meanwhile `week` adds a line:
+
+      On present terms, the week comes to 8h. OVER the week's funding by 4h.
+    OK 2h paid in all. Leaves 2h of the week's funding.
+
+That withdraws nothing, and doesn't stop a `give`. Every other figure and limit goes by the confirmed pay,
+until the day is confirmed again or the shift is given.
+
 ## Giving a shift
 When someone agrees to take another's shift, choose its day and type `give Bo 18:00 to Cy`. That hands
 over the shift that `plan` shows for Bo at 18:00, at once and with no review. It may be a WITHDRAWN one,
@@ -197,7 +208,7 @@ judged by all of its confirmed shifts, so it can say "All covered" even if one w
 - However the team changes, a coming day's plan books nobody outside their hours, for longer than their
   longest shift, without a break, or for a skill that they lack. That holds across 04:00 too, whichever
   day was confirmed first. Of two shifts that now clash, the earlier stays, and so does everything else
-  that can still be done. The `WITHDRAWN` and `CHANGED` marks, and the warnings in a reply, are only tested.
+  that can still be done. The `WITHDRAWN` and `CHANGED` marks for this, and the warnings in a reply, are only tested.
 
 **Giving a shift**
 - `give` changes who works the shift that you named, and pays it on their terms. Its times and duties stay,
@@ -210,8 +221,10 @@ judged by all of its confirmed shifts, so it can say "All covered" even if one w
 
 **Hours**
 - A plan's paid hours include each shift's minimum and both journeys, as they were when the shift was
-  confirmed or given. If you change someone's minimum or travel later, their pay stays as it was, with no
-  warning, until you review and confirm that day again.
+  confirmed or given.
+- While a standing shift on a coming day isn't paid what its assistant's present terms give, `plan` and `week`
+  mark that day CHANGED, and `week` has one more line. What that line says, the warning in the change's reply,
+  and that no day is marked needlessly, are only tested.
 - A week's hours are the sum of its confirmed shifts from Monday to Sunday, withdrawn ones too, and what's
   shown as left or over is the difference from the funding. Writing minutes as `1h30m`, and the assistants'
   lines in `week`, are only tested.

@@ -2,6 +2,7 @@
 import time
 import ./briefing_text
 import ./clock { date_text, length_text }
+import ./funding { Budget }
 import ./plan { Plan }
 import ./plan_text
 import ./refusal { because }
@@ -19,13 +20,17 @@ pub spec fn has_old_pay(state: State, date: time.Date, now: Moment) -> Bool {
     and not current.is_paid_up_to_date(state.crew(date))
 }
 
+spec fn has_old_pay_in_week(state: State, date: time.Date, now: Moment) -> Bool {
+  any each in clock.week_of(date) { has_old_pay(state, each, now) }
+}
+
 pub fn show_plan(state: State, date: time.Date, now: Moment) -> Reply {
   claim succeeds == (state.current_plan(date, now) is not none)
   claim if succeeds and has_old_pay(state, date, now) { result.summary.ends_with(changed_mark) }
   claim if succeeds
       and state.current_plan(date, now) is some(current)
       and state.wanted_plan(date, now) is some(wanted) {
-    result.summary == plan_line(state, date, current, wanted)
+    result.summary == plan_line(state, date, current, wanted, now)
       and plan_text.lines(current).is_prefix_of(result.lines)
       and every line in plan_text.uncovered_lines(wanted) { result.lines.has(line) }
   }
@@ -37,7 +42,7 @@ pub fn show_plan(state: State, date: time.Date, now: Moment) -> Reply {
   ) else fail because("{date_text(date)} hasn't been confirmed.")
   var lines = plan_text.lines(current) + withdrawn_lines(confirmed, current)
   lines.append(plan_text.uncovered_lines(wanted).filter(line => not lines.has(line)))
-  Reply { lines, summary: plan_line(state, date, current, wanted) }
+  Reply { lines, summary: plan_line(state, date, current, wanted, now) }
 }
 
 fn withdrawn_lines(confirmed: Plan, current: Plan) -> List<Text> {
@@ -51,11 +56,14 @@ fn withdrawn_lines(confirmed: Plan, current: Plan) -> List<Text> {
 pub fn show_week(state: State, date: time.Date, now: Moment) -> Reply {
   spec week = state.budget(date, except: none)
   claim result.summary == "{length_text(week.used)} paid in all. {week.text_after(0)}"
-  claim result.lines.size == clock.week_of(date).size + weekly_text.lines(state, date, now).size
+  claim result.lines.size
+    == clock.week_of(date).size
+      + weekly_text.lines(state, date, now).size
+      + if has_old_pay_in_week(state, date, now) { 1 } else { 0 }
   claim every i, each in clock.week_of(date) {
     if state.current_plan(each, now) is some(current)
         and state.wanted_plan(each, now) is some(wanted) {
-      result.lines[i] == plan_line(state, each, current, wanted)
+      result.lines[i] == plan_line(state, each, current, wanted, now)
     }
   }
 
@@ -66,9 +74,29 @@ pub fn show_week(state: State, date: time.Date, now: Moment) -> Reply {
   budget = state.budget(date, except: none)
   Reply {
     lines: clock.week_of(date).map(each => day_line(state, each, now))
-      + weekly_text.lines(state, date, now),
+      + weekly_text.lines(state, date, now)
+      + present_terms_lines(state, date, budget, now),
     summary: "{length_text(budget.used)} paid in all. {budget.text_after(0)}",
   }
+}
+
+// Returns a line with what the week would come to, if any of its pay is out of date.
+fn present_terms_lines(state: State, date: time.Date, budget: Budget, now: Moment) -> List<Text> {
+  claim result.size == if has_old_pay_in_week(state, date, now) { 1 } else { 0 }
+
+  var changes = List<Int>()
+  week = clock.week_of(date)
+  for i, each in week {
+    invariant changes.is_empty() == every done in week[..i] { not has_old_pay(state, done, now) }
+
+    current = state.current_plan(each, now) else continue
+    changes += pay_changes(state, each, current, now)
+  }
+
+  if changes.is_empty() { return [] }
+  extra = changes.sum()
+  funding = if budget.funded is none { "" } else { " {budget.text_after(extra)}" }
+  ["On present terms, the week comes to {length_text(budget.used + extra)}.{funding}"]
 }
 
 pub fn show_briefing(state: State, date: time.Date, name: Str, now: Moment) -> Reply {
@@ -76,12 +104,12 @@ pub fn show_briefing(state: State, date: time.Date, name: Str, now: Moment) -> R
   briefing_text.reply(assistant.name, date, state.briefing(assistant.id, date, now))
 }
 
-// Returns a line for each coming day whose plan no longer works as it was confirmed.
+// Returns a line for each coming day whose plan no longer works, or pays, as it was confirmed.
 pub fn warnings(state: State, now: Moment) -> List<Text> {
   var lines = List<Text>()
   state.each_coming_plan(now, (date, current, wanted) => {
-    if is_upset(state, date, current) or falls_short(current, wanted) {
-      lines.push(plan_line(state, date, current, wanted))
+    if is_upset(state, date, current, now) or falls_short(current, wanted) {
+      lines.push(plan_line(state, date, current, wanted, now))
     }
   })
 
@@ -92,7 +120,7 @@ pub fn warnings(state: State, now: Moment) -> List<Text> {
 pub fn edit_warnings(state: State, edited: time.Date, now: Moment) -> List<Text> {
   edited.through(edited.plus_days(1) else edited).filter_map(date => {
     (current, wanted) = (try state.current_plan(date, now), try state.wanted_plan(date, now))
-    if falls_short(current, wanted) { plan_line(state, date, current, wanted) } else { none }
+    if falls_short(current, wanted) { plan_line(state, date, current, wanted, now) } else { none }
   })
 }
 
@@ -103,26 +131,35 @@ fn falls_short(current: Plan, wanted: Plan) -> Bool {
   plan_text.uncovered_lines(wanted).any(line => not known.has(line))
 }
 
-fn is_upset(state: State, date: time.Date, current: Plan) -> Bool {
+fn is_upset(state: State, date: time.Date, current: Plan, now: Moment) -> Bool {
   confirmed = state.confirmed_plan(date) else return false
-  current.shifts != confirmed.shifts or current.has_gap_beyond(confirmed)
+  current.shifts != confirmed.shifts
+    or current.has_gap_beyond(confirmed)
+    or not pay_changes(state, date, current, now).is_empty()
+}
+
+// A day that's over was paid on the terms of its time.
+fn pay_changes(state: State, date: time.Date, current: Plan, now: Moment) -> List<Int> {
+  if date < clock.first_open_date(now) { [] } else { current.pay_changes(state.crew(date)) }
 }
 
 // Whether the day is marked CHANGED.
-pub fn is_changed(state: State, date: time.Date, current: Plan, wanted: Plan) -> Bool {
-  current.day.activities() != wanted.day.activities() or is_upset(state, date, current)
+pub fn is_changed(state: State, date: time.Date, current: Plan, wanted: Plan, now: Moment) -> Bool {
+  current.day.activities() != wanted.day.activities() or is_upset(state, date, current, now)
 }
 
 pub fn day_line(state: State, date: time.Date, now: Moment) -> Text {
+  claim if has_old_pay(state, date, now) { result.ends_with(changed_mark) }
+
   (some(current), some(wanted)) = (state.current_plan(date, now), state.wanted_plan(date, now))
     else return "{date_text(date)}: not confirmed."
-  plan_line(state, date, current, wanted)
+  plan_line(state, date, current, wanted, now)
 }
 
-fn plan_line(state: State, date: time.Date, current: Plan, wanted: Plan) -> Text {
+fn plan_line(state: State, date: time.Date, current: Plan, wanted: Plan, now: Moment) -> Text {
   claim result.starts_with("{date_text(date)}: {plan_text.summary(current, wanted)}")
 
-  warning = if is_changed(state, date, current, wanted) {
+  warning = if is_changed(state, date, current, wanted, now) {
     changed_mark
   } else if current.long_gaps() != wanted.long_gaps() {
     " An earlier day has CHANGED: confirm that again first."

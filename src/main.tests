@@ -626,7 +626,7 @@ test "a confirmed shift is withdrawn once there's no time to get home and back b
   with_server(() => {
     enter(["assistant Ann", "available Ann mon 7-15", "day 2027-01-11"])
     enter(["add wash fixed 7-8", "add tea fixed 9:30-10:30", "review", "confirm 1"])
-    expect say("assistant Ann travel 45m").starts_with("OK")
+    expect say("assistant Ann travel 45m").contains("2 shifts, 2h paid. All covered. CHANGED")
     expect say("assistant Ann travel 46m").contains("1 shift, 1h paid. UNCOVERED: tea. CHANGED")
 
     // Without the first shift, she can work the second after all.
@@ -1674,15 +1674,18 @@ test "confirming a week doesn't withdraw a shift in the next by bringing another
 test "a week's option allows for a kept shift that only stands because another is withdrawn" {
   with_server(() => {
     enter_night_worker()
-    enter(["assistant Ann longest 24h"])
+    enter(["assistant Ann longest 24h minimum 2h30"])
     confirm_day("2031-03-24", "bed fixed 2:30-3:30")
     confirm_day("2031-03-25", "out fixed 4:30-3:30 background")
     confirm_day("2031-03-26", "turn fixed 4:30-5:30")
-    enter(["assistant Ann travel 45m", "day 2031-03-24", "change bed fixed 22-23"])
+
+    // Wednesday's pay comes to the same, so it's kept.
+    enter(["assistant Ann travel 45m minimum 1h", "day 2031-03-24", "change bed fixed 22-23"])
+    expect say("review week").contains("OK Reviewing Monday 2031-03-24, Tuesday 2031-03-25. ")
     expect review_week().contains("UNCOVERED: Tuesday 2031-03-25. ")
     enter(["confirm 1 anyway"])
     expect plans_on([25])[0].contains("Shift 04:30-03:00+1 Ann")
-    expect plans_on([26])[0].ends_with("1 shift, 1h paid. All covered.")
+    expect plans_on([26])[0].ends_with("1 shift, 2h30m paid. All covered.")
   })
 }
 
@@ -2176,7 +2179,10 @@ test "a given shift leaves a break before or after the new assistant's own" {
       "Di works {times} on Monday 2031-03-03, and needs a break of 1h32m between shifts.",
     )
     enter(["assistant Di travel 45m", "give Ann {second} to Di anyway"])
-    expect not say("plan").contains("CHANGED")
+
+    // Di's first shift is still paid without her travel.
+    expect say("plan").ends_with("4 shifts, 6h30m paid. All covered.{changed_mark}")
+    expect not say("plan").contains("WITHDRAWN")
   })
 }
 
@@ -2269,7 +2275,12 @@ test "giving a shift doesn't withdraw one on the next day by bringing another ba
     enter(["assistant Bo", "available Bo mon-sun 4-4", "day 2031-03-24"])
     expect_refusal("give Ann 2:30 to Bo anyway", pushed_out_on("Tuesday 2031-03-25"))
     enter(["day 2031-03-25", "give Ann 4:30 to Bo", "day 2031-03-24", "give Ann 2:30 to Bo"])
-    expect not say("week").contains("CHANGED")
+
+    // Ann's last shift is still paid without her travel.
+    expect say("week").lines()[..2] == [
+      "  Monday 2031-03-24: 1 shift, 1h paid. All covered.",
+      "  Tuesday 2031-03-25: 2 shifts, 2h paid. All covered.{changed_mark}",
+    ]
   })
 }
 
@@ -2281,7 +2292,8 @@ test "nor does it on the same day" {
     enter(["assistant Ann travel 45m", "assistant Bo", "available Bo mon 4-4"])
     expect_refusal("give Ann 7 to Bo anyway", pushed_out_on("Monday 2031-03-24"))
     enter(["give Ann 11 to Bo"])
-    expect say("give Ann 7 to Bo").contains("3 shifts, 3h paid. All covered.\n")
+    expect say("give Ann 7 to Bo").contains("3 shifts, 3h paid. All covered.{changed_mark}\n")
+    expect not say("plan").contains("WITHDRAWN")
   })
 }
 

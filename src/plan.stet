@@ -6,7 +6,7 @@ import ./clock { day_length, Minute, Span }
 import ./day { Day, fit_together }
 import ./gaps { Overnight }
 import ./nearby { is_clear, Nearby }
-import ./shift { Allowance, Duty, Shift, Worker }
+import ./shift { Allowance, Duty, pay_for, Shift, Worker }
 import ./team { AssistantId }
 import ./words { is_same_name }
 
@@ -240,7 +240,8 @@ pub spec fn Plan.pays(self, crew: [Worker]) -> Bool {
   }
 }
 
-// Whether each shift comes to what its assistant's minimum and travel would give, whatever they were.
+// Whether each shift comes to what its assistant's minimum and travel would give, whatever they
+// were.
 pub spec fn Plan.is_paid_up_to_date(self, crew: [Worker]) -> Bool {
   every shift in @shifts {
     if crew.first_where(each => each.id == shift.assistant) is some(worker) {
@@ -249,6 +250,17 @@ pub spec fn Plan.is_paid_up_to_date(self, crew: [Worker]) -> Bool {
         == max(length, worker.terms.minimum) + 2 * worker.terms.travel
     }
   }
+}
+
+// For each shift whose pay is out of date, how many minutes more its assistant's terms give now.
+pub fn Plan.pay_changes(self, crew: [Worker]) -> List<Int> {
+  claim result.is_empty() == @is_paid_up_to_date(crew)
+
+  @shifts.filter_map(shift => {
+    terms = try crew.first_where(each => each.id == shift.assistant)?.terms
+    change = pay_for(shift.span, terms.minimum, terms.travel) - shift.paid_minutes()
+    if change == 0 { none } else { change }
+  })
 }
 
 fn has_terms_of(crew: [Worker], shift: Shift) -> Bool {

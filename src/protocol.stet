@@ -76,6 +76,7 @@ pub type NoteCommand =
 pub const help: List<Text> = [
   "assistant NAME [skills A,B|none] [minimum 1h] [travel 15m] [longest 12h] [weekly 30h|none]: add or change an assistant",
   "  weekly 30h|none: the most that they may be paid for from Monday to Sunday, which even anyway doesn't lift",
+  "  If a new minimum or travel would change a standing shift's pay, its coming day is marked CHANGED, and keeps the old pay until you confirm it again",
   "available NAME mon-fri,sun 07:00-12:00 18:00-23:00|none: set their usual hours",
   "available NAME DATE 07:00-12:00|none|usual: set their hours on one date",
   "  Whichever command brings back a withdrawn shift or duty says whom to tell, and about which days",
@@ -111,7 +112,7 @@ pub const help: List<Text> = [
   "confirm N [anyway]: choose one, even if it's uncovered or over the funding. After review week, it confirms all of the planned days",
   "plan: show the day's confirmed plan",
   "give NAME TIME to OTHER [anyway]: hand the shift that plan shows for NAME at TIME to OTHER, at once, even if it's WITHDRAWN. It needs anyway if it adds paid hours and leaves the week over the funding",
-  "week: compare its week's confirmed plans with the funding, and with each assistant's weekly hours",
+  "week: compare its week's confirmed plans with the funding, and with each assistant's weekly hours. If any pay is out of date, it also gives the total on present terms",
   "briefing NAME: show exactly what that assistant sees for the day",
   "erase DATE: delete a day's activities, notes and plan, and once it's over, the hours set for that date. It doesn't ask first, and says whom to tell about the shifts that go",
   "quit: leave",

@@ -85,7 +85,7 @@ fn needs_planning(state: State, date: time.Date, now: Moment) -> Bool {
   if date < clock.first_open_date(now) { return false }
   (some(current), some(wanted)) = (state.current_plan(date, now), state.wanted_plan(date, now))
     else return not state.day(date).slots.is_empty()
-  confirmed.is_changed(state, date, current, wanted)
+  confirmed.is_changed(state, date, current, wanted, now)
 }
 
 // What confirming each day's option 1 in date order would give.
