@@ -278,6 +278,30 @@ test "the option that saves hours says what it moves" {
   })
 }
 
+test "no option moves an activity for the same cover and pay" {
+  with_server(() => {
+    enter(["day 2031-03-03", "assistant Ann", "available Ann mon 7-10 15-17 22-23"])
+    enter(["add wash fixed 8-9 gap 2h", "add nap movable 9-21 1h helpers 0 gap 45m"])
+    enter(["add bed fixed 22-23"])
+    options = review_lines()
+    expect options[0].contains(
+      "3 shifts, 5h paid. UNCOVERED: alone 10:00-15:00, alone 17:00-22:00."
+    )
+    expect not options.any(line => line.contains("Moves"))
+  })
+}
+
+test "no option moves an activity to cover less" {
+  with_server(() => {
+    enter(["day 2031-03-03", "assistant Ann minimum 3h longest 4h weekly 8h", "assistant Bo"])
+    enter(["available Ann mon 7-23", "available Bo mon 17-18"])
+    enter(["add work fixed 8-13 background gap 3h", "add post movable 14-21 1h"])
+    options = review_lines()
+    expect options[0].contains(" 8h paid. UNCOVERED: ")
+    expect not options.any(line => line.contains("Moves"))
+  })
+}
+
 // ## Confirming
 
 test "options are compared with what the week's other days leave of the funding" {
