@@ -1,6 +1,7 @@
 import ./activity { Activity }
 import ./clock { Span }
 import ./day
+import ./plan_text
 import ./samples { day_of, worker_of }
 
 fn moved_plan(lines: [Str], crew: List<Worker>) -> Plan? {
@@ -208,6 +209,42 @@ test "an errand that nobody can help with doesn't restart the count of time alon
   options = options_for(Inputs { day: day_of(lines), crew })
   expect options[0].plan.long_gaps() == [clock.parse_span("8-16")]
   expect not options.any(option => option.aim is :moved)
+}
+
+// Reads the tasks that lack a helper, the minutes that are UNCOVERED and the pay from the lines
+// that `option` shows. Only an activity called work may change hands, and none needs two helpers.
+fn as_shown(plan: Plan) -> (Int, Int, Int) {
+  var tasks = 0, minutes = 0, paid = 0
+  for line in plan_text.lines(plan) {
+    words = line.words().list()
+    if words[0] == "Shift" { paid += clock.parse_length(words[4]) }
+    if words[0] != "UNCOVERED" { continue }
+
+    needed = line.cut_text(" needs a helper for ").1
+    if needed is not none and words[2] != "work:" { tasks += 1 }
+    times = needed?.cut(',').0 else words[1].trim_suffix(":")
+    for span in times.split_text(" and ") { minutes += clock.parse_span(span).size() }
+  }
+
+  (tasks, minutes, paid)
+}
+
+// Nobody is there for long enough to keep every gap, so most of these days are UNCOVERED.
+test "by what's shown, an option with moves covers more than option 1, or as much for less" {
+  day = day_of([
+    each("work fixed 8-13 background gap 3h", "wash fixed 8-9 gap 2h"),
+    "post movable 9-21 1h {each("helpers 1", "gap 4h", "helpers 0 gap 45m", "helpers 0 gap 2h")}",
+    each("bed fixed 22-23", "bed fixed 22-23 helpers 0"),
+  ])
+  crew: List<Worker> = [
+    worker_of(1, "Ann minimum {each(1, 3)}h longest 4h", each("7-10 15-17 22-23", "7-23")),
+    worker_of(2, "Bo", each("", "17-18")),
+  ]
+  allowances: List<Allowance> = [Allowance { assistant: crew[0].id, minutes: each(300, 480) }]
+  options = options_for(Inputs { day, crew, allowances })
+  for option in options.filter(each => each.aim is :moved) {
+    expect as_shown(option.plan) < as_shown(options[0].plan)
+  }
 }
 
 // ## Shifts on the days around
