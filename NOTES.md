@@ -1,5 +1,10 @@
 # Notes
 
+## Open questions about the spec
+- **Does a task for two that has one helper count as covering more than one that has nobody?** Both are shown as
+  UNCOVERED for the same minutes. A week counts each missing helper's minutes, so a day does too, and may offer
+  to move such a task to when one of the two can come.
+
 ## Rules that must always hold
 1. My fixed activities are never dropped or moved, whatever that would save.
 2. A movable activity is never dropped either, and stays inside the window that I gave it.
@@ -57,8 +62,9 @@
   goes on through any confirmed days that have no activity which ends it.
 
 ### Reviews and confirmed plans
-- An option with moved activities is offered only if it covers more, or as much for fewer hours. One
-  with fewer shifts spends up to 2h more for each that it saves.
+- An option with moved activities is offered only if, by what I'm shown, it covers more than option 1, or as
+  much for fewer hours. Covering more means the same for a day as for a week. One with fewer shifts spends
+  up to 2h more for each that it saves.
 - A review allows for the shifts that stand on the days before and after it, and not for withdrawn ones.
   What nobody can then do is uncovered.
 - A review can't be used once the day, the team, the night before, the week's funding or what's left of

@@ -39,6 +39,9 @@ The review answers:
       Option 3, your times, with fewer shifts: 3 shifts, 10h30m paid. All covered. Leaves 31h30m of the week's funding.
     OK Reviewing Monday 2027-01-11. Type option 1 to see it, or confirm 1 to choose it.
 
+An option with activities moved is only offered if it covers more than option 1, or as much for fewer hours.
+Covering more means fewer tasks that lack a helper, and then fewer minutes shown as UNCOVERED.
+
 `option 2` shows one in full, and `confirm 2` chooses it. `invite Bo` makes a code for Bo, who signs
 in with it and types `briefing 2027-01-11`:
 
@@ -255,8 +258,8 @@ coming day, and that each of its own plans stands whole and starts from the righ
 Everything else, including reading commands, refusing places, limiting connections, giving each command
 the chosen day and its saved data, applying changes to the team and the day, which days count as over,
 and that confirmed plans and given shifts survive crashes and disk faults, a week's plans all together or
-not at all. So are `copy week`, that a refused `give` changes nothing, whom a reply says to tell, and that a
-week's option 1 is never worse than going day by day.
+not at all. So are `copy week`, that a refused `give` changes nothing, whom a reply says to tell, which
+options are offered, and that a week's option 1 is never worse than going day by day.
 
 The searches aren't exhaustive. On small days without gaps, background activities or weekly hours that
 run out, the shifts match the best that trying every assignment finds. On others, and for a week, a

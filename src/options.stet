@@ -48,13 +48,15 @@ pub fn options_for(inputs: Inputs) -> List<Option> {
   Inputs { day, overnight, .. } = inputs
   calm = inputs.staff(day, shift_charge)
   own = cheaper_of(inputs.staff(day), calm)
-  var options: List<Option> = [Option { aim: :own_times, plan: inputs.plan(day, own) }]
+  first = inputs.plan(day, own)
+  var options: List<Option> = [Option { aim: :own_times, plan: first }]
 
   moved_day = moving.cheapest_times(day, inputs.workers(), overnight)
   if moved_day != day {
-    moved = inputs.staff(moved_day)
-    if standing(moved) < standing(own) {
-      options.push(Option { aim: :moved, plan: inputs.plan(moved_day, moved) })
+    // The search's penalties count how late someone is, and not the whole stretch that's shown.
+    moved = inputs.plan(moved_day, inputs.staff(moved_day))
+    if (moved.shortfall(), moved.paid_minutes()) < (first.shortfall(), first.paid_minutes()) {
+      options.push(Option { aim: :moved, plan: moved })
     }
   }
 

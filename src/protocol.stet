@@ -106,7 +106,7 @@ pub const help: List<Text> = [
   "unnote N: delete a note",
   "notes: list the day's notes, and who can read each",
   "funding 42h: set the hours that are funded each week",
-  "review: work out the day's shifts, and compare the options",
+  "review: work out the day's shifts, and compare the options. One that moves activities is only offered if it covers more, or as much for fewer hours",
   "review week: do so for all of this week's coming days that have activities and no plan, or have CHANGED",
   "option N: show one of them in full",
   "confirm N [anyway]: choose one, even if it's uncovered or over the funding. After review week, it confirms all of the planned days",

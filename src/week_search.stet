@@ -20,10 +20,10 @@ const premiums = [0, 0, 0, 5, 5, 50, 200, 1_000]
 
 // Lower is better, and each field only breaks the ties in those before it.
 pub data Standing {
-  tasks: Int = 0,    // Activities that lack a helper, apart from those that may change hands.
-  minutes: Int = 0,  // Each missing helper's minutes, and the time alone that's reported.
-  cost: Int = 0,     // Paid minutes, and any charge for each shift.
-  days: Int = 0,     // The days that lack anything.
+  tasks: Int = 0,  // These two add up each day's Shortfall.
+  minutes: Int = 0,
+  cost: Int = 0,  // Paid minutes, and any charge for each shift.
+  days: Int = 0,  // The days that lack anything.
   shifts: Int = 0,
   worked: Int = 0,  // Minutes on shift.
 }
@@ -36,17 +36,10 @@ pub fn Standing.cover_and_cost(self) -> (Int, Int, Int) { (@tasks, @minutes, @co
 pub fn standing(week: Week, plans: [Plan?], shift_charge: Int = 0) -> Standing {
   var total = Standing {}
   for each in week.with_nights(plans).filter_map(found => found) {
-    earlier = total.minutes
-    for index, slot in each.day.slots {
-      missing = each.uncovered(index).sum(span => Int(span.size()))
-      if missing == 0 { continue }
-      if slot.activity.helpers == 2 or not slot.activity.is_background { total.tasks += 1 }
-      has_nobody = each.shifts.all(shift => shift.duty_times(index).is_empty())
-      total.minutes += if has_nobody { slot.activity.helpers * missing } else { missing }
-    }
-
-    total.minutes += each.long_gaps().sum(gap => Int(gap.size()))
-    if total.minutes > earlier { total.days += 1 }
+    shortfall = each.shortfall()
+    total.tasks += shortfall.tasks
+    total.minutes += shortfall.minutes
+    if shortfall.minutes > 0 { total.days += 1 }
     total.cost += each.paid_minutes() + shift_charge * each.shifts.size
     total.shifts += each.shifts.size
     total.worked += each.shifts.sum(shift => Int(shift.span.size()))
