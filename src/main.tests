@@ -2460,6 +2460,29 @@ test "erase also says to tell someone whose later shift is pushed out by one tha
   })
 }
 
+test "a reply names each day of a run of shifts that change places, however far it reaches" {
+  with_server(() => {
+    start_with_ann("4-4")
+    enter(["assistant Ann longest 24h"])
+    for day in 3..=9 { confirm_day("2031-03-0{day}", "out fixed 5-4") }
+    enter(["assistant Ann travel 1h"])
+    expect told_by("available Ann 2031-03-03 none") == [
+      "Ann has a shift or duty back on Tuesday 2031-03-04, Thursday 2031-03-06, Saturday 2031-03-08: let them know.",
+    ]
+  })
+}
+
+test "erasing a day that's over can bring back a shift two days later, and says so" {
+  with_server(() => {
+    start_with_ann("4-4")
+    confirm_day("2031-03-02", "night fixed 22-4")
+    confirm_day("2031-03-04", "morning fixed 4-10")
+    set_today("2031-03-04")
+    enter(["assistant Ann travel 13h"])
+    expect told_by("erase 2031-03-02") == [back_on_tuesday]
+  })
+}
+
 test "when two connections bring a shift back at once, just one is told" {
   with_server(() => {
     confirm_hoist_day()
@@ -2496,7 +2519,8 @@ const rota_routines: List<Text> = [
 ]
 
 const rota_terms: List<Text> = [
-  "longest 24h", "longest 8h", "skills hoist", "skills none", "travel 0", "travel 2h", "minimum 3h",
+  "longest 24h", "longest 8h", "skills hoist", "skills none", "travel 0", "travel 2h", "travel 13h",
+  "minimum 3h",
 ]
 
 fn march(day: Int) -> Text { "2031-03-0{3 + day}" }

@@ -65,19 +65,42 @@ pub fn State.each_restaffed_day(
   now: Moment,
   visit: fn(time.Date, Plan, Plan?),
 ) {
-  // Most changes touch nothing that decides which shifts stand, and needn't go through the days.
-  if @plans.all_changes(earlier.plans, (_, _, _) => false)
-      and @assistants.all_changes(earlier.assistants, (_, _, _) => false)
-      and @special_hours.all_changes(earlier.special_hours, (_, _, _) => false) {
-    return
-  }
+  // While the team is the same, only a touched day can differ, or one of the two after it.
+  is_same_team = @assistants.all_changes(earlier.assistants, (_, was, assistant) => {
+    (was?.terms, was?.usual_hours) == (assistant?.terms, assistant?.usual_hours)
+  })
+
+  var touched = @dates_edited_since(earlier)
+  if is_same_team and touched.is_empty() { return }
 
   var before = Roster(earlier, now), after = Roster(self, now)
   for date in earlier.confirmed_dates(from: clock.first_open_date(now)) {
+    is_near = [0, -1, -2].any(days => date.plus_days(days) is some(other) and touched.has(other))
+    if is_same_team and not is_near { continue }
+
     stood = before.staffed_plan(date) else panic("a confirmed date has a plan")
     stands = after.staffed_plan(date)
-    if stands != stood { visit(date, stood, stands) }
+    if stands != stood {
+      touched.add(date)
+      visit(date, stood, stands)
+    }
   }
+}
+
+// The dates whose plan or special hours this change has edited.
+fn State.dates_edited_since(self, earlier: State) -> Set<time.Date> {
+  var dates = Set<time.Date>()
+  _ = @plans.all_changes(earlier.plans, (date, _, _) => {
+    dates.add(date)
+    true
+  })
+
+  _ = @special_hours.all_changes(earlier.special_hours, ((_, date), _, _) => {
+    dates.add(date)
+    true
+  })
+
+  dates
 }
 
 // Whether the day is over, or every shift that stood on it in `earlier` still does.
