@@ -1,7 +1,7 @@
 #!/usr/bin/env python3
 """Runs the built server on the largest day that its limits allow, gives its shifts away, and then
-kills and restarts it. Next, the assistants take every connection that they can. Last, five of them
-get a busy week.
+kills and restarts it. Next, the assistants take every connection that they can. Last, their pay
+changes, the day is erased, and five of them get a busy week.
 
 The test runner sets PROGRAM and PORT, and starts this in an empty folder.
 """
@@ -137,6 +137,26 @@ def give_shifts_away(employer):
     assert given > 0
 
 
+def change_pay_and_erase(employer):
+    """Dates everyone's pay on the largest day, withdraws and brings back their shifts, and erases it."""
+    employer.accept(f"day {DATE}")
+    shifts = shifts_of(employer)
+    booked = sorted({name for _, name in shifts})
+    for name in booked:
+        reply = employer.accept(f"assistant {name} minimum 24h")
+        assert DATE in reply[0] and "CHANGED" in reply[0], reply
+        employer.accept(f"available {name} {DATE} none")
+        reply = employer.accept(f"available {name} {DATE} 4-4")
+        assert f"  {name} has a shift or duty back on Monday {DATE}: let them know.\n" in reply, reply
+    assert shifts_of(employer) == shifts
+    assert employer.accept("week")[-2].startswith("  On present terms")
+
+    reply = employer.accept(f"erase {DATE}")
+    assert [line.split()[0] for line in reply if "let them know" in line] == booked, reply
+    for name in booked:
+        employer.accept(f"assistant {name} minimum {TEAM.index(name) * 10}m")
+
+
 def plan_busy_week(employer):
     """Five assistants, whose hours don't quite stretch to ten activities a day and their gaps."""
     for name in TEAM[5:]:
@@ -216,6 +236,7 @@ try:
     sign_in_while_all_are_busy(codes.values())
     sign_in_while_full(employer)
     employer.accept("team")  # However slowly the employer types, they keep their place.
+    change_pay_and_erase(employer)
     plan_busy_week(employer)
 
     server.terminate()
