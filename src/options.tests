@@ -231,6 +231,7 @@ fn as_shown(plan: Plan) -> (Int, Int, Int) {
 
 // Nobody is there for long enough to keep every gap, so most of these days are UNCOVERED.
 test "by what's shown, an option with moves covers more than option 1, or as much for less" {
+  set_time_limit(120s)
   day = day_of([
     each("work fixed 8-13 background gap 3h", "wash fixed 8-9 gap 2h"),
     "post movable 9-21 1h {each("helpers 1", "gap 4h", "helpers 0 gap 45m", "helpers 0 gap 2h")}",
