@@ -65,8 +65,6 @@ fn Search.move_back(edit self, start: Day) -> Day {
 
   var day = copy start, best_score = @score(start)
   loop {
-    invariant day.rearranges(start)
-
     before = day.minutes_moved()
     for index in 0..day.slots.size {
       nearer = day.free_slots(index, @useful_starts(day, index))

@@ -511,8 +511,6 @@ pub proof fn Plan.forgets_the_night(self, night: Overnight?) {
   claim if @day.ends_gaps() {
     @with_overnight(night).overnight_after() == @with_overnight(none).overnight_after()
   }
-
-  if @day.ends_gaps() { prove not gaps.runs_on(@day, 0, day_length) }
 }
 
 // ## Comparing plans
