@@ -101,7 +101,8 @@
 
 ### Reviewing a week
 - It plans the days that aren't over, and either have activities and no plan, or are marked CHANGED. A day
-  that only says that an earlier day has CHANGED is kept.
+  that only says that an earlier day has CHANGED is kept. So is one that was saved with a gap of its own left too
+  long: it's UNCOVERED but not CHANGED, and a day's `review` plans it again.
 - Its options are of the same kinds as a day's, judged over the week. Option 1 never covers less than confirming
   each day's option 1 in date order would, nor costs more for the same cover.
 - When not everything can be covered, the week that covers more has fewer tasks that lack a helper, and then fewer
