@@ -1,32 +1,24 @@
 # Notes
 
-## Open questions about the spec
-- **Does a task for two that has one helper count as covering more than one that has nobody?** Both are shown as
-  UNCOVERED for the same minutes. A week counts each missing helper's minutes, so a day does too, and may offer
-  to move such a task to when one of the two can come.
-
 ## Rules that must always hold
-1. My fixed activities are never dropped or moved, whatever that would save.
-2. A movable activity is never dropped either, and stays inside the window that I gave it.
-3. A task that needs two assistants has the same two for its whole length, or I'm told that it's
-   uncovered. So is any other missing help, and any time that I'd be alone for too long.
+1. No activity of mine is ever dropped, whatever that would save. A fixed one never moves, and a movable one stays
+   inside the window that I gave it.
+2. A task that needs two assistants has the same two for its whole length, or it's shown as UNCOVERED. So is any
+   other missing help.
+3. I'm never alone for longer than a running gap allows, unless that's shown as UNCOVERED. That holds whether or not
+   the gap's activity is inside another, and wherever an activity with no gap of its own is moved.
 4. An assistant's briefing has only their own duties, and the notes that I shared with them.
-5. Nobody is booked when they can't work, in two shifts at once, or for help that they can't give.
+5. Nobody is booked when they can't work, in two shifts at once, or for help that they can't give. Nor does a coming
+   plan book anyone beyond their longest shift or without their break, even across 04:00, whichever day I confirm first.
 6. The hours that I compare with my funding include every minimum paid length and all paid travel.
-7. What I confirm is exactly what I reviewed, and once confirmed it isn't lost.
-8. Wherever an activity with no gap of its own is moved, I'm never alone for longer than a running gap
-   allows, unless that's shown as UNCOVERED.
-9. No coming plan books anyone beyond their longest shift or without their break, even across 04:00,
-   whichever day I confirm first.
-10. Neither `confirm` nor `give` gives an assistant a shift in a week that it leaves over their weekly hours,
-    whatever order I do them in.
-11. A week is confirmed exactly as I reviewed it, all of its planned days or none, even in a crash.
-12. Giving a shift changes only who works that shift, and what it pays.
-13. A `give` that's answered OK survives a crash, and one that's refused changes nothing.
-14. Wherever an activity sits, inside another or not, I'm never alone for longer than its gap allows, unless
-    that's shown as UNCOVERED.
-15. No command brings back someone's shift or duty on a coming day without telling me to let them know.
-16. No coming shift stands on out-of-date pay unless its day is marked CHANGED.
+7. What I confirm is exactly what I reviewed, and once confirmed it isn't lost. All of a week's planned days are
+   confirmed or none, even in a crash.
+8. Neither `confirm` nor `give` gives an assistant a shift in a week that it leaves over their weekly hours,
+   whatever order I do them in.
+9. A `give` changes only who works that shift, and what it pays. One that's answered OK survives a crash, and one
+   that's refused changes nothing.
+10. No command brings back someone's shift or duty on a coming day without telling me to let them know.
+11. No coming shift stands on out-of-date pay unless its day is marked CHANGED.
 
 ## Other rules
 

@@ -40,7 +40,8 @@ The review answers:
     OK Reviewing Monday 2027-01-11. Type option 1 to see it, or confirm 1 to choose it.
 
 An option with activities moved is only offered if it covers more than option 1, or as much for fewer hours.
-Covering more means fewer tasks that lack a helper, and then fewer minutes shown as UNCOVERED.
+Covering more means fewer tasks that lack a helper, and then fewer minutes shown as UNCOVERED. Those minutes
+count once for each missing helper, so one helper of two covers more than nobody.
 
 `option 2` shows one in full, and `confirm 2` chooses it. `invite Bo` makes a code for Bo, who signs
 in with it and types `briefing 2027-01-11`:
