@@ -55,8 +55,7 @@
 
 ### Reviews and confirmed plans
 - An option with moved activities is offered only if, by what I'm shown, it covers more than option 1, or as
-  much for fewer hours. Covering more means the same for a day as for a week. One with fewer shifts spends
-  up to 2h more for each that it saves.
+  much for fewer hours. Covering more means the same for a day as for a week.
 - A review allows for the shifts that stand on the days before and after it, and not for withdrawn ones.
   What nobody can then do is uncovered.
 - A review can't be used once the day, the team, the night before, the week's funding or what's left of

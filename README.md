@@ -165,6 +165,22 @@ day says whom to tell, and about which days:
 
       Ann has lost a shift on Monday 2031-03-03: let them know.
 
+## Known limits
+- With a space in `EMPLOYER_CODE`, the server starts but you can't sign in.
+- The server has to be stopped before you restore its data from a copy. Otherwise a change can be answered OK, and
+  then be lost.
+- Nothing fits inside two nested background activities. If work is `during` a trip, a lunch during either of them
+  is refused for clashing with the other.
+- An option may move an activity later, so that its own gap needs fewer visits. Its line names the move, but doesn't
+  say that you'd be alone for longer before it.
+- An option with fewer shifts is meant to spend at most 2h more for each shift that it saves. When someone's weekly
+  hours run out, a day's option may spend more than that.
+- `review week` plans yesterday too, since that's still a coming day. Confirming it can replace the record of a shift
+  that was worked, and use up weekly hours that a later day needed.
+- The briefing for a check-in has no place, even if you're out then. Share a note that says where you'll be.
+- An assistant whose only shift is withdrawn may just read "Nothing is confirmed", as if the day had never been
+  planned.
+
 ## What's proved
 The proofs are about what a command does if it finishes. They don't cover reading what you typed, or
 keeping data on disk.
