@@ -1,14 +1,21 @@
 // These tests run the real main on a simulated network, disk and clock.
 import tasks
-import server/scenarios { power_loss, send_sigterm, set_disk_fault, start, wait, write_bytes }
+import server/scenarios { send_sigterm, set_disk_fault, wait, write_bytes }
 import ./clock
+import ./scenes/console {
+  changed_mark, employer_code, enter, enter_elsewhere, hours_lines, invite, plans_on, restart,
+  review_lines, review_week, say, send, set_today, sign_in,
+}
+import ./scenes/setups {
+  add_to_days, briefing_for_bo, confirm_day, confirm_long_night, confirm_monday,
+  confirm_three_close_shifts, enter_ann_and_bo, enter_monday, enter_night_worker, Person,
+  start_with_ann,
+}
 
 with scenarios
 
-const employer_code = "a-long-and-random-test-code"
-
 // Runs `scene` with the employer signed in on the connection "me".
-fn with_server(scene: fn()) {
+pub fn with_server(scene: fn()) {
   scenarios.run(
     main,
     settings: ["--listen", "127.0.0.1:8090", "EMPLOYER_CODE={employer_code}"],
@@ -18,33 +25,6 @@ fn with_server(scene: fn()) {
       scene()
     },
   )
-}
-
-fn set_today(date: Str) {
-  scenarios.move_clock(clock.parse_date(date).start_of_day() + 12h - Clock.now())
-}
-
-// Sends a line on the named connection, which stays open, and returns the reply.
-fn send(connection: Str, line: Str) -> Text {
-  write_bytes(connection, "{line}\n", 10s).bytes().utf8_lossy().trim_end()
-}
-
-fn say(line: Str) -> Text { send("me", line) }
-
-fn sign_in(connection: Str, code: Str = employer_code) {
-  expect send(connection, "login {code}").contains("\nOK Welcome")
-}
-
-// Types each line as the employer, and expects it to be accepted.
-fn enter(lines: [Str]) {
-  for line in lines { expect not say(line).starts_with("ERR") }
-}
-
-fn restart() {
-  power_loss()
-  scenarios.close("me")
-  start(["--listen", "127.0.0.1:8090"])
-  sign_in("me")
 }
 
 test "a stranger is turned away, and their later lines aren't run" {
@@ -214,20 +194,6 @@ test "when two connections add clashing activities at once, just one is accepted
 }
 
 // ## Reviewing
-
-// Ann and Bo can both use the hoist, and the day begins with a task that needs them both.
-fn enter_monday() {
-  enter([
-    "assistant Ann skills hoist minimum 2h travel 15m",
-    "assistant Bo skills hoist",
-    "available Ann mon-sun 7-15",
-    "available Bo mon-sun 7-9",
-    "day 2027-01-11",
-    "add hoist fixed 7:30-7:45 helpers 2 needs hoist",
-    "add wash fixed 7:45-8:30",
-    "add swim fixed 10-11 travel 20m place Leisure Centre",
-  ])
-}
 
 test "a review shows who does what, and what each shift is paid" {
   with_server(() => {
@@ -419,22 +385,6 @@ test "a note is private until it's shared, and a mistyped name shares it with no
 
 // ## Briefings
 
-// Confirms the Monday, with a private note, one for Ann and one for both.
-fn confirm_monday() {
-  enter_monday()
-  enter(["note Ask about Bo's timekeeping", "note Locker 12", "note Use the blue sling"])
-  enter(["share 2 Ann", "share 3 Ann Bo", "review"])
-  expect say("briefing Bo") == "OK Nothing is confirmed for Bo on Monday 2027-01-11."
-  expect say("confirm 1").lines()[1..3] == ["  Ann has a briefing.", "  Bo has a briefing."]
-}
-
-const briefing_for_bo = """
-    Shift 07:30-07:45, paid 1h
-      07:30-07:45 hoist, with a second assistant, needs hoist
-    Note: Use the blue sling
-  OK Briefing for Bo, Monday 2027-01-11.
-  """
-
 test "each briefing has just that assistant's duties and notes" {
   with_server(() => {
     confirm_monday()
@@ -497,10 +447,6 @@ test "a new assistant inherits nothing from a leaver of the same name" {
 }
 
 // ## An assistant's console
-
-fn invite(name: Str) -> Text {
-  say("invite {name}").cut_last(' ').1 else panic("a reply has spaces")
-}
 
 test "an assistant reads their own briefing, even after a restart" {
   with_server(() => {
@@ -755,7 +701,6 @@ test "what was uncovered before a day changed is still shown just once" {
 
 // ## A plain model of one task, and two assistants whose circumstances keep changing
 
-type Person = ann | bo
 type Trait = has_hours | has_stamina | has_skill
 type Step = toggle(Person, Trait) | toggle_helpers | toggle_need | confirm | crash
 type Steps = List<Step> where it.size <= 12
@@ -970,11 +915,6 @@ fn enter_errand_day() {
   enter(["add wash fixed 7-8 gap 3h", "add post movable 8-16 10m prefer 15", "add tea fixed 17-18"])
 }
 
-// Reviews the chosen day, and returns the line for each option.
-fn review_lines() -> List<Text> {
-  say("review").lines().filter(line => line.starts_with("  Option ")).map(line => "{line}")
-}
-
 test "moving an errand doesn't lift a gap, unless the errand has a gap of its own" {
   with_server(() => {
     enter_errand_day()
@@ -1019,10 +959,6 @@ test "last night's gap runs on through a day that has only an errand" {
 }
 
 // ## Gaps and background activities
-
-fn start_with_ann(hours: Str) {
-  enter(["day 2031-03-03", "assistant Ann", "available Ann mon-sun {hours}"])
-}
 
 // Returns the times of each shift in the day's option 1.
 fn first_option_shifts() -> List<clock.Span> {
@@ -1101,14 +1037,6 @@ test "two activities that are each during the other both keep their gaps" {
 
 // ## Shifts on either side of 04:00
 
-fn enter_night_worker() {
-  enter(["funding 168h", "assistant Ann longest 12h", "available Ann mon-sun 04:00-04:00+1"])
-}
-
-fn confirm_day(date: Str, activity: Str) {
-  enter(["day {date}", "add {activity}", "review", "confirm 1"])
-}
-
 // Checks that every option for the chosen day has this line, and no other shift than this one.
 fn expect_options(uncovered: Str, shift: Str) {
   count = review_lines().size
@@ -1140,13 +1068,6 @@ test "if the morning was confirmed first, it's the evening before that gives way
     enter(["confirm 1 anyway", "day 2031-03-18"])
     expect say("plan").ends_with("1 shift, 12h paid. All covered.")
   })
-}
-
-// Ann works 8h on end, from 23:00 on Monday to 07:00 on Tuesday.
-fn confirm_long_night() {
-  enter_night_worker()
-  confirm_day("2031-03-24", "night fixed 23:00-04:00+1 background")
-  confirm_day("2031-03-25", "night fixed 4-7 background")
 }
 
 test "when a night becomes longer than someone's longest shift, its second part is withdrawn" {
@@ -1214,16 +1135,6 @@ test "a shift that's withdrawn doesn't stand in the way of the next morning" {
     reply = say("assistant Ann longest 4h")
     expect reply.contains("2031-03-24: 0 shifts") and not reply.contains("2031-03-25")
   })
-}
-
-// With 45m of travel, Ann's 04:30 on Tuesday is too soon after Monday's, and so it's withdrawn. Her
-// 06:30 is too soon after that one, and only stands because it has gone.
-fn confirm_three_close_shifts() {
-  enter_night_worker()
-  confirm_day("2031-03-24", "bed fixed 2:30-3:30")
-  enter(["day 2031-03-25", "add turn fixed 4:30-5:30"])
-  confirm_day("2031-03-25", "up fixed 6:30-7:30")
-  expect say("assistant Ann travel 45m").contains("1 shift, 1h paid. UNCOVERED: turn.")
 }
 
 test "confirming a day doesn't withdraw the next day's shift by bringing another back" {
@@ -1383,9 +1294,6 @@ test "when six sign in with one code at once, four are let in" {
 
 // ## Weekly hours
 
-// The lines that `week` has after its days, and its last line.
-fn hours_lines() -> List<Text> { say("week").lines()[7..].map(line => "{line.trim()}") }
-
 test "a weekly limit is shown, is kept through a restart, and can be taken away" {
   with_server(() => {
     enter(["assistant Ann WEEKLY 37h30", "assistant Ann travel 5m"])
@@ -1508,16 +1416,6 @@ test "the short weeks at the ends of the calendar are copied by weekday" {
 
 // ## Reviewing a week
 
-// Adds the activity to each of these days of March 2031, whose 3rd is a Monday.
-fn add_to_days(days: [Int], activity: Str) {
-  for day in days { enter(["day 2031-03-{day.zero_pad(2)}", "add {activity}"]) }
-}
-
-fn enter_ann_and_bo() {
-  enter(["funding 20h", "assistant Ann skills driving weekly 3h", "assistant Bo travel 15m"])
-  enter(["available Ann mon-sun 7-22", "available Bo mon-sun 7-22"])
-}
-
 test "a week's option shows each planned day under its date, and then everyone's hours" {
   with_server(() => {
     enter_ann_and_bo()
@@ -1581,10 +1479,6 @@ fn review_two_trips() {
   add_to_days([17, 18], "trip fixed 10-12 needs driving")
   expect say("review week").contains("1 shift, 2h paid. UNCOVERED: Tuesday 2031-03-18. ")
   sign_in("other")
-}
-
-fn enter_elsewhere(lines: Str) {
-  for line in lines.split(';') { expect not send("other", line).starts_with("ERR") }
 }
 
 test "a week can't be confirmed once one of its days has changed" {
@@ -1745,9 +1639,6 @@ test "whatever fails, all of a week's planned days are saved as reviewed, or non
 
 // ## Planning across a week
 
-// Returns option 1's line.
-fn review_week() -> Text { "{say("review week").lines()[0]}" }
-
 // Ann is the cheaper, and Friday's trip needs two of her three hours.
 fn plan_first_week() {
   enter_ann_and_bo()
@@ -1813,13 +1704,6 @@ test "a copied week that's over the funding is only confirmed on purpose" {
     expect say("week").count("All covered.") == 6
     enter(["day 2031-03-10"])
     expect say("notes") == "OK 0 notes."
-  })
-}
-
-fn plans_on(days: [Int]) -> List<Text> {
-  days.map(day => {
-    enter(["day 2031-03-{day}"])
-    say("plan")
   })
 }
 
@@ -2634,8 +2518,6 @@ test "whatever the command, its reply names just who has work back, or has lost 
 }
 
 // ## A change of pay
-
-const changed_mark = " CHANGED since: review and confirm it again."
 
 fn confirm_two_hours() {
   start_with_ann("7-22")
