@@ -3,8 +3,8 @@ import tasks
 import server/scenarios { send_sigterm, set_disk_fault, wait, write_bytes }
 import ./clock
 import ./scenes/console {
-  changed_mark, employer_code, enter, enter_elsewhere, hours_lines, invite, plans_on, restart,
-  review_lines, review_week, say, send, set_today, sign_in,
+  changed_mark, employer_code, enter, enter_elsewhere, hours_lines, invite, option_shifts, plans_on,
+  restart, review_lines, review_week, say, send, set_today, sign_in,
 }
 import ./scenes/setups {
   add_to_days, briefing_for_bo, confirm_day, confirm_long_night, confirm_monday,
@@ -342,7 +342,7 @@ test "when two days are confirmed at once, they can't both spend the same hours"
     enter_monday()
     enter(["funding 6h", "review"])
     sign_in("other")
-    for line in ["day 2027-01-12", "copy 2027-01-11", "review"] { _ = send("other", line) }
+    enter_elsewhere("day 2027-01-12; copy 2027-01-11; review")
 
     replies = simulate(only: [], () => tasks.map(["me", "other"], name => send(name, "confirm 1")))
     expect replies.count(reply => reply.ends_with("is confirmed.")) == 1
@@ -583,7 +583,7 @@ test "a confirmed shift is withdrawn once it's longer than the assistant's longe
     enter(["review", "confirm 1"])
     expect say("assistant Ann longest 1h").starts_with("OK")
     expect say("assistant Ann longest 30m").lines()[0]
-      == "  Monday 2027-01-11: 0 shifts, 0m paid. UNCOVERED: wash. CHANGED since: review and confirm it again."
+      == "  Monday 2027-01-11: 0 shifts, 0m paid. UNCOVERED: wash.{changed_mark}"
     expect say("plan").lines()[..2] == [
       "  UNCOVERED 09:00-10:00 wash: needs a helper for 09:00-10:00, and has nobody",
       "  WITHDRAWN shift 09:00-10:00 Ann: still counted against the funding",
@@ -633,7 +633,7 @@ test "a task that comes to need two after it's confirmed is shown as uncovered" 
   with_server(() => {
     enter(["assistant Ann", "available Ann mon 7-15", "day 2027-01-11", "add wash fixed 8-9"])
     enter(["review", "confirm 1", "change wash helpers 2"])
-    summary = "Monday 2027-01-11: 1 shift, 1h paid. UNCOVERED: wash. CHANGED since: review and confirm it again."
+    summary = "Monday 2027-01-11: 1 shift, 1h paid. UNCOVERED: wash.{changed_mark}"
     expect say("plan").lines() == [
       "  08:00-09:00 wash: Ann",
       "  Shift 08:00-09:00 Ann: paid 1h",
@@ -653,7 +653,7 @@ test "the employer is told at once that a confirmed task now lacks its second he
     enter(["review", "confirm 1"])
     expect say("change wash helpers 2").lines() == [
       "  08:00-09:00 wash: fixed, 2 helpers",
-      "  Monday 2027-01-11: 1 shift, 1h paid. UNCOVERED: wash. CHANGED since: review and confirm it again.",
+      "  Monday 2027-01-11: 1 shift, 1h paid. UNCOVERED: wash.{changed_mark}",
       "OK Monday 2027-01-11 has 1 activity.",
     ]
   })
@@ -684,7 +684,7 @@ test "a changed day is only called covered if the confirmed shifts still cover i
     enter([line])
     plan = say("plan")
     expect plan.contains("OK Monday 2027-01-11: 2 shifts, 5h20m paid. {cover}. ")
-    expect plan.ends_with("CHANGED since: review and confirm it again.")
+    expect plan.ends_with(changed_mark)
     expect plan.count("\n  UNCOVERED ") == if cover == "All covered" { 0 } else { 1 }
     expect say("briefing Ann") == briefing
   })
@@ -828,7 +828,7 @@ test "shortening a confirmed night's gap shows that the morning is too late" {
     enter(["day 2027-01-11", "change bed gap 10h", "review", "confirm 1"])
     enter(["day 2027-01-12", "review", "confirm 1", "day 2027-01-11", "change bed gap 6h"])
     expect say("week").lines()[..2] == [
-      "  Monday 2027-01-11: 1 shift, 1h paid. All covered. The next day's plan has to bring someone by 04:30. CHANGED since: review and confirm it again.",
+      "  Monday 2027-01-11: 1 shift, 1h paid. All covered. The next day's plan has to bring someone by 04:30.{changed_mark}",
       "  Tuesday 2027-01-12: 1 shift, 1h paid. UNCOVERED: alone 04:00-08:00. An earlier day has CHANGED: confirm that again first.",
     ]
   })
@@ -845,7 +845,7 @@ test "a gap goes on through a day without help, whichever day was confirmed last
 
     enter(["day 2027-01-11", "change bed gap 6h", "review"])
     expect say("confirm 1").lines()[1..] == [
-      "  Wednesday 2027-01-13: 1 shift, 1h paid. UNCOVERED: alone 04:00-09:00. CHANGED since: review and confirm it again.",
+      "  Wednesday 2027-01-13: 1 shift, 1h paid. UNCOVERED: alone 04:00-09:00.{changed_mark}",
       "OK Monday 2027-01-11 is confirmed.",
     ]
     expect say("week")
@@ -923,8 +923,7 @@ test "moving an errand doesn't lift a gap, unless the errand has a gap of its ow
     for i, line in options {
       expect not line.contains("Moves")
       var left_at = clock.parse_time("8")
-      for shift in say("option {i + 1}").lines().filter(each => each.starts_with("  Shift ")) {
-        span = clock.parse_span(shift.words().list()[1])
+      for span in option_shifts(i + 1) {
         expect span.from - left_at <= 3 * 60
         left_at = span.to
       }
@@ -960,21 +959,13 @@ test "last night's gap runs on through a day that has only an errand" {
 
 // ## Gaps and background activities
 
-// Returns the times of each shift in the day's option 1.
-fn first_option_shifts() -> List<clock.Span> {
-  say("option 1")
-    .lines()
-    .filter(line => line.starts_with("  Shift "))
-    .map(line => clock.parse_span(line.words().list()[1]))
-}
-
 test "a gap isn't ended by the activity that it's inside" {
   with_server(() => {
     start_with_ann("7-23")
     enter(["add work fixed 9-12 background", "add pills fixed 11-11:15 during work gap 2h"])
     enter(["add dinner fixed 19-20"])
     expect review_lines()[0].contains("4 shifts, 6h paid. All covered.")
-    expect first_option_shifts().count(span => clock.parse_span("12-19").contains(span)) == 2
+    expect option_shifts(1).count(span => clock.parse_span("12-19").contains(span)) == 2
 
     enter(["available Ann mon-sun 7-12 19-22"])
     expect review_lines()[0].contains("2 shifts, 4h paid. UNCOVERED: alone 12:00-19:00.")
@@ -995,7 +986,7 @@ test "a bedtime gap during an evening is kept by the next day's plan" {
     )
     enter(["day 2031-03-04", "add up fixed 10-11"])
     expect review_lines()[0].contains("2 shifts, 2h paid. All covered.")
-    expect first_option_shifts()[0].from <= clock.parse_time("6:30")
+    expect option_shifts(1)[0].from <= clock.parse_time("6:30")
   })
 }
 
@@ -1007,7 +998,7 @@ test "an evening's short gap stops with it, if bed has a helper and a gap of its
     expect review_lines()[0].contains(
       "2 shifts, 2h paid. All covered. The next day's plan has to bring someone by 08:30."
     )
-    expect clock.parse_span("18-22").contains(first_option_shifts()[0])
+    expect clock.parse_span("18-22").contains(option_shifts(1)[0])
 
     enter([each("change bed gap none", "change bed helpers 0")])
     expect review_lines()[0].contains("UNCOVERED: alone 23:00-04:00+1.")
@@ -1077,7 +1068,7 @@ test "when a night becomes longer than someone's longest shift, its second part 
     expect say("week").lines()[..2]
       == [monday, "  Tuesday 2031-03-25: 1 shift, 3h paid. All covered."]
 
-    tuesday = "  Tuesday 2031-03-25: 0 shifts, 0m paid. UNCOVERED: night. CHANGED since: review and confirm it again."
+    tuesday = "  Tuesday 2031-03-25: 0 shifts, 0m paid. UNCOVERED: night.{changed_mark}"
     expect say("assistant Ann longest 7h").lines().filter(line => line.contains("2031"))
       == [tuesday]
     if each(false, true) {
@@ -1096,14 +1087,14 @@ fn review_monday_morning() {
   enter_night_worker()
   enter(["day 2031-03-10", "add morning fixed 4-16 background", "review"])
   sign_in("other")
-  _ = send("other", "day 2031-03-09")
+  enter_elsewhere("day 2031-03-09")
 }
 
 test "a review can still be confirmed unless the day before has since ruled it out" {
   with_server(() => {
     review_monday_morning()
     (end, is_clear) = each(("3", true), ("3:01", false), ("4", false))
-    for line in ["add evening fixed 16-{end}", "review"] { _ = send("other", line) }
+    enter_elsewhere("add evening fixed 16-{end}; review")
     expect send("other", "confirm 1").ends_with("is confirmed.")
     expect say("confirm 1 anyway").starts_with("ERR Something has changed") != is_clear
   })
@@ -1112,7 +1103,7 @@ test "a review can still be confirmed unless the day before has since ruled it o
 test "when both sides of 04:00 are confirmed at once, they can't both book the same person" {
   with_server(() => {
     review_monday_morning()
-    for line in ["add evening fixed 16-4", "review"] { _ = send("other", line) }
+    enter_elsewhere("add evening fixed 16-4; review")
     replies =
       simulate(only: [], () => tasks.map(["me", "other"], name => send(name, "confirm 1 anyway")))
     expect replies.count(reply => reply.ends_with("is confirmed.")) == 1
@@ -1367,7 +1358,7 @@ test "a review is out of date once someone's hours have gone, even if the total 
     enter(["available Ann mon 7-22", "available Bo mon none"])
     enter(["day 2027-01-12", "add wash fixed 8-9", "review"])
     sign_in("other")
-    for line in ["day 2027-01-11", "review", "confirm 1"] { _ = send("other", line) }
+    enter_elsewhere("day 2027-01-11; review; confirm 1")
     expect say("confirm 1 anyway").starts_with("ERR Something has changed")
   })
 }
@@ -2263,9 +2254,9 @@ fn told_by(line: Str) -> List<Text> {
     .map(each => "{each.trim()}")
 }
 
-const back_on_monday = "Ann has a shift or duty back on Monday 2031-03-03: let them know."
-const back_on_tuesday = "Ann has a shift or duty back on Tuesday 2031-03-04: let them know."
-const lost_on_monday = "Ann has lost a shift on Monday 2031-03-03: let them know."
+fn back_on(dates: Str) -> Text { "Ann has a shift or duty back on {dates}: let them know." }
+
+fn lost_on(dates: Str) -> Text { "Ann has lost a shift on {dates}: let them know." }
 
 fn confirm_hoist_day() {
   start_with_ann("7-23")
@@ -2280,7 +2271,7 @@ test "when a withdrawn shift or duty comes back, the reply says whom to tell" {
       ("assistant Ann skills none", "assistant Ann skills hoist"),
     )
     expect told_by(withdraw) == []
-    expect told_by(bring_back) == [back_on_monday]
+    expect told_by(bring_back) == [back_on("Monday 2031-03-03")]
     expect not say(bring_back).contains("know")
   })
 }
@@ -2295,34 +2286,27 @@ test "erase says to tell whoever had a shift standing, if the day isn't over" {
     )
     set_today(today)
     enter(["available Ann 2031-03-03 {hours}"])
-    expect told_by("erase 2031-03-03") == if told { [lost_on_monday] } else { [] }
+    expect told_by("erase 2031-03-03") == if told { [lost_on("Monday 2031-03-03")] } else { [] }
     expect say("plan").ends_with("hasn't been confirmed.")
   })
 }
 
-// Ann's Tuesday morning is withdrawn, since it's too long along with Monday night.
-fn withdraw_tuesday_morning() {
-  start_with_ann("4-4")
-  confirm_day("2031-03-03", "night fixed 22-4")
-  confirm_day("2031-03-04", "morning fixed 4-10")
-  enter(["assistant Ann longest 8h", "day 2031-03-03"])
-}
-
 test "whichever command brings back the next day's shift says whom to tell" {
   with_server(() => {
-    withdraw_tuesday_morning()
+    confirm_long_night()
+    enter(["assistant Ann longest 7h", "day 2031-03-24"])
     (first, line) = each(
       ("change night fixed 22-23; review", "confirm 1"),
       ("change night fixed 22-23; review week", "confirm 1"),
-      ("assistant Bo; available Bo mon 4-4", "give Ann 22 to Bo"),
+      ("assistant Bo; available Bo mon 4-4", "give Ann 23 to Bo"),
       ("team", "available Ann mon none"),
-      ("team", "erase 2031-03-03"),
+      ("team", "erase 2031-03-24"),
     )
     enter(first.split(';').list())
     told = told_by(line)
-    expect told.has(back_on_tuesday)
-    expect told.has(lost_on_monday) == line.starts_with("erase")
-    expect say("week").lines()[1] == "  Tuesday 2031-03-04: 1 shift, 6h paid. All covered."
+    expect told.has(back_on("Tuesday 2031-03-25"))
+    expect told.has(lost_on("Monday 2031-03-24")) == line.starts_with("erase")
+    expect say("week").lines()[1] == "  Tuesday 2031-03-25: 1 shift, 3h paid. All covered."
   })
 }
 
@@ -2330,7 +2314,7 @@ test "so does confirming a day again, if it gives someone a duty that was withdr
   with_server(() => {
     confirm_hoist_day()
     enter(["available Ann mon 9-23", "change up fixed 9-10", each("review", "review week")])
-    expect told_by("confirm 1") == [back_on_monday]
+    expect told_by("confirm 1") == [back_on("Monday 2031-03-03")]
   })
 }
 
@@ -2363,7 +2347,7 @@ test "erasing a day that's over can bring back a shift two days later, and says 
     confirm_day("2031-03-04", "morning fixed 4-10")
     set_today("2031-03-04")
     enter(["assistant Ann travel 13h"])
-    expect told_by("erase 2031-03-02") == [back_on_tuesday]
+    expect told_by("erase 2031-03-02") == [back_on("Tuesday 2031-03-04")]
   })
 }
 
@@ -2374,7 +2358,7 @@ test "when two connections bring a shift back at once, just one is told" {
     sign_in("other")
     lines = [("me", "available Ann mon 7-23"), ("other", "available Ann 2031-03-03 8-9")]
     replies = simulate(only: [], () => tasks.map(lines, ((name, line)) => send(name, line)))
-    expect replies.count(reply => reply.contains(back_on_monday)) == 1
+    expect replies.count(reply => reply.contains(back_on("Monday 2031-03-03"))) == 1
   })
 }
 
@@ -2415,7 +2399,7 @@ data Seen { withdrawn: List<Text>, work: List<List<Text>> }
 
 fn read_days() -> List<Seen> {
   List.filled_by(4, day => {
-    _ = send("other", "day {march(day)}")
+    enter_elsewhere("day {march(day)}")
     Seen {
       withdrawn: send("other", "plan").lines().filter_map(line => {
         "Shift {(try line.strip_prefix("  WITHDRAWN shift ")).cut_text(": ").0}"

@@ -56,6 +56,14 @@ pub fn review_lines() -> List<Text> {
   say("review").lines().filter(line => line.starts_with("  Option ")).map(line => "{line}")
 }
 
+// Returns the times of each shift in that option of a day's review.
+pub fn option_shifts(number: Int) -> List<clock.Span> {
+  say("option {number}")
+    .lines()
+    .filter(line => line.starts_with("  Shift "))
+    .map(line => clock.parse_span(line.words().list()[1]))
+}
+
 // Reviews the chosen day's week, and returns option 1's line.
 pub fn review_week() -> Text { "{say("review week").lines()[0]}" }
 
