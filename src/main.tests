@@ -385,6 +385,15 @@ test "a note is private until it's shared, and a mistyped name shares it with no
 
 // ## Briefings
 
+test "nobody has a briefing until the day is confirmed, even with a note that's shared" {
+  with_server(() => {
+    enter_monday()
+    enter(["note Use the blue sling", "share 1 Ann Bo", "review"])
+    expect say("briefing Bo") == "OK Nothing is confirmed for Bo on Monday 2027-01-11."
+    expect say("confirm 1").lines()[1..3] == ["  Ann has a briefing.", "  Bo has a briefing."]
+  })
+}
+
 test "each briefing has just that assistant's duties and notes" {
   with_server(() => {
     confirm_monday()
@@ -1631,22 +1640,24 @@ test "whatever fails, all of a week's planned days are saved as reviewed, or non
 // ## Planning across a week
 
 // Ann is the cheaper, and Friday's trip needs two of her three hours.
-fn plan_first_week() {
+fn enter_washes_and_trip() {
   enter_ann_and_bo()
   add_to_days([3, 4, 5, 6], "wash fixed 8-9")
   add_to_days([7], "trip fixed 10-12 needs driving")
-  expect review_week()
-    .ends_with("5 shifts, 7h30m paid. All covered. Leaves 12h30m of the week's funding.")
-  shown = say("option 1")
-  expect (shown.count("trip: Ann"), shown.count("wash: Ann"), shown.count("wash: Bo")) == (1, 1, 3)
-  expect say("briefing Ann").starts_with("OK Nothing is confirmed")
-  reply = say("confirm 1")
-  expect reply.contains("Ann has a briefing for ") and reply.contains("Bo has a briefing for ")
 }
 
 test "someone's limited hours are saved for what only they can do" {
   with_server(() => {
-    plan_first_week()
+    enter_washes_and_trip()
+    expect review_week()
+      .ends_with("5 shifts, 7h30m paid. All covered. Leaves 12h30m of the week's funding.")
+    shown = say("option 1")
+    expect (shown.count("trip: Ann"), shown.count("wash: Ann"), shown.count("wash: Bo"))
+      == (1, 1, 3)
+    expect say("briefing Ann").starts_with("OK Nothing is confirmed")
+    reply = say("confirm 1")
+    expect reply.contains("Ann has a briefing for ") and reply.contains("Bo has a briefing for ")
+
     if each(false, true) { restart() }
     enter(["day 2031-03-07"])
     expect say("briefing Ann").contains("10:00-12:00 trip")
@@ -1656,42 +1667,44 @@ test "someone's limited hours are saved for what only they can do" {
   })
 }
 
-fn add_shopping() {
-  plan_first_week()
-  add_to_days([8], "shop fixed 10-11 needs driving")
-  for line in review_lines() { expect line.contains("0 shifts, 0m paid. UNCOVERED: shop.") }
-  enter(["assistant Ann weekly 4h"])
-  expect say("review").contains("1 shift, 1h paid. All covered.")
-  enter(["confirm 1"])
-  expect say("assistant Ann weekly 3h").contains("week of 2031-03-03")
-}
-
-test "a week that was confirmed keeps its shifts when a limit is lowered" {
+test "a day added to a confirmed week needs a higher limit, and keeps its shift when that's lowered" {
   with_server(() => {
-    add_shopping()
+    enter_washes_and_trip()
+    enter(["review week", "confirm 1"])
+    add_to_days([8], "shop fixed 10-11 needs driving")
+    for line in review_lines() { expect line.contains("0 shifts, 0m paid. UNCOVERED: shop.") }
+    enter(["assistant Ann weekly 4h"])
+    expect say("review").contains("1 shift, 1h paid. All covered.")
+    enter(["confirm 1"])
+
+    expect say("assistant Ann weekly 3h").contains("week of 2031-03-03")
     expect hours_lines()[0] == "Ann: 4h paid of 3h. OVER by 1h."
     expect say("week").count("All covered.") == 6 and not say("week").contains("CHANGED")
   })
 }
 
-fn plan_second_week() {
-  add_shopping()
-  enter(["day 2031-03-03", "note Locker 12"])
+// The washes and the trip are confirmed, with shopping on Saturday and a note on Monday. The next
+// week has only the dentist on Tuesday, which is the chosen day, and too little funding for a copy.
+fn confirm_week_to_copy() {
+  enter_washes_and_trip()
+  enter(["review week", "confirm 1", "assistant Ann weekly 4h"])
+  confirm_day("2031-03-08", "shop fixed 10-11 needs driving")
+  enter(["assistant Ann weekly 3h", "funding 8h", "day 2031-03-03", "note Locker 12"])
   add_to_days([11], "dentist fixed 14-15")
-  expect say("copy week 2031-03-05").lines() == [
-    "  Tuesday 2031-03-11 was left, since it already has activities.",
-    "OK Filled Monday 2031-03-10, Wednesday 2031-03-12, Thursday 2031-03-13, Friday 2031-03-14, Saturday 2031-03-15.",
-  ]
-  expect say("copy week 2031-03-05").starts_with("ERR")
-  enter(["funding 8h"])
-  expect review_week().ends_with("9h paid. All covered. OVER the week's funding by 1h.")
-  expect say("confirm 1").starts_with("ERR") and say("week").count("not confirmed.") == 7
-  enter(["confirm 1 anyway"])
 }
 
 test "a copied week that's over the funding is only confirmed on purpose" {
   with_server(() => {
-    plan_second_week()
+    confirm_week_to_copy()
+    expect say("copy week 2031-03-05").lines() == [
+      "  Tuesday 2031-03-11 was left, since it already has activities.",
+      "OK Filled Monday 2031-03-10, Wednesday 2031-03-12, Thursday 2031-03-13, Friday 2031-03-14, Saturday 2031-03-15.",
+    ]
+    expect say("copy week 2031-03-05").starts_with("ERR")
+
+    expect review_week().ends_with("9h paid. All covered. OVER the week's funding by 1h.")
+    expect say("confirm 1").starts_with("ERR") and say("week").count("not confirmed.") == 7
+    enter(["confirm 1 anyway"])
     expect say("week").count("All covered.") == 6
     enter(["day 2031-03-10"])
     expect say("notes") == "OK 0 notes."
@@ -1700,7 +1713,8 @@ test "a copied week that's over the funding is only confirmed on purpose" {
 
 test "when someone drops out of one day, just that day is planned again" {
   with_server(() => {
-    plan_second_week()
+    confirm_week_to_copy()
+    enter(["copy week 2031-03-05", "review week", "confirm 1 anyway"])
     enter(["funding 20h", "available Bo 2031-03-12 none"])
     expect hours_lines()[1] == "Bo: 6h paid, including 1h30m WITHDRAWN."
     others = plans_on([10, 11, 13, 14, 15])

@@ -54,9 +54,7 @@ pub fn enter_monday() {
 pub fn confirm_monday() {
   enter_monday()
   enter(["note Ask about Bo's timekeeping", "note Locker 12", "note Use the blue sling"])
-  enter(["share 2 Ann", "share 3 Ann Bo", "review"])
-  expect say("briefing Bo") == "OK Nothing is confirmed for Bo on Monday 2027-01-11."
-  expect say("confirm 1").lines()[1..3] == ["  Ann has a briefing.", "  Bo has a briefing."]
+  enter(["share 2 Ann", "share 3 Ann Bo", "review", "confirm 1"])
 }
 
 pub const briefing_for_bo = """
