@@ -999,7 +999,7 @@ test "a bedtime gap during an evening is kept by the next day's plan" {
   })
 }
 
-test "an evening's short gap stops with it, if bed has a helper and a gap of its own" {
+test "an evening's short gap stops at the evening's end, if bed has a helper and a gap of its own" {
   with_server(() => {
     start_with_ann("7-23")
     enter(["add evening fixed 18-22:30 background helpers 0 gap 2h"])
@@ -1014,7 +1014,7 @@ test "an evening's short gap stops with it, if bed has a helper and a gap of its
   })
 }
 
-test "nor is its gap handed on when the evening lasts until 04:00" {
+test "an evening's gap that bed takes over isn't handed on, even if the evening lasts until 04:00" {
   with_server(() => {
     start_with_ann("4-4")
     enter(["add evening fixed 1-4 background helpers 0 gap 2h"])
@@ -1059,7 +1059,7 @@ test "someone who works their longest shift up to 04:00 has a break before the m
   })
 }
 
-test "if the morning was confirmed first, it's the evening before that gives way" {
+test "a long evening ends in time for a break before a morning that was confirmed first" {
   with_server(() => {
     enter_night_worker()
     confirm_day("2031-03-18", "morning fixed 4-16 background")
@@ -1782,7 +1782,7 @@ test "an evening's last visit allows for who can come the next morning" {
   })
 }
 
-test "so it does for a morning that's confirmed already, in this week or the next" {
+test "an evening's last visit allows for a morning that's confirmed, in this week or the next" {
   with_server(() => {
     evening = each(24, 23)
     enter_tea_and_wash(evening)
@@ -2099,7 +2099,7 @@ test "a given shift leaves a break before or after the new assistant's own" {
   })
 }
 
-test "so it does across 04:00, where two that meet count as one" {
+test "a given shift leaves a break across 04:00, where two shifts that meet count as one" {
   with_server(() => {
     confirm_long_night()
     enter(["assistant Bo longest 7h59", "available Bo mon-sun 4-4"])
@@ -2197,7 +2197,7 @@ test "giving a shift doesn't withdraw one on the next day by bringing another ba
   })
 }
 
-test "nor does it on the same day" {
+test "giving a shift doesn't withdraw one on the same day by bringing another back" {
   with_server(() => {
     enter_night_worker()
     enter(["day 2031-03-24", "add wash fixed 7-8", "add tea fixed 9-10"])
@@ -2324,7 +2324,7 @@ test "whichever command brings back the next day's shift says whom to tell" {
   })
 }
 
-test "so does confirming a day again, if it gives someone a duty that was withdrawn" {
+test "confirming a day again says whom to tell, if it gives someone a duty that was withdrawn" {
   with_server(() => {
     confirm_hoist_day()
     enter(["available Ann mon 9-23", "change up fixed 9-10", each("review", "review week")])
@@ -2332,7 +2332,7 @@ test "so does confirming a day again, if it gives someone a duty that was withdr
   })
 }
 
-test "erase also says to tell someone whose later shift is pushed out by one that comes back" {
+test "erase says to tell someone whose later shift is pushed out by one that comes back" {
   with_server(() => {
     confirm_three_close_shifts()
     expect told_by("erase 2031-03-24") == [

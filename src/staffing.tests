@@ -227,7 +227,7 @@ test "on a small day, nothing covers more or costs less" (tasks: [Task; 4], peop
   expect_the_best(activities_of(tasks), crew_of(people))
 }
 
-test "nor does anything that keeps within everyone's weekly hours" (
+test "on a small day, nothing within everyone's weekly hours covers more or costs less" (
   tasks: [Task; 4],
   people: [Person; 3],
   allowances: [Small?; 3],
