@@ -1,12 +1,9 @@
-// Three days in a row, from a Saturday, against a plain model of the ticket's words that lays them
-// end to end.
+// Three days in a row, from a Saturday, against a plain model that lays them end to end. Its rules
+// are those for giving a shift and for a change of pay, in README.md and NOTES.md.
 import ./clock { day_length }
-import ./protocol
 import ./review { Review }
-import ./samples { day_of }
+import ./samples { change_team, day_of }
 import ./team { AssistantId }
-import ./team_commands
-import ./words { Words }
 
 type Which = Int where 0 <= it < 3
 type Person = ann | bo | cy
@@ -35,13 +32,6 @@ const terms: List<Text> = [
 ]
 
 fn date_of(day: Int) -> time.Date { clock.parse_date("2027-01-{16 + day}") }
-
-fn run(edit state: State, line: Str, now: Moment) {
-  var words = Words(line)
-  verb = words.need("a verb")
-  :team(command) = protocol.parse(verb, words) else panic("each line is about the team")
-  _ = team_commands.run(edit state, command, now)
-}
 
 // A confirmed shift, in minutes from the start of the first day.
 data Stint { day: Int, from: Int, to: Int, shift: Shift }
@@ -180,8 +170,8 @@ test "a shift is given exactly when it may be, nothing else changes, and old pay
 ) {
   var state = State(), now = date_of(0).start_of_day() + 24h
   for name in ["ann", "bo"] {
-    run(edit state, "assistant {name} skills driving", now)
-    run(edit state, "available {name} mon-sun 4-4", now)
+    change_team(edit state, "assistant {name} skills driving", now)
+    change_team(edit state, "available {name} mon-sun 4-4", now)
   }
 
   for day, routine in days {
@@ -191,22 +181,22 @@ test "a shift is given exactly when it may be, nothing else changes, and old pay
     _ = reviewed.confirm(edit state, 1, true, now)
   }
 
-  run(edit state, "assistant cy travel 15m", now)
-  run(edit state, "available cy mon-sun 4-4", now)
+  change_team(edit state, "assistant cy travel 15m", now)
+  change_team(edit state, "available cy mon-sun 4-4", now)
   for step in steps {
     match step {
       :give(choice, other, is_anyway) => check_give(edit state, choice, other, is_anyway, now)
       :change_terms(person, choice) => {
         // This also has someone join under a leaver's name.
-        run(edit state, "assistant {person.name} {terms[choice % terms.size]}", now)
-        run(edit state, "available {person.name} mon-sun 4-4", now)
+        change_team(edit state, "assistant {person.name} {terms[choice % terms.size]}", now)
+        change_team(edit state, "available {person.name} mon-sun 4-4", now)
       }
       :set_day_off(person, day, is_off) => if state.find_assistant(person.name) is not none {
         hours = if is_off { "none" } else { "usual" }
-        run(edit state, "available {person.name} {date_of(day)} {hours}", now)
+        change_team(edit state, "available {person.name} {date_of(day)} {hours}", now)
       }
       :leave(person) => if state.find_assistant(person.name) is not none {
-        run(edit state, "leaver {person.name}", now)
+        change_team(edit state, "leaver {person.name}", now)
       }
       :set_funding(hours) => state.funded = Int(hours) % 16 * 60
       :wait_a_day => now += 24h

@@ -1,10 +1,7 @@
 // Four days in a row for one assistant, against a plain model that lays them end to end.
 import ./clock { day_length }
 import ./plan { Plan }
-import ./protocol
-import ./samples { day_of }
-import ./team_commands
-import ./words { Words }
+import ./samples { change_team, day_of }
 
 type Which = Int where 0 <= it < 4
 
@@ -29,13 +26,6 @@ const terms: List<Text> = [
 ]
 
 fn date_of(day: Int) -> time.Date { clock.parse_date("2027-01-{11 + day}") }
-
-fn run(edit state: State, line: Str) {
-  var words = Words(line)
-  verb = words.need("a verb")
-  :team(command) = protocol.parse(verb, words) else panic("each line is about the team")
-  _ = team_commands.run(edit state, command, Moment.epoch())
-}
 
 fn set_routine(edit state: State, day: Int, routine: u8) {
   lines = routines[routine % routines.size].words().map(span => "at{span} fixed {span}")
@@ -97,8 +87,8 @@ fn confirm_day(edit state: State, day: Int, now: Moment) {
 
 fn check_against_model(steps: [Step]) {
   var state = State(), now = date_of(0).start_of_day()
-  run(edit state, "assistant Ann longest 24h")
-  run(edit state, "available Ann mon-sun 4-4")
+  change_team(edit state, "assistant Ann longest 24h", now)
+  change_team(edit state, "available Ann mon-sun 4-4", now)
   for step in steps {
     match step {
       :confirm(day, routine) => {
@@ -110,9 +100,13 @@ fn check_against_model(steps: [Step]) {
         inputs = Inputs { day: state.day(date_of(day)), crew: state.crew(date_of(day)) }
         state.set_plan(date_of(day), options.options_for(inputs)[0].plan)
       }
-      :change_terms(choice) => run(edit state, "assistant Ann {terms[choice % terms.size]}")
-      :set_day_off(day, is_off) =>
-        run(edit state, "available Ann {date_of(day)} {if is_off { "none" } else { "usual" }}")
+      :change_terms(choice) =>
+        change_team(edit state, "assistant Ann {terms[choice % terms.size]}", now)
+      :set_day_off(day, is_off) => change_team(
+        edit state,
+        "available Ann {date_of(day)} {if is_off { "none" } else { "usual" }}",
+        now,
+      )
       :erase(day) => state.erase_day(date_of(day), now)
       :wait_a_day => now += 24h
     }

@@ -1,10 +1,11 @@
-// Short ways for tests to describe a day, in the words that the employer would type.
+// Short ways for tests to describe a day or a team, in the words that the employer would type.
 import ./activity { Activity }
 import ./clock
 import ./day { Day }
 import ./day_commands
 import ./protocol
 import ./shift { Worker }
+import ./state { State }
 import ./team { AssistantId, Terms }
 import ./team_commands
 import ./words { Words }
@@ -29,4 +30,12 @@ pub fn worker_of(id: Int, line: Str, hours: Str) -> Worker {
     terms,
     hours: hours.words().map(span => clock.parse_span(span)),
   }
+}
+
+// Runs a whole line that's about the team, such as "available Ann mon 7-12".
+pub fn change_team(edit state: State, line: Str, now: Moment) {
+  var words = Words(line)
+  verb = words.need("a verb")
+  :team(command) = protocol.parse(verb, words) else panic("each line is about the team")
+  _ = team_commands.run(edit state, command, now)
 }

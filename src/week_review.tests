@@ -1,11 +1,8 @@
-// Nine days in a row, from a Sunday to the Monday after next, against a plain model of the ticket's
-// words. It only reads what's confirmed and what `week` says.
-import ./protocol
+// Nine days in a row, from a Sunday to the Monday after next, against a plain model of the rules
+// for a week in README.md and NOTES.md. It only reads what's confirmed and what `week` says.
 import ./review { Review }
-import ./samples { day_of }
+import ./samples { change_team, day_of }
 import ./team { AssistantId }
-import ./team_commands
-import ./words { Words }
 
 type Which = Int where -1 <= it <= 7  // The week's Monday is 0.
 type Person = ann | bo
@@ -38,13 +35,6 @@ const terms: List<Text> = [
 ]
 
 fn date_of(day: Int) -> time.Date { clock.parse_date("2027-01-{11 + day}") }
-
-fn run(edit state: State, line: Str, now: Moment) {
-  var words = Words(line)
-  verb = words.need("a verb")
-  :team(command) = protocol.parse(verb, words) else panic("each line is about the team")
-  _ = team_commands.run(edit state, command, now)
-}
 
 fn describe(edit state: State, day: Int, routine: u8) {
   lines = routines[routine % routines.size].split(';').filter(line => not line.is_empty())
@@ -172,7 +162,7 @@ fn check_against_model(first_routines: [u8], steps: [Step]) {
     "available Ann mon-sun 4-4",
     "available Bo mon-sun 7-23",
   ] {
-    run(edit state, line, now)
+    change_team(edit state, line, now)
   }
 
   for i, routine in first_routines { describe(edit state, i - 1, routine) }
@@ -182,9 +172,9 @@ fn check_against_model(first_routines: [u8], steps: [Step]) {
       :confirm_day(day) => _ = confirm_day(edit state, day, now)
       :confirm_week(choice) => confirm_week(edit state, choice, now)
       :change_terms(person, choice) =>
-        run(edit state, "assistant {person.name} {terms[choice % terms.size]}", now)
+        change_team(edit state, "assistant {person.name} {terms[choice % terms.size]}", now)
       :set_day_off(person, day) =>
-        run(edit state, "available {person.name} {date_of(day)} none", now)
+        change_team(edit state, "available {person.name} {date_of(day)} none", now)
       :wait_a_day => now += 24h
     }
   }
