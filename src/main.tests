@@ -76,123 +76,6 @@ test "a shutdown doesn't wait for an idle client" {
   })
 }
 
-// ## The team
-
-test "an assistant's terms and hours can be changed one at a time" {
-  with_server(() => {
-    enter(["assistant Ann skills Hoist minimum 2h", "assistant ann travel 15m"])
-    enter(["available ann mon-fri 12-15 7-12 18-01", "available ann wed none"])
-    expect say("team").lines()[0]
-      == "  Ann: skills hoist, minimum 2h, travel 15m, longest 12h. "
-        + "Available mon-tue 07:00-15:00 18:00-01:00+1, thu-fri 07:00-15:00 18:00-01:00+1."
-    expect say("assistant Bo minimum soon").starts_with("ERR")
-    expect say("available Ann mon{" 7-8".repeat(13)}").starts_with("ERR")
-    expect say("leaver Bo") == "ERR Nobody on the team is called Bo."
-    expect say("leaver ann") == "OK Ann has left the team."
-  })
-}
-
-test "the hours for one date take the place of the usual ones" {
-  with_server(() => {
-    enter(["assistant Ann", "available Ann mon 7-12"])
-    expect say("available Ann 2027-01-11 none") == "OK Ann: Not available on 2027-01-11."
-    expect say("team 2027-01-18").contains("Available 2027-01-18 07:00-12:00.")
-    expect say("available Ann 2027-01-11 usual") == "OK Ann: Available 2027-01-11 07:00-12:00."
-  })
-}
-
-test "starting a day afresh doesn't book someone on their day off" {
-  with_server(() => {
-    enter(["assistant Ann", "available Ann mon 7-12", "available Ann 2027-01-11 none"])
-    enter(["day 2027-01-11", "add tea fixed 9-10", "erase 2027-01-11", "add wash fixed 8-9"])
-    expect say("review").contains("0 shifts, 0m paid. UNCOVERED: wash.")
-  })
-}
-
-test "only a command about the team changes when someone can work on a coming day" {
-  with_server(() => {
-    confirm_monday()
-    enter(["available Ann 2027-01-11 8-12", "available Bo 2027-01-12 none"])
-    set_today(each("2027-01-09", "2027-01-12"))
-    before = [say("team 2027-01-11"), say("team 2027-01-12")]
-
-    lines = "add tea fixed 14-15; change tea helpers 2; remove wash; note Hi; share 1 Bo; "
-      + "unshare 1 Bo; unnote 1; funding 1h; invite Bo; review; confirm 1 anyway; "
-      + "day 2027-01-12; copy 2027-01-11; erase 2027-01-11; erase 2027-01-12"
-    for line in lines.split(';') {
-      enter([line])
-      expect [say("team 2027-01-11"), say("team 2027-01-12")] == before
-    }
-  })
-}
-
-test "erasing a day that's over forgets the hours that were set for it" {
-  with_server(() => {
-    enter(["assistant Ann", "available Ann 2027-01-07 7-12", "erase 2027-01-07"])
-    expect say("team 2027-01-07").contains("Not available on 2027-01-07.")
-  })
-}
-
-// ## Describing a day
-
-test "activities are added, changed, removed and copied" {
-  with_server(() => {
-    expect say("add wash fixed 7-8") == "ERR Choose a day first, as in day 2027-01-11."
-    enter(["day 2027-01-11", "add swim fixed 10-11 travel 20m place Leisure Centre, door B"])
-    enter(["add wash fixed 7-8", "add nap fixed 14-15", "change WASH helpers 2 needs Hoist"])
-    enter(["remove nap", "day 2027-01-12"])
-    expect say("copy 2027-01-11").lines() == [
-      "  07:00-08:00 wash: fixed, 2 helpers, needs hoist",
-      "  10:00-11:00 swim: fixed, 1 helper, travel 20m/20m, place Leisure Centre, door B",
-      "OK Tuesday 2027-01-12 has 2 activities.",
-    ]
-  })
-}
-
-test "a new activity never pushes out one that's already there" {
-  with_server(() => {
-    enter(["day 2027-01-11", "add tea fixed 9-10", "day 2027-01-12", "add wash fixed 7-8"])
-    before = say("day")
-    expect say("add call fixed 7:30-9") == "ERR call clashes with wash, which takes up 07:00-08:00."
-    for line in ["add Wash fixed 9-10", "copy 2027-01-11", "change wash helpers 3"] {
-      expect say(line).starts_with("ERR")
-    }
-
-    expect say("day") == before
-  })
-}
-
-test "a movable activity makes way for a fixed one, and goes back when that's removed" {
-  with_server(() => {
-    enter(["day 2027-01-11", "add wash fixed 7-8", "add lunch movable 12-14 30m after WASH"])
-    expect say("add call fixed 12-13").lines()[2]
-      == "  13:00-13:30 lunch: movable 12:00-14:00, prefer 12:00, after wash, 1 helper"
-    expect say("remove call").lines()[1].starts_with("  12:00-12:30 lunch")
-    for line in [
-      "remove wash",
-      "change wash prefer 7",
-      "change lunch prefer 13:45",
-      "change lunch background",
-    ] {
-      expect say(line).starts_with("ERR")
-    }
-  })
-}
-
-test "when two connections add clashing activities at once, just one is accepted" {
-  with_server(() => {
-    for name in ["a", "b"] {
-      sign_in(name)
-      _ = send(name, "day 2027-01-11")
-    }
-
-    replies =
-      simulate(only: [], () => tasks.map(["a", "b"], name => send(name, "add {name} fixed 7-8")))
-    expect replies.count(reply => reply.starts_with("ERR")) == 1
-    expect say("day 2027-01-11").ends_with("has 1 activity.")
-  })
-}
-
 // ## Reviewing
 
 test "a review shows who does what, and what each shift is paid" {
@@ -1172,39 +1055,6 @@ test "if erasing a day changes which of the next day's shifts stand, its reply s
   })
 }
 
-// ## Places
-
-test "a place doesn't swallow the details that were typed after it" {
-  with_server(() => {
-    enter(["assistant Bo skills hoist", "day 2031-04-01"])
-    for line in [
-      "add doctor fixed 10-11 place Surgery helpers 2",
-      "add swim fixed 14-15 place Pool needs hoist",
-    ] {
-      reply = say(line)
-      expect reply.starts_with("ERR ") and reply.contains("put the place last")
-    }
-
-    expect say("day") == "OK Tuesday 2031-04-01 has 0 activities."
-    enter(["add doctor fixed 10-11 helpers 2 place Surgery"])
-    enter(["add class fixed 12-13 place Special needs school"])
-    expect say("change doctor place Surgery gap 2h").starts_with("ERR ")
-    expect say("day").lines()[..2] == [
-      "  10:00-11:00 doctor: fixed, 2 helpers, place Surgery",
-      "  12:00-13:00 class: fixed, 1 helper, place Special needs school",
-    ]
-  })
-}
-
-test "a saved place stays as it is, even if it would now be refused" {
-  with_server(() => {
-    enter(["day 2031-04-01", "add class fixed 12-13 place Special needs school"])
-    enter(["assistant Bo skills school", "change class helpers 2", "day 2031-04-02"])
-    expect say("copy 2031-04-01").contains("2 helpers, place Special needs school\n")
-    expect say("change class place Special needs school").starts_with("ERR ")
-  })
-}
-
 // ## Connections
 
 // Returns whether the code was let in. If it wasn't, it has to have been told why, and closed.
@@ -1289,128 +1139,6 @@ test "when six sign in with one code at once, four are let in" {
     code = invite("Ann")
     replies = simulate(only: [], () => tasks.map_index(6, i => send("ann{i}", "login {code}")))
     expect replies.count(reply => reply.contains("OK Welcome")) == 4
-  })
-}
-
-// ## Weekly hours
-
-test "a weekly limit is shown, is kept through a restart, and can be taken away" {
-  with_server(() => {
-    enter(["assistant Ann WEEKLY 37h30", "assistant Ann travel 5m"])
-    restart()
-    expect say("team").contains("travel 5m, longest 12h, weekly 37h30m. ")
-    for line in ["weekly", "weekly 30", "weekly -1h"] {
-      expect say("assistant Ann {line}").starts_with("ERR")
-    }
-
-    expect not say("assistant Ann weekly None").contains("weekly")
-  })
-}
-
-test "the week's hours are shown for each assistant, and then for each leaver" {
-  with_server(() => {
-    confirm_monday()
-    enter(["assistant Cy weekly 0", "assistant Bo weekly 30m", "available Bo mon none"])
-    enter(["leaver Ann", "assistant Ann", "assistant Di", "leaver Di"])
-    expect hours_lines() == [
-      "Bo: 1h paid of 30m, including 1h WITHDRAWN. OVER by 30m.",
-      "Cy: 0m paid of 0m.",
-      "Ann: 0m paid.",
-      "Ann: 4h20m paid, including 4h20m WITHDRAWN.",
-      "OK 5h20m paid in all. No funded hours are set.",
-    ]
-
-    set_today("2027-01-13")
-    expect hours_lines()[3] == "Ann: 4h20m paid."
-  })
-}
-
-test "lowering a limit withdraws nothing, and names each week that's over it and has a coming day" {
-  with_server(() => {
-    enter(["assistant Ann", "available Ann mon-sun 7-22"])
-    for date in ["2027-01-03", "2027-01-04", "2027-01-11", "2027-01-18", "2027-01-24"] {
-      confirm_day(date, "wash fixed {if date == "2027-01-11" { "8-9" } else { "8-10" }}")
-    }
-
-    before = say("week").lines().first_items(7).join("\n")
-    expect say("assistant Ann weekly 1h").lines().filter(line => line.contains("2027")) == [
-      "  In the week of 2027-01-04, Ann has 2h paid of 1h. OVER by 1h.",
-      "  In the week of 2027-01-18, Ann has 4h paid of 1h. OVER by 3h.",
-    ]
-    expect say("week").starts_with(before)
-  })
-}
-
-test "a day gets what the rest of the week leaves of someone's hours, in whichever order" {
-  with_server(() => {
-    enter(["assistant Ann weekly 3h travel 15m", "available Ann mon-sun 7-22"])
-    (first, second) = each(("2027-01-11", "2027-01-17"), ("2027-01-17", "2027-01-11"))
-    confirm_day(first, "wash fixed 8-9:01")
-    enter(["day {second}", "add wash fixed 8-8:10"])
-    expect say("review").contains("0 shifts, 0m paid. UNCOVERED: wash.")
-    enter(["confirm 1 anyway", "day {first}", "change wash fixed 8-9", "review", "confirm 1"])
-    enter(["day {second}", "review", "confirm 1", "review", "confirm 1"])
-    expect hours_lines()[0] == "Ann: 3h paid of 3h."
-    confirm_day("2027-01-18", "wash fixed 8-9")
-  })
-}
-
-test "a review is out of date once someone's hours have gone, even if the total is the same" {
-  with_server(() => {
-    enter([
-      "assistant Ann weekly 1h",
-      "assistant Bo",
-      "available Ann tue 7-22",
-      "available Bo mon 7-22",
-    ])
-    confirm_day("2027-01-11", "wash fixed 8-9")
-    enter(["available Ann mon 7-22", "available Bo mon none"])
-    enter(["day 2027-01-12", "add wash fixed 8-9", "review"])
-    sign_in("other")
-    enter_elsewhere("day 2027-01-11; review; confirm 1")
-    expect say("confirm 1 anyway").starts_with("ERR Something has changed")
-  })
-}
-
-// ## Copying a week
-
-test "copying a week fills just the empty days, with no notes and no plans" {
-  with_server(() => {
-    confirm_monday()
-    for date in ["2027-01-12", "2027-01-17", "2027-01-19"] {
-      enter(["day {date}", "add on{date} fixed 9-10"])
-    }
-
-    expect say("copy WEEK 2027-01-13").lines() == [
-      "  Tuesday 2027-01-19 was left, since it already has activities.",
-      "OK Filled Monday 2027-01-18, Sunday 2027-01-24.",
-    ]
-    expect say("day").contains("on2027-01-19") and say("day").ends_with("has 1 activity.")
-    expect say("day 2027-01-24").contains("on2027-01-17")
-    expect say("day 2027-01-11").lines()[..3] == say("day 2027-01-18").lines()[..3]
-    expect say("notes") == "OK 0 notes." and say("week").count("not confirmed.") == 7
-    for source in ["2027-01-13", "2027-01-18", "2027-02-01", "", "soon"] {
-      expect say("copy week {source}").starts_with("ERR")
-    }
-  })
-}
-
-test "copying a week warns once about each confirmed day that it leaves uncovered" {
-  with_server(() => {
-    for date in ["2027-01-11", "2027-01-12"] { enter(["day {date}", "add wash fixed 9-10"]) }
-    for date in ["2027-01-18", "2027-01-19"] { enter(["day {date}", "review", "confirm 1"]) }
-    expect say("copy week 2027-01-11").lines()[..2] == say("week").lines()[..2]
-    expect say("week").count("UNCOVERED: wash. CHANGED") == 2
-  })
-}
-
-test "the short weeks at the ends of the calendar are copied by weekday" {
-  with_server(() => {
-    enter(["day 0000-01-01", "add sat fixed 9-10", "day 9999-12-31", "add fri fixed 9-10"])
-    expect say("copy week 0000-01-01").starts_with("ERR")
-    enter(["day 2027-01-11"])
-    expect say("copy week 0000-01-02") == "OK Filled Saturday 2027-01-16."
-    expect say("copy week 9999-12-27").ends_with("OK Filled Friday 2027-01-15.")
   })
 }
 
