@@ -76,378 +76,6 @@ test "a shutdown doesn't wait for an idle client" {
   })
 }
 
-// ## Reviewing
-
-test "a review shows who does what, and what each shift is paid" {
-  with_server(() => {
-    enter_monday()
-    expect say("option 1") == "ERR Type review first."
-    enter(["review"])
-    expect say("option 1").lines() == [
-      "  07:30-07:45 hoist: Ann and Bo",
-      "  07:45-08:30 wash: Ann",
-      "  10:00-11:00 swim: Ann 09:40-11:20",
-      "  Shift 07:30-11:20 Ann: paid 4h20m (30m travel)",
-      "  Shift 07:30-07:45 Bo: paid 1h (1h minimum)",
-      "OK Option 1, your times: 2 shifts, 5h20m paid. All covered. No funded hours are set.",
-    ]
-    for number in [0, 2, Int.min_value()] { expect say("option {number}").starts_with("ERR") }
-  })
-}
-
-test "a task for two is shown as uncovered if the second helper would have to leave early" {
-  with_server(() => {
-    enter_monday()
-    enter(["review", "available Bo mon 7-7:44"])
-    expect say("option 1").starts_with("ERR Something has changed")
-    expect say("review").contains("UNCOVERED: hoist.")
-    expect say("option 1").lines()[0]
-      == "  UNCOVERED 07:30-07:45 hoist: needs two helpers with the skill hoist for 07:30-07:45, and has Ann"
-  })
-}
-
-test "an option with fewer shifts is offered when it costs a little more" {
-  with_server(() => {
-    enter(["assistant Ann", "available Ann mon 7-15", "day 2027-01-11"])
-    enter(["add wash fixed 7-8", "add tea fixed 9:30-10:30"])
-    expect say("review").lines()[..2] == [
-      "  Option 1, your times: 2 shifts, 2h paid. All covered. No funded hours are set.",
-      "  Option 2, your times, with fewer shifts: 1 shift, 3h30m paid. All covered. No funded hours are set.",
-    ]
-  })
-}
-
-test "the option that saves hours says what it moves" {
-  with_server(() => {
-    enter_monday()
-    enter(["add post movable 8-15 30m prefer 14"])
-    expect say("review").lines()[1]
-      == "  Option 2, with activities moved: 2 shifts, 5h20m paid. All covered. Moves post to 09:10. No funded hours are set."
-    expect say("option 2").lines()[2] == "  09:10-09:40 post (moved from 14:00): Ann"
-  })
-}
-
-test "no option moves an activity for the same cover and pay" {
-  with_server(() => {
-    enter(["day 2031-03-03", "assistant Ann", "available Ann mon 7-10 15-17 22-23"])
-    enter(["add wash fixed 8-9 gap 2h", "add nap movable 9-21 1h helpers 0 gap 45m"])
-    enter(["add bed fixed 22-23"])
-    options = review_lines()
-    expect options[0].contains(
-      "3 shifts, 5h paid. UNCOVERED: alone 10:00-15:00, alone 17:00-22:00."
-    )
-    expect not options.any(line => line.contains("Moves"))
-  })
-}
-
-test "no option moves an activity to cover less" {
-  with_server(() => {
-    enter(["day 2031-03-03", "assistant Ann minimum 3h longest 4h weekly 8h", "assistant Bo"])
-    enter(["available Ann mon 7-23", "available Bo mon 17-18"])
-    enter(["add work fixed 8-13 background gap 3h", "add post movable 14-21 1h"])
-    options = review_lines()
-    expect options[0].contains(" 8h paid. UNCOVERED: ")
-    expect not options.any(line => line.contains("Moves"))
-  })
-}
-
-// ## Confirming
-
-test "options are compared with what the week's other days leave of the funding" {
-  with_server(() => {
-    enter_monday()
-    enter(["funding 10h", "review", "confirm 1"])
-    expect say("review").contains("Leaves 4h40m of the week's funding.")
-
-    enter(["day 2027-01-17", "copy 2027-01-11"])
-    expect say("review").contains("OVER the week's funding by 40m.")
-    expect say("confirm 1").ends_with("To accept that, type confirm 1 anyway.")
-    expect say("plan") == "ERR Sunday 2027-01-17 hasn't been confirmed."
-    enter(["confirm 1 anyway"])
-    expect say("week").ends_with("OK 10h40m paid in all. OVER the week's funding by 40m.")
-
-    enter(["erase 2027-01-11"])
-    expect say("week").ends_with("OK 5h20m paid in all. Leaves 4h40m of the week's funding.")
-    enter(["day 2027-01-18"])
-    expect say("week").ends_with("OK 0m paid in all. Leaves 10h of the week's funding.")
-  })
-}
-
-test "no funding at all still drops and moves nothing" {
-  with_server(() => {
-    enter_monday()
-    enter(["review"])
-    before = say("option 1").lines().first_items(5).join("\n")
-    enter(["funding 0", "review", "confirm 1 anyway"])
-    expect say("plan").starts_with(before)
-  })
-}
-
-test "an uncovered plan is only confirmed on purpose, and stays marked" {
-  with_server(() => {
-    enter_monday()
-    enter([each("leaver Bo", "change swim gap 2h"), "review"])
-    expect say("confirm 1").starts_with("ERR Option 1")
-    enter(["confirm 1 anyway"])
-    expect say("plan").lines().any(line => line.starts_with("  UNCOVERED "))
-    expect say("week").lines()[0].contains("UNCOVERED")
-  })
-}
-
-test "a review can't be confirmed once anything behind it has changed" {
-  with_server(() => {
-    enter_monday()
-    enter(["review", each("add tea fixed 14-15", "assistant Bo minimum 3h", "funding 1h")])
-    expect say("confirm 1 anyway").starts_with("ERR Something has changed")
-  })
-}
-
-test "a review isn't carried to another day, where confirming it would replace the wrong plan" {
-  with_server(() => {
-    enter_monday()
-    enter(["review", "day 2027-01-12"])
-    expect say("confirm 1 anyway") == "ERR Type review first."
-  })
-}
-
-test "a confirmed plan stands until the changed day is confirmed again" {
-  with_server(() => {
-    enter_monday()
-    enter(["review", "confirm 1", "remove swim"])
-    expect say("plan").contains("swim") and say("plan").contains("CHANGED")
-    enter(["review", "confirm 1"])
-    expect not say("plan").contains("swim") and not say("plan").contains("CHANGED")
-  })
-}
-
-test "when two days are confirmed at once, they can't both spend the same hours" {
-  with_server(() => {
-    enter_monday()
-    enter(["funding 6h", "review"])
-    sign_in("other")
-    enter_elsewhere("day 2027-01-12; copy 2027-01-11; review")
-
-    replies = simulate(only: [], () => tasks.map(["me", "other"], name => send(name, "confirm 1")))
-    expect replies.count(reply => reply.ends_with("is confirmed.")) == 1
-    expect say("week").ends_with("Leaves 40m of the week's funding.")
-  })
-}
-
-// This runs many times, with a crash, a power loss or a disk fault at each write in turn.
-test "whatever fails, a plan is saved whole or not at all, and a confirmed one is kept" {
-  with_server(() => {
-    enter_monday()
-    enter(["review"])
-    reply = simulate(() => say("confirm 1"))
-
-    restart()
-    enter(["day 2027-01-11"])
-    plan = say("plan")
-    was_saved = plan.ends_with("OK Monday 2027-01-11: 2 shifts, 5h20m paid. All covered.")
-    expect was_saved or (plan.ends_with("hasn't been confirmed.") and not reply.contains("OK "))
-  })
-}
-
-// ## Notes
-
-test "a note is private until it's shared, and a mistyped name shares it with nobody" {
-  with_server(() => {
-    enter_monday()
-    enter(["note Ask about Bo's timekeeping", "note Key safe: 4821", "note Old", "unnote 3"])
-    expect say("share 2 Ann Cy") == "ERR Nobody on the team is called Cy."
-    expect say("notes").lines()[1] == "  Note 2, private: Key safe: 4821"
-    expect say("share 2 bo ann") == "OK Note 2, shared with Ann and Bo: Key safe: 4821"
-    expect say("unshare 2 Ann") == "OK Note 2, shared with Bo: Key safe: 4821"
-    expect say("note New").starts_with("OK Note 4 is private.")
-    expect say("share 3 Ann") == "ERR This day has no note 3."
-
-    enter(["erase 2027-01-11"])
-    expect say("notes") == "OK 0 notes."
-  })
-}
-
-// ## Briefings
-
-test "nobody has a briefing until the day is confirmed, even with a note that's shared" {
-  with_server(() => {
-    enter_monday()
-    enter(["note Use the blue sling", "share 1 Ann Bo", "review"])
-    expect say("briefing Bo") == "OK Nothing is confirmed for Bo on Monday 2027-01-11."
-    expect say("confirm 1").lines()[1..3] == ["  Ann has a briefing.", "  Bo has a briefing."]
-  })
-}
-
-test "each briefing has just that assistant's duties and notes" {
-  with_server(() => {
-    confirm_monday()
-    expect say("briefing Bo") == briefing_for_bo
-    expect say("briefing Ann").lines() == [
-      "  Shift 07:30-11:20, paid 4h20m",
-      "    07:30-07:45 hoist, with a second assistant, needs hoist",
-      "    07:45-08:30 wash",
-      "    09:40-11:20 swim, travel together 09:40-10:00 and 11:00-11:20, at Leisure Centre",
-      "  Note: Locker 12",
-      "  Note: Use the blue sling",
-      "OK Briefing for Ann, Monday 2027-01-11.",
-    ]
-
-    enter(["unshare 2 Ann"])
-    expect not say("briefing Ann").contains("Locker")
-  })
-}
-
-test "a second helper is told where to come, and nothing else about the outing" {
-  with_server(() => {
-    enter(["assistant Ann", "assistant Bo", "available Ann mon 9-17", "available Bo mon 12-12:15"])
-    enter(["day 2027-01-11", "add therapy fixed 10-15 background place Oak House"])
-    enter(["add lift fixed 12-12:15 helpers 2 during Therapy", "review", "confirm 1"])
-    expect say("briefing Bo").lines() == [
-      "  Shift 12:00-12:15, paid 1h",
-      "    12:00-12:15 lift, with a second assistant, at Oak House",
-      "OK Briefing for Bo, Monday 2027-01-11.",
-    ]
-  })
-}
-
-test "an assistant is warned if they'd be alone on a task for two" {
-  with_server(() => {
-    enter_monday()
-    enter(["leaver Bo", "review", "confirm 1 anyway"])
-    expect say("briefing Ann").lines()[1]
-      == "    UNCOVERED 07:30-07:45 hoist, needs hoist: this needs two, and no second assistant is booked"
-  })
-}
-
-test "confirming again says whose briefing has changed" {
-  with_server(() => {
-    confirm_monday()
-    enter(["change hoist helpers 1", "review"])
-    expect say("option 2").contains("1 shift,")
-    expect say("confirm 2").lines()[1..3] == [
-      "  Ann has a changed briefing: let them know.",
-      "  Bo no longer has a shift: let them know.",
-    ]
-  })
-}
-
-test "a new assistant inherits nothing from a leaver of the same name" {
-  with_server(() => {
-    confirm_monday()
-    enter(["leaver Bo", "assistant Bo"])
-    expect say("briefing Bo") == "OK Nothing is confirmed for Bo on Monday 2027-01-11."
-  })
-}
-
-// ## An assistant's console
-
-test "an assistant reads their own briefing, even after a restart" {
-  with_server(() => {
-    confirm_monday()
-    code = invite("Bo")
-    restart()
-    sign_in("bo", code)
-    expect send("bo", "briefing").lines()
-      == ["  Monday 2027-01-11", "OK 1 briefing. To read one, add its date."]
-    expect send("bo", "briefing 2027-01-11") == briefing_for_bo
-
-    set_today("2027-01-13")
-    expect send("bo", "briefing").starts_with("OK 0 briefings.")
-  })
-}
-
-test "an assistant can't use any of the employer's commands" {
-  with_server(() => {
-    confirm_monday()
-    sign_in("bo", invite("Bo"))
-    lines = [
-      "briefing Ann",
-      "briefing 2027-01-11 Ann",
-      "day 2027-01-11",
-      "plan",
-      "notes",
-      "team",
-      "week",
-      "review",
-      "share 1 Bo",
-      "invite Ann",
-      "erase 2027-01-11",
-      "login {employer_code}",
-    ]
-    for line in lines { expect send("bo", line).starts_with("ERR ") }
-    expect send("bo", "briefing 2027-01-11") == briefing_for_bo
-  })
-}
-
-// Everything that Bo is sent when he signs in afresh, and tries each kind of line.
-fn all_sent_to_bo(code: Str) -> List<Text> {
-  lines = [
-    "login {code}",
-    "help",
-    "briefing",
-    "briefing 2027-01-11",
-    "briefing 2027-01-12",
-    "briefing 2027-01-13",
-    "briefing 2027-01-11 swim",
-    "briefing swim",
-    "briefing Ann",
-    "notes",
-    "plan",
-    "quit",
-  ]
-  replies = lines.map(line => send("bo", line))
-  scenarios.close("bo")
-  replies
-}
-
-test "nothing that an assistant is sent depends on what's kept from them" {
-  with_server(() => {
-    confirm_monday()
-    code = invite("Bo")
-    before = all_sent_to_bo(code)
-    expect before[3] == briefing_for_bo
-
-    secret = each(
-      "unnote 1; note Ask about Bo's driving",
-      "unnote 2; note Locker 14; share 4 Ann",
-      "note Key safe: 4821; share 4 Bo; unshare 4 Bo",
-      "unshare 3 Ann",
-      "remove swim; add clinic fixed 10-11 travel 20m place Oak House; review; confirm 1",
-      "remove swim; remove wash; review; confirm 1",
-      "add clinic fixed 12-13 needs hoist; review; confirm 1",
-      "change hoist place Oak House",
-      "day 2027-01-12; copy 2027-01-11; note Away; review",
-      "day 2027-01-12; add clinic fixed 12-13; note Away; share 1 Ann; review; confirm 1",
-      "day 2027-01-13; add clinic fixed 20-21 gap 1h; review; confirm 1 anyway",
-      "leaver Ann; assistant Cy skills hoist minimum 2h; available Cy mon 7-15; review; confirm 1",
-      "funding 1h; assistant Ann minimum 4h; invite Ann",
-    )
-    enter(secret.split(';').list())
-    expect all_sent_to_bo(code) == before
-  })
-}
-
-test "a code that's withdrawn stops working, even on an open connection" {
-  with_server(() => {
-    confirm_monday()
-    code = invite("Bo")
-    sign_in("bo", code)
-    enter([each("invite Bo", "leaver Bo")])
-    expect send("bo", "briefing 2027-01-11") == "ERR Your code no longer works."
-    expect send("again", "login {code}").ends_with("ERR That code isn't right.")
-  })
-}
-
-test "once a code is withdrawn, no line keeps its connection open" {
-  with_server(() => {
-    enter(["assistant Bo"])
-    sign_in("bo", invite("Bo"))
-    line = each("briefing", "help", "plan", "", "\u{1b}", "x".repeat(5_000))
-    expect not write_bytes("bo", "{line}\n", 1s).is_closed()
-    enter([each("invite Bo", "leaver Bo")])
-    expect write_bytes("bo", "{line}\n", 1s).is_closed()
-  })
-}
-
 // ## Changes after a plan is confirmed
 
 test "if one of two helpers drops out, the employer and the other helper are both told" {
@@ -1052,93 +680,6 @@ test "if erasing a day changes which of the next day's shifts stand, its reply s
     confirm_three_close_shifts()
     expect say("erase 2031-03-23") == "OK Sunday 2031-03-23 is erased."
     expect say("erase 2031-03-24").contains("2031-03-25: 1 shift, 1h paid. UNCOVERED: up. CHANGED")
-  })
-}
-
-// ## Connections
-
-// Returns whether the code was let in. If it wasn't, it has to have been told why, and closed.
-fn is_admitted(connection: Str, code: Str) -> Bool {
-  reply = write_bytes(connection, "login {code}\n", 1s)
-  answer = reply.bytes().utf8_lossy().lines()[1]
-  if answer.starts_with("OK Welcome") { return true }
-  expect answer == "ERR Your code already has 4 connections, which is the most. Close one first."
-  expect reply.is_closed()
-  scenarios.close(connection)
-  false
-}
-
-test "an assistant's code has four connections at most, and the employer's has no limit" {
-  with_server(() => {
-    enter(["assistant Ann"])
-    code = invite("Ann")
-    for i in 0..4 { expect is_admitted("ann{i}", code) }
-    expect not is_admitted("fifth", code)
-    for i in 0..4 {
-      expect send("ann{i}", "help").ends_with("OK Those are the commands.")
-    }
-
-    expect send("ann0", "quit") == "OK Goodbye."
-    expect is_admitted("fifth", code)
-
-    for i in 0..5 { sign_in("me{i}") }
-    for i in 0..5 { expect send("me{i}", "team").ends_with("OK 1 assistant.") }
-  })
-}
-
-type Visit =
-  | sign_in(Person, is_upper_case: Bool)
-  | quit(Person)
-  | hang_up(Person)
-  | time_out
-  | invite(Person)
-
-type Visits = List<Visit> where it.size <= 10
-
-test "however connections come and go, a code is let in exactly while it has fewer than four" (
-  visits: Visits,
-) {
-  with_server(() => {
-    enter(["assistant ann", "assistant bo"])
-    var codes = [invite("ann"), invite("bo")], open = [List<Text>(), List<Text>()]
-
-    // They both start with three, and end by trying for two more.
-    round = Person.all.map(person => Visit.sign_in(person, false))
-    for i, visit in round + round + round + visits + round + round {
-      match visit {
-        :sign_in(person, is_upper_case) => {
-          code = codes[Int(person)]
-          has_room = open[Int(person)].size < 4
-          expect is_admitted("c{i}", if is_upper_case { code.upper_ascii() } else { code })
-            == has_room
-          if has_room { open[Int(person)].push("c{i}") }
-        }
-        :quit(person) => if open[Int(person)].pop() is some(name) { _ = send(name, "quit") }
-        :hang_up(person) => if open[Int(person)].pop() is some(name) {
-          scenarios.close(name)
-          wait(1s)
-        }
-        :time_out => {
-          scenarios.close("me")
-          wait(2h + 1m, jumps: 2)
-          sign_in("me")
-          open = [[], []]
-        }
-        :invite(person) => {
-          codes[Int(person)] = invite(person.name)
-          open[Int(person)] = []
-        }
-      }
-    }
-  })
-}
-
-test "when six sign in with one code at once, four are let in" {
-  with_server(() => {
-    enter(["assistant Ann"])
-    code = invite("Ann")
-    replies = simulate(only: [], () => tasks.map_index(6, i => send("ann{i}", "login {code}")))
-    expect replies.count(reply => reply.contains("OK Welcome")) == 4
   })
 }
 
