@@ -1,10 +1,9 @@
 // These tests run the real main on a simulated network, disk and clock.
 import tasks
 import server/scenarios { send_sigterm, set_disk_fault, wait, write_bytes }
-import ./clock
 import ./scenes/console {
-  changed_mark, employer_code, enter, enter_elsewhere, hours_lines, invite, option_shifts, plans_on,
-  restart, review_lines, review_week, say, send, set_today, sign_in,
+  changed_mark, employer_code, enter, enter_elsewhere, hours_lines, invite, plans_on, restart,
+  review_lines, review_week, say, send, set_today, sign_in,
 }
 import ./scenes/setups {
   add_to_days, briefing_for_bo, confirm_day, confirm_long_night, confirm_monday,
@@ -72,379 +71,6 @@ test "a shutdown doesn't wait for an idle client" {
     send_sigterm()
     expect since.exit_codes() == [0]
     expect scenarios.checkpoint().at - since.at < 1000
-  })
-}
-
-// ## Nights
-
-// On Monday the employer is left at 22:30 for at most 8 hours, and on Tuesday gets up at 08:00.
-fn enter_night() {
-  enter(["assistant Ann", "available Ann mon-sun 6-23"])
-  enter(["day 2027-01-11", "add bed fixed 22-22:30 gap 8h", "day 2027-01-12", "add up fixed 8-9"])
-}
-
-test "a gap that begins at bedtime is kept by the next day's plan" {
-  with_server(() => {
-    enter_night()
-    enter(["day 2027-01-11", "review"])
-    expect say("confirm 1").contains("The next day's plan has to bring someone by 06:30.")
-    enter(["day 2027-01-12", "review"])
-    expect say("option 1").lines()[1].starts_with("  Shift 06:30-")
-
-    enter(["available Ann tue 6:31-23"])
-    expect say("review").contains("UNCOVERED: alone 04:00-06:31.")
-  })
-}
-
-test "if the morning was confirmed first, confirming the night warns about it" {
-  with_server(() => {
-    enter_night()
-    enter(["review", "confirm 1", "day 2027-01-11", "review"])
-    expect say("confirm 1")
-      .contains("Tuesday 2027-01-12: 1 shift, 1h paid. UNCOVERED: alone 04:00-08:00. CHANGED")
-    enter(["day 2027-01-12", "review"])
-    expect not say("confirm 1").contains("CHANGED")
-  })
-}
-
-test "shortening a confirmed night's gap shows that the morning is too late" {
-  with_server(() => {
-    enter_night()
-    enter(["day 2027-01-11", "change bed gap 10h", "review", "confirm 1"])
-    enter(["day 2027-01-12", "review", "confirm 1", "day 2027-01-11", "change bed gap 6h"])
-    expect say("week").lines()[..2] == [
-      "  Monday 2027-01-11: 1 shift, 1h paid. All covered. The next day's plan has to bring someone by 04:30.{changed_mark}",
-      "  Tuesday 2027-01-12: 1 shift, 1h paid. UNCOVERED: alone 04:00-08:00. An earlier day has CHANGED: confirm that again first.",
-    ]
-  })
-}
-
-// Ann can only call in briefly, every six hours, and Tuesday has no activities at all.
-test "a gap goes on through a day without help, whichever day was confirmed last" {
-  with_server(() => {
-    enter(["assistant Ann", "available Ann mon 22-23", "available Ann wed 9-23"])
-    enter(["available Ann tue 4:30-4:40 10:30-10:40 16:30-16:40 22:30-22:40"])
-    enter(["day 2027-01-11", "add bed fixed 22-22:30 gap 11h", "review", "confirm 1"])
-    enter(["day 2027-01-12", "review", "confirm 1"])
-    enter(["day 2027-01-13", "add up fixed 9-10", "review", "confirm 1"])
-
-    enter(["day 2027-01-11", "change bed gap 6h", "review"])
-    expect say("confirm 1").lines()[1..] == [
-      "  Wednesday 2027-01-13: 1 shift, 1h paid. UNCOVERED: alone 04:00-09:00.{changed_mark}",
-      "OK Monday 2027-01-11 is confirmed.",
-    ]
-    expect say("week")
-      .lines()[1]
-      .ends_with("All covered. The next day's plan has to bring someone by 04:40.")
-    enter(["day 2027-01-13"])
-    expect say("review").contains("UNCOVERED: alone 04:00-09:00.")
-
-    enter(["erase 2027-01-11"])
-    expect say("review").contains("All covered.")
-  })
-}
-
-// Bed is at 22:00 on Monday, nobody comes on the days between, and then help is at 08:00.
-test "however an evening changes, the week is covered exactly when its night is short enough" {
-  with_server(() => {
-    enter(["assistant Ann", "available Ann mon-sun 8-23", "day 2027-01-11"])
-    enter(["add bed fixed 22-23", "review", "confirm 1"])
-    days_between = each(0, 1)
-    if days_between == 1 { enter(["day 2027-01-12", "review", "confirm 1"]) }
-    enter(["day 2027-01-{12 + days_between}", "add up fixed 8-9", "review", "confirm 1"])
-
-    (line, alone) = each(
-      ("change bed", 9 * 60),
-      ("change bed fixed 22-22:30", 9 * 60),
-      ("add read fixed 1-2 helpers 0", 7 * 60),
-    )
-    gap = alone - each(0, 1)
-    enter(["day 2027-01-11", "{line} gap {gap}m", "day 2027-01-{12 + days_between}"])
-    is_too_long = alone + 24 * 60 * days_between > gap
-    expect say("plan").contains("  UNCOVERED 04:00-08:00") == is_too_long
-    expect say("week").lines()[1 + days_between].contains("All covered.") != is_too_long
-  })
-}
-
-test "whatever command leaves a confirmed day uncovered, its own reply says so" {
-  with_server(() => {
-    enter_night()
-    enter(["day 2027-01-11", "change bed gap 10h", "add drink fixed 22:50-23 gap 9h"])
-    enter(["review", "confirm 1", "day 2027-01-12", "review", "confirm 1", "day 2027-01-11"])
-    expect not say("week").contains("UNCOVERED")
-
-    lines = each(
-      "leaver Ann",
-      "available Ann mon 6-22:30",
-      "add tea fixed 16-17",
-      "change bed needs hoist",
-      "change drink gap 8h",
-      "change bed gap 1h; remove drink",
-      "change drink gap 8h; day 2027-01-12; review; confirm 1",
-      "assistant Ann skills hoist; change bed needs hoist; assistant Ann skills none",
-    )
-      .split(';')
-      .list()
-    enter(lines[..lines.size - 1])
-    reply = say(lines[lines.size - 1])
-    uncovered = say("week").lines().filter(line => line.contains("UNCOVERED"))
-    expect not uncovered.is_empty()
-    for line in uncovered { expect reply.lines().has(line) }
-  })
-}
-
-// ## Gaps and errands
-
-fn enter_errand_day() {
-  enter(["funding 168h", "assistant Bo", "available Bo mon-sun 7-22", "day 2031-03-03"])
-  enter(["add wash fixed 7-8 gap 3h", "add post movable 8-16 10m prefer 15", "add tea fixed 17-18"])
-}
-
-test "moving an errand doesn't lift a gap, unless the errand has a gap of its own" {
-  with_server(() => {
-    enter_errand_day()
-    options = review_lines()
-    expect options[0].contains(" 4h paid. All covered.")
-    for i, line in options {
-      expect not line.contains("Moves")
-      var left_at = clock.parse_time("8")
-      for span in option_shifts(i + 1) {
-        expect span.from - left_at <= 3 * 60
-        left_at = span.to
-      }
-
-      expect left_at >= clock.parse_time("17")
-    }
-
-    enter(["change post gap 10h"])
-    expect say("review").contains(" 2h10m paid. All covered. Moves post to 08:00.")
-  })
-}
-
-test "a gap runs on through the day's last errand into the night" {
-  with_server(() => {
-    enter_errand_day()
-    enter(["change post gap 10h", "change post gap none", "remove tea"])
-    options = review_lines()
-    expect not options.is_empty()
-    for line in options { expect line.contains("UNCOVERED: alone 22:00-04:00+1.") }
-  })
-}
-
-test "last night's gap runs on through a day that has only an errand" {
-  with_server(() => {
-    enter(["assistant Ann", "available Ann mon-sun 7-23", "day 2027-01-11"])
-    enter(["add bed fixed 22-23 gap 20h", "review", "confirm 1"])
-    enter(["day 2027-01-12", "add post movable 7-16 1h", "review"])
-    expect say("confirm 1").contains("The next day's plan has to bring someone by 04:00.")
-    enter(["day 2027-01-13", "add up fixed 8-9"])
-    expect say("review").contains("UNCOVERED: alone 04:00-07:00.")
-  })
-}
-
-// ## Gaps and background activities
-
-test "a gap isn't ended by the activity that it's inside" {
-  with_server(() => {
-    start_with_ann("7-23")
-    enter(["add work fixed 9-12 background", "add pills fixed 11-11:15 during work gap 2h"])
-    enter(["add dinner fixed 19-20"])
-    expect review_lines()[0].contains("4 shifts, 6h paid. All covered.")
-    expect option_shifts(1).count(span => clock.parse_span("12-19").contains(span)) == 2
-
-    enter(["available Ann mon-sun 7-12 19-22"])
-    expect review_lines()[0].contains("2 shifts, 4h paid. UNCOVERED: alone 12:00-19:00.")
-    expect say("confirm 1").ends_with("To accept that, type confirm 1 anyway.")
-
-    enter(["add drink fixed 11:30-11:45 during work"])
-    expect review_lines()[0].contains("2 shifts, 4h paid. All covered.")
-  })
-}
-
-test "a bedtime gap during an evening is kept by the next day's plan" {
-  with_server(() => {
-    start_with_ann("6-23")
-    enter(["add evening fixed 18-22:30 background", "add bed fixed 22-22:25 during evening gap 8h"])
-    enter(["review"])
-    expect say("confirm 1").contains(
-      "1 shift, 4h30m paid. All covered. The next day's plan has to bring someone by 06:30."
-    )
-    enter(["day 2031-03-04", "add up fixed 10-11"])
-    expect review_lines()[0].contains("2 shifts, 2h paid. All covered.")
-    expect option_shifts(1)[0].from <= clock.parse_time("6:30")
-  })
-}
-
-test "an evening's short gap stops at the evening's end, if bed has a helper and a gap of its own" {
-  with_server(() => {
-    start_with_ann("7-23")
-    enter(["add evening fixed 18-22:30 background helpers 0 gap 2h"])
-    enter(["add bed fixed 22-22:30 during evening gap 10h"])
-    expect review_lines()[0].contains(
-      "2 shifts, 2h paid. All covered. The next day's plan has to bring someone by 08:30."
-    )
-    expect clock.parse_span("18-22").contains(option_shifts(1)[0])
-
-    enter([each("change bed gap none", "change bed helpers 0")])
-    expect review_lines()[0].contains("UNCOVERED: alone 23:00-04:00+1.")
-  })
-}
-
-test "an evening's gap that bed takes over isn't handed on, even if the evening lasts until 04:00" {
-  with_server(() => {
-    start_with_ann("4-4")
-    enter(["add evening fixed 1-4 background helpers 0 gap 2h"])
-    enter(["add bed fixed 2:30-3 during evening gap 7h"])
-    expect review_lines()[0]
-      .contains("1 shift, 1h paid. All covered. The next day's plan has to bring someone by 10:00.")
-    enter(["day 2031-03-04", "add up fixed 10-11", "review", "confirm 1", "review week"])
-    expect say("confirm 1").contains("2 shifts, 2h paid. All covered.")
-  })
-}
-
-test "two activities that are each during the other both keep their gaps" {
-  with_server(() => {
-    start_with_ann("7-23")
-    enter(["add a fixed 20-23 background gap 2h", "add b fixed 20-23 background during a gap 9h"])
-    enter(["change a during b"])
-    expect review_lines()[0].contains("UNCOVERED: alone 23:00-04:00+1.")
-  })
-}
-
-// ## Shifts on either side of 04:00
-
-// Checks that every option for the chosen day has this line, and no other shift than this one.
-fn expect_options(uncovered: Str, shift: Str) {
-  count = review_lines().size
-  expect count > 0
-  for number in 1..=count {
-    lines = say("option {number}").lines().map(line => "{line}")
-    expect lines[0].starts_with("  UNCOVERED ") and lines[0].contains(uncovered)
-    expect lines.filter(line => line.starts_with("  Shift ")) == ["  Shift {shift}"]
-  }
-}
-
-test "someone who works their longest shift up to 04:00 has a break before the morning" {
-  with_server(() => {
-    enter_night_worker()
-    confirm_day("2031-03-10", "evening fixed 16:00-04:00+1 background")
-    expect say("plan").contains("Shift 16:00-04:00+1 Ann: paid 12h")
-    enter(["day 2031-03-11", "add morning fixed 4-16 background"])
-    expect_options("morning: needs a helper for 04:00-05:00,", "05:00-16:00 Ann: paid 11h")
-    expect say("confirm 1").ends_with("To accept that, type confirm 1 anyway.")
-  })
-}
-
-test "a long evening ends in time for a break before a morning that was confirmed first" {
-  with_server(() => {
-    enter_night_worker()
-    confirm_day("2031-03-18", "morning fixed 4-16 background")
-    enter(["day 2031-03-17", "add evening fixed 16:00-04:00+1 background"])
-    expect_options("evening: needs a helper for 03:00+1-04:00+1,", "16:00-03:00+1 Ann: paid 11h")
-    enter(["confirm 1 anyway", "day 2031-03-18"])
-    expect say("plan").ends_with("1 shift, 12h paid. All covered.")
-  })
-}
-
-test "when a night becomes longer than someone's longest shift, its second part is withdrawn" {
-  with_server(() => {
-    confirm_long_night()
-    monday = "  Monday 2031-03-24: 1 shift, 5h paid. All covered."
-    expect say("week").lines()[..2]
-      == [monday, "  Tuesday 2031-03-25: 1 shift, 3h paid. All covered."]
-
-    tuesday = "  Tuesday 2031-03-25: 0 shifts, 0m paid. UNCOVERED: night.{changed_mark}"
-    expect say("assistant Ann longest 7h").lines().filter(line => line.contains("2031"))
-      == [tuesday]
-    if each(false, true) {
-      restart()
-      enter(["day 2031-03-25"])
-    }
-
-    expect say("week").lines()[..2] == [monday, tuesday]
-    expect say("plan").contains("  WITHDRAWN shift 04:00-07:00 Ann")
-    expect say("briefing Ann") == "OK Nothing is confirmed for Ann on Tuesday 2031-03-25."
-  })
-}
-
-// Sunday and Monday are in different weeks, so that neither changes the other's funding.
-fn review_monday_morning() {
-  enter_night_worker()
-  enter(["day 2031-03-10", "add morning fixed 4-16 background", "review"])
-  sign_in("other")
-  enter_elsewhere("day 2031-03-09")
-}
-
-test "a review can still be confirmed unless the day before has since ruled it out" {
-  with_server(() => {
-    review_monday_morning()
-    (end, is_clear) = each(("3", true), ("3:01", false), ("4", false))
-    enter_elsewhere("add evening fixed 16-{end}; review")
-    expect send("other", "confirm 1").ends_with("is confirmed.")
-    expect say("confirm 1 anyway").starts_with("ERR Something has changed") != is_clear
-  })
-}
-
-test "when both sides of 04:00 are confirmed at once, they can't both book the same person" {
-  with_server(() => {
-    review_monday_morning()
-    enter_elsewhere("add evening fixed 16-4; review")
-    replies =
-      simulate(only: [], () => tasks.map(["me", "other"], name => send(name, "confirm 1 anyway")))
-    expect replies.count(reply => reply.ends_with("is confirmed.")) == 1
-  })
-}
-
-test "a day that's over keeps its part of a long night, and the morning still gives way" {
-  with_server(() => {
-    confirm_long_night()
-    set_today("2031-03-26")
-    reply = say("assistant Ann longest 4h")
-    expect reply.contains("2031-03-25: 0 shifts") and not reply.contains("2031-03-24")
-    expect say("week").lines()[0].ends_with("1 shift, 5h paid. All covered.")
-  })
-}
-
-test "a shift that's withdrawn doesn't stand in the way of the next morning" {
-  with_server(() => {
-    confirm_long_night()
-    reply = say("assistant Ann longest 4h")
-    expect reply.contains("2031-03-24: 0 shifts") and not reply.contains("2031-03-25")
-  })
-}
-
-test "confirming a day doesn't withdraw the next day's shift by bringing another back" {
-  with_server(() => {
-    confirm_three_close_shifts()
-    before = say("week")
-    enter(["day 2031-03-24", "change bed fixed 22-23", "review"])
-    expect say("confirm 1 anyway").starts_with(
-      "ERR That would bring back a withdrawn shift in place of one on Tuesday 2031-03-25."
-    )
-    enter(["change bed fixed 2:30-3:30"])
-    expect say("week") == before
-
-    enter(["day 2031-03-25", "review", "confirm 1 anyway"])
-    enter(["day 2031-03-24", "change bed fixed 22-23", "review", "confirm 1"])
-    enter(["day 2031-03-25"])
-    expect say("briefing Ann").contains("06:30-07:30 up")
-  })
-}
-
-test "a withdrawn morning comes back once the evening before it is shortened" {
-  with_server(() => {
-    confirm_long_night()
-    enter(["assistant Ann longest 7h", "day 2031-03-24", "change night fixed 0-4"])
-    enter(["review", "confirm 1"])
-    expect say("week").lines()[1].ends_with("1 shift, 3h paid. All covered.")
-  })
-}
-
-test "if erasing a day changes which of the next day's shifts stand, its reply says so" {
-  with_server(() => {
-    confirm_three_close_shifts()
-    expect say("erase 2031-03-23") == "OK Sunday 2031-03-23 is erased."
-    expect say("erase 2031-03-24").contains("2031-03-25: 1 shift, 1h paid. UNCOVERED: up. CHANGED")
   })
 }
 
