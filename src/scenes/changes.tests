@@ -2,7 +2,9 @@
 import server/scenarios
 import ../main { with_server }
 import ./console { changed_mark, enter, hours_lines, restart, review_week, say, set_today }
-import ./setups { briefing_for_bo, confirm_monday, enter_monday, Person, start_with_ann }
+import ./setups {
+  briefing_for_bo, confirm_day, confirm_monday, enter_monday, Person, start_with_ann,
+}
 
 with scenarios
 
@@ -203,6 +205,28 @@ test "out-of-date pay doesn't stop a give, and goes with the last shift that had
       == "On present terms, the week comes to 4h. Leaves 0m of the week's funding."
     enter(["give Ann 18 to Bo"])
     expect not say("week").contains("CHANGED") and not say("week").contains("present terms")
+  })
+}
+
+test "a withdrawn shift's old pay only counts as out of date once it comes back" {
+  with_server(() => {
+    start_with_ann("7-22")
+    enter(["funding 10h"])
+    for date in ["2031-03-03", "2031-03-04"] { confirm_day(date, "wash fixed 8-9") }
+    enter(["available Ann 2031-03-04 none", "assistant Ann minimum 3h"])
+    expect hours_lines()[..2] == [
+      "Ann: 2h paid, including 1h WITHDRAWN.",
+      "On present terms, the week comes to 4h. Leaves 6h of the week's funding.",
+    ]
+
+    expect say("available Ann 2031-03-04 usual").lines() == [
+      "  Ann has a shift or duty back on Tuesday 2031-03-04: let them know.",
+      "  Monday 2031-03-03: 1 shift, 1h paid. All covered.{changed_mark}",
+      "  Tuesday 2031-03-04: 1 shift, 1h paid. All covered.{changed_mark}",
+      "OK Ann: Available 2031-03-04 07:00-22:00.",
+    ]
+    expect hours_lines()[1]
+      == "On present terms, the week comes to 6h. Leaves 4h of the week's funding."
   })
 }
 

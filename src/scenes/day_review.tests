@@ -3,7 +3,7 @@ import tasks
 import server/scenarios
 import ../main { with_server }
 import ./console { enter, enter_elsewhere, restart, review_lines, say, send, sign_in }
-import ./setups { enter_monday }
+import ./setups { enter_monday, start_with_ann }
 
 with scenarios
 
@@ -82,6 +82,17 @@ test "no option moves an activity to cover less" {
   })
 }
 
+test "an option may move a task for two to when just one helper can come" {
+  with_server(() => {
+    enter(["day 2031-03-03", "assistant Ann", "available Ann mon 8-9"])
+    enter(["add lift movable 8-14 30m helpers 2 prefer 13"])
+    expect review_lines() == [
+      "  Option 1, your times: 0 shifts, 0m paid. UNCOVERED: lift. No funded hours are set.",
+      "  Option 2, with activities moved: 1 shift, 1h paid. UNCOVERED: lift. Moves lift to 08:30. No funded hours are set.",
+    ]
+  })
+}
+
 // ## Confirming
 
 test "options are compared with what the week's other days leave of the funding" {
@@ -130,6 +141,16 @@ test "a review can't be confirmed once anything behind it has changed" {
     enter_monday()
     enter(["review", each("add tea fixed 14-15", "assistant Bo minimum 3h", "funding 1h")])
     expect say("confirm 1 anyway").starts_with("ERR Something has changed")
+  })
+}
+
+test "a review that's out of date says so before it says that there's no such option" {
+  with_server(() => {
+    start_with_ann("7-22")
+    enter(["add wash fixed 8-9", "review"])
+    expect say("confirm 9") == "ERR There's no option 9."
+    enter(["funding 5h"])
+    expect say("confirm 9") == "ERR Something has changed since this review. Type review again."
   })
 }
 

@@ -234,6 +234,23 @@ test "an evening's gap that bed takes over isn't handed on, even if the evening 
   })
 }
 
+test "an inner gap that has ended doesn't take over from the evening's" {
+  with_server(() => {
+    start_with_ann("7-23")
+    enter(["add evening fixed 18-22:30 background helpers 0 gap 2h"])
+    enter([
+      "add tea fixed 19-19:30 during evening gap 10h",
+      "add pills fixed 21-21:10 during evening",
+    ])
+    expect review_lines()[0].contains("UNCOVERED: alone 23:00-04:00+1")
+
+    enter(["remove pills"])
+    expect review_lines()[0].contains(
+      "1 shift, 1h30m paid. All covered. The next day's plan has to bring someone by 06:30."
+    )
+  })
+}
+
 test "two activities that are each during the other both keep their gaps" {
   with_server(() => {
     start_with_ann("7-23")

@@ -76,6 +76,29 @@ test "whichever command brings back the next day's shift says whom to tell" {
   })
 }
 
+test "the reply to a give that brings a shift back names the briefings, the day and whom to tell" {
+  with_server(() => {
+    start_with_ann("4-4")
+    confirm_day("2031-03-03", "night fixed 22-4")
+    confirm_day("2031-03-04", "morning fixed 4-10")
+    enter([
+      "assistant Ann longest 8h",
+      "assistant Bo",
+      "available Bo mon-sun 4-4",
+      "day 2031-03-03",
+    ])
+    expect say("give Ann 22 to Bo").lines() == [
+      "  Shift 22:00-04:00+1 Bo: paid 6h",
+      "  Ann no longer has a shift: let them know.",
+      "  Bo has a briefing.",
+      "  Ann has a briefing for Tuesday 2031-03-04.",
+      "  Monday 2031-03-03: 1 shift, 6h paid. All covered.",
+      "  {back_on("Tuesday 2031-03-04")}",
+      "OK The shift is given. No funded hours are set.",
+    ]
+  })
+}
+
 test "confirming a day again says whom to tell, if it gives someone a duty that was withdrawn" {
   with_server(() => {
     confirm_hoist_day()
@@ -91,6 +114,29 @@ test "erase says to tell someone whose later shift is pushed out by one that com
       "Ann has lost a shift on Monday 2031-03-24, Tuesday 2031-03-25: let them know.",
       "Ann has a shift or duty back on Tuesday 2031-03-25: let them know.",
     ]
+  })
+}
+
+test "someone who is left with only a note is told once, and not again when the day is erased" {
+  with_server(() => {
+    start_with_ann("7-12")
+    enter([
+      "assistant Bo",
+      "available Bo mon-sun 12-22",
+      "add wash fixed 8-9",
+      "add tea fixed 17-18",
+    ])
+    enter(["note Key is under the mat", "share 1 Ann Bo", "review", "confirm 1"])
+    enter(["remove tea", "review"])
+    reply = say("confirm 1")
+    expect reply.contains("  Bo no longer has a shift: let them know.")
+      and not reply.contains("Ann")
+    expect say("briefing Bo").lines()
+      == ["  Note: Key is under the mat", "OK Briefing for Bo, Monday 2031-03-03."]
+
+    expect say("erase 2031-03-03").lines()
+      == ["  {lost_on("Monday 2031-03-03")}", "OK Monday 2031-03-03 is erased."]
+    expect say("erase 2031-03-03") == "OK Monday 2031-03-03 is erased."
   })
 }
 

@@ -6,7 +6,7 @@ import ./console {
   enter, enter_elsewhere, hours_lines, plans_on, restart, review_week, say, send, set_today,
   sign_in,
 }
-import ./setups { add_to_days, confirm_day, enter_ann_and_bo, enter_night_worker }
+import ./setups { add_to_days, confirm_day, enter_ann_and_bo, enter_night_worker, start_with_ann }
 
 with scenarios
 
@@ -126,6 +126,16 @@ test "a week's option is refused exactly when something that it relied on has ch
     expect say("option 1").starts_with("ERR Something has changed") != is_current
     expect say("confirm 1 anyway").starts_with("ERR Something has changed") != is_current
     expect (say("week") == before) != is_current
+  })
+}
+
+test "a week's review says that there's no such option before it says that the funding has changed" {
+  with_server(() => {
+    start_with_ann("7-22")
+    enter(["add wash fixed 8-9", "funding 5h", "review week", "funding 6h"])
+    expect say("confirm 9") == "ERR There's no option 9."
+    expect say("confirm 1")
+      == "ERR Something has changed since this review. Type review week again."
   })
 }
 
