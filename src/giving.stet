@@ -9,10 +9,9 @@ import ./plan_text
 import ./protocol { Handover }
 import ./refusal { because }
 import ./reply { Reply }
-import ./review
 import ./shift { Shift, Worker }
 import ./state { State }
-import ./week_review
+import ./telling
 import ./words { is_same_name }
 
 pub fn give(edit state: State, date: time.Date, handover: Handover, now: Moment) -> Reply {
@@ -90,8 +89,7 @@ pub fn give(edit state: State, date: time.Date, handover: Handover, now: Moment)
   prove has_given(earlier, state, date, handover, index, now)
   Reply {
     lines: [line]
-      + review.news_lines(before, state, date, now)
-      + week_review.news_lines(before, state, days_regained(before, state, date, now), now)
+      + telling.briefing_lines_for_give(before, state, date, now)
       + [confirmed.day_line(state, date, now)],
     summary: "The shift is given. {budget.text_after(0)}",
   }
@@ -196,13 +194,6 @@ fn check_weekly_hours(worker: Worker, paid: Int) {
       "That would take {worker.name} to {length_text(paid)} that week, which is over their weekly {length_text(limit)}."
     )
   }
-}
-
-// Returns the later days on which a withdrawn shift has come back.
-fn days_regained(before: State, after: State, date: time.Date, now: Moment) -> List<time.Date> {
-  [1, 2]
-    .filter_map(days => date.plus_days(days))
-    .filter(each => after.current_plan(each, now)?.shifts != before.current_plan(each, now)?.shifts)
 }
 
 fn pushed_out(taken: Shift, date: time.Date) -> refusal.Refusal {

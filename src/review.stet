@@ -1,6 +1,5 @@
 // Review mode: the options for one day, which a connection keeps while the employer compares them.
 import time
-import ./briefing { Briefing }
 import ./clock { date_text }
 import ./funding { Budget }
 import ./nearby { Nearby }
@@ -9,6 +8,7 @@ import ./plan_text
 import ./refusal { because }
 import ./reply { Reply }
 import ./state { State }
+import ./telling
 
 pub type Review { date: time.Date, inputs: Inputs, budget: Budget, options: List<Option> }
   claim every option in @options { @inputs.is_met_by(option.plan) }
@@ -99,7 +99,7 @@ pub fn Review.confirm(self, edit state: State, number: Int, is_anyway: Bool, now
   }
 
   Reply {
-    lines: [line] + news_lines(earlier, state, @date, now),
+    lines: [line] + telling.briefing_lines(earlier, state, @date, now),
     summary: "{date_text(@date)} is confirmed.",
   }
 }
@@ -112,28 +112,6 @@ pub fn pushed_out(date: time.Date) -> refusal.Refusal {
 
 spec fn has_all(standing: [Nearby], shifts: [Nearby]) -> Bool {
   every shift in shifts { standing.has(shift) }
-}
-
-// What the employer should pass on to an assistant, who isn't sent anything by the server.
-pub table News | what: Str                | advice: Str {
-  briefed      | "has a briefing"         | ""
-  changed      | "has a changed briefing" | ": let them know"
-  dropped      | "no longer has a shift"  | ": let them know"
-}
-
-pub fn news(before: Briefing, after: Briefing) -> News? {
-  if before == after { return none }
-  if before.is_empty() { return :briefed }
-  if after.shifts.is_empty() { :dropped } else { :changed }
-}
-
-// Says whom to tell about a change to that day's plan.
-pub fn news_lines(before: State, after: State, date: time.Date, now: Moment) -> List<Text> {
-  after.team().filter_map(assistant => {
-    found =
-      try news(before.briefing(assistant.id, date, now), after.briefing(assistant.id, date, now))
-    "{assistant.name} {found.what}{found.advice}."
-  })
 }
 
 // A change to the shifts on other days only matters to an option that it rules out.

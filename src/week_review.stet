@@ -11,8 +11,9 @@ import ./plan { Plan }
 import ./plan_text
 import ./refusal { because }
 import ./reply { Reply }
-import ./review { News }
+import ./review
 import ./state { State }
+import ./telling
 import ./week { margin, PlannedDay, Week }
 import ./week_options { WeekOption }
 import ./weekly_text
@@ -206,34 +207,11 @@ pub fn WeekReview.confirm(
 
   dates = @week.dates()
   Reply {
-    lines: [line] + news_lines(before, state, dates, now) + open_nights(state, dates, now),
+    lines: [line]
+      + telling.briefing_lines_by_date(before, state, dates, now)
+      + open_nights(state, dates, now),
     summary: "Confirmed {dates_text(dates)}.",
   }
-}
-
-// Says whom to tell about which days.
-pub fn news_lines(before: State, after: State, dates: [time.Date], now: Moment) -> List<Text> {
-  var lines = List<Text>()
-  for assistant in after.team() {
-    found = dates.map(date => {
-      (
-        date,
-        review.news(
-          before.briefing(assistant.id, date, now),
-          after.briefing(assistant.id, date, now),
-        ),
-      )
-    })
-
-    for kind in News.all {
-      days = found.filter(each => each.1 == kind).map(each => each.0)
-      if not days.is_empty() {
-        lines.push("{assistant.name} {kind.what} for {dates_text(days)}{kind.advice}.")
-      }
-    }
-  }
-
-  lines
 }
 
 // Returns the line for each day that hands a gap on to one with no plan, which says when it's due.
