@@ -104,34 +104,7 @@ pub fn show_briefing(state: State, date: time.Date, name: Str, now: Moment) -> R
   briefing_text.reply(assistant.name, date, state.briefing(assistant.id, date, now))
 }
 
-// Returns a line for each coming day whose plan no longer works, or pays, as it was confirmed.
-pub fn warnings(state: State, now: Moment) -> List<Text> {
-  var lines = List<Text>()
-  state.each_coming_plan(now, (date, current, wanted) => {
-    if is_upset(state, date, current, now) or falls_short(current, wanted) {
-      lines.push(plan_line(state, date, current, wanted, now))
-    }
-  })
-
-  lines
-}
-
-// Returns a line for an edited day, and for the morning after, if its changes leave them uncovered.
-pub fn edit_warnings(state: State, edited: time.Date, now: Moment) -> List<Text> {
-  edited.through(edited.plus_days(1) else edited).filter_map(date => {
-    (current, wanted) = (try state.current_plan(date, now), try state.wanted_plan(date, now))
-    if falls_short(current, wanted) { plan_line(state, date, current, wanted, now) } else { none }
-  })
-}
-
-// Whether changes that haven't been confirmed leave anything else uncovered.
-fn falls_short(current: Plan, wanted: Plan) -> Bool {
-  if wanted == current { return false }
-  known = plan_text.uncovered_lines(current)
-  plan_text.uncovered_lines(wanted).any(line => not known.has(line))
-}
-
-fn is_upset(state: State, date: time.Date, current: Plan, now: Moment) -> Bool {
+pub fn is_upset(state: State, date: time.Date, current: Plan, now: Moment) -> Bool {
   confirmed = state.confirmed_plan(date) else return false
   current.shifts != confirmed.shifts
     or current.has_gap_beyond(confirmed)
@@ -156,7 +129,7 @@ pub fn day_line(state: State, date: time.Date, now: Moment) -> Text {
   plan_line(state, date, current, wanted, now)
 }
 
-fn plan_line(state: State, date: time.Date, current: Plan, wanted: Plan, now: Moment) -> Text {
+pub fn plan_line(state: State, date: time.Date, current: Plan, wanted: Plan, now: Moment) -> Text {
   claim result.starts_with("{date_text(date)}: {plan_text.summary(current, wanted)}")
 
   warning = if is_changed(state, date, current, wanted, now) {

@@ -15,6 +15,7 @@ import ./review { Review }
 import ./state { database, State }
 import ./team_commands
 import ./telling
+import ./warnings
 import ./week_review { WeekReview }
 
 // What one connection is working on.
@@ -35,8 +36,7 @@ pub fn Session.respond(edit self, request: Request) -> Reply {
   now = Clock.now()
   match request {
     :help => Reply { lines: protocol.help, summary: "Those are the commands." }
-    :team(command) =>
-      with_warnings(change(now, state => team_commands.run(edit state, command, now)), now)
+    :team(command) => change_then_warn(now, state => team_commands.run(edit state, command, now))
     :invite(name) => {
       code = codes.new_code()
       change(now, state => team_commands.invite(edit state, name, code))
@@ -50,10 +50,12 @@ pub fn Session.respond(edit self, request: Request) -> Reply {
     :show_day => day_commands.show(database.state(), @date())
     :day(command) => {
       date = @date()
-      reply = change(now, state => day_commands.run(edit state, date, command))
-      Reply { ..reply, lines: reply.lines + confirmed.edit_warnings(database.state(), date, now) }
+      edit_days(now, state => ([date], day_commands.run(edit state, date, command)))
     }
-    :copy_week(source) => copy_week(@date(), source, now)
+    :copy_week(source) => {
+      date = @date()
+      edit_days(now, state => day_commands.copy_week(edit state, date, source))
+    }
     :note(command) => {
       date = @date()
       change(now, state => note_commands.run(edit state, date, command))
@@ -75,12 +77,10 @@ pub fn Session.respond(edit self, request: Request) -> Reply {
     }
     :confirm(number, is_anyway) => {
       reviewing = @current_review()
-      reply = change(now, state => match reviewing {
+      change_then_warn(now, state => match reviewing {
         :day(review) => review.confirm(edit state, number, is_anyway, now)
         :week(review) => review.confirm(edit state, number, is_anyway, now)
       })
-
-      with_warnings(reply, now)
     }
     :give(handover) => {
       date = @date()
@@ -97,33 +97,6 @@ pub fn Session.respond(edit self, request: Request) -> Reply {
   }
 }
 
-// An empty day may have a confirmed plan, which doesn't cover what it's filled with.
-fn copy_week(date: time.Date, source: time.Date, now: Moment) -> Reply {
-  change(now, state => {
-    (filled, reply) = day_commands.copy_week(edit state, date, source)
-    var warnings = filled.flat_map(each => confirmed.edit_warnings(state, each, now))
-    warnings.dedup()
-    Reply { ..reply, lines: reply.lines + warnings }
-  })
-}
-
-// The day's shifts may have been keeping a later one withdrawn, which can push out another.
-fn erase(date: time.Date, now: Moment) -> Reply {
-  change(now, state => {
-    before = copy state
-    state.erase_day(date, now)
-    is_upset = state.shifts_around(date, now) != before.shifts_around(date, now)
-    warnings = if is_upset { confirmed.warnings(state, now) } else { [] }
-    lines = warnings + telling.lost_lines(before, state, now)
-    Reply { lines, summary: "{date_text(date)} is erased." }
-  })
-}
-
-// For the reply to a change that may have upset a confirmed plan.
-fn with_warnings(reply: Reply, now: Moment) -> Reply {
-  Reply { ..reply, lines: reply.lines + confirmed.warnings(database.state(), now) }
-}
-
 // The search runs on another thread, so that other connections aren't held up.
 fn start_review(date: time.Date, now: Moment) -> Review {
   state = database.state()
@@ -137,11 +110,49 @@ fn Session.date(self) -> time.Date {
   @chosen_date else fail because("Choose a day first, as in day 2027-01-11.")
 }
 
+// ## Making a change
+//
+// A reply's lines are worked out inside its change, where the state before it is at hand and nobody
+// else's change can come between. The one exception is in `change_then_warn`.
+
 // Every change goes through here, so whichever one brings back withdrawn work says whom to tell.
 fn change(now: Moment, apply: pure fn(edit State) -> Reply fails Refusal uses nothing) -> Reply {
   database.change(rules.no_caller(), (state, _) => {
     before = copy state
     reply = apply(edit state)
-    Reply { ..reply, lines: reply.lines + telling.regained_lines(before, state, now) }
+    reply.with_lines(telling.regained_lines(before, state, now))
+  })
+}
+
+// For a change to the team or the plans, which can reach any coming day. Looking through up to
+// 4,000 of them needs only the new state, so it waits until after the save. The store may run a
+// change more than once, and later changes queue behind it.
+fn change_then_warn(
+  now: Moment,
+  apply: pure fn(edit State) -> Reply fails Refusal uses nothing,
+) -> Reply {
+  reply = change(now, apply)
+  reply.with_lines(warnings.for_coming_days(database.state(), now))
+}
+
+// For a change to the activities of the days that `apply` returns. Even one that was empty may have
+// a confirmed plan.
+fn edit_days(
+  now: Moment,
+  apply: pure fn(edit State) -> (List<time.Date>, Reply) fails Refusal uses nothing,
+) -> Reply {
+  change(now, state => {
+    (edited, reply) = apply(edit state)
+    reply.with_lines(warnings.for_edited_days(state, edited, now))
+  })
+}
+
+fn erase(date: time.Date, now: Moment) -> Reply {
+  change(now, state => {
+    before = copy state
+    state.erase_day(date, now)
+    Reply { summary: "{date_text(date)} is erased." }
+      .with_lines(warnings.for_erased_day(before, state, date, now))
+      .with_lines(telling.lost_lines(before, state, now))
   })
 }
