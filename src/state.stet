@@ -1,5 +1,5 @@
 // The saved data. Each change runs on a draft, which is discarded if the change is refused.
-part privacy, roster
+part state/briefings, state/pay, state/privacy, state/roster, state/team
 
 import time
 import server/saved_state
@@ -72,60 +72,6 @@ pub const database = saved_state.Database<State>.new()
 
 pub fn State.new() -> State { State {} }
 
-// ## The team
-
-pub fn State.team(self) -> List<Assistant> { @assistants.all().values() }
-
-pub fn State.find_assistant(self, name: Str) -> Assistant? {
-  @team().first_where(assistant => is_same_name(assistant.name, name))
-}
-
-pub fn State.add_assistant(edit self, name: Name) -> Assistant {
-  if @assistants.size() >= max_assistants {
-    fail because("A team has at most {max_assistants} assistants.")
-  }
-
-  @assistants_added += 1
-  assistant = Assistant { id: AssistantId(@assistants_added), name }
-  @assistants.insert(assistant.id, assistant)
-  assistant
-}
-
-pub fn State.assistant(self, name: Str) -> Assistant {
-  @find_assistant(name) else fail because("Nobody on the team is called {name}.")
-}
-
-pub fn State.assistant_with(self, code: CodeHash) -> Assistant? {
-  claim if result is some(assistant) { assistant.code == code }
-
-  @team().first_where(assistant => assistant.code == code)
-}
-
-pub fn State.update_assistant(edit self, assistant: Assistant) {
-  @assistants.put(assistant.id, assistant)
-}
-
-pub fn State.remove_assistant(edit self, id: AssistantId) {
-  @assistants.remove(id)
-  for key in @special_hours.all().under(id).keys() { @special_hours.remove(key) }
-}
-
-// With none, the assistant goes back to their usual hours on that date.
-pub fn State.set_special_hours(edit self, id: AssistantId, date: time.Date, hours: Hours?) {
-  @special_hours.remove((id, date))
-  if hours is some(given) {
-    if @special_hours.size() >= max_special_hours {
-      fail because("Too many dates have special hours.")
-    }
-
-    @special_hours.insert((id, date), SpecialHours { hours: given })
-  }
-}
-
-pub fn State.hours_on(self, assistant: Assistant, date: time.Date) -> Hours {
-  @special_hours.get((assistant.id, date))?.hours else assistant.usual_hours[team.weekday_of(date)]
-}
-
 // ## Days
 
 pub fn State.day(self, date: time.Date) -> Day { @days.get(date) else Day.empty() }
@@ -166,31 +112,6 @@ pub fn State.erase_day(edit self, date: time.Date, now: Moment) {
   }
 }
 
-pub fn State.crew(self, date: time.Date) -> List<Worker> {
-  // It's the whole team, each with their present terms and their hours on that date.
-  claim result.size == @assistants.entries().size
-  claim every i, worker in result {
-    assistant = @assistants.entries()[i].1
-    hours = match @special_hours.row((assistant.id, date)) {
-      some(special) => special.hours
-      none => assistant.usual_hours[date.weekday() - 1]
-    }
-
-    worker.id == assistant.id and worker.terms == assistant.terms and worker.hours == hours
-  }
-
-  @team().map(assistant => @worker(assistant, date))
-}
-
-pub fn State.worker(self, assistant: Assistant, date: time.Date) -> Worker {
-  Worker {
-    id: assistant.id,
-    name: assistant.name,
-    terms: assistant.terms,
-    hours: @hours_on(assistant, date),
-  }
-}
-
 pub fn State.inputs(self, date: time.Date, now: Moment) -> Inputs {
   claim result.day == @day(date) and result.crew == @crew(date)
   claim result.overnight == @night_before(:confirmed, date, now)
@@ -206,23 +127,6 @@ pub fn State.inputs(self, date: time.Date, now: Moment) -> Inputs {
     others: @shifts_around(date, now),
     allowances: @allowances(date),
   }
-}
-
-// What the week's other days leave for each assistant who has a weekly limit.
-pub fn State.allowances(self, date: time.Date) -> List<Allowance> {
-  claim every assistant in @team() {
-    if assistant.terms.weekly is some(limit) {
-      any left in result {
-        left.assistant == assistant.id
-          and left.minutes == limit - @pay_in_week(assistant.id, date, date)
-      }
-    }
-  }
-
-  @team().filter_map(assistant => Allowance {
-    assistant: assistant.id,
-    minutes: (try assistant.terms.weekly) - @paid_to(assistant.id, date, except: date),
-  })
 }
 
 // The shifts that stand on the days before and after.
@@ -495,111 +399,4 @@ pub spec fn State.differs_only_in_plan(self, earlier: State, date: time.Date) ->
   identical(self, State { ..earlier, plans: @plans, days: @days })
     and @plans.differs_only_at(earlier.plans, date)
     and every each: time.Date { @day(each) == earlier.day(each) }
-}
-
-// Notes are read afresh each time, so one that's unshared leaves the briefing at once.
-pub fn State.briefing(self, reader: AssistantId, date: time.Date, now: Moment) -> Briefing {
-  claim match @staffed_plan(date, now) {
-    some(plan) => result == briefing.for_assistant(reader, plan, @day_notes.row(date)?.all else [])
-    none => result.shifts.is_empty() and result.notes.is_empty()
-  }
-
-  claim result.is_empty() != @has_briefing(reader, date, now)
-
-  var roster = Roster(self, now)
-  roster.briefing(reader, date)
-}
-
-spec fn State.has_briefing(self, reader: AssistantId, date: time.Date, now: Moment) -> Bool {
-  plan = @staffed_plan(date, now) else return false
-  plan.shifts.any(shift => shift.assistant == reader)
-    or not shared_texts(reader, self, date).is_empty()
-}
-
-// The coming days on which they have something to read.
-pub fn State.briefing_dates(self, reader: AssistantId, now: Moment) -> List<time.Date> {
-  spec coming = @confirmed_dates(from: clock.first_open_date(now))
-  claim @confirmed_dates(from: clock.first_open_date(now)) returns _
-  claim result == coming.filter(date => @has_briefing(reader, date, now))
-
-  var roster = Roster(self, now), found = List<time.Date>()
-  for i, date in @confirmed_dates(from: clock.first_open_date(now)) {
-    invariant found == coming[..i].filter(each => @has_briefing(reader, each, now))
-
-    if not roster.briefing(reader, date).is_empty() { found.push(date) }
-  }
-
-  found
-}
-
-// Counts the confirmed plans of the week that `date` is in.
-pub fn State.budget(self, date: time.Date, except: time.Date?) -> Budget {
-  claim result.funded == @funded and result.used == @paid_in_week(date, except)
-
-  used = clock.week_of(date).sum(each => if each == except { 0 } else { @paid_minutes(each) })
-  Budget { funded: @funded, used }
-}
-
-fn State.paid_minutes(self, date: time.Date) -> Int {
-  claim result == @paid_on(date)
-
-  @plans.get(date)?.paid_minutes() else 0
-}
-
-// **A week's hours.** Each of its days counts once, with every shift that was confirmed for it.
-pub spec fn State.paid_in_week(self, date: time.Date, except: time.Date?) -> Int {
-  clock.week_of(date).sum(each => if each == except { 0 } else { @paid_on(each) })
-}
-
-pub spec fn State.paid_on(self, date: time.Date) -> Int {
-  plan = @plans.row(date) else return 0
-  plan.shifts.sum(shift => max(shift.span.to - shift.span.from, shift.minimum) + 2 * shift.travel)
-}
-
-// Counts one assistant's confirmed shifts in the week that `date` is in.
-pub fn State.paid_to(self, id: AssistantId, date: time.Date, except: time.Date? = none) -> Int {
-  claim result == @pay_in_week(id, date, except)
-
-  clock.week_of(date).sum(each => if each == except { 0 } else { @paid_to_on(id, each) })
-}
-
-fn State.paid_to_on(self, id: AssistantId, date: time.Date) -> Int {
-  claim result == @pay_on(id, date)
-
-  @plans.read(date, confirmed => plan.paid_to(id, confirmed.shifts)) else 0
-}
-
-// **Someone's week.** It's counted as the funding is, so a withdrawn shift counts too.
-pub spec fn State.pay_in_week(self, id: AssistantId, date: time.Date, except: time.Date?) -> Int {
-  clock.week_of(date).sum(each => if each == except { 0 } else { @pay_on(id, each) })
-}
-
-pub spec fn State.pay_on(self, id: AssistantId, date: time.Date) -> Int {
-  confirmed = @plans.row(date) else return 0
-  plan.pay_of(id, confirmed.shifts)
-}
-
-// **Weekly hours.** Whether everyone who has a shift on that date is within their limit that week.
-pub spec fn State.is_within_limits(self, date: time.Date) -> Bool {
-  confirmed = @plans.row(date) else return true
-  every assistant in @team() {
-    if assistant.terms.weekly is some(limit) and confirmed.books(assistant.id) {
-      @pay_in_week(assistant.id, date, none) <= limit
-    }
-  }
-}
-
-pub fn State.keeps_limits_on(self, date: time.Date) -> Bool {
-  claim result == @is_within_limits(date)
-
-  confirmed = @plans.get(date) else return true
-  @team().all(assistant => {
-    limit = assistant.terms.weekly else return true
-    not confirmed.books(assistant.id) or @paid_to(assistant.id, date) <= limit
-  })
-}
-
-fn State.keeps_limit_of(self, id: AssistantId, date: time.Date) -> Bool {
-  limit = @assistants.get(id)?.terms.weekly else return true
-  @paid_to(id, date) <= limit
 }

@@ -1,11 +1,11 @@
 // Proves that what an assistant is sent doesn't depend on what's kept from them.
 part of state
 
-import ./assistant
-import ./refusal { Refusal }
-import ./reply { Reply }
-import ./shift { Shift }
-import ./words { Words }
+import ../assistant
+import ../refusal { Refusal }
+import ../reply { Reply }
+import ../shift { Shift }
+import ../words { Words }
 
 // ## What's kept from an assistant
 
