@@ -1,5 +1,7 @@
-// The saved data. Each change runs on a draft, which is discarded if the change is refused.
-part state/briefings, state/pay, state/privacy, state/roster, state/team
+// The saved data: its tables, the rules that every change has to keep, and the days and their
+// plans. Each change runs on a draft, which is discarded if the change is refused.
+part state/briefings, state/pay, state/roster, state/standing, state/team
+part state/overwork, state/privacy  // These have only proofs.
 
 import time
 import server/saved_state
@@ -112,243 +114,9 @@ pub fn State.erase_day(edit self, date: time.Date, now: Moment) {
   }
 }
 
-pub fn State.inputs(self, date: time.Date, now: Moment) -> Inputs {
-  claim result.day == @day(date) and result.crew == @crew(date)
-  claim result.overnight == @night_before(:confirmed, date, now)
-  claim result.others == @shifts_around(date, now)
-  claim result.allowances == @allowances(date)
-
-  var roster = Roster(self, now)
-  overnight = roster.overnight_before(:confirmed, date)
-  Inputs {
-    day: @day(date),
-    crew: @crew(date),
-    overnight,
-    others: @shifts_around(date, now),
-    allowances: @allowances(date),
-  }
-}
-
-// The shifts that stand on the days before and after.
-pub fn State.shifts_around(self, date: time.Date, now: Moment) -> List<Nearby> {
-  claim result
-    == @standing_shifts(date, -2, now)
-      + @standing_shifts(date, -1, now)
-      + @standing_shifts(date, 1, now)
-      + @standing_shifts(date, 2, now)
-
-  var roster = Roster(self, now)
-  roster.shifts(date, -2)
-    + roster.shifts(date, -1)
-    + roster.shifts(date, 1)
-    + roster.shifts(date, 2)
-}
-
 // ## Confirmed plans
 
 pub fn State.confirmed_plan(self, date: time.Date) -> Plan? { @plans.get(date) }
-
-// The confirmed plan, given the team and the day before as they are now.
-pub fn State.current_plan(self, date: time.Date, now: Moment) -> Plan? {
-  claim (result is none) == (@plans.row(date) is none)
-
-  // **Today's team.** A coming day only books people for what they can do now, and a day that's
-  // over isn't rewritten.
-  claim if result is some(plan) and @plans.row(date) is some(confirmed) {
-    plan.day == confirmed.day
-      and if date < clock.first_open_date(now) {
-        plan.shifts == confirmed.shifts
-      } else {
-        crew = @crew(date)
-        rested = confirmed
-          .giving_way_to(crew, @standing_shifts(date, -1, now))
-          .giving_way_to(crew, @standing_shifts(date, -2, now))
-        plan.suits(crew) and plan.shifts == rested.with_crew(crew).shifts
-      }
-  }
-
-  claim if result is some(plan) {
-    plan == plan.with_overnight(@night_before(:confirmed, date, now))
-  }
-
-  var roster = Roster(self, now)
-  roster.plan_after(roster.overnight_before(:confirmed, date), :confirmed, date)
-}
-
-// **Across 04:00.** No coming day books someone too soon after their shift on any earlier day, or
-// for too long along with it, however the two came to be saved.
-pub proof fn State.nobody_is_overworked(self, earlier: time.Date, date: time.Date, now: Moment) {
-  require earlier < date, date >= clock.first_open_date(now)
-
-  claim if @current_plan(earlier, now) is some(first) and @current_plan(date, now) is some(second) {
-    days = time.epoch_day(date) - time.epoch_day(earlier)
-    every own in second.shifts {
-      @crew(date).first_where(each => each.id == own.assistant) is some(worker)
-        and every other in first.shifts {
-          if other.assistant == worker.id {
-            shift.may_follow(worker.terms, other.span, days, own.span)
-          }
-        }
-    }
-  }
-
-  apart = time.epoch_day(date) - time.epoch_day(earlier)
-  time.epoch_day_round_trip(earlier)
-  time.epoch_day_is_monotonic(earlier, date)
-  prove apart >= 1
-  if apart <= 2 {
-    prove date.plus_days(-apart) == earlier
-    @is_rested(date, -apart, now)
-  }
-}
-
-// The same, for the two days that are near enough to matter.
-proof fn State.is_rested(self, date: time.Date, days: Distance, now: Moment) {
-  require days < 0, date >= clock.first_open_date(now)
-
-  claim if @staffed_plan(date, now) is some(plan)
-      and date.plus_days(days) is some(other)
-      and @staffed_plan(other, now) is some(earlier) {
-    every own in plan.shifts {
-      @crew(date).first_where(each => each.id == own.assistant) is some(worker)
-        and every other_shift in earlier.shifts {
-          if other_shift.assistant == worker.id {
-            shift.may_follow(worker.terms, other_shift.span, -days, own.span)
-          }
-        }
-    }
-  }
-
-  crew = @crew(date)
-  others = @standing_shifts(date, days, now)
-  if @plans.row(date) is some(confirmed) {
-    first = confirmed.giving_way_to(crew, @standing_shifts(date, -1, now))
-    second = first.giving_way_to(crew, @standing_shifts(date, -2, now))
-    prove second.is_clear_of(crew, others)
-    second.stays_clear(crew, others)
-  }
-
-  prove if date.plus_days(days) is some(other) and @staffed_plan(other, now) is some(earlier) {
-    every given in earlier.shifts {
-      others.has(Nearby { assistant: given.assistant, days, span: given.span })
-    }
-  }
-}
-
-// The same shifts, set against this day and those before it as they're wanted now.
-pub fn State.wanted_plan(self, date: time.Date, now: Moment) -> Plan? {
-  claim (result is none) == (@plans.row(date) is none)
-  claim if result is some(plan) and @staffed_plan(date, now) is some(staffed) {
-    plan == @as_wanted(staffed, date).with_overnight(@night_before(:wanted, date, now))
-  }
-
-  var roster = Roster(self, now)
-  roster.plan_after(roster.overnight_before(:wanted, date), :wanted, date)
-}
-
-// A day's activities as they were confirmed, or with any changes since.
-pub type Version = confirmed | wanted
-
-spec fn State.plan_for(self, version: Version, date: time.Date, now: Moment) -> Plan? {
-  plan = try @staffed_plan(date, now)
-  if version is :wanted { @as_wanted(plan, date) } else { plan }
-}
-
-fn State.as_wanted(self, plan: Plan, date: time.Date) -> Plan {
-  // **The day as it is now.** The plan that's judged has exactly its present activities.
-  claim result.day.holds(@day(date).activities())
-  claim result == plan or result == plan.for_day(@day(date), @crew(date))
-
-  wanted = @day(date)
-  if plan.day.activities() == wanted.activities() {
-    plan
-  } else {
-    plan.for_day(wanted, @crew(date))
-  }
-}
-
-// The confirmed plan, without what the team can no longer do, given the shifts that stand on the
-// days before it. A day that's over keeps its shifts.
-spec fn State.staffed_plan(self, date: time.Date, now: Moment) -> Plan? {
-  decreases time.epoch_day(date) + 719_528  // The days since the calendar began.
-
-  claim if result is some(plan) {
-    @plans.row(date) is some(confirmed) and every kept in plan.shifts {
-      any given in confirmed.shifts {
-        given.assistant == kept.assistant and given.span == kept.span
-      }
-    }
-  }
-
-  plan = try @plans.row(date)
-  if date < clock.first_open_date(now) { return plan }
-  proof time.date_round_trip_from_day(time.epoch_day(date) - 1)
-  proof time.date_round_trip_from_day(time.epoch_day(date) - 2)
-  last = if date.plus_days(-1) is some(other) { @staffed_plan(other, now) } else { none }
-  second_last = if date.plus_days(-2) is some(other) { @staffed_plan(other, now) } else { none }
-  crew = @crew(date)
-  plan
-    .giving_way_to(crew, shifts_of(-1, last))
-    .giving_way_to(crew, shifts_of(-2, second_last))
-    .with_crew(crew)
-}
-
-// The shifts that stand on the day that's `days` after `date`.
-pub spec fn State.standing_shifts(self, date: time.Date, days: Distance, now: Moment) -> [Nearby] {
-  shifts_of(
-    days,
-    if date.plus_days(days) is some(other) { @staffed_plan(other, now) } else { none },
-  )
-}
-
-fn shifts_of(days: Distance, plan: Plan?) -> List<Nearby> {
-  claim never panics
-
-  nearby.seen_from(days, (plan else return []).shifts)
-}
-
-// **Night after night.** A day starts from what the day before hands on, as that day stands now.
-// That only depends on the night before it if nothing in it ends a gap (`forgets_the_night`).
-pub spec fn State.night_before(self, version: Version, date: time.Date, now: Moment) -> Overnight? {
-  decreases time.epoch_day(date) + 719_528  // The days since the calendar began.
-
-  previous = try date.plus_days(-1)
-  proof time.date_round_trip_from_day(time.epoch_day(date) - 1)
-  plan = try @plan_for(version, previous, now)
-  if plan.day.ends_gaps() { return plan.with_overnight(none).overnight_after() }
-  plan.with_overnight(@night_before(version, previous, now)).overnight_after()
-}
-
-// Visits the current and the wanted plan of each coming day. Passing each night on saves looking
-// back for it.
-pub fn State.each_coming_plan(self, now: Moment, visit: fn(time.Date, Plan, Plan)) {
-  var roster = Roster(self, now)
-  var last: (time.Date, Overnight?, Overnight?)? = none
-  for date in @confirmed_dates(from: clock.first_open_date(now)) {
-    invariant if last is some((previous, confirmed, wanted)) {
-      every next: time.Date {
-        if next.plus_days(-1) == previous {
-          confirmed == @night_before(:confirmed, next, now)
-            and wanted == @night_before(:wanted, next, now)
-        }
-      }
-    }
-
-    (night, wanted_night) = match last {
-      some((previous, confirmed, wanted)) if date.plus_days(-1) == previous => (confirmed, wanted)
-      else => (roster.overnight_before(:confirmed, date), roster.overnight_before(:wanted, date))
-    }
-
-    (some(current), some(wanted)) = (
-      roster.plan_after(night, :confirmed, date),
-      roster.plan_after(wanted_night, :wanted, date),
-    ) else panic("a confirmed date has a plan")
-    visit(date, current, wanted)
-    proof current.forgets_the_night(night)
-    proof wanted.forgets_the_night(wanted_night)
-    last = (date, current.overnight_after(), wanted.overnight_after())
-  }
-}
 
 pub fn State.confirmed_dates(self, from: time.Date) -> List<time.Date> {
   claim every date: time.Date {
