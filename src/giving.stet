@@ -42,13 +42,14 @@ pub fn give(edit state: State, date: time.Date, handover: Handover, now: Moment)
   claim if succeeds
       and earlier.find_assistant(handover.other) is some(taker)
       and taker.terms.weekly is some(limit) {
-    state.pay_in_week(taker.id, date, none) <= limit
+    state.spec_assistant_pay_in_week(taker.id, date, none) <= limit
   }
 
   // **Only on purpose.** Without "anyway", the week is within its funding, or the day costs no
   // more.
   claim if succeeds and not handover.is_anyway and state.funded is some(funded) {
-    state.paid_in_week(date, except: none) <= funded or state.paid_on(date) <= earlier.paid_on(date)
+    state.spec_team_pay_in_week(date, except: none) <= funded
+      or state.spec_team_pay_on(date) <= earlier.spec_team_pay_on(date)
   }
 
   before = copy state
@@ -66,7 +67,7 @@ pub fn give(edit state: State, date: time.Date, handover: Handover, now: Moment)
   check_ability(worker, given, saved.day, date)
   check_breaks(worker, given, current, before.shifts_around(date, now), date)
   state.set_plan(date, changed)
-  check_weekly_hours(worker, state.paid_to(worker.id, date))
+  check_weekly_hours(worker, state.assistant_pay_in_week(worker.id, date))
 
   standing = state.current_plan(date, now) else panic("the plan has been saved")
   if not standing.shifts.has(given) { panic("a shift that can be worked stands") }

@@ -60,7 +60,7 @@ pub fn Review.confirm(self, edit state: State, number: Int, is_anyway: Bool, now
   }
 
   claim if succeeds and not is_anyway and state.funded is some(funded) {
-    state.paid_in_week(@date, except: none) <= funded
+    state.spec_team_pay_in_week(@date, except: none) <= funded
   }
 
   // **Weekly hours.** Even with "anyway", nobody gets a shift in a week that's then over theirs.

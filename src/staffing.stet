@@ -160,7 +160,7 @@ fn Search.start(self, draft: Draft, worker: Size, span: Span) -> Booking? {
 // The longest shift that their allowance still pays for, in place of `replaced` if that's given.
 fn Search.most_payable(self, draft: Draft, worker: Size, replaced: Span?) -> Int {
   allowance = @crew[worker].allowance else return day_length
-  held = plan.paid_to(@crew[worker].id, @held)
+  held = plan.assistant_pay(@crew[worker].id, @held)
   left =
     allowance - held - draft.paid[worker] + @pay(worker, replaced) - 2 * @crew[worker].terms.travel
   if left < @crew[worker].terms.minimum { 0 } else { left }

@@ -54,8 +54,9 @@ pub State is saved_state.Stored {
     is_within = after.plans.all_changes(before.plans, (date, earlier, plan) => {
       confirmed = plan else return true
       confirmed.shifts.all(shift => {
-        (earlier is some(kept) and kept.shifts.has(shift))
-          or after.keeps_limit_of(shift.assistant, date)
+        if earlier is some(kept) and kept.shifts.has(shift) { return true }
+        assistant = after.assistants.get(shift.assistant) else return true
+        after.keeps_limit_of(assistant, date)
       })
     })
 
@@ -136,12 +137,14 @@ pub fn State.set_plan(edit self, date: time.Date, plan: Plan) {
 
   // It takes the place of any earlier plan in the week's hours.
   claim if succeeds {
-    @paid_in_week(date, none) == (old self).paid_in_week(date, date) + @paid_on(date)
+    @spec_team_pay_in_week(date, none)
+      == (old self).spec_team_pay_in_week(date, date) + @spec_team_pay_on(date)
   }
 
   claim if succeeds {
     every id: AssistantId {
-      @pay_in_week(id, date, none) == (old self).pay_in_week(id, date, date) + @pay_on(id, date)
+      @spec_assistant_pay_in_week(id, date, none)
+        == (old self).spec_assistant_pay_in_week(id, date, date) + @spec_assistant_pay_on(id, date)
     }
   }
 

@@ -7,6 +7,7 @@ import ./nearby { Distance }
 import ./options { Inputs }
 import ./plan { Plan }
 import ./shift { Allowance, Worker }
+import ./team { AssistantId }
 
 // How many days on each side of the week can matter to it.
 pub const margin = 2
@@ -81,7 +82,8 @@ pub fn Week.inputs(self, plans: [Plan?], planned: PlannedDay) -> Inputs {
     distances.flat_map(days => nearby.seen_from(days, (plans[at + days] else return []).shifts))
   allowances = planned.crew.filter_map(worker => {
     limit = try worker.terms.weekly
-    elsewhere = inside(plans).sum(each => paid_to(worker, each)) - paid_to(worker, plans[at])
+    elsewhere = inside(plans).sum(each => assistant_pay_in(each, worker.id))
+      - assistant_pay_in(plans[at], worker.id)
     Allowance { assistant: worker.id, minutes: limit - elsewhere }
   })
 
@@ -94,8 +96,8 @@ pub fn Week.inputs(self, plans: [Plan?], planned: PlannedDay) -> Inputs {
   }
 }
 
-fn paid_to(worker: Worker, given: Plan?) -> Int {
-  if given is some(found) { plan.paid_to(worker.id, found.shifts) } else { 0 }
+fn assistant_pay_in(given: Plan?, id: AssistantId) -> Int {
+  if given is some(found) { plan.assistant_pay(id, found.shifts) } else { 0 }
 }
 
 fn Week.night_before(self, plans: [Plan?], at: Size) -> Overnight? {

@@ -28,7 +28,7 @@ data Outcome { shifts: Int, budget: Budget, uncovered: List<time.Date> }
 // Whether it has the week's paid hours and its funding, and names just the days that lack cover.
 spec fn Outcome.describes(self, state: State, date: time.Date, now: Moment) -> Bool {
   @budget.funded == state.funded
-    and @budget.used == state.paid_in_week(date, except: none)
+    and @budget.used == state.spec_team_pay_in_week(date, except: none)
     and every each in clock.week_of(date) { @uncovered.has(each) == lacks_cover(state, each, now) }
 }
 
@@ -183,7 +183,7 @@ pub fn WeekReview.confirm(
   }
 
   claim if succeeds and not is_anyway and state.funded is some(funded) {
-    state.paid_in_week(@date, except: none) <= funded
+    state.spec_team_pay_in_week(@date, except: none) <= funded
   }
 
   // **Other days.** Every shift that stood on any other coming day still stands.

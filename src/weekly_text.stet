@@ -28,8 +28,8 @@ pub fn lines(state: State, date: time.Date, now: Moment) -> List<Text> {
 
   standing = week.filter_map(each => state.current_plan(each, now))
   payees.map(payee => {
-    paid = state.paid_to(payee.id, date)
-    withdrawn = paid - standing.sum(current => plan.paid_to(payee.id, current.shifts))
+    paid = state.assistant_pay_in_week(payee.id, date)
+    withdrawn = paid - standing.sum(current => plan.assistant_pay(payee.id, current.shifts))
     "{payee.name}: {hours_text(paid, payee.limit, withdrawn)}"
   })
 }
@@ -41,7 +41,7 @@ pub fn weeks_over(state: State, assistant: Assistant, now: Moment) -> List<Text>
     state.confirmed_dates(from: clock.first_open_date(now).monday()).map(date => date.monday())
   mondays.dedup()
   mondays.filter_map(monday => {
-    paid = state.paid_to(assistant.id, monday)
+    paid = state.assistant_pay_in_week(assistant.id, monday)
     if paid <= limit { return none }
     "In the week of {monday}, {assistant.name} has {hours_text(paid, limit)}"
   })

@@ -45,14 +45,15 @@ pub fn Plan.paid_minutes(self) -> Int {
   @shifts.sum(shift => shift.paid_minutes())
 }
 
-pub fn paid_to(id: AssistantId, shifts: [Shift]) -> Int {
-  claim result == pay_of(id, shifts)
+// What one assistant is paid for their own shifts among these.
+pub fn assistant_pay(id: AssistantId, shifts: [Shift]) -> Int {
+  claim result == spec_assistant_pay(id, shifts)
 
   shifts.sum(shift => if shift.assistant == id { shift.paid_minutes() } else { 0 })
 }
 
-// What one assistant is paid for their own shifts among these, with each minimum and journey.
-pub spec fn pay_of(id: AssistantId, shifts: [Shift]) -> Int {
+// The same for the claims, with each minimum and journey spelled out.
+pub spec fn spec_assistant_pay(id: AssistantId, shifts: [Shift]) -> Int {
   shifts.sum(shift => {
     pay = max(shift.span.to - shift.span.from, shift.minimum) + 2 * shift.travel
     if shift.assistant == id { pay } else { 0 }
@@ -62,13 +63,13 @@ pub spec fn pay_of(id: AssistantId, shifts: [Shift]) -> Int {
 // Whether nobody who has a shift is paid for more than is left of their weekly hours.
 pub spec fn Plan.is_within(self, allowances: [Allowance]) -> Bool {
   every left in allowances {
-    if @books(left.assistant) { pay_of(left.assistant, @shifts) <= left.minutes }
+    if @books(left.assistant) { spec_assistant_pay(left.assistant, @shifts) <= left.minutes }
   }
 }
 
 pub fn fit_within(shifts: [Shift], allowances: [Allowance]) -> Bool {
   allowances.all(left => {
     shifts.all(shift => shift.assistant != left.assistant)
-      or paid_to(left.assistant, shifts) <= left.minutes
+      or assistant_pay(left.assistant, shifts) <= left.minutes
   })
 }

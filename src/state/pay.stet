@@ -1,29 +1,32 @@
 // A week's paid hours: the whole team's against the funding, and each assistant's against their
-// weekly limit.
+// weekly limit. Both count every confirmed shift, even one that's withdrawn.
+//
+// A function whose name begins with `spec_` never runs. It states the sum afresh for the claims,
+// and the code beside it is proved to agree, so neither may be written in terms of the other.
 part of state
 
 // ## The whole team
 
 // Counts the confirmed plans of the week that `date` is in.
 pub fn State.budget(self, date: time.Date, except: time.Date?) -> Budget {
-  claim result.funded == @funded and result.used == @paid_in_week(date, except)
+  claim result.funded == @funded and result.used == @spec_team_pay_in_week(date, except)
 
-  used = clock.week_of(date).sum(each => if each == except { 0 } else { @paid_minutes(each) })
+  used = clock.week_of(date).sum(each => if each == except { 0 } else { @team_pay_on(each) })
   Budget { funded: @funded, used }
 }
 
-fn State.paid_minutes(self, date: time.Date) -> Int {
-  claim result == @paid_on(date)
+fn State.team_pay_on(self, date: time.Date) -> Int {
+  claim result == @spec_team_pay_on(date)
 
   @plans.get(date)?.paid_minutes() else 0
 }
 
 // **A week's hours.** Each of its days counts once, with every shift that was confirmed for it.
-pub spec fn State.paid_in_week(self, date: time.Date, except: time.Date?) -> Int {
-  clock.week_of(date).sum(each => if each == except { 0 } else { @paid_on(each) })
+pub spec fn State.spec_team_pay_in_week(self, date: time.Date, except: time.Date?) -> Int {
+  clock.week_of(date).sum(each => if each == except { 0 } else { @spec_team_pay_on(each) })
 }
 
-pub spec fn State.paid_on(self, date: time.Date) -> Int {
+pub spec fn State.spec_team_pay_on(self, date: time.Date) -> Int {
   plan = @plans.row(date) else return 0
   plan.shifts.sum(shift => max(shift.span.to - shift.span.from, shift.minimum) + 2 * shift.travel)
 }
@@ -31,26 +34,36 @@ pub spec fn State.paid_on(self, date: time.Date) -> Int {
 // ## One assistant
 
 // Counts one assistant's confirmed shifts in the week that `date` is in.
-pub fn State.paid_to(self, id: AssistantId, date: time.Date, except: time.Date? = none) -> Int {
-  claim result == @pay_in_week(id, date, except)
+pub fn State.assistant_pay_in_week(
+  self,
+  id: AssistantId,
+  date: time.Date,
+  except: time.Date? = none,
+) -> Int {
+  claim result == @spec_assistant_pay_in_week(id, date, except)
 
-  clock.week_of(date).sum(each => if each == except { 0 } else { @paid_to_on(id, each) })
+  clock.week_of(date).sum(each => if each == except { 0 } else { @assistant_pay_on(id, each) })
 }
 
-fn State.paid_to_on(self, id: AssistantId, date: time.Date) -> Int {
-  claim result == @pay_on(id, date)
+fn State.assistant_pay_on(self, id: AssistantId, date: time.Date) -> Int {
+  claim result == @spec_assistant_pay_on(id, date)
 
-  @plans.read(date, confirmed => plan.paid_to(id, confirmed.shifts)) else 0
+  @plans.read(date, confirmed => plan.assistant_pay(id, confirmed.shifts)) else 0
 }
 
-// **Someone's week.** It's counted as the funding is, so a withdrawn shift counts too.
-pub spec fn State.pay_in_week(self, id: AssistantId, date: time.Date, except: time.Date?) -> Int {
-  clock.week_of(date).sum(each => if each == except { 0 } else { @pay_on(id, each) })
+// **Someone's week.** It's counted as the funding is.
+pub spec fn State.spec_assistant_pay_in_week(
+  self,
+  id: AssistantId,
+  date: time.Date,
+  except: time.Date?,
+) -> Int {
+  clock.week_of(date).sum(each => if each == except { 0 } else { @spec_assistant_pay_on(id, each) })
 }
 
-pub spec fn State.pay_on(self, id: AssistantId, date: time.Date) -> Int {
+pub spec fn State.spec_assistant_pay_on(self, id: AssistantId, date: time.Date) -> Int {
   confirmed = @plans.row(date) else return 0
-  plan.pay_of(id, confirmed.shifts)
+  plan.spec_assistant_pay(id, confirmed.shifts)
 }
 
 // ## Weekly limits
@@ -61,14 +74,15 @@ pub fn State.allowances(self, date: time.Date) -> List<Allowance> {
     if assistant.terms.weekly is some(limit) {
       any left in result {
         left.assistant == assistant.id
-          and left.minutes == limit - @pay_in_week(assistant.id, date, date)
+          and left.minutes == limit - @spec_assistant_pay_in_week(assistant.id, date, date)
       }
     }
   }
 
   @team().filter_map(assistant => Allowance {
     assistant: assistant.id,
-    minutes: (try assistant.terms.weekly) - @paid_to(assistant.id, date, except: date),
+    minutes: (try assistant.terms.weekly)
+      - @assistant_pay_in_week(assistant.id, date, except: date),
   })
 }
 
@@ -77,7 +91,7 @@ pub spec fn State.is_within_limits(self, date: time.Date) -> Bool {
   confirmed = @plans.row(date) else return true
   every assistant in @team() {
     if assistant.terms.weekly is some(limit) and confirmed.books(assistant.id) {
-      @pay_in_week(assistant.id, date, none) <= limit
+      @spec_assistant_pay_in_week(assistant.id, date, none) <= limit
     }
   }
 }
@@ -86,13 +100,11 @@ pub fn State.keeps_limits_on(self, date: time.Date) -> Bool {
   claim result == @is_within_limits(date)
 
   confirmed = @plans.get(date) else return true
-  @team().all(assistant => {
-    limit = assistant.terms.weekly else return true
-    not confirmed.books(assistant.id) or @paid_to(assistant.id, date) <= limit
-  })
+  @team().all(assistant => not confirmed.books(assistant.id) or @keeps_limit_of(assistant, date))
 }
 
-fn State.keeps_limit_of(self, id: AssistantId, date: time.Date) -> Bool {
-  limit = @assistants.get(id)?.terms.weekly else return true
-  @paid_to(id, date) <= limit
+// Whether the week that `date` is in keeps within that assistant's limit, if they have one.
+fn State.keeps_limit_of(self, assistant: Assistant, date: time.Date) -> Bool {
+  limit = assistant.terms.weekly else return true
+  @assistant_pay_in_week(assistant.id, date) <= limit
 }
