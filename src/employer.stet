@@ -4,7 +4,7 @@ import time
 import server/rules
 import ./clock { date_text, length_text }
 import ./codes
-import ./confirmed
+import ./confirmed_text
 import ./day_commands
 import ./giving
 import ./note_commands
@@ -90,9 +90,9 @@ pub fn Session.respond(edit self, request: Request) -> Reply {
       state.funded = minutes
       Reply { summary: "{length_text(minutes)} are funded each week." }
     })
-    :show_plan => confirmed.show_plan(database.state(), @date(), now)
-    :show_week => confirmed.show_week(database.state(), @date(), now)
-    :show_briefing(name) => confirmed.show_briefing(database.state(), @date(), name, now)
+    :show_plan => confirmed_text.show_plan(database.state(), @date(), now)
+    :show_week => confirmed_text.show_week(database.state(), @date(), now)
+    :show_briefing(name) => confirmed_text.show_briefing(database.state(), @date(), name, now)
     :erase(date) => erase(date, now)
   }
 }

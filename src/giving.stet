@@ -1,7 +1,7 @@
 // Hands one confirmed shift to another assistant, with no review.
 import time
 import ./clock { date_text, length_text, Span, time_text }
-import ./confirmed
+import ./confirmed_text
 import ./day { Day }
 import ./nearby { Nearby }
 import ./plan { Plan }
@@ -19,7 +19,7 @@ pub fn give(edit state: State, date: time.Date, handover: Handover, now: Moment)
 
   // **Only that shift.** It goes to OTHER, and nothing else that's saved changes.
   claim if succeeds {
-    earlier.confirmed_plan(date) is some(saved) and any index in 0..saved.shifts.size {
+    earlier.confirmed_plan(date) is some(confirmed) and any index in 0..confirmed.shifts.size {
       has_given(earlier, state, date, handover, index, now)
     }
   }
@@ -29,8 +29,8 @@ pub fn give(edit state: State, date: time.Date, handover: Handover, now: Moment)
   // **Only a coming day,** whose activities are the ones that were confirmed.
   claim if succeeds {
     date >= clock.first_open_date(now)
-      and earlier.confirmed_plan(date) is some(saved)
-      and saved.day.holds(earlier.day(date).activities())
+      and earlier.confirmed_plan(date) is some(confirmed)
+      and confirmed.day.holds(earlier.day(date).activities())
   }
 
   // **Other days.** Every shift that stood on any other coming day still stands.
@@ -53,35 +53,35 @@ pub fn give(edit state: State, date: time.Date, handover: Handover, now: Moment)
   }
 
   before = copy state
-  (saved, current) = open_plan(before, date, now)
-  index = find_shift(saved, current, handover) else fail because(
+  (confirmed, stood) = open_plan(before, date, now)
+  index = find_shift(confirmed, stood, handover) else fail because(
     "{handover.name} has no shift that starts at {time_text(handover.start)} on {date_text(date)}."
   )
-  taken = saved.shifts[index]
+  taken = confirmed.shifts[index]
   taker = before.assistant(handover.other)
   if taker.id == taken.assistant { fail because("That shift is {taker.name}'s already.") }
 
   worker = before.worker(taker, date)
-  changed = saved.handed_to(worker, index)
+  changed = confirmed.handed_to(worker, index)
   given = changed.shifts[index]
-  check_ability(worker, given, saved.day, date)
-  check_breaks(worker, given, current, before.shifts_around(date, now), date)
+  check_ability(worker, given, confirmed.day, date)
+  check_breaks(worker, given, stood, before.shifts_around(date, now), date)
   state.set_plan(date, changed)
   check_weekly_hours(worker, state.assistant_pay_in_week(worker.id, date))
 
-  standing = state.current_plan(date, now) else panic("the plan has been saved")
-  if not standing.shifts.has(given) { panic("a shift that can be worked stands") }
+  stands = state.standing_plan(date, now) else panic("the plan has been saved")
+  if not stands.shifts.has(given) { panic("a shift that can be worked stands") }
 
   // Without this shift, its assistant may be free for a withdrawn one, which can push out another.
-  others = current.shifts.filter(shift => not shift.is_same_booking(taken))
-  if not others.all(shift => standing.shifts.has(shift)) { fail pushed_out(taken, date) }
+  others = stood.shifts.filter(shift => not shift.is_same_booking(taken))
+  if not others.all(shift => stands.shifts.has(shift)) { fail pushed_out(taken, date) }
   if state.first_withdrawal(before, Map.of_pairs([(date, changed)]), now) is some(later) {
     fail pushed_out(taken, later)
   }
 
   line = plan_text.shift_line(given)
   budget = state.budget(date, except: none)
-  adds_hours = changed.paid_minutes() > saved.paid_minutes()
+  adds_hours = changed.paid_minutes() > confirmed.paid_minutes()
   if adds_hours and budget.is_exceeded_by(0) and not handover.is_anyway {
     typed = "give {handover.name} {time_text(handover.start)} to {handover.other}"
     fail because("{line}. {budget.text_after(0)} To accept that, type {typed} anyway.")
@@ -91,7 +91,7 @@ pub fn give(edit state: State, date: time.Date, handover: Handover, now: Moment)
   Reply {
     lines: [line]
       + telling.briefing_lines_for_give(before, state, date, now)
-      + [confirmed.day_line(state, date, now)],
+      + [confirmed_text.day_line(state, date, now)],
     summary: "The shift is given. {budget.text_after(0)}",
   }
 }
@@ -106,45 +106,46 @@ spec fn has_given(
   index: Int,
   now: Moment,
 ) -> Bool {
-  before.confirmed_plan(date) is some(saved)
-    and saved.shifts.get(index) is some(taken)
+  before.confirmed_plan(date) is some(confirmed)
+    and confirmed.shifts.get(index) is some(taken)
     and taken.span.from == handover.start
     and is_same_name(taken.name, handover.name)
     and before.find_assistant(handover.other) is some(taker)
     and taker.id != taken.assistant
     and after.confirmed_plan(date) is some(changed)
-    and changed.differs_only_in_shift(saved, index)
+    and changed.differs_only_in_shift(confirmed, index)
     and changed.shifts.get(index) is some(given)
     and (given.span, given.duties) == (taken.span, taken.duties)
     and (given.assistant, given.name) == (taker.id, taker.name)
     and (given.minimum, given.travel) == (taker.terms.minimum, taker.terms.travel)
-    and before.current_plan(date, now) is some(stood)
-    and after.current_plan(date, now) is some(stands)
+    and before.standing_plan(date, now) is some(stood)
+    and after.standing_plan(date, now) is some(stands)
     and stands.shifts.has(given)
     and every shift in stood.shifts {
       stands.shifts.has(shift) or (shift.assistant, shift.span) == (taken.assistant, taken.span)
     }
 }
 
-// Returns the day's plan as it's saved and as it stands, if its shifts may be given.
+// Returns the day's plan as it was confirmed and as it stands, if its shifts may be given.
 fn open_plan(state: State, date: time.Date, now: Moment) -> (Plan, Plan) {
   if date < clock.first_open_date(now) { fail because("{date_text(date)} is over.") }
-  (some(saved), some(current)) = (state.confirmed_plan(date), state.current_plan(date, now))
+  (some(confirmed), some(standing)) = (state.confirmed_plan(date), state.standing_plan(date, now))
     else fail because("{date_text(date)} hasn't been confirmed.")
-  if saved.day.activities() != state.day(date).activities() {
+  if confirmed.day.activities() != state.day(date).activities() {
     fail because(
       "The activities of {date_text(date)} have changed since it was confirmed. Review and confirm it again."
     )
   }
 
-  (saved, current)
+  (confirmed, standing)
 }
 
 // A name and a start can fit two shifts, as when someone has joined under a leaver's name. The one
 // that's withdrawn comes first, since nobody is working it.
-fn find_shift(saved: Plan, current: Plan, handover: Handover) -> Size? {
-  saved.shifts.find_where(shift => is_named(shift, handover) and not current.has_booking(shift))
-    else saved.shifts.find_where(shift => is_named(shift, handover))
+fn find_shift(confirmed: Plan, standing: Plan, handover: Handover) -> Size? {
+  confirmed.shifts.find_where(
+    shift => is_named(shift, handover) and not standing.has_booking(shift)
+  ) else confirmed.shifts.find_where(shift => is_named(shift, handover))
 }
 
 fn is_named(shift: Shift, handover: Handover) -> Bool {
@@ -170,8 +171,8 @@ fn check_ability(worker: Worker, given: Shift, day: Day, date: time.Date) {
 }
 
 // Only the shifts that stand are in the way, as in a review.
-fn check_breaks(worker: Worker, given: Shift, current: Plan, around: [Nearby], date: time.Date) {
-  for own in current.shifts.filter(shift => shift.assistant == worker.id) {
+fn check_breaks(worker: Worker, given: Shift, standing: Plan, around: [Nearby], date: time.Date) {
+  for own in standing.shifts.filter(shift => shift.assistant == worker.id) {
     if own.span.overlaps(given.span) {
       fail because("{works_text(worker, own.span, date)}, and can't be in two shifts at once.")
     }

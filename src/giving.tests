@@ -131,7 +131,7 @@ fn check_give(edit state: State, choice: u8, other: Person, is_anyway: Bool, now
   state = draft
   expect saved_stints(state) == expected
   after = saved_stints(state)
-  shown = [0, 1, 2].flat_map(each => stints_of(state.current_plan(date_of(each), now), each))
+  shown = [0, 1, 2].flat_map(each => stints_of(state.standing_plan(date_of(each), now), each))
   expect shown.map(each => (each.from, each.shift.assistant))
     == workable(state, after, now).map(i => (after[i].from, after[i].shift.assistant))
 }
@@ -147,14 +147,14 @@ fn check_old_pay(state: State, now: Moment) {
     repaid[i].shift = Shift { ..shift, minimum: present.minimum, travel: present.travel }
   }
 
-  lines = confirmed.show_week(state, date_of(0), now).lines
+  lines = confirmed_text.show_week(state, date_of(0), now).lines
   var has_any = false
   for day in 0..2 {
     has_old_pay = List.filled_by(stints.size, i => i).any(i => {
       stints[i].day == day and pay_in_week([repaid[i]], day) != pay_in_week([stints[i]], day)
     })
 
-    is_withdrawn = state.current_plan(date_of(day), now) != state.confirmed_plan(date_of(day))
+    is_withdrawn = state.standing_plan(date_of(day), now) != state.confirmed_plan(date_of(day))
     expect lines[5 + day].contains("CHANGED") == (has_old_pay or is_withdrawn)
     has_any = has_any or has_old_pay
   }

@@ -43,7 +43,7 @@ fn stints_of(plan: Plan?, day: Int) -> List<Stint> {
 }
 
 fn standing(state: State, now: Moment) -> List<Stint> {
-  [0, 1, 2, 3].flat_map(day => stints_of(state.current_plan(date_of(day), now), day))
+  [0, 1, 2, 3].flat_map(day => stints_of(state.standing_plan(date_of(day), now), day))
 }
 
 // Takes the confirmed shifts in order of time, and keeps each that can still be worked.

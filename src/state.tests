@@ -1,4 +1,4 @@
-import ./confirmed
+import ./confirmed_text
 import ./samples { day_of }
 import ./shift { Duty }
 
@@ -93,7 +93,7 @@ test "a plan that was saved with a gap too long keeps its shifts, and is shown a
     crew[0].shift(duties[2].span, duties[2..]),
   ]
   state.set_plan(date, Plan(day, crew, shifts))
-  expect confirmed.show_plan(state, date, date.start_of_day()).summary
+  expect confirmed_text.show_plan(state, date, date.start_of_day()).summary
     == "Monday 2031-03-03: 2 shifts, 4h paid. UNCOVERED: alone 12:00-19:00."
 }
 

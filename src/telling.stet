@@ -61,7 +61,9 @@ pub fn briefing_lines_for_give(
 ) -> List<Text> {
   freed = [1, 2]
     .filter_map(days => date.plus_days(days))
-    .filter(each => after.current_plan(each, now)?.shifts != before.current_plan(each, now)?.shifts)
+    .filter(
+      each => after.standing_plan(each, now)?.shifts != before.standing_plan(each, now)?.shifts
+    )
   briefing_lines(before, after, date, now) + briefing_lines_by_date(before, after, freed, now)
 }
 
@@ -108,7 +110,7 @@ fn lines_for(
 ) -> List<Text> {
   team = after.team()
   var dates = team.map(_ => List<time.Date>())
-  after.each_restaffed_day(before, now, (date, stood, stands) => {
+  after.each_day_whose_work_differs(before, now, (date, stood, stands) => {
     for i, assistant in team {
       if is_affected(assistant.id, date, stood, stands) { dates[i].push(date) }
     }

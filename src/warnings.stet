@@ -1,7 +1,7 @@
 // The lines that a change's reply has for the confirmed days that now need the employer's
 // attention. Each is that day's line in `week`. Whom to tell is a separate matter, in telling.stet.
 import time
-import ./confirmed { is_upset, plan_line }
+import ./confirmed_text { is_upset, plan_line }
 import ./plan { Plan }
 import ./plan_text
 import ./state { State }
@@ -9,9 +9,9 @@ import ./state { State }
 // Returns a line for each coming day whose plan no longer works, or pays, as it was confirmed.
 pub fn for_coming_days(state: State, now: Moment) -> List<Text> {
   var lines = List<Text>()
-  state.each_coming_plan(now, (date, current, wanted) => {
-    if is_upset(state, date, current, now) or falls_short(current, wanted) {
-      lines.push(plan_line(state, date, current, wanted, now))
+  state.each_coming_plan(now, (date, standing, wanted) => {
+    if is_upset(state, date, standing, now) or falls_short(standing, wanted) {
+      lines.push(plan_line(state, date, standing, wanted, now))
     }
   })
 
@@ -24,8 +24,8 @@ pub fn for_edited_days(state: State, edited: [time.Date], now: Moment) -> List<T
   var dates = edited.flat_map(date => date.through(date.plus_days(1) else date))
   dates.dedup()
   dates.filter_map(date => {
-    (current, wanted) = (try state.current_plan(date, now), try state.wanted_plan(date, now))
-    if falls_short(current, wanted) { plan_line(state, date, current, wanted, now) } else { none }
+    (standing, wanted) = (try state.standing_plan(date, now), try state.wanted_plan(date, now))
+    if falls_short(standing, wanted) { plan_line(state, date, standing, wanted, now) } else { none }
   })
 }
 
@@ -36,8 +36,8 @@ pub fn for_erased_day(before: State, after: State, date: time.Date, now: Moment)
 }
 
 // Whether changes that haven't been confirmed leave anything else uncovered.
-fn falls_short(current: Plan, wanted: Plan) -> Bool {
-  if wanted == current { return false }
-  known = plan_text.uncovered_lines(current)
+fn falls_short(standing: Plan, wanted: Plan) -> Bool {
+  if wanted == standing { return false }
+  known = plan_text.uncovered_lines(standing)
   plan_text.uncovered_lines(wanted).any(line => not known.has(line))
 }

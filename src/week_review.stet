@@ -4,7 +4,7 @@ import cores
 import time
 import server/saved_state
 import ./clock { date_text, dates_text, length_text }
-import ./confirmed
+import ./confirmed_text
 import ./funding { Budget }
 import ./options
 import ./plan { Plan }
@@ -35,9 +35,9 @@ spec fn Outcome.describes(self, state: State, date: time.Date, now: Moment) -> B
 // Whether it's a coming day that `week` shows as UNCOVERED.
 spec fn lacks_cover(state: State, date: time.Date, now: Moment) -> Bool {
   date >= clock.first_open_date(now)
-    and state.current_plan(date, now) is some(current)
+    and state.standing_plan(date, now) is some(standing)
     and state.wanted_plan(date, now) is some(wanted)
-    and not (current.is_covered() and wanted.is_covered())
+    and not (standing.is_covered() and wanted.is_covered())
 }
 
 // This can take a few seconds. The searches run on another thread, so that other connections
@@ -66,7 +66,7 @@ fn week_to_plan(state: State, date: time.Date, now: Moment) -> Week? {
   first = try dates.first()
   kept = List.filled_by(7 + 2 * margin, i => {
     other = try date.monday().plus_days(i - margin)
-    if dates.has(other) { none } else { state.current_plan(other, now)?.with_overnight(none) }
+    if dates.has(other) { none } else { state.standing_plan(other, now)?.with_overnight(none) }
   })
 
   Week {
@@ -81,12 +81,12 @@ fn week_to_plan(state: State, date: time.Date, now: Moment) -> Week? {
 }
 
 fn needs_planning(state: State, date: time.Date, now: Moment) -> Bool {
-  claim if confirmed.has_old_pay(state, date, now) { result }
+  claim if confirmed_text.has_old_pay(state, date, now) { result }
 
   if date < clock.first_open_date(now) { return false }
-  (some(current), some(wanted)) = (state.current_plan(date, now), state.wanted_plan(date, now))
+  (some(standing), some(wanted)) = (state.standing_plan(date, now), state.wanted_plan(date, now))
     else return not state.day(date).slots.is_empty()
-  confirmed.is_changed(state, date, current, wanted, now)
+  confirmed_text.is_changed(state, date, standing, wanted, now)
 }
 
 // What confirming each day's option 1 in date order would give.
@@ -121,15 +121,15 @@ fn is_uncovered(state: State, date: time.Date, now: Moment) -> Bool {
   claim result == lacks_cover(state, date, now)
 
   if date < clock.first_open_date(now) { return false }
-  (some(current), some(wanted)) =
-    (state.current_plan(date, now), state.wanted_plan(date, now)) else return false
-  not (plan_text.shortfalls(current).is_empty() and plan_text.shortfalls(wanted).is_empty())
+  (some(standing), some(wanted)) =
+    (state.standing_plan(date, now), state.wanted_plan(date, now)) else return false
+  not (plan_text.shortfalls(standing).is_empty() and plan_text.shortfalls(wanted).is_empty())
 }
 
 // Whether a confirmed day would have a new stretch in which the employer is alone for too long.
 fn is_left_alone(before: State, after: State, date: time.Date, now: Moment) -> Bool {
   (some(earlier), some(later)) =
-    (before.current_plan(date, now), after.current_plan(date, now)) else return false
+    (before.standing_plan(date, now), after.standing_plan(date, now)) else return false
   later.has_gap_beyond(earlier)
 }
 
@@ -149,7 +149,7 @@ pub fn WeekReview.show(self, state: State, number: Int, now: Moment) -> Reply {
   offer = @save(edit draft, number, now)
   var lines = List<Text>()
   for date, _ in offer.option.plans {
-    shown = confirmed.show_plan(draft, date, now)
+    shown = confirmed_text.show_plan(draft, date, now)
     lines += [shown.summary] + shown.lines
   }
 
@@ -173,7 +173,7 @@ pub fn WeekReview.confirm(
   // whole.
   claim if succeeds {
     @offers.get(number - 1) is some(offer) and every date, chosen in offer.option.plans {
-      state.is_within_limits(date) and state.current_plan(date, now) == chosen
+      state.is_within_limits(date) and state.standing_plan(date, now) == chosen
     }
   }
 
@@ -219,7 +219,7 @@ fn open_nights(state: State, dates: [time.Date], now: Moment) -> List<Text> {
   dates.filter_map(date => {
     is_open = state.confirmed_plan(try date.plus_days(1)) is none
       and state.confirmed_plan(date)?.overnight_after() is not none
-    if is_open { confirmed.day_line(state, date, now) } else { none }
+    if is_open { confirmed_text.day_line(state, date, now) } else { none }
   })
 }
 
@@ -231,7 +231,7 @@ fn WeekReview.save(self, edit state: State, number: Int, now: Moment) -> Offer {
       and state.has_saved(result.option.plans, old state)
       and result.outcome.describes(state, @date, now)
       and every date, chosen in result.option.plans {
-        state.is_within_limits(date) and state.current_plan(date, now) == chosen
+        state.is_within_limits(date) and state.standing_plan(date, now) == chosen
       }
   }
 
@@ -246,7 +246,7 @@ fn WeekReview.save(self, edit state: State, number: Int, now: Moment) -> Offer {
   state.set_plans(offer.option.plans)
   is_as_reviewed = outcome(before, state, @date, now) == offer.outcome
     and offer.option.plans.all(
-      (date, chosen) => state.current_plan(date, now) == chosen and state.keeps_limits_on(date)
+      (date, chosen) => state.standing_plan(date, now) == chosen and state.keeps_limits_on(date)
     )
   if not is_as_reviewed { fail out_of_date() }
   offer

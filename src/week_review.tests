@@ -79,10 +79,10 @@ fn confirm_day(edit state: State, day: Int, now: Moment) -> Bool {
 fn shortfall_and_pay(state: State, now: Moment) -> (Int, Int, Int) {
   var tasks = 0, minutes = 0
   for day in 0..=7 {
-    current = state.current_plan(date_of(day), now) else continue
-    minutes += current.long_gaps().sum(gap => Int(gap.size()))
-    for index, slot in current.day.slots {
-      given = current.shifts.sum(shift => shift.duty_times(index).sum(span => Int(span.size())))
+    standing = state.standing_plan(date_of(day), now) else continue
+    minutes += standing.long_gaps().sum(gap => Int(gap.size()))
+    for index, slot in standing.day.slots {
+      given = standing.shifts.sum(shift => shift.duty_times(index).sum(span => Int(span.size())))
       missing = slot.activity.helpers * slot.span.size() - given
       if missing > 0 and not slot.activity.is_background { tasks += 1 }
       minutes += missing
@@ -95,7 +95,7 @@ fn shortfall_and_pay(state: State, now: Moment) -> (Int, Int, Int) {
 fn is_coming(day: Int, now: Moment) -> Bool { date_of(day) >= clock.first_open_date(now) }
 
 fn days_to_plan(state: State, now: Moment) -> List<Int> {
-  lines = confirmed.show_week(state, date_of(0), now).lines
+  lines = confirmed_text.show_week(state, date_of(0), now).lines
   [0, 1, 2, 3, 4, 5, 6].filter(day => {
     is_new = lines[day].ends_with("not confirmed.") and not state.day(date_of(day)).slots.is_empty()
     is_coming(day, now) and (is_new or lines[day].contains("CHANGED since"))
@@ -104,7 +104,7 @@ fn days_to_plan(state: State, now: Moment) -> List<Int> {
 
 // Whether the Monday after the week has a withdrawn shift, which might come back.
 fn may_be_upset(state: State, now: Moment) -> Bool {
-  state.current_plan(date_of(7), now)?.shifts != state.confirmed_plan(date_of(7))?.shifts
+  state.standing_plan(date_of(7), now)?.shifts != state.confirmed_plan(date_of(7))?.shifts
 }
 
 fn confirm_week(edit state: State, choice: u8, now: Moment) {
@@ -124,7 +124,7 @@ fn confirm_week(edit state: State, choice: u8, now: Moment) {
     return
   }
 
-  week = confirmed.show_week(after, date_of(0), now)
+  week = confirmed_text.show_week(after, date_of(0), now)
   expect line.contains(", {week.summary.cut(' ').0} paid. ")
   (_, named) = line.cut_text(" Moves ").0.cut_text("UNCOVERED: ")
   for day in 0..7 {
@@ -137,10 +137,10 @@ fn confirm_week(edit state: State, choice: u8, now: Moment) {
     if days.has(day) {
       expect_nobody_over(after, day)
       expect not week.lines[day].contains("CHANGED since") and shown.has(week.lines[day])
-      for each in confirmed.show_plan(after, date, now).lines { expect shown.has(each) }
-    } else if state.current_plan(date, now) is some(stood) {
+      for each in confirmed_text.show_plan(after, date, now).lines { expect shown.has(each) }
+    } else if state.standing_plan(date, now) is some(stood) {
       expect after.confirmed_plan(date) == state.confirmed_plan(date)
-      expect after.current_plan(date, now) is some(stands)
+      expect after.standing_plan(date, now) is some(stands)
         and stood.shifts.all(shift => stands.shifts.has(shift))
     }
   }

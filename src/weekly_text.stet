@@ -26,10 +26,10 @@ pub fn lines(state: State, date: time.Date, now: Moment) -> List<Text> {
     }
   }
 
-  standing = week.filter_map(each => state.current_plan(each, now))
+  standing = week.filter_map(each => state.standing_plan(each, now))
   payees.map(payee => {
     paid = state.assistant_pay_in_week(payee.id, date)
-    withdrawn = paid - standing.sum(current => plan.assistant_pay(payee.id, current.shifts))
+    withdrawn = paid - standing.sum(each => plan.assistant_pay(payee.id, each.shifts))
     "{payee.name}: {hours_text(paid, payee.limit, withdrawn)}"
   })
 }

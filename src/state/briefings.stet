@@ -3,7 +3,7 @@ part of state
 
 // Notes are read afresh each time, so one that's unshared leaves the briefing at once.
 pub fn State.briefing(self, reader: AssistantId, date: time.Date, now: Moment) -> Briefing {
-  claim match @staffed_plan(date, now) {
+  claim match @standing_work(date, now) {
     some(plan) => result == briefing.for_assistant(reader, plan, @day_notes.row(date)?.all else [])
     none => result.shifts.is_empty() and result.notes.is_empty()
   }
@@ -15,7 +15,7 @@ pub fn State.briefing(self, reader: AssistantId, date: time.Date, now: Moment) -
 }
 
 spec fn State.has_briefing(self, reader: AssistantId, date: time.Date, now: Moment) -> Bool {
-  plan = @staffed_plan(date, now) else return false
+  plan = @standing_work(date, now) else return false
   plan.shifts.any(shift => shift.assistant == reader)
     or not shared_texts(reader, self, date).is_empty()
 }

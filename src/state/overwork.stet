@@ -6,7 +6,8 @@ part of state
 pub proof fn State.nobody_is_overworked(self, earlier: time.Date, date: time.Date, now: Moment) {
   require earlier < date, date >= clock.first_open_date(now)
 
-  claim if @current_plan(earlier, now) is some(first) and @current_plan(date, now) is some(second) {
+  claim if @standing_plan(earlier, now) is some(first)
+      and @standing_plan(date, now) is some(second) {
     days = time.epoch_day(date) - time.epoch_day(earlier)
     every own in second.shifts {
       @crew(date).first_where(each => each.id == own.assistant) is some(worker)
@@ -32,9 +33,9 @@ pub proof fn State.nobody_is_overworked(self, earlier: time.Date, date: time.Dat
 proof fn State.is_rested(self, date: time.Date, days: Distance, now: Moment) {
   require days < 0, date >= clock.first_open_date(now)
 
-  claim if @staffed_plan(date, now) is some(plan)
+  claim if @standing_work(date, now) is some(plan)
       and date.plus_days(days) is some(other)
-      and @staffed_plan(other, now) is some(earlier) {
+      and @standing_work(other, now) is some(earlier) {
     every own in plan.shifts {
       @crew(date).first_where(each => each.id == own.assistant) is some(worker)
         and every other_shift in earlier.shifts {
@@ -54,7 +55,7 @@ proof fn State.is_rested(self, date: time.Date, days: Distance, now: Moment) {
     second.stays_clear(crew, others)
   }
 
-  prove if date.plus_days(days) is some(other) and @staffed_plan(other, now) is some(earlier) {
+  prove if date.plus_days(days) is some(other) and @standing_work(other, now) is some(earlier) {
     every given in earlier.shifts {
       others.has(Nearby { assistant: given.assistant, days, span: given.span })
     }

@@ -109,7 +109,7 @@ proof fn same_dates(reader: AssistantId, a: State, b: State, now: Moment) {
   prove every date: time.Date {
     a.has_briefing(reader, date, now) == b.has_briefing(reader, date, now)
   } by {
-    same_staffing(reader, a, b, date, now)
+    same_standing_work(reader, a, b, date, now)
   }
 
   if a.briefing_dates(reader, now) returns first and b.briefing_dates(reader, now) returns second {
@@ -146,24 +146,24 @@ proof fn same_briefing(reader: AssistantId, a: State, b: State, date: time.Date,
     first == second
   }
 
-  same_staffing(reader, a, b, date, now)
-  if a.staffed_plan(date, now) is some(left) and b.staffed_plan(date, now) is some(right) {
+  same_standing_work(reader, a, b, date, now)
+  if a.standing_work(date, now) is some(left) and b.standing_work(date, now) is some(right) {
     same_contents(reader, left, right, a.notes(date).all, b.notes(date).all)
   }
 }
 
-proof fn same_staffing(reader: AssistantId, a: State, b: State, date: time.Date, now: Moment) {
+proof fn same_standing_work(reader: AssistantId, a: State, b: State, date: time.Date, now: Moment) {
   require look_alike(reader, a, b)
   decreases time.epoch_day(date) + 719_528
 
-  claim match (a.staffed_plan(date, now), b.staffed_plan(date, now)) {
+  claim match (a.standing_work(date, now), b.standing_work(date, now)) {
     (some(first), some(second)) => plans_look_alike(reader, first, second)
     (none, none) => true
     else => false
   }
 
-  if date.plus_days(-1) is some(other) { same_staffing(reader, a, b, other, now) }
-  if date.plus_days(-2) is some(other) { same_staffing(reader, a, b, other, now) }
+  if date.plus_days(-1) is some(other) { same_standing_work(reader, a, b, other, now) }
+  if date.plus_days(-2) is some(other) { same_standing_work(reader, a, b, other, now) }
   if a.plans.row(date) is some(first)
       and b.plans.row(date) is some(second)
       and date >= clock.first_open_date(now) {

@@ -3,13 +3,13 @@
 part of state
 
 type Roster { state: read State, now: Moment, known: Map<time.Date, Plan?> = Map() }
-  claim every date, plan in @known { plan == @state.staffed_plan(date, @now) }
+  claim every date, plan in @known { plan == @state.standing_work(date, @now) }
 
 fn Roster.new(state: State, now: Moment) -> Roster { Roster { state, now } }
 
 // allow(may-not-terminate): it only asks about earlier confirmed days.
-fn Roster.staffed_plan(edit self, date: time.Date) -> Plan? {
-  claim result == @state.staffed_plan(date, @now)
+fn Roster.standing_work(edit self, date: time.Date) -> Plan? {
+  claim result == @state.standing_work(date, @now)
 
   plan = try @state.plans.get(date)
   if date < clock.first_open_date(@now) { return plan }
@@ -29,7 +29,7 @@ fn Roster.shifts(edit self, date: time.Date, days: Distance) -> List<Nearby> {
 
   other = date.plus_days(days) else return []
   if not @known.has(other) {
-    plan = @staffed_plan(other)
+    plan = @standing_work(other)
     @known[other] = plan
   }
 
@@ -50,8 +50,10 @@ pub fn State.first_withdrawal(
   var before = Roster(earlier, now), after = Roster(self, now)
   for date in earlier.confirmed_dates(from: clock.first_open_date(now)) {
     if planned.has(date) { continue }
-    standing = shifts_of(0, after.staffed_plan(date))
-    if shifts_of(0, before.staffed_plan(date)).any(shift => not standing.has(shift)) { return date }
+    standing = shifts_of(0, after.standing_work(date))
+    if shifts_of(0, before.standing_work(date)).any(shift => not standing.has(shift)) {
+      return date
+    }
   }
 
   none
@@ -59,7 +61,7 @@ pub fn State.first_withdrawal(
 
 // Visits each coming day whose plan doesn't stand as it did in `earlier`, with what stood then and
 // what stands now. `earlier` has to be a copy from the same change.
-pub fn State.each_restaffed_day(
+pub fn State.each_day_whose_work_differs(
   self,
   earlier: State,
   now: Moment,
@@ -78,8 +80,8 @@ pub fn State.each_restaffed_day(
     is_near = [0, -1, -2].any(days => date.plus_days(days) is some(other) and touched.has(other))
     if is_same_team and not is_near { continue }
 
-    stood = before.staffed_plan(date) else panic("a confirmed date has a plan")
-    stands = after.staffed_plan(date)
+    stood = before.standing_work(date) else panic("a confirmed date has a plan")
+    stands = after.standing_work(date)
     if stands != stood {
       touched.add(date)
       visit(date, stood, stands)
@@ -106,8 +108,8 @@ fn State.dates_edited_since(self, earlier: State) -> Set<time.Date> {
 // Whether the day is over, or every shift that stood on it in `earlier` still does.
 pub spec fn State.keeps_shifts_of(self, earlier: State, date: time.Date, now: Moment) -> Bool {
   date < clock.first_open_date(now)
-    or every shift in shifts_of(0, earlier.staffed_plan(date, now)) {
-      shifts_of(0, @staffed_plan(date, now)).has(shift)
+    or every shift in shifts_of(0, earlier.standing_work(date, now)) {
+      shifts_of(0, @standing_work(date, now)).has(shift)
     }
 }
 
@@ -123,7 +125,7 @@ fn State.confirmed_shifts(self, date: time.Date, days: Distance) -> List<Nearby>
 fn Roster.plan_for(edit self, version: Version, date: time.Date) -> Plan? {
   claim result == @state.plan_for(version, date, @now)
 
-  plan = try @staffed_plan(date)
+  plan = try @standing_work(date)
   if version is :wanted { @state.as_wanted(plan, date) } else { plan }
 }
 
@@ -146,6 +148,6 @@ fn Roster.overnight_before(edit self, version: Version, date: time.Date) -> Over
 fn Roster.briefing(edit self, reader: AssistantId, date: time.Date) -> Briefing {
   claim result.is_empty() != @state.has_briefing(reader, date, @now)
 
-  plan = @staffed_plan(date) else return Briefing.empty()
+  plan = @standing_work(date) else return Briefing.empty()
   briefing.for_assistant(reader, plan, @state.notes(date).all)
 }

@@ -1,9 +1,18 @@
-// How the confirmed plans stand now. The spec functions here define that, and roster.stet works it
-// out.
+// How the confirmed plans stand now. A confirmed day has three plans, of which only the first is
+// saved:
+//
+// - The **confirmed** plan is as `confirm` or `give` left it. Hours and pay are counted from it.
+// - The **standing** plan is that one without any work that's withdrawn, starting from the night
+//   that the day before now hands on. It's what `plan` and the briefings show, and what a review of
+//   another day allows for.
+// - The **wanted** plan is the standing shifts set against the activities as they are now, with any
+//   edits to this day or an earlier one that haven't been confirmed. It only shows what those leave
+//   uncovered.
+//
+// The spec functions here define the last two, and roster.stet works them out.
 part of state
 
-// The confirmed plan, given the team and the day before as they are now.
-pub fn State.current_plan(self, date: time.Date, now: Moment) -> Plan? {
+pub fn State.standing_plan(self, date: time.Date, now: Moment) -> Plan? {
   claim (result is none) == (@plans.row(date) is none)
 
   // **Today's team.** A coming day only books people for what they can do now, and a day that's
@@ -22,52 +31,51 @@ pub fn State.current_plan(self, date: time.Date, now: Moment) -> Plan? {
   }
 
   claim if result is some(plan) {
-    plan == plan.with_overnight(@night_before(:confirmed, date, now))
+    plan == plan.with_overnight(@night_before(:standing, date, now))
   }
 
   var roster = Roster(self, now)
-  roster.plan_after(roster.overnight_before(:confirmed, date), :confirmed, date)
+  roster.plan_after(roster.overnight_before(:standing, date), :standing, date)
 }
 
-// The same shifts, set against this day and those before it as they're wanted now.
 pub fn State.wanted_plan(self, date: time.Date, now: Moment) -> Plan? {
   claim (result is none) == (@plans.row(date) is none)
-  claim if result is some(plan) and @staffed_plan(date, now) is some(staffed) {
-    plan == @as_wanted(staffed, date).with_overnight(@night_before(:wanted, date, now))
+  claim if result is some(plan) and @standing_work(date, now) is some(work) {
+    plan == @as_wanted(work, date).with_overnight(@night_before(:wanted, date, now))
   }
 
   var roster = Roster(self, now)
   roster.plan_after(roster.overnight_before(:wanted, date), :wanted, date)
 }
 
-// Visits the current and the wanted plan of each coming day. Passing each night on saves looking
+// Visits the standing and the wanted plan of each coming day. Passing each night on saves looking
 // back for it.
 pub fn State.each_coming_plan(self, now: Moment, visit: fn(time.Date, Plan, Plan)) {
   var roster = Roster(self, now)
   var last: (time.Date, Overnight?, Overnight?)? = none
   for date in @confirmed_dates(from: clock.first_open_date(now)) {
-    invariant if last is some((previous, confirmed, wanted)) {
+    invariant if last is some((previous, standing_night, wanted_night)) {
       every next: time.Date {
         if next.plus_days(-1) == previous {
-          confirmed == @night_before(:confirmed, next, now)
-            and wanted == @night_before(:wanted, next, now)
+          standing_night == @night_before(:standing, next, now)
+            and wanted_night == @night_before(:wanted, next, now)
         }
       }
     }
 
     (night, wanted_night) = match last {
-      some((previous, confirmed, wanted)) if date.plus_days(-1) == previous => (confirmed, wanted)
-      else => (roster.overnight_before(:confirmed, date), roster.overnight_before(:wanted, date))
+      some((previous, standing, wanted)) if date.plus_days(-1) == previous => (standing, wanted)
+      else => (roster.overnight_before(:standing, date), roster.overnight_before(:wanted, date))
     }
 
-    (some(current), some(wanted)) = (
-      roster.plan_after(night, :confirmed, date),
+    (some(standing), some(wanted)) = (
+      roster.plan_after(night, :standing, date),
       roster.plan_after(wanted_night, :wanted, date),
     ) else panic("a confirmed date has a plan")
-    visit(date, current, wanted)
-    proof current.forgets_the_night(night)
+    visit(date, standing, wanted)
+    proof standing.forgets_the_night(night)
     proof wanted.forgets_the_night(wanted_night)
-    last = (date, current.overnight_after(), wanted.overnight_after())
+    last = (date, standing.overnight_after(), wanted.overnight_after())
   }
 }
 
@@ -75,12 +83,12 @@ pub fn State.each_coming_plan(self, now: Moment, visit: fn(time.Date, Plan, Plan
 
 pub fn State.inputs(self, date: time.Date, now: Moment) -> Inputs {
   claim result.day == @day(date) and result.crew == @crew(date)
-  claim result.overnight == @night_before(:confirmed, date, now)
+  claim result.overnight == @night_before(:standing, date, now)
   claim result.others == @shifts_around(date, now)
   claim result.allowances == @allowances(date)
 
   var roster = Roster(self, now)
-  overnight = roster.overnight_before(:confirmed, date)
+  overnight = roster.overnight_before(:standing, date)
   Inputs {
     day: @day(date),
     crew: @crew(date),
@@ -107,9 +115,10 @@ pub fn State.shifts_around(self, date: time.Date, now: Moment) -> List<Nearby> {
 
 // ## The definitions
 
-// The confirmed plan, without what the team can no longer do, given the shifts that stand on the
-// days before it. A day that's over keeps its shifts.
-spec fn State.staffed_plan(self, date: time.Date, now: Moment) -> Plan? {
+// The standing plan's shifts and duties, for when the night before doesn't matter. It's the
+// confirmed plan without what the team can no longer do, given the shifts that stand on the days
+// before it. A day that's over keeps its shifts.
+spec fn State.standing_work(self, date: time.Date, now: Moment) -> Plan? {
   decreases time.epoch_day(date) + 719_528  // The days since the calendar began.
 
   claim if result is some(plan) {
@@ -124,8 +133,8 @@ spec fn State.staffed_plan(self, date: time.Date, now: Moment) -> Plan? {
   if date < clock.first_open_date(now) { return plan }
   proof time.date_round_trip_from_day(time.epoch_day(date) - 1)
   proof time.date_round_trip_from_day(time.epoch_day(date) - 2)
-  last = if date.plus_days(-1) is some(other) { @staffed_plan(other, now) } else { none }
-  second_last = if date.plus_days(-2) is some(other) { @staffed_plan(other, now) } else { none }
+  last = if date.plus_days(-1) is some(other) { @standing_work(other, now) } else { none }
+  second_last = if date.plus_days(-2) is some(other) { @standing_work(other, now) } else { none }
   crew = @crew(date)
   plan
     .giving_way_to(crew, shifts_of(-1, last))
@@ -137,7 +146,7 @@ spec fn State.staffed_plan(self, date: time.Date, now: Moment) -> Plan? {
 pub spec fn State.standing_shifts(self, date: time.Date, days: Distance, now: Moment) -> [Nearby] {
   shifts_of(
     days,
-    if date.plus_days(days) is some(other) { @staffed_plan(other, now) } else { none },
+    if date.plus_days(days) is some(other) { @standing_work(other, now) } else { none },
   )
 }
 
@@ -147,11 +156,11 @@ fn shifts_of(days: Distance, plan: Plan?) -> List<Nearby> {
   nearby.seen_from(days, (plan else return []).shifts)
 }
 
-// A day's activities as they were confirmed, or with any changes since.
-pub type Version = confirmed | wanted
+// Which of a confirmed day's plans is meant.
+pub type Version = standing | wanted
 
 spec fn State.plan_for(self, version: Version, date: time.Date, now: Moment) -> Plan? {
-  plan = try @staffed_plan(date, now)
+  plan = try @standing_work(date, now)
   if version is :wanted { @as_wanted(plan, date) } else { plan }
 }
 

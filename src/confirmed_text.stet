@@ -16,8 +16,8 @@ const changed_mark = " CHANGED since: review and confirm it again."
 // present terms give. Such a day is always marked.
 pub spec fn has_old_pay(state: State, date: time.Date, now: Moment) -> Bool {
   date >= clock.first_open_date(now)
-    and state.current_plan(date, now) is some(current)
-    and not current.is_paid_up_to_date(state.crew(date))
+    and state.standing_plan(date, now) is some(standing)
+    and not standing.is_paid_up_to_date(state.crew(date))
 }
 
 spec fn has_old_pay_in_week(state: State, date: time.Date, now: Moment) -> Bool {
@@ -25,29 +25,29 @@ spec fn has_old_pay_in_week(state: State, date: time.Date, now: Moment) -> Bool 
 }
 
 pub fn show_plan(state: State, date: time.Date, now: Moment) -> Reply {
-  claim succeeds == (state.current_plan(date, now) is not none)
+  claim succeeds == (state.standing_plan(date, now) is not none)
   claim if succeeds and has_old_pay(state, date, now) { result.summary.ends_with(changed_mark) }
   claim if succeeds
-      and state.current_plan(date, now) is some(current)
+      and state.standing_plan(date, now) is some(standing)
       and state.wanted_plan(date, now) is some(wanted) {
-    result.summary == plan_line(state, date, current, wanted, now)
-      and plan_text.lines(current).is_prefix_of(result.lines)
+    result.summary == plan_line(state, date, standing, wanted, now)
+      and plan_text.lines(standing).is_prefix_of(result.lines)
       and every line in plan_text.uncovered_lines(wanted) { result.lines.has(line) }
   }
 
-  (some(confirmed), some(current), some(wanted)) = (
+  (some(confirmed), some(standing), some(wanted)) = (
     state.confirmed_plan(date),
-    state.current_plan(date, now),
+    state.standing_plan(date, now),
     state.wanted_plan(date, now),
   ) else fail because("{date_text(date)} hasn't been confirmed.")
-  var lines = plan_text.lines(current) + withdrawn_lines(confirmed, current)
+  var lines = plan_text.lines(standing) + withdrawn_lines(confirmed, standing)
   lines.append(plan_text.uncovered_lines(wanted).filter(line => not lines.has(line)))
-  Reply { lines, summary: plan_line(state, date, current, wanted, now) }
+  Reply { lines, summary: plan_line(state, date, standing, wanted, now) }
 }
 
-fn withdrawn_lines(confirmed: Plan, current: Plan) -> List<Text> {
+fn withdrawn_lines(confirmed: Plan, standing: Plan) -> List<Text> {
   confirmed.shifts
-    .filter(shift => not current.has_booking(shift))
+    .filter(shift => not standing.has_booking(shift))
     .map(
       shift => "WITHDRAWN shift {shift.span.text()} {shift.name}: still counted against the funding"
     )
@@ -61,9 +61,9 @@ pub fn show_week(state: State, date: time.Date, now: Moment) -> Reply {
       + weekly_text.lines(state, date, now).size
       + if has_old_pay_in_week(state, date, now) { 1 } else { 0 }
   claim every i, each in clock.week_of(date) {
-    if state.current_plan(each, now) is some(current)
+    if state.standing_plan(each, now) is some(standing)
         and state.wanted_plan(each, now) is some(wanted) {
-      result.lines[i] == plan_line(state, each, current, wanted, now)
+      result.lines[i] == plan_line(state, each, standing, wanted, now)
     }
   }
 
@@ -89,8 +89,8 @@ fn present_terms_lines(state: State, date: time.Date, budget: Budget, now: Momen
   for i, each in week {
     invariant changes.is_empty() == every done in week[..i] { not has_old_pay(state, done, now) }
 
-    current = state.current_plan(each, now) else continue
-    changes += pay_changes(state, each, current, now)
+    standing = state.standing_plan(each, now) else continue
+    changes += pay_changes(state, each, standing, now)
   }
 
   if changes.is_empty() { return [] }
@@ -104,41 +104,47 @@ pub fn show_briefing(state: State, date: time.Date, name: Str, now: Moment) -> R
   briefing_text.reply(assistant.name, date, state.briefing(assistant.id, date, now))
 }
 
-pub fn is_upset(state: State, date: time.Date, current: Plan, now: Moment) -> Bool {
+pub fn is_upset(state: State, date: time.Date, standing: Plan, now: Moment) -> Bool {
   confirmed = state.confirmed_plan(date) else return false
-  current.shifts != confirmed.shifts
-    or current.has_gap_beyond(confirmed)
-    or not pay_changes(state, date, current, now).is_empty()
+  standing.shifts != confirmed.shifts
+    or standing.has_gap_beyond(confirmed)
+    or not pay_changes(state, date, standing, now).is_empty()
 }
 
 // A day that's over was paid on the terms of its time.
-fn pay_changes(state: State, date: time.Date, current: Plan, now: Moment) -> List<Int> {
-  if date < clock.first_open_date(now) { [] } else { current.pay_changes(state.crew(date)) }
+fn pay_changes(state: State, date: time.Date, standing: Plan, now: Moment) -> List<Int> {
+  if date < clock.first_open_date(now) { [] } else { standing.pay_changes(state.crew(date)) }
 }
 
 // Whether the day is marked CHANGED.
-pub fn is_changed(state: State, date: time.Date, current: Plan, wanted: Plan, now: Moment) -> Bool {
-  current.day.activities() != wanted.day.activities() or is_upset(state, date, current, now)
+pub fn is_changed(
+  state: State,
+  date: time.Date,
+  standing: Plan,
+  wanted: Plan,
+  now: Moment,
+) -> Bool {
+  standing.day.activities() != wanted.day.activities() or is_upset(state, date, standing, now)
 }
 
 pub fn day_line(state: State, date: time.Date, now: Moment) -> Text {
   claim if has_old_pay(state, date, now) { result.ends_with(changed_mark) }
 
-  (some(current), some(wanted)) = (state.current_plan(date, now), state.wanted_plan(date, now))
+  (some(standing), some(wanted)) = (state.standing_plan(date, now), state.wanted_plan(date, now))
     else return "{date_text(date)}: not confirmed."
-  plan_line(state, date, current, wanted, now)
+  plan_line(state, date, standing, wanted, now)
 }
 
-pub fn plan_line(state: State, date: time.Date, current: Plan, wanted: Plan, now: Moment) -> Text {
-  claim result.starts_with("{date_text(date)}: {plan_text.summary(current, wanted)}")
+pub fn plan_line(state: State, date: time.Date, standing: Plan, wanted: Plan, now: Moment) -> Text {
+  claim result.starts_with("{date_text(date)}: {plan_text.summary(standing, wanted)}")
 
-  warning = if is_changed(state, date, current, wanted, now) {
+  warning = if is_changed(state, date, standing, wanted, now) {
     changed_mark
-  } else if current.long_gaps() != wanted.long_gaps() {
+  } else if standing.long_gaps() != wanted.long_gaps() {
     " An earlier day has CHANGED: confirm that again first."
   } else {
     ""
   }
 
-  "{date_text(date)}: {plan_text.summary(current, wanted)}{warning}"
+  "{date_text(date)}: {plan_text.summary(standing, wanted)}{warning}"
 }
