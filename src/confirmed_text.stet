@@ -2,8 +2,8 @@
 import time
 import ./briefing_text
 import ./clock { date_text, length_text }
+import ./confirmed_day { ConfirmedDay }
 import ./funding { Budget }
-import ./plan { Plan }
 import ./plan_text
 import ./refusal { because }
 import ./reply { Reply }
@@ -12,42 +12,24 @@ import ./weekly_text
 
 const changed_mark = " CHANGED since: review and confirm it again."
 
-// **Old pay.** Whether it's a coming day on which a standing shift isn't paid what its assistant's
-// present terms give. Such a day is always marked.
-pub spec fn has_old_pay(state: State, date: time.Date, now: Moment) -> Bool {
-  date >= clock.first_open_date(now)
-    and state.standing_plan(date, now) is some(standing)
-    and not standing.is_paid_up_to_date(state.crew(date))
-}
-
-spec fn has_old_pay_in_week(state: State, date: time.Date, now: Moment) -> Bool {
-  any each in clock.week_of(date) { has_old_pay(state, each, now) }
-}
-
 pub fn show_plan(state: State, date: time.Date, now: Moment) -> Reply {
   claim succeeds == (state.standing_plan(date, now) is not none)
-  claim if succeeds and has_old_pay(state, date, now) { result.summary.ends_with(changed_mark) }
-  claim if succeeds
-      and state.standing_plan(date, now) is some(standing)
-      and state.wanted_plan(date, now) is some(wanted) {
-    result.summary == plan_line(state, date, standing, wanted, now)
-      and plan_text.lines(standing).is_prefix_of(result.lines)
-      and every line in plan_text.uncovered_lines(wanted) { result.lines.has(line) }
+  claim if succeeds and state.has_old_pay(date, now) { result.summary.ends_with(changed_mark) }
+  claim if succeeds and state.confirmed_day(date, now) is some(day) {
+    result.summary == plan_line(day)
+      and plan_text.lines(day.standing).is_prefix_of(result.lines)
+      and every line in plan_text.uncovered_lines(day.wanted) { result.lines.has(line) }
   }
 
-  (some(confirmed), some(standing), some(wanted)) = (
-    state.confirmed_plan(date),
-    state.standing_plan(date, now),
-    state.wanted_plan(date, now),
-  ) else fail because("{date_text(date)} hasn't been confirmed.")
-  var lines = plan_text.lines(standing) + withdrawn_lines(confirmed, standing)
-  lines.append(plan_text.uncovered_lines(wanted).filter(line => not lines.has(line)))
-  Reply { lines, summary: plan_line(state, date, standing, wanted, now) }
+  day = state.confirmed_day(date, now) else fail because("{date_text(date)} hasn't been confirmed.")
+  var lines = plan_text.lines(day.standing) + withdrawn_lines(day)
+  lines.append(plan_text.uncovered_lines(day.wanted).filter(line => not lines.has(line)))
+  Reply { lines, summary: plan_line(day) }
 }
 
-fn withdrawn_lines(confirmed: Plan, standing: Plan) -> List<Text> {
-  confirmed.shifts
-    .filter(shift => not standing.has_booking(shift))
+fn withdrawn_lines(day: ConfirmedDay) -> List<Text> {
+  day.confirmed.shifts
+    .filter(shift => not day.standing.has_booking(shift))
     .map(
       shift => "WITHDRAWN shift {shift.span.text()} {shift.name}: still counted against the funding"
     )
@@ -61,14 +43,11 @@ pub fn show_week(state: State, date: time.Date, now: Moment) -> Reply {
       + weekly_text.lines(state, date, now).size
       + if has_old_pay_in_week(state, date, now) { 1 } else { 0 }
   claim every i, each in clock.week_of(date) {
-    if state.standing_plan(each, now) is some(standing)
-        and state.wanted_plan(each, now) is some(wanted) {
-      result.lines[i] == plan_line(state, each, standing, wanted, now)
-    }
+    if state.confirmed_day(each, now) is some(day) { result.lines[i] == plan_line(day) }
   }
 
   claim every i, each in clock.week_of(date) {
-    if has_old_pay(state, each, now) { result.lines[i].ends_with(changed_mark) }
+    if state.has_old_pay(each, now) { result.lines[i].ends_with(changed_mark) }
   }
 
   budget = state.budget(date, except: none)
@@ -80,6 +59,10 @@ pub fn show_week(state: State, date: time.Date, now: Moment) -> Reply {
   }
 }
 
+spec fn has_old_pay_in_week(state: State, date: time.Date, now: Moment) -> Bool {
+  any each in clock.week_of(date) { state.has_old_pay(each, now) }
+}
+
 // Returns a line with what the week would come to, if any of its pay is out of date.
 fn present_terms_lines(state: State, date: time.Date, budget: Budget, now: Moment) -> List<Text> {
   claim result.size == if has_old_pay_in_week(state, date, now) { 1 } else { 0 }
@@ -87,10 +70,10 @@ fn present_terms_lines(state: State, date: time.Date, budget: Budget, now: Momen
   var changes = List<Int>()
   week = clock.week_of(date)
   for i, each in week {
-    invariant changes.is_empty() == every done in week[..i] { not has_old_pay(state, done, now) }
+    invariant changes.is_empty() == every done in week[..i] { not state.has_old_pay(done, now) }
 
     standing = state.standing_plan(each, now) else continue
-    changes += pay_changes(state, each, standing, now)
+    changes += state.pay_changes(each, standing, now)
   }
 
   if changes.is_empty() { return [] }
@@ -104,47 +87,23 @@ pub fn show_briefing(state: State, date: time.Date, name: Str, now: Moment) -> R
   briefing_text.reply(assistant.name, date, state.briefing(assistant.id, date, now))
 }
 
-pub fn is_upset(state: State, date: time.Date, standing: Plan, now: Moment) -> Bool {
-  confirmed = state.confirmed_plan(date) else return false
-  standing.shifts != confirmed.shifts
-    or standing.has_gap_beyond(confirmed)
-    or not pay_changes(state, date, standing, now).is_empty()
-}
-
-// A day that's over was paid on the terms of its time.
-fn pay_changes(state: State, date: time.Date, standing: Plan, now: Moment) -> List<Int> {
-  if date < clock.first_open_date(now) { [] } else { standing.pay_changes(state.crew(date)) }
-}
-
-// Whether the day is marked CHANGED.
-pub fn is_changed(
-  state: State,
-  date: time.Date,
-  standing: Plan,
-  wanted: Plan,
-  now: Moment,
-) -> Bool {
-  standing.day.activities() != wanted.day.activities() or is_upset(state, date, standing, now)
-}
-
+// The day's line in `week`, whether or not it's confirmed.
 pub fn day_line(state: State, date: time.Date, now: Moment) -> Text {
-  claim if has_old_pay(state, date, now) { result.ends_with(changed_mark) }
+  claim if state.has_old_pay(date, now) { result.ends_with(changed_mark) }
 
-  (some(standing), some(wanted)) = (state.standing_plan(date, now), state.wanted_plan(date, now))
-    else return "{date_text(date)}: not confirmed."
-  plan_line(state, date, standing, wanted, now)
+  plan_line(state.confirmed_day(date, now) else return "{date_text(date)}: not confirmed.")
 }
 
-pub fn plan_line(state: State, date: time.Date, standing: Plan, wanted: Plan, now: Moment) -> Text {
-  claim result.starts_with("{date_text(date)}: {plan_text.summary(standing, wanted)}")
+pub fn plan_line(day: ConfirmedDay) -> Text {
+  claim result.starts_with("{date_text(day.date)}: {plan_text.summary(day.standing, day.wanted)}")
 
-  warning = if is_changed(state, date, standing, wanted, now) {
+  mark = if day.is_changed() {
     changed_mark
-  } else if standing.long_gaps() != wanted.long_gaps() {
+  } else if day.standing.long_gaps() != day.wanted.long_gaps() {
     " An earlier day has CHANGED: confirm that again first."
   } else {
     ""
   }
 
-  "{date_text(date)}: {plan_text.summary(standing, wanted)}{warning}"
+  "{date_text(day.date)}: {plan_text.summary(day.standing, day.wanted)}{mark}"
 }

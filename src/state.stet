@@ -9,6 +9,7 @@ import server/store
 import ./briefing { Briefing }
 import ./clock
 import ./codes { CodeHash }
+import ./confirmed_day { ConfirmedDay }
 import ./day { Day }
 import ./funding { Budget, Funded }
 import ./gaps { Overnight }

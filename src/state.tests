@@ -109,7 +109,7 @@ test "a gap runs on through as many days without help as there's room for" {
   expect state.inputs(dates[max_days - 1], now).overnight == overdue
 
   var count = 0
-  state.each_coming_plan(now, (_, plan, _) => if plan.overnight_after() == overdue { count += 1 })
+  state.each_coming_day(now, day => if day.standing.overnight_after() == overdue { count += 1 })
   expect count == max_days - 1
 }
 

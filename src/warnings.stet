@@ -1,18 +1,16 @@
 // The lines that a change's reply has for the confirmed days that now need the employer's
 // attention. Each is that day's line in `week`. Whom to tell is a separate matter, in telling.stet.
 import time
-import ./confirmed_text { is_upset, plan_line }
-import ./plan { Plan }
+import ./confirmed_day { ConfirmedDay }
+import ./confirmed_text { plan_line }
 import ./plan_text
 import ./state { State }
 
 // Returns a line for each coming day whose plan no longer works, or pays, as it was confirmed.
 pub fn for_coming_days(state: State, now: Moment) -> List<Text> {
   var lines = List<Text>()
-  state.each_coming_plan(now, (date, standing, wanted) => {
-    if is_upset(state, date, standing, now) or falls_short(standing, wanted) {
-      lines.push(plan_line(state, date, standing, wanted, now))
-    }
+  state.each_coming_day(now, day => {
+    if day.is_out_of_date() or edits_lack_cover(day) { lines.push(plan_line(day)) }
   })
 
   lines
@@ -24,8 +22,8 @@ pub fn for_edited_days(state: State, edited: [time.Date], now: Moment) -> List<T
   var dates = edited.flat_map(date => date.through(date.plus_days(1) else date))
   dates.dedup()
   dates.filter_map(date => {
-    (standing, wanted) = (try state.standing_plan(date, now), try state.wanted_plan(date, now))
-    if falls_short(standing, wanted) { plan_line(state, date, standing, wanted, now) } else { none }
+    day = try state.confirmed_day(date, now)
+    if edits_lack_cover(day) { plan_line(day) } else { none }
   })
 }
 
@@ -35,9 +33,9 @@ pub fn for_erased_day(before: State, after: State, date: time.Date, now: Moment)
   for_coming_days(after, now)
 }
 
-// Whether changes that haven't been confirmed leave anything else uncovered.
-fn falls_short(standing: Plan, wanted: Plan) -> Bool {
-  if wanted == standing { return false }
-  known = plan_text.uncovered_lines(standing)
-  plan_text.uncovered_lines(wanted).any(line => not known.has(line))
+// Whether edits that haven't been confirmed leave anything else uncovered.
+fn edits_lack_cover(day: ConfirmedDay) -> Bool {
+  if day.wanted == day.standing { return false }
+  known = plan_text.uncovered_lines(day.standing)
+  plan_text.uncovered_lines(day.wanted).any(line => not known.has(line))
 }

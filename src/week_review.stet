@@ -81,12 +81,11 @@ fn week_to_plan(state: State, date: time.Date, now: Moment) -> Week? {
 }
 
 fn needs_planning(state: State, date: time.Date, now: Moment) -> Bool {
-  claim if confirmed_text.has_old_pay(state, date, now) { result }
+  claim if state.has_old_pay(date, now) { result }
 
   if date < clock.first_open_date(now) { return false }
-  (some(standing), some(wanted)) = (state.standing_plan(date, now), state.wanted_plan(date, now))
-    else return not state.day(date).slots.is_empty()
-  confirmed_text.is_changed(state, date, standing, wanted, now)
+  day = state.confirmed_day(date, now) else return not state.day(date).slots.is_empty()
+  day.is_changed()
 }
 
 // What confirming each day's option 1 in date order would give.
@@ -121,9 +120,9 @@ fn is_uncovered(state: State, date: time.Date, now: Moment) -> Bool {
   claim result == lacks_cover(state, date, now)
 
   if date < clock.first_open_date(now) { return false }
-  (some(standing), some(wanted)) =
-    (state.standing_plan(date, now), state.wanted_plan(date, now)) else return false
-  not (plan_text.shortfalls(standing).is_empty() and plan_text.shortfalls(wanted).is_empty())
+  day = state.confirmed_day(date, now) else return false
+  not (plan_text.shortfalls(day.standing).is_empty()
+    and plan_text.shortfalls(day.wanted).is_empty())
 }
 
 // Whether a confirmed day would have a new stretch in which the employer is alone for too long.

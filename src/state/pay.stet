@@ -108,3 +108,19 @@ fn State.keeps_limit_of(self, assistant: Assistant, date: time.Date) -> Bool {
   limit = assistant.terms.weekly else return true
   @assistant_pay_in_week(assistant.id, date) <= limit
 }
+
+// ## Pay that's out of date
+
+// For each shift of the day's standing plan whose pay is out of date, how many minutes more the
+// present terms give. A day that's over was paid on the terms of its time.
+pub fn State.pay_changes(self, date: time.Date, standing: Plan, now: Moment) -> List<Int> {
+  if date < clock.first_open_date(now) { [] } else { standing.pay_changes(@crew(date)) }
+}
+
+// **Old pay.** Whether it's a coming day on which a standing shift isn't paid what its assistant's
+// present terms give. Such a day is always marked.
+pub spec fn State.has_old_pay(self, date: time.Date, now: Moment) -> Bool {
+  date >= clock.first_open_date(now)
+    and @standing_plan(date, now) is some(standing)
+    and not standing.is_paid_up_to_date(@crew(date))
+}

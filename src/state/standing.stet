@@ -48,9 +48,34 @@ pub fn State.wanted_plan(self, date: time.Date, now: Moment) -> Plan? {
   roster.plan_after(roster.overnight_before(:wanted, date), :wanted, date)
 }
 
-// Visits the standing and the wanted plan of each coming day. Passing each night on saves looking
-// back for it.
-pub fn State.each_coming_plan(self, now: Moment, visit: fn(time.Date, Plan, Plan)) {
+// All three plans, or none if the day hasn't been confirmed.
+pub fn State.confirmed_day(self, date: time.Date, now: Moment) -> ConfirmedDay? {
+  claim (result is none) == (@plans.row(date) is none)
+  claim if result is some(day) {
+    day.date == date
+      and day.confirmed == @confirmed_plan(date)
+      and day.standing == @standing_plan(date, now)
+      and day.wanted == @wanted_plan(date, now)
+      and day.has_old_pay() == @has_old_pay(date, now)
+  }
+
+  @day_with(date, try @standing_plan(date, now), try @wanted_plan(date, now), now)
+}
+
+fn State.day_with(
+  self,
+  date: time.Date,
+  take standing: Plan,
+  take wanted: Plan,
+  now: Moment,
+) -> ConfirmedDay {
+  confirmed = @plans.get(date) else panic("a plan only stands if it was confirmed")
+  pay_changes = @pay_changes(date, standing, now)
+  ConfirmedDay { date, confirmed, standing, wanted, pay_changes }
+}
+
+// Visits each coming day that's confirmed. Passing each night on saves looking back for it.
+pub fn State.each_coming_day(self, now: Moment, visit: fn(ConfirmedDay)) {
   var roster = Roster(self, now)
   var last: (time.Date, Overnight?, Overnight?)? = none
   for date in @confirmed_dates(from: clock.first_open_date(now)) {
@@ -72,10 +97,10 @@ pub fn State.each_coming_plan(self, now: Moment, visit: fn(time.Date, Plan, Plan
       roster.plan_after(night, :standing, date),
       roster.plan_after(wanted_night, :wanted, date),
     ) else panic("a confirmed date has a plan")
-    visit(date, standing, wanted)
     proof standing.forgets_the_night(night)
     proof wanted.forgets_the_night(wanted_night)
     last = (date, standing.overnight_after(), wanted.overnight_after())
+    visit(@day_with(date, standing, wanted, now))
   }
 }
 
