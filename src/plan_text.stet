@@ -82,7 +82,7 @@ pub fn shift_line(shift: Shift) -> Text {
 }
 
 // Names each thing that's uncovered.
-pub fn shortfalls(plan: Plan) -> List<Text> {
+fn uncovered_names(plan: Plan) -> List<Text> {
   claim result.is_empty() == plan.is_covered()
   claim every index, slot in plan.day.slots {
     plan.has_help(index) or result.has(slot.activity.name)
@@ -103,9 +103,9 @@ pub fn summary(plan: Plan, changed: Plan? = none) -> Text {
     result.starts_with("{cost_text(plan)} UNCOVERED: ")
   }
 
-  var missing = shortfalls(plan)
+  var missing = uncovered_names(plan)
   if changed is some(wanted) {
-    missing.append(shortfalls(wanted).filter(name => not missing.has(name)))
+    missing.append(uncovered_names(wanted).filter(name => not missing.has(name)))
   }
 
   cover = if missing.is_empty() { "All covered." } else { "UNCOVERED: {missing.join(", ")}." }

@@ -82,8 +82,8 @@ pub fn Review.confirm(self, edit state: State, number: Int, is_anyway: Bool, now
 
   option = @option(state, number, now)
   line = @option_line(number, option)
-  is_sound = plan_text.shortfalls(option.plan).is_empty()
-    and not @budget.is_exceeded_by(option.plan.paid_minutes())
+  is_sound =
+    not option.plan.lacks_cover() and not @budget.is_exceeded_by(option.plan.paid_minutes())
   if not (is_sound or is_anyway) {
     fail because("{line} To accept that, type confirm {number} anyway.")
   }

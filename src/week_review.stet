@@ -29,11 +29,13 @@ data Outcome { shifts: Int, budget: Budget, uncovered: List<time.Date> }
 spec fn Outcome.describes(self, state: State, date: time.Date, now: Moment) -> Bool {
   @budget.funded == state.funded
     and @budget.used == state.spec_team_pay_in_week(date, except: none)
-    and every each in clock.week_of(date) { @uncovered.has(each) == lacks_cover(state, each, now) }
+    and every each in clock.week_of(date) {
+      @uncovered.has(each) == spec_is_uncovered(state, each, now)
+    }
 }
 
 // Whether it's a coming day that `week` shows as UNCOVERED.
-spec fn lacks_cover(state: State, date: time.Date, now: Moment) -> Bool {
+spec fn spec_is_uncovered(state: State, date: time.Date, now: Moment) -> Bool {
   date >= clock.first_open_date(now)
     and state.standing_plan(date, now) is some(standing)
     and state.wanted_plan(date, now) is some(wanted)
@@ -117,12 +119,11 @@ fn outcome(before: State, after: State, date: time.Date, now: Moment) -> Outcome
 }
 
 fn is_uncovered(state: State, date: time.Date, now: Moment) -> Bool {
-  claim result == lacks_cover(state, date, now)
+  claim result == spec_is_uncovered(state, date, now)
 
   if date < clock.first_open_date(now) { return false }
   day = state.confirmed_day(date, now) else return false
-  not (plan_text.shortfalls(day.standing).is_empty()
-    and plan_text.shortfalls(day.wanted).is_empty())
+  day.standing.lacks_cover() or day.wanted.lacks_cover()
 }
 
 // Whether a confirmed day would have a new stretch in which the employer is alone for too long.
@@ -178,7 +179,7 @@ pub fn WeekReview.confirm(
 
   // **Only on purpose.** Without "anyway", its coming days are all covered, within the funding.
   claim if succeeds and not is_anyway {
-    every date in clock.week_of(@date) { not lacks_cover(state, date, now) }
+    every date in clock.week_of(@date) { not spec_is_uncovered(state, date, now) }
   }
 
   claim if succeeds and not is_anyway and state.funded is some(funded) {

@@ -4,7 +4,6 @@ import random
 import ./moving
 import ./options { Inputs }
 import ./plan { Plan }
-import ./plan_text
 import ./staffing { Goal }
 import ./week { PlannedDay, Plans, Week }
 
@@ -126,7 +125,7 @@ fn Search.moved(
   // What's still uncovered might be done at another time, with hours that other days could give up.
   if not inputs.allowances.is_empty()
       and better.plans[planned.at()] is some(found)
-      and not plan_text.shortfalls(found).is_empty() {
+      and found.lacks_cover() {
     unspent = Inputs { ..inputs, allowances: @week.inputs(@week.kept, planned).allowances }
     moved.day =
       moving.cheapest_times(moved.day, unspent.workers(), inputs.overnight, morning, max_effort / 2)

@@ -8,6 +8,17 @@ pub spec fn Plan.is_covered(self) -> Bool {
     and every stretch: Span { not @is_alone_too_long(stretch) }
 }
 
+// Whether anything is UNCOVERED. comparing.stet measures how much.
+pub fn Plan.lacks_cover(self) -> Bool {
+  claim result != @is_covered()
+
+  for index in 0..@day.slots.size {
+    if not @uncovered(index).is_empty() { return true }
+  }
+
+  not @long_gaps().is_empty()
+}
+
 // ## Missing help
 
 // Whether this shift and one of its duties both last for the whole activity, and both journeys.
