@@ -22,6 +22,10 @@ pub data Activity {
 
 pub fn Activity.is_movable(self) -> Bool { @window is not none }
 
+// Whether it has to be done whole, by the same people. Only a background activity for one may
+// change hands.
+pub fn Activity.is_task(self) -> Bool { @helpers == 2 or not @is_background }
+
 // Whether it ends a gap that's running. One that may move has to set another, or moving it could
 // leave the employer alone for longer.
 pub fn Activity.ends_gaps(self) -> Bool { @helpers > 0 and (not @is_movable() or @gap is not none) }

@@ -6,6 +6,10 @@ import ./shift { Worker }
 
 const handover_step = 30
 
+// A task that can't be done at all is worse than any number of missing minutes. This is added to
+// its length.
+pub const undone_task_penalty = day_length
+
 // A task for two has a `first` seat and a `second`.
 pub type SeatKind = only | first | second
 
@@ -17,22 +21,17 @@ pub data Seat {
   penalty: Int,  // How bad it is to leave it empty.
 }
 
-// Whether it's for an activity that can't change hands, and so has to be done whole.
-pub fn Seat.is_task(self, day: Day) -> Bool {
-  @kind is not :only or not day.slots[@slot].activity.is_background
-}
+pub fn Seat.is_task(self, day: Day) -> Bool { day.slots[@slot].activity.is_task() }
 
 // Returns the seats in order of their starts. A `second` comes straight after its `first`.
 pub fn seats(day: Day, crew: [Worker]) -> List<Seat> {
   var found = List<Seat>()
   for index, slot in day.slots {
     whole = slot.with_travel()
-
-    // A task that can't be done at all is worse than any number of missing minutes.
-    undone = day_length + whole.size()
+    undone = undone_task_penalty + whole.size()
     match slot.activity.helpers {
       0 => {}
-      1 if slot.activity.is_background => {
+      1 if not slot.activity.is_task() => {
         for span in pieces(slot, day, crew) {
           found.push(Seat { slot: index, span, kind: :only, penalty: span.size() })
         }

@@ -46,8 +46,7 @@ pub fn options_for(inputs: Inputs) -> List<Option> {
   claim every option in result { inputs.is_met_by(option.plan) }
 
   Inputs { day, overnight, .. } = inputs
-  calm = inputs.staff(day, shift_charge)
-  own = cheaper_of(inputs.staff(day), calm)
+  (own, calm) = inputs.staff_own_times()
   first = inputs.plan(day, own)
   var options: List<Option> = [Option { aim: :own_times, plan: first }]
 
@@ -60,7 +59,7 @@ pub fn options_for(inputs: Inputs) -> List<Option> {
     }
   }
 
-  if (calm.score.missing, calm.score.shifts) < (own.score.missing, own.score.shifts) {
+  if (calm.score.penalty, calm.score.shifts) < (own.score.penalty, own.score.shifts) {
     options.push(Option { aim: :fewer_shifts, plan: inputs.plan(day, calm) })
   }
 
@@ -68,9 +67,13 @@ pub fn options_for(inputs: Inputs) -> List<Option> {
 }
 
 // Option 1 by itself.
-pub fn first_plan(inputs: Inputs) -> Plan {
-  day = inputs.day
-  inputs.plan(day, cheaper_of(inputs.staff(day), inputs.staff(day, shift_charge)))
+pub fn first_plan(inputs: Inputs) -> Plan { inputs.plan(inputs.day, inputs.staff_own_times().0) }
+
+// Returns the cheapest shifts at the day's own times, and those that the search for fewer found.
+// Neither search is exhaustive, so that one can turn out to be the cheapest too.
+fn Inputs.staff_own_times(self) -> (Staffing, Staffing) {
+  calm = @staff(@day, shift_charge)
+  (better_of(@staff(@day), calm), calm)
 }
 
 // The crew, with just the hours and the pay that the other days leave them.
@@ -91,10 +94,10 @@ fn Inputs.staff(self, day: Day, charge: Int = 0) -> Staffing {
 
   goal = Goal { width: limited_width, shift_charge: charge }
   limited = staffing.staff(day, crew, goal, @overnight)
-  if limited.score.missing <= ideal.score.missing { return limited }
+  if limited.score.penalty <= ideal.score.penalty { return limited }
 
   // The morning may have used up someone whom only the evening needed.
-  cheaper_of(limited, staffing.staff(day, crew.map(worker => spared(worker)), goal, @overnight))
+  better_of(limited, staffing.staff(day, crew.map(worker => spared(worker)), goal, @overnight))
 }
 
 // Someone whose hours are limited is then only booked for what nobody else can do.
@@ -106,12 +109,10 @@ pub fn Inputs.plan(self, day: Day, staffed: Staffing) -> Plan {
   Plan(day, @crew, staffed.shifts, @overnight, @others, @allowances)
 }
 
-// Cover comes before paid hours.
-fn standing(staffed: Staffing) -> (Int, Int) {
-  (staffed.score.missing, staffed.shifts.sum(shift => shift.paid_minutes()))
-}
-
-// Neither search is exhaustive, so the one for fewer shifts can turn out to be the cheaper.
-fn cheaper_of(first: Staffing, second: Staffing) -> Staffing {
-  if standing(second) < standing(first) { second } else { first }
+// Cover comes before paid hours. Their scores' costs can't be compared, since the two searches may
+// have added different charges and premiums.
+fn better_of(first: Staffing, second: Staffing) -> Staffing {
+  is_second_better =
+    (second.score.penalty, second.paid_minutes()) < (first.score.penalty, first.paid_minutes())
+  if is_second_better { second } else { first }
 }

@@ -14,9 +14,10 @@ const visit_length = 10  // A visit that's made just to break up a gap lasts at 
 const hurry_after_effort = 2_000_000
 const hurried_width = 4
 
-// Lower is better, and each field only breaks the ties in those before it.
+// How good a draft is so far (see plan/comparing.stet). Lower is better, and each field only breaks
+// the ties in those before it.
 pub data Score {
-  missing: Int = 0,  // The penalties for help that isn't given.
+  penalty: Int = 0,  // For each seat that's left empty, and each minute that a visit is late.
   cost: Int = 0,     // Paid minutes, any premiums, and the goal's charge for each shift.
   shifts: Int = 0,
   worked: Int = 0,  // Minutes on shift.
@@ -34,11 +35,15 @@ pub data Goal {
 // `effort` counts the moves that were considered, so that callers can budget their time.
 pub data Staffing { shifts: List<Shift>, score: Score, effort: Int }
 
+pub fn Staffing.paid_minutes(self) -> Int { @shifts.sum(shift => shift.paid_minutes()) }
+
 pub fn staff(day: Day, crew: [Worker], goal: Goal, overnight: Overnight? = none) -> Staffing {
   first = run_search(day, crew, goal, overnight)
   has_more_than_tasks = overnight is not none
     or day.slots.any(slot => slot.activity.is_background or slot.activity.gap is not none)
-  if first.score.missing < day_length
+
+  // A second search is only there to save a task, and a smaller penalty means that all are done.
+  if first.score.penalty < needs.undone_task_penalty
       or crew.all(worker => worker.allowance is none)
       or goal.is_tasks_only
       or not has_more_than_tasks {
@@ -207,7 +212,7 @@ fn no_booking(index: Size, draft: Draft) -> Move {
 }
 
 fn Move.penalized(take self, penalty: Int) -> Move {
-  @score.missing += penalty
+  @score.penalty += penalty
   self
 }
 

@@ -319,6 +319,6 @@ test "the search and the plan agree on whether a busy day is covered, and on its
   plan = Plan(day, crew, staffed.shifts, night)
   is_covered =
     plan.long_gaps().is_empty() and day.in_order().all(index => plan.uncovered(index).is_empty())
-  expect is_covered == (staffed.score.missing == 0)
+  expect is_covered == (staffed.score.penalty == 0)
   expect plan.paid_minutes() == staffed.score.cost
 }

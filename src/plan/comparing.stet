@@ -14,7 +14,7 @@ pub fn Plan.shortfall(self) -> Shortfall {
   for index, slot in @day.slots {
     missing = @uncovered(index).sum(span => Int(span.size()))
     if missing == 0 { continue }
-    if slot.activity.helpers == 2 or not slot.activity.is_background { total.tasks += 1 }
+    if slot.activity.is_task() { total.tasks += 1 }
     has_nobody = @shifts.all(shift => shift.duty_times(index).is_empty())
     total.minutes += if has_nobody { slot.activity.helpers * missing } else { missing }
   }
