@@ -3,7 +3,7 @@ import time
 import ./options { Aim }
 import ./plan { Plan }
 import ./week { Plans, Week }
-import ./week_search { standing }
+import ./week_search { rank }
 
 // `plans` has one for each planned day.
 pub data WeekOption { aim: Aim, plans: Map<time.Date, Plan> }
@@ -34,13 +34,13 @@ pub fn options_for(week: Week, day_by_day: Map<time.Date, Plan>) -> List<WeekOpt
 }
 
 fn is_better(week: Week, plans: Plans, other: Plans) -> Bool {
-  standing(week, plans).cover_and_cost() < standing(week, other).cover_and_cost()
+  rank(week, plans).cover_and_cost() < rank(week, other).cover_and_cost()
 }
 
 // Whether it covers as much with fewer shifts, and spends no more on each that it saves than a day
 // would.
 fn has_fewer_shifts(week: Week, plans: Plans, other: Plans) -> Bool {
-  first = standing(week, plans, options.shift_charge)
-  second = standing(week, other, options.shift_charge)
+  first = rank(week, plans, options.shift_charge)
+  second = rank(week, other, options.shift_charge)
   first.shifts < second.shifts and first.cover_and_cost() <= second.cover_and_cost()
 }

@@ -3,7 +3,7 @@
 import random
 import ./moving
 import ./options { Inputs }
-import ./plan { Plan }
+import ./plan { Plan, Shortfall }
 import ./staffing { Goal }
 import ./week { PlannedDay, Plans, Week }
 
@@ -17,27 +17,25 @@ const effort_per_slot = 30  // For judging a plan, in the units that the search 
 // The percentages that it may add to the pay of someone whose hours are limited.
 const premiums = [0, 0, 0, 5, 5, 50, 200, 1_000]
 
-// Lower is better, and each field only breaks the ties in those before it.
-pub data Standing {
-  tasks: Int = 0,  // These two add up each day's Shortfall.
-  minutes: Int = 0,
+// How good a week is. Lower is better, and each field only breaks the ties in those before it.
+pub data Rank {
+  shortfall: Shortfall = Shortfall {},
   cost: Int = 0,  // Paid minutes, and any charge for each shift.
   days: Int = 0,  // The days that lack anything.
   shifts: Int = 0,
   worked: Int = 0,  // Minutes on shift.
 }
 
-pub Standing is Ordered
+pub Rank is Ordered
 
 // Cover comes before paid hours.
-pub fn Standing.cover_and_cost(self) -> (Int, Int, Int) { (@tasks, @minutes, @cost) }
+pub fn Rank.cover_and_cost(self) -> (Shortfall, Int) { (@shortfall, @cost) }
 
-pub fn standing(week: Week, plans: [Plan?], shift_charge: Int = 0) -> Standing {
-  var total = Standing {}
+pub fn rank(week: Week, plans: [Plan?], shift_charge: Int = 0) -> Rank {
+  var total = Rank {}
   for each in week.with_nights(plans).filter_map(found => found) {
     shortfall = each.shortfall()
-    total.tasks += shortfall.tasks
-    total.minutes += shortfall.minutes
+    total.shortfall = total.shortfall.plus(shortfall)
     if shortfall.minutes > 0 { total.days += 1 }
     total.cost += each.paid_minutes() + shift_charge * each.shifts.size
     total.shifts += each.shifts.size
@@ -74,7 +72,7 @@ pub fn with_moves(week: Week, start: Plans) -> Plans {
   draft = search.improved(draft.plans, later_effort)
   for planned in week.planned.filter(each => each.is_moved_in(draft.plans)) {
     trial = search.tried(draft, planned, careful_width)
-    if trial.standing.cover_and_cost() <= draft.standing.cover_and_cost() { draft = trial }
+    if trial.rank.cover_and_cost() <= draft.rank.cover_and_cost() { draft = trial }
   }
 
   draft.plans
@@ -83,7 +81,7 @@ pub fn with_moves(week: Week, start: Plans) -> Plans {
 // A day is planned again with its activities at the times that it has in `week`.
 type Search { week: Week, shift_charge: Int = 0, rng: random.Rng = random.new(1), effort: Int = 0 }
 
-data Draft { plans: Plans, standing: Standing }
+data Draft { plans: Plans, rank: Rank }
 
 // How to hold limited hours back for the other days that are being made again. Each of the crew has
 // a premium.
@@ -99,8 +97,8 @@ fn Search.improved(edit self, take start: Plans, max_effort: Int) -> Draft {
   while tries < tries_per_day * days.size and @effort < max_effort {
     tries += 1
     trial = @rebuilt(current.plans)
-    if trial.standing > current.standing { continue }
-    if trial.standing < best.standing { (best, tries) = (trial, 0) }
+    if trial.rank > current.rank { continue }
+    if trial.rank < best.rank { (best, tries) = (trial, 0) }
     current = trial
   }
 
@@ -136,7 +134,7 @@ fn Search.moved(
 
 fn Search.judged(edit self, take plans: Plans) -> Draft {
   @effort += effort_per_slot * plans.sum(each => each?.day.slots.size else 0)
-  Draft { standing: standing(@week, plans, @shift_charge), plans }
+  Draft { rank: rank(@week, plans, @shift_charge), plans }
 }
 
 // Going day by day can push out a later shift for a while, and then book something in its way.
@@ -171,7 +169,7 @@ fn Search.rebuilt(edit self, take plans: Plans) -> Draft {
 fn Search.polished(edit self, take draft: Draft, days: [PlannedDay], width: Int) -> Draft {
   for planned in days {
     trial = @tried(draft, planned, width)
-    if trial.standing < draft.standing { draft = trial }
+    if trial.rank < draft.rank { draft = trial }
   }
 
   draft
