@@ -84,7 +84,7 @@ pub fn give(edit state: State, date: time.Date, handover: Handover, now: Moment)
   adds_hours = changed.paid_minutes() > confirmed.paid_minutes()
   if adds_hours and budget.is_exceeded_by(0) and not handover.is_anyway {
     typed = "give {handover.name} {time_text(handover.start)} to {handover.other}"
-    fail because("{line}. {budget.text_after(0)} To accept that, type {typed} anyway.")
+    fail refusal.needs_anyway("{line}. {budget.text_after(0)}", typed)
   }
 
   prove has_given(earlier, state, date, handover, index, now)

@@ -108,8 +108,11 @@ pub fn summary(plan: Plan, changed: Plan? = none) -> Text {
     missing.append(uncovered_names(wanted).filter(name => not missing.has(name)))
   }
 
-  cover = if missing.is_empty() { "All covered." } else { "UNCOVERED: {missing.join(", ")}." }
-  "{cost_text(plan)} {cover}{tomorrow_text([plan, changed else plan])}"
+  "{cost_text(plan)} {cover_text(missing)}{tomorrow_text([plan, changed else plan])}"
+}
+
+pub fn cover_text(missing: [Text]) -> Text {
+  if missing.is_empty() { "All covered." } else { "UNCOVERED: {missing.join(", ")}." }
 }
 
 // Names each activity that isn't at its preferred time.
@@ -119,10 +122,14 @@ pub fn moves(plan: Plan) -> List<Text> {
     .map(slot => "{slot.activity.name} to {clock.time_text(slot.span.from)}")
 }
 
-pub fn cost_text(plan: Plan) -> Text {
+fn cost_text(plan: Plan) -> Text {
   claim result.ends_with(", {length_text(plan.paid_minutes())} paid.")
 
-  "{plan.shifts.size.with_noun("shift", "shifts")}, {length_text(plan.paid_minutes())} paid."
+  paid_shifts_text(plan.shifts.size, plan.paid_minutes())
+}
+
+pub fn paid_shifts_text(shifts: Int, paid_minutes: Int) -> Text {
+  "{shifts.with_noun("shift", "shifts")}, {length_text(paid_minutes)} paid."
 }
 
 fn tomorrow_text(plans: [Plan]) -> Text {

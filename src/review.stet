@@ -5,8 +5,9 @@ import ./funding { Budget }
 import ./nearby { Nearby }
 import ./options { Inputs, Option }
 import ./plan_text
-import ./refusal { because }
+import ./refusal
 import ./reply { Reply }
+import ./review_text
 import ./state { State }
 import ./telling
 
@@ -22,10 +23,8 @@ pub fn Review.compare(self) -> Reply {
   claim result.lines.size == @options.size
   claim every i, option in @options { result.lines[i] == @option_line(i + 1, option) }
 
-  Reply {
-    lines: List.filled_by(@options.size, i => @option_line(i + 1, @options[i])),
-    summary: "Reviewing {date_text(@date)}. Type option 1 to see it, or confirm 1 to choose it.",
-  }
+  lines = List.filled_by(@options.size, i => @option_line(i + 1, @options[i]))
+  review_text.comparison([@date], lines)
 }
 
 pub fn Review.show(self, state: State, number: Int, now: Moment) -> Reply {
@@ -84,9 +83,7 @@ pub fn Review.confirm(self, edit state: State, number: Int, is_anyway: Bool, now
   line = @option_line(number, option)
   is_sound =
     not option.plan.lacks_cover() and not @budget.is_exceeded_by(option.plan.paid_minutes())
-  if not (is_sound or is_anyway) {
-    fail because("{line} To accept that, type confirm {number} anyway.")
-  }
+  if not (is_sound or is_anyway) { fail refusal.needs_anyway(line, "confirm {number}") }
 
   earlier = copy state
   standing = state.shifts_around(@date, now)
@@ -95,7 +92,7 @@ pub fn Review.confirm(self, edit state: State, number: Int, is_anyway: Bool, now
   // The plan is clear of them all, but it may free a withdrawn shift that isn't.
   still_standing = state.shifts_around(@date, now)
   if standing.first_where(shift => not still_standing.has(shift)) is some(lost) {
-    fail pushed_out(@date.plus_days(lost.days) else panic("a shift is on a date"))
+    fail review_text.pushed_out(@date.plus_days(lost.days) else panic("a shift is on a date"))
   }
 
   Reply {
@@ -104,41 +101,36 @@ pub fn Review.confirm(self, edit state: State, number: Int, is_anyway: Bool, now
   }
 }
 
-pub fn pushed_out(date: time.Date) -> refusal.Refusal {
-  because(
-    "That would bring back a withdrawn shift in place of one on {date_text(date)}. First review and confirm the later day that has the WITHDRAWN shift."
-  )
-}
-
 spec fn has_all(standing: [Nearby], shifts: [Nearby]) -> Bool {
   every shift in shifts { standing.has(shift) }
 }
 
-// A change to the shifts on other days only matters to an option that it rules out.
-fn Review.is_current(self, state: State, number: Int, now: Moment) -> Bool {
-  inputs = state.inputs(@date, now)
-  inputs == Inputs { ..@inputs, others: inputs.others }
-    and state.budget(@date, except: @date) == @budget
-    and not (1 <= number <= @options.size
-      and @options[number - 1].plan.clashes_with(inputs.crew, inputs.others))
-}
-
+// Returns the option with that number, unless something that it relied on has changed.
 fn Review.option(self, state: State, number: Int, now: Moment) -> Option {
-  if not @is_current(state, number, now) {
-    fail because("Something has changed since this review. Type review again.")
-  }
+  inputs = state.inputs(@date, now)
+  is_same = inputs == Inputs { ..@inputs, others: inputs.others }
+    and state.budget(@date, except: @date) == @budget
+  if not is_same { fail out_of_date() }
 
-  if not 1 <= number <= @options.size { fail because("There's no option {number}.") }
-  @options[number - 1]
+  // A change to the shifts on other days only matters to an option that it rules out.
+  option = @options[review_text.position(number, @options.size)]
+  if option.plan.clashes_with(inputs.crew, inputs.others) { fail out_of_date() }
+  option
 }
+
+fn out_of_date() -> refusal.Refusal { review_text.out_of_date("review") }
 
 fn Review.option_line(self, number: Int, option: Option) -> Text {
   claim result.starts_with("Option {number}, {option.aim.label}: {plan_text.summary(option.plan)}")
   claim result.ends_with(@budget.text_after(option.plan.paid_minutes()))
 
   plan = option.plan
-  moves = plan_text.moves(plan)
-  moved = if moves.is_empty() { "" } else { " Moves {moves.join(", ")}." }
   funding = @budget.text_after(plan.paid_minutes())
-  "Option {number}, {option.aim.label}: {plan_text.summary(plan)}{moved} {funding}"
+  review_text.option_line(
+    number,
+    option.aim,
+    plan_text.summary(plan),
+    plan_text.moves(plan),
+    funding,
+  )
 }

@@ -3,7 +3,7 @@
 import cores
 import time
 import server/saved_state
-import ./clock { date_text, dates_text, length_text }
+import ./clock { date_text, dates_text }
 import ./confirmed_text
 import ./funding { Budget }
 import ./options
@@ -11,7 +11,7 @@ import ./plan { Plan }
 import ./plan_text
 import ./refusal { because }
 import ./reply { Reply }
-import ./review
+import ./review_text
 import ./state { State }
 import ./telling
 import ./week { margin, PlannedDay, Week }
@@ -134,10 +134,7 @@ fn is_left_alone(before: State, after: State, date: time.Date, now: Moment) -> B
 }
 
 pub fn WeekReview.compare(self) -> Reply {
-  Reply {
-    lines: List.filled_by(@offers.size, i => @offers[i].line(i + 1)),
-    summary: "Reviewing {dates_text(@week.dates())}. Type option 1 to see it, or confirm 1 to choose it.",
-  }
+  review_text.comparison(@week.dates(), List.filled_by(@offers.size, i => @offers[i].line(i + 1)))
 }
 
 pub fn WeekReview.show(self, state: State, number: Int, now: Moment) -> Reply {
@@ -197,12 +194,10 @@ pub fn WeekReview.confirm(
   offer = @save(edit state, number, now)
   line = offer.line(number)
   is_sound = offer.outcome.uncovered.is_empty() and not offer.outcome.budget.is_exceeded_by(0)
-  if not (is_sound or is_anyway) {
-    fail because("{line} To accept that, type confirm {number} anyway.")
-  }
+  if not (is_sound or is_anyway) { fail refusal.needs_anyway(line, "confirm {number}") }
 
   if state.first_withdrawal(before, offer.option.plans, now) is some(date) {
-    fail review.pushed_out(date)
+    fail review_text.pushed_out(date)
   }
 
   dates = @week.dates()
@@ -237,8 +232,7 @@ fn WeekReview.save(self, edit state: State, number: Int, now: Moment) -> Offer {
 
   week = week_to_plan(state, @date, now) else fail out_of_date()
   if not week.is_same_inside(@week) { fail out_of_date() }
-  if not 1 <= number <= @offers.size { fail because("There's no option {number}.") }
-  offer = @offers[number - 1]
+  offer = @offers[review_text.position(number, @offers.size)]
   plans = week.filled(offer.option.plans)
   if not week.planned.all(planned => week.allows(plans, planned)) { fail out_of_date() }
 
@@ -252,19 +246,16 @@ fn WeekReview.save(self, edit state: State, number: Int, now: Moment) -> Offer {
   offer
 }
 
-fn out_of_date() -> refusal.Refusal {
-  because("Something has changed since this review. Type review week again.")
-}
+fn out_of_date() -> refusal.Refusal { review_text.out_of_date("review week") }
 
 fn Offer.line(self, number: Int) -> Text {
   Outcome { shifts, budget, uncovered } = @outcome
-  cost = "{shifts.with_noun("shift", "shifts")}, {length_text(budget.used)} paid."
-  cover = if uncovered.is_empty() { "All covered." } else { "UNCOVERED: {dates_text(uncovered)}." }
+  cover = plan_text.cover_text(uncovered.map(date => date_text(date)))
+  summary = "{plan_text.paid_shifts_text(shifts, budget.used)} {cover}"
   var moves = List<Text>()
   for date, chosen in @option.plans {
     moves += plan_text.moves(chosen).map(move => "{move} on {date_text(date)}")
   }
 
-  moved = if moves.is_empty() { "" } else { " Moves {moves.join(", ")}." }
-  "Option {number}, {@option.aim.label}: {cost} {cover}{moved} {budget.text_after(0)}"
+  review_text.option_line(number, @option.aim, summary, moves, budget.text_after(0))
 }
