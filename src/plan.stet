@@ -36,7 +36,7 @@ pub fn Plan.new(
   Plan { day, shifts, overnight }
 }
 
-pub fn Plan.with_overnight(self, overnight: Overnight?) -> Plan { Plan { ..self, overnight } }
+pub fn Plan.with_overnight(take self, overnight: Overnight?) -> Plan { Plan { ..self, overnight } }
 
 pub fn Plan.books(self, id: AssistantId) -> Bool { @shifts.any(shift => shift.assistant == id) }
 

@@ -67,7 +67,7 @@ pub fn Week.chosen(self, plans: [Plan?]) -> Map<time.Date, Plan> {
 pub fn Week.with_nights(self, take plans: Plans) -> Plans {
   var night = @overnight
   for at in @planned[0].at()..plans.size {
-    plans[at] = plans[at]?.with_overnight(night)
+    plans[at] = plans[at].take()?.with_overnight(night)
     night = plans[at]?.overnight_after()
   }
 
