@@ -63,7 +63,7 @@ pub fn Review.confirm(self, edit state: State, number: Int, is_anyway: Bool, now
   }
 
   // **Weekly hours.** Even with "anyway", nobody gets a shift in a week that's then over theirs.
-  claim if succeeds { state.is_within_limits(@date) }
+  claim if succeeds { state.spec_keeps_limits_on(@date) }
 
   // **Other days.** Every shift that stood on the days around it still stands.
   claim if succeeds { has_all(state.shifts_around(@date, now), around) }

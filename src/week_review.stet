@@ -170,7 +170,7 @@ pub fn WeekReview.confirm(
   // whole.
   claim if succeeds {
     @offers.get(number - 1) is some(offer) and every date, chosen in offer.option.plans {
-      state.is_within_limits(date) and state.standing_plan(date, now) == chosen
+      state.spec_keeps_limits_on(date) and state.standing_plan(date, now) == chosen
     }
   }
 
@@ -226,7 +226,7 @@ fn WeekReview.save(self, edit state: State, number: Int, now: Moment) -> Offer {
       and state.has_saved(result.option.plans, old state)
       and result.outcome.describes(state, @date, now)
       and every date, chosen in result.option.plans {
-        state.is_within_limits(date) and state.standing_plan(date, now) == chosen
+        state.spec_keeps_limits_on(date) and state.standing_plan(date, now) == chosen
       }
   }
 

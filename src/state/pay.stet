@@ -1,7 +1,7 @@
 // A week's paid hours: the whole team's against the funding, and each assistant's against their
 // weekly limit. Both count every confirmed shift, even one that's withdrawn.
 //
-// A function whose name begins with `spec_` never runs. It states the sum afresh for the claims,
+// A function whose name begins with `spec_` never runs. It states the rule afresh for the claims,
 // and the code beside it is proved to agree, so neither may be written in terms of the other.
 part of state
 
@@ -87,7 +87,7 @@ pub fn State.allowances(self, date: time.Date) -> List<Allowance> {
 }
 
 // **Weekly hours.** Whether everyone who has a shift on that date is within their limit that week.
-pub spec fn State.is_within_limits(self, date: time.Date) -> Bool {
+pub spec fn State.spec_keeps_limits_on(self, date: time.Date) -> Bool {
   confirmed = @plans.row(date) else return true
   every assistant in @team() {
     if assistant.terms.weekly is some(limit) and confirmed.books(assistant.id) {
@@ -97,7 +97,7 @@ pub spec fn State.is_within_limits(self, date: time.Date) -> Bool {
 }
 
 pub fn State.keeps_limits_on(self, date: time.Date) -> Bool {
-  claim result == @is_within_limits(date)
+  claim result == @spec_keeps_limits_on(date)
 
   confirmed = @plans.get(date) else return true
   @team().all(assistant => not confirmed.books(assistant.id) or @keeps_limit_of(assistant, date))

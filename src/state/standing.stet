@@ -1,7 +1,7 @@
 // How the confirmed plans stand now. A confirmed day has three plans, of which only the first is
 // saved:
 //
-// - The **confirmed** plan is as `confirm` or `give` left it. Hours and pay are counted from it.
+// - The **confirmed** plan is as `confirm` or `give` left it. A week's hours count it.
 // - The **standing** plan is that one without any work that's withdrawn, starting from the night
 //   that the day before now hands on. It's what `plan` and the briefings show, and what a review of
 //   another day allows for.
