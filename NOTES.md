@@ -21,6 +21,7 @@
 11. No coming shift stands on out-of-date pay unless its day is marked CHANGED.
 
 ## Other rules
+These are the ones that README.md leaves out. It explains the words that they use.
 
 ### Days
 - An activity that clashes, or that there's no room for, is refused when it's entered.
@@ -28,118 +29,108 @@
   gives way to fixed ones and to those entered before it, and moves if the rest wouldn't otherwise fit.
   Every move from the preferred time is shown.
 - An activity can't be removed while another is `after` or `during` it.
-- A place is only checked as it's typed, in upper or lower case. One that's saved stays as it is, even
-  when its activity is changed or copied.
-- `copy` fills an empty day with another's activities, and never with its notes. `copy week` does so for each
-  weekday that it can. If there isn't room for all of those days, it fills none.
+- A place is refused if it has the word `helpers`, `gap` or `travel` followed by a word that starts with a
+  digit, or `needs` followed by a skill that someone on the team has, in upper or lower case. Any other detail
+  after `place` becomes part of the place. It's only checked as it's typed, and not when it's copied.
+- `copy` fills an empty day with another's activities, and never with its notes. If there isn't room for all
+  of the days that `copy week` would fill, it fills none.
 - `erase` keeps the hours that were set for that date, such as a day off, unless the day is over.
-- Times are as the wall clock shows them, and no time zone is kept.
-- An activity or a range of hours that crosses 04:00 is entered in two parts, one on each day. Each
-  day is paid and briefed by itself, so a shift through 04:00 gets two minimums and four journeys.
+- An activity or a range of hours that crosses 04:00 is entered in two parts, one on each day. So a shift
+  through 04:00 gets two minimums and four journeys.
 
-### Shifts
+### Shifts and gaps
 - A new assistant has a 1h minimum, no paid travel, a 12h longest shift, no weekly limit and no hours.
-- There are two kinds of travel: the employer's journeys to and from an activity, on which its helpers come
-  along, and an assistant's paid travel to and from each shift.
-- Between two shifts, on any days, an assistant has at least an hour, and time to travel home and back.
-  Two that meet at 04:00 need no break, and count as one against their longest shift. So a shift may be
-  stretched to 04:00, where there wouldn't be time for a break.
+- A break is at least an hour, and time to travel home and back. A shift may be stretched to meet another at
+  04:00, where there wouldn't be time for one.
 - Only a one-person background activity changes hands, and never on a journey.
 - An assistant who is helping with a background activity can also help with one that's inside it.
-- Cover comes before cost. If only one of two helpers can be found, that one is still booked, and
-  their briefing says that the second is missing.
+- Cover comes before cost. If only one of two helpers can be found, that one is still booked.
 - A gap is kept by someone staying on, or by a visit of at least 10 minutes.
 - Two background activities that are each `during` the other both keep their gaps.
-- A gap that's still running at 04:00 goes on into the next day, once its own day is confirmed. It
-  goes on through any confirmed days that have no activity which ends it.
+- A gap from the night before goes on through any confirmed days that have no activity which ends it.
 
-### Reviews and confirmed plans
-- An option with moved activities is offered only if, by what I'm shown, it covers more than option 1, or as
-  much for fewer hours. Covering more means the same for a day as for a week.
-- A review allows for the shifts that stand on the days before and after it, and not for withdrawn ones.
-  What nobody can then do is uncovered.
+### Reviewing a day
 - A review can't be used once the day, the team, the night before, the week's funding or what's left of
   someone's weekly hours has changed. Nor can an option that another day's shifts have since ruled out.
-- Confirming a day never withdraws a shift on the two days before or after it. A later shift that was only
-  withdrawn for this day's sake comes back once it can. If that would push out one of those, `confirm` is
-  refused until the later day is confirmed again. `erase` goes ahead, and its reply warns.
-- A plan that's uncovered or over the funding needs `confirm N anyway`.
-- Changing a day's activities leaves its confirmed plan in force, marked CHANGED, until it's confirmed
-  again. Meanwhile `plan` and `week` also show as uncovered whatever the changed day needs and the
-  confirmed duties don't give. For that, movable activities keep their confirmed times, or if those no
-  longer fit together, all take the times that `day` shows. A morning that the changed day's gap no longer
-  allows is shown as uncovered too. The change's reply warns if it leaves that day or the next uncovered.
-- If an assistant leaves, or a change to their hours, skills, longest shift or travel rules out
-  confirmed work, the plan and the briefings show that work as uncovered at once, and the reply names
-  the days. A shift is withdrawn whole, and of two that are now too close together, or too long
-  where they meet at 04:00, the later one goes. So it does if they were saved that way.
-  A withdrawn shift still counts against the funding until it's given away, or the day is confirmed again.
-- Pay is out of date shift by shift, and by what it comes to. So new terms that give a shift the same pay mark
-  nothing, and changes that cancel out over a day still mark it. The week's total on present terms counts
-  withdrawn shifts, and days that are over, at their confirmed pay.
-- A day before yesterday (in UTC) is over, and keeps the shifts that it was confirmed with, even any that
-  were withdrawn. Those count against the next day, so a shift there that relied on their absence is withdrawn
-  until its own day is over, with no warning. If each shift in a run clashes with the next, those after it
-  change places as well.
-- `funding` is one figure for each week, Monday to Sunday. It applies to every week, past ones too.
-
-### Weekly hours
-- They're counted as the funding is, with minimums, travel, withdrawn shifts and days that are over. A plan
-  that's being replaced doesn't count. Like the funding, a limit applies to every week.
-- No option gives someone a shift if their week would then be over their limit, even with `anyway`.
-- Lowering a limit withdraws nothing, and marks no day CHANGED. Whenever one is set, the reply names each
-  week that's over it and has a coming day.
+  Choosing a day ends any review.
+- A day's `confirm` only needs `anyway` for that day's own cover, or the funding. If it leaves the next morning
+  uncovered, its reply warns.
+- A later shift that was only withdrawn for this day's sake comes back once it can. If that would push out a
+  shift on the two days before or after this one, `confirm` is refused until the later day is confirmed again.
 
 ### Reviewing a week
-- It plans the days that aren't over, and either have activities and no plan, or are marked CHANGED. A day
-  that only says that an earlier day has CHANGED is kept. So is one that was saved with a gap of its own left too
-  long: it's UNCOVERED but not CHANGED, and a day's `review` plans it again.
-- Its options are of the same kinds as a day's, judged over the week. Option 1 never covers less than confirming
-  each day's option 1 in date order would, nor costs more for the same cover.
-- When not everything can be covered, the week that covers more has fewer tasks that lack a helper, and then fewer
-  minutes shown as UNCOVERED. So scarce hours go to tasks before background activities and gaps, even if more days
-  are then UNCOVERED than planning day by day would leave.
-- An option names the coming days that `week` would then show as UNCOVERED. It also names either of the two days
-  after the week, if it would leave me alone for too long at a new time there, and then it needs `anyway`.
-  Confirming that Sunday by itself only warns.
+- It keeps a day that only says that an earlier day has CHANGED. It also keeps one that was saved with a gap of
+  its own left too long, which is UNCOVERED but not CHANGED, and needs a day's `review`.
+- Option 1 never covers less than confirming each day's option 1 in date order would, nor costs more for the
+  same cover. Scarce hours go to tasks before background activities and gaps, even if more days are then
+  UNCOVERED.
+- An option names the coming days that `week` would then show as UNCOVERED, even kept ones. It also names either
+  of the two days after the week, if it would leave me alone for too long at a new time there, and then it
+  needs `anyway`.
+- `option` shows each planned day under its date, and then the assistants' hours.
 - An evening only allows for the next morning if that day is planned too, or is confirmed.
 - It can't be used once other days need planning, or a planned day, its team, the night before it, a kept plan
   or the funding has changed. Nor can an option that the days around the week have since ruled out, or whose
-  line they've changed. Choosing a day ends it, as it does a day's review.
-- Confirming a week never withdraws a shift on any other day, however much later.
+  line they've changed.
+
+### Changes to a confirmed day
+- Changing a day's activities leaves its confirmed plan in force until it's confirmed again. To judge what that
+  plan now leaves uncovered, movable activities keep their confirmed times. If those no longer fit together, all
+  take the times that `day` shows. The change's reply warns if it leaves that day or the next uncovered.
+- Briefings, and the next day's `review` and `confirm`, ignore such a change until it's confirmed, even if a
+  task now needs two. So that review can say "All covered" for a morning that `plan` then shows as UNCOVERED.
+- A shift is withdrawn whole, but someone who loses a skill only loses the duties that need it. A withdrawn
+  shift counts against the funding until it's given away, or the day is confirmed again.
+- Pay is out of date shift by shift, and by what it comes to. So new terms that give a shift the same pay mark
+  nothing, and changes that cancel out over a day still mark it.
+- Out-of-date pay withdraws nothing, and doesn't stop a `give`. Every figure and limit goes by the confirmed pay,
+  apart from the week's total on present terms. Even that counts withdrawn shifts, and days that are over, at
+  their confirmed pay.
+- A day that's over keeps the shifts that it was confirmed with, even any that were withdrawn, so it may then say
+  "All covered". Those count against the next day, so a shift there that relied on their absence is withdrawn
+  until its own day is over, with no warning. If each shift in a run clashes with the next, those after it
+  change places as well.
+
+### Funding and weekly hours
+- The funding and each weekly limit are one figure for every week, past ones too.
+- Weekly hours are counted as the funding is, with minimums, travel, withdrawn shifts and days that are over. A
+  plan that's being replaced doesn't count.
+- Lowering a limit withdraws nothing, and marks no day CHANGED. Whenever one is set, the reply names each
+  week that's over it and has a coming day.
+- `week` has a line for each assistant, and then for each leaver who has hours in it.
 
 ### Giving a shift
-- Even with `anyway`, OTHER has to be able to work the whole shift, as in a review: their hours, longest shift,
-  breaks on any day and weekly hours all count. They need the skills for every duty that it was confirmed with, even
-  one that NAME can no longer do.
+These are for `give NAME TIME to OTHER`.
+- OTHER has to be someone else on the team, and their hours, longest shift and breaks on any day all count, as in a
+  review. They need the skills for every duty that it was confirmed with, even one that NAME can no longer do.
 - It's never joined to a shift of OTHER's own, so one that it touches on the same day is in the way. Their
-  withdrawn shifts aren't, but still count against their weekly hours. If one of those overlaps it and isn't given
-  away, both show once the day is over.
+  withdrawn shifts aren't. If one of those overlaps it and isn't given away, both show once the day is over.
 - Nobody else's weekly hours matter, so a shift can be given on a day when someone else is over theirs.
-- If NAME has another shift that was only withdrawn for being too close to the given one, it comes back, as any
-  withdrawn shift does once it can be worked, and the reply says to tell them.
-- It never withdraws another shift, on any day, so it's refused if one that came back would push out one that stands.
+- The day's other withdrawn shifts stay to be given away, and its CHANGED mark goes once nothing else calls for it.
+- A shift of NAME's that was only withdrawn for being too close to the given one comes back. If that would push out
+  one that stands, the `give` is refused.
 - Someone who has joined under a leaver's name is another person, and can be given that leaver's shift. If two shifts
-  have the same name and start, a WITHDRAWN one is given first.
+  have the same name and start, a withdrawn one is given first.
 - Confirming the day again replaces its given shifts too, even from a review that was made before the `give`.
 
-### Briefings and access
-- A server has one employer.
-- A briefing exists only once its day is confirmed, and never names another assistant. The server
-  sends nothing by itself, so the employer tells an assistant when theirs has changed.
+### Briefings and whom to tell
+- A briefing exists only once its day is confirmed. Sharing and unsharing a note then take effect at once.
+- A duty with no place shows that of the activity that it's `during`, even if it travels elsewhere.
+- The reply to a `confirm` or a `give` names each assistant whose briefing it has changed.
 - When a day is confirmed again or a shift is given, someone's withdrawn work counts as coming back if they get a
   shift at the same times, or a duty in an activity of the same name at any time.
-- `erase` also names someone whose shift on a later day is pushed out by one that it brings back.
-- Assistants don't see a change to a day until it's confirmed again, even if their task now needs two.
-- A duty with no place shows that of the activity that it's `during`, even if it travels elsewhere.
-- Sharing and unsharing a note take effect at once.
+- `erase` goes ahead even if it brings back a shift that pushes out a later one. Its reply warns about that day, and
+  names whoever has lost the shift.
+
+### Access
+- A server has one employer.
 - A new `invite`, or `leaver`, stops the old code, and closes a connection that uses it at its next line.
 - An assistant's code has four connections at most. A fifth sign-in is told why, and closed. One that ends
   frees its place, and a new `invite` starts afresh. The employer's code has no limit.
 - When the server is full, an assistant's idle connection is closed to make room for a new caller.
-- What's erased may stay in the data folder's files for up to a day.
 - A wrong first line closes the connection. So do 5 minutes of silence before signing in, or 2 hours
   after.
+- What's erased may stay in the data folder's files for up to a day.
 
 ### Sizes
 - There's room for 16 assistants and 4,000 days. A day has up to 48 activities, 50 notes and 12 ranges
