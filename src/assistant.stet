@@ -15,7 +15,7 @@ const help: List<Text> = [
   "quit: leave",
 ]
 
-// Put any new logic in `answer`, which privacy.stet's proof covers.
+// Put any new logic in `answer`, which state/privacy.stet's proof covers.
 pub fn respond(code: CodeHash, verb: Str, words: Words) -> Reply {
   claim if succeeds {
     last answer(_, _, used, _, _) returned reply and used == code and reply == result

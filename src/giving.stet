@@ -143,9 +143,9 @@ fn open_plan(state: State, date: time.Date, now: Moment) -> (Plan, Plan) {
 // A name and a start can fit two shifts, as when someone has joined under a leaver's name. The one
 // that's withdrawn comes first, since nobody is working it.
 fn find_shift(confirmed: Plan, standing: Plan, handover: Handover) -> Size? {
-  confirmed.shifts.find_where(
-    shift => is_named(shift, handover) and not standing.has_booking(shift)
-  ) else confirmed.shifts.find_where(shift => is_named(shift, handover))
+  shifts = confirmed.shifts
+  shifts.find_where(shift => is_named(shift, handover) and not standing.has_booking(shift))
+    else shifts.find_where(shift => is_named(shift, handover))
 }
 
 fn is_named(shift: Shift, handover: Handover) -> Bool {
